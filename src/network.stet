@@ -1,0 +1,94 @@
+// A valid network, kept as a forest in which each site names the one that feeds it.
+//
+// Each site also holds the totals of all that it serves. That makes every rule local to a site and
+// those that it feeds, so a change only has to be checked at the sites that it touches.
+
+pub type SiteId = Size
+pub type Amount = Int where it >= 0  // A load or a capacity.
+pub type Kind = transformer | pole | home(Amount)
+
+// Totals over some sites. The load is wide enough for any number of the largest homes.
+pub data Tally { sites: Int = 0, homes: Int = 0, load: i128 = 0 }
+
+// The wire that leads from a site toward the root of its tree.
+pub data Feed { from: SiteId, capacity: Amount }
+
+// `served` covers the site itself and every site beyond it.
+pub data Site { kind: Kind, feed: Feed?, served: Tally }
+
+// A wire has no direction, so its ends are kept in order.
+pub data Wire { low: SiteId, high: SiteId }
+
+pub type Network { pub readonly sites: List<Site> = [] }
+
+pub fn Wire.between(a: SiteId, b: SiteId) -> Wire { Wire { low: min(a, b), high: max(a, b) } }
+
+pub fn Tally.plus(self, other: Tally) -> Tally {
+  Tally { sites: @sites + other.sites, homes: @homes + other.homes, load: @load + other.load }
+}
+
+pub fn Tally.minus(self, other: Tally) -> Tally {
+  Tally { sites: @sites - other.sites, homes: @homes - other.homes, load: @load - other.load }
+}
+
+pub fn Site.unwired(kind: Kind) -> Site {
+  served = match kind {
+    :home(load) => Tally { sites: 1, homes: 1, load }
+    :transformer | :pole => Tally { sites: 1 }
+  }
+
+  Site { kind, feed: none, served }
+}
+
+pub fn Site.is_overloaded(self) -> Bool { @feed is some(feed) and @served.load > feed.capacity }
+
+// Whether this is the root of a tree that has a wired home in it, but no transformer.
+pub fn Site.strands_homes(self) -> Bool {
+  @feed is none and @kind is not :transformer and @served.homes > 0 and @served.sites > 1
+}
+
+// The rules that can be seen at one site, in a network of `count` sites.
+fn Site.is_sound(self, count: Int) -> Bool {
+  if @served.sites < 1 or @served.homes < 0 or @served.load < 0 { return false }
+  if @feed is some(feed) and (feed.from >= count or @kind is :transformer) { return false }
+  not @is_overloaded() and not @strands_homes()
+}
+
+pub fn Network.add_site(edit self, kind: Kind) { @sites.push(Site.unwired(kind)) }
+
+// Returns the wire's capacity, or none if it isn't there.
+pub fn Network.capacity(self, wire: Wire) -> Amount? {
+  if @sites.get(wire.low)?.feed is some(feed) and feed.from == wire.high { return feed.capacity }
+  if @sites.get(wire.high)?.feed is some(feed) and feed.from == wire.low { return feed.capacity }
+  none
+}
+
+// Replaces some sites. This is the only way to change a wire, and it doesn't trust its caller: it
+// panics unless the network is still valid.
+pub fn Network.install(edit self, patch: Map<SiteId, Site>) {
+  // How far each site's totals exceed what it and the sites that it feeds add up to.
+  var excess = Map<SiteId, Tally>()
+  for id, site in patch {
+    if site.kind != @sites[id].kind or not site.is_sound(@sites.size) {
+      panic("a patch keeps each site sound")
+    }
+
+    replace_site(edit @sites, edit excess, id, site)
+  }
+
+  if excess.any((_, tally) => tally != Tally {}) { panic("a patch's totals add up") }
+}
+
+fn replace_site(edit sites: List<Site>, edit excess: Map<SiteId, Tally>, id: SiteId, site: Site) {
+  before = sites[id]
+  sites[id] = site
+  add_excess(edit excess, id, site.served.minus(before.served))
+  if before.feed is some(feed) { add_excess(edit excess, feed.from, before.served) }
+  if site.feed is some(feed) {
+    add_excess(edit excess, feed.from, Tally {}.minus(site.served))
+  }
+}
+
+fn add_excess(edit excess: Map<SiteId, Tally>, id: SiteId, amount: Tally) {
+  excess[id] = (excess.get(id) else Tally {}).plus(amount)
+}
