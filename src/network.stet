@@ -54,6 +54,8 @@ fn Site.is_sound(self, count: Int) -> Bool {
   not @is_overloaded() and not @strands_homes()
 }
 
+pub fn Network.new() -> Network { Network {} }
+
 pub fn Network.add_site(edit self, kind: Kind) { @sites.push(Site.unwired(kind)) }
 
 // Returns the wire's capacity, or none if it isn't there.

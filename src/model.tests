@@ -1,0 +1,74 @@
+// A slow, obvious model of a valid network. It's written from the spec, and shares no code with the
+// engine: it lists every path through the whole network.
+
+pub data Model {
+  transformers: Set<Text> = Set(),
+  loads: Map<Text, Int> = Map(),  // Each home's. Any other name is a pole.
+  wires: Map<(Text, Text), Int> = Map(),
+}
+
+pub fn ends(a: Str, b: Str) -> (Text, Text) {
+  if a < b { (a, b) } else { (b, a) }
+}
+
+pub fn Model.capacity(self, a: Str, b: Str) -> Int? { @wires.get(ends(a, b)) }
+
+pub fn Model.set(edit self, a: Str, b: Str, capacity: Int?) {
+  if capacity is some(amount) {
+    @wires[ends(a, b)] = amount
+  } else {
+    @wires.swap_remove(ends(a, b))
+  }
+}
+
+pub fn Model.neighbors(self, site: Str) -> List<Text> {
+  var found = List<Text>()
+  for (a, b), _ in @wires {
+    if a == site { found.push(b) }
+    if b == site { found.push(a) }
+  }
+
+  found
+}
+
+// Every path from a site that visits no site twice.
+fn Model.paths_from(self, site: Str) -> List<List<Text>> {
+  var paths: List<List<Text>> = [[site]], next = 0
+  while next < paths.size {
+    path = copy paths[next]
+    next += 1
+    for neighbor in @neighbors(path[path.size - 1]) {
+      if not path.has(neighbor) { paths.push(path + [neighbor]) }
+    }
+  }
+
+  paths
+}
+
+pub fn Model.supply_paths(self, site: Str) -> List<List<Text>> {
+  @paths_from(site).filter(path => @transformers.has(path[path.size - 1]))
+}
+
+pub fn Model.load_on(self, a: Str, b: Str) -> Int {
+  var total = 0
+  for home, load in @loads {
+    for path in @supply_paths(home) {
+      for i in 1..path.size {
+        if ends(path[i - 1], path[i]) == ends(a, b) { total += load }
+      }
+    }
+  }
+
+  total
+}
+
+pub fn Model.is_valid(self) -> Bool {
+  for (a, b), capacity in @wires {
+    // A second way between a wire's ends is a loop.
+    if @paths_from(a).count(path => path[path.size - 1] == b) > 1 { return false }
+    if @load_on(a, b) > capacity { return false }
+  }
+
+  @transformers.all(name => @supply_paths(name).size == 1)
+    and @loads.all((home, _) => @neighbors(home).is_empty() or @supply_paths(home).size == 1)
+}

@@ -1,0 +1,159 @@
+// Works out what a change would do to a network, without making it.
+//
+// Only the supply paths above the changed wires are visited. Whatever hangs off those paths keeps
+// its shape, so its totals stand in for it.
+import ./network { Amount, Feed, Kind, Network, Site, SiteId, Wire }
+
+// New sites are numbered on from the network's last. A wire with no capacity is removed.
+pub data Change { new_sites: List<Kind> = [], wires: Map<Wire, Amount?> = Map() }
+
+pub type Fault =
+  | loop(List<SiteId>)  // A path that ends where it began.
+  | tie(List<SiteId>)   // A path from one transformer to another.
+  | stranded(SiteId)    // A home with no supply, or a dead pole with homes beyond the survey.
+  | overload(SiteId)    // The site whose feed carries too much.
+
+pub type Survey {
+  pub readonly sites: Map<SiteId, Site>,  // As they'd be after the change, each after its feeder.
+  closing_wire: Wire?,  // One that was left out, since its ends were joined or supplied already.
+}
+
+data Link { to: SiteId, capacity: Amount }
+
+// A site that has been cut loose from the other affected ones, and the wires that will join them.
+data Loose { site: Site, links: List<Link> = [] }
+
+// The survey also covers the paths above the sites in `focus`, so that it can be asked about them.
+pub fn Survey.new(network: Network, change: Change, focus: [SiteId] = []) -> Survey {
+  var affected = Map<SiteId, Loose>()
+  for wire, _ in change.wires {
+    add_path(edit affected, network, change, wire.low)
+    add_path(edit affected, network, change, wire.high)
+  }
+
+  for id in focus { add_path(edit affected, network, change, id) }
+  cut_loose(edit affected, network, change)
+
+  var survey = Survey { sites: Map(), closing_wire: none }
+  for id, loose in affected {
+    if loose.site.kind is :transformer { survey.spread_from(id, affected) }
+  }
+
+  for id, _ in affected {
+    if not survey.sites.has(id) { survey.spread_from(id, affected) }
+  }
+
+  survey.add_up()
+  survey
+}
+
+// Adds the sites from `start` up to its root.
+fn add_path(edit affected: Map<SiteId, Loose>, network: Network, change: Change, start: SiteId) {
+  var id = start
+  while not affected.has(id) {
+    site = network.sites.get(id) else Site.unwired(change.new_sites[id - network.sites.size])
+    affected[id] = Loose { site: Site { ..site, feed: none } }
+    feed = site.feed else return
+    id = feed.from
+  }
+}
+
+// Takes each affected site's totals off its feeder's, and lists the wires as the change leaves
+// them.
+fn cut_loose(edit affected: Map<SiteId, Loose>, network: Network, change: Change) {
+  for id in affected.keys() {
+    site = network.sites.get(id) else continue
+    feed = site.feed else continue
+    edit feeder = affected[feed.from].site
+    feeder.served = feeder.served.minus(site.served)
+    wire = Wire.between(id, feed.from)
+    if not change.wires.has(wire) { add_links(edit affected, wire, feed.capacity) }
+  }
+
+  for wire, capacity in change.wires {
+    if capacity is some(amount) { add_links(edit affected, wire, amount) }
+  }
+}
+
+fn add_links(edit affected: Map<SiteId, Loose>, wire: Wire, capacity: Amount) {
+  affected[wire.low].links.push(Link { to: wire.high, capacity })
+  affected[wire.high].links.push(Link { to: wire.low, capacity })
+}
+
+// Grows a tree from `root`, breadth first. It never grows into a transformer.
+fn Survey.spread_from(edit self, root: SiteId, affected: Map<SiteId, Loose>) {
+  var next = @sites.size
+  @sites[root] = affected[root].site
+  while next < @sites.size {
+    id = @sites.key_at(next)
+    feeder = @sites.value_at(next).feed?.from
+    next += 1
+    for link in affected[id].links {
+      if link.to == feeder { continue }
+      site = affected[link.to].site
+      if site.kind is :transformer or @sites.has(link.to) {
+        @closing_wire = @closing_wire else Wire.between(id, link.to)
+      } else {
+        @sites[link.to] = Site { ..site, feed: Feed { from: id, capacity: link.capacity } }
+      }
+    }
+  }
+}
+
+fn Survey.add_up(edit self) {
+  for at in reverse 0..@sites.size {
+    site = @sites.value_at(at)
+    feed = site.feed else continue
+    @sites[feed.from].served = @sites[feed.from].served.plus(site.served)
+  }
+}
+
+// Returns the sites from a surveyed one up to its root.
+pub fn Survey.path_from(self, start: SiteId) -> List<SiteId> {
+  var path: List<SiteId> = [start], id = start
+  while @sites[id].feed is some(feed) {
+    id = feed.from
+    path.push(id)
+  }
+
+  path
+}
+
+// Returns a reason why the changed network isn't valid, or none if it is.
+pub fn Survey.fault(self) -> Fault? {
+  if @closing_wire is some(wire) { return @closed_path(wire) }
+  for id, site in @sites {
+    if site.strands_homes() { return :stranded(@toward_a_home(id)) }
+  }
+
+  // Of several overloads on one path, this finds the farthest from the transformer.
+  for at in reverse 0..@sites.size {
+    if @sites.value_at(at).is_overloaded() { return :overload(@sites.key_at(at)) }
+  }
+
+  none
+}
+
+fn Survey.closed_path(self, wire: Wire) -> Fault {
+  down = @path_from(wire.low).reversed()
+  up = @path_from(wire.high)
+  if down.first() != up.last() { return :tie(down + up) }
+
+  var shared = 1
+  while shared < min(down.size, up.size) and down[shared] == up[up.size - 1 - shared] {
+    shared += 1
+  }
+
+  :loop(down[shared - 1..] + up[..up.size - shared + 1])
+}
+
+// Goes down from `root` until it meets a home or the edge of the survey.
+fn Survey.toward_a_home(self, root: SiteId) -> SiteId {
+  var reached = root
+  for id, site in @sites {
+    if @sites[reached].kind is :home(_) { break }
+    if site.feed?.from == reached and site.served.homes > 0 { reached = id }
+  }
+
+  reached
+}
