@@ -1,0 +1,44 @@
+// Version 1 has a transformer T that feeds a pole P.
+fn first_version() -> History {
+  var history = History(), survey_crew = Transaction("survey", 0)
+  survey_crew.add_site(history, "T", :transformer)
+  survey_crew.add_site(history, "P", :pole)
+  survey_crew.add_wire(history, Ends("T", "P"), 10)
+  history.add(survey_crew.as_commit(history))
+  history
+}
+
+test "a crew sees its own edits, and not those of later commits" {
+  var history = first_version(), ann = Transaction("ann", 1), bob = Transaction("bob", 1)
+  bob.remove_wire(history, Ends("P", "T"))
+  bob.add_site(history, "Q", :pole)
+  expect bob.capacity(history, Ends("T", "P")) is none
+  history.add(bob.as_commit(history))
+
+  expect ann.capacity(history, Ends("T", "P")) == 10
+  expect ann.add_wire(history, Ends("P", "Q"), 1) fails :no_such_site("Q")
+}
+
+test "an edit that was undone isn't a change" {
+  history = first_version()
+  var ann = Transaction("ann", 1)
+  ann.remove_wire(history, Ends("T", "P"))
+  ann.add_wire(history, Ends("T", "P"), 12)
+  expect ann.as_commit(history).wires == [WireEdit { a: "P", b: "T", capacity: 12 }]
+
+  ann.remove_wire(history, Ends("T", "P"))
+  ann.add_wire(history, Ends("T", "P"), 10)
+  expect ann.wires.is_empty()
+}
+
+test "edits that make no sense on the snapshot are mistakes" {
+  history = first_version()
+  var ann = Transaction("ann", 1)
+  ann.add_site(history, "H", :home(1))
+  expect ann.add_site(history, "T", :pole) fails :site_exists("T")
+  expect ann.add_site(history, "H", :pole) fails :site_exists("H")
+  expect ann.add_wire(history, Ends("P", "P"), 1) fails :wire_to_itself("P")
+  expect ann.add_wire(history, Ends("P", "T"), 1) fails :wire_exists(_)
+  expect ann.remove_wire(history, Ends("H", "P")) fails :no_such_wire(_)
+  expect ann.remove_wire(history, Ends("A", "P")) fails :no_such_site("A")
+}
