@@ -119,6 +119,12 @@ pub fn Survey.path_from(self, start: SiteId) -> List<SiteId> {
   path
 }
 
+// Returns the sites from a surveyed one to its transformer, if it has one.
+pub fn Survey.supply_path(self, start: SiteId) -> List<SiteId>? {
+  path = @path_from(start)
+  if @sites[path[path.size - 1]].kind is :transformer { path } else { none }
+}
+
 // Returns a reason why the changed network isn't valid, or none if it is.
 pub fn Survey.fault(self) -> Fault? {
   if @closing_wire is some(wire) { return @closed_path(wire) }

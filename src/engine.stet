@@ -1,0 +1,64 @@
+// Decides commits. It keeps everything in memory, and leaves the files to the store.
+import ./history { Commit, History, Version }
+import ./network { Wire }
+import ./plan { Plan }
+import ./survey { Fault, Survey }
+import ./transaction { Ends, Transaction }
+import ./view { View }
+
+pub type Problem = wire_clash(Ends) | site_clash(Text) | fault(Fault)
+
+// `culprit` is the other crew's commit that's involved.
+pub data Refusal { problem: Problem, culprit: Version? }
+
+pub type Outcome = committed(version: Version, sites_rechecked: Size) | unchanged | refused(Refusal)
+
+pub type Engine { pub readonly history: History, head: View }
+
+pub fn Engine.new() -> Engine { Engine { history: History(), head: View() } }
+
+// Takes in commits that have been accepted already.
+pub fn Engine.catch_up(edit self, take commits: List<Commit>) {
+  for commit in take commits { @history.add(commit) }
+  @head.move_to(@history, @history.latest())
+}
+
+// Combines a transaction with the commits that are newer than its snapshot.
+pub fn Engine.commit(edit self, transaction: Transaction) -> Outcome {
+  if clash(@history, transaction) is some(refusal) { return :refused(refusal) }
+
+  plan = Plan(@history, transaction)
+  survey = Survey(@head.network, plan.change)
+  if plan.fault(survey) is some(fault) {
+    return :refused(Refusal { problem: :fault(fault), culprit: none })
+  }
+
+  commit = transaction.as_commit(@history)
+  if commit.sites.is_empty() and commit.wires.is_empty() { return :unchanged }
+  @catch_up([commit])
+  :committed(@history.latest(), survey.sites.size)
+}
+
+// Finds a newer commit that changed one of the same wires, or gave a name to a different site.
+fn clash(history: History, transaction: Transaction) -> Refusal? {
+  for name, kind in transaction.sites {
+    site = history.sites[history.id_at(name, history.latest()) else continue]
+    if site.kind != kind {
+      return Refusal { problem: :site_clash(name), culprit: site.added_in }
+    }
+  }
+
+  for ends, _ in transaction.wires {
+    if last_change(history, ends) is some(version) and version > transaction.snapshot {
+      return Refusal { problem: :wire_clash(ends), culprit: version }
+    }
+  }
+
+  none
+}
+
+fn last_change(history: History, ends: Ends) -> Version? {
+  a = try history.id_at(ends.a, history.latest())
+  b = try history.id_at(ends.b, history.latest())
+  history.revisions_of(Wire.between(a, b)).last()?.version
+}
