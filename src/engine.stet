@@ -1,21 +1,21 @@
 // Decides commits. It keeps everything in memory, and leaves the files to the store.
+import ./diagnosis { Refusal, diagnose }
 import ./history { Commit, History, Version }
 import ./network { Wire }
 import ./plan { Plan }
-import ./survey { Fault, Survey }
+import ./survey { Survey }
 import ./transaction { Ends, Transaction }
 import ./view { View }
 
-pub type Problem = wire_clash(Ends) | site_clash(Text) | fault(Fault)
-
-// `culprit` is the other crew's commit that's involved.
-pub data Refusal { problem: Problem, culprit: Version? }
-
 pub type Outcome = committed(version: Version, sites_rechecked: Size) | unchanged | refused(Refusal)
 
-pub type Engine { pub readonly history: History, head: View }
+pub type Engine {
+  pub readonly history: History,
+  head: View,
+  past: View,  // Moved to whichever older version is needed, so that `head` never has to be.
+}
 
-pub fn Engine.new() -> Engine { Engine { history: History(), head: View() } }
+pub fn Engine.new() -> Engine { Engine { history: History(), head: View(), past: View() } }
 
 // Takes in commits that have been accepted already.
 pub fn Engine.catch_up(edit self, take commits: List<Commit>) {
@@ -29,8 +29,8 @@ pub fn Engine.commit(edit self, transaction: Transaction) -> Outcome {
 
   plan = Plan(@history, transaction)
   survey = Survey(@head.network, plan.change)
-  if plan.fault(survey) is some(fault) {
-    return :refused(Refusal { problem: :fault(fault), culprit: none })
+  if diagnose(@history, plan, transaction.snapshot, @head, survey, edit @past) is some(refusal) {
+    return :refused(refusal)
   }
 
   commit = transaction.as_commit(@history)

@@ -1,4 +1,4 @@
-import ./network { Kind }
+import ./diagnosis { BrokenPath, Overload, Problem }
 
 // A crew that has made these edits on a snapshot. "+A B 5" adds a wire, "-A B" removes one, and a
 // name alone adds a site: T1 is a transformer, P1 a pole, and "H1 3" a home with its load.
@@ -62,8 +62,70 @@ test "two crews may add the same site, but not different sites of one name" {
   expect race(["H5 1", "H5 2"]) == refused(:site_clash("H5"), 2)
 }
 
-test "plans that are valid alone can collide" {
-  expect race(["+P3 P4 1", "+P2 P4 1"]) is :refused(_)
-  expect race(["+P3 H3 5", "-P1 P3"]) is :refused(_)
-  expect race(["+P3 H3 5", "+P1 H4 5"]) is :refused(_)
+fn stranded(take sites: List<Text>, gaps: [Size]) -> Problem {
+  :stranded(BrokenPath { sites, gaps: Set.of(gaps) })
+}
+
+fn overload(take path: List<Text>, load: i128, capacity: Int) -> Problem {
+  :overload(Overload { path, load, capacity })
+}
+
+test "two wires that are harmless alone close a loop" {
+  expect race(["+P3 P4 1", "+P2 H3 5", "+P1 P4 1"]) == refused(:loop(["P1", "P3", "P4", "P1"]), 2)
+}
+
+test "two wires that are harmless alone tie two transformers" {
+  expect race(["+T2 P4 1", "+P2 P4 1"]) == refused(:tie(["T2", "P4", "P2", "T1"]), 2)
+}
+
+test "a home is hung on a spur that another crew cuts, in either order" {
+  problem = stranded(["H3", "P3", "P1", "T1"], [1])
+  expect race(["+P3 H3 5", "-P1 P3"]) == refused(problem, 2)
+  expect race(["-P1 P3", "+P3 H3 5"]) == refused(problem, 2)
+}
+
+test "a home that is moved to a spur is reported with its new path" {
+  expect race(["-P1 P3", "-P2 H2, +P3 H2 5"]) == refused(stranded(["H2", "P3", "P1", "T1"], [1]), 2)
+}
+
+test "two crews that each leave a home a wire can't take them all" {
+  var engine = hillside()
+  _ = engine.commit(crew_at(engine, 1, "+H2 P4 5"))
+  expect engine.commit(crew_at(engine, 2, "-H2 P4")) is :committed(3, _)
+  expect engine.commit(crew_at(engine, 2, "-H2 P2, +T2 P4 5"))
+    == refused(stranded(["H2", "P4", "T2"], [0]), 3)
+}
+
+test "a crew can disconnect a home by taking its last wire" {
+  expect race(["-P2 H2"]) is :committed(2, _)
+}
+
+test "two homes that each fit overload a wire, in either order" {
+  expect race(["+P3 H3 5", "+P1 H4 5"]) == refused(overload(["T1", "P1"], 12, 10), 2)
+  expect race(["+P1 H4 5", "+P3 H3 5"]) == refused(overload(["T1", "P1"], 12, 10), 2)
+}
+
+test "a wire that another crew made thinner is overloaded" {
+  expect race(["-T1 P1, +T1 P1 7", "+P3 H3 5"]) == refused(overload(["T1", "P1"], 8, 7), 2)
+}
+
+test "the culprit is neither a harmless commit nor one that was undone" {
+  var engine = hillside()
+  for plan in ["+P3 H3 5", "-P3 H3", "+P3 H3 6", "H5 1, +P1 H5 1", "+T2 P4 1"] {
+    expect engine.commit(crew_at(engine, engine.history.latest(), plan)) is :committed(_, _)
+  }
+
+  expect engine.commit(crew_at(engine, 1, "+P1 H4 5")) == refused(overload(["T1", "P1"], 13, 10), 4)
+}
+
+test "nobody else is blamed for a plan's own fault" {
+  expect race(["+P3 H3 5", "+P2 H4 3"]) == refused(overload(["T1", "P2", "H4"], 4, 3), none)
+  expect race(["+P3 H3 5", "-T1 P2"]) == refused(stranded(["H2", "P2", "T1"], [1]), none)
+  expect race(["+P3 H3 5", "+P4 H4 5"]) == refused(:dead_end("H4", "P4"), none)
+}
+
+test "the largest loads add up without overflow" {
+  most = Int.max_value()
+  expect race(["H5 {most}, H6 {most}, +T2 H5 {most}, +H5 H6 {most}"])
+    == refused(overload(["T2", "H5"], i128(most) * 2, most), none)
 }
