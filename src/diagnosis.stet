@@ -35,21 +35,42 @@ pub fn diagnose(
   survey: Survey,
   edit past: View,
 ) -> Refusal? {
-  var fault = try plan.fault(survey)
-  if fault is :stranded(site) { fault = :stranded(home_beyond(history, base, survey, site)) }
-
+  fault = try find_fault(history, plan, base, survey)
   culprit = find_culprit(history, plan, fault, survey, snapshot, base.version, edit past)
-  problem = match fault {
-    :loop(path) => Problem.loop(names(history, plan, path))
-    :tie(path) => :tie(names(history, plan, path))
-    :overload(site) => :overload(overload_at(history, plan, survey, site))
-    :stranded(home) => {
-      planned = if culprit is none { none } else { supply_path(past.network, plan.change, home) }
-      stranding(history, plan, base.network, home, planned)
-    }
+  var planned: List<SiteId>? = none
+  if culprit is not none and fault is :stranded(home) {
+    planned = supply_path(past.network, plan.change, home)
   }
 
-  Refusal { problem, culprit }
+  Refusal { problem: describe(history, plan, base, survey, fault, planned), culprit }
+}
+
+// Returns why a plan can't be laid over its own snapshot, given their survey, or none if it can.
+pub fn own_problem(history: History, plan: Plan, snapshot: View, survey: Survey) -> Problem? {
+  describe(history, plan, snapshot, survey, try find_fault(history, plan, snapshot, survey), none)
+}
+
+// Like `Plan.fault`, except that a stranded site is always a home.
+fn find_fault(history: History, plan: Plan, base: View, survey: Survey) -> Fault? {
+  fault = try plan.fault(survey)
+  if fault is :stranded(site) { :stranded(home_beyond(history, base, survey, site)) } else { fault }
+}
+
+// `planned` is the supply path that a stranded home would have had without the culprit.
+fn describe(
+  history: History,
+  plan: Plan,
+  base: View,
+  survey: Survey,
+  fault: Fault,
+  take planned: List<SiteId>?,
+) -> Problem {
+  match fault {
+    :loop(path) => :loop(names(history, plan, path))
+    :tie(path) => :tie(names(history, plan, path))
+    :overload(site) => :overload(overload_at(history, plan, survey, site))
+    :stranded(home) => stranding(history, plan, base.network, home, planned)
+  }
 }
 
 // Follows a survey's lead to a stranded home, through sites that it didn't visit.

@@ -1,5 +1,5 @@
 // Decides commits. It keeps everything in memory, and leaves the files to the store.
-import ./diagnosis { Refusal, diagnose }
+import ./diagnosis { Problem, Refusal, diagnose, own_problem }
 import ./history { Commit, History, Version }
 import ./network { Wire }
 import ./plan { Plan }
@@ -21,6 +21,13 @@ pub fn Engine.new() -> Engine { Engine { history: History(), head: View(), past:
 pub fn Engine.catch_up(edit self, take commits: List<Commit>) {
   for commit in take commits { @history.add(commit) }
   @head.move_to(@history, @history.latest())
+}
+
+// Returns what's wrong with a transaction on its own snapshot, whatever others have done since.
+pub fn Engine.check(edit self, transaction: Transaction) -> Problem? {
+  @past.move_to(@history, transaction.snapshot)
+  plan = Plan(@history, transaction)
+  own_problem(@history, plan, @past, Survey(@past.network, plan.change))
 }
 
 // Combines a transaction with the commits that are newer than its snapshot.

@@ -129,3 +129,11 @@ test "the largest loads add up without overflow" {
   expect race(["H5 {most}, H6 {most}, +T2 H5 {most}, +H5 H6 {most}"])
     == refused(overload(["T2", "H5"], i128(most) * 2, most), none)
 }
+
+test "a check looks only at the crew's own snapshot" {
+  var engine = hillside()
+  _ = engine.commit(crew_at(engine, 1, "-P1 P3, +T2 P4 10, H5 1"))
+  expect engine.check(crew_at(engine, 1, "+P3 H3 5")) is none
+  expect engine.check(crew_at(engine, 1, "+P4 H3 5")) == :dead_end("H3", "P4")
+  expect engine.check(crew_at(engine, 1, "H5 6, +P2 H5 5")) == overload(["T1", "P2", "H5"], 6, 5)
+}
