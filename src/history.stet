@@ -1,4 +1,5 @@
 // Every commit so far, indexed so that any wire or site can be read as of any version.
+import json { Json }
 import ./network { Amount, Kind, SiteId, Wire }
 
 // The number of commits that a map includes. Version 0 is the empty map.
@@ -16,6 +17,8 @@ pub data Commit {
   sites: List<NewSite> = [],
   wires: List<WireEdit> = [],
 }
+
+pub Commit is Json { is_saved = true }
 
 pub data SiteRecord {
   name: Text,
