@@ -1,0 +1,133 @@
+// Keeps an engine's commits in a folder that several runs may share.
+//
+// Runs take turns at the log. Each turn begins by reading what others have added, so a commit is
+// always judged against the newest map, and no lock is held while a crew plans.
+import crc
+import io
+import ./commit_log
+import ./engine { Engine, Outcome }
+import ./diagnosis { Problem }
+import ./history { Version }
+import ./transaction { Transaction }
+
+pub type StoreError =
+  | not_a_store
+  | already_a_store
+  | damaged(Version)  // The first commit that can't be read.
+  | replaced          // The log no longer begins with what this run has read.
+
+// After any call fails, the engine may be ahead of the files, and the store mustn't be used.
+pub type Store {
+  folder: Path,
+  pub readonly engine: Engine,
+  read_size: Size = 0,     // How much of the log the engine has taken in,
+  read_checksum: u32 = 0,  // and the checksum of that much.
+  bookmark: io.Bookmark? = none,
+}
+
+fn log_path(folder: Path) -> Path { "{folder}/commits.log" }
+fn mark_path(folder: Path) -> Path { "{folder}/synced" }
+
+pub fn create(folder: Path) {
+  io.make_folders(folder)
+  io.save_new(log_path(folder), commit_log.header) catch io.Error { reason: :exists, .. } {
+    fail StoreError.already_a_store
+  }
+}
+
+// Reads a store without changing it, so it needs no permission to write.
+pub fn read(folder: Path) -> Store {
+  log = io.open(log_path(folder)) catch io.Error { reason: :missing, .. } {
+    fail StoreError.not_a_store
+  }
+
+  log.lock(shared: true)
+  var store = Store { folder, engine: Engine() }
+  if store.read_on(log) is :maybe_unsynced { log.sync() }
+  store
+}
+
+// Starts a transaction on the newest version.
+pub fn Store.begin(edit self, crew: Str) -> Transaction {
+  log = @take_turn()
+  @bookmark = log.into_bookmark()
+  Transaction(crew, @engine.history.latest())
+}
+
+pub fn Store.check(edit self, transaction: Transaction) -> Problem? { @engine.check(transaction) }
+
+pub fn Store.commit(edit self, transaction: Transaction) -> Outcome {
+  var log = @take_turn()
+  outcome = @engine.commit(transaction)
+  if outcome is :committed(version, _) {
+    line = commit_log.line_for(@engine.history.commits[version - 1])
+    log.add(line)
+    log.sync()
+    @note_read(line)
+    @write_mark()
+  }
+
+  @bookmark = log.into_bookmark()
+  outcome
+}
+
+// Waits for the lock, and leaves the log synced, with no torn end, and all of it in the engine.
+fn Store.take_turn(edit self) -> io.Appender {
+  if not io.exists(log_path(@folder)) { fail StoreError.not_a_store }
+  var log = io.open_appender(log_path(@folder), @bookmark.take())
+  if log.change is :other {
+    seen = log.file.read_exact(0, @read_size) else fail StoreError.replaced
+    if crc.crc32c(0, seen) != @read_checksum { fail StoreError.replaced }
+  }
+
+  durability = @read_on(log.file)
+  if log.size > @read_size { log.cut_to(@read_size) }
+  if durability is :maybe_unsynced {
+    log.sync()
+    @write_mark()
+  }
+
+  log
+}
+
+// A run that was killed may have left a whole commit that it never synced. Nobody may build on
+// that, or show it, until it's durable.
+type Durability = synced | maybe_unsynced
+
+// Takes in the commits that this run hasn't seen. The caller holds the lock.
+fn Store.read_on(edit self, log: io.File) -> Durability {
+  if @read_size == 0 {
+    header = log.read_exact(0, commit_log.header.size) else fail StoreError.not_a_store
+    if header != commit_log.header.bytes { fail StoreError.not_a_store }
+    @note_read(header)
+  }
+
+  known = @engine.history.latest()
+  bytes = log.read_exact(@read_size, log.size() - @read_size) else fail StoreError.replaced
+  scan = commit_log.scan(bytes) catch e { fail StoreError.damaged(known + e.whole_commits + 1) }
+  latest = known + scan.commits.size
+  marked = @read_mark()
+  if marked > latest { fail StoreError.damaged(latest + 1) }
+
+  @note_read(bytes[..scan.size])
+  @engine.catch_up(take scan.commits)
+  if latest > max(known, marked) { :maybe_unsynced } else { :synced }
+}
+
+fn Store.note_read(edit self, bytes: [u8]) {
+  @read_size += bytes.size
+  @read_checksum = crc.crc32c(@read_checksum, bytes)
+}
+
+fn Store.read_mark(self) -> Version {
+  bytes = io.read(mark_path(@folder)) catch io.Error { reason: :missing, .. } { return 0 }
+  commit_log.read_mark(bytes) else 0
+}
+
+// The commit is durable by now, so a failure here mustn't be reported as the commit's.
+fn Store.write_mark(self) {
+  mark = commit_log.mark_for(@engine.history.latest())
+  io.open_to_write(mark_path(@folder), durable: false).write_at(0, mark) catch e {
+    Log.line("rewire: warning: {e}")
+  }
+}

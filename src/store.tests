@@ -1,0 +1,85 @@
+import system { FakeDisk }
+
+with Fs, Disk, FileInfo, FileControl = FakeDisk.new()
+
+const log_file = "map/commits.log"
+
+fn add_pole(edit store: Store, name: Str) -> Outcome {
+  var transaction = store.begin("ann")
+  transaction.add_site(store.engine.history, name, :pole)
+  store.commit(transaction)
+}
+
+fn with_two_poles() -> Store {
+  create("map")
+  var store = read("map")
+  expect add_pole(edit store, "P1") is :committed(1, _)
+  expect add_pole(edit store, "P2") is :committed(2, _)
+  store
+}
+
+fn stored_sites() -> List<Text> { read("map").engine.history.sites.map(site => copy site.name) }
+
+test "commits survive a power cut" {
+  _ = with_two_poles()
+  Disk.restart(each(0..10))
+  expect stored_sites() == ["P1", "P2"]
+}
+
+test "a store is made once, and only on purpose" {
+  expect read("map") fails StoreError.not_a_store
+  _ = with_two_poles()
+  expect create("map") fails StoreError.already_a_store
+  expect stored_sites() == ["P1", "P2"]
+}
+
+test "somebody else's file isn't taken for a log" {
+  io.make_folders("map")
+  io.save(log_file, each("", "a diary that is longer than the header\n"))
+  expect read("map") fails StoreError.not_a_store
+}
+
+test "a commit is judged against those of other runs" {
+  var first = with_two_poles(), second = read("map")
+  var transaction = second.begin("bob")
+  transaction.add_site(second.engine.history, "P3", :transformer)
+  _ = add_pole(edit first, "P3")
+  expect second.commit(transaction) is :refused(refusal) and refusal.culprit == 3
+}
+
+test "a torn end is ignored, and cut off by the next writer" {
+  var store = with_two_poles()
+  io.save(log_file, concat([io.read(log_file), "1234abcd \{\"vers"]))
+  expect stored_sites() == ["P1", "P2"]
+  expect add_pole(edit store, "P3") is :committed(3, _)
+  expect stored_sites() == ["P1", "P2", "P3"]
+}
+
+test "damage to any byte of a commit is noticed, even in the last" {
+  _ = with_two_poles()
+  whole = io.read(log_file)
+  for at in commit_log.header.size..whole.size {
+    var bytes = copy whole
+    bytes[at] ^= 1
+    io.save(log_file, bytes)
+    expect read("map") fails StoreError.damaged(_)
+    io.save(log_file, whole[..at])
+    expect read("map") fails StoreError.damaged(_)
+  }
+}
+
+test "a run stops if its log is replaced by another" {
+  var store = with_two_poles()
+  create("other")
+  var other = read("other")
+  for name in ["Q1", "Q2", "Q3"] { _ = add_pole(edit other, name) }
+  io.save(log_file, io.read("other/commits.log"))
+  expect add_pole(edit store, "P3") fails StoreError.replaced
+}
+
+test "a full disk fails the commit, and stores none of it" {
+  var store = with_two_poles()
+  Fs.free_bytes = each(0, 20)
+  expect add_pole(edit store, "P3") fails io.Error { reason: :full, .. }
+  expect stored_sites() == ["P1", "P2"]
+}
