@@ -1,0 +1,74 @@
+// Reads the lines of a script, such as `ann add P1 P2 40`. Each names a crew and what it does.
+import ./history { Version }
+import ./network { Amount, Kind }
+import ./transaction { Ends }
+
+pub type Action =
+  | begin(Version?)  // With no version, the snapshot is the newest.
+  | add_site(name: Text, kind: Kind)
+  | add_wire(Ends, capacity: Amount)
+  | remove_wire(Ends)
+  | check
+  | commit
+  | abort
+
+pub data Step { crew: Text, action: Action }
+
+pub data SyntaxError { message: Text }
+
+table Verb    | operands: Str {
+  begin       | " [at VERSION]"
+  transformer | " NAME"
+  pole        | " NAME"
+  home        | " NAME LOAD"
+  add         | " SITE SITE CAPACITY"
+  remove      | " SITE SITE"
+  check       | ""
+  commit      | ""
+  abort       | ""
+}
+
+// Returns none for a line that's blank, or only a comment.
+pub fn parse(line: [u8]) -> Step? {
+  text = line.utf8() else fail SyntaxError { message: "the line isn't UTF-8" }
+  var words = text.words().list()
+  if words.find_where(word => word.starts_with("#")) is some(comment) { words.truncate(comment) }
+  crew = try words.first()
+
+  // Names are printed, and mustn't be able to forge a line or control the terminal.
+  if words.any(word => word.char_list().any(c => c.is_unsafe_to_print())) {
+    fail SyntaxError { message: "the line has a control character" }
+  }
+
+  verb = (if words.size > 1 { Verb.from_name(words[1]) } else { none }) else {
+    verbs = Verb.all.map(verb => copy verb.name).join(", ")
+    fail SyntaxError { message: "expected a crew's name, and then one of: {verbs}" }
+  }
+
+  Step { crew, action: parse_action(verb, words[2..]) }
+}
+
+fn parse_action(verb: Verb, operands: [Str]) -> Action {
+  match (verb, operands) {
+    (:begin, []) => :begin(none)
+    (:begin, ["at", version]) => :begin(parse_version(version))
+    (:transformer, [name]) => :add_site(name, :transformer)
+    (:pole, [name]) => :add_site(name, :pole)
+    (:home, [name, load]) => :add_site(name, :home(parse_amount(load)))
+    (:add, [a, b, capacity]) => :add_wire(Ends(a, b), parse_amount(capacity))
+    (:remove, [a, b]) => :remove_wire(Ends(a, b))
+    (:check, []) => :check
+    (:commit, []) => :commit
+    (:abort, []) => :abort
+    else => fail SyntaxError { message: "expected CREW {verb.name}{verb.operands}" }
+  }
+}
+
+fn parse_amount(word: Str) -> Amount {
+  if word.to_int() is some(amount) and amount >= 0 { return amount }
+  fail SyntaxError { message: "{word} isn't a whole number from 0 to {Int.max_value()}" }
+}
+
+fn parse_version(word: Str) -> Version {
+  Version.of(parse_amount(word)) else fail SyntaxError { message: "there's no version {word}" }
+}
