@@ -32,6 +32,8 @@ pub data Revision { version: Version, capacity: Amount? }
 // The commits don't follow from each other. Only damaged or edited files can cause this.
 pub data Inconsistent { version: Version }
 
+pub data NoSuchVersion { wanted: Version, latest: Version }
+
 pub type History {
   pub readonly commits: List<Commit> = [],
   pub readonly sites: List<SiteRecord> = [],
@@ -42,6 +44,12 @@ pub type History {
 pub fn History.new() -> History { History {} }
 
 pub fn History.latest(self) -> Version { @commits.size }
+
+pub fn History.version_or_latest(self, version: Version?) -> Version {
+  wanted = version else return @latest()
+  if wanted > @latest() { fail NoSuchVersion { wanted, latest: @latest() } }
+  wanted
+}
 
 pub fn History.id_at(self, name: Str, version: Version) -> SiteId? {
   id = try @ids.get(name)

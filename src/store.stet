@@ -47,11 +47,11 @@ pub fn read(folder: Path) -> Store {
   store
 }
 
-// Starts a transaction on the newest version.
-pub fn Store.begin(edit self, crew: Str) -> Transaction {
+// Starts a transaction on a version, or else on the newest.
+pub fn Store.begin(edit self, crew: Str, snapshot: Version? = none) -> Transaction {
   log = @take_turn()
   @bookmark = log.into_bookmark()
-  Transaction(crew, @engine.history.latest())
+  Transaction(crew, @engine.history.version_or_latest(snapshot))
 }
 
 pub fn Store.check(edit self, transaction: Transaction) -> Problem? { @engine.check(transaction) }
