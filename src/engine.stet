@@ -17,6 +17,15 @@ pub type Engine {
 
 pub fn Engine.new() -> Engine { Engine { history: History(), head: View(), past: View() } }
 
+// Returns the network as of a version, or else the newest.
+pub fn Engine.view_at(self, version: Version?) -> View {
+  wanted = @history.version_or_latest(version)
+  if wanted == @head.version { return @head }
+  var view = View()
+  view.move_to(@history, wanted)
+  view
+}
+
 // Takes in commits that have been accepted already.
 pub fn Engine.catch_up(edit self, take commits: List<Commit>) {
   for commit in take commits { @history.add(commit) }

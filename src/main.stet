@@ -2,7 +2,8 @@
 import cli
 import io
 import system
-import ./history { Inconsistent, NoSuchVersion }
+import ./history { Inconsistent, NoSuchVersion, Version }
+import ./listing
 import ./report
 import ./script { SyntaxError }
 import ./session { Misstep, Session }
@@ -15,8 +16,16 @@ data Options { command: Command }
 type Command =
   | init(store: cli.File)                          // make an empty store in a folder
   | run(store: cli.File, script: cli.FileOrDash?)  // run a script, or standard input
+  | show(store: cli.File, AsOf)                    // list the sites and wires
+  | path(store: cli.File, site: Text, AsOf)        // list the wires that supply a site
+  | log(store: cli.File)                           // list the commits
+
+data AsOf {
+  at: Version?,  // look at this version, and not the newest
+}
 
 Options is cli.Cli { command as "COMMAND" }
+AsOf is cli.Cli { at as "--at VERSION" }
 
 const exit_refused: u8 = 1
 const exit_mistake: u8 = 2
@@ -44,6 +53,15 @@ fn carry_out(command: Command, edit line_number: Int) -> u8 {
   match command {
     :init(folder) => store.create(folder.path())
     :run(folder, file) => return run_script(folder.path(), file?.path(), edit line_number)
+    :show(folder, as_of) => {
+      engine = store.read(folder.path()).engine
+      io.write_stdout(listing.map_text(engine.history, engine.view_at(as_of.at)))
+    }
+    :path(folder, site, as_of) => {
+      engine = store.read(folder.path()).engine
+      io.write_stdout(listing.path_text(engine.history, engine.view_at(as_of.at), site))
+    }
+    :log(folder) => io.write_stdout(listing.log_text(store.read(folder.path()).engine.history))
   }
 
   0

@@ -110,3 +110,70 @@ test "trouble with the files has its own exit code" with scenarios {
     expect run_command("run map") == failure(3, "the store is damaged: version 1 can't be read")
   })
 }
+
+// Version 1 supplies one of two homes, and version 2 swaps them and adds a pole.
+fn with_two_versions(scene: fn()) {
+  scenarios.run(main, autostart: false, () => {
+    expect run_command("init map") == CommandResult {}
+    lines = "a begin; a transformer T; a pole P; a home H 4; a home G 2; a add T P 9; a add P H 5;"
+      + "a commit; b begin; b remove P H; b add G P 3; b pole Q; b commit"
+    expect run_lines(lines).exit_code == 0
+    scene()
+  })
+}
+
+test "show lists the map at any version" with scenarios {
+  with_two_versions(() => {
+    expect run_command("show map").stdout == """
+      version 2
+      transformer T, supplying 2
+      pole P
+      home H, load 4, not connected
+      home G, load 2
+      pole Q
+      wire T - P carries 2 of 9
+      wire P - G carries 2 of 3
+
+      """
+    expect run_command("show map --at 1").stdout == """
+      version 1
+      transformer T, supplying 4
+      pole P
+      home H, load 4
+      home G, load 2, not connected
+      wire T - P carries 4 of 9
+      wire P - H carries 4 of 5
+
+      """
+    expect run_command("show map --at 0") == CommandResult { stdout: "version 0\n" }
+    expect run_command("show map --at 3") == failure(2, "there's no version 3: the newest is 2")
+  })
+}
+
+test "path lists the wires that supply a site" with scenarios {
+  with_two_versions(() => {
+    expect run_command("path map H --at 1").stdout
+      == "H is supplied by T\nwire T - P carries 4 of 9\nwire P - H carries 4 of 5\n"
+    expect run_command("path map H") == CommandResult { stdout: "H has no supply\n" }
+    expect run_command("path map Q --at 1") == failure(2, "there's no site named Q")
+  })
+}
+
+test "log lists the commits" with scenarios {
+  with_two_versions(() => {
+    expect run_command("log map").stdout == """
+      version 1 by a, planned on version 0
+        new transformer T
+        new pole P
+        new home H, load 4
+        new home G, load 2
+        wire P - T has capacity 9
+        wire H - P has capacity 5
+      version 2 by b, planned on version 1
+        new pole Q
+        wire H - P is removed
+        wire G - P has capacity 3
+
+      """
+  })
+}
