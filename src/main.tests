@@ -1,5 +1,7 @@
 // These tests run the real main on a simulated machine.
-import server/scenarios { CommandResult, run_command }
+import server/scenarios {
+  CommandResult, becomes_true, check_all_or_nothing, check_concurrent, run_command, start_command,
+}
 
 const hillside: [u8] = embed "../examples/hillside.txt"
 const collisions: [u8] = embed "../examples/collisions.txt"
@@ -176,4 +178,63 @@ test "log lists the commits" with scenarios {
 
       """
   })
+}
+
+// Runs that may overlap. Each plan collides with another, and names its snapshot so that the
+// output doesn't depend on when it begins.
+table Overlapping | arguments: Str | lines: Str {
+  hang_home       | "run map"      | "a begin at 1; a home H4 5; a add P3 H4 8; a commit"
+  add_load        | "run map"      | "b begin at 1; b home H5 5; b add P1 H5 8; b commit"
+  cut_spur        | "run map"      | "c begin at 1; c remove P2 P3; c commit"
+  show            | "show map"     | ""
+}
+
+test "two runs at once act as if one ran after the other" with scenarios {
+  set_time_limit(120s)
+  (first, second) = (each(Overlapping.all), each(Overlapping.all))
+  with_hillside(
+    () => check_concurrent(
+      first.arguments,
+      second.arguments,
+      reads: ["log map", "show map"],
+      first_input: first.lines.replace(";", "\n"),
+      second_input: second.lines.replace(";", "\n"),
+    )
+  )
+}
+
+test "a crew that is still planning holds nobody up, and keeps its snapshot" with scenarios {
+  with_hillside(() => {
+    bob = start_command("run map")
+    bob.type_text("bob begin\n")
+    expect becomes_true(1s, () => bob.stdout() == "bob: began on version 1\n")
+    expect run_lines("ann begin; ann home H4 5; ann add P3 H4 8; ann commit").exit_code == 0
+
+    bob.type_text("bob remove P2 P3\nbob check\nbob commit\n")
+    bob.close_input()
+    expect bob.wait_for_exit(1s) == 1
+    expect bob.stdout() == """
+      bob: began on version 1
+      bob: sound on its snapshot
+      bob: refused: stranded home: H4 - P3 -x- P2 - P1 - T1
+        collides with version 2, committed by ann
+
+      """
+  })
+}
+
+test "whatever fails, a commit is stored whole or not at all" with scenarios {
+  set_time_limit(120s)
+  with_hillside(
+    () => check_all_or_nothing(
+      "run map",
+      input: "a begin\na remove P1 H1\na add P4 H1 8\na commit\n",
+      reads: ["log map", "show map"],
+      ignored_files: ["map/commits.log", "map/synced"],
+    )
+  )
+}
+
+test "whatever fails, a store is made whole or not at all" with scenarios {
+  scenarios.run(main, autostart: false, () => check_all_or_nothing("init map", reads: ["show map"]))
 }
