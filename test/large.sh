@@ -1,0 +1,55 @@
+#!/bin/sh
+# Runs every command on a map far larger and deeper than a neighborhood.
+set -eu
+
+"$PROGRAM" init map
+
+# 1,000 streets of 50 poles with a home on each, and a single line of 100,000 poles.
+awk 'BEGIN {
+  print "s begin"
+  for (street = 0; street < 1000; street++) {
+    feeder = "T" street
+    print "s transformer", feeder
+    for (n = 0; n < 50; n++) {
+      pole = "P" street "." n
+      home = "H" street "." n
+      print "s pole", pole; print "s add", feeder, pole, 110
+      print "s home", home, 2; print "s add", pole, home, 2
+      feeder = pole
+    }
+  }
+
+  print "s transformer L0"
+  for (n = 1; n <= 100000; n++) { print "s pole L" n; print "s add L" n - 1, "L" n, 5 }
+  print "s home far 5"; print "s add L100000 far 5"; print "s commit"
+}' | "$PROGRAM" run map > out
+grep -qx 's: committed version 1 (201,002 sites rechecked)' out
+
+# Each street has room for one more home, and two crews try to add it.
+awk 'BEGIN {
+  for (street = 0; street < 1000; street++) {
+    print "a begin"; print "b begin"
+    print "a home A" street, 6; print "a add P" street ".9 A" street, 6
+    print "b home B" street, 6; print "b add P" street ".19 B" street, 6
+    print "b check"; print "a commit"; print "b commit"
+  }
+}' > plans
+code=0
+"$PROGRAM" run map plans > out || code=$?
+[ "$code" = 1 ]
+[ "$(grep -c '^a: committed version [0-9]* (12 sites rechecked)$' out)" = 1000 ]
+[ "$(grep -c '^b: sound' out)" = 1000 ]
+[ "$(grep -c '^b: refused: overload: .* would carry 112 of 110$' out)" = 1000 ]
+
+# The culprit is a thousand commits back.
+printf 'c begin at 1\nc home C 6\nc add P0.0 C 6\nc commit\n' | "$PROGRAM" run map > out || true
+grep -qx '  collides with version 2, committed by a' out
+
+# Feeding the long line from its other end turns every wire around.
+printf 'd begin\nd transformer U\nd remove L0 L1\nd add U L1 5\nd commit\n' > plans
+printf 'd begin\nd transformer V\nd remove U L1\nd add V far 5\nd commit\n' >> plans
+"$PROGRAM" run map plans > out
+[ "$("$PROGRAM" path map L1 | wc -l)" = 100002 ]
+[ "$("$PROGRAM" show map | grep -c '^wire')" = 201001 ]
+[ "$("$PROGRAM" show map --at 1 | grep -c '^wire')" = 200001 ]
+[ "$("$PROGRAM" log map | grep -c '^version')" = 1003 ]
