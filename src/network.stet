@@ -20,6 +20,53 @@ pub data Site { kind: Kind, feed: Feed?, served: Tally }
 pub data Wire { low: SiteId, high: SiteId }
 
 pub type Network { pub readonly sites: List<Site> = [] }
+  claim every site in @sites { keeps_rules(site, @sites.size) }
+  claim every id in 0..@sites.size {
+    every measure: Measure { excess_at(@sites, id, measure) == 0 }
+  }
+
+// One of a tally's totals, so that a claim can cover them all.
+pub type Measure = sites | homes | load
+
+pub spec fn total(tally: Tally, measure: Measure) -> Int {
+  match measure {
+    :sites => tally.sites
+    :homes => tally.homes
+    :load => tally.load
+  }
+}
+
+pub spec fn own_share(kind: Kind, measure: Measure) -> Int {
+  match measure {
+    :sites => 1
+    :homes => if kind is :home(_) { 1 } else { 0 }
+    :load => if kind is :home(load) { load } else { 0 }
+  }
+}
+
+// What a site adds to the totals of site `id`.
+pub spec fn share_for(site: Site, id: Int, measure: Measure) -> Int {
+  if site.feed is some(feed) and feed.from == id { total(site.served, measure) } else { 0 }
+}
+
+// How far a site's total exceeds what it and the sites that it feeds add up to.
+pub spec fn excess_at(sites: [Site], id: Int, measure: Measure) -> Int {
+  site = sites.get(id) else return 0
+  fed = sites.sum(other => share_for(other, id, measure))
+  total(site.served, measure) - own_share(site.kind, measure) - fed
+}
+
+pub spec fn keeps_rules(site: Site, count: Int) -> Bool {
+  served = site.served
+  served.sites >= 1 and served.homes >= 0 and served.load >= 0 and match site.feed {
+    some(feed) => feed.from < count and site.kind != :transformer and served.load <= feed.capacity
+    none => site.kind == :transformer or served.homes == 0 or served.sites == 1
+  }
+}
+
+spec fn noted(excess: Map<SiteId, Tally>, id: SiteId, measure: Measure) -> Int {
+  if excess.get(id) is some(tally) { total(tally, measure) } else { 0 }
+}
 
 pub fn Wire.between(a: SiteId, b: SiteId) -> Wire { Wire { low: min(a, b), high: max(a, b) } }
 
@@ -49,6 +96,8 @@ pub fn Site.strands_homes(self) -> Bool {
 
 // The rules that can be seen at one site, in a network of `count` sites.
 fn Site.is_sound(self, count: Int) -> Bool {
+  claim result == keeps_rules(self, count)
+
   if @served.sites < 1 or @served.homes < 0 or @served.load < 0 { return false }
   if @feed is some(feed) and (feed.from >= count or @kind is :transformer) { return false }
   not @is_overloaded() and not @strands_homes()
@@ -68,9 +117,16 @@ pub fn Network.capacity(self, wire: Wire) -> Amount? {
 // Replaces some sites. This is the only way to change a wire, and it doesn't trust its caller: it
 // panics unless the network is still valid.
 pub fn Network.install(edit self, patch: Map<SiteId, Site>) {
-  // How far each site's totals exceed what it and the sites that it feeds add up to.
+  // The excess of each site that the patch has disturbed so far.
   var excess = Map<SiteId, Tally>()
   for id, site in patch {
+    invariant every each_site in @sites { keeps_rules(each_site, @sites.size) }
+    invariant every other in 0..@sites.size {
+      every measure: Measure {
+        excess_at(@sites, other, measure) == noted(excess, other, measure)
+      }
+    }
+
     if site.kind != @sites[id].kind or not site.is_sound(@sites.size) {
       panic("a patch keeps each site sound")
     }
@@ -82,6 +138,15 @@ pub fn Network.install(edit self, patch: Map<SiteId, Site>) {
 }
 
 fn replace_site(edit sites: List<Site>, edit excess: Map<SiteId, Tally>, id: SiteId, site: Site) {
+  proved require id < sites.size and site.kind == sites[id].kind
+  claim sites == (old sites).with_item_at(id, site)
+  claim every other in 0..sites.size {
+    every measure: Measure {
+      excess_at(sites, other, measure) - noted(excess, other, measure)
+        == excess_at(old sites, other, measure) - noted(old excess, other, measure)
+    }
+  }
+
   before = sites[id]
   sites[id] = site
   add_excess(edit excess, id, site.served.minus(before.served))
@@ -92,5 +157,12 @@ fn replace_site(edit sites: List<Site>, edit excess: Map<SiteId, Tally>, id: Sit
 }
 
 fn add_excess(edit excess: Map<SiteId, Tally>, id: SiteId, amount: Tally) {
+  claim every other: SiteId {
+    every measure: Measure {
+      added = if other == id { total(amount, measure) } else { 0 }
+      noted(excess, other, measure) == noted(old excess, other, measure) + added
+    }
+  }
+
   excess[id] = (excess.get(id) else Tally {}).plus(amount)
 }
