@@ -71,6 +71,44 @@ pub proof fn there_are_no_loops(network: Network, path: [Int]) {
   }
 }
 
+pub spec fn crosses(path: [Int], a: Int, b: Int) -> Bool {
+  any i in 1..path.size {
+    (path[i - 1] == a and path[i] == b) or (path[i - 1] == b and path[i] == a)
+  }
+}
+
+// The loads of all the homes whose paths use a wire.
+pub spec fn load_on(network: Network, a: Int, b: Int) -> Int {
+  all_ids(network)
+    .sum(id => if crosses(route(network, id), a, b) { load_of(network, id) } else { 0 })
+}
+
+// A wire's load is within its capacity, and is the one that's stored and shown.
+pub proof fn no_wire_is_overloaded(network: Network, from: Int, to: Int) {
+  require feeds(network, from, to)
+  claim network.sites[to].feed is some(feed) and load_on(network, from, to) <= feed.capacity
+  claim load_on(network, from, to) == network.sites[to].served.load
+
+  prove every id in all_ids(network) {
+    crosses(route(network, id), from, to) == route(network, id).has(to)
+  } by {
+    crosses_feed(network, id, from, to)
+  }
+
+  stored_load_is_real(network, to)
+  sum_same(
+    all_ids(network),
+    id => if crosses(route(network, id), from, to) { load_of(network, id) } else { 0 },
+    id => load_via(network, id, to),
+  )
+}
+
+pub spec fn all_ids(network: Network) -> [Int] { range_list(0, network.sites.size) }
+
+pub spec fn load_of(network: Network, id: Int) -> Int {
+  if is_site(network, id) and network.sites[id].kind is :home(load) { load } else { 0 }
+}
+
 // The sites from one up to its root. A feeder always serves more, which is why this ends.
 pub spec fn route(network: Network, id: Int) -> [Int] {
   decreases Int.max_value() - served_count(network, id)
@@ -147,4 +185,114 @@ proof fn was_ascending(network: Network, path: [Int], i: Int) {
 
   serves_more(network, path[i], path[i - 1])
   if i > 1 { was_ascending(network, path, i - 1) }
+}
+
+proof fn crosses_feed(network: Network, id: Int, from: Int, to: Int) {
+  require is_site(network, id), feeds(network, from, to)
+  claim crosses(route(network, id), from, to) == route(network, id).has(to)
+  decreases Int.max_value() - served_count(network, id)
+
+  if network.sites[id].feed is some(feed) {
+    serves_more(network, feed.from, id)
+    crosses_feed(network, feed.from, from, to)
+    path = route(network, id)
+    rest = route(network, feed.from)
+    prove path == [id] + rest
+    prove every i in 1..rest.size { path[i] == rest[i - 1] and path[i + 1] == rest[i] }
+    prove path[0] == id and path[1] == feed.from
+  }
+}
+
+// What site `id` draws through site `via`.
+spec fn load_via(network: Network, id: Int, via: Int) -> Int {
+  if route(network, id).has(via) { load_of(network, id) } else { 0 }
+}
+
+// Whether the route from `id` arrives at `to` from `child`.
+spec fn arrives(network: Network, id: Int, child: Int, to: Int) -> Int {
+  if feeds(network, to, child) and route(network, id).has(child) { 1 } else { 0 }
+}
+
+// A route that passes through a site, and doesn't start there, arrives from just one of its
+// children.
+proof fn arrives_once(network: Network, id: Int, to: Int) {
+  require is_site(network, id)
+  claim all_ids(network).sum(child => arrives(network, id, child, to))
+    == if id != to and route(network, id).has(to) { 1 } else { 0 }
+  decreases Int.max_value() - served_count(network, id)
+
+  if network.sites[id].feed is some(feed) {
+    serves_more(network, feed.from, id)
+    route_is_path(network, feed.from)
+    arrives_once(network, feed.from, to)
+    prove not route(network, feed.from).has(id)
+    prove every other in all_ids(network) {
+      route(network, id).has(other) == (other == id or route(network, feed.from).has(other))
+    }
+
+    sum_differs_at(
+      all_ids(network),
+      id,
+      child => arrives(network, id, child, to),
+      child => arrives(network, feed.from, child, to),
+    )
+  } else {
+    sum_bounds(all_ids(network), child => arrives(network, id, child, to), 0, 0)
+  }
+}
+
+spec fn drawn(network: Network, id: Int, child: Int, to: Int) -> Int {
+  if feeds(network, to, child) { load_via(network, id, child) } else { 0 }
+}
+
+spec fn drawn_by(network: Network, id: Int, to: Int) -> Int {
+  if id == to { 0 } else { load_via(network, id, to) }
+}
+
+spec fn drawn_through(network: Network, child: Int, to: Int) -> Int {
+  if feeds(network, to, child) { network.sites[child].served.load } else { 0 }
+}
+
+// Counts the load that reaches a site twice: home by home, and child by child.
+proof fn stored_load_is_real(network: Network, to: Int) {
+  require is_site(network, to)
+  claim all_ids(network).sum(id => load_via(network, id, to)) == network.sites[to].served.load
+  decreases served_count(network, to)
+
+  ids = all_ids(network)
+  prove every id in ids {
+    drawn_by(network, id, to) == ids.sum(child => drawn(network, id, child, to))
+  } by {
+    arrives_once(network, id, to)
+    sum_scaled(
+      ids,
+      load_of(network, id),
+      child => arrives(network, id, child, to),
+      child => drawn(network, id, child, to),
+    )
+  }
+
+  prove every child in ids {
+    drawn_through(network, child, to) == ids.sum(id => drawn(network, id, child, to))
+  } by {
+    if feeds(network, to, child) {
+      serves_more(network, to, child)
+      stored_load_is_real(network, child)
+      sum_same(ids, id => drawn(network, id, child, to), id => load_via(network, id, child))
+    } else {
+      sum_bounds(ids, id => drawn(network, id, child, to), 0, 0)
+    }
+  }
+
+  sum_by_rows_or_columns(
+    ids,
+    ids,
+    (id, child) => drawn(network, id, child, to),
+    id => drawn_by(network, id, to),
+    child => drawn_through(network, child, to),
+  )
+  sum_differs_at(ids, to, id => load_via(network, id, to), id => drawn_by(network, id, to))
+  prove ids.sum(child => drawn_through(network, child, to))
+    == network.sites.sum(site => share_for(site, to, :load))
+  prove excess_at(network.sites, to, :load) == 0
 }
