@@ -41,6 +41,11 @@ pub fn Engine.check(edit self, transaction: Transaction) -> Problem? {
 
 // Combines a transaction with the commits that are newer than its snapshot.
 pub fn Engine.commit(edit self, transaction: Transaction) -> Outcome {
+  // Only a commit that's accepted changes the map or its history.
+  claim if succeeds and result is not :committed(_, _) {
+    identical(@history, old @history) and identical(@head, old @head)
+  }
+
   if clash(@history, transaction) is some(refusal) { return :refused(refusal) }
 
   plan = Plan(@history, transaction)

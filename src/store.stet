@@ -57,6 +57,15 @@ pub fn Store.begin(edit self, crew: Str, snapshot: Version? = none) -> Transacti
 pub fn Store.check(edit self, transaction: Transaction) -> Problem? { @engine.check(transaction) }
 
 pub fn Store.commit(edit self, transaction: Transaction) -> Outcome {
+  // A commit isn't reported until a line has been added to the log, and synced after that.
+  claim if succeeds and result is :committed(_, _) {
+    io.Appender.add returned _
+      and after io.Appender.add(_, _) returned _ { io.Appender.sync returned _ }
+  }
+
+  // Nothing is added to the log unless the engine has accepted it.
+  claim before io.Appender.add(_, _) { last Engine.commit returned :committed(_, _) }
+
   var log = @take_turn()
   outcome = @engine.commit(transaction)
   if outcome is :committed(version, _) {
