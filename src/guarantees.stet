@@ -1,5 +1,5 @@
-// The spec's rules, proved of every `Network`. They speak of wires and paths, with no direction and
-// no stored totals, so they don't share the engine's idea of what's valid.
+// The spec's rules, proved of every `Network`. They speak of undirected wires, paths and the loads
+// of homes, and so don't rely on the totals that the engine checks.
 import ./network { Measure, Network, excess_at, own_share, share_for, total }
 
 pub spec fn is_site(network: Network, id: Int) -> Bool { 0 <= id < network.sites.size }
@@ -37,7 +37,6 @@ pub proof fn connected_homes_are_supplied(network: Network, home: Int, neighbor:
 
   route_is_path(network, home)
   serves_itself(network, home)
-  if feeds(network, home, neighbor) { serves_more(network, home, neighbor) }
   supplied_by_root(network, home)
 }
 
@@ -49,6 +48,8 @@ pub proof fn supply_paths_are_unique(network: Network, start: Int, path: [Int]) 
 
   if path.size > 1 {
     supply_paths_are_unique(network, path[1], path[1..])
+
+    // The second site is fed by the third, or is the transformer, so the start can't feed it.
     prove feeds(network, path[1], start)
     serves_more(network, path[1], start)
   }
@@ -67,6 +68,7 @@ pub proof fn there_are_no_loops(network: Network, path: [Int]) {
     was_ascending(network, path, last)
     if feeds(network, path[0], path[last]) { serves_more(network, path[0], path[last]) }
   } else {
+    // Both ends have their one feeder already, so neither can feed the other.
     prove feeds(network, path[1], path[0]) and feeds(network, path[last - 1], path[last])
   }
 }
@@ -96,11 +98,6 @@ pub proof fn no_wire_is_overloaded(network: Network, from: Int, to: Int) {
   }
 
   stored_load_is_real(network, to)
-  sum_same(
-    all_ids(network),
-    id => if crosses(route(network, id), from, to) { load_of(network, id) } else { 0 },
-    id => load_via(network, id, to),
-  )
 }
 
 pub spec fn all_ids(network: Network) -> [Int] { range_list(0, network.sites.size) }
@@ -160,10 +157,7 @@ proof fn supplied_by_root(network: Network, id: Int) {
     and network.sites[root].kind == :transformer
   decreases Int.max_value() - served_count(network, id)
 
-  if network.sites[id].feed is some(feed) {
-    serves_more(network, feed.from, id)
-    supplied_by_root(network, feed.from)
-  }
+  if network.sites[id].feed is some(feed) { supplied_by_root(network, feed.from) }
 }
 
 // Each site has one feeder, so a path that has gone away from the root can't turn back.
@@ -195,11 +189,6 @@ proof fn crosses_feed(network: Network, id: Int, from: Int, to: Int) {
   if network.sites[id].feed is some(feed) {
     serves_more(network, feed.from, id)
     crosses_feed(network, feed.from, from, to)
-    path = route(network, id)
-    rest = route(network, feed.from)
-    prove path == [id] + rest
-    prove every i in 1..rest.size { path[i] == rest[i - 1] and path[i + 1] == rest[i] }
-    prove path[0] == id and path[1] == feed.from
   }
 }
 
@@ -225,10 +214,6 @@ proof fn arrives_once(network: Network, id: Int, to: Int) {
     serves_more(network, feed.from, id)
     route_is_path(network, feed.from)
     arrives_once(network, feed.from, to)
-    prove not route(network, feed.from).has(id)
-    prove every other in all_ids(network) {
-      route(network, id).has(other) == (other == id or route(network, feed.from).has(other))
-    }
 
     sum_differs_at(
       all_ids(network),
@@ -236,8 +221,6 @@ proof fn arrives_once(network: Network, id: Int, to: Int) {
       child => arrives(network, id, child, to),
       child => arrives(network, feed.from, child, to),
     )
-  } else {
-    sum_bounds(all_ids(network), child => arrives(network, id, child, to), 0, 0)
   }
 }
 
