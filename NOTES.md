@@ -19,3 +19,19 @@
    plan was sound alone.
 6. A commit that was reported is never lost, and a crash never leaves part of one.
 7. A home loses its supply only when one crew's own plan takes away its last wire.
+
+## Other rules
+- A wire is known by its two ends, in either order, so two sites have at most one wire between them.
+- Power may pass through a home to other sites. A transformer has no capacity of its own.
+- Only the combined network is judged. A plan that's unsound on its snapshot commits if newer commits
+  have made it sound, and its edits may come in any order.
+- A wire counts as changed even if a later commit changed it back, or the other crew made the very
+  same change. An edit that a crew undoes within its own transaction doesn't count.
+- Two crews may add the same site, and then it's one site. If its kind or load differs, the later
+  commit is refused.
+- A refusal gives one problem: a clash first, then a loop, a stranded home, and last an overload.
+- The commit that's named is the one since which the plan has had that problem. If several added
+  load to a wire, it's the one that tipped it over. None is named if the plan has that problem alone.
+- A refusal ends the transaction. A commit that changes nothing makes no version.
+- An unsound `check` doesn't change the exit code. A transaction that's still open when the script
+  ends is a mistake, and isn't stored.
