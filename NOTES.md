@@ -31,7 +31,11 @@
   commit is refused.
 - A refusal gives one problem: a clash first, then a loop, a stranded home, and last an overload.
 - The commit that's named is the one since which the plan has had that problem. If several added
-  load to a wire, it's the one that tipped it over. None is named if the plan has that problem alone.
+  load to a wire, it's the one that tipped it over. If several changed the same wire as the plan,
+  it's the first since the snapshot. None is named if the plan has that problem alone.
+- Where a plan would have left loops or unsupplied homes on an earlier version, a wire's load there
+  is that of the homes that have no supply without it. So the commit that brought power to a thin
+  wire, or took away its homes' other path, is the one that tipped it over.
 - A refusal ends the transaction. A commit that changes nothing makes no version.
 - An unsound `check` doesn't change the exit code. A transaction that's still open when the script
   ends is a mistake, and isn't stored.

@@ -115,24 +115,27 @@ fn has_fault(network: Network, plan: Plan, fault: Fault, found_by: Survey) -> Bo
   match fault {
     :loop(path) | :tie(path) => gaps_in(path, network, plan.change).is_empty()
     :stranded(home) => plan.strands(Survey(network, plan.change, [home]), home)
-    :overload(site) => {
-      feeder = found_by.path_from(site)[1]
-      survey = Survey(network, plan.change, [site, feeder])
-      is_overloaded_by(survey, site, feeder) or is_overloaded_by(survey, feeder, site)
-    }
+    :overload(site) => overloads(network, plan.change, site, found_by.path_from(site)[1])
   }
 }
 
-fn is_overloaded_by(survey: Survey, site: SiteId, feeder: SiteId) -> Bool {
-  survey.sites[site].feed?.from == feeder and survey.sites[site].is_overloaded()
+// Whether a wire is too thin for the homes that depend on it. The changed network may have loops
+// and dead trees, where a survey's totals aren't loads, so this looks at what a cut would strand.
+fn overloads(network: Network, change: Change, a: SiteId, b: SiteId) -> Bool {
+  wire = Wire.between(a, b)
+  capacity = change.capacity(network, wire) else return false
+  var with_cut = copy change
+  with_cut.wires[wire] = none
+  survey = Survey(network, with_cut)
+  (first, second) = (survey.root_of(a), survey.root_of(b))
+  (live, dead) = if first.kind is :transformer { (first, second) } else { (second, first) }
+  live.kind is :transformer and dead.kind is not :transformer and dead.served.load > capacity
 }
 
 fn gaps_in(path: [SiteId], network: Network, change: Change) -> Set<Size> {
   var gaps = Set<Size>()
   for i in 1..path.size {
-    wire = Wire.between(path[i - 1], path[i])
-    capacity = if change.wires.get(wire) is some(set) { set } else { network.capacity(wire) }
-    if capacity is none { gaps.add(i - 1) }
+    if change.capacity(network, Wire.between(path[i - 1], path[i])) is none { gaps.add(i - 1) }
   }
 
   gaps

@@ -70,7 +70,7 @@ fn clash(history: History, transaction: Transaction) -> Refusal? {
   }
 
   for ends, _ in transaction.wires {
-    if last_change(history, ends) is some(version) and version > transaction.snapshot {
+    if first_change(history, ends, transaction.snapshot) is some(version) {
       return Refusal { problem: :wire_clash(ends), culprit: version }
     }
   }
@@ -78,8 +78,8 @@ fn clash(history: History, transaction: Transaction) -> Refusal? {
   none
 }
 
-fn last_change(history: History, ends: Ends) -> Version? {
+fn first_change(history: History, ends: Ends, snapshot: Version) -> Version? {
   a = try history.id_at(ends.a, history.latest())
   b = try history.id_at(ends.b, history.latest())
-  history.revisions_of(Wire.between(a, b)).last()?.version
+  history.first_change_after(Wire.between(a, b), snapshot)
 }

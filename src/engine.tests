@@ -118,6 +118,31 @@ test "the culprit is neither a harmless commit nor one that was undone" {
   expect engine.commit(crew_at(engine, 1, "+P1 H4 5")) == refused(overload(["T1", "P1"], 13, 10), 4)
 }
 
+// Commits plans one after another, and then one that was made on version 1.
+fn after_each_of(plans: [Str], late_plan: Str) -> Outcome {
+  var engine = hillside()
+  for plan in plans {
+    expect engine.commit(crew_at(engine, engine.history.latest(), plan)) is :committed(_, _)
+  }
+
+  engine.commit(crew_at(engine, 1, late_plan))
+}
+
+test "of several commits that changed a wire, the first since the snapshot is named" {
+  expect after_each_of(["+T2 P4 1", "-P1 P3", "+P1 P3 10"], "-P1 P3")
+    == refused(:wire_clash(Ends("P1", "P3")), 3)
+}
+
+test "a wire isn't overloaded until it has a supply" {
+  expect after_each_of(["+T2 P4 10"], each("+P4 H3 3", "P5, +P5 P3 1, +P4 H3 3"))
+    == refused(overload(["T2", "P4", "H3"], 4, 3), 2)
+}
+
+test "a wire isn't overloaded by homes that have another path" {
+  expect after_each_of(["-P2 H2"], "+T2 H2 3") == refused(overload(["T2", "H2"], 4, 3), 2)
+  expect after_each_of(["-P1 H1"], "+T1 H1 3") == refused(overload(["T1", "H1"], 4, 3), 2)
+}
+
 test "nobody else is blamed for a plan's own fault" {
   expect race(["+P3 H3 5", "+P2 H4 3"]) == refused(overload(["T1", "P2", "H4"], 4, 3), none)
   expect race(["+P3 H3 5", "-T1 P2"]) == refused(stranded(["H2", "P2", "T1"], [1]), none)

@@ -27,7 +27,7 @@ pub data SiteRecord {
   neighbors: List<SiteId> = [],  // Every site that it has ever had a wire to.
 }
 
-pub data Revision { version: Version, capacity: Amount? }
+data Revision { version: Version, capacity: Amount? }
 
 // The commits don't follow from each other. Only damaged or edited files can cause this.
 pub data Inconsistent { version: Version }
@@ -56,14 +56,23 @@ pub fn History.id_at(self, name: Str, version: Version) -> SiteId? {
   if @sites[id].added_in <= version { id } else { none }
 }
 
-pub fn History.revisions_of(self, wire: Wire) -> [Revision] {
+fn History.revisions_of(self, wire: Wire) -> [Revision] {
   if @revisions.get(wire) is some(revisions) { revisions } else { [] }
+}
+
+// How many of a wire's revisions a version includes.
+fn count_through(revisions: [Revision], version: Version) -> Size {
+  revisions.partition_point(revision => revision.version <= version)
 }
 
 pub fn History.capacity_at(self, wire: Wire, version: Version) -> Amount? {
   revisions = @revisions_of(wire)
-  visible = revisions[..revisions.partition_point(revision => revision.version <= version)]
-  (try visible.last()).capacity
+  (try revisions.get(count_through(revisions, version) - 1)).capacity
+}
+
+pub fn History.first_change_after(self, wire: Wire, version: Version) -> Version? {
+  revisions = @revisions_of(wire)
+  revisions.get(count_through(revisions, version))?.version
 }
 
 // Returns each wire that was changed between two versions, with its capacity at `to`.

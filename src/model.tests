@@ -31,6 +31,8 @@ pub fn Model.neighbors(self, site: Str) -> List<Text> {
   found
 }
 
+pub fn Model.has_wire(self, site: Str) -> Bool { not @neighbors(site).is_empty() }
+
 // Every path from a site that visits no site twice.
 fn Model.paths_from(self, site: Str) -> List<List<Text>> {
   var paths: List<List<Text>> = [[site]], next = 0
@@ -49,24 +51,34 @@ pub fn Model.supply_paths(self, site: Str) -> List<List<Text>> {
   @paths_from(site).filter(path => @transformers.has(path[path.size - 1]))
 }
 
+// The loads of the homes that have no supply without this wire.
 pub fn Model.load_on(self, a: Str, b: Str) -> Int {
   var total = 0
   for home, load in @loads {
-    for path in @supply_paths(home) {
-      for i in 1..path.size {
-        if ends(path[i - 1], path[i]) == ends(a, b) { total += load }
-      }
-    }
+    paths = @supply_paths(home)
+    if not paths.is_empty() and paths.all(path => crosses(path, a, b)) { total += load }
   }
 
   total
 }
 
+fn crosses(path: [Text], a: Str, b: Str) -> Bool {
+  for i in 1..path.size {
+    if ends(path[i - 1], path[i]) == ends(a, b) { return true }
+  }
+
+  false
+}
+
+pub fn Model.is_overloaded(self, a: Str, b: Str) -> Bool {
+  @capacity(a, b) is some(capacity) and @load_on(a, b) > capacity
+}
+
 pub fn Model.is_valid(self) -> Bool {
-  for (a, b), capacity in @wires {
+  for (a, b), _ in @wires {
     // A second way between a wire's ends is a loop.
     if @paths_from(a).count(path => path[path.size - 1] == b) > 1 { return false }
-    if @load_on(a, b) > capacity { return false }
+    if @is_overloaded(a, b) { return false }
   }
 
   @transformers.all(name => @supply_paths(name).size == 1)

@@ -128,6 +128,49 @@ fn expect_real(problem: Problem, merged: Model) {
   }
 }
 
+// Whether a home has no supply once the plan is laid over a model, though it still has a wire, or
+// both sides left it one.
+fn Crew.strands(self, model: Model, home: Str) -> Bool {
+  merged = @laid_over(model)
+  merged.supply_paths(home).is_empty()
+    and (merged.has_wire(home) or (model.has_wire(home) and @own.has_wire(home)))
+}
+
+// Whether the crew would have had this very problem, if `version` had been the newest.
+fn World.would_have(self, crew: Crew, problem: Problem, version: Int) -> Bool {
+  model = @versions[version]
+  match problem {
+    :wire_clash(wire) => {
+      crew.own.capacity(wire.a, wire.b) != crew.snapshot.capacity(wire.a, wire.b)
+        and @versions[crew.transaction.snapshot..=version].any(
+          newer => newer.capacity(wire.a, wire.b) != crew.snapshot.capacity(wire.a, wire.b)
+        )
+    }
+    :site_clash(_) => panic("these crews agree on their sites")
+    :loop(path) | :tie(path) => is_wired_along(crew.laid_over(model), path)
+    :stranded(broken) => crew.strands(model, broken.sites[0])
+    :dead_end(home, _) => crew.strands(model, home)
+    :overload(overload) => {
+      [.., a, b] = overload.path else panic("a path has a wire")
+      crew.laid_over(model).is_overloaded(a, b)
+    }
+  }
+}
+
+// The commit that's named is the one since which the plan has had that problem. None is named if
+// the plan has that problem alone.
+fn World.expect_culprit(self, crew: Crew, refusal: Refusal) {
+  snapshot = crew.transaction.snapshot
+  if @would_have(crew, refusal.problem, snapshot) {
+    expect refusal.culprit is none
+    return
+  }
+
+  var since = @versions.size
+  while @would_have(crew, refusal.problem, since - 1) { since -= 1 }
+  expect since < @versions.size and refusal.culprit == since
+}
+
 fn World.expect_fair(self, crew: Crew, refusal: Refusal) {
   head = @versions[@versions.size - 1]
   expect not crew.fits(head)
@@ -170,6 +213,7 @@ fn World.race_one_crew(edit self) -> Refusal? {
         @expect_fair(crew, refusal)
       }
 
+      @expect_culprit(crew, refusal)
       if own_problem is none { return refusal }
     }
   }

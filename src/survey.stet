@@ -23,6 +23,11 @@ data Link { to: SiteId, capacity: Amount }
 // A site that has been cut loose from the other affected ones, and the wires that will join them.
 data Loose { site: Site, links: List<Link> = [] }
 
+// Returns a wire's capacity once the change is made to a network, or none if it isn't there then.
+pub fn Change.capacity(self, network: Network, wire: Wire) -> Amount? {
+  if @wires.get(wire) is some(capacity) { capacity } else { network.capacity(wire) }
+}
+
 // The survey also covers the paths above the sites in `focus`, so that it can be asked about them.
 pub fn Survey.new(network: Network, change: Change, focus: [SiteId] = []) -> Survey {
   var affected = Map<SiteId, Loose>()
@@ -117,6 +122,12 @@ pub fn Survey.path_from(self, start: SiteId) -> List<SiteId> {
   }
 
   path
+}
+
+// Returns the root of a surveyed site's tree.
+pub fn Survey.root_of(self, start: SiteId) -> Site {
+  path = @path_from(start)
+  @sites[path[path.size - 1]]
 }
 
 // Returns the sites from a surveyed one to its transformer, if it has one.
