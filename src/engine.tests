@@ -96,6 +96,14 @@ test "two crews that each leave a home a wire can't take them all" {
     == refused(stranded(["H2", "P4", "T2"], [0]), 3)
 }
 
+test "a home that loses its last wire is reported before an overload" {
+  var engine = hillside()
+  _ = engine.commit(crew_at(engine, 1, "+H2 P4 5"))
+  expect engine.commit(crew_at(engine, 2, "-H2 P4")) is :committed(3, _)
+  expect engine.commit(crew_at(engine, 2, "-H2 P2, +T2 P4 5, +P3 H3 1"))
+    == refused(stranded(["H2", "P4", "T2"], [0]), 3)
+}
+
 test "a crew can disconnect a home by taking its last wire" {
   expect race(["-P2 H2"]) is :committed(2, _)
 }

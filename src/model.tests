@@ -1,15 +1,16 @@
 // A slow, obvious model of a valid network. It's written from the spec, and shares no code with the
 // engine: it lists every path through the whole network.
+import ./network { Kind }
 
-pub data Model {
-  transformers: Set<Text> = Set(),
-  loads: Map<Text, Int> = Map(),  // Each home's. Any other name is a pole.
-  wires: Map<(Text, Text), Int> = Map(),
-}
+pub data Model { kinds: Map<Text, Kind> = Map(), wires: Map<(Text, Text), Int> = Map() }
 
 pub fn ends(a: Str, b: Str) -> (Text, Text) {
   if a < b { (a, b) } else { (b, a) }
 }
+
+pub fn Model.is_transformer(self, site: Str) -> Bool { @kinds.get(site) is some(:transformer) }
+
+pub fn Model.is_home(self, site: Str) -> Bool { @kinds.get(site) is some(:home(_)) }
 
 pub fn Model.capacity(self, a: Str, b: Str) -> Int? { @wires.get(ends(a, b)) }
 
@@ -48,13 +49,14 @@ fn Model.paths_from(self, site: Str) -> List<List<Text>> {
 }
 
 pub fn Model.supply_paths(self, site: Str) -> List<List<Text>> {
-  @paths_from(site).filter(path => @transformers.has(path[path.size - 1]))
+  @paths_from(site).filter(path => @is_transformer(path[path.size - 1]))
 }
 
 // The loads of the homes that have no supply without this wire.
 pub fn Model.load_on(self, a: Str, b: Str) -> Int {
   var total = 0
-  for home, load in @loads {
+  for home, kind in @kinds {
+    :home(load) = kind else continue
     paths = @supply_paths(home)
     if not paths.is_empty() and paths.all(path => crosses(path, a, b)) { total += load }
   }
@@ -74,13 +76,18 @@ pub fn Model.is_overloaded(self, a: Str, b: Str) -> Bool {
   @capacity(a, b) is some(capacity) and @load_on(a, b) > capacity
 }
 
-pub fn Model.is_valid(self) -> Bool {
-  for (a, b), _ in @wires {
-    // A second way between a wire's ends is a loop.
-    if @paths_from(a).count(path => path[path.size - 1] == b) > 1 { return false }
-    if @is_overloaded(a, b) { return false }
-  }
+// A second way between a wire's ends is a loop, and so is a way between two transformers.
+pub fn Model.has_loop(self) -> Bool {
+  @wires.keys().any(((a, b)) => @paths_from(a).count(path => path[path.size - 1] == b) > 1)
+    or @kinds.any((site, _) => @is_transformer(site) and @supply_paths(site).size > 1)
+}
 
-  @transformers.all(name => @supply_paths(name).size == 1)
-    and @loads.all((home, _) => @neighbors(home).is_empty() or @supply_paths(home).size == 1)
+pub fn Model.has_overload(self) -> Bool { @wires.keys().any(((a, b)) => @is_overloaded(a, b)) }
+
+pub fn Model.is_valid(self) -> Bool {
+  not @has_loop()
+    and not @has_overload()
+    and @kinds.all(
+      (site, _) => not (@is_home(site) and @has_wire(site)) or @supply_paths(site).size == 1
+    )
 }

@@ -87,6 +87,8 @@ pub fn Site.unwired(kind: Kind) -> Site {
   Site { kind, feed: none, served }
 }
 
+pub fn Site.is_wired(self) -> Bool { @feed is not none or @served.sites > 1 }
+
 pub fn Site.is_overloaded(self) -> Bool { @feed is some(feed) and @served.load > feed.capacity }
 
 // Whether this is the root of a tree that has a wired home in it, but no transformer.

@@ -54,19 +54,20 @@ pub fn Plan.name_of(self, history: History, id: SiteId) -> Str {
   if id < history.sites.size { history.sites[id].name } else { @new_names[id - history.sites.size] }
 }
 
-// Returns what's wrong with the network that a survey of this plan describes.
+// Returns what's wrong with the network that a survey of this plan describes: a loop first, then a
+// stranded home, and last an overload.
 pub fn Plan.fault(self, survey: Survey) -> Fault? {
-  if survey.fault() is some(fault) { return fault }
-  for home in @kept_homes {
-    if @strands(survey, home) { return :stranded(home) }
+  fault = survey.fault()
+  if fault is none | some(:overload(_)) {
+    for home in @kept_homes {
+      if not survey.sites[home].is_wired() { return :stranded(home) }
+    }
   }
 
-  none
+  fault
 }
 
 // Whether a surveyed home has no supply, though it's wired or the crew meant it to be.
 pub fn Plan.strands(self, survey: Survey, home: SiteId) -> Bool {
-  site = survey.sites[home]
-  is_wired = site.feed is not none or site.served.sites > 1
-  (is_wired or @kept_homes.has(home)) and survey.supply_path(home) is none
+  (survey.sites[home].is_wired() or @kept_homes.has(home)) and survey.supply_path(home) is none
 }

@@ -7,7 +7,7 @@ import ./network { Kind }
 import ./transaction { Ends, Transaction }
 import ./view { View }
 
-// The last two aren't on the first map, so several crews may add them.
+// The last two aren't on the first map, so several crews may add them, and not all alike.
 const sites: List<(Text, Kind)> = [
   ("T1", :transformer),
   ("T2", :transformer),
@@ -24,44 +24,59 @@ const sites: List<(Text, Kind)> = [
 // A transaction, and what the model makes of it.
 data Crew { transaction: Transaction, snapshot: Model, own: Model }
 
-type World { engine: Engine, versions: List<Model>, rng: random.Rng }
+type World {
+  engine: Engine,
+  versions: List<Model>,
+  rng: random.Rng,
+  collisions: List<Problem> = [],  // Those of plans that were sound alone.
+}
 
 fn World.new(seed: u32) -> World {
-  var engine = Engine(), model = Model {}, first = Transaction("first", 0)
-  for at, (name, kind) in sites {
-    if at < sites.size - 2 { first.add_site(engine.history, name, kind) }
-    if kind is :transformer { model.transformers.add(name) }
-    if kind is :home(load) { model.loads[name] = load }
-  }
+  var world = World { engine: Engine(), versions: [Model {}], rng: random.new(seed) }
+  var first = world.begin(0)
+  for (name, kind) in sites[..sites.size - 2] { world.add_site(edit first, name, kind) }
+  expect world.commit(first).is_empty()
+  world
+}
 
-  _ = engine.commit(first)
-  World { engine, versions: [model, model], rng: random.new(seed) }
+fn World.begin(self, version: Int) -> Crew {
+  model = @versions[version]
+  Crew { transaction: Transaction("crew", version), snapshot: model, own: model }
+}
+
+fn World.add_site(self, edit crew: Crew, name: Str, kind: Kind) {
+  crew.transaction.add_site(@engine.history, name, kind)
+  crew.own.kinds[name] = kind
+}
+
+// Removes a wire if the crew sees one, and otherwise adds it.
+fn World.toggle(self, edit crew: Crew, a: Str, b: Str, capacity: Int) {
+  if crew.own.capacity(a, b) is none {
+    crew.transaction.add_wire(@engine.history, Ends(a, b), capacity)
+    crew.own.set(a, b, capacity)
+  } else {
+    crew.transaction.remove_wire(@engine.history, Ends(a, b))
+    crew.own.set(a, b, none)
+  }
 }
 
 fn World.random_crew(edit self) -> Crew {
-  version = max(1, @versions.size - 1 - @rng.below(5))
-  var transaction = Transaction("crew", version), own = copy @versions[version]
+  var crew = @begin(max(1, @versions.size - 1 - @rng.below(5)))
   for _ in 0..=@rng.below(3) {
     var a = copy sites[@rng.below(sites.size)].0, b = copy sites[@rng.below(sites.size)].0
-    if @rng.below(3) == 0 and @rng.choice(own.wires.keys()) is some(wire) { (a, b) = wire }
+    if @rng.below(3) == 0 and @rng.choice(crew.own.wires.keys()) is some(wire) { (a, b) = wire }
     if a == b { continue }
-    for (name, kind) in sites {
-      is_known = @engine.history.id_at(name, version) is not none or transaction.sites.has(name)
-      if (name == a or name == b) and not is_known {
-        transaction.add_site(@engine.history, name, kind)
-      }
+    for (name, usual) in sites {
+      if (name != a and name != b) or crew.own.kinds.has(name) { continue }
+      kind: Kind = if @rng.below(4) == 0 { :home(1) } else { usual }
+      @add_site(edit crew, name, kind)
     }
 
-    capacity: Int? = if own.capacity(a, b) is none { @rng.below(6) } else { none }
-    own.set(a, b, capacity)
-    if capacity is some(amount) {
-      transaction.add_wire(@engine.history, Ends(a, b), amount)
-    } else {
-      transaction.remove_wire(@engine.history, Ends(a, b))
-    }
+    capacity = @rng.below(6)
+    @toggle(edit crew, a, b, capacity)
   }
 
-  Crew { transaction, snapshot: @versions[version], own }
+  crew
 }
 
 fn differences(before: Model, after: Model) -> List<(Text, Text)> {
@@ -71,6 +86,7 @@ fn differences(before: Model, after: Model) -> List<(Text, Text)> {
 }
 
 fn Crew.laid_over(self, take model: Model) -> Model {
+  for name, kind in @own.kinds { model.kinds[name] = kind }
   for (a, b) in differences(@snapshot, @own) { model.set(a, b, @own.capacity(a, b)) }
   model
 }
@@ -78,16 +94,43 @@ fn Crew.laid_over(self, take model: Model) -> Model {
 // Whether the result is valid, and every home that both sides left wired is still wired.
 fn Crew.fits(self, model: Model) -> Bool {
   merged = @laid_over(model)
-  merged.is_valid() and merged.loads.all((home, _) => {
-    not merged.neighbors(home).is_empty()
-      or model.neighbors(home).is_empty()
-      or @own.neighbors(home).is_empty()
+  merged.is_valid() and merged.kinds.all((site, _) => {
+    not merged.is_home(site)
+      or merged.has_wire(site)
+      or not model.has_wire(site)
+      or not @own.has_wire(site)
   })
 }
 
-fn World.clashes(self, crew: Crew, version: Int) -> Bool {
-  theirs = differences(@versions[version - 1], @versions[version])
-  differences(crew.snapshot, crew.own).any(wire => theirs.has(wire))
+// The kinds of problem, in the order in which NOTES.md says that they're reported.
+type Trouble = clash | loop | stranding | overload
+
+fn trouble_of(problem: Problem) -> Trouble {
+  match problem {
+    :wire_clash(_) | :site_clash(_) => :clash
+    :loop(_) | :tie(_) => :loop
+    :stranded(_) | :dead_end(_, _) => :stranding
+    :overload(_) => :overload
+  }
+}
+
+// Every kind of problem that the crew would have if `version` were the newest, in order.
+fn World.troubles(self, crew: Crew, version: Int) -> List<Trouble> {
+  model = @versions[version]
+  merged = crew.laid_over(model)
+  Trouble.all.filter(trouble => match trouble {
+    :clash => model.kinds.any((name, kind) => merged.kinds[name] != kind)
+      or differences(crew.snapshot, crew.own).any(((a, b)) => @was_changed(crew, a, b, version))
+    :loop => merged.has_loop()
+    :stranding => merged.kinds.any((site, _) => merged.is_home(site) and crew.strands(model, site))
+    :overload => merged.has_overload()
+  })
+}
+
+// Whether any commit since the crew's snapshot, up to `version`, changed a wire.
+fn World.was_changed(self, crew: Crew, a: Str, b: Str, version: Int) -> Bool {
+  newer = @versions[crew.transaction.snapshot..=version]
+  newer.any(model => model.capacity(a, b) != crew.snapshot.capacity(a, b))
 }
 
 fn is_wired_along(model: Model, path: [Text]) -> Bool {
@@ -105,17 +148,17 @@ fn expect_real(problem: Problem, merged: Model) {
       expect path.size > 3 and Set.of(path).size == path.size - 1
     }
     :tie(path) => expect merged.supply_paths(path[0]).has(path)
-      and merged.transformers.has(path[0])
+      and merged.is_transformer(path[0])
       and path.size > 1
     :stranded(broken) => {
       path = broken.sites
-      expect merged.loads.has(path[0]) and merged.supply_paths(path[0]).is_empty()
-      expect merged.transformers.has(path[path.size - 1]) and not broken.gaps.is_empty()
+      expect merged.is_home(path[0]) and merged.supply_paths(path[0]).is_empty()
+      expect merged.is_transformer(path[path.size - 1]) and not broken.gaps.is_empty()
       for i in 1..path.size {
         expect broken.gaps.has(i - 1) == (merged.capacity(path[i - 1], path[i]) is none)
       }
     }
-    :dead_end(home, site) => expect merged.loads.has(home)
+    :dead_end(home, site) => expect merged.is_home(home)
       and merged.capacity(home, site) is not none
       and merged.supply_paths(home).is_empty()
     :overload(overload) => {
@@ -142,11 +185,9 @@ fn World.would_have(self, crew: Crew, problem: Problem, version: Int) -> Bool {
   match problem {
     :wire_clash(wire) => {
       crew.own.capacity(wire.a, wire.b) != crew.snapshot.capacity(wire.a, wire.b)
-        and @versions[crew.transaction.snapshot..=version].any(
-          newer => newer.capacity(wire.a, wire.b) != crew.snapshot.capacity(wire.a, wire.b)
-        )
+        and @was_changed(crew, wire.a, wire.b, version)
     }
-    :site_clash(_) => panic("these crews agree on their sites")
+    :site_clash(name) => model.kinds.get(name) is some(kind) and kind != crew.own.kinds[name]
     :loop(path) | :tie(path) => is_wired_along(crew.laid_over(model), path)
     :stranded(broken) => crew.strands(model, broken.sites[0])
     :dead_end(home, _) => crew.strands(model, home)
@@ -171,55 +212,41 @@ fn World.expect_culprit(self, crew: Crew, refusal: Refusal) {
   expect since < @versions.size and refusal.culprit == since
 }
 
-fn World.expect_fair(self, crew: Crew, refusal: Refusal) {
-  head = @versions[@versions.size - 1]
-  expect not crew.fits(head)
-  expect_real(refusal.problem, crew.laid_over(head))
-  if refusal.culprit is some(version) {
-    expect crew.transaction.snapshot < version < @versions.size
-    expect not crew.fits(@versions[version])
-    expect not differences(@versions[version - 1], @versions[version]).is_empty()
-  } else {
-    expect not crew.own.is_valid()
-  }
-}
-
-// Returns the refusal, if the crew's plan was valid alone and collided with another.
-fn World.race_one_crew(edit self) -> Refusal? {
-  crew = @random_crew()
+// Checks and commits a plan, and returns every kind of problem that the model finds with it.
+fn World.commit(edit self, crew: Crew) -> List<Trouble> {
   own_problem = @engine.check(crew.transaction)
   expect (own_problem is none) == crew.own.is_valid()
-  if own_problem is some(problem) { expect_real(problem, crew.own) }
-
-  head = copy @versions[@versions.size - 1]
-  var has_clash = false
-  for version in crew.transaction.snapshot + 1..@versions.size {
-    if @clashes(crew, version) { has_clash = true }
+  if own_problem is some(problem) {
+    expect trouble_of(problem) == @troubles(crew, crew.transaction.snapshot).first()
+    expect_real(problem, crew.own)
   }
 
+  head = copy @versions[@versions.size - 1]
+  merged = crew.laid_over(head)
+  troubles = @troubles(crew, @versions.size - 1)
   match @engine.commit(crew.transaction) {
     :committed(version, _) => {
-      expect version == @versions.size and not has_clash and crew.fits(head)
-      @versions.push(crew.laid_over(head))
+      expect version == @versions.size and troubles.is_empty() and crew.fits(head)
+      expect merged != head
+      @versions.push(merged)
     }
-    :unchanged => expect differences(crew.snapshot, crew.own).is_empty()
+    :unchanged => expect troubles.is_empty() and merged == head
     :refused(refusal) => {
-      if has_clash {
-        expect refusal.problem is :wire_clash(_)
-          and refusal.culprit is some(version)
-          and version > crew.transaction.snapshot
-          and @clashes(crew, version)
-      } else {
-        @expect_fair(crew, refusal)
+      expect trouble_of(refusal.problem) == troubles.first()
+      if troubles[0] != :clash {
+        expect not crew.fits(head)
+        expect_real(refusal.problem, merged)
       }
 
       @expect_culprit(crew, refusal)
-      if own_problem is none { return refusal }
+      if own_problem is none { @collisions.push(refusal.problem) }
     }
   }
 
-  none
+  troubles
 }
+
+fn World.race_one_crew(edit self) { _ = @commit(@random_crew()) }
 
 fn World.expect_every_version(edit self) {
   expect @engine.history.latest() == @versions.size - 1
@@ -241,20 +268,66 @@ fn World.expect_every_version(edit self) {
 
 test "racing crews get the model's answers" (seed: u32) {
   var world = World(seed)
-  for _ in 0..60 { _ = world.race_one_crew() }
+  for _ in 0..60 { world.race_one_crew() }
   world.expect_every_version()
 }
 
 test "a long race meets every kind of collision" {
   set_time_limit(120s)
-  var world = World(1), found = List<Problem>()
-  for _ in 0..5000 {
-    if world.race_one_crew() is some(refusal) { found.push(refusal.problem) }
-  }
+  var world = World(1)
+  for _ in 0..5000 { world.race_one_crew() }
 
+  found = world.collisions
   expect found.any(problem => problem is :wire_clash(_))
   expect found.any(problem => problem is :loop(_))
   expect found.any(problem => problem is :tie(_))
   expect found.any(problem => problem is :stranded(_))
   expect found.any(problem => problem is :overload(_))
+}
+
+// Random plans seldom have several problems at once, so these are tried in every combination.
+// On their map, T1 feeds P1 and P2. P1 feeds H1, and H2 is between P2 and P3.
+const first_wires: List<(Text, Text, Int)> = [
+  ("T1", "P1", 5),
+  ("T1", "P2", 5),
+  ("P1", "H1", 5),
+  ("P2", "H2", 5),
+  ("H2", "P3", 5),
+]
+
+const edits: List<(Text, Text, Int)> = [
+  ("P2", "H2", 5),
+  ("H2", "P3", 5),
+  ("T2", "P3", 5),
+  ("P1", "P2", 5),
+  ("P1", "H1", 5),
+  ("T1", "H1", 0),
+]
+
+// A crew on version 2 that makes those of the edits whose bits are set.
+fn World.crew_with(self, bits: Int) -> Crew {
+  var crew = @begin(2)
+  for at, (a, b, capacity) in edits {
+    if ((bits >> at) & 1) == 1 { @toggle(edit crew, a, b, capacity) }
+  }
+
+  crew
+}
+
+test "a plan with several problems is told the first" {
+  set_time_limit(120s)
+  var start = World(0), builder = start.begin(1), met = Set<(Trouble, Trouble)>()
+  for (a, b, capacity) in first_wires { start.toggle(edit builder, a, b, capacity) }
+  expect start.commit(builder).is_empty()
+  for first in 0..1 << edits.size {
+    var after_first = copy start
+    if not after_first.commit(start.crew_with(first)).is_empty() { continue }
+    for second in 0..1 << edits.size {
+      var world = copy after_first
+      troubles = world.commit(start.crew_with(second))
+      for i in 1..troubles.size { met.add((troubles[0], troubles[i])) }
+    }
+  }
+
+  expect met.size == 6  // That's every pair of the four kinds.
 }

@@ -23,11 +23,7 @@ fn unwired_network() -> Network {
 // Each site's name is its number.
 fn unwired_model() -> Model {
   var model = Model {}
-  for id, kind in kinds {
-    if kind is :transformer { model.transformers.add("{id}") }
-    if kind is :home(load) { model.loads["{id}"] = load }
-  }
-
+  for id, kind in kinds { model.kinds["{id}"] = kind }
   model
 }
 
