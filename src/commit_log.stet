@@ -16,7 +16,11 @@ pub data Scan { commits: List<Commit> = [], size: Size = 0 }
 
 fn checksum(text: [u8]) -> Text { crc.crc32c(0, text).hex(checksum_digits) }
 
-fn sealed(text: Str) -> Text { "{checksum(text)} {text}\n" }
+fn sealed(text: Str) -> Text {
+  claim unsealed(result) == text.bytes
+
+  "{checksum(text)} {text}\n"
+}
 
 // Returns what a line holds, if it's whole.
 fn unsealed(line: [u8]) -> [u8]? {
@@ -25,7 +29,12 @@ fn unsealed(line: [u8]) -> [u8]? {
   if digits == checksum(text).bytes { text } else { none }
 }
 
-pub fn line_for(commit: Commit) -> Text { sealed(json.encode(commit)) }
+pub fn line_for(commit: Commit) -> Text {
+  // The line passes its checksum, and what it holds reads back as this commit.
+  claim unsealed(result) is some(text) and json.spells(text, commit)
+
+  sealed(json.encode(commit))
+}
 
 // Reads the lines that follow the header. A commit is synced before the next is written, so only
 // the last can be torn, and a bad line with a whole one after it is damage.

@@ -28,6 +28,8 @@ pub fn Engine.view_at(self, version: Version?) -> View {
 
 // Takes in commits that have been accepted already.
 pub fn Engine.catch_up(edit self, take commits: List<Commit>) {
+  claim if succeeds { @history.commits == old @history.commits + commits }
+
   for commit in take commits { @history.add(commit) }
   @head.move_to(@history, @history.latest())
 }
@@ -44,6 +46,12 @@ pub fn Engine.commit(edit self, transaction: Transaction) -> Outcome {
   // Only a commit that's accepted changes the map or its history.
   claim if succeeds and result is not :committed(_, _) {
     identical(@history, old @history) and identical(@head, old @head)
+  }
+
+  // That adds this transaction to the history, as the version that's reported.
+  claim if succeeds and result is :committed(version, _) {
+    @history.commits == old @history.commits + [transaction.as_commit(old @history)]
+      and version == @history.latest()
   }
 
   if clash(@history, transaction) is some(refusal) { return :refused(refusal) }

@@ -90,6 +90,8 @@ pub fn History.wires_changed(self, from: Version, to: Version) -> Map<Wire, Amou
 
 // After a failure, the history holds part of the commit and mustn't be used.
 pub fn History.add(edit self, take commit: Commit) {
+  claim if succeeds { @commits == old @commits + [commit] }
+
   version = @latest() + 1
   if commit.version != version or commit.snapshot >= version { fail Inconsistent { version } }
 

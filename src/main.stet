@@ -10,6 +10,9 @@ import ./session { Misstep, Session }
 import ./store { StoreError }
 import ./transaction { Mistake }
 
+// Nothing else appends to a log, so the claims on `Store.commit` cover every commit's line.
+claim never uses io.Appender.add except [store.Store.commit]
+
 // Keeps a versioned map of a power network, and refuses rewiring plans that collide.
 data Options { command: Command }
 

@@ -57,14 +57,22 @@ pub fn Store.begin(edit self, crew: Str, snapshot: Version? = none) -> Transacti
 pub fn Store.check(edit self, transaction: Transaction) -> Problem? { @engine.check(transaction) }
 
 pub fn Store.commit(edit self, transaction: Transaction) -> Outcome {
-  // A commit isn't reported until a line has been added to the log, and synced after that.
-  claim if succeeds and result is :committed(_, _) {
-    io.Appender.add returned _
-      and after io.Appender.add(_, _) returned _ { io.Appender.sync returned _ }
+  // A commit isn't reported until its own line has been added to the log, and synced after that.
+  claim if succeeds and result is :committed(version, _) {
+    @engine.history.commits.last() is some(commit)
+      and commit.version == version
+      and transaction.is_recorded_by(commit)
+      and any io.Appender.add(_, line) returned _ { line == commit_log.line_for(commit).bytes }
   }
 
-  // Nothing is added to the log unless the engine has accepted it.
+  claim if succeeds {
+    after io.Appender.add(_, _) returned _ { io.Appender.sync returned _ }
+  }
+
+  // Nothing else is added to the log, and that line isn't cut off again.
   claim before io.Appender.add(_, _) { last Engine.commit returned :committed(_, _) }
+  claim io.Appender.add.calls.size <= 1
+  claim before io.Appender.cut_to(_, _) { not io.Appender.add called }
 
   var log = @take_turn()
   outcome = @engine.commit(transaction)

@@ -51,8 +51,21 @@ pub fn Transaction.capacity(self, history: History, ends: Ends) -> Amount? {
   if @wires.get(ends) is some(capacity) { capacity } else { @snapshot_capacity(history, ends) }
 }
 
+// Whether a commit is this crew's, with all of its changes to wires and no others.
+pub spec fn Transaction.is_recorded_by(self, commit: Commit) -> Bool {
+  commit.crew == @crew
+    and commit.snapshot == @snapshot
+    and commit.wires.size == @wires.size
+    and every i, entry in @wires.entry_list() {
+      commit.wires[i] == WireEdit { a: entry.key.a, b: entry.key.b, capacity: entry.value }
+    }
+}
+
 // The next commit, if the history allows it. Sites that others have added since are left out.
 pub fn Transaction.as_commit(self, history: History) -> Commit {
+  claim @is_recorded_by(result)
+  claim result.version == history.latest() + 1
+
   var commit = Commit { version: history.latest() + 1, crew: @crew, snapshot: @snapshot }
   for name, kind in @sites {
     if history.id_at(name, history.latest()) is none { commit.sites.push(NewSite { name, kind }) }
