@@ -93,6 +93,14 @@ pub proof fn wires_are_feeds(forest: Forest, a: Int, b: Int) {
   claim forest.graph().are_wired(a, b) == (feeds(forest, a, b) or feeds(forest, b, a))
 }
 
+pub proof fn feeds_go_one_way(forest: Forest, from: Int, to: Int) {
+  require feed_capacity(forest.sites, from, to) is not none
+  claim feed_capacity(forest.sites, to, from) is none
+
+  serves_more(forest, from, to)
+  if feeds(forest, to, from) { serves_more(forest, to, from) }
+}
+
 spec fn is_live_or_empty(site: Site) -> Bool {
   site.feed is not none
     or site.kind == :transformer

@@ -17,7 +17,7 @@ pub data Feed { from: SiteId, capacity: Amount }
 pub data Site { kind: Kind, feed: Feed?, served: Tally }
 
 // A wire has no direction, so its ends are kept in order.
-pub data Wire { low: SiteId, high: SiteId }
+pub data Wire { low: SiteId, high: SiteId } where low < high
 
 pub type Network { pub readonly sites: List<Site> = [] }
   claim every site in @sites { keeps_rules(site, @sites.size) }
@@ -66,6 +66,15 @@ pub spec fn keeps_rules(site: Site, count: Int) -> Bool {
 
 spec fn noted(excess: Map<SiteId, Tally>, id: SiteId, measure: Measure) -> Int {
   if excess.get(id) is some(tally) { total(tally, measure) } else { 0 }
+}
+
+// Like `Wire.between`, for any two numbers.
+pub spec fn wire_between(a: Int, b: Int) -> Wire? {
+  if 0 <= min(a, b) < max(a, b) <= 1 << 56 {
+    Wire { low: min(a, b), high: max(a, b) }
+  } else {
+    none
+  }
 }
 
 pub fn Wire.between(a: SiteId, b: SiteId) -> Wire { Wire { low: min(a, b), high: max(a, b) } }

@@ -2,7 +2,14 @@
 //
 // Only the supply paths above the changed wires are visited. Whatever hangs off those paths keeps
 // its shape, so its totals stand in for it.
-import ./network { Amount, Feed, Kind, Network, Site, SiteId, Wire }
+part proofs/survey_gathering
+
+import ./forest { Forest, capacity_in, feed_capacity, feeds_go_one_way }
+import ./graph { Graph }
+import ./network {
+  Amount, Feed, Kind, Measure, Network, Site, SiteId, Wire, excess_at, share_for, total,
+  wire_between,
+}
 
 // New sites are numbered on from the network's last. A wire with no capacity is removed.
 pub data Change { new_sites: List<Kind> = [], wires: Map<Wire, Amount?> = Map() }
@@ -28,16 +35,33 @@ pub fn Change.capacity(self, network: Network, wire: Wire) -> Amount? {
   if @wires.get(wire) is some(capacity) { capacity } else { network.capacity(wire) }
 }
 
-// The survey also covers the paths above the sites in `focus`, so that it can be asked about them.
-pub fn Survey.new(network: Network, change: Change, focus: [SiteId] = []) -> Survey {
-  var affected = Map<SiteId, Loose>()
-  for wire, _ in change.wires {
-    add_path(edit affected, network, change, wire.low)
-    add_path(edit affected, network, change, wire.high)
+// The network that the change would leave, whether or not it's valid.
+pub spec fn Change.graph(self, network: Network) -> Graph {
+  opaque
+
+  claim result.kinds == network.sites.map(site => site.kind) + @new_sites
+  claim every a in 0..result.kinds.size {
+    every b in 0..result.kinds.size { result.capacity(a, b) == @capacity_between(network, a, b) }
   }
 
-  for id in focus { add_path(edit affected, network, change, id) }
+  kinds = network.sites.map(site => site.kind) + @new_sites
+  Graph.of(kinds, (a, b) => @capacity_between(network, a, b))
+}
+
+pub spec fn Change.capacity_between(self, network: Network, a: Int, b: Int) -> Amount? {
+  if wire_between(a, b) is some(wire) and @wires.get(wire) is some(capacity) { return capacity }
+  capacity_in(network.sites, a, b)
+}
+
+pub spec fn Change.touches(self, a: Int, b: Int) -> Bool {
+  wire_between(a, b) is some(wire) and @wires.has(wire)
+}
+
+// The survey also covers the paths above the sites in `focus`, so that it can be asked about them.
+pub fn Survey.new(network: Network, change: Change, focus: [SiteId] = []) -> Survey {
+  var affected = gather(network, change, focus)
   cut_loose(edit affected, network, change)
+  link_up(edit affected, network, change)
 
   var survey = Survey { sites: Map(), closing_wire: none }
   for id, loose in affected {
@@ -52,10 +76,47 @@ pub fn Survey.new(network: Network, change: Change, focus: [SiteId] = []) -> Sur
   survey
 }
 
+// Returns the sites on the paths above the changed wires and the focus.
+fn gather(network: Network, change: Change, focus: [SiteId]) -> Map<SiteId, Loose> {
+  spec forest = starting_point(network, change)
+  claim are_gathered(result, forest), include_the_change(result, change)
+
+  var affected = Map<SiteId, Loose>()
+  for wire, _ in change.wires {
+    invariant are_gathered(affected, forest)
+    invariant every done, _ in change.wires {
+      _rest.has(done) or (affected.has(done.low) and affected.has(done.high))
+    }
+
+    add_path(edit affected, network, change, wire.low)
+    add_path(edit affected, network, change, wire.high)
+  }
+
+  for id in focus {
+    invariant are_gathered(affected, forest), include_the_change(affected, change)
+
+    add_path(edit affected, network, change, id)
+  }
+
+  affected
+}
+
 // Adds the sites from `start` up to its root.
 fn add_path(edit affected: Map<SiteId, Loose>, network: Network, change: Change, start: SiteId) {
+  spec forest = starting_point(network, change)
+  proved require are_gathered(affected, forest)
+  claim are_gathered(affected, forest)
+  claim affected.has(start), every id, _ in old affected { affected.has(id) }
+
   var id = start
   while not affected.has(id) {
+    invariant are_loose(affected, forest), are_untouched(affected, forest)
+    invariant id == start or affected.has(start),
+      every other, _ in old affected { affected.has(other) }
+    invariant every other, _ in affected {
+      if forest.sites[other].feed is some(feed) { feed.from == id or affected.has(feed.from) }
+    }
+
     site = network.sites.get(id) else Site.unwired(change.new_sites[id - network.sites.size])
     affected[id] = Loose { site: Site { ..site, feed: none } }
     feed = site.feed else return
@@ -63,24 +124,86 @@ fn add_path(edit affected: Map<SiteId, Loose>, network: Network, change: Change,
   }
 }
 
-// Takes each affected site's totals off its feeder's, and lists the wires as the change leaves
-// them.
+// Takes each affected site's totals off its feeder's.
 fn cut_loose(edit affected: Map<SiteId, Loose>, network: Network, change: Change) {
-  for id in affected.keys() {
+  spec forest = starting_point(network, change)
+  proved require are_gathered(affected, forest)
+  claim affected.keys() == (old affected).keys(), are_loose(affected, forest)
+  claim have_lost(affected, forest, affected.keys()), have_no_links(affected)
+
+  ids = affected.keys()
+  for at, id in ids {
+    invariant affected.keys() == ids, are_loose(affected, forest)
+    invariant have_lost(affected, forest, ids[..at]), have_no_links(affected)
+
     site = network.sites.get(id) else continue
     feed = site.feed else continue
     edit feeder = affected[feed.from].site
     feeder.served = feeder.served.minus(site.served)
-    wire = Wire.between(id, feed.from)
-    if not change.wires.has(wire) { add_links(edit affected, wire, feed.capacity) }
-  }
-
-  for wire, capacity in change.wires {
-    if capacity is some(amount) { add_links(edit affected, wire, amount) }
   }
 }
 
-fn add_links(edit affected: Map<SiteId, Loose>, wire: Wire, capacity: Amount) {
+// Links the affected sites by the wires between them, as the change leaves those.
+fn link_up(edit affected: Map<SiteId, Loose>, network: Network, change: Change) {
+  spec forest = starting_point(network, change)
+  spec graph = change.graph(network)
+  proved require are_loose(affected, forest), have_no_links(affected)
+  proved require include_the_change(affected, change)
+  claim have_same_sites(affected, old affected)
+  claim links_are_real(affected, graph), links_are_complete(affected, graph)
+
+  ids = affected.keys()
+  for at, id in ids {
+    invariant have_same_sites(affected, old affected), links_are_real(affected, graph)
+    invariant every a: SiteId {
+      every b: SiteId {
+        is_linked(affected, a, b)
+          == (is_kept_feed(network, change, ids[..at], a, b)
+            or is_kept_feed(network, change, ids[..at], b, a))
+      }
+    }
+
+    feed = network.sites.get(id)?.feed else continue
+    proof feeds_go_one_way(Forest.of(network.sites), feed.from, id)
+    wire = Wire.between(id, feed.from)
+    if not change.wires.has(wire) {
+      add_links(edit affected, wire, feed.capacity, proof_only(graph))
+    }
+  }
+
+  for wire, capacity in change.wires {
+    invariant have_same_sites(affected, old affected), links_are_real(affected, graph)
+    invariant every a: SiteId {
+      every b: SiteId {
+        is_linked(affected, a, b)
+          == if wire_between(a, b) is some(changed) and change.wires.get(changed) is some(set) {
+            set is not none and not _rest.has(changed)
+          } else {
+            is_kept_feed(network, change, ids, a, b) or is_kept_feed(network, change, ids, b, a)
+          }
+      }
+    }
+
+    if capacity is some(amount) { add_links(edit affected, wire, amount, proof_only(graph)) }
+  }
+}
+
+fn add_links(
+  edit affected: Map<SiteId, Loose>,
+  wire: Wire,
+  capacity: Amount,
+  graph: ProofOnly<Graph>,
+) {
+  proved require graph.capacity(wire.low, wire.high) == capacity, links_are_real(affected, graph)
+  proved require not is_linked(affected, wire.low, wire.high),
+    not is_linked(affected, wire.high, wire.low)
+  claim have_same_sites(affected, old affected), links_are_real(affected, graph)
+  claim every a: SiteId {
+    every b: SiteId {
+      is_linked(affected, a, b) == (is_linked(old affected, a, b) or wire_between(a, b) == wire)
+    }
+  }
+
   affected[wire.low].links.push(Link { to: wire.high, capacity })
   affected[wire.high].links.push(Link { to: wire.low, capacity })
 }
