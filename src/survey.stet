@@ -2,10 +2,10 @@
 //
 // Only the supply paths above the changed wires are visited. Whatever hangs off those paths keeps
 // its shape, so its totals stand in for it.
-part proofs/survey_gathering
+part proofs/survey_gathering, proofs/survey_spreading
 
 import ./forest { Forest, capacity_in, feed_capacity, feeds_go_one_way }
-import ./graph { Graph }
+import ./graph { Graph, Walk }
 import ./network {
   Amount, Feed, Kind, Measure, Network, Site, SiteId, Wire, excess_at, share_for, total,
   wire_between,
@@ -63,15 +63,7 @@ pub fn Survey.new(network: Network, change: Change, focus: [SiteId] = []) -> Sur
   cut_loose(edit affected, network, change)
   link_up(edit affected, network, change)
 
-  var survey = Survey { sites: Map(), closing_wire: none }
-  for id, loose in affected {
-    if loose.site.kind is :transformer { survey.spread_from(id, affected) }
-  }
-
-  for id, _ in affected {
-    if not survey.sites.has(id) { survey.spread_from(id, affected) }
-  }
-
+  var survey = Survey.of_trees(affected, proof_only(change.graph(network)))
   survey.add_up()
   survey
 }
@@ -208,22 +200,116 @@ fn add_links(
   affected[wire.high].links.push(Link { to: wire.low, capacity })
 }
 
+// Grows a tree from each transformer, and then from any sites that those didn't reach.
+fn Survey.of_trees(affected: Map<SiteId, Loose>, graph: ProofOnly<Graph>) -> Survey {
+  proved require are_linked_up(affected, graph)
+  claim result.has_spread(affected, graph, result.sites.size)
+  claim every id, _ in affected { result.sites.has(id) }
+
+  var survey = Survey { sites: Map(), closing_wire: none }
+  for id, loose in affected {
+    invariant survey.has_spread(affected, graph, survey.sites.size)
+    invariant every other, _ in affected {
+      if graph.is_transformer(other) { survey.sites.has(other) == not _rest.has(other) }
+    }
+
+    if loose.site.kind is :transformer { survey.spread_from(id, affected, graph) }
+  }
+
+  for id, _ in affected {
+    invariant survey.has_spread(affected, graph, survey.sites.size)
+    invariant has_every_transformer(survey.sites, affected)
+    invariant every other, _ in affected { _rest.has(other) or survey.sites.has(other) }
+
+    if not survey.sites.has(id) { survey.spread_from(id, affected, graph) }
+  }
+
+  survey
+}
+
 // Grows a tree from `root`, breadth first. It never grows into a transformer.
-fn Survey.spread_from(edit self, root: SiteId, affected: Map<SiteId, Loose>) {
+fn Survey.spread_from(
+  edit self,
+  root: SiteId,
+  affected: Map<SiteId, Loose>,
+  graph: ProofOnly<Graph>,
+) {
+  proved require are_linked_up(affected, graph), @has_spread(affected, graph, @sites.size)
+  proved require not @sites.has(root),
+    graph.is_transformer(root) or has_every_transformer(@sites, affected)
+  claim @has_spread(affected, graph, @sites.size), @sites.has(root)
+  claim every id: SiteId {
+    if (old @sites).has(id) { @sites.has(id) }
+  }
+
+  claim every id: SiteId {
+    if @sites.has(id) and graph.is_transformer(id) { id == root or (old @sites).has(id) }
+  }
+
   var next = @sites.size
   @sites[root] = affected[root].site
   while next < @sites.size {
-    id = @sites.key_at(next)
-    feeder = @sites.value_at(next).feed?.from
+    invariant old @sites.size <= next <= @sites.size, rank(@sites, root) == old @sites.size
+    invariant @has_spread(affected, graph, next), are_fed_by_first(@sites, next)
+    invariant is_one_tree_from(@sites, old @sites.size)
+    invariant every id: SiteId {
+      if (old @sites).has(id) { @sites.has(id) }
+    }
+
+    invariant every id: SiteId {
+      if @sites.has(id) and graph.is_transformer(id) { id == root or (old @sites).has(id) }
+    }
+
+    @follow_links(next, affected, graph, proof_only(root))
     next += 1
-    for link in affected[id].links {
-      if link.to == feeder { continue }
-      site = affected[link.to].site
-      if site.kind is :transformer or @sites.has(link.to) {
-        @closing_wire = @closing_wire else Wire.between(id, link.to)
-      } else {
-        @sites[link.to] = Site { ..site, feed: Feed { from: id, capacity: link.capacity } }
+  }
+}
+
+// Adds the neighbors of the site at position `at` to the tree that's growing from `root`.
+fn Survey.follow_links(
+  edit self,
+  at: Size,
+  affected: Map<SiteId, Loose>,
+  graph: ProofOnly<Graph>,
+  root: ProofOnly<SiteId>,
+) {
+  spec start = rank(old @sites, root)
+  proved require are_linked_up(affected, graph), 0 <= start <= at < @sites.size
+  proved require @has_spread(affected, graph, at),
+    are_fed_by_first(@sites, at),
+    is_one_tree_from(@sites, start)
+  proved require graph.is_transformer(root) or has_every_transformer(@sites, affected)
+  claim @has_spread(affected, graph, at + 1),
+    are_fed_by_first(@sites, at + 1),
+    is_one_tree_from(@sites, start)
+  claim only_gained_branches(@sites, old @sites)
+
+  id = @sites.key_at(at)
+  feeder = @sites.value_at(at).feed?.from
+  links = affected[id].links
+  proof unfold links_are_real(affected, graph)
+  for done, link in links {
+    invariant @has_spread(affected, graph, at), are_fed_by_first(@sites, at + 1)
+    invariant is_one_tree_from(@sites, start), only_gained_branches(@sites, old @sites)
+    invariant every i in done..links.size { feeder_of(@sites, links[i].to) != id }
+    invariant every i in 0..done {
+      @closing_wire is not none or is_branch(@sites, id, links[i].to)
+    }
+
+    if link.to == feeder { continue }
+    site = affected[link.to].site
+    if site.kind is :transformer or @sites.has(link.to) {
+      proof if @closing_wire is none {
+        if rank(@sites, link.to) >= start {
+          closes_a_loop(@sites, graph, start, [Int(id), Int(link.to)])
+        } else if not @sites.has(link.to) {
+          ties_transformers(@sites, graph, root, [Int(link.to), Int(id)])
+        }
       }
+
+      @closing_wire = @closing_wire else Wire.between(id, link.to)
+    } else {
+      @sites[link.to] = Site { ..site, feed: Feed { from: id, capacity: link.capacity } }
     }
   }
 }

@@ -94,7 +94,7 @@ spec fn links_are_real(affected: Map<SiteId, Loose>, graph: Graph) -> Bool {
   opaque
   every id, loose in affected {
     (every link in loose.links {
-      affected.has(link.to) and graph.capacity(id, link.to) == link.capacity
+      link.to != id and affected.has(link.to) and graph.capacity(id, link.to) == link.capacity
     })
       and every j in 0..loose.links.size {
         every i in 0..j { loose.links[i].to != loose.links[j].to }
