@@ -64,6 +64,15 @@ pub spec fn keeps_rules(site: Site, count: Int) -> Bool {
   }
 }
 
+pub spec fn patched(sites: [Site], patch: Map<SiteId, Site>) -> [Site] {
+  opaque
+
+  claim result.size == sites.size
+  claim every id in 0..sites.size { result[id] == (patch.get(id) else sites[id]) }
+
+  range_list(0, sites.size).map(id => patch.get(id) else sites[id])
+}
+
 spec fn noted(excess: Map<SiteId, Tally>, id: SiteId, measure: Measure) -> Int {
   if excess.get(id) is some(tally) { total(tally, measure) } else { 0 }
 }

@@ -2,13 +2,16 @@
 //
 // Only the supply paths above the changed wires are visited. Whatever hangs off those paths keeps
 // its shape, so its totals stand in for it.
-part proofs/survey_gathering, proofs/survey_spreading
+part proofs/survey_gathering, proofs/survey_spreading, proofs/survey_totals
 
-import ./forest { Forest, capacity_in, feed_capacity, feeds_go_one_way }
-import ./graph { Graph, Walk }
+import ./forest {
+  Forest, capacity_in, feed_capacity, feeds_go_one_way, graph_of, is_forest,
+  valid_just_if_each_site_is_sound, wired_just_if_not_alone,
+}
+import ./graph { Graph, Walk, same_wires_make_the_same_graph }
 import ./network {
-  Amount, Feed, Kind, Measure, Network, Site, SiteId, Wire, excess_at, share_for, total,
-  wire_between,
+  Amount, Feed, Kind, Measure, Network, Site, SiteId, Wire, excess_at, keeps_rules, own_share,
+  patched, share_for, total, wire_between,
 }
 
 // New sites are numbered on from the network's last. A wire with no capacity is removed.
@@ -59,13 +62,56 @@ pub spec fn Change.touches(self, a: Int, b: Int) -> Bool {
 
 // The survey also covers the paths above the sites in `focus`, so that it can be asked about them.
 pub fn Survey.new(network: Network, change: Change, focus: [SiteId] = []) -> Survey {
+  spec graph = change.graph(network)
+
+  // The survey finds a fault just if the whole changed network isn't valid.
+  claim result.is_sound() == graph.is_valid()
+
+  // Otherwise its sites are a patch that makes exactly this change.
+  claim if graph.is_valid() and change.new_sites.is_empty() {
+    graph_of(patched(network.sites, result.sites)) == graph
+  }
+
+  claim if graph.is_valid() {
+    every id, site in result.sites { site.is_wired() == graph.has_wire(id) }
+  }
+
+  spec forest = starting_point(network, change)
   var affected = gather(network, change, focus)
   cut_loose(edit affected, network, change)
   link_up(edit affected, network, change)
-
-  var survey = Survey.of_trees(affected, proof_only(change.graph(network)))
+  var survey = Survey.of_trees(affected, proof_only(graph))
+  spec grown = survey.sites
+  prove are_regrown(grown, affected, forest)
+  proof grown_sites_count_themselves(grown, affected, forest)
   survey.add_up()
+
+  proof if survey.closing_wire is none {
+    sites = survey.sites
+    whole = patched(forest.sites, sites)
+    prove every id: SiteId {
+      rank(sites, id) == rank(grown, id) and feeder_of(sites, id) == feeder_of(grown, id)
+    }
+
+    prove are_trees(sites, graph)
+    prove stand_in_for(sites, affected, forest)
+    prove every id in 0..whole.size {
+      every measure: Measure { excess_at(whole, id, measure) == 0 }
+    } by {
+      totals_add_up(sites, grown, affected, forest, Size(id), measure)
+    }
+
+    patch_has_the_changed_wires(sites, affected, network, change)
+    the_patch_decides(sites, network, change)
+    prove if change.new_sites.is_empty() { forest.sites == network.sites }
+  }
+
   survey
+}
+
+pub spec fn Survey.is_sound(self) -> Bool {
+  @closing_wire is none
+    and every _, site in @sites { not site.strands_homes() and not site.is_overloaded() }
 }
 
 // Returns the sites on the paths above the changed wires and the focus.
@@ -315,10 +361,27 @@ fn Survey.follow_links(
 }
 
 fn Survey.add_up(edit self) {
+  proved require count_themselves(@sites)
+  proved require every id, site in @sites {
+    if site.feed is some(feed) { rank(@sites, feed.from) < rank(@sites, id) }
+  }
+
+  claim have_same_shape(@sites, old @sites), @closing_wire == old @closing_wire
+  claim have_gained(@sites, old @sites, @sites.keys()), count_themselves(@sites)
+
+  spec ids = @sites.keys()
   for at in reverse 0..@sites.size {
+    invariant have_same_shape(@sites, old @sites), count_themselves(@sites)
+    invariant have_gained(@sites, old @sites, ids[at..])
+
+    spec before = @sites
     site = @sites.value_at(at)
-    feed = site.feed else continue
-    @sites[feed.from].served = @sites[feed.from].served.plus(site.served)
+    if site.feed is some(feed) {
+      @sites[feed.from].served = @sites[feed.from].served.plus(site.served)
+    }
+
+    prove ids[at..] == [ids[at]] + ids[at + 1..], before.get(ids[at]) == site
+    proof one_more_is_added(@sites, before, old @sites, ids[at], ids[at + 1..])
   }
 }
 
@@ -347,6 +410,8 @@ pub fn Survey.supply_path(self, start: SiteId) -> List<SiteId>? {
 
 // Returns a reason why the changed network isn't valid, or none if it is.
 pub fn Survey.fault(self) -> Fault? {
+  claim (result is none) == @is_sound()
+
   if @closing_wire is some(wire) { return @closed_path(wire) }
   for id, site in @sites {
     if site.strands_homes() { return :stranded(@toward_a_home(id)) }
