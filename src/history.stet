@@ -1,6 +1,9 @@
 // Every commit so far, indexed so that any wire or site can be read as of any version.
+part proofs/history_index
+
 import json { Json }
-import ./network { Amount, Kind, SiteId, Wire }
+import ./committed { joins, sites_in }
+import ./network { Amount, Kind, SiteId, Wire, wire_between }
 
 // The number of commits that a map includes. Version 0 is the empty map.
 pub type Version = Size
@@ -40,6 +43,16 @@ pub type History {
   ids: Map<Text, SiteId> = Map(),
   revisions: Map<Wire, List<Revision>> = Map(),  // Oldest first.
 }
+  // The indexes say just what the commits do.
+  claim are_numbered(@commits)
+  claim describe(@sites, sites_in(@commits)), index_names(@ids, sites_in(@commits))
+  claim every site in @sites { site.added_in <= @commits.size }
+  claim every a: Text {
+    every b: Text {
+      listed(@revisions, wire_named(@ids, a, b)) == revisions_in(@commits, a, b)
+    }
+  }
+  claim know_their_wires(@sites, @revisions)
 
 pub fn History.new() -> History { History {} }
 
@@ -88,34 +101,143 @@ pub fn History.wires_changed(self, from: Version, to: Version) -> Map<Wire, Amou
   changed
 }
 
-// After a failure, the history holds part of the commit and mustn't be used.
+// Whether a commit is the next, adds only new names, and only wires together sites that there are.
+pub spec fn History.can_add(self, commit: Commit) -> Bool {
+  commit.version == @commits.size + 1
+    and commit.snapshot < commit.version
+    and fits(sites_in(@commits), commit)
+}
+
+pub spec fn fits(earlier: [NewSite], commit: Commit) -> Bool {
+  sites = earlier + commit.sites
+  (every j in earlier.size..sites.size {
+    every i in 0..j { sites[i].name != sites[j].name }
+  })
+    and every wire in commit.wires {
+      wire.a != wire.b
+        and (any site in sites { site.name == wire.a })
+        and any site in sites { site.name == wire.b }
+    }
+}
+
 pub fn History.add(edit self, take commit: Commit) {
-  claim if succeeds { @commits == old @commits + [commit] }
+  claim succeeds == (old self).can_add(commit)
+  claim @commits == if succeeds { old @commits + [commit] } else { old @commits }
 
   version = @latest() + 1
   if commit.version != version or commit.snapshot >= version { fail Inconsistent { version } }
 
-  for site in commit.sites {
-    if @ids.has(site.name) { fail Inconsistent { version } }
-    @ids[site.name] = @sites.size
+  spec earlier = sites_in(@commits)
+  known = @sites.size
+  wires = give_ids(edit @ids, known, commit, proof_only(earlier)) else {
+    @ids.retain((_, id) => id < known)
+    prove every name: Text { @ids.get(name) == (old @ids).get(name) }
+    fail Inconsistent { version }
+  }
+
+  for at, site in commit.sites {
+    invariant describe(@sites, earlier + commit.sites[..at]), know_their_wires(@sites, @revisions)
+    invariant every record in @sites { record.added_in <= version }
+
     @sites.push(SiteRecord { name: site.name, kind: site.kind, added_in: version })
   }
 
-  for wire in commit.wires {
-    a = @ids.get(wire.a) else fail Inconsistent { version }
-    b = @ids.get(wire.b) else fail Inconsistent { version }
-    if a == b { fail Inconsistent { version } }
-    @revise(Wire.between(a, b), Revision { version, capacity: wire.capacity })
+  prove every a: Text {
+    every b: Text {
+      listed(@revisions, wire_named(@ids, a, b)) == listed(@revisions, wire_named(old @ids, a, b))
+    }
+  }
+
+  for at, wire in wires {
+    invariant describe(@sites, earlier + commit.sites), know_their_wires(@sites, @revisions)
+    invariant every record in @sites { record.added_in <= version }
+    invariant every a: Text {
+      every b: Text {
+        listed(@revisions, wire_named(@ids, a, b))
+          == revisions_in(@commits, a, b) + revisions_by(commit.wires[..at], version, a, b)
+      }
+    }
+
+    prove every a: Text {
+      every b: Text {
+        (wire_named(@ids, a, b) == wire) == joins(commit.wires[at], a, b)
+      }
+    }
+
+    revise(edit @revisions, edit @sites, wire, Revision {
+      version,
+      capacity: commit.wires[at].capacity,
+    })
   }
 
   @commits.push(commit)
+  prove @commits[..@commits.size - 1] == old @commits
 }
 
-fn History.revise(edit self, wire: Wire, revision: Revision) {
-  if not @revisions.has(wire) {
-    @sites[wire.low].neighbors.push(wire.high)
-    @sites[wire.high].neighbors.push(wire.low)
+// Numbers a commit's sites on from `known`, and returns its wires, or none if it doesn't fit.
+fn give_ids(
+  edit ids: Map<Text, SiteId>,
+  known: Size,
+  commit: Commit,
+  earlier: ProofOnly<List<NewSite>>,
+) -> List<Wire>? {
+  proved require index_names(ids, earlier), known == earlier.size
+  claim (result is not none) == fits(earlier, commit)
+  claim every name: Text {
+    (old ids).get(name) == if ids.get(name) is some(id) and id < known { some(id) } else { none }
   }
 
-  @revisions.get_or_insert(wire, []).push(revision)
+  claim if result is some(wires) {
+    index_names(ids, earlier + commit.sites)
+      and wires.size == commit.wires.size
+      and every at, wire in commit.wires { wire_named(ids, wire.a, wire.b) == wires[at] }
+  }
+
+  for at, site in commit.sites {
+    invariant index_names(ids, earlier + commit.sites[..at])
+
+    prove (earlier + commit.sites)[known + at] == site
+    if ids.has(site.name) { return none }
+    ids[site.name] = known + at
+  }
+
+  var wires = List<Wire>()
+  for at, wire in commit.wires {
+    invariant wires.size == at
+    invariant every i in 0..at {
+      wire_named(ids, commit.wires[i].a, commit.wires[i].b) == wires[i]
+    }
+
+    (a, b) = (try ids.get(wire.a), try ids.get(wire.b))
+    if a == b { return none }
+    wires.push(Wire.between(a, b))
+  }
+
+  wires
+}
+
+fn revise(
+  edit revisions: Map<Wire, List<Revision>>,
+  edit sites: List<SiteRecord>,
+  wire: Wire,
+  revision: Revision,
+) {
+  proved require know_their_wires(sites, revisions), wire.high < sites.size
+  proved require every site in sites { site.added_in <= revision.version }
+  claim know_their_wires(sites, revisions), sites.size == old sites.size
+  claim every id, site in sites {
+    site == SiteRecord { ..(old sites)[id], neighbors: site.neighbors }
+  }
+
+  claim every other: Wire? {
+    listed(revisions, other)
+      == listed(old revisions, other) + if other == wire { [revision] } else { [] }
+  }
+
+  if not revisions.has(wire) {
+    sites[wire.low].neighbors.push(wire.high)
+    sites[wire.high].neighbors.push(wire.low)
+  }
+
+  revisions.get_or_insert(wire, []).push(revision)
 }

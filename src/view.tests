@@ -46,6 +46,18 @@ test "a commit that doesn't follow from the others is rejected" {
   expect history.add(commit) fails Inconsistent { version: 5 }
 }
 
+test "a commit that's rejected leaves none of its sites behind" {
+  var history = four_versions()
+  sites: List<NewSite> = [NewSite { name: "P", kind: :pole }]
+  expect history.add(Commit { ..wiring(5, "P", "nowhere", 5), sites }) fails Inconsistent {
+    version: 5,
+  }
+
+  expect history.id_at("P", 5) is none
+  history.add(Commit { ..wiring(5, "P", "T", 5), sites })
+  expect history.id_at("P", 5) == 2
+}
+
 test "a version whose network isn't valid can't be viewed" {
   var history = four_versions(), view = View()
   history.add(wiring(5, "T", "H", 4))
