@@ -78,3 +78,14 @@ pub proof fn unchanged_wires_stay(commits: [Commit], from: Int, to: Int, a: Str,
     prove commits[..to][..to - 1] == commits[..to - 1]
   }
 }
+
+pub proof fn sites_stay(commits: [Commit], version: Int) {
+  require 0 <= version <= commits.size
+  claim sites_in(commits[..version]).is_prefix_of(sites_in(commits))
+  decreases commits.size
+
+  if version < commits.size {
+    sites_stay(commits[..commits.size - 1], version)
+    prove commits[..commits.size - 1][..version] == commits[..version]
+  }
+}

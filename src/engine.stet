@@ -1,11 +1,13 @@
 // Decides commits. It keeps everything in memory, and leaves the files to the store.
+import ./committed { graph_after }
 import ./diagnosis { Problem, Refusal, diagnose, own_problem }
+import ./forest { graph_of }
 import ./history { Commit, History, Version }
 import ./network { Wire }
 import ./plan { Plan }
 import ./survey { Survey }
 import ./transaction { Ends, Transaction }
-import ./view { View }
+import ./view { View, newest_view_is_the_committed_network, stays_right }
 
 pub type Outcome = committed(version: Version, sites_rechecked: Size) | unchanged | refused(Refusal)
 
@@ -14,11 +16,24 @@ pub type Engine {
   head: View,
   past: View,  // Moved to whichever older version is needed, so that `head` never has to be.
 }
+  // `head` has just the wires and capacities that were committed up to its version.
+  claim @head.shows(@history)
+  claim if @head.version == @history.commits.size {
+    @head.network.sites.size == @history.sites.size
+  }
 
 pub fn Engine.new() -> Engine { Engine { history: History(), head: View(), past: View() } }
 
+// This is only false after `catch_up` has failed.
+pub fn Engine.is_caught_up(self) -> Bool { @head.version == @history.latest() }
+
 // Returns the network as of a version, or else the newest.
 pub fn Engine.view_at(self, version: Version?) -> View {
+  // It has just the wires and capacities that were committed.
+  claim if succeeds {
+    result.shows(@history) and result.version == (version else @history.latest())
+  }
+
   wanted = @history.version_or_latest(version)
   if wanted == @head.version { return @head }
   var view = View()
@@ -29,9 +44,21 @@ pub fn Engine.view_at(self, version: Version?) -> View {
 // Takes in commits that have been accepted already.
 pub fn Engine.catch_up(edit self, take commits: List<Commit>) {
   claim if succeeds { @history.commits == old @history.commits + commits }
+  claim if succeeds {
+    @is_caught_up() and graph_of(@head.network.sites) == graph_after(@history.commits)
+  }
 
-  for commit in take commits { @history.add(commit) }
+  for at, commit in take commits {
+    invariant @head.shows(@history), identical(@head, old @head)
+    invariant @history.commits == old @history.commits + (old commits)[..at]
+
+    spec before = @history
+    @history.add(commit)
+    proof stays_right(@head, before, @history)
+  }
+
   @head.move_to(@history, @history.latest())
+  proof newest_view_is_the_committed_network(@head, @history)
 }
 
 // Returns what's wrong with a transaction on its own snapshot, whatever others have done since.

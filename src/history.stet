@@ -2,7 +2,8 @@
 part proofs/history_index
 
 import json { Json }
-import ./committed { joins, sites_in }
+import ./committed { capacity_after, changes, edited, joins, sites_in, unchanged_wires_stay }
+import ./graph { Graph }
 import ./network { Amount, Kind, SiteId, Wire, wire_between }
 
 // The number of commits that a map includes. Version 0 is the empty map.
@@ -64,6 +65,30 @@ pub fn History.version_or_latest(self, version: Version?) -> Version {
   wanted
 }
 
+pub spec fn History.id_of(self, name: Str) -> SiteId? { @ids.get(name) }
+
+pub spec fn History.has_site_at(self, name: Str, version: Int) -> Bool {
+  @ids.get(name) is some(id) and @sites[id].added_in <= version
+}
+
+// The capacity that the commits up to a version gave the wire between two sites.
+pub spec fn History.committed_capacity(self, a: Int, b: Int, version: Int) -> Amount? {
+  if not (0 <= version <= @commits.size) { return none }
+  capacity_after(@commits[..version], (try @sites.get(a)).name, (try @sites.get(b)).name)
+}
+
+// The wires of one version, among the sites of the newest.
+pub spec fn History.graph_at(self, version: Int) -> Graph {
+  opaque
+
+  claim result.kinds == @sites.map(site => site.kind)
+  claim every a in 0..@sites.size {
+    every b in 0..@sites.size { result.capacity(a, b) == @committed_capacity(a, b, version) }
+  }
+
+  Graph.of(@sites.map(site => site.kind), (a, b) => @committed_capacity(a, b, version))
+}
+
 pub fn History.id_at(self, name: Str, version: Version) -> SiteId? {
   id = try @ids.get(name)
   if @sites[id].added_in <= version { id } else { none }
@@ -75,10 +100,23 @@ fn History.revisions_of(self, wire: Wire) -> [Revision] {
 
 // How many of a wire's revisions a version includes.
 fn count_through(revisions: [Revision], version: Version) -> Size {
+  claim result <= revisions.size
+  claim result == 0 or revisions[result - 1].version <= version
+  claim result == revisions.size or revisions[result].version > version
+
   revisions.partition_point(revision => revision.version <= version)
 }
 
 pub fn History.capacity_at(self, wire: Wire, version: Version) -> Amount? {
+  claim if version <= @commits.size { result == @committed_capacity(wire.low, wire.high, version) }
+
+  proof if version <= @commits.size and wire.high < @sites.size {
+    (a, b) = (@sites[wire.low].name, @sites[wire.high].name)
+    prove listed(@revisions, wire) == revisions_in(@commits, a, b)
+    revisions_split_at(@commits, version, a, b)
+    last_revision_decides(@commits[..version], a, b)
+  }
+
   revisions = @revisions_of(wire)
   (try revisions.get(count_through(revisions, version) - 1)).capacity
 }
@@ -90,15 +128,60 @@ pub fn History.first_change_after(self, wire: Wire, version: Version) -> Version
 
 // Returns each wire that was changed between two versions, with its capacity at `to`.
 pub fn History.wires_changed(self, from: Version, to: Version) -> Map<Wire, Amount?> {
+  claim every wire, capacity in result {
+    wire.high < @sites.size
+      and to <= @commits.size
+      and capacity == @committed_capacity(wire.low, wire.high, to)
+  }
+
+  claim max(from, to) <= @commits.size and every wire: Wire {
+    result.has(wire)
+      or @committed_capacity(wire.low, wire.high, from)
+        == @committed_capacity(wire.low, wire.high, to)
+  }
+
   var changed = Map<Wire, Amount?>()
-  for commit in @commits[min(from, to)..max(from, to)] {
-    for edit_made in commit.wires {
+  between = @commits[min(from, to)..max(from, to)]
+  for at, commit in between {
+    invariant every wire, capacity in changed {
+      wire.high < @sites.size and capacity == @committed_capacity(wire.low, wire.high, to)
+    }
+
+    invariant every done in between[..at] { @lists(changed, done.wires) }
+
+    spec before = changed
+    for count, edit_made in commit.wires {
+      invariant every wire, capacity in changed {
+        wire.high < @sites.size and capacity == @committed_capacity(wire.low, wire.high, to)
+      }
+
+      invariant @lists(changed, commit.wires[..count]),
+        every wire, _ in before { changed.has(wire) }
+
       wire = Wire.between(@ids[edit_made.a], @ids[edit_made.b])
       changed[wire] = @capacity_at(wire, to)
     }
   }
 
+  prove every wire: Wire {
+    changed.has(wire)
+      or @committed_capacity(wire.low, wire.high, from)
+        == @committed_capacity(wire.low, wire.high, to)
+  } by {
+    if wire.high < @sites.size {
+      (a, b) = (@sites[wire.low].name, @sites[wire.high].name)
+      prove every commit in between { not changes(commit, a, b) }
+      unchanged_wires_stay(@commits, min(from, to), max(from, to), a, b)
+    }
+  }
+
   changed
+}
+
+spec fn History.lists(self, changed: Map<Wire, Amount?>, edits: [WireEdit]) -> Bool {
+  every made in edits {
+    wire_named(@ids, made.a, made.b) is some(wire) and changed.has(wire)
+  }
 }
 
 // Whether a commit is the next, adds only new names, and only wires together sites that there are.
@@ -123,6 +206,7 @@ pub spec fn fits(earlier: [NewSite], commit: Commit) -> Bool {
 pub fn History.add(edit self, take commit: Commit) {
   claim succeeds == (old self).can_add(commit)
   claim @commits == if succeeds { old @commits + [commit] } else { old @commits }
+  claim if fails { @sites == old @sites }
 
   version = @latest() + 1
   if commit.version != version or commit.snapshot >= version { fail Inconsistent { version } }

@@ -137,9 +137,21 @@ pub fn Network.capacity(self, wire: Wire) -> Amount? {
 // Replaces some sites. This is the only way to change a wire, and it doesn't trust its caller: it
 // panics unless the network is still valid.
 pub fn Network.install(edit self, patch: Map<SiteId, Site>) {
+  claim @sites == patched(old @sites, patch)
+
   // The excess of each site that the patch has disturbed so far.
   var excess = Map<SiteId, Tally>()
   for id, site in patch {
+    invariant @sites.size == old @sites.size
+    invariant every other in 0..@sites.size {
+      @sites[other]
+        == if _rest.has(other) {
+          (old @sites)[other]
+        } else {
+          patch.get(other) else (old @sites)[other]
+        }
+    }
+
     invariant every each_site in @sites { keeps_rules(each_site, @sites.size) }
     invariant every other in 0..@sites.size {
       every measure: Measure {

@@ -1,5 +1,8 @@
 // The network as of one version. Moving to another only visits what the commits between affected.
-import ./history { History, Inconsistent, Version }
+import ./committed { graph_after, sites_stay }
+import ./forest { capacity_in, graph_of }
+import ./graph { same_wires_make_the_same_graph }
+import ./history { History, Inconsistent, Version, later_sites_have_no_wires }
 import ./network { Network }
 import ./survey { Change, Survey }
 
@@ -8,12 +11,79 @@ pub type View { pub readonly network: Network, pub readonly version: Version }
 
 pub fn View.new() -> View { View { network: Network(), version: 0 } }
 
+// Whether the network has just the wires and capacities that were committed up to its version.
+pub spec fn View.shows(self, history: History) -> Bool {
+  @version <= history.commits.size
+    and @network.sites.size <= history.sites.size
+    and (every id, site in @network.sites { site.kind == history.sites[id].kind })
+    and every a in 0..history.sites.size {
+      every b in 0..history.sites.size {
+        capacity_in(@network.sites, a, b) == history.committed_capacity(a, b, @version)
+      }
+    }
+}
+
 pub fn View.move_to(edit self, history: History, version: Version) {
   require version <= history.latest()
+  claim if (old self).shows(history) { @shows(history) }
+  claim @version == if succeeds { version } else { old @version }
+  claim if succeeds { @network.sites.size == history.sites.size }
 
-  for site in history.sites[@network.sites.size..] { @network.add_site(site.kind) }
-  survey = Survey(@network, Change { wires: history.wires_changed(@version, version) })
+  // It only fails if the commits themselves leave a network that isn't valid.
+  claim if (old self).shows(history) { succeeds == history.graph_at(version).is_valid() }
+
+  spec known = @network.sites.size
+  for at, site in history.sites[@network.sites.size..] {
+    invariant @network.sites.size == known + at, @version == old @version
+    invariant if (old self).shows(history) { @shows(history) }
+
+    @network.add_site(site.kind)
+  }
+
+  change = Change { wires: history.wires_changed(@version, version) }
+  proof if (old self).shows(history) {
+    graph = change.graph(@network)
+    prove every a in 0..history.sites.size {
+      every b in 0..history.sites.size {
+        graph.capacity(a, b) == history.committed_capacity(a, b, version)
+      }
+    } by {
+      later_sites_have_no_wires(history, version, history.sites[a].name, history.sites[a].name)
+      later_sites_have_no_wires(history, @version, history.sites[a].name, history.sites[a].name)
+    }
+
+    same_wires_make_the_same_graph(graph, history.graph_at(version))
+  }
+
+  survey = Survey(@network, change)
   if survey.fault() is not none { fail Inconsistent { version } }
   @network.install(survey.sites)
   @version = version
+}
+
+// A view stays right as commits are added, since they can't change an earlier version.
+pub proof fn stays_right(view: View, before: History, after: History) {
+  require view.shows(before), before.commits.is_prefix_of(after.commits)
+  claim view.shows(after)
+
+  sites_stay(after.commits, before.commits.size)
+  prove after.commits[..before.commits.size] == before.commits
+  prove after.commits[..view.version] == before.commits[..view.version]
+  prove every a in 0..after.sites.size {
+    every b in 0..after.sites.size {
+      capacity_in(view.network.sites, a, b) == after.committed_capacity(a, b, view.version)
+    }
+  } by {
+    if max(a, b) >= before.sites.size {
+      later_sites_have_no_wires(before, view.version, after.sites[a].name, after.sites[b].name)
+    }
+  }
+}
+
+pub proof fn newest_view_is_the_committed_network(view: View, history: History) {
+  require view.shows(history), view.version == history.commits.size
+  require view.network.sites.size == history.sites.size
+  claim graph_of(view.network.sites) == graph_after(history.commits)
+
+  same_wires_make_the_same_graph(graph_of(view.network.sites), graph_after(history.commits))
 }

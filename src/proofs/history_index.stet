@@ -55,3 +55,64 @@ spec fn know_their_wires(records: [SiteRecord], revisions: Map<Wire, List<Revisi
       }
   }
 }
+
+// A wire's revisions are in order, so those that a version includes come first.
+proof fn revisions_split_at(commits: [Commit], version: Int, a: Str, b: Str) {
+  spec all = revisions_in(commits, a, b)
+  spec included = revisions_in(commits[..version], a, b)
+
+  require are_numbered(commits), 0 <= version <= commits.size
+
+  claim included.size <= all.size and all[..included.size] == included
+  claim every i in 0..all.size { (all[i].version <= version) == (i < included.size) }
+  claim (all.size > included.size) == any at in version..commits.size { changes(commits[at], a, b) }
+  claim if all.get(included.size) is some(next) {
+    next.version <= commits.size
+      and changes(commits[next.version - 1], a, b)
+      and every at in version..next.version - 1 { not changes(commits[at], a, b) }
+  }
+
+  decreases commits.size
+
+  if version < commits.size {
+    revisions_split_at(commits[..commits.size - 1], version, a, b)
+    prove commits[..commits.size - 1][..version] == commits[..version]
+  } else if version > 0 {
+    revisions_split_at(commits[..version - 1], version - 1, a, b)
+  }
+}
+
+proof fn last_revision_decides(commits: [Commit], a: Str, b: Str) {
+  claim capacity_after(commits, a, b)
+    == if revisions_in(commits, a, b).last() is some(last) { last.capacity } else { none }
+  decreases commits.size
+
+  if commits.last() is some(last) {
+    earlier = commits[..commits.size - 1]
+    last_revision_decides(earlier, a, b)
+    last_edit_decides(capacity_after(earlier, a, b), last.wires, last.version, a, b)
+  }
+}
+
+proof fn last_edit_decides(capacity: Amount?, edits: [WireEdit], version: Version, a: Str, b: Str) {
+  claim edited(capacity, edits, a, b)
+    == if revisions_by(edits, version, a, b).last() is some(last) {
+      last.capacity
+    } else {
+      capacity
+    }
+}
+
+// No wire is older than its ends.
+pub proof fn later_sites_have_no_wires(history: History, version: Int, a: Str, b: Str) {
+  require 0 <= version <= history.commits.size
+  require not history.has_site_at(a, version) or not history.has_site_at(b, version) or a == b
+  claim capacity_after(history.commits[..version], a, b) is none
+
+  prove listed(history.revisions, wire_named(history.ids, a, b))
+    == revisions_in(history.commits, a, b)
+
+  revisions_split_at(history.commits, version, a, b)
+  last_revision_decides(history.commits[..version], a, b)
+  prove if revisions_in(history.commits, a, b).get(0) is some(first) { first.version > version }
+}
