@@ -67,6 +67,15 @@ pub proof fn other_wires_stay(capacity: Amount?, edits: [WireEdit], a: Str, b: S
   claim edited(capacity, edits, a, b) == capacity
 }
 
+pub proof fn only_edit_decides(capacity: Amount?, edits: [WireEdit], at: Int) {
+  require 0 <= at < edits.size
+  require every i in at + 1..edits.size { not joins(edits[i], edits[at].a, edits[at].b) }
+  claim edited(capacity, edits, edits[at].a, edits[at].b) == edits[at].capacity
+  decreases edits.size
+
+  if at < edits.size - 1 { only_edit_decides(capacity, edits[..edits.size - 1], at) }
+}
+
 pub proof fn unchanged_wires_stay(commits: [Commit], from: Int, to: Int, a: Str, b: Str) {
   require 0 <= from <= to <= commits.size, every at in from..to { not changes(commits[at], a, b) }
   claim capacity_after(commits[..from], a, b) == capacity_after(commits[..to], a, b)

@@ -1,8 +1,8 @@
 // Decides commits. It keeps everything in memory, and leaves the files to the store.
-import ./committed { graph_after }
+import ./committed { changes, graph_after }
 import ./diagnosis { Problem, Refusal, diagnose, own_problem }
 import ./forest { graph_of }
-import ./history { Commit, History, Version }
+import ./history { Commit, History, Version, only_known_sites_are_wired }
 import ./network { Wire }
 import ./plan { Plan }
 import ./survey { Survey }
@@ -75,9 +75,14 @@ pub fn Engine.commit(edit self, transaction: Transaction) -> Outcome {
     identical(@history, old @history) and identical(@head, old @head)
   }
 
-  // That adds this transaction to the history, as the version that's reported.
+  // A crew never overwrites a change that it didn't see.
+  claim if succeeds and result is not :refused(_) {
+    not has_wire_clash(old @history, transaction) and not transaction.has_site_clash(old @history)
+  }
+
+  // A commit that's accepted adds this transaction to the history, as the version that's reported.
   claim if succeeds and result is :committed(version, _) {
-    @history.commits == old @history.commits + [transaction.as_commit(old @history)]
+    @history.commits == old @history.commits + [transaction.next_commit(old @history)]
       and version == @history.latest()
   }
 
@@ -95,8 +100,25 @@ pub fn Engine.commit(edit self, transaction: Transaction) -> Outcome {
   :committed(@history.latest(), survey.sites.size)
 }
 
+// Whether a newer commit changed one of the same wires.
+pub spec fn has_wire_clash(history: History, transaction: Transaction) -> Bool {
+  any ends, _ in transaction.wires {
+    was_changed(history, ends, transaction.snapshot, history.commits.size)
+  }
+}
+
+// Whether a commit after one version, and up to another, changed a wire.
+spec fn was_changed(history: History, ends: Ends, after: Version, through: Int) -> Bool {
+  any at in after..min(through, history.commits.size) {
+    changes(history.commits[at], ends.a, ends.b)
+  }
+}
+
 // Finds a newer commit that changed one of the same wires, or gave a name to a different site.
 fn clash(history: History, transaction: Transaction) -> Refusal? {
+  claim (result is not none)
+    == (transaction.has_site_clash(history) or has_wire_clash(history, transaction))
+
   for name, kind in transaction.sites {
     site = history.sites[history.id_at(name, history.latest()) else continue]
     if site.kind != kind {
@@ -114,6 +136,13 @@ fn clash(history: History, transaction: Transaction) -> Refusal? {
 }
 
 fn first_change(history: History, ends: Ends, snapshot: Version) -> Version? {
+  claim (result is not none) == was_changed(history, ends, snapshot, history.commits.size)
+  claim if result is some(version) {
+    was_changed(history, ends, snapshot, version)
+      and not was_changed(history, ends, snapshot, version - 1)
+  }
+
+  proof only_known_sites_are_wired(history, ends.a, ends.b)
   a = try history.id_at(ends.a, history.latest())
   b = try history.id_at(ends.b, history.latest())
   history.first_change_after(Wire.between(a, b), snapshot)

@@ -122,6 +122,23 @@ pub fn History.capacity_at(self, wire: Wire, version: Version) -> Amount? {
 }
 
 pub fn History.first_change_after(self, wire: Wire, version: Version) -> Version? {
+  proved require wire.high < @sites.size
+  spec a = @sites[wire.low].name
+  spec b = @sites[wire.high].name
+  claim if result is some(first) {
+    version < first <= @commits.size and changes(@commits[first - 1], a, b)
+  }
+
+  claim every at in version..(result else @commits.size + 1) - 1 { not changes(@commits[at], a, b) }
+
+  prove listed(@revisions, wire)
+    == revisions_in(@commits, @sites[wire.low].name, @sites[wire.high].name)
+  proof revisions_split_at(
+    @commits,
+    min(version, @commits.size),
+    @sites[wire.low].name,
+    @sites[wire.high].name,
+  )
   revisions = @revisions_of(wire)
   revisions.get(count_through(revisions, version))?.version
 }

@@ -1,9 +1,10 @@
 // One crew's edits, made on a snapshot and seen by nobody else.
-import ./history { Commit, History, NewSite, Version, WireEdit }
+import ./committed { capacity_after, edited, joins, only_edit_decides, other_wires_stay }
+import ./history { Commit, History, NewSite, Version, WireEdit, later_sites_have_no_wires }
 import ./network { Amount, Kind, Wire }
 
 // The names of a wire's ends, in order.
-pub data Ends { a: Text, b: Text }
+pub data Ends { a: Text, b: Text } where a <= b
 
 // An edit that makes no sense on the crew's own snapshot.
 pub type Mistake =
@@ -46,25 +47,65 @@ pub fn Transaction.remove_wire(edit self, history: History, ends: Ends) {
   @set_wire(history, ends, none)
 }
 
+pub spec fn Transaction.edits(self) -> [WireEdit] {
+  @wires.entry_list()
+    .map(entry => WireEdit { a: entry.key.a, b: entry.key.b, capacity: entry.value })
+}
+
+// A crew sees its snapshot and its own edits, and no later commit.
+pub spec fn Transaction.sees(self, history: History, a: Str, b: Str) -> Amount? {
+  if @snapshot > history.commits.size { return none }
+  edited(capacity_after(history.commits[..@snapshot], a, b), @edits(), a, b)
+}
+
 // Returns a wire's capacity as this crew sees it, or none if it sees no such wire.
 pub fn Transaction.capacity(self, history: History, ends: Ends) -> Amount? {
+  claim if @snapshot <= history.commits.size { result == @sees(history, ends.a, ends.b) }
+
+  proof if @snapshot <= history.commits.size {
+    on_snapshot = capacity_after(history.commits[..@snapshot], ends.a, ends.b)
+    if @wires.position(ends) is some(at) {
+      each_edit_decides(self, on_snapshot, at)
+    } else {
+      other_wires_stay(on_snapshot, @edits(), ends.a, ends.b)
+    }
+  }
+
   if @wires.get(ends) is some(capacity) { capacity } else { @snapshot_capacity(history, ends) }
 }
 
 // Whether a commit is this crew's, with all of its changes to wires and no others.
 pub spec fn Transaction.is_recorded_by(self, commit: Commit) -> Bool {
-  commit.crew == @crew
-    and commit.snapshot == @snapshot
-    and commit.wires.size == @wires.size
-    and every i, entry in @wires.entry_list() {
-      commit.wires[i] == WireEdit { a: entry.key.a, b: entry.key.b, capacity: entry.value }
-    }
+  commit.crew == @crew and commit.snapshot == @snapshot and commit.wires == @edits()
+}
+
+// Whether a commit has given one of this crew's names to a different site.
+pub spec fn Transaction.has_site_clash(self, history: History) -> Bool {
+  any name, kind in @sites {
+    history.id_of(name) is some(id) and history.sites[id].kind != kind
+  }
+}
+
+// Those of some sites that no commit has added yet.
+pub spec fn still_new(entries: [MapEntry<Text, Kind>], history: History) -> [NewSite] {
+  entries
+    .filter(entry => history.id_of(entry.key) is none)
+    .map(entry => NewSite { name: entry.key, kind: entry.value })
+}
+
+pub spec fn Transaction.next_commit(self, history: History) -> Commit {
+  Commit {
+    version: history.commits.size + 1,
+    crew: @crew,
+    snapshot: @snapshot,
+    sites: still_new(@sites.entry_list(), history),
+    wires: @edits(),
+  }
 }
 
 // The next commit, if the history allows it. Sites that others have added since are left out.
 pub fn Transaction.as_commit(self, history: History) -> Commit {
-  claim @is_recorded_by(result)
-  claim result.version == history.latest() + 1
+  claim result == @next_commit(history)
 
   var commit = Commit { version: history.latest() + 1, crew: @crew, snapshot: @snapshot }
   for name, kind in @sites {
@@ -86,6 +127,15 @@ fn Transaction.check_ends(self, history: History, ends: Ends) {
 }
 
 fn Transaction.snapshot_capacity(self, history: History, ends: Ends) -> Amount? {
+  claim if @snapshot <= history.commits.size {
+    result == capacity_after(history.commits[..@snapshot], ends.a, ends.b)
+  }
+
+  proof if @snapshot <= history.commits.size
+      and not (history.has_site_at(ends.a, @snapshot) and history.has_site_at(ends.b, @snapshot)) {
+    later_sites_have_no_wires(history, @snapshot, ends.a, ends.b)
+  }
+
   wire = Wire.between(try history.id_at(ends.a, @snapshot), try history.id_at(ends.b, @snapshot))
   history.capacity_at(wire, @snapshot)
 }
@@ -96,4 +146,16 @@ fn Transaction.set_wire(edit self, history: History, ends: Ends, capacity: Amoun
   } else {
     @wires[ends] = capacity
   }
+}
+
+// A transaction has one edit of a wire at most.
+pub proof fn each_edit_decides(transaction: Transaction, before: Amount?, at: Int) {
+  spec edits = transaction.edits()
+
+  require 0 <= at < edits.size
+
+  claim edited(before, edits, edits[at].a, edits[at].b) == edits[at].capacity
+
+  prove every i in 0..edits.size { i == at or not joins(edits[i], edits[at].a, edits[at].b) }
+  only_edit_decides(before, edits, at)
 }

@@ -116,3 +116,16 @@ pub proof fn later_sites_have_no_wires(history: History, version: Int, a: Str, b
   last_revision_decides(history.commits[..version], a, b)
   prove if revisions_in(history.commits, a, b).get(0) is some(first) { first.version > version }
 }
+
+pub proof fn only_known_sites_are_wired(history: History, a: Str, b: Str) {
+  claim every commit in history.commits {
+    if changes(commit, a, b) {
+      history.id_of(a) is not none and history.id_of(b) is not none
+    }
+  }
+
+  prove listed(history.revisions, wire_named(history.ids, a, b))
+    == revisions_in(history.commits, a, b)
+
+  revisions_split_at(history.commits, 0, a, b)
+}
