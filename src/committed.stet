@@ -1,5 +1,5 @@
 // What a list of commits means. This is only for claims, and it reads nothing but the commits.
-import ./graph { Graph }
+import ./graph { Graph, same_wires_make_the_same_graph }
 import ./history { Commit, NewSite, WireEdit }
 import ./network { Amount }
 
@@ -97,4 +97,13 @@ pub proof fn sites_stay(commits: [Commit], version: Int) {
     sites_stay(commits[..commits.size - 1], version)
     prove commits[..commits.size - 1][..version] == commits[..version]
   }
+}
+
+pub proof fn an_empty_commit_changes_nothing(commits: [Commit], commit: Commit) {
+  require commit.sites.is_empty(), commit.wires.is_empty()
+  claim graph_after(commits + [commit]) == graph_after(commits)
+
+  prove (commits + [commit])[..commits.size] == commits
+
+  same_wires_make_the_same_graph(graph_after(commits + [commit]), graph_after(commits))
 }

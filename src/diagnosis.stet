@@ -35,6 +35,8 @@ pub fn diagnose(
   survey: Survey,
   edit past: View,
 ) -> Refusal? {
+  claim (succeeds and result is none) == plan.fits(survey)
+
   fault = try find_fault(history, plan, base, survey)
   culprit = find_culprit(history, plan, fault, survey, snapshot, base.version, edit past)
   var planned: List<SiteId>? = none
@@ -52,6 +54,8 @@ pub fn own_problem(history: History, plan: Plan, snapshot: View, survey: Survey)
 
 // Like `Plan.fault`, except that a stranded site is always a home.
 fn find_fault(history: History, plan: Plan, base: View, survey: Survey) -> Fault? {
+  claim (result is none) == plan.fits(survey)
+
   fault = try plan.fault(survey)
   if fault is :stranded(site) { :stranded(home_beyond(history, base, survey, site)) } else { fault }
 }

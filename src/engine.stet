@@ -1,10 +1,10 @@
 // Decides commits. It keeps everything in memory, and leaves the files to the store.
-import ./committed { changes, graph_after }
+import ./committed { an_empty_commit_changes_nothing, changes, graph_after }
 import ./diagnosis { Problem, Refusal, diagnose, own_problem }
 import ./forest { graph_of }
 import ./history { Commit, History, Version, only_known_sites_are_wired }
 import ./network { Wire }
-import ./plan { Plan }
+import ./plan { Plan, leaves_the_same_network }
 import ./survey { Survey }
 import ./transaction { Ends, Transaction }
 import ./view { View, newest_view_is_the_committed_network, stays_right }
@@ -70,6 +70,9 @@ pub fn Engine.check(edit self, transaction: Transaction) -> Problem? {
 
 // Combines a transaction with the commits that are newer than its snapshot.
 pub fn Engine.commit(edit self, transaction: Transaction) -> Outcome {
+  spec combined = graph_after(old @history.commits + [transaction.next_commit(old @history)])
+  proved require @is_caught_up()
+
   // Only a commit that's accepted changes the map or its history.
   claim if succeeds and result is not :committed(_, _) {
     identical(@history, old @history) and identical(@head, old @head)
@@ -86,16 +89,32 @@ pub fn Engine.commit(edit self, transaction: Transaction) -> Outcome {
       and version == @history.latest()
   }
 
+  // The map is then the combined network, which is valid.
+  claim if succeeds and result is not :refused(_) {
+    graph_of(@head.network.sites) == combined and combined.is_valid()
+  }
+
   if clash(@history, transaction) is some(refusal) { return :refused(refusal) }
 
   plan = Plan(@history, transaction)
+  proof newest_view_is_the_committed_network(@head, @history)
+  proof leaves_the_same_network(
+    plan.change,
+    transaction.next_commit(@history),
+    @history,
+    @head.network,
+  )
   survey = Survey(@head.network, plan.change)
   if diagnose(@history, plan, transaction.snapshot, @head, survey, edit @past) is some(refusal) {
     return :refused(refusal)
   }
 
   commit = transaction.as_commit(@history)
-  if commit.sites.is_empty() and commit.wires.is_empty() { return :unchanged }
+  if commit.sites.is_empty() and commit.wires.is_empty() {
+    proof an_empty_commit_changes_nothing(@history.commits, commit)
+    return :unchanged
+  }
+
   @catch_up([commit])
   :committed(@history.latest(), survey.sites.size)
 }

@@ -1,8 +1,13 @@
 // A transaction's edits in terms of ids, ready to be laid over any version of the network.
-import ./history { History }
-import ./network { Kind, Network, SiteId, Wire }
+part proofs/plan
+
+import ./committed { capacity_after, edited, graph_after, joins, other_wires_stay, sites_in }
+import ./forest { graph_of }
+import ./graph { same_wires_make_the_same_graph }
+import ./history { History, NewSite, WireEdit, fits, later_sites_have_no_wires, Commit }
+import ./network { Amount, Kind, Network, SiteId, Wire, wire_between }
 import ./survey { Change, Fault, Survey }
-import ./transaction { Ends, Transaction }
+import ./transaction { Ends, Transaction, each_edit_decides, still_new }
 
 pub data Plan {
   change: Change = Change {},
@@ -12,20 +17,22 @@ pub data Plan {
 }
 
 pub fn Plan.new(history: History, transaction: Transaction) -> Plan {
-  var plan = Plan {}, new_ids = Map<Text, SiteId>()
-  for name, kind in transaction.sites {
-    // If another crew has added the very same site, it's one site.
-    if history.id_at(name, history.latest()) is some(id) and history.sites[id].kind == kind {
-      continue
-    }
-
-    new_ids[name] = history.sites.size + plan.new_names.size
-    plan.new_names.push(name)
-    plan.change.new_sites.push(kind)
+  // It has the same sites and wires as the commit that the transaction would make.
+  claim if not transaction.has_site_clash(history) {
+    stands_for(result.change, transaction.next_commit(history), history)
   }
 
+  var plan = Plan {}
+  new_ids = plan.add_sites(history, transaction)
+  spec sites = sites_in(history.commits) + still_new(transaction.sites.entry_list(), history)
+  spec edits = transaction.edits()
+  spec is_clear = not transaction.has_site_clash(history)
+
   var with_new_wire = Set<SiteId>(), with_lost_wire = Set<SiteId>()
-  for ends, capacity in transaction.wires {
+  for at in 0..transaction.wires.size {
+    invariant if is_clear { makes_edits(plan.change.wires, edits[..at], sites) }
+
+    (ends, capacity) = (transaction.wires.key_at(at), transaction.wires.value_at(at))
     ids = [id_of(history, new_ids, ends.a), id_of(history, new_ids, ends.b)]
     plan.change.wires[Wire.between(ids[0], ids[1])] = capacity
     if capacity is none { with_lost_wire.extend(ids) } else { with_new_wire.extend(ids) }
@@ -44,6 +51,44 @@ pub fn Plan.new(history: History, transaction: Transaction) -> Plan {
   plan
 }
 
+// Numbers the transaction's sites on from the history's, and returns their ids.
+fn Plan.add_sites(edit self, history: History, transaction: Transaction) -> Map<Text, SiteId> {
+  spec entries = transaction.sites.entry_list()
+  proved require @new_names.is_empty(), @change.new_sites.is_empty()
+  claim identical(@change.wires, old @change.wires), identical(@kept_homes, old @kept_homes)
+  claim if not transaction.has_site_clash(history) {
+    numbers(result, history, still_new(entries, history))
+      and @change.new_sites == still_new(entries, history).map(site => site.kind)
+  }
+
+  var new_ids = Map<Text, SiteId>()
+  for at in 0..transaction.sites.size {
+    spec added = still_new(entries[..at], history)
+
+    invariant @new_names.size == @change.new_sites.size
+    invariant every name, _ in new_ids {
+      any entry in entries[..at] { entry.key == name }
+    }
+
+    invariant if not transaction.has_site_clash(history) {
+      numbers(new_ids, history, added) and @change.new_sites == added.map(site => site.kind)
+    }
+
+    (name, kind) = (transaction.sites.key_at(at), transaction.sites.value_at(at))
+
+    // If another crew has added the very same site, it's one site.
+    if history.id_at(name, history.latest()) is some(id) and history.sites[id].kind == kind {
+      continue
+    }
+
+    new_ids[name] = history.sites.size + @new_names.size
+    @new_names.push(name)
+    @change.new_sites.push(kind)
+  }
+
+  new_ids
+}
+
 fn id_of(history: History, new_ids: Map<Text, SiteId>, name: Str) -> SiteId {
   new_ids.get(name)
     else history.id_at(name, history.latest())
@@ -54,9 +99,16 @@ pub fn Plan.name_of(self, history: History, id: SiteId) -> Str {
   if id < history.sites.size { history.sites[id].name } else { @new_names[id - history.sites.size] }
 }
 
+pub spec fn Plan.fits(self, survey: Survey) -> Bool {
+  survey.is_sound()
+    and every home in @kept_homes { survey.sites.get(home) is some(site) and site.is_wired() }
+}
+
 // Returns what's wrong with the network that a survey of this plan describes: a loop first, then a
 // stranded home, and last an overload.
 pub fn Plan.fault(self, survey: Survey) -> Fault? {
+  claim (result is none) == @fits(survey)
+
   fault = survey.fault()
   if fault is none | some(:overload(_)) {
     for home in @kept_homes {
