@@ -46,6 +46,15 @@ pub spec fn joins(wire: WireEdit, a: Str, b: Str) -> Bool {
   (wire.a == a and wire.b == b) or (wire.a == b and wire.b == a)
 }
 
+pub spec fn touches(wire: WireEdit, name: Str) -> Bool { wire.a == name or wire.b == name }
+
+// An edited wire has the capacity of one of its edits.
+pub proof fn some_edit_decides(capacity: Amount?, edits: [WireEdit], a: Str, b: Str) {
+  claim edited(capacity, edits, a, b) == capacity or any wire in edits {
+    joins(wire, a, b) and wire.capacity == edited(capacity, edits, a, b)
+  }
+}
+
 pub proof fn edits_have_no_direction(capacity: Amount?, edits: [WireEdit], a: Str, b: Str) {
   claim edited(capacity, edits, a, b) == edited(capacity, edits, b, a)
 }

@@ -2,9 +2,10 @@
 import ./committed { an_empty_commit_changes_nothing, changes, graph_after }
 import ./diagnosis { Problem, Refusal, diagnose, own_problem }
 import ./forest { graph_of }
+import ./graph { same_wires_make_the_same_graph }
 import ./history { Commit, History, Version, only_known_sites_are_wired }
 import ./network { Wire }
-import ./plan { Plan, leaves_the_same_network }
+import ./plan { Plan, fits_just_if_valid, leaves_the_same_network }
 import ./survey { Survey }
 import ./transaction { Ends, Transaction }
 import ./view { View, newest_view_is_the_committed_network, stays_right }
@@ -44,6 +45,12 @@ pub fn Engine.view_at(self, version: Version?) -> View {
 // Takes in commits that have been accepted already.
 pub fn Engine.catch_up(edit self, take commits: List<Commit>) {
   claim if succeeds { @history.commits == old @history.commits + commits }
+  claim if commits is [commit]
+      and (old @history).can_add(commit)
+      and graph_after(old @history.commits + commits).is_valid() {
+    succeeds
+  }
+
   claim if succeeds {
     @is_caught_up() and graph_of(@head.network.sites) == graph_after(@history.commits)
   }
@@ -51,12 +58,17 @@ pub fn Engine.catch_up(edit self, take commits: List<Commit>) {
   for at, commit in take commits {
     invariant @head.shows(@history), identical(@head, old @head)
     invariant @history.commits == old @history.commits + (old commits)[..at]
+    invariant at > 0 or identical(@history, old @history)
 
     spec before = @history
     @history.add(commit)
     proof stays_right(@head, before, @history)
   }
 
+  proof same_wires_make_the_same_graph(
+    @history.graph_at(@history.commits.size),
+    graph_after(@history.commits),
+  )
   @head.move_to(@history, @history.latest())
   proof newest_view_is_the_committed_network(@head, @history)
 }
@@ -72,6 +84,16 @@ pub fn Engine.check(edit self, transaction: Transaction) -> Problem? {
 pub fn Engine.commit(edit self, transaction: Transaction) -> Outcome {
   spec combined = graph_after(old @history.commits + [transaction.next_commit(old @history)])
   proved require @is_caught_up()
+
+  // Crews that change different wires both commit, whenever their combined network is valid. The
+  // one exception is a home that each left a wire, if between them they take all of its wires.
+  claim if transaction.snapshot <= old @history.commits.size {
+    (succeeds and result is not :refused(_))
+      == (not has_wire_clash(old @history, transaction)
+        and not transaction.has_site_clash(old @history)
+        and combined.is_valid()
+        and not transaction.loses_a_kept_home(old @history, combined))
+  }
 
   // Only a commit that's accepted changes the map or its history.
   claim if succeeds and result is not :committed(_, _) {
@@ -105,6 +127,10 @@ pub fn Engine.commit(edit self, transaction: Transaction) -> Outcome {
     @head.network,
   )
   survey = Survey(@head.network, plan.change)
+  proof if transaction.snapshot <= @history.commits.size {
+    fits_just_if_valid(plan, survey, combined, transaction, @history)
+  }
+
   if diagnose(@history, plan, transaction.snapshot, @head, survey, edit @past) is some(refusal) {
     return :refused(refusal)
   }

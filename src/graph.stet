@@ -104,6 +104,8 @@ pub spec fn Graph.load_of(self, id: Int) -> Int {
 }
 
 pub spec fn Graph.has_wire(self, id: Int) -> Bool {
+  opaque
+
   any other in 0..@kinds.size { @are_wired(id, other) }
 }
 

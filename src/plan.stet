@@ -1,10 +1,16 @@
 // A transaction's edits in terms of ids, ready to be laid over any version of the network.
 part proofs/plan
 
-import ./committed { capacity_after, edited, graph_after, joins, other_wires_stay, sites_in }
+import ./committed {
+  capacity_after, edited, graph_after, joins, other_wires_stay, edits_have_no_direction,
+  some_edit_decides, touches, sites_in,
+}
 import ./forest { graph_of }
-import ./graph { same_wires_make_the_same_graph }
-import ./history { History, NewSite, WireEdit, fits, later_sites_have_no_wires, Commit }
+import ./graph { Graph, same_wires_make_the_same_graph }
+import ./history {
+  History, NewSite, WireEdit, fits, later_sites_have_no_wires, Commit, SiteRecord,
+  wires_join_neighbors,
+}
 import ./network { Amount, Kind, Network, SiteId, Wire, wire_between }
 import ./survey { Change, Fault, Survey }
 import ./transaction { Ends, Transaction, each_edit_decides, still_new }
@@ -22,6 +28,17 @@ pub fn Plan.new(history: History, transaction: Transaction) -> Plan {
     stands_for(result.change, transaction.next_commit(history), history)
   }
 
+  claim if not transaction.has_site_clash(history)
+      and transaction.snapshot <= history.commits.size {
+    every id: SiteId {
+      result.kept_homes.has(id) == transaction.keeps_home(history, id)
+    }
+  }
+
+  claim every home in result.kept_homes {
+    any wire, _ in result.change.wires { wire.low == home or wire.high == home }
+  }
+
   var plan = Plan {}
   new_ids = plan.add_sites(history, transaction)
   spec sites = sites_in(history.commits) + still_new(transaction.sites.entry_list(), history)
@@ -31,6 +48,14 @@ pub fn Plan.new(history: History, transaction: Transaction) -> Plan {
   var with_new_wire = Set<SiteId>(), with_lost_wire = Set<SiteId>()
   for at in 0..transaction.wires.size {
     invariant if is_clear { makes_edits(plan.change.wires, edits[..at], sites) }
+    invariant if is_clear {
+      lists_ends(with_lost_wire, edits[..at], sites, false)
+        and lists_ends(with_new_wire, edits[..at], sites, true)
+    }
+
+    invariant every id in with_lost_wire {
+      any wire, _ in plan.change.wires { wire.low == id or wire.high == id }
+    }
 
     (ends, capacity) = (transaction.wires.key_at(at), transaction.wires.value_at(at))
     ids = [id_of(history, new_ids, ends.a), id_of(history, new_ids, ends.b)]
@@ -39,16 +64,48 @@ pub fn Plan.new(history: History, transaction: Transaction) -> Plan {
   }
 
   for id in with_lost_wire {
+    invariant every other: SiteId {
+      if is_clear and transaction.snapshot <= history.commits.size {
+        plan.kept_homes.has(other)
+          == (transaction.keeps_home(history, other) and not _rest.has(other))
+      }
+    }
+
+    invariant every home in plan.kept_homes { with_lost_wire.has(home) }
+
     site = history.sites[id]
     if site.kind is not :home(_) { continue }
-    has_wire = with_new_wire.has(id) or site.neighbors.any(neighbor => {
-      transaction.capacity(history, Ends(site.name, history.sites[neighbor].name)) is not none
-    })
+    proof if transaction.snapshot <= history.commits.size {
+      sees_only_new_wires_and_neighbors(transaction, history, id)
+    }
 
-    if has_wire { plan.kept_homes.add(id) }
+    if with_new_wire.has(id) or sees_a_neighbor(transaction, history, site) {
+      plan.kept_homes.add(id)
+    }
   }
 
   plan
+}
+
+fn sees_a_neighbor(transaction: Transaction, history: History, site: SiteRecord) -> Bool {
+  claim if transaction.snapshot <= history.commits.size {
+    result == has_seen_neighbor(transaction, history, site)
+  }
+
+  for at, neighbor in site.neighbors {
+    invariant if transaction.snapshot <= history.commits.size {
+      not has_seen_neighbor(transaction, history, SiteRecord {
+        ..site,
+        neighbors: site.neighbors[..at],
+      })
+    }
+
+    other = history.sites[neighbor].name
+    proof sees_both_ways(transaction, history, site.name, other)
+    if transaction.capacity(history, Ends(site.name, other)) is not none { return true }
+  }
+
+  false
 }
 
 // Numbers the transaction's sites on from the history's, and returns their ids.

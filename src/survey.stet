@@ -76,6 +76,8 @@ pub fn Survey.new(network: Network, change: Change, focus: [SiteId] = []) -> Sur
     every id, site in result.sites { site.is_wired() == graph.has_wire(id) }
   }
 
+  claim every wire, _ in change.wires { result.sites.has(wire.low) and result.sites.has(wire.high) }
+
   spec forest = starting_point(network, change)
   var affected = gather(network, change, focus)
   cut_loose(edit affected, network, change)
@@ -85,6 +87,8 @@ pub fn Survey.new(network: Network, change: Change, focus: [SiteId] = []) -> Sur
   prove are_regrown(grown, affected, forest)
   proof grown_sites_count_themselves(grown, affected, forest)
   survey.add_up()
+  prove include_the_change(affected, change)
+  prove every id, _ in affected { survey.sites.has(id) }
 
   proof if survey.closing_wire is none {
     sites = survey.sites

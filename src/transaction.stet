@@ -1,5 +1,6 @@
 // One crew's edits, made on a snapshot and seen by nobody else.
-import ./committed { capacity_after, edited, joins, only_edit_decides, other_wires_stay }
+import ./committed { capacity_after, edited, joins, only_edit_decides, other_wires_stay, touches }
+import ./graph { Graph }
 import ./history { Commit, History, NewSite, Version, WireEdit, later_sites_have_no_wires }
 import ./network { Amount, Kind, Wire }
 
@@ -56,6 +57,29 @@ pub spec fn Transaction.edits(self) -> [WireEdit] {
 pub spec fn Transaction.sees(self, history: History, a: Str, b: Str) -> Amount? {
   if @snapshot > history.commits.size { return none }
   edited(capacity_after(history.commits[..@snapshot], a, b), @edits(), a, b)
+}
+
+pub spec fn Transaction.sees_a_wire_at(self, history: History, name: Str) -> Bool {
+  any other: Text { @sees(history, name, other) is not none }
+}
+
+// Whether a site is a home from which the crew took a wire, while leaving it another.
+pub spec fn Transaction.keeps_home(self, history: History, id: Int) -> Bool {
+  opaque
+
+  claim if result { 0 <= id < history.sites.size }
+
+  history.sites.get(id) is some(site)
+    and site.kind is :home(_)
+    and (any made in @edits() { made.capacity is none and touches(made, site.name) })
+    and @sees_a_wire_at(history, site.name)
+}
+
+// Whether such a home has no wire at all, once the plan is combined with newer commits.
+pub spec fn Transaction.loses_a_kept_home(self, history: History, combined: Graph) -> Bool {
+  opaque
+
+  any id in 0..history.sites.size { @keeps_home(history, id) and not combined.has_wire(id) }
 }
 
 // Returns a wire's capacity as this crew sees it, or none if it sees no such wire.

@@ -129,3 +129,15 @@ pub proof fn only_known_sites_are_wired(history: History, a: Str, b: Str) {
 
   revisions_split_at(history.commits, 0, a, b)
 }
+
+pub proof fn wires_join_neighbors(history: History, version: Int, id: SiteId, other: Str) {
+  require 0 <= version <= history.commits.size, id < history.sites.size
+  require capacity_after(history.commits[..version], history.sites[id].name, other) is not none
+  claim history.id_of(other) is some(neighbor) and history.sites[id].neighbors.has(neighbor)
+
+  name = history.sites[id].name
+  prove listed(history.revisions, wire_named(history.ids, name, other))
+    == revisions_in(history.commits, name, other)
+  revisions_split_at(history.commits, version, name, other)
+  last_revision_decides(history.commits[..version], name, other)
+}
