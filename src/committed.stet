@@ -116,3 +116,22 @@ pub proof fn an_empty_commit_changes_nothing(commits: [Commit], commit: Commit) 
 
   same_wires_make_the_same_graph(graph_after(commits + [commit]), graph_after(commits))
 }
+
+pub proof fn a_lost_wire_was_removed(commits: [Commit], commit: Commit, id: Int) {
+  require 0 <= id < sites_in(commits).size
+  require graph_after(commits).has_wire(id), not graph_after(commits + [commit]).has_wire(id)
+  claim any wire in commit.wires {
+    wire.capacity is none and touches(wire, sites_in(commits)[id].name)
+  }
+
+  sites = sites_in(commits)
+  unfold graph_after(commits).has_wire(id)
+  unfold graph_after(commits + [commit]).has_wire(id)
+  prove (commits + [commit])[..commits.size] == commits
+  if range_list(0, sites.size).find_where(other => graph_after(commits).are_wired(id, other))
+      is some(other) {
+    (a, b) = (sites[id].name, sites[other].name)
+    prove not graph_after(commits + [commit]).are_wired(id, other)
+    some_edit_decides(capacity_after(commits, a, b), commit.wires, a, b)
+  }
+}

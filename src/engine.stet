@@ -7,7 +7,7 @@ import ./history { Commit, History, Version, only_known_sites_are_wired }
 import ./network { Wire }
 import ./plan { Plan, fits_just_if_valid, leaves_the_same_network }
 import ./survey { Survey }
-import ./transaction { Ends, Transaction }
+import ./transaction { Ends, Transaction, only_kept_homes_are_at_risk }
 import ./view { View, newest_view_is_the_committed_network, stays_right }
 
 pub type Outcome = committed(version: Version, sites_rechecked: Size) | unchanged | refused(Refusal)
@@ -95,6 +95,17 @@ pub fn Engine.commit(edit self, transaction: Transaction) -> Outcome {
         and not transaction.loses_a_kept_home(old @history, combined))
   }
 
+  // No home that had a wire is left without one, unless the crew saw that it was taking the last.
+  claim if succeeds
+      and result is not :refused(_)
+      and transaction.snapshot <= old @history.commits.size {
+    every id, site in old @history.sites {
+      if site.kind is :home(_) and graph_after(old @history.commits).has_wire(id) {
+        combined.has_wire(id) or not transaction.sees_a_wire_at(old @history, site.name)
+      }
+    }
+  }
+
   // Only a commit that's accepted changes the map or its history.
   claim if succeeds and result is not :committed(_, _) {
     identical(@history, old @history) and identical(@head, old @head)
@@ -129,6 +140,7 @@ pub fn Engine.commit(edit self, transaction: Transaction) -> Outcome {
   survey = Survey(@head.network, plan.change)
   proof if transaction.snapshot <= @history.commits.size {
     fits_just_if_valid(plan, survey, combined, transaction, @history)
+    only_kept_homes_are_at_risk(transaction, @history)
   }
 
   if diagnose(@history, plan, transaction.snapshot, @head, survey, edit @past) is some(refusal) {

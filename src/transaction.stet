@@ -1,5 +1,8 @@
 // One crew's edits, made on a snapshot and seen by nobody else.
-import ./committed { capacity_after, edited, joins, only_edit_decides, other_wires_stay, touches }
+import ./committed {
+  a_lost_wire_was_removed, capacity_after, edited, graph_after, joins, only_edit_decides,
+  other_wires_stay, touches,
+}
 import ./graph { Graph }
 import ./history { Commit, History, NewSite, Version, WireEdit, later_sites_have_no_wires }
 import ./network { Amount, Kind, Wire }
@@ -182,4 +185,26 @@ pub proof fn each_edit_decides(transaction: Transaction, before: Amount?, at: In
 
   prove every i in 0..edits.size { i == at or not joins(edits[i], edits[at].a, edits[at].b) }
   only_edit_decides(before, edits, at)
+}
+
+// A home can only lose its last wire to a commit that removes one of them.
+pub proof fn only_kept_homes_are_at_risk(transaction: Transaction, history: History) {
+  spec combined = graph_after(history.commits + [transaction.next_commit(history)])
+  claim transaction.loses_a_kept_home(history, combined) or every id, site in history.sites {
+    if site.kind is :home(_) and graph_after(history.commits).has_wire(id) {
+      combined.has_wire(id) or not transaction.sees_a_wire_at(history, site.name)
+    }
+  }
+
+  unfold transaction.loses_a_kept_home(history, combined)
+  prove every id, site in history.sites {
+    if site.kind is :home(_)
+        and graph_after(history.commits).has_wire(id)
+        and transaction.sees_a_wire_at(history, site.name) {
+      combined.has_wire(id) or transaction.keeps_home(history, id)
+    }
+  } by {
+    unfold transaction.keeps_home(history, id)
+    a_lost_wire_was_removed(history.commits, transaction.next_commit(history), id)
+  }
 }
