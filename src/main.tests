@@ -83,6 +83,18 @@ test "a plan's own fault, an abort and an empty commit store nothing" with scena
   })
 }
 
+test "a check that finds a fault doesn't change the exit code" with scenarios {
+  with_hillside(() => {
+    stdout = """
+      ann: began on version 1
+      ann: unsound on its snapshot: loop: P1 - P2 - P3 - P1
+      ann: aborted
+
+      """
+    expect run_lines("ann begin; ann add P1 P3 5; ann check; ann abort") == CommandResult { stdout }
+  })
+}
+
 table Slip   | lines: Str             | message: Str {
   syntax     | "ann pole; ann commit" | "line 2: expected CREW pole NAME"
   no_site    | "ann add P1 P9 5"      | "line 2: there's no site named P9"

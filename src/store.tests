@@ -1,4 +1,6 @@
+import sim
 import system { FakeDisk }
+import ./history { Commit, NewSite }
 
 with Fs, Disk, FileInfo, FileControl = FakeDisk.new()
 
@@ -24,6 +26,67 @@ test "commits survive a power cut" {
   _ = with_two_poles()
   Disk.restart(each(0..10))
   expect stored_sites() == ["P1", "P2"]
+}
+
+// Leaves the log as a run does that's killed between writing a commit and syncing it.
+fn add_unsynced_pole(name: Str) {
+  commit = Commit { version: 3, crew: "bob", snapshot: 2, sites: [NewSite { name, kind: :pole }] }
+  io.open_to_write(log_file).add(commit_log.line_for(commit))
+}
+
+test "a killed run's commit survives a power cut once it has been shown" {
+  _ = with_two_poles()
+  add_unsynced_pole("P3")
+  expect stored_sites() == ["P1", "P2", "P3"]
+  Disk.restart(each(0..10))
+  expect stored_sites() == ["P1", "P2", "P3"]
+}
+
+test "a killed run's commit survives a power cut once a crew has begun on it" {
+  var store = with_two_poles()
+  add_unsynced_pole("P3")
+  expect store.begin("cat").snapshot == 3
+  Disk.restart(each(0..10))
+  expect stored_sites() == ["P1", "P2", "P3"]
+}
+
+// What the crews have asked for and been told, which outlives a crash.
+port Crews {
+  next_name() -> Text
+  hear_of(name: Str)
+}
+
+shared type FakeCrews { names_used: Int = 0, reported: List<Text> = [] }
+
+FakeCrews is Crews {
+  fn next_name(edit self) -> Text {
+    @names_used += 1
+    "P{@names_used}"
+  }
+
+  fn hear_of(edit self, name: Str) { @reported.push(name) }
+}
+
+fn run_two_commits() {
+  var store = read("map")
+  for _ in 0..2 {
+    name = Crews.next_name()
+    outcome = add_pole(edit store, name)
+    expect outcome is :committed(_, _)
+    Crews.hear_of(name)
+  }
+}
+
+test "whatever fails, no commit that was reported is lost" with Crews = FakeCrews {} {
+  create("map")
+  simulate(() => sim.with_crashes(() => {
+    for _ in 0..2 {
+      run_two_commits() catch io.Error(_) {}
+    }
+  }))
+
+  Disk.restart(Sim.below(9))
+  expect stored_sites().filter(name => Crews.reported.has(name)) == Crews.reported
 }
 
 test "a store is made once, and only on purpose" {
