@@ -40,15 +40,39 @@ pub fn Transaction.add_site(edit self, history: History, name: Str, kind: Kind) 
 }
 
 pub fn Transaction.add_wire(edit self, history: History, ends: Ends, capacity: Amount) {
+  claim if succeeds { @has_set(old self, history, ends, capacity) }
+
   @check_ends(history, ends)
   if @capacity(history, ends) is not none { fail Mistake.wire_exists(ends) }
   @set_wire(history, ends, capacity)
 }
 
 pub fn Transaction.remove_wire(edit self, history: History, ends: Ends) {
+  claim if succeeds { @has_set(old self, history, ends, none) }
+
   @check_ends(history, ends)
   if @capacity(history, ends) is none { fail Mistake.no_such_wire(ends) }
   @set_wire(history, ends, none)
+}
+
+// Whether one wire has been set, and nothing else. It's an edit just if it differs from the
+// snapshot.
+pub spec fn Transaction.has_set(
+  self,
+  before: Transaction,
+  history: History,
+  ends: Ends,
+  capacity: Amount?,
+) -> Bool {
+  identical(self, Transaction { ..before, wires: @wires })
+    and (every other: Ends {
+      other == ends or @wires.get(other) == before.wires.get(other)
+    })
+    and (@snapshot > history.commits.size or match @wires.get(ends) {
+      some(set) =>
+        set == capacity and capacity != capacity_after(history.commits[..@snapshot], ends.a, ends.b)
+      none => capacity == capacity_after(history.commits[..@snapshot], ends.a, ends.b)
+    })
 }
 
 pub spec fn Transaction.edits(self) -> [WireEdit] {
