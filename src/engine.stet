@@ -7,7 +7,7 @@ import ./history { Commit, History, Version, only_known_sites_are_wired }
 import ./network { Wire }
 import ./plan { Plan, fits_just_if_valid, leaves_the_same_network }
 import ./survey { Survey }
-import ./transaction { Ends, Transaction, only_kept_homes_are_at_risk }
+import ./transaction { Ends, Transaction, only_kept_homes_are_at_risk, sites_are_added }
 import ./view { View, newest_view_is_the_committed_network, stays_right }
 
 pub type Outcome = committed(version: Version, sites_rechecked: Size) | unchanged | refused(Refusal)
@@ -120,6 +120,7 @@ pub fn Engine.commit(edit self, transaction: Transaction) -> Outcome {
   claim if succeeds and result is :committed(version, _) {
     @history.commits == old @history.commits + [transaction.next_commit(old @history)]
       and version == @history.latest()
+      and transaction.has_its_sites_in(@history)
   }
 
   // The map is then the combined network, which is valid.
@@ -153,7 +154,9 @@ pub fn Engine.commit(edit self, transaction: Transaction) -> Outcome {
     return :unchanged
   }
 
+  spec before = @history
   @catch_up([commit])
+  proof sites_are_added(transaction, before, @history)
   :committed(@history.latest(), survey.sites.size)
 }
 

@@ -57,11 +57,19 @@ pub fn Store.begin(edit self, crew: Str, snapshot: Version? = none) -> Transacti
 pub fn Store.check(edit self, transaction: Transaction) -> Problem? { @engine.check(transaction) }
 
 pub fn Store.commit(edit self, transaction: Transaction) -> Outcome {
+  // The answer is the engine's, for this transaction.
+  claim if succeeds {
+    any Engine.commit(_, judged) returned outcome {
+      identical(judged, transaction) and identical(outcome, result)
+    }
+  }
+
   // A commit isn't reported until its own line has been added to the log, and synced after that.
   claim if succeeds and result is :committed(version, _) {
     @engine.history.commits.last() is some(commit)
       and commit.version == version
       and transaction.is_recorded_by(commit)
+      and transaction.has_its_sites_in(@engine.history)
       and any io.Appender.add(_, line) returned _ { line == commit_log.line_for(commit).bytes }
   }
 

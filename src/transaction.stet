@@ -1,7 +1,7 @@
 // One crew's edits, made on a snapshot and seen by nobody else.
 import ./committed {
   a_lost_wire_was_removed, capacity_after, edited, graph_after, joins, only_edit_decides,
-  other_wires_stay, touches,
+  other_wires_stay, sites_in, touches,
 }
 import ./graph { Graph }
 import ./history { Commit, History, NewSite, Version, WireEdit, later_sites_have_no_wires }
@@ -125,9 +125,18 @@ pub fn Transaction.capacity(self, history: History, ends: Ends) -> Amount? {
   if @wires.get(ends) is some(capacity) { capacity } else { @snapshot_capacity(history, ends) }
 }
 
-// Whether a commit is this crew's, with all of its changes to wires and no others.
+// Whether a commit is this crew's, with all of its changes to wires, and nothing of anyone else's.
 pub spec fn Transaction.is_recorded_by(self, commit: Commit) -> Bool {
-  commit.crew == @crew and commit.snapshot == @snapshot and commit.wires == @edits()
+  commit.crew == @crew
+    and commit.snapshot == @snapshot
+    and commit.wires == @edits()
+    and every site in commit.sites { @sites.get(site.name) == site.kind }
+}
+
+pub spec fn Transaction.has_its_sites_in(self, history: History) -> Bool {
+  every name, kind in @sites {
+    history.id_of(name) is some(id) and history.sites[id].kind == kind
+  }
 }
 
 // Whether a commit has given one of this crew's names to a different site.
@@ -230,5 +239,24 @@ pub proof fn only_kept_homes_are_at_risk(transaction: Transaction, history: Hist
   } by {
     unfold transaction.keeps_home(history, id)
     a_lost_wire_was_removed(history.commits, transaction.next_commit(history), id)
+  }
+}
+
+pub proof fn sites_are_added(transaction: Transaction, before: History, after: History) {
+  require not transaction.has_site_clash(before)
+  require after.commits == before.commits + [transaction.next_commit(before)]
+  claim transaction.has_its_sites_in(after)
+
+  added = transaction.next_commit(before).sites
+  prove after.commits[..before.commits.size] == before.commits
+  prove sites_in(after.commits) == sites_in(before.commits) + added
+  prove every name, kind in transaction.sites {
+    any site in sites_in(after.commits) { site.name == name and site.kind == kind }
+  } by {
+    if before.id_of(name) is some(id) {
+      prove sites_in(after.commits)[id] == NewSite { name, kind }
+    } else {
+      prove added.has(NewSite { name, kind })
+    }
   }
 }
