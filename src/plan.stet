@@ -2,13 +2,13 @@
 part proofs/plan
 
 import ./committed {
-  capacity_after, edited, graph_after, joins, other_wires_stay, edits_have_no_direction,
-  some_edit_decides, touches, sites_in,
+  capacity_after, edited, edits_have_no_direction, graph_after, joins, other_wires_stay, sites_in,
+  some_edit_decides, touches,
 }
 import ./forest { graph_of }
 import ./graph { Graph, same_wires_make_the_same_graph }
 import ./history {
-  History, NewSite, WireEdit, fits, later_sites_have_no_wires, Commit, SiteRecord,
+  Commit, History, NewSite, SiteRecord, WireEdit, fits, later_sites_have_no_wires,
   wires_join_neighbors,
 }
 import ./network { Amount, Kind, Network, SiteId, Wire, wire_between }

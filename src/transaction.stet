@@ -1,4 +1,6 @@
 // One crew's edits, made on a snapshot and seen by nobody else.
+part proofs/transaction
+
 import ./committed {
   a_lost_wire_was_removed, capacity_after, edited, graph_after, joins, only_edit_decides,
   other_wires_stay, sites_in, touches,
@@ -55,6 +57,69 @@ pub fn Transaction.remove_wire(edit self, history: History, ends: Ends) {
   @set_wire(history, ends, none)
 }
 
+// Returns a wire's capacity as this crew sees it, or none if it sees no such wire.
+pub fn Transaction.capacity(self, history: History, ends: Ends) -> Amount? {
+  claim if @snapshot <= history.commits.size { result == @sees(history, ends.a, ends.b) }
+
+  proof if @snapshot <= history.commits.size {
+    on_snapshot = capacity_after(history.commits[..@snapshot], ends.a, ends.b)
+    if @wires.position(ends) is some(at) {
+      each_edit_decides(self, on_snapshot, at)
+    } else {
+      other_wires_stay(on_snapshot, @edits(), ends.a, ends.b)
+    }
+  }
+
+  if @wires.get(ends) is some(capacity) { capacity } else { @snapshot_capacity(history, ends) }
+}
+
+// The next commit, if the history allows it. Sites that others have added since are left out.
+pub fn Transaction.as_commit(self, history: History) -> Commit {
+  claim result == @next_commit(history)
+
+  var commit = Commit { version: history.latest() + 1, crew: @crew, snapshot: @snapshot }
+  for name, kind in @sites {
+    if history.id_at(name, history.latest()) is none { commit.sites.push(NewSite { name, kind }) }
+  }
+
+  commit.wires = @wires.map((ends, capacity) => WireEdit { a: ends.a, b: ends.b, capacity })
+  commit
+}
+
+fn Transaction.has_site(self, history: History, name: Str) -> Bool {
+  @sites.has(name) or history.id_at(name, @snapshot) is not none
+}
+
+fn Transaction.check_ends(self, history: History, ends: Ends) {
+  if not @has_site(history, ends.a) { fail Mistake.no_such_site(ends.a) }
+  if not @has_site(history, ends.b) { fail Mistake.no_such_site(ends.b) }
+  if ends.a == ends.b { fail Mistake.wire_to_itself(ends.a) }
+}
+
+fn Transaction.snapshot_capacity(self, history: History, ends: Ends) -> Amount? {
+  claim if @snapshot <= history.commits.size {
+    result == capacity_after(history.commits[..@snapshot], ends.a, ends.b)
+  }
+
+  proof if @snapshot <= history.commits.size
+      and not (history.has_site_at(ends.a, @snapshot) and history.has_site_at(ends.b, @snapshot)) {
+    later_sites_have_no_wires(history, @snapshot, ends.a, ends.b)
+  }
+
+  wire = Wire.between(try history.id_at(ends.a, @snapshot), try history.id_at(ends.b, @snapshot))
+  history.capacity_at(wire, @snapshot)
+}
+
+fn Transaction.set_wire(edit self, history: History, ends: Ends, capacity: Amount?) {
+  if capacity == @snapshot_capacity(history, ends) {
+    @wires.swap_remove(ends)
+  } else {
+    @wires[ends] = capacity
+  }
+}
+
+// The rest is only for claims.
+
 // Whether one wire has been set, and nothing else. It's an edit just if it differs from the
 // snapshot.
 pub spec fn Transaction.has_set(
@@ -109,22 +174,6 @@ pub spec fn Transaction.loses_a_kept_home(self, history: History, combined: Grap
   any id in 0..history.sites.size { @keeps_home(history, id) and not combined.has_wire(id) }
 }
 
-// Returns a wire's capacity as this crew sees it, or none if it sees no such wire.
-pub fn Transaction.capacity(self, history: History, ends: Ends) -> Amount? {
-  claim if @snapshot <= history.commits.size { result == @sees(history, ends.a, ends.b) }
-
-  proof if @snapshot <= history.commits.size {
-    on_snapshot = capacity_after(history.commits[..@snapshot], ends.a, ends.b)
-    if @wires.position(ends) is some(at) {
-      each_edit_decides(self, on_snapshot, at)
-    } else {
-      other_wires_stay(on_snapshot, @edits(), ends.a, ends.b)
-    }
-  }
-
-  if @wires.get(ends) is some(capacity) { capacity } else { @snapshot_capacity(history, ends) }
-}
-
 // Whether a commit is this crew's, with all of its changes to wires, and nothing of anyone else's.
 pub spec fn Transaction.is_recorded_by(self, commit: Commit) -> Bool {
   commit.crew == @crew
@@ -160,103 +209,5 @@ pub spec fn Transaction.next_commit(self, history: History) -> Commit {
     snapshot: @snapshot,
     sites: still_new(@sites.entry_list(), history),
     wires: @edits(),
-  }
-}
-
-// The next commit, if the history allows it. Sites that others have added since are left out.
-pub fn Transaction.as_commit(self, history: History) -> Commit {
-  claim result == @next_commit(history)
-
-  var commit = Commit { version: history.latest() + 1, crew: @crew, snapshot: @snapshot }
-  for name, kind in @sites {
-    if history.id_at(name, history.latest()) is none { commit.sites.push(NewSite { name, kind }) }
-  }
-
-  commit.wires = @wires.map((ends, capacity) => WireEdit { a: ends.a, b: ends.b, capacity })
-  commit
-}
-
-fn Transaction.has_site(self, history: History, name: Str) -> Bool {
-  @sites.has(name) or history.id_at(name, @snapshot) is not none
-}
-
-fn Transaction.check_ends(self, history: History, ends: Ends) {
-  if not @has_site(history, ends.a) { fail Mistake.no_such_site(ends.a) }
-  if not @has_site(history, ends.b) { fail Mistake.no_such_site(ends.b) }
-  if ends.a == ends.b { fail Mistake.wire_to_itself(ends.a) }
-}
-
-fn Transaction.snapshot_capacity(self, history: History, ends: Ends) -> Amount? {
-  claim if @snapshot <= history.commits.size {
-    result == capacity_after(history.commits[..@snapshot], ends.a, ends.b)
-  }
-
-  proof if @snapshot <= history.commits.size
-      and not (history.has_site_at(ends.a, @snapshot) and history.has_site_at(ends.b, @snapshot)) {
-    later_sites_have_no_wires(history, @snapshot, ends.a, ends.b)
-  }
-
-  wire = Wire.between(try history.id_at(ends.a, @snapshot), try history.id_at(ends.b, @snapshot))
-  history.capacity_at(wire, @snapshot)
-}
-
-fn Transaction.set_wire(edit self, history: History, ends: Ends, capacity: Amount?) {
-  if capacity == @snapshot_capacity(history, ends) {
-    @wires.swap_remove(ends)
-  } else {
-    @wires[ends] = capacity
-  }
-}
-
-// A transaction has one edit of a wire at most.
-pub proof fn each_edit_decides(transaction: Transaction, before: Amount?, at: Int) {
-  spec edits = transaction.edits()
-
-  require 0 <= at < edits.size
-
-  claim edited(before, edits, edits[at].a, edits[at].b) == edits[at].capacity
-
-  prove every i in 0..edits.size { i == at or not joins(edits[i], edits[at].a, edits[at].b) }
-  only_edit_decides(before, edits, at)
-}
-
-// A home can only lose its last wire to a commit that removes one of them.
-pub proof fn only_kept_homes_are_at_risk(transaction: Transaction, history: History) {
-  spec combined = graph_after(history.commits + [transaction.next_commit(history)])
-  claim transaction.loses_a_kept_home(history, combined) or every id, site in history.sites {
-    if site.kind is :home(_) and graph_after(history.commits).has_wire(id) {
-      combined.has_wire(id) or not transaction.sees_a_wire_at(history, site.name)
-    }
-  }
-
-  unfold transaction.loses_a_kept_home(history, combined)
-  prove every id, site in history.sites {
-    if site.kind is :home(_)
-        and graph_after(history.commits).has_wire(id)
-        and transaction.sees_a_wire_at(history, site.name) {
-      combined.has_wire(id) or transaction.keeps_home(history, id)
-    }
-  } by {
-    unfold transaction.keeps_home(history, id)
-    a_lost_wire_was_removed(history.commits, transaction.next_commit(history), id)
-  }
-}
-
-pub proof fn sites_are_added(transaction: Transaction, before: History, after: History) {
-  require not transaction.has_site_clash(before)
-  require after.commits == before.commits + [transaction.next_commit(before)]
-  claim transaction.has_its_sites_in(after)
-
-  added = transaction.next_commit(before).sites
-  prove after.commits[..before.commits.size] == before.commits
-  prove sites_in(after.commits) == sites_in(before.commits) + added
-  prove every name, kind in transaction.sites {
-    any site in sites_in(after.commits) { site.name == name and site.kind == kind }
-  } by {
-    if before.id_of(name) is some(id) {
-      prove sites_in(after.commits)[id] == NewSite { name, kind }
-    } else {
-      prove added.has(NewSite { name, kind })
-    }
   }
 }
