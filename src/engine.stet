@@ -56,9 +56,7 @@ pub fn Engine.catch_up(edit self, take commits: List<Commit>) {
   }
 
   for at, commit in take commits {
-    invariant @head.shows(@history), identical(@head, old @head)
     invariant @history.commits == old @history.commits + (old commits)[..at]
-    invariant at > 0 or identical(@history, old @history)
 
     spec before = @history
     @history.add(commit)

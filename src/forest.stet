@@ -62,7 +62,6 @@ pub proof fn valid_just_if_each_site_is_sound(forest: Forest) {
     == every site in forest.sites { keeps_rules(site, forest.sites.size) }
 
   graph = forest.graph()
-  unfold graph.is_valid()
   prove graph.has_no_loop() by {
     prove every walk: Walk { not graph.is_loop(walk.sites) } by {
       there_are_no_loops(forest, walk.sites)
@@ -159,9 +158,6 @@ pub proof fn wired_just_if_not_alone(forest: Forest, id: Int) {
     prove forest.graph().are_wired(id, feed.from)
   } else if forest.sites.find_where(site => share_for(site, id, :sites) > 0) is some(child) {
     prove forest.graph().are_wired(id, child)
-    serves_more(forest, id, child)
-  } else {
-    sum_bounds(forest.sites, site => share_for(site, id, :sites), 0, 0)
   }
 }
 
@@ -173,8 +169,6 @@ proof fn connected_homes_are_supplied(forest: Forest, home: Int) {
   serves_itself(forest, home)
   wired_just_if_not_alone(forest, home)
   supplied_by_root(forest, home)
-  walk = Walk { sites: route(forest, home) }
-  prove forest.graph().is_supply_path(walk.sites) and walk.sites[0] == home
 }
 
 // Goes down from a site that has no supply, until it meets one of the homes that it serves.
@@ -186,7 +180,6 @@ proof fn some_home_is_stranded(forest: Forest, id: Int) {
   decreases served_count(forest, id)
 
   graph = forest.graph()
-  prove excess_at(forest.sites, id, :homes) == 0
   if graph.is_home(id) {
     wired_just_if_not_alone(forest, id)
     prove every walk: Walk {
@@ -199,8 +192,6 @@ proof fn some_home_is_stranded(forest: Forest, id: Int) {
   } else if forest.sites.find_where(site => share_for(site, id, :homes) > 0) is some(child) {
     serves_more(forest, id, child)
     some_home_is_stranded(forest, child)
-  } else {
-    sum_bounds(forest.sites, site => share_for(site, id, :homes), 0, 0)
   }
 }
 
@@ -254,7 +245,6 @@ pub proof fn feed_carries_its_total(forest: Forest, from: Int, to: Int) {
   } by {
     crosses_feed(forest, id, from, to)
     draws_along_its_route(forest, id, from, to)
-    draws_along_its_route(forest, id, to, from)
   }
 
   stored_load_is_real(forest, to)
@@ -265,12 +255,9 @@ proof fn draws_along_its_route(forest: Forest, home: Int, a: Int, b: Int) {
   claim forest.graph().draws_through(home, a, b) == crosses(route(forest, home), a, b)
 
   graph = forest.graph()
-  unfold graph.draws_through(home, a, b)
   if crosses(route(forest, home), a, b) {
     wired_just_if_not_alone(forest, home)
     connected_homes_are_supplied(forest, home)
-    walk = Walk { sites: route(forest, home) }
-    prove graph.is_supply_path(walk.sites) and walk.sites[0] == home and crosses(walk.sites, a, b)
   } else {
     prove every walk: Walk {
       if graph.is_supply_path(walk.sites) { walk.sites == route(forest, walk.sites[0]) }
@@ -315,10 +302,7 @@ proof fn route_is_path(forest: Forest, id: Int) {
 
   decreases Int.max_value() - served_count(forest, id)
 
-  if forest.sites[id].feed is some(feed) {
-    serves_more(forest, feed.from, id)
-    route_is_path(forest, feed.from)
-  }
+  if forest.sites[id].feed is some(feed) { route_is_path(forest, feed.from) }
 }
 
 proof fn supplied_by_root(forest: Forest, id: Int) {
@@ -384,7 +368,6 @@ proof fn arrives_once(forest: Forest, id: Int, to: Int) {
   decreases Int.max_value() - served_count(forest, id)
 
   if forest.sites[id].feed is some(feed) {
-    serves_more(forest, feed.from, id)
     route_is_path(forest, feed.from)
     arrives_once(forest, feed.from, to)
 

@@ -144,12 +144,4 @@ pub proof fn same_wires_make_the_same_graph(one: Graph, other: Graph) {
   }
 
   claim one == other
-
-  prove every a in 0..one.kinds.size { one.capacities[a] == other.capacities[a] } by {
-    prove every b in 0..one.kinds.size { one.capacities[a][b] == other.capacities[a][b] } by {
-      prove one.capacity(a, b) == other.capacity(a, b)
-      unfold one.capacity(a, b)
-      unfold other.capacity(a, b)
-    }
-  }
 }

@@ -297,7 +297,6 @@ fn give_ids(
   for at, site in commit.sites {
     invariant index_names(ids, earlier + commit.sites[..at])
 
-    prove (earlier + commit.sites)[known + at] == site
     if ids.has(site.name) { return none }
     ids[site.name] = known + at
   }
@@ -305,9 +304,6 @@ fn give_ids(
   var wires = List<Wire>()
   for at, wire in commit.wires {
     invariant wires.size == at
-    invariant every i in 0..at {
-      wire_named(ids, commit.wires[i].a, commit.wires[i].b) == wires[i]
-    }
 
     (a, b) = (try ids.get(wire.a), try ids.get(wire.b))
     if a == b { return none }

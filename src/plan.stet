@@ -92,14 +92,7 @@ fn sees_a_neighbor(transaction: Transaction, history: History, site: SiteRecord)
     result == has_seen_neighbor(transaction, history, site)
   }
 
-  for at, neighbor in site.neighbors {
-    invariant if transaction.snapshot <= history.commits.size {
-      not has_seen_neighbor(transaction, history, SiteRecord {
-        ..site,
-        neighbors: site.neighbors[..at],
-      })
-    }
-
+  for neighbor in site.neighbors {
     other = history.sites[neighbor].name
     proof sees_both_ways(transaction, history, site.name, other)
     if transaction.capacity(history, Ends(site.name, other)) is not none { return true }

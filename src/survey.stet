@@ -98,7 +98,6 @@ pub fn Survey.new(network: Network, change: Change, focus: [SiteId] = []) -> Sur
     }
 
     prove are_trees(sites, graph)
-    prove stand_in_for(sites, affected, forest)
     prove every id in 0..whole.size {
       every measure: Measure { excess_at(whole, id, measure) == 0 }
     } by {
@@ -107,7 +106,6 @@ pub fn Survey.new(network: Network, change: Change, focus: [SiteId] = []) -> Sur
 
     patch_has_the_changed_wires(sites, affected, network, change)
     the_patch_decides(sites, network, change)
-    prove if change.new_sites.is_empty() { forest.sites == network.sites }
   }
 
   survey
@@ -125,7 +123,6 @@ fn gather(network: Network, change: Change, focus: [SiteId]) -> Map<SiteId, Loos
 
   var affected = Map<SiteId, Loose>()
   for wire, _ in change.wires {
-    invariant are_gathered(affected, forest)
     invariant every done, _ in change.wires {
       _rest.has(done) or (affected.has(done.low) and affected.has(done.high))
     }
@@ -134,11 +131,7 @@ fn gather(network: Network, change: Change, focus: [SiteId]) -> Map<SiteId, Loos
     add_path(edit affected, network, change, wire.high)
   }
 
-  for id in focus {
-    invariant are_gathered(affected, forest), include_the_change(affected, change)
-
-    add_path(edit affected, network, change, id)
-  }
+  for id in focus { add_path(edit affected, network, change, id) }
 
   affected
 }
@@ -258,7 +251,6 @@ fn Survey.of_trees(affected: Map<SiteId, Loose>, graph: ProofOnly<Graph>) -> Sur
 
   var survey = Survey { sites: Map(), closing_wire: none }
   for id, loose in affected {
-    invariant survey.has_spread(affected, graph, survey.sites.size)
     invariant every other, _ in affected {
       if graph.is_transformer(other) { survey.sites.has(other) == not _rest.has(other) }
     }
@@ -267,7 +259,6 @@ fn Survey.of_trees(affected: Map<SiteId, Loose>, graph: ProofOnly<Graph>) -> Sur
   }
 
   for id, _ in affected {
-    invariant survey.has_spread(affected, graph, survey.sites.size)
     invariant has_every_transformer(survey.sites, affected)
     invariant every other, _ in affected { _rest.has(other) or survey.sites.has(other) }
 

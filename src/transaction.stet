@@ -2,8 +2,7 @@
 part proofs/transaction
 
 import ./committed {
-  a_lost_wire_was_removed, capacity_after, edited, graph_after, joins, only_edit_decides,
-  other_wires_stay, sites_in, touches,
+  a_lost_wire_was_removed, capacity_after, edited, graph_after, joins, sites_in, touches,
 }
 import ./graph { Graph }
 import ./history { Commit, History, NewSite, Version, WireEdit, later_sites_have_no_wires }
@@ -63,11 +62,7 @@ pub fn Transaction.capacity(self, history: History, ends: Ends) -> Amount? {
 
   proof if @snapshot <= history.commits.size {
     on_snapshot = capacity_after(history.commits[..@snapshot], ends.a, ends.b)
-    if @wires.position(ends) is some(at) {
-      each_edit_decides(self, on_snapshot, at)
-    } else {
-      other_wires_stay(on_snapshot, @edits(), ends.a, ends.b)
-    }
+    if @wires.position(ends) is some(at) { each_edit_decides(self, on_snapshot, at) }
   }
 
   if @wires.get(ends) is some(capacity) { capacity } else { @snapshot_capacity(history, ends) }

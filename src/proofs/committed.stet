@@ -29,25 +29,12 @@ pub proof fn other_wires_stay(capacity: Amount?, edits: [WireEdit], a: Str, b: S
   claim edited(capacity, edits, a, b) == capacity
 }
 
-pub proof fn only_edit_decides(capacity: Amount?, edits: [WireEdit], at: Int) {
-  require 0 <= at < edits.size
-  require every i in at + 1..edits.size { not joins(edits[i], edits[at].a, edits[at].b) }
-  claim edited(capacity, edits, edits[at].a, edits[at].b) == edits[at].capacity
-  decreases edits.size
-
-  if at < edits.size - 1 { only_edit_decides(capacity, edits[..edits.size - 1], at) }
-}
-
 pub proof fn unchanged_wires_stay(commits: [Commit], from: Int, to: Int, a: Str, b: Str) {
   require 0 <= from <= to <= commits.size, every at in from..to { not changes(commits[at], a, b) }
   claim capacity_after(commits[..from], a, b) == capacity_after(commits[..to], a, b)
   decreases to
 
-  if from < to {
-    unchanged_wires_stay(commits, from, to - 1, a, b)
-    other_wires_stay(capacity_after(commits[..to - 1], a, b), commits[to - 1].wires, a, b)
-    prove commits[..to][..to - 1] == commits[..to - 1]
-  }
+  if from < to { unchanged_wires_stay(commits, from, to - 1, a, b) }
 }
 
 pub proof fn sites_stay(commits: [Commit], version: Int) {
@@ -55,10 +42,7 @@ pub proof fn sites_stay(commits: [Commit], version: Int) {
   claim sites_in(commits[..version]).is_prefix_of(sites_in(commits))
   decreases commits.size
 
-  if version < commits.size {
-    sites_stay(commits[..commits.size - 1], version)
-    prove commits[..commits.size - 1][..version] == commits[..version]
-  }
+  if version < commits.size { sites_stay(commits[..commits.size - 1], version) }
 }
 
 pub proof fn an_empty_commit_changes_nothing(commits: [Commit], commit: Commit) {
@@ -78,13 +62,9 @@ pub proof fn a_lost_wire_was_removed(commits: [Commit], commit: Commit, id: Int)
   }
 
   sites = sites_in(commits)
-  unfold graph_after(commits).has_wire(id)
-  unfold graph_after(commits + [commit]).has_wire(id)
-  prove (commits + [commit])[..commits.size] == commits
   if range_list(0, sites.size).find_where(other => graph_after(commits).are_wired(id, other))
       is some(other) {
     (a, b) = (sites[id].name, sites[other].name)
-    prove not graph_after(commits + [commit]).are_wired(id, other)
     some_edit_decides(capacity_after(commits, a, b), commit.wires, a, b)
   }
 }

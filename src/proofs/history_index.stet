@@ -76,7 +76,6 @@ proof fn revisions_split_at(commits: [Commit], version: Int, a: Str, b: Str) {
 
   if version < commits.size {
     revisions_split_at(commits[..commits.size - 1], version, a, b)
-    prove commits[..commits.size - 1][..version] == commits[..version]
   } else if version > 0 {
     revisions_split_at(commits[..version - 1], version - 1, a, b)
   }
@@ -114,7 +113,6 @@ pub proof fn later_sites_have_no_wires(history: History, version: Int, a: Str, b
 
   revisions_split_at(history.commits, version, a, b)
   last_revision_decides(history.commits[..version], a, b)
-  prove if revisions_in(history.commits, a, b).get(0) is some(first) { first.version > version }
 }
 
 pub proof fn only_known_sites_are_wired(history: History, a: Str, b: Str) {
@@ -126,8 +124,6 @@ pub proof fn only_known_sites_are_wired(history: History, a: Str, b: Str) {
 
   prove listed(history.revisions, wire_named(history.ids, a, b))
     == revisions_in(history.commits, a, b)
-
-  revisions_split_at(history.commits, 0, a, b)
 }
 
 pub proof fn wires_join_neighbors(history: History, version: Int, id: SiteId, other: Str) {

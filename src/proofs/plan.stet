@@ -114,7 +114,6 @@ proof fn sees_only_new_wires_and_neighbors(transaction: Transaction, history: Hi
   snapshot = history.commits[..transaction.snapshot]
   if edits.find_where(made => made.capacity is not none and touches(made, name)) is some(at) {
     each_edit_decides(transaction, capacity_after(snapshot, edits[at].a, edits[at].b), at)
-    sees_both_ways(transaction, history, edits[at].a, edits[at].b)
   } else {
     prove every other: Text {
       if transaction.sees(history, name, other) is not none {
@@ -146,13 +145,4 @@ pub proof fn fits_just_if_valid(
 
   claim plan.fits(survey)
     == (combined.is_valid() and not transaction.loses_a_kept_home(history, combined))
-
-  unfold transaction.loses_a_kept_home(history, combined)
-  prove every id in 0..history.sites.size {
-    transaction.keeps_home(history, id) == plan.kept_homes.has(id)
-  }
-
-  prove every home in plan.kept_homes {
-    home < history.sites.size and transaction.keeps_home(history, home)
-  }
 }

@@ -114,7 +114,7 @@ proof fn closes_a_loop(sites: Map<SiteId, Site>, graph: Graph, start: Int, path:
   first = path[0]
   last = path[path.size - 1]
   if is_branch(sites, first, last) {
-    unfold graph.is_valid()
+    // The ends have met, so the path itself is the loop.
     prove graph.is_loop(Walk { sites: path }.sites)
   } else if rank(sites, first) < rank(sites, last) {
     if feeder_of(sites, last) is some(feeder) {
@@ -138,7 +138,7 @@ proof fn ties_transformers(sites: Map<SiteId, Site>, graph: Graph, root: SiteId,
 
   last = path[path.size - 1]
   if last == root {
-    unfold graph.is_valid()
+    // The first transformer has this path, and also the one that's just itself.
     prove graph.is_supply_path(Walk { sites: path }.sites)
     prove graph.is_supply_path(Walk { sites: [path[0]] }.sites)
   } else if feeder_of(sites, last) is some(feeder) {

@@ -243,7 +243,6 @@ proof fn the_patch_decides(sites: Map<SiteId, Site>, network: Network, change: C
 
   valid_just_if_each_site_is_sound(Forest.of(whole))
   prove every id, site in sites { whole[id] == site }
-  prove every id in 0..whole.size { sites.has(id) or keeps_rules(whole[id], whole.size) }
   prove every id, site in sites { site.is_wired() == change.graph(network).has_wire(id) } by {
     wired_just_if_not_alone(Forest.of(whole), id)
   }

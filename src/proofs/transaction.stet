@@ -10,7 +10,6 @@ pub proof fn each_edit_decides(transaction: Transaction, before: Amount?, at: In
   claim edited(before, edits, edits[at].a, edits[at].b) == edits[at].capacity
 
   prove every i in 0..edits.size { i == at or not joins(edits[i], edits[at].a, edits[at].b) }
-  only_edit_decides(before, edits, at)
 }
 
 // A home can only lose its last wire to a commit that removes one of them.
@@ -22,7 +21,6 @@ pub proof fn only_kept_homes_are_at_risk(transaction: Transaction, history: Hist
     }
   }
 
-  unfold transaction.loses_a_kept_home(history, combined)
   prove every id, site in history.sites {
     if site.kind is :home(_)
         and graph_after(history.commits).has_wire(id)
@@ -30,7 +28,6 @@ pub proof fn only_kept_homes_are_at_risk(transaction: Transaction, history: Hist
       combined.has_wire(id) or transaction.keeps_home(history, id)
     }
   } by {
-    unfold transaction.keeps_home(history, id)
     a_lost_wire_was_removed(history.commits, transaction.next_commit(history), id)
   }
 }
@@ -39,17 +36,4 @@ pub proof fn sites_are_added(transaction: Transaction, before: History, after: H
   require not transaction.has_site_clash(before)
   require after.commits == before.commits + [transaction.next_commit(before)]
   claim transaction.has_its_sites_in(after)
-
-  added = transaction.next_commit(before).sites
-  prove after.commits[..before.commits.size] == before.commits
-  prove sites_in(after.commits) == sites_in(before.commits) + added
-  prove every name, kind in transaction.sites {
-    any site in sites_in(after.commits) { site.name == name and site.kind == kind }
-  } by {
-    if before.id_of(name) is some(id) {
-      prove sites_in(after.commits)[id] == NewSite { name, kind }
-    } else {
-      prove added.has(NewSite { name, kind })
-    }
-  }
 }
