@@ -64,22 +64,46 @@ commit. So a large plan on a very old snapshot can take seconds to refuse.
 
 ## How far it's been checked
 
-**Checked on every commit, by a check that's proved to be enough.** Before a change is stored, the
-sites that it touches are checked a second time, and the program stops if that fails. It's proved
-(src/network.stet and src/guarantees.stet) that in the whole network in memory:
-- every home that has a wire has exactly one path to one transformer, and there are no loops;
-- the loads of the homes whose paths use a wire add up to no more than its capacity.
+The claims are stated in plain terms: src/graph.stet says what a valid network is, and
+src/committed.stet says what a list of commits means. The main ones are on `Engine.commit` and
+`Store.commit`.
 
-**Proved:** a refused commit leaves the map and its history in memory as they were, and adds no line
-to the log. The store only answers that a commit is made after a line has been added and synced.
+**Proved:**
+- After each commit, every home that has a wire has exactly one path to one transformer, and there
+  are no loops. The loads of the homes whose paths use a wire add up to no more than its capacity.
+- A plan is accepted whenever the combined network is valid, and no newer commit has changed one of
+  its wires or given one of its names to a different site. The one exception is a home from which
+  the crew took a wire while leaving it another, if the combined network leaves it none. No other
+  plan is accepted. So rechecking just the affected paths gives the whole network's verdict.
+- The map that plans are judged against, and any version that's read for `show` or `path`, has just
+  the wires and capacities that were committed.
+- A crew sees the wires of its snapshot and its own edits, and no others. Adding or removing a wire
+  changes that one wire of its plan.
+- No commit leaves a home without its last wire, unless the crew's own plan left it none.
+- A refused commit leaves the map and its history in memory as they were, and adds no line to the log.
+- The store only answers that a commit is made after it has added one line and synced it. That
+  line has a correct checksum, and holds this crew's commit under the version that's reported.
+
+**Where the proofs stop:**
+- They cover the calls that return. That a fair plan never makes the program panic or hang is only
+  tested.
+- They begin with a parsed edit, on a version that exists, and end with the store's answer. Reading
+  scripts and printing are only tested.
+- They're about the commits that a run has taken in. That those are the ones in the log, whatever
+  crashes and other runs have done, is only tested.
+
+**Also checked at run time.** Before a change is made to a map, the sites that it touches are checked
+a second time, and the program stops if that fails. The proof that every map in memory is valid
+rests on this check.
 
 **Only tested:**
-- Against a slow model, with random crews racing: that the network has just the wires that were
-  committed, at every version; that a plan commits whenever the combined network is valid and no
-  wire clashes; that no home is disconnected by accident; and that a refusal names a real fault, and
-  a newer commit if the plan was sound alone. That it's the right commit is tested by examples.
-- By simulation: kills, power cuts and disk failures during a commit, and two runs at once.
-- By examples: snapshots, the log's format, damage to it, scripts, and what's printed.
+- Against a slow model, with random crews racing: what `check` says; that a refusal names a real
+  fault; that of several problems it's the first in NOTES.md's order; and that the commit which it
+  names is exactly the one that NOTES.md says. A small map tries each pair of kinds of problem.
+- By simulation: kills, power cuts and disk failures during a commit, that no reported commit is
+  lost to them, and two runs at once.
+- By examples: which sites a snapshot has, which old path is shown for a stranded home, reading the
+  log, damage to it, a killed run's unsynced commit, scripts, and what's printed.
 - With the built program: eight processes at once, and a map of 200,000 sites.
 
 NOTES.md has the choices that were made where the spec is silent.
