@@ -79,14 +79,14 @@ src/committed.stet says what a list of commits means. The main ones are on `Engi
   the wires and capacities that were committed.
 - A crew sees the wires of its snapshot and its own edits, and no others. Adding or removing a wire
   changes that one wire of its plan.
-- No commit leaves a home without its last wire, unless the crew's own plan left it none.
+- No commit takes a home's last wire, unless the crew's own plan left it none.
 - A refused commit leaves the map and its history in memory as they were, and adds no line to the log.
 - The store only answers that a commit is made after it has added one line and synced it. That
-  line has a correct checksum, and holds this crew's commit under the version that's reported.
+  line passes its checksum, and holds this crew's commit under the version that's reported.
 
 **Where the proofs stop:**
 - They cover the calls that return. That a fair plan never makes the program panic or hang is only
-  tested.
+  tested, and the store can still fail to save one if a file can't be read or written.
 - They begin with a parsed edit, on a version that exists, and end with the store's answer. Reading
   scripts and printing are only tested.
 - They're about the commits that a run has taken in. That those are the ones in the log, whatever
