@@ -5,6 +5,7 @@ import ./history { Commit, NewSite }
 with Fs, Disk, FileInfo, FileControl = FakeDisk.new()
 
 const log_file = "map/commits.log"
+const mark_file = "map/synced"
 
 fn add_pole(edit store: Store, name: Str) -> Outcome {
   var transaction = store.begin("ann")
@@ -129,6 +130,28 @@ test "damage to any byte of a commit is noticed, even in the last" {
     io.save(log_file, whole[..at])
     expect read("map") fails StoreError.damaged(_)
   }
+}
+
+fn cut_last_commit_short() {
+  whole = io.read(log_file)
+  io.save(log_file, whole[..whole.size - 5])
+}
+
+test "damage to a commit is noticed after a power cut and another run" {
+  _ = with_two_poles()
+  Disk.restart(each(0..10))
+  var store = read("map")
+  expect store.begin("bob").snapshot == 2
+  cut_last_commit_short()
+  expect read("map") fails StoreError.damaged(2)
+}
+
+test "damage to a commit is noticed though the mark's file has gained a line" {
+  var store = with_two_poles()
+  io.append_lines(mark_file, "\n")
+  expect add_pole(edit store, "P3") is :committed(3, _)
+  cut_last_commit_short()
+  expect read("map") fails StoreError.damaged(3)
 }
 
 test "a run stops if its log is replaced by another" {
