@@ -154,6 +154,35 @@ test "damage to a commit is noticed though the mark's file has gained a line" {
   expect read("map") fails StoreError.damaged(3)
 }
 
+// What a crash or another program may leave of the mark.
+type MarkState = missing | behind | cut(u8) | lengthened(List<u8>) | overwritten(List<u8>)
+
+fn leave_mark(state: MarkState) {
+  mark = io.read(mark_file)
+  match state {
+    :missing => io.remove(mark_file)
+    :behind => io.save(mark_file, commit_log.mark_for(1))
+    :cut(size) => io.save(mark_file, mark.first_items(size))
+    :lengthened(bytes) => io.save(mark_file, concat([mark, bytes]))
+    :overwritten(bytes) => io.save(mark_file, bytes)
+  }
+}
+
+test "a commit that a crew has begun on is never dropped silently" (
+  state: MarkState,
+  is_new_run: Bool,
+  lost: u8,
+) {
+  var store = with_two_poles()
+  leave_mark(state)
+  if is_new_run { store = read("map") }
+  expect store.begin("bob").snapshot == 2
+
+  whole = io.read(log_file)
+  io.save(log_file, whole[..max(commit_log.header.size, whole.size - 1 - lost)])
+  expect read("map") fails StoreError.damaged(_)
+}
+
 test "a run stops if its log is replaced by another" {
   var store = with_two_poles()
   create("other")
