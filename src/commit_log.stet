@@ -59,5 +59,9 @@ pub fn scan(bytes: [u8]) -> Scan {
 // pass for a torn write. Marks all have one size, so that each can be written over the last.
 pub fn mark_for(version: Version) -> Text { sealed(version.zero_pad(20)) }
 
-// Marks aren't synced, so a crash may tear one. Then it says nothing.
-pub fn read_mark(bytes: [u8]) -> Version? { Version.of(try (try unsealed(bytes)).to_int()) }
+// Marks aren't synced, so a crash may tear one. Then it says nothing. Any bytes after it are
+// ignored, since writing the next mark leaves them there.
+pub fn read_mark(bytes: [u8]) -> Version? {
+  digits = try unsealed(bytes.first_items(mark_for(0).size))
+  Version.of(try digits.to_int())
+}

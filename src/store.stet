@@ -96,7 +96,8 @@ pub fn Store.commit(edit self, transaction: Transaction) -> Outcome {
   outcome
 }
 
-// Waits for the lock, and leaves the log synced, with no torn end, and all of it in the engine.
+// Waits for the lock, and leaves the log synced and marked, with no torn end, and all of it in the
+// engine.
 fn Store.take_turn(edit self) -> io.Appender {
   if not io.exists(log_path(@folder)) { fail StoreError.not_a_store }
   var log = io.open_appender(log_path(@folder), @bookmark.take())
@@ -115,7 +116,7 @@ fn Store.take_turn(edit self) -> io.Appender {
   log
 }
 
-// A run that was killed may have left a whole commit that it never synced. Nobody may build on
+// A commit that's past the mark may be one that a killed run never synced. Nobody may build on
 // that, or show it, until it's durable.
 type Durability = synced | maybe_unsynced
 
@@ -136,7 +137,7 @@ fn Store.read_on(edit self, log: io.File) -> Durability {
 
   @note_read(bytes[..scan.size])
   @engine.catch_up(take scan.commits)
-  if latest > max(known, marked) { :maybe_unsynced } else { :synced }
+  if latest > marked { :maybe_unsynced } else { :synced }
 }
 
 fn Store.note_read(edit self, bytes: [u8]) {
