@@ -97,6 +97,13 @@ test "a store is made once, and only on purpose" {
   expect stored_sites() == ["P1", "P2"]
 }
 
+test "somebody else's file isn't taken for a mark" {
+  io.make_folders("map")
+  io.save(mark_file, "a list of the folders that have been synced\n")
+  expect create("map") fails _
+  expect read("map") fails StoreError.not_a_store
+}
+
 test "somebody else's file isn't taken for a log" {
   io.make_folders("map")
   io.save(log_file, each("", "a diary that is longer than the header\n"))
