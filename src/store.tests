@@ -110,6 +110,37 @@ test "somebody else's file isn't taken for a log" {
   expect read("map") fails StoreError.not_a_store
 }
 
+// What a folder may have under a name before a store is made in it.
+type Occupant = file(List<u8>) | folder | part_of_another_store
+
+test "a new store takes nothing that was in its folder" (occupant: Occupant) {
+  create("other")
+  var other = read("other")
+  _ = add_pole(edit other, "Q1")
+
+  // Every name that a store in use has is tried, so that a new file is covered too.
+  for name in io.list_names("other") {
+    (folder, path): (Path, Path) = ("with-{name}", "with-{name}/{name}")
+    io.make_folders(folder)
+    match occupant {
+      :file(bytes) => io.save(path, bytes)
+      :folder => io.make_folders(path)
+      :part_of_another_store => io.copy_file("other/{name}", path)
+    }
+
+    before = io.list(folder)
+    expect create(folder) fails _
+    expect io.list(folder) == before
+  }
+}
+
+test "a store can share its folder with files of other names" {
+  io.make_folders("map")
+  io.save("map/notes", "a diary")
+  _ = with_two_poles()
+  expect stored_sites() == ["P1", "P2"] and io.read_text("map/notes") == "a diary"
+}
+
 test "a commit is judged against those of other runs" {
   var first = with_two_poles(), second = read("map")
   var transaction = second.begin("bob")
