@@ -82,6 +82,7 @@ fn store_error_text(error: StoreError) -> Text {
   match error {
     :not_a_store => "there's no store in that folder (init makes one)"
     :already_a_store => "there's already a store in that folder"
+    :mark_name_taken => "that folder has something named synced, and a store needs that name"
     :damaged(version) => "the store is damaged: version {version} can't be read"
     :replaced => "the store's log was replaced during this run"
   }

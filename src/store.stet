@@ -13,6 +13,7 @@ import ./transaction { Transaction }
 pub type StoreError =
   | not_a_store
   | already_a_store
+  | mark_name_taken   // A folder with no log has something where the mark would go.
   | damaged(Version)  // The first commit that can't be read.
   | replaced          // The log no longer begins with what this run has read.
 
@@ -30,6 +31,10 @@ fn mark_path(folder: Path) -> Path { "{folder}/synced" }
 
 pub fn create(folder: Path) {
   io.make_folders(folder)
+  if io.exists(mark_path(folder)) and not io.exists(log_path(folder)) {
+    fail StoreError.mark_name_taken
+  }
+
   io.save_new(log_path(folder), commit_log.header) catch io.Error { reason: :exists, .. } {
     fail StoreError.already_a_store
   }

@@ -100,7 +100,7 @@ test "a store is made once, and only on purpose" {
 test "somebody else's file isn't taken for a mark" {
   io.make_folders("map")
   io.save(mark_file, "a list of the folders that have been synced\n")
-  expect create("map") fails _
+  expect create("map") fails StoreError.mark_name_taken
   expect read("map") fails StoreError.not_a_store
 }
 
