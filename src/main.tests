@@ -125,6 +125,14 @@ test "trouble with the files has its own exit code" with scenarios {
   })
 }
 
+test "a store whose log has been emptied is damaged, and not absent" with scenarios {
+  with_hillside(() => {
+    scenarios.write_file("map/commits.log", "")
+    expect run_command("show map")
+      == failure(3, "the store is damaged, or commits.log isn't a store's log")
+  })
+}
+
 // Version 1 supplies one of two homes, and version 2 swaps them and adds a pole.
 fn with_two_versions(scene: fn()) {
   scenarios.run(main, autostart: false, () => {
