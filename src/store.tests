@@ -170,6 +170,27 @@ test "damage to any byte of a commit is noticed, even in the last" {
   }
 }
 
+type Harm = flip(at: u8, bit: Int) | cut(u8) | replace(List<u8>) | remove
+
+fn harm_log(harm: Harm) {
+  var bytes = io.read(log_file)
+  match harm {
+    :flip(at, bit) => bytes[at % bytes.size] ^= 1 << bit.floor_mod(8)
+    :cut(size) => bytes.truncate(size % bytes.size)
+    :replace(other) => bytes = other
+    :remove => return io.remove(log_file)
+  }
+
+  io.save(log_file, bytes)
+}
+
+test "a store that has had a commit is never said not to exist" (harm: Harm) {
+  var store = with_two_poles()
+  harm_log(harm)
+  expect read("map") fails StoreError(error) and error != :not_a_store
+  expect store.begin("bob") fails StoreError(other) and other != :not_a_store
+}
+
 fn cut_last_commit_short() {
   whole = io.read(log_file)
   io.save(log_file, whole[..whole.size - 5])
