@@ -83,6 +83,7 @@ fn store_error_text(error: StoreError) -> Text {
     :not_a_store => "there's no store in that folder (init makes one)"
     :already_a_store => "there's already a store in that folder"
     :mark_name_taken => "that folder has something named synced, and a store needs that name"
+    :bad_header => "the store is damaged, or commits.log isn't a store's log"
     :damaged(version) => "the store is damaged: version {version} can't be read"
     :replaced => "the store's log was replaced during this run"
   }

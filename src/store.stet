@@ -14,6 +14,7 @@ pub type StoreError =
   | not_a_store
   | already_a_store
   | mark_name_taken   // A folder with no log has something where the mark would go.
+  | bad_header        // The log is damaged from its start, or is somebody else's file.
   | damaged(Version)  // The first commit that can't be read.
   | replaced          // The log no longer begins with what this run has read.
 
@@ -43,13 +44,18 @@ pub fn create(folder: Path) {
 // Reads a store without changing it, so it needs no permission to write.
 pub fn read(folder: Path) -> Store {
   log = io.open(log_path(folder)) catch io.Error { reason: :missing, .. } {
-    fail StoreError.not_a_store
+    fail missing_log(folder)
   }
 
   log.lock(shared: true)
   var store = Store { folder, engine: Engine() }
   if store.read_on(log) is :maybe_unsynced { log.sync() }
   store
+}
+
+// A mark shows that there was a store here, and that it has lost its commits.
+fn missing_log(folder: Path) -> StoreError {
+  if read_mark(folder) > 0 { :damaged(1) } else { :not_a_store }
 }
 
 // Starts a transaction on a version, or else on the newest.
@@ -104,7 +110,7 @@ pub fn Store.commit(edit self, transaction: Transaction) -> Outcome {
 // Waits for the lock, and leaves the log synced and marked, with no torn end, and all of it in the
 // engine.
 fn Store.take_turn(edit self) -> io.Appender {
-  if not io.exists(log_path(@folder)) { fail StoreError.not_a_store }
+  if not io.exists(log_path(@folder)) { fail missing_log(@folder) }
   var log = io.open_appender(log_path(@folder), @bookmark.take())
   if log.change is :other {
     seen = log.file.read_exact(0, @read_size) else fail StoreError.replaced
@@ -128,8 +134,8 @@ type Durability = synced | maybe_unsynced
 // Takes in the commits that this run hasn't seen. The caller holds the lock.
 fn Store.read_on(edit self, log: io.File) -> Durability {
   if @read_size == 0 {
-    header = log.read_exact(0, commit_log.header.size) else fail StoreError.not_a_store
-    if header != commit_log.header.bytes { fail StoreError.not_a_store }
+    header = log.read_exact(0, commit_log.header.size) else fail StoreError.bad_header
+    if header != commit_log.header.bytes { fail StoreError.bad_header }
     @note_read(header)
   }
 
@@ -137,7 +143,7 @@ fn Store.read_on(edit self, log: io.File) -> Durability {
   bytes = log.read_exact(@read_size, log.size() - @read_size) else fail StoreError.replaced
   scan = commit_log.scan(bytes) catch e { fail StoreError.damaged(known + e.whole_commits + 1) }
   latest = known + scan.commits.size
-  marked = @read_mark()
+  marked = read_mark(@folder)
   if marked > latest { fail StoreError.damaged(latest + 1) }
 
   @note_read(bytes[..scan.size])
@@ -150,8 +156,8 @@ fn Store.note_read(edit self, bytes: [u8]) {
   @read_checksum = crc.crc32c(@read_checksum, bytes)
 }
 
-fn Store.read_mark(self) -> Version {
-  bytes = io.read(mark_path(@folder)) catch io.Error { reason: :missing, .. } { return 0 }
+fn read_mark(folder: Path) -> Version {
+  bytes = io.read(mark_path(folder)) catch io.Error { reason: :missing, .. } { return 0 }
   commit_log.read_mark(bytes) else 0
 }
 

@@ -107,7 +107,7 @@ test "somebody else's file isn't taken for a mark" {
 test "somebody else's file isn't taken for a log" {
   io.make_folders("map")
   io.save(log_file, each("", "a diary that is longer than the header\n"))
-  expect read("map") fails StoreError.not_a_store
+  expect read("map") fails StoreError.bad_header
 }
 
 // What a folder may have under a name before a store is made in it.
