@@ -45,6 +45,19 @@ code=0
 printf 'c begin at 1\nc home C 6\nc add P0.0 C 6\nc commit\n' | "$PROGRAM" run map > out || true
 grep -qx '  collides with version 2, committed by a' out
 
+# So it is for a plan that affects every street and the long line. Others wait while it's refused.
+awk 'BEGIN {
+  print "c begin at 1"; print "c home C 6"; print "c add P0.0 C 6"
+  for (street = 0; street < 1000; street++) {
+    ends = "P" street ".49 H" street ".49"
+    print "c remove", ends; print "c add", ends, 4
+  }
+
+  print "c remove L100000 far"; print "c add L100000 far 6"; print "c commit"
+}' > plans
+timeout 20 "$PROGRAM" run map plans > out || true
+grep -qx '  collides with version 2, committed by a' out
+
 # Feeding the long line from its other end turns every wire around.
 printf 'd begin\nd transformer U\nd remove L0 L1\nd add U L1 5\nd commit\n' > plans
 printf 'd begin\nd transformer V\nd remove U L1\nd add V far 5\nd commit\n' >> plans
