@@ -3,6 +3,7 @@ import ./history { History, Version }
 import ./network { Amount, Network, SiteId, Wire }
 import ./plan { Plan }
 import ./survey { Change, Fault, Survey }
+import ./timeline { Reach, Timeline }
 import ./transaction { Ends }
 import ./view { View }
 
@@ -25,8 +26,8 @@ pub data Overload { path: List<Text>, load: i128, capacity: Amount }
 // `culprit` is the other crew's commit. It's none if the plan has the problem on its own snapshot.
 pub data Refusal { problem: Problem, culprit: Version? }
 
-// Returns why a plan can't be laid over `base`, given their survey, or none if it can. The search
-// for a culprit moves `past` among the versions between the snapshot and `base`.
+// Returns why a plan can't be laid over `base`, which is the newest version, given their survey, or
+// none if it can. `past` may be moved, to find the path that a stranded home would have had.
 pub fn diagnose(
   history: History,
   plan: Plan,
@@ -38,9 +39,10 @@ pub fn diagnose(
   claim (succeeds and result is none) == plan.fits(survey)
 
   fault = try find_fault(history, plan, base, survey)
-  culprit = find_culprit(history, plan, fault, survey, snapshot, base.version, edit past)
+  culprit = find_culprit(history, plan, fault, survey, snapshot, base.network)
   var planned: List<SiteId>? = none
-  if culprit is not none and fault is :stranded(home) {
+  if culprit is some(version) and fault is :stranded(home) {
+    past.move_to(history, version - 1)
     planned = supply_path(past.network, plan.change, home)
   }
 
@@ -91,49 +93,90 @@ fn home_beyond(history: History, base: View, survey: Survey, start: SiteId) -> S
   id
 }
 
-// Returns the commit since which the plan has had this fault, and leaves `past` just before it.
+// Returns the commit since which the plan has had this fault, or none if it has it on its snapshot.
 fn find_culprit(
   history: History,
   plan: Plan,
   fault: Fault,
   survey: Survey,
   snapshot: Version,
-  latest: Version,
-  edit past: View,
+  newest: Network,
 ) -> Version? {
-  if snapshot == latest { return none }
-  past.move_to(history, snapshot)
-  if has_fault(past.network, plan, fault, survey) { return none }
-
-  // A bisection could land on a commit that a later one undid.
-  var culprit = latest
-  loop {
-    past.move_to(history, culprit - 1)
-    if not has_fault(past.network, plan, fault, survey) { return culprit }
-    culprit -= 1
-  }
-}
-
-// Whether the plan, laid over another network, has the fault that `found_by` found.
-fn has_fault(network: Network, plan: Plan, fault: Fault, found_by: Survey) -> Bool {
+  if snapshot == history.latest() { return none }
   match fault {
-    :loop(path) | :tie(path) => gaps_in(path, network, plan.change).is_empty()
-    :stranded(home) => plan.strands(Survey(network, plan.change, [home]), home)
-    :overload(site) => overloads(network, plan.change, site, found_by.path_from(site)[1])
+    :loop(path) | :tie(path) => closed_by(history, plan.change, path, snapshot)
+    :stranded(home) => since(snapshot, strandings(history, plan, home, snapshot, newest))
+    :overload(site) => {
+      wire = Wire.between(site, survey.path_from(site)[1])
+      since(snapshot, overloads(history, plan.change, wire, snapshot, newest))
+    }
   }
 }
 
-// Whether a wire is too thin for the homes that depend on it. The changed network may have loops
-// and dead trees, where a survey's totals aren't loads, so this looks at what a cut would strand.
-fn overloads(network: Network, change: Change, a: SiteId, b: SiteId) -> Bool {
-  wire = Wire.between(a, b)
-  capacity = change.capacity(network, wire) else return false
+// `has_fault` covers each version from the snapshot to the newest.
+fn since(snapshot: Version, has_fault: [Bool]) -> Version? {
+  if has_fault[0] { return none }
+  has_fault.find_last_where(is_faulty => not is_faulty).map(last_sound => snapshot + last_sound + 1)
+}
+
+// The commit that added the last of a path's wires, unless the plan has them all on its snapshot.
+fn closed_by(history: History, change: Change, path: [SiteId], snapshot: Version) -> Version? {
+  var last_added = 0, is_own_fault = true
+  for i in 1..path.size {
+    wire = Wire.between(path[i - 1], path[i])
+    if change.wires.has(wire) { continue }
+    lifetime = history.lifetimes(wire).last() else panic("a loop's wires are there")
+    last_added = max(last_added, lifetime.from)
+    if history.capacity_at(wire, snapshot) is none { is_own_fault = false }
+  }
+
+  if is_own_fault { none } else { last_added }
+}
+
+// For each version from the snapshot on, whether the plan would leave a home with no supply, though
+// it's wired or the crew meant it to be.
+fn strandings(
+  history: History,
+  plan: Plan,
+  home: SiteId,
+  snapshot: Version,
+  newest: Network,
+) -> List<Bool> {
+  Timeline(history, newest, plan.change, snapshot, [home])
+    .reach_of(home)
+    .map(
+      reach => not reach.has_transformer and (reach.totals.sites > 1 or plan.kept_homes.has(home))
+    )
+}
+
+// For each version from the snapshot on, whether a wire would be too thin for the homes that depend
+// on it. There may be loops and dead trees there, so this looks at what a cut would strand.
+fn overloads(
+  history: History,
+  change: Change,
+  wire: Wire,
+  snapshot: Version,
+  newest: Network,
+) -> List<Bool> {
   var with_cut = copy change
   with_cut.wires[wire] = none
-  survey = Survey(network, with_cut)
-  (first, second) = (survey.root_of(a), survey.root_of(b))
-  (live, dead) = if first.kind is :transformer { (first, second) } else { (second, first) }
-  live.kind is :transformer and dead.kind is not :transformer and dead.served.load > capacity
+  timeline = Timeline(history, newest, with_cut, snapshot, [wire.low, wire.high])
+  (low, high) = (timeline.reach_of(wire.low), timeline.reach_of(wire.high))
+  List.filled_by(low.size, at => {
+    capacity = if change.wires.get(wire) is some(planned) {
+      planned
+    } else {
+      history.capacity_at(wire, snapshot + at)
+    }
+
+    capacity is some(amount) and load_between(low[at], high[at]) > amount
+  })
+}
+
+// What a wire carries if it joins these two: the homes that have no supply without it.
+fn load_between(one: Reach, other: Reach) -> i128 {
+  if one.has_transformer == other.has_transformer { return 0 }
+  if one.has_transformer { other.totals.load } else { one.totals.load }
 }
 
 fn gaps_in(path: [SiteId], network: Network, change: Change) -> Set<Size> {

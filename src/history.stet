@@ -33,6 +33,9 @@ pub data SiteRecord {
 
 data Revision { version: Version, capacity: Amount? }
 
+// The versions from `from` up to, but not including, `until`.
+pub data Span { from: Int, until: Int }
+
 // The commits don't follow from each other. Only damaged or edited files can cause this.
 pub data Inconsistent { version: Version }
 
@@ -141,6 +144,21 @@ pub fn History.first_change_after(self, wire: Wire, version: Version) -> Version
   )
   revisions = @revisions_of(wire)
   revisions.get(count_through(revisions, version))?.version
+}
+
+// Returns each unbroken span of versions that have a wire, oldest first.
+pub fn History.lifetimes(self, wire: Wire) -> List<Span> {
+  var spans = List<Span>(), added: Version? = none
+  for revision in @revisions_of(wire) {
+    if revision.capacity is not none {
+      added = added else revision.version
+    } else if added.take() is some(from) {
+      spans.push(Span { from, until: revision.version })
+    }
+  }
+
+  if added is some(from) { spans.push(Span { from, until: @latest() + 1 }) }
+  spans
 }
 
 // Returns each wire that was changed between two versions, with its capacity at `to`.

@@ -168,8 +168,3 @@ pub fn Plan.fault(self, survey: Survey) -> Fault? {
 
   fault
 }
-
-// Whether a surveyed home has no supply, though it's wired or the crew meant it to be.
-pub fn Plan.strands(self, survey: Survey, home: SiteId) -> Bool {
-  (survey.sites[home].is_wired() or @kept_homes.has(home)) and survey.supply_path(home) is none
-}

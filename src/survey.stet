@@ -391,12 +391,6 @@ pub fn Survey.path_from(self, start: SiteId) -> List<SiteId> {
   path
 }
 
-// Returns the root of a surveyed site's tree.
-pub fn Survey.root_of(self, start: SiteId) -> Site {
-  path = @path_from(start)
-  @sites[path[path.size - 1]]
-}
-
 // Returns the sites from a surveyed one to its transformer, if it has one.
 pub fn Survey.supply_path(self, start: SiteId) -> List<SiteId>? {
   path = @path_from(start)

@@ -1,0 +1,132 @@
+// Works out what a site would be joined to, if a change were laid over each of many versions.
+//
+// A survey for each version would visit all of the change's paths again and again. So there's one
+// survey, without the wires that differ among the versions. It leaves the network in pieces that
+// never change, and a version only has to join those by the wires that it has.
+import ./history { History, Span, Version }
+import ./network { Network, SiteId, Tally }
+import ./survey { Change, Survey }
+
+// All the sites that some site has a path to, including itself.
+pub data Reach { has_transformer: Bool, totals: Tally }
+
+type PieceId = Size
+
+// A wire between two pieces, and some versions that have it.
+data Bridge { a: PieceId, b: PieceId, span: Span }
+
+pub type Timeline {
+  span: Span,
+  pieces: List<Reach> = [],
+  piece_of: Map<SiteId, PieceId> = Map(),
+  bridges: List<Bridge> = [],
+}
+
+// Covers the versions from `first` to the newest, whose network is `newest`. The change mustn't
+// close a loop there, though it may on earlier versions. It can be asked about the sites in
+// `focus`.
+pub fn Timeline.new(
+  history: History,
+  newest: Network,
+  change: Change,
+  first: Version,
+  focus: [SiteId],
+) -> Timeline {
+  changed = history.wires_changed(first, history.latest()).keys()
+  varying = changed.filter(wire => not change.wires.has(wire))
+  var without_varying = copy change
+  for wire in varying { without_varying.wires[wire] = none }
+
+  var timeline = Timeline { span: Span { from: first, until: history.latest() + 1 } }
+  for id, site in Survey(newest, without_varying, focus).sites {
+    if site.feed is some(feed) {
+      timeline.piece_of[id] = timeline.piece_of[feed.from]
+    } else {
+      timeline.piece_of[id] = timeline.pieces.size
+      timeline.pieces.push(Reach {
+        has_transformer: site.kind is :transformer,
+        totals: site.served,
+      })
+    }
+  }
+
+  for wire in varying {
+    (a, b) = (timeline.piece_of[wire.low], timeline.piece_of[wire.high])
+    for span in history.lifetimes(wire) { timeline.bridges.push(Bridge { a, b, span }) }
+  }
+
+  timeline
+}
+
+// Returns a site's reach in each version, oldest first.
+pub fn Timeline.reach_of(self, site: SiteId) -> List<Reach> {
+  var groups = Groups { all: @pieces.map(reach => Group { reach }) }, found = List<Reach>()
+  follow(@piece_of[site], @span, @bridges, edit groups, edit found)
+  found
+}
+
+// Adds a piece's reach in each version of a span to `found`. A bridge that lasts for the whole span
+// is joined once for all of it, and the others are passed on to its halves.
+fn follow(
+  piece: PieceId,
+  span: Span,
+  bridges: [Bridge],
+  edit groups: Groups,
+  edit found: List<Reach>,
+) {
+  joins_before = groups.joins.size
+  var brief = List<Bridge>()
+  for bridge in bridges {
+    if bridge.span.from <= span.from and span.until <= bridge.span.until {
+      groups.join(bridge.a, bridge.b)
+    } else if bridge.span.from < span.until and span.from < bridge.span.until {
+      brief.push(bridge)
+    }
+  }
+
+  if brief.is_empty() {
+    found.grow_by(span.until - span.from, groups.all[groups.root_of(piece)].reach)
+  } else {
+    middle = (span.from + span.until) / 2
+    follow(piece, Span { ..span, until: middle }, brief, edit groups, edit found)
+    follow(piece, Span { ..span, from: middle }, brief, edit groups, edit found)
+  }
+
+  groups.undo_to(joins_before)
+}
+
+// A union-find of the pieces, whose joins can be undone.
+type Groups { all: List<Group>, joins: List<Join> = [] }
+
+data Group { reach: Reach, parent: PieceId? = none }
+data Join { child: PieceId, parent: PieceId, parent_reach: Reach }
+
+fn Groups.root_of(self, piece: PieceId) -> PieceId {
+  var root = piece
+  while @all[root].parent is some(parent) { root = parent }
+  root
+}
+
+// The smaller group goes under the larger, which keeps each root near.
+fn Groups.join(edit self, a: PieceId, b: PieceId) {
+  var child = @root_of(a), parent = @root_of(b)
+  if child == parent { return }
+  if @all[child].reach.totals.sites > @all[parent].reach.totals.sites {
+    (child, parent) = (parent, child)
+  }
+
+  (added, before) = (@all[child].reach, @all[parent].reach)
+  @joins.push(Join { child, parent, parent_reach: before })
+  @all[child].parent = parent
+  @all[parent].reach = Reach {
+    has_transformer: before.has_transformer or added.has_transformer,
+    totals: before.totals.plus(added.totals),
+  }
+}
+
+fn Groups.undo_to(edit self, count: Size) {
+  while @joins.size > count and @joins.pop() is some(join) {
+    @all[join.child].parent = none
+    @all[join.parent].reach = join.parent_reach
+  }
+}
