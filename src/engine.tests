@@ -151,6 +151,16 @@ test "a wire isn't overloaded by homes that have another path" {
   expect after_each_of(["-P1 H1"], "+T1 H1 3") == refused(overload(["T1", "H1"], 4, 3), 2)
 }
 
+test "a loop on an earlier version doesn't count its homes twice" {
+  expect after_each_of(["+P1 P4 1", "-P1 P4, +P1 H4 5"], "+P3 H3 5, +P3 P4 1")
+    == refused(overload(["T1", "P1"], 12, 10), 3)
+}
+
+test "a stranded home is shown with the path that it had just before the culprit" {
+  expect after_each_of(["-P1 P3, +P2 P3 10", "-P2 P3"], "+P3 H3 5")
+    == refused(stranded(["H3", "P3", "P2", "T1"], [1]), 3)
+}
+
 test "nobody else is blamed for a plan's own fault" {
   expect race(["+P3 H3 5", "+P2 H4 3"]) == refused(overload(["T1", "P2", "H4"], 4, 3), none)
   expect race(["+P3 H3 5", "-T1 P2"]) == refused(stranded(["H2", "P2", "T1"], [1]), none)
