@@ -58,9 +58,13 @@ last one known to be on disk. A commit that a crash tore is dropped. Damage to o
 be on disk is reported, and the store won't open until both files are restored. A run that's killed
 or exits with 3 may have stored a commit that it didn't report, so look at `log` before you repeat it.
 
-Each run reads the whole log into memory, which takes about 0.3 s and 200 MB for 200,000 sites. To
-find the commit behind a refusal, the plan is tried on each earlier version in turn, back to that
-commit. So a large plan on a very old snapshot can take seconds to refuse.
+`init` refuses a folder that already has either name. Copy the two files together: without `synced`,
+damage to the end of the log passes for a torn commit. A power cut can also leave `synced` behind the
+log, until the next `begin` or `commit` renews it.
+
+Each run reads the whole log into memory, which takes about 0.3 s and 200 MB for 200,000 sites.
+Finding the commit behind a refusal takes time in proportion to the plan's supply paths, plus what has
+changed since its snapshot.
 
 ## How far it's been checked
 
@@ -104,6 +108,7 @@ rests on this check.
   lost to them, and two runs at once.
 - By examples: which sites a snapshot has, which old path is shown for a stranded home, reading the
   log, damage to it, a killed run's unsynced commit, scripts, and what's printed.
-- With the built program: eight processes at once, and a map of 200,000 sites.
+- At scale: eight processes at once, a map of 200,000 sites, and refusals of plans that are 20,000
+  commits behind.
 
 NOTES.md has the choices that were made where the spec is silent.
