@@ -79,7 +79,7 @@ src/committed.stet says what a list of commits means. The main ones are on `Engi
   its wires or given one of its names to a different site. The one exception is a home from which
   the crew took a wire while leaving it another, if the combined network leaves it none. No other
   plan is accepted. So rechecking just the affected paths gives the whole network's verdict.
-- The map that plans are judged against, and any version that's read for `show` or `path`, has just
+- The map that a commit is judged against, and any version that's read for `show` or `path`, has just
   the wires and capacities that were committed.
 - A crew sees the wires of its snapshot and its own edits, and no others. Adding or removing a wire
   changes that one wire of its plan.
@@ -91,8 +91,9 @@ src/committed.stet says what a list of commits means. The main ones are on `Engi
 **Where the proofs stop:**
 - They cover the calls that return. That a fair plan never makes the program panic or hang is only
   tested, and the store can still fail to save one if a file can't be read or written.
-- They begin with a parsed edit, on a version that exists, and end with the store's answer. Reading
-  scripts and printing are only tested.
+- They begin with a crew's plan, on a version that exists, and end with the store's answer. Turning a
+  script into that plan is only tested: which crew a line belongs to, which version `begin` gives,
+  the sites and loads that it adds, and which edits are mistakes. So are `check` and printing.
 - They're about the commits that a run has taken in. That those are the ones in the log, whatever
   crashes and other runs have done, is only tested.
 
