@@ -1,51 +1,56 @@
 # Notes
 
 ## Open questions about the spec
-- **When does a home stop being "connected"?** The spec doesn't say. Here a home is connected while
-  it has a wire, and a crew disconnects it by removing its last wire in its own plan. If two plans
-  each leave a home a wire, but together take them all, nobody meant to disconnect it. The later
-  commit is then refused for stranding it, although a home with no wires is otherwise valid.
-  That's an exception to the spec's rule that both commit. Without it, the home would lose its
-  supply, and neither crew would be told.
-- **Is a loop that no home depends on valid?** Here it isn't. Any loop is refused, even among dead
-  poles, and so is any path between two transformers. Poles with no supply and no homes are allowed.
-- **Can a home's load change, or a site be removed?** The spec's transactions only change wires.
-  Here they can also add sites (transformers, poles and homes), which then never change.
-- **Are two new sites of one name the same site?** Here they are, if their kind and load match. So if
-  two crews each mean a different home by H9, the map counts one load, and neither crew is told.
-  The alternative is to refuse the later commit.
-- **How much should guard the newest commits against damage?** The log is synced at each commit, but
-  `synced` isn't. If that file is lost or left behind, and the log's end is damaged before the next
-  `begin` or `commit`, the damaged commits are dropped as torn, with no warning. Syncing it too would
-  cover a power cut, at the cost of a second sync for each commit.
+- **Which problem is given, of several of one kind?** The ticket only orders the kinds. Among clashes,
+  a name that was given to a different site comes first, then a changed site, and then a changed wire.
+- **Does a home that's fed through a transformer count as that transformer's?** This only arises in
+  blame, on an earlier version where the plan would have tied two transformers. Here "without it"
+  means without its wires too, so the home counts, though a path leads on to the other transformer.
 
 ## Rules that must always hold
 1. Every connected home has exactly one path to one transformer, and the wires never form a loop.
-2. No wire carries more than its capacity, counting every home that it supplies.
-3. Crews that change different wires both commit, whenever their combined network is valid and they
-   keep rule 7.
+2. At each version's own loads, no wire carries more than its capacity, and no transformer supplies
+   more than its rating.
+3. Crews that change different wires and different sites both commit, whenever their combined network
+   is valid and they keep rule 7.
 4. A crew sees only its snapshot and its own edits, and never overwrites a change that it didn't see.
 5. A refused commit changes nothing. It names the broken path, and the other crew's commit if the
    plan was sound alone.
 6. A commit that was reported is never lost, and a crash never leaves part of one.
 7. A home loses its supply only when one crew's own plan takes away its last wire.
+8. No wire ever ends at a retired site, and a retired site never comes back.
 
 ## Other rules
 - A wire is known by its two ends, in either order, so two sites have at most one wire between them.
-- Power may pass through a home to other sites. A transformer has no capacity of its own.
-- Only the combined network is judged. A plan that's unsound on its snapshot commits if newer commits
-  have made it sound, and its edits may come in any order.
-- A wire counts as changed even if a later commit changed it back, or the other crew made the very
-  same change. An edit that a crew undoes within its own transaction doesn't count.
-- Two crews may add the same site, and then it's one site. If its kind or load differs, the later
-  commit is refused.
-- A refusal gives one problem: a clash first, then a loop, a stranded home, and last an overload.
-- The commit that's named is the one since which the plan has had that problem. If several added
-  load to a wire, it's the one that tipped it over. If several changed the same wire as the plan,
-  it's the first since the snapshot. None is named if the plan has that problem alone.
-- Where a plan would have left loops or unsupplied homes on an earlier version, a wire's load there
-  is that of the homes that have no supply without it. So the commit that brought power to a thin
-  wire, or took away its homes' other path, is the one that tipped it over.
+- Power may pass through a home to other sites. A transformer's rating covers all of its wires.
+- A home is connected while it has a wire. If two plans each leave a home a wire, but together take
+  them all, the later is refused for stranding it.
+- Every loop is refused, even among dead poles, and so is any path between two transformers. Poles
+  with no supply and no homes are allowed.
+- Only the combined network is judged, with the newest loads and ratings and the plan's own over
+  them. A plan that's unsound on its snapshot commits if newer commits have made it sound.
+- A plan's edits may come in any order, except that a site's wires go before it's retired.
+- A wire or a site counts as changed even if a later commit changed it back, or the other crew made
+  the very same change. Wiring a site doesn't change the site.
+- Only a plan's net effect counts. A value that's left as on the snapshot is no change, and a site
+  that's added and then retired never existed, so its name is still free.
+- Two crews may add the same site, and then it's one site. The later is refused if any version since
+  its snapshot has that name retired, or with another kind, load or rating. The first is named.
+- A refusal gives one problem: a clash first, then a wire at a retired site, a loop, a stranded home,
+  an overloaded wire, and last an overloaded transformer.
+- The commit that's named is the one since which the plan has had that problem, judging each version
+  with the loads and ratings that it had. If several added load to a wire or a transformer, it's the
+  one that tipped it over. If several changed the same wire or site as the plan, it's the first since
+  the snapshot. None is named if the plan has that problem alone.
+- Where a plan would have left loops or unsupplied homes on an earlier version, a wire's or a
+  transformer's load there is that of the homes that have no supply without it. So the commit that
+  brought power to a thin wire, or took away its homes' other path, is the one that tipped it over.
+- "Sites rechecked" counts the ends of the changed wires, the changed and retired sites, and their
+  supply paths. A new site only counts if it's wired.
+- `log` lists a commit's new sites with their final values, then its changed and retired sites in
+  name order, and then its wires.
 - A refusal ends the transaction. A commit that changes nothing makes no version.
 - An unsound `check` doesn't change the exit code. A transaction that's still open when the script
   ends is a mistake, and isn't stored.
+- A commit has one sync, of the log. If `synced` is lost or left behind, and the log's end is damaged
+  before the next `begin` or `commit`, the damaged commits are dropped as torn, with no warning.
