@@ -105,6 +105,12 @@ pub fn Site.unwired(kind: Kind) -> Site {
   Site { kind, feed: none, served }
 }
 
+// The same site as another kind, such as a home with another load. Its feeder's totals then differ.
+pub fn Site.as_kind(self, kind: Kind) -> Site {
+  beyond = @served.minus(Site.unwired(@kind).served)
+  Site { kind, feed: @feed, served: beyond.plus(Site.unwired(kind).served) }
+}
+
 pub fn Site.is_wired(self) -> Bool { @feed is not none or @served.sites > 1 }
 
 pub fn Site.is_overloaded(self) -> Bool { @feed is some(feed) and @served.load > feed.capacity }
@@ -134,8 +140,8 @@ pub fn Network.capacity(self, wire: Wire) -> Amount? {
   none
 }
 
-// Replaces some sites. This is the only way to change a wire, and it doesn't trust its caller: it
-// panics unless the network is still valid.
+// Replaces some sites. This is the only way to change a wire or a site, and it doesn't trust its
+// caller: it panics unless the network is still valid.
 pub fn Network.install(edit self, patch: Map<SiteId, Site>) {
   claim @sites == patched(old @sites, patch)
 
@@ -159,10 +165,7 @@ pub fn Network.install(edit self, patch: Map<SiteId, Site>) {
       }
     }
 
-    if site.kind != @sites[id].kind or not site.is_sound(@sites.size) {
-      panic("a patch keeps each site sound")
-    }
-
+    if not site.is_sound(@sites.size) { panic("a patch keeps each site sound") }
     replace_site(edit @sites, edit excess, id, site)
   }
 
@@ -170,7 +173,7 @@ pub fn Network.install(edit self, patch: Map<SiteId, Site>) {
 }
 
 fn replace_site(edit sites: List<Site>, edit excess: Map<SiteId, Tally>, id: SiteId, site: Site) {
-  proved require id < sites.size and site.kind == sites[id].kind
+  proved require id < sites.size
   claim sites == (old sites).with_item_at(id, site)
   claim every other in 0..sites.size {
     every measure: Measure {
@@ -181,7 +184,7 @@ fn replace_site(edit sites: List<Site>, edit excess: Map<SiteId, Tally>, id: Sit
 
   before = sites[id]
   sites[id] = site
-  add_excess(edit excess, id, site.served.minus(before.served))
+  add_excess(edit excess, id, site.served.minus(before.as_kind(site.kind).served))
   if before.feed is some(feed) { add_excess(edit excess, feed.from, before.served) }
   if site.feed is some(feed) {
     add_excess(edit excess, feed.from, Tally {}.minus(site.served))

@@ -56,6 +56,12 @@ test "a patch that understates a load is rejected" {
   expect is_rejected(patch)
 }
 
+test "a patch that changes a load, but not the totals, is rejected" {
+  var patch = supplying_patch()
+  patch[home].kind = :home(6)
+  expect is_rejected(patch)
+}
+
 test "a patch that leaves out part of a supply path is rejected" {
   var patch = supplying_patch()
   patch.swap_remove(transformer)

@@ -1,7 +1,7 @@
 // Works out what a change would do to a network, without making it.
 //
-// Only the supply paths above the changed wires are visited. Whatever hangs off those paths keeps
-// its shape, so its totals stand in for it.
+// Only the supply paths above the changed wires and sites are visited. Whatever hangs off those
+// paths keeps its shape, so its totals stand in for it.
 part proofs/survey_gathering, proofs/survey_spreading, proofs/survey_totals
 
 import ./forest {
@@ -15,7 +15,11 @@ import ./network {
 }
 
 // New sites are numbered on from the network's last. A wire with no capacity is removed.
-pub data Change { new_sites: List<Kind> = [], wires: Map<Wire, Amount?> = Map() }
+pub data Change {
+  new_sites: List<Kind> = [],
+  changed_sites: Map<SiteId, Kind> = Map(),
+  wires: Map<Wire, Amount?> = Map(),
+}
 
 pub type Fault =
   | loop(List<SiteId>)  // A path that ends where it began.
@@ -42,13 +46,20 @@ pub fn Change.capacity(self, network: Network, wire: Wire) -> Amount? {
 pub spec fn Change.graph(self, network: Network) -> Graph {
   opaque
 
-  claim result.kinds == network.sites.map(site => site.kind) + @new_sites
+  spec before = network.sites.map(site => site.kind) + @new_sites
+  claim result.kinds.size == before.size
+  claim every id in 0..before.size { result.kinds[id] == @kind_of(id, before[id]) }
   claim every a in 0..result.kinds.size {
     every b in 0..result.kinds.size { result.capacity(a, b) == @capacity_between(network, a, b) }
   }
 
   kinds = network.sites.map(site => site.kind) + @new_sites
-  Graph.of(kinds, (a, b) => @capacity_between(network, a, b))
+  changed = range_list(0, kinds.size).map(id => @kind_of(id, kinds[id]))
+  Graph.of(changed, (a, b) => @capacity_between(network, a, b))
+}
+
+pub spec fn Change.kind_of(self, id: Int, before: Kind) -> Kind {
+  @changed_sites.get(id) else before
 }
 
 pub spec fn Change.capacity_between(self, network: Network, a: Int, b: Int) -> Amount? {
@@ -116,7 +127,7 @@ pub spec fn Survey.is_sound(self) -> Bool {
     and every _, site in @sites { not site.strands_homes() and not site.is_overloaded() }
 }
 
-// Returns the sites on the paths above the changed wires and the focus.
+// Returns the sites on the paths above the changed wires, the changed sites and the focus.
 fn gather(network: Network, change: Change, focus: [SiteId]) -> Map<SiteId, Loose> {
   spec forest = starting_point(network, change)
   claim are_gathered(result, forest), include_the_change(result, change)
@@ -131,12 +142,13 @@ fn gather(network: Network, change: Change, focus: [SiteId]) -> Map<SiteId, Loos
     add_path(edit affected, network, change, wire.high)
   }
 
+  for id, _ in change.changed_sites { add_path(edit affected, network, change, id) }
   for id in focus { add_path(edit affected, network, change, id) }
 
   affected
 }
 
-// Adds the sites from `start` up to its root.
+// Adds the sites from `start` up to its root, each as the kind that the change leaves it.
 fn add_path(edit affected: Map<SiteId, Loose>, network: Network, change: Change, start: SiteId) {
   spec forest = starting_point(network, change)
   proved require are_gathered(affected, forest)
@@ -152,7 +164,8 @@ fn add_path(edit affected: Map<SiteId, Loose>, network: Network, change: Change,
       if forest.sites[other].feed is some(feed) { feed.from == id or affected.has(feed.from) }
     }
 
-    site = network.sites.get(id) else Site.unwired(change.new_sites[id - network.sites.size])
+    var site = network.sites.get(id) else Site.unwired(change.new_sites[id - network.sites.size])
+    if change.changed_sites.get(id) is some(kind) { site = site.as_kind(kind) }
     affected[id] = Loose { site: Site { ..site, feed: none } }
     feed = site.feed else return
     id = feed.from

@@ -56,6 +56,11 @@ test "only the paths above the changed wires are visited" {
   expect Survey(street(), change_of([(2, 7, 1)])).sites.keys() == [0, 2, 7]
 }
 
+test "a changed load is checked along its supply path, and nowhere else" {
+  survey = Survey(street(), Change { changed_sites: Map.of_pairs([(8, :home(3))]) })
+  expect survey.sites.keys() == [0, 2, 3, 4, 8] and survey.fault() == :overload(3)
+}
+
 test "the verdicts and the loads match the model's" (seed: u32) {
   var rng = random.new(seed), network = unwired_network(), model = unwired_model()
   for _ in 0..60 {
@@ -69,6 +74,12 @@ test "the verdicts and the loads match the model's" (seed: u32) {
       changed.set("{a}", "{b}", capacity)
     }
 
+    chosen = rng.below(kinds.size)
+    if kinds[chosen] is :home(_) {
+      change.changed_sites[chosen] = :home(rng.below(4))
+      changed.kinds["{chosen}"] = change.changed_sites[chosen]
+    }
+
     survey = Survey(network, change)
     expect (survey.fault() is none) == changed.is_valid()
     if survey.fault() is not none { continue }
@@ -77,6 +88,7 @@ test "the verdicts and the loads match the model's" (seed: u32) {
     model = changed
     expect network.sites.count(site => site.feed is not none) == model.wires.size
     for id, site in network.sites {
+      expect site.kind == model.kinds["{id}"]
       feed = site.feed else continue
       expect model.capacity("{id}", "{feed.from}") == feed.capacity
       expect model.load_on("{id}", "{feed.from}") == site.served.load
