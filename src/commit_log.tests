@@ -14,6 +14,14 @@ fn second() -> Commit {
   Commit { version: 2, crew: "bob", snapshot: 1, wires: [WireEdit { a: "H", b: "T" }] }
 }
 
+test "a line from before sites could change reads back, and is written the same" {
+  line = sealed(
+    `{"version":1,"crew":"ann","snapshot":0,"sites":[{"name":"T","kind":"transformer"},`
+      + `{"name":"H","kind":{"home":4}}],"wires":[{"a":"H","b":"T","capacity":5}]}`
+  )
+  expect scan(line).commits == [first()] and line_for(first()) == line
+}
+
 test "any commits read back" (commits: List<Commit>) {
   log = commits.map(commit => line_for(commit)).join("")
   expect scan(log) == Scan { commits, size: log.size }

@@ -98,7 +98,7 @@ pub fn Engine.commit(edit self, transaction: Transaction) -> Outcome {
       and result is not :refused(_)
       and transaction.snapshot <= old @history.commits.size {
     every id, site in old @history.sites {
-      if site.kind is :home(_) and graph_after(old @history.commits).has_wire(id) {
+      if site.added_as is :home(_) and graph_after(old @history.commits).has_wire(id) {
         combined.has_wire(id) or not transaction.sees_a_wire_at(old @history, site.name)
       }
     }
@@ -179,7 +179,7 @@ fn clash(history: History, transaction: Transaction) -> Refusal? {
 
   for name, kind in transaction.sites {
     site = history.sites[history.id_at(name, history.latest()) else continue]
-    if site.kind != kind {
+    if site.added_as != kind {
       return Refusal { problem: :site_clash(name), culprit: site.added_in }
     }
   }

@@ -2,7 +2,10 @@
 part proofs/history_index
 
 import json { Json }
-import ./committed { capacity_after, changes, edited, joins, sites_in, unchanged_wires_stay }
+import ./committed {
+  capacity_after, changes, changes_site, edited, edited_kind, joins, kind_after, sites_in,
+  unchanged_wires_stay,
+}
 import ./graph { Graph }
 import ./network { Amount, Kind, SiteId, Wire, wire_between }
 
@@ -10,6 +13,9 @@ import ./network { Amount, Kind, SiteId, Wire, wire_between }
 pub type Version = Size
 
 pub data NewSite { name: Text, kind: Kind }
+
+// What a site that an earlier commit added has become.
+pub data SiteEdit { name: Text, kind: Kind }
 
 // A wire with no capacity is removed.
 pub data WireEdit { a: Text, b: Text, capacity: Amount? = none }
@@ -19,19 +25,25 @@ pub data Commit {
   crew: Text,
   snapshot: Version,  // The version that the crew planned on.
   sites: List<NewSite> = [],
+  changed_sites: List<SiteEdit> = [],
   wires: List<WireEdit> = [],
 }
 
-pub Commit is Json { is_saved = true }
+// Empty lists are left out, so a build that can't change sites reads a log until one is changed.
+pub Commit is Json {
+  is_saved = true
+  omits_defaults = true
+}
 
 pub data SiteRecord {
   name: Text,
-  kind: Kind,
+  added_as: Kind,
   added_in: Version,
   neighbors: List<SiteId> = [],  // Every site that it has ever had a wire to.
 }
 
 data Revision { version: Version, capacity: Amount? }
+data SiteRevision { version: Version, kind: Kind }
 
 // The versions from `from` up to, but not including, `until`.
 pub data Span { from: Int, until: Int }
@@ -45,7 +57,8 @@ pub type History {
   pub readonly commits: List<Commit> = [],
   pub readonly sites: List<SiteRecord> = [],
   ids: Map<Text, SiteId> = Map(),
-  revisions: Map<Wire, List<Revision>> = Map(),  // Oldest first.
+  revisions: Map<Wire, List<Revision>> = Map(),           // Oldest first.
+  site_revisions: Map<Text, List<SiteRevision>> = Map(),  // Likewise.
 }
   // The indexes say just what the commits do.
   claim are_numbered(@commits)
@@ -57,6 +70,10 @@ pub type History {
     }
   }
   claim know_their_wires(@sites, @revisions)
+  claim every name: Text {
+    listed_for(@site_revisions, name) == site_revisions_in(@commits, name)
+  }
+  claim every name, _ in @site_revisions { @ids.has(name) }
 
 pub fn History.new() -> History { History {} }
 
@@ -80,16 +97,23 @@ pub spec fn History.committed_capacity(self, a: Int, b: Int, version: Int) -> Am
   capacity_after(@commits[..version], (try @sites.get(a)).name, (try @sites.get(b)).name)
 }
 
-// The wires of one version, among the sites of the newest.
+// The kind that the commits up to a version gave a site. Until it's added, it's as it will be then.
+pub spec fn History.committed_kind(self, site: SiteRecord, version: Int) -> Kind {
+  if not (0 <= version <= @commits.size) { return site.added_as }
+  kind_after(site.added_as, @commits[..version], site.name)
+}
+
+// The wires and kinds of one version, among the sites of the newest.
 pub spec fn History.graph_at(self, version: Int) -> Graph {
   opaque
 
-  claim result.kinds == @sites.map(site => site.kind)
+  claim result.kinds == @sites.map(site => @committed_kind(site, version))
   claim every a in 0..@sites.size {
     every b in 0..@sites.size { result.capacity(a, b) == @committed_capacity(a, b, version) }
   }
 
-  Graph.of(@sites.map(site => site.kind), (a, b) => @committed_capacity(a, b, version))
+  kinds = @sites.map(site => @committed_kind(site, version))
+  Graph.of(kinds, (a, b) => @committed_capacity(a, b, version))
 }
 
 pub fn History.id_at(self, name: Str, version: Version) -> SiteId? {
@@ -213,13 +237,45 @@ pub fn History.wires_changed(self, from: Version, to: Version) -> Map<Wire, Amou
   changed
 }
 
+fn History.site_revisions_of(self, name: Str) -> [SiteRevision] {
+  if @site_revisions.get(name) is some(revisions) { revisions } else { [] }
+}
+
+pub fn History.kind_at(self, id: SiteId, version: Version) -> Kind {
+  claim id < @sites.size
+  claim if version <= @commits.size { result == @committed_kind(@sites[id], version) }
+
+  site = @sites[id]
+  revisions = @site_revisions_of(site.name)
+  included = revisions.partition_point(revision => revision.version <= version)
+  revisions.get(included - 1)?.kind else site.added_as
+}
+
+// Returns each site that was changed between two versions, with its kind at `to`.
+pub fn History.sites_changed(self, from: Version, to: Version) -> Map<SiteId, Kind> {
+  claim max(from, to) <= @commits.size and every id, site in @sites {
+    @committed_kind(site, to) == (result.get(id) else @committed_kind(site, from))
+  }
+
+  var changed = Map<SiteId, Kind>()
+  for commit in @commits[min(from, to)..max(from, to)] {
+    for edit_made in commit.changed_sites {
+      id = @ids[edit_made.name]
+      changed[id] = @kind_at(id, to)
+    }
+  }
+
+  changed
+}
+
 spec fn History.lists(self, changed: Map<Wire, Amount?>, edits: [WireEdit]) -> Bool {
   every made in edits {
     wire_named(@ids, made.a, made.b) is some(wire) and changed.has(wire)
   }
 }
 
-// Whether a commit is the next, adds only new names, and only wires together sites that there are.
+// Whether a commit is the next, adds only new names, and only changes or wires sites that there
+// are.
 pub spec fn History.can_add(self, commit: Commit) -> Bool {
   commit.version == @commits.size + 1
     and commit.snapshot < commit.version
@@ -231,6 +287,9 @@ pub spec fn fits(earlier: [NewSite], commit: Commit) -> Bool {
   (every j in earlier.size..sites.size {
     every i in 0..j { sites[i].name != sites[j].name }
   })
+    and (every made in commit.changed_sites {
+      any site in earlier { site.name == made.name }
+    })
     and every wire in commit.wires {
       wire.a != wire.b
         and (any site in sites { site.name == wire.a })
@@ -258,7 +317,7 @@ pub fn History.add(edit self, take commit: Commit) {
     invariant describe(@sites, earlier + commit.sites[..at]), know_their_wires(@sites, @revisions)
     invariant every record in @sites { record.added_in <= version }
 
-    @sites.push(SiteRecord { name: site.name, kind: site.kind, added_in: version })
+    @sites.push(SiteRecord { name: site.name, added_as: site.kind, added_in: version })
   }
 
   prove every a: Text {
@@ -289,6 +348,10 @@ pub fn History.add(edit self, take commit: Commit) {
     })
   }
 
+  for made in commit.changed_sites {
+    @site_revisions.get_or_insert(made.name, []).push(SiteRevision { version, kind: made.kind })
+  }
+
   @commits.push(commit)
   prove @commits[..@commits.size - 1] == old @commits
 }
@@ -312,6 +375,7 @@ fn give_ids(
       and every at, wire in commit.wires { wire_named(ids, wire.a, wire.b) == wires[at] }
   }
 
+  if commit.changed_sites.any(made => not ids.has(made.name)) { return none }
   for at, site in commit.sites {
     invariant index_names(ids, earlier + commit.sites[..at])
 

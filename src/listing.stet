@@ -10,7 +10,7 @@ pub fn map_text(history: History, view: View) -> Text {
   for id, record in history.sites {
     if record.added_in > view.version { break }
     site = view.network.sites[id]
-    text.add(site_text(record.name, record.kind))
+    text.add(site_text(record.name, site.kind))
     if site.kind is :transformer { text.add(", supplying {site.served.load}") }
     if site.kind is :home(_) and site.feed is none { text.add(", not connected") }
     text.add("\n")

@@ -74,7 +74,7 @@ pub fn Plan.new(history: History, transaction: Transaction) -> Plan {
     invariant every home in plan.kept_homes { with_lost_wire.has(home) }
 
     site = history.sites[id]
-    if site.kind is not :home(_) { continue }
+    if site.added_as is not :home(_) { continue }
     proof if transaction.snapshot <= history.commits.size {
       sees_only_new_wires_and_neighbors(transaction, history, id)
     }
@@ -127,7 +127,7 @@ fn Plan.add_sites(edit self, history: History, transaction: Transaction) -> Map<
     (name, kind) = (transaction.sites.key_at(at), transaction.sites.value_at(at))
 
     // If another crew has added the very same site, it's one site.
-    if history.id_at(name, history.latest()) is some(id) and history.sites[id].kind == kind {
+    if history.id_at(name, history.latest()) is some(id) and history.sites[id].added_as == kind {
       continue
     }
 

@@ -157,7 +157,7 @@ pub spec fn Transaction.keeps_home(self, history: History, id: Int) -> Bool {
   claim if result { 0 <= id < history.sites.size }
 
   history.sites.get(id) is some(site)
-    and site.kind is :home(_)
+    and site.added_as is :home(_)
     and (any made in @edits() { made.capacity is none and touches(made, site.name) })
     and @sees_a_wire_at(history, site.name)
 }
@@ -179,14 +179,14 @@ pub spec fn Transaction.is_recorded_by(self, commit: Commit) -> Bool {
 
 pub spec fn Transaction.has_its_sites_in(self, history: History) -> Bool {
   every name, kind in @sites {
-    history.id_of(name) is some(id) and history.sites[id].kind == kind
+    history.id_of(name) is some(id) and history.sites[id].added_as == kind
   }
 }
 
 // Whether a commit has given one of this crew's names to a different site.
 pub spec fn Transaction.has_site_clash(self, history: History) -> Bool {
   any name, kind in @sites {
-    history.id_of(name) is some(id) and history.sites[id].kind != kind
+    history.id_of(name) is some(id) and history.sites[id].added_as != kind
   }
 }
 

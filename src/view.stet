@@ -13,11 +13,14 @@ pub type View { pub readonly network: Network, pub readonly version: Version }
 
 pub fn View.new() -> View { View { network: Network(), version: 0 } }
 
-// Whether the network has just the wires and capacities that were committed up to its version.
+// Whether the network has just the wires, capacities and kinds that were committed up to its
+// version.
 pub spec fn View.shows(self, history: History) -> Bool {
   @version <= history.commits.size
     and @network.sites.size <= history.sites.size
-    and (every id, site in @network.sites { site.kind == history.sites[id].kind })
+    and (every id, site in @network.sites {
+      site.kind == history.committed_kind(history.sites[id], @version)
+    })
     and every a in 0..history.sites.size {
       every b in 0..history.sites.size {
         capacity_in(@network.sites, a, b) == history.committed_capacity(a, b, @version)
@@ -34,15 +37,18 @@ pub fn View.move_to(edit self, history: History, version: Version) {
   // It only fails if the commits themselves leave a network that isn't valid.
   claim if (old self).shows(history) { succeeds == history.graph_at(version).is_valid() }
 
-  spec known = @network.sites.size
-  for at, site in history.sites[@network.sites.size..] {
-    invariant @network.sites.size == known + at, @version == old @version
+  for id in @network.sites.size..history.sites.size {
+    invariant @network.sites.size == id, @version == old @version
     invariant if (old self).shows(history) { @shows(history) }
 
-    @network.add_site(site.kind)
+    @network.add_site(history.kind_at(id, @version))
   }
 
-  change = Change { wires: history.wires_changed(@version, version) }
+  change = Change {
+    changed_sites: history.sites_changed(@version, version),
+    wires: history.wires_changed(@version, version),
+  }
+
   proof if (old self).shows(history) {
     graph = change.graph(@network)
     prove every a in 0..history.sites.size {

@@ -1,4 +1,4 @@
-import ./history { Commit, NewSite, WireEdit }
+import ./history { Commit, NewSite, SiteEdit, WireEdit }
 import ./network { Wire }
 
 const service = Wire { low: 0, high: 1 }
@@ -29,6 +29,24 @@ test "a view can move between any two versions" {
   }
 }
 
+fn loading(version: Version, name: Str, load: Int) -> Commit {
+  changed_sites: List<SiteEdit> = [SiteEdit { name, kind: :home(load) }]
+  Commit { version, crew: "ann", snapshot: version - 1, changed_sites }
+}
+
+test "a view has the loads of its own version" {
+  loads = [5, 5, 5, 5, 5, 8, 2, 2]
+  var history = four_versions(), view = View()
+  history.add(loading(5, "H", 8))
+  history.add(loading(6, "H", 2))
+  history.add(wiring(7, "H", "T", 2))
+  for version in [each(0..=7), each(0..=7)] {
+    view.move_to(history, version)
+    expect view.network.sites[1].served.load == loads[version]
+    expect history.kind_at(1, version) == :home(loads[version])
+  }
+}
+
 test "a site isn't seen before it was added" {
   expect four_versions().id_at("H", 0) is none
   expect four_versions().id_at("H", 1) == 1
@@ -40,6 +58,8 @@ test "a commit that doesn't follow from the others is rejected" {
     wiring(6, "T", "H", 5),
     wiring(5, "T", "nowhere", 5),
     wiring(5, "T", "T", 5),
+    loading(5, "nowhere", 5),
+    Commit { ..loading(5, "G", 5), sites: [NewSite { name: "G", kind: :home(1) }] },
     Commit { version: 5, crew: "ann", snapshot: 5 },
     Commit { version: 5, crew: "ann", snapshot: 4, sites: [NewSite { name: "H", kind: :pole }] },
   )
@@ -60,6 +80,6 @@ test "a commit that's rejected leaves none of its sites behind" {
 
 test "a version whose network isn't valid can't be viewed" {
   var history = four_versions(), view = View()
-  history.add(wiring(5, "T", "H", 4))
+  history.add(each(wiring(5, "T", "H", 4), loading(5, "H", 9)))
   expect view.move_to(history, 5) fails Inconsistent { version: 5 }
 }

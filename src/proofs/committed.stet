@@ -46,7 +46,7 @@ pub proof fn sites_stay(commits: [Commit], version: Int) {
 }
 
 pub proof fn an_empty_commit_changes_nothing(commits: [Commit], commit: Commit) {
-  require commit.sites.is_empty(), commit.wires.is_empty()
+  require commit.sites.is_empty(), commit.changed_sites.is_empty(), commit.wires.is_empty()
   claim graph_after(commits + [commit]) == graph_after(commits)
 
   prove (commits + [commit])[..commits.size] == commits

@@ -7,7 +7,7 @@ spec fn are_numbered(commits: [Commit]) -> Bool {
 
 spec fn describe(records: [SiteRecord], sites: [NewSite]) -> Bool {
   records.size == sites.size and every id, record in records {
-    record.name == sites[id].name and record.kind == sites[id].kind
+    record.name == sites[id].name and record.added_as == sites[id].kind
   }
 }
 
@@ -42,6 +42,26 @@ spec fn revisions_by(edits: [WireEdit], version: Version, a: Str, b: Str) -> [Re
   } else {
     earlier
   }
+}
+
+spec fn listed_for(revisions: Map<Text, List<SiteRevision>>, name: Str) -> [SiteRevision] {
+  if revisions.get(name) is some(list) { list } else { [] }
+}
+
+// Every edit of one site, oldest first.
+spec fn site_revisions_in(commits: [Commit], name: Str) -> [SiteRevision] {
+  last = commits.last() else return []
+  earlier = site_revisions_in(commits[..commits.size - 1], name)
+  earlier + site_revisions_by(last.changed_sites, last.version, name)
+}
+
+spec fn site_revisions_by(edits: [SiteEdit], version: Version, name: Str) -> [SiteRevision] {
+  claim every revision in result { revision.version == version }
+  claim result.is_empty() == every made in edits { made.name != name }
+
+  last = edits.last() else return []
+  earlier = site_revisions_by(edits[..edits.size - 1], version, name)
+  if last.name == name { earlier + [SiteRevision { version, kind: last.kind }] } else { earlier }
 }
 
 // Each wire that has been edited joins sites that were there by then, and list each other.
