@@ -9,7 +9,8 @@ import ./view { View }
 
 pub type Problem =
   | wire_clash(Ends)
-  | site_clash(Text)
+  | site_clash(Text)    // Another crew has added a different site of this name.
+  | change_clash(Text)  // Another crew has changed this site too.
   | loop(List<Text>)
   | tie(List<Text>)
   | stranded(BrokenPath)

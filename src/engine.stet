@@ -1,5 +1,5 @@
 // Decides commits. It keeps everything in memory, and leaves the files to the store.
-import ./committed { an_empty_commit_changes_nothing, changes, graph_after }
+import ./committed { an_empty_commit_changes_nothing, changes, changes_site, graph_after }
 import ./diagnosis { Problem, Refusal, diagnose, own_problem }
 import ./forest { graph_of }
 import ./graph { same_wires_make_the_same_graph }
@@ -17,7 +17,7 @@ pub type Engine {
   head: View,
   past: View,  // Moved to whichever older version is needed, so that `head` never has to be.
 }
-  // `head` has just the wires and capacities that were committed up to its version.
+  // `head` has just the wires, capacities and kinds that were committed up to its version.
   claim @head.shows(@history)
   claim if @head.version == @history.commits.size {
     @head.network.sites.size == @history.sites.size
@@ -30,7 +30,7 @@ pub fn Engine.is_caught_up(self) -> Bool { @head.version == @history.latest() }
 
 // Returns the network as of a version, or else the newest.
 pub fn Engine.view_at(self, version: Version?) -> View {
-  // It has just the wires and capacities that were committed.
+  // It has just the wires, capacities and kinds that were committed.
   claim if succeeds {
     result.shows(@history) and result.version == (version else @history.latest())
   }
@@ -83,12 +83,11 @@ pub fn Engine.commit(edit self, transaction: Transaction) -> Outcome {
   spec combined = graph_after(old @history.commits + [transaction.next_commit(old @history)])
   proved require @is_caught_up()
 
-  // Crews that change different wires both commit, whenever their combined network is valid. The
-  // one exception is a home that each left a wire, if between them they take all of its wires.
+  // Crews that change different wires and sites both commit, whenever their combined network is
+  // valid. The one exception is a home that each left a wire, if between them they take them all.
   claim if transaction.snapshot <= old @history.commits.size {
     (succeeds and result is not :refused(_))
-      == (not has_wire_clash(old @history, transaction)
-        and not transaction.has_site_clash(old @history)
+      == (not has_clash(old @history, transaction)
         and combined.is_valid()
         and not transaction.loses_a_kept_home(old @history, combined))
   }
@@ -110,9 +109,7 @@ pub fn Engine.commit(edit self, transaction: Transaction) -> Outcome {
   }
 
   // A crew never overwrites a change that it didn't see.
-  claim if succeeds and result is not :refused(_) {
-    not has_wire_clash(old @history, transaction) and not transaction.has_site_clash(old @history)
-  }
+  claim if succeeds and result is not :refused(_) { not has_clash(old @history, transaction) }
 
   // A commit that's accepted adds this transaction to the history, as the version that's reported.
   claim if succeeds and result is :committed(version, _) {
@@ -147,7 +144,7 @@ pub fn Engine.commit(edit self, transaction: Transaction) -> Outcome {
   }
 
   commit = transaction.as_commit(@history)
-  if commit.sites.is_empty() and commit.wires.is_empty() {
+  if commit.sites.is_empty() and commit.changed_sites.is_empty() and commit.wires.is_empty() {
     proof an_empty_commit_changes_nothing(@history.commits, commit)
     return :unchanged
   }
@@ -156,6 +153,19 @@ pub fn Engine.commit(edit self, transaction: Transaction) -> Outcome {
   @catch_up([commit])
   proof sites_are_added(transaction, before, @history)
   :committed(@history.latest(), survey.sites.size)
+}
+
+pub spec fn has_clash(history: History, transaction: Transaction) -> Bool {
+  transaction.has_site_clash(history)
+    or has_change_clash(history, transaction)
+    or has_wire_clash(history, transaction)
+}
+
+// Whether a newer commit changed one of the same sites.
+pub spec fn has_change_clash(history: History, transaction: Transaction) -> Bool {
+  any name, _ in transaction.changed_sites {
+    any at in transaction.snapshot..history.commits.size { changes_site(history.commits[at], name) }
+  }
 }
 
 // Whether a newer commit changed one of the same wires.
@@ -172,16 +182,24 @@ spec fn was_changed(history: History, ends: Ends, after: Version, through: Int) 
   }
 }
 
-// Finds a newer commit that changed one of the same wires, or gave a name to a different site.
+// Finds a newer commit that gave a name to a different site, or changed the same site or wire.
 fn clash(history: History, transaction: Transaction) -> Refusal? {
-  claim (result is not none)
-    == (transaction.has_site_clash(history) or has_wire_clash(history, transaction))
+  claim (result is not none) == has_clash(history, transaction)
 
   for name, kind in transaction.sites {
     site = history.sites[history.id_at(name, history.latest()) else continue]
     if site.added_as != kind {
       return Refusal { problem: :site_clash(name), culprit: site.added_in }
     }
+
+    // It was added just as the plan has it, so its first change made it differ.
+    if history.first_site_change_after(name, 0) is some(version) {
+      return Refusal { problem: :site_clash(name), culprit: version }
+    }
+  }
+
+  if change_clash(history, transaction) is some((name, version)) {
+    return Refusal { problem: :change_clash(name), culprit: version }
   }
 
   for ends, _ in transaction.wires {
@@ -191,6 +209,20 @@ fn clash(history: History, transaction: Transaction) -> Refusal? {
   }
 
   none
+}
+
+// Finds the first commit since the snapshot that changed one of the same sites, and that site.
+fn change_clash(history: History, transaction: Transaction) -> (Text, Version)? {
+  claim (result is not none) == has_change_clash(history, transaction)
+
+  var first: (Text, Version)? = none
+  for name, _ in transaction.changed_sites {
+    version = history.first_site_change_after(name, transaction.snapshot) else continue
+    if first is some((_, earliest)) and earliest <= version { continue }
+    first = (name, version)
+  }
+
+  first
 }
 
 fn first_change(history: History, ends: Ends, snapshot: Version) -> Version? {

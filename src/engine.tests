@@ -2,6 +2,7 @@ import ./diagnosis { BrokenPath, Overload, Problem }
 
 // A crew that has made these edits on a snapshot. "+A B 5" adds a wire, "-A B" removes one, and a
 // name alone adds a site: T1 is a transformer, P1 a pole, and "H1 3" a home with its load.
+// "=H1 5" sets a load.
 fn crew_at(engine: Engine, snapshot: Version, edits: Str) -> Transaction {
   var transaction = Transaction("crew", snapshot)
   for step in edits.split(',') {
@@ -11,6 +12,7 @@ fn crew_at(engine: Engine, snapshot: Version, edits: Str) -> Transaction {
     match name[0] {
       '+' => transaction.add_wire(engine.history, Ends(name[1..], words[1]), amount)
       '-' => transaction.remove_wire(engine.history, Ends(name[1..], words[1]))
+      '=' => transaction.set_load(engine.history, name[1..], amount)
       'T' => transaction.add_site(engine.history, name, :transformer)
       'H' => transaction.add_site(engine.history, name, :home(amount))
       else => transaction.add_site(engine.history, name, :pole)
@@ -178,5 +180,38 @@ test "a check looks only at the crew's own snapshot" {
   _ = engine.commit(crew_at(engine, 1, "-P1 P3, +T2 P4 10, H5 1"))
   expect engine.check(crew_at(engine, 1, "+P3 H3 5")) is none
   expect engine.check(crew_at(engine, 1, "+P4 H3 5")) == :dead_end("H3", "P4")
+  expect engine.check(crew_at(engine, 1, "H5 6, +P2 H5 5")) == overload(["T1", "P2", "H5"], 6, 5)
+}
+
+test "one crew may raise a home's load while another moves it, if the new wire can take it" {
+  expect race(["=H1 5", "-P1 H1, +P2 H1 5"]) is :committed(3, _)
+  expect race(["-P1 H1, +P2 H1 5", "=H1 5"]) == :committed(3, 3)
+  expect race(["-P1 H1, +P2 H1 4", "=H1 5"]) == refused(overload(["T1", "P2", "H1"], 5, 4), 2)
+}
+
+test "the first crew to change a site wins, even in the same way or if it's changed back" {
+  expect race(["=H1 5", each("=H1 5", "=H1 3")]) == refused(:change_clash("H1"), 2)
+  expect after_each_of(["=H2 5", "=H1 5", "=H1 4"], "=H1 3") == refused(:change_clash("H1"), 3)
+  expect after_each_of(["=H2 5", "=H1 5"], "=H1 3, =H2 3") == refused(:change_clash("H2"), 2)
+}
+
+test "a load that's left as on the snapshot is no change" {
+  expect race(["=H1 5", each("=H1 4", "=H1 3, =H1 4")]) == :unchanged
+}
+
+test "two crews' new sites are compared by their final values, in every version" {
+  expect race(["H5 1", "H5 2, =H5 1"]) == :unchanged
+  expect after_each_of(["H5 1", "=H5 2", "=H5 1"], "H5 1") == refused(:site_clash("H5"), 3)
+  expect after_each_of(["H5 1", "=H5 2"], "H5 2") == refused(:site_clash("H5"), 2)
+}
+
+test "a check has its snapshot's loads, and the plan's own" {
+  var engine = hillside()
+  for plan in ["=H3 1, H5 6", "=H5 1"] {
+    expect engine.commit(crew_at(engine, engine.history.latest(), plan)) is :committed(_, _)
+  }
+
+  expect engine.check(crew_at(engine, 1, "+P2 H3 3")) == overload(["T1", "P2", "H3"], 4, 3)
+  expect engine.check(crew_at(engine, 1, "+P2 H3 3, =H3 3")) is none
   expect engine.check(crew_at(engine, 1, "H5 6, +P2 H5 5")) == overload(["T1", "P2", "H5"], 6, 5)
 }

@@ -241,6 +241,19 @@ fn History.site_revisions_of(self, name: Str) -> [SiteRevision] {
   if @site_revisions.get(name) is some(revisions) { revisions } else { [] }
 }
 
+pub fn History.first_site_change_after(self, name: Str, version: Version) -> Version? {
+  claim if result is some(first) {
+    version < first <= @commits.size and changes_site(@commits[first - 1], name)
+  }
+
+  claim every at in version..(result else @commits.size + 1) - 1 {
+    not changes_site(@commits[at], name)
+  }
+
+  revisions = @site_revisions_of(name)
+  revisions.get(revisions.partition_point(revision => revision.version <= version))?.version
+}
+
 pub fn History.kind_at(self, id: SiteId, version: Version) -> Kind {
   claim id < @sites.size
   claim if version <= @commits.size { result == @committed_kind(@sites[id], version) }

@@ -42,6 +42,10 @@ pub fn log_text(history: History) -> Text {
   for commit in history.commits {
     text.add("version {commit.version} by {commit.crew}, planned on version {commit.snapshot}\n")
     for site in commit.sites { text.add("  new {site_text(site.name, site.kind)}\n") }
+    for changed in commit.changed_sites.sorted_by(changed => changed.name[..]) {
+      text.add("  {change_text(changed.name, changed.kind)}\n")
+    }
+
     for wire in commit.wires {
       change = if wire.capacity is some(amount) { "has capacity {amount}" } else { "is removed" }
       text.add("  wire {wire.a} - {wire.b} {change}\n")
@@ -56,6 +60,13 @@ fn site_text(name: Str, kind: Kind) -> Text {
     :transformer => "transformer {name}"
     :pole => "pole {name}"
     :home(load) => "home {name}, load {load}"
+  }
+}
+
+fn change_text(name: Str, kind: Kind) -> Text {
+  match kind {
+    :home(load) => "home {name} has load {load}"
+    :transformer | :pole => site_text(name, kind)
   }
 }
 

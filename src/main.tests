@@ -99,6 +99,7 @@ table Slip   | lines: Str             | message: Str {
   syntax     | "ann pole; ann commit" | "line 2: expected CREW pole NAME"
   no_site    | "ann add P1 P9 5"      | "line 2: there's no site named P9"
   no_wire    | ";ann remove P1 P3"    | "line 3: there's no wire P1 - P3"
+  no_home    | "ann load P1 5"        | "line 2: P1 isn't a home"
   not_begun  | "bob commit"           | "line 2: bob hasn't begun a transaction"
   begun      | "ann begin"            | "line 2: ann already has a transaction open"
   no_version | "bob begin at 2"       | "line 2: there's no version 2: the newest is 1"
@@ -197,6 +198,21 @@ test "log lists the commits" with scenarios {
         wire G - P has capacity 3
 
       """
+  })
+}
+
+test "log lists changed sites in name order, between the new sites and the wires" with scenarios {
+  with_two_versions(() => {
+    lines = "c begin; c remove G P; c load H 7; c load G 1; c home F 1; c load F 3; c commit"
+    expect run_lines(lines).exit_code == 0
+    expect run_command("log map").stdout.ends_with("""
+      version 3 by c, planned on version 2
+        new home F, load 3
+        home G has load 1
+        home H has load 7
+        wire G - P is removed
+
+      """)
   })
 }
 

@@ -41,6 +41,7 @@ pub fn Plan.new(history: History, transaction: Transaction) -> Plan {
 
   var plan = Plan {}
   new_ids = plan.add_sites(history, transaction)
+  plan.change.changed_sites = changed_by_id(history, transaction)
   spec sites = sites_in(history.commits) + still_new(transaction.sites.entry_list(), history)
   spec edits = transaction.edits()
   spec is_clear = not transaction.has_site_clash(history)
@@ -85,6 +86,17 @@ pub fn Plan.new(history: History, transaction: Transaction) -> Plan {
   }
 
   plan
+}
+
+fn changed_by_id(history: History, transaction: Transaction) -> Map<SiteId, Kind> {
+  var changed = Map<SiteId, Kind>()
+  for name, kind in transaction.changed_sites {
+    id = history.id_at(name, history.latest())
+      else panic("a transaction only changes sites that it can see")
+    changed[id] = kind
+  }
+
+  changed
 }
 
 fn sees_a_neighbor(transaction: Transaction, history: History, site: SiteRecord) -> Bool {

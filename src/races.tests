@@ -107,7 +107,7 @@ type Trouble = clash | loop | stranding | overload
 
 fn trouble_of(problem: Problem) -> Trouble {
   match problem {
-    :wire_clash(_) | :site_clash(_) => :clash
+    :wire_clash(_) | :site_clash(_) | :change_clash(_) => :clash
     :loop(_) | :tie(_) => :loop
     :stranded(_) | :dead_end(_, _) => :stranding
     :overload(_) => :overload
@@ -167,7 +167,7 @@ fn expect_real(problem: Problem, merged: Model) {
       expect overload.load == merged.load_on(a, b) and overload.capacity == merged.capacity(a, b)
       expect overload.load > overload.capacity
     }
-    :wire_clash(_) | :site_clash(_) => panic("these crews don't clash")
+    :wire_clash(_) | :site_clash(_) | :change_clash(_) => panic("these crews don't clash")
   }
 }
 
@@ -188,6 +188,7 @@ fn World.would_have(self, crew: Crew, problem: Problem, version: Int) -> Bool {
         and @was_changed(crew, wire.a, wire.b, version)
     }
     :site_clash(name) => model.kinds.get(name) is some(kind) and kind != crew.own.kinds[name]
+    :change_clash(_) => panic("these crews change no sites")
     :loop(path) | :tie(path) => is_wired_along(crew.laid_over(model), path)
     :stranded(broken) => crew.strands(model, broken.sites[0])
     :dead_end(home, _) => crew.strands(model, home)

@@ -22,6 +22,7 @@ pub fn mistake_text(mistake: Mistake) -> Text {
   match mistake {
     :site_exists(name) => "there's already a site named {name}"
     :no_such_site(name) => "there's no site named {name}"
+    :not_a_home(name) => "{name} isn't a home"
     :wire_to_itself(name) => "a wire can't join {name} to itself"
     :wire_exists(ends) => "there's already a wire {ends.a} - {ends.b}"
     :no_such_wire(ends) => "there's no wire {ends.a} - {ends.b}"
@@ -32,6 +33,7 @@ fn problem_text(problem: Problem) -> Text {
   match problem {
     :wire_clash(ends) => "wire {ends.a} - {ends.b} has been changed since the snapshot"
     :site_clash(name) => "a different site has been named {name} since the snapshot"
+    :change_clash(name) => "site {name} has been changed since the snapshot"
     :loop(path) => "loop: {path.join(" - ")}"
     :tie(path) => "loop between transformers: {path.join(" - ")}"
     :stranded(path) => "stranded home: {broken_path_text(path)}"

@@ -6,6 +6,7 @@ import ./transaction { Ends }
 pub type Action =
   | begin(Version?)  // With no version, the snapshot is the newest.
   | add_site(name: Text, kind: Kind)
+  | set_load(home: Text, load: Amount)
   | add_wire(Ends, capacity: Amount)
   | remove_wire(Ends)
   | check
@@ -21,6 +22,7 @@ table Verb    | operands: Str {
   transformer | " NAME"
   pole        | " NAME"
   home        | " NAME LOAD"
+  load        | " HOME LOAD"
   add         | " SITE SITE CAPACITY"
   remove      | " SITE SITE"
   check       | ""
@@ -55,6 +57,7 @@ fn parse_action(verb: Verb, operands: [Str]) -> Action {
     (:transformer, [name]) => :add_site(name, :transformer)
     (:pole, [name]) => :add_site(name, :pole)
     (:home, [name, load]) => :add_site(name, :home(parse_amount(load)))
+    (:load, [name, load]) => :set_load(name, parse_amount(load))
     (:add, [a, b, capacity]) => :add_wire(Ends(a, b), parse_amount(capacity))
     (:remove, [a, b]) => :remove_wire(Ends(a, b))
     (:check, []) => :check

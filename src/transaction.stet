@@ -2,10 +2,13 @@
 part proofs/transaction
 
 import ./committed {
-  a_lost_wire_was_removed, capacity_after, edited, graph_after, joins, sites_in, touches,
+  a_lost_wire_was_removed, capacity_after, changes_site, edited, edited_kind, graph_after, joins,
+  kind_after, sites_in, touches,
 }
 import ./graph { Graph }
-import ./history { Commit, History, NewSite, Version, WireEdit, later_sites_have_no_wires }
+import ./history {
+  Commit, History, NewSite, SiteEdit, Version, WireEdit, later_sites_have_no_wires,
+}
 import ./network { Amount, Kind, Wire }
 
 // The names of a wire's ends, in order.
@@ -15,6 +18,7 @@ pub data Ends { a: Text, b: Text } where a <= b
 pub type Mistake =
   | site_exists(Text)
   | no_such_site(Text)
+  | not_a_home(Text)
   | wire_to_itself(Text)
   | wire_exists(Ends)
   | no_such_wire(Ends)
@@ -23,7 +27,9 @@ pub type Transaction {
   pub readonly crew: Text,
   pub readonly snapshot: Version,
   pub readonly sites: Map<Text, Kind> = Map(),
-  // Only wires that differ from the snapshot, so an edit that was undone clashes with nobody.
+  // Only sites and wires that differ from the snapshot, so an edit that was undone clashes with
+  // nobody. A change to one of the crew's new sites is made in `sites`.
+  pub readonly changed_sites: Map<Text, Kind> = Map(),
   pub readonly wires: Map<Ends, Amount?> = Map(),
 }
 
@@ -38,6 +44,11 @@ pub fn Transaction.new(crew: Str, snapshot: Version) -> Transaction {
 pub fn Transaction.add_site(edit self, history: History, name: Str, kind: Kind) {
   if @has_site(history, name) { fail Mistake.site_exists(name) }
   @sites[name] = kind
+}
+
+pub fn Transaction.set_load(edit self, history: History, name: Str, load: Amount) {
+  if @kind_of(history, name) is not :home(_) { fail Mistake.not_a_home(name) }
+  @set_kind(history, name, :home(load))
 }
 
 pub fn Transaction.add_wire(edit self, history: History, ends: Ends, capacity: Amount) {
@@ -77,12 +88,35 @@ pub fn Transaction.as_commit(self, history: History) -> Commit {
     if history.id_at(name, history.latest()) is none { commit.sites.push(NewSite { name, kind }) }
   }
 
+  commit.changed_sites = @changed_sites.map((name, kind) => SiteEdit { name, kind })
   commit.wires = @wires.map((ends, capacity) => WireEdit { a: ends.a, b: ends.b, capacity })
   commit
 }
 
 fn Transaction.has_site(self, history: History, name: Str) -> Bool {
   @sites.has(name) or history.id_at(name, @snapshot) is not none
+}
+
+// Returns a site's kind as this crew sees it.
+fn Transaction.kind_of(self, history: History, name: Str) -> Kind {
+  @sites.get(name)
+    else @changed_sites.get(name)
+    else @snapshot_kind(history, name)
+    else fail Mistake.no_such_site(name)
+}
+
+fn Transaction.snapshot_kind(self, history: History, name: Str) -> Kind? {
+  history.kind_at(try history.id_at(name, @snapshot), @snapshot)
+}
+
+fn Transaction.set_kind(edit self, history: History, name: Str, kind: Kind) {
+  if @sites.has(name) {
+    @sites[name] = kind
+  } else if kind == @snapshot_kind(history, name) {
+    @changed_sites.swap_remove(name)
+  } else {
+    @changed_sites[name] = kind
+  }
 }
 
 fn Transaction.check_ends(self, history: History, ends: Ends) {
@@ -140,6 +174,10 @@ pub spec fn Transaction.edits(self) -> [WireEdit] {
     .map(entry => WireEdit { a: entry.key.a, b: entry.key.b, capacity: entry.value })
 }
 
+pub spec fn Transaction.site_edits(self) -> [SiteEdit] {
+  @changed_sites.entry_list().map(entry => SiteEdit { name: entry.key, kind: entry.value })
+}
+
 // A crew sees its snapshot and its own edits, and no later commit.
 pub spec fn Transaction.sees(self, history: History, a: Str, b: Str) -> Amount? {
   if @snapshot > history.commits.size { return none }
@@ -169,10 +207,11 @@ pub spec fn Transaction.loses_a_kept_home(self, history: History, combined: Grap
   any id in 0..history.sites.size { @keeps_home(history, id) and not combined.has_wire(id) }
 }
 
-// Whether a commit is this crew's, with all of its changes to wires, and nothing of anyone else's.
+// Whether a commit is this crew's, with all of its changes, and nothing of anyone else's.
 pub spec fn Transaction.is_recorded_by(self, commit: Commit) -> Bool {
   commit.crew == @crew
     and commit.snapshot == @snapshot
+    and commit.changed_sites == @site_edits()
     and commit.wires == @edits()
     and every site in commit.sites { @sites.get(site.name) == site.kind }
 }
@@ -183,10 +222,13 @@ pub spec fn Transaction.has_its_sites_in(self, history: History) -> Bool {
   }
 }
 
-// Whether a commit has given one of this crew's names to a different site.
+// Whether a commit has given one of this crew's names to a different site, or has changed the site
+// that it gave it to.
 pub spec fn Transaction.has_site_clash(self, history: History) -> Bool {
   any name, kind in @sites {
-    history.id_of(name) is some(id) and history.sites[id].added_as != kind
+    history.id_of(name) is some(id)
+      and (history.sites[id].added_as != kind
+        or any commit in history.commits { changes_site(commit, name) })
   }
 }
 
@@ -203,6 +245,7 @@ pub spec fn Transaction.next_commit(self, history: History) -> Commit {
     crew: @crew,
     snapshot: @snapshot,
     sites: still_new(@sites.entry_list(), history),
+    changed_sites: @site_edits(),
     wires: @edits(),
   }
 }

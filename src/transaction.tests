@@ -37,6 +37,8 @@ test "edits that make no sense on the snapshot are mistakes" {
   ann.add_site(history, "H", :home(1))
   expect ann.add_site(history, "T", :pole) fails :site_exists("T")
   expect ann.add_site(history, "H", :pole) fails :site_exists("H")
+  expect ann.set_load(history, "G", 1) fails :no_such_site("G")
+  expect ann.set_load(history, "P", 1) fails :not_a_home("P")
   expect ann.add_wire(history, Ends("P", "P"), 1) fails :wire_to_itself("P")
   expect ann.add_wire(history, Ends("P", "T"), 1) fails :wire_exists(_)
   expect ann.remove_wire(history, Ends("H", "P")) fails :no_such_wire(_)
