@@ -215,3 +215,16 @@ test "a check has its snapshot's loads, and the plan's own" {
   expect engine.check(crew_at(engine, 1, "+P2 H3 3, =H3 3")) is none
   expect engine.check(crew_at(engine, 1, "H5 6, +P2 H5 5")) == overload(["T1", "P2", "H5"], 6, 5)
 }
+
+test "each earlier version is judged with its own loads" {
+  problem = overload(["T1", "P1"], 11, 10)
+  expect after_each_of(["=H1 5", "=H1 4", "=H1 5", "=H2 5"], "H5 6, +P3 H5 6")
+    == refused(problem, 4)
+  expect after_each_of(["=H3 7", "=H1 3", "=H1 4"], "+P3 H3 9") == refused(problem, 4)
+  expect after_each_of(["=H1 3"], "H5 8, +P3 H5 8") == refused(problem, none)
+}
+
+test "the plan's own loads count on each earlier version" {
+  expect after_each_of(["+P3 H3 5", "H5 2, +P3 H5 2", "=H5 1"], "=H1 5, -T1 P1, +T1 P1 8")
+    == refused(overload(["T1", "P1"], 10, 8), 2)
+}

@@ -264,6 +264,18 @@ pub fn History.kind_at(self, id: SiteId, version: Version) -> Kind {
   revisions.get(included - 1)?.kind else site.added_as
 }
 
+// Returns each kind that a site has had from a version on, and when, oldest first.
+pub fn History.kinds_since(self, id: SiteId, first: Version) -> List<(Kind, Span)> {
+  var kinds = List<(Kind, Span)>(), from = first
+  while from <= @latest() {
+    until = @first_site_change_after(@sites[id].name, from) else (@latest() + 1)
+    kinds.push((@kind_at(id, from), Span { from, until }))
+    from = until
+  }
+
+  kinds
+}
+
 // Returns each site that was changed between two versions, with its kind at `to`.
 pub fn History.sites_changed(self, from: Version, to: Version) -> Map<SiteId, Kind> {
   claim max(from, to) <= @commits.size and every id, site in @sites {

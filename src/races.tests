@@ -28,11 +28,12 @@ type World {
   engine: Engine,
   versions: List<Model>,
   rng: random.Rng,
+  changes_sites: Bool,             // Whether random crews change sites, as well as wires.
   collisions: List<Problem> = [],  // Those of plans that were sound alone.
 }
 
-fn World.new(seed: u32) -> World {
-  var world = World { engine: Engine(), versions: [Model {}], rng: random.new(seed) }
+fn World.new(seed: u32, changes_sites: Bool = false) -> World {
+  var world = World { engine: Engine(), versions: [Model {}], rng: random.new(seed), changes_sites }
   var first = world.begin(0)
   for (name, kind) in sites[..sites.size - 2] { world.add_site(edit first, name, kind) }
   expect world.commit(first).is_empty()
@@ -60,9 +61,24 @@ fn World.toggle(self, edit crew: Crew, a: Str, b: Str, capacity: Int) {
   }
 }
 
+// Changes one of the sites that the crew sees.
+fn World.change_a_site(edit self, edit crew: Crew) {
+  name = copy crew.own.kinds.key_at(@rng.below(crew.own.kinds.size))
+  if crew.own.is_home(name) {
+    load = @rng.below(4)
+    crew.transaction.set_load(@engine.history, name, load)
+    crew.own.kinds[name] = :home(load)
+  }
+}
+
 fn World.random_crew(edit self) -> Crew {
   var crew = @begin(max(1, @versions.size - 1 - @rng.below(5)))
   for _ in 0..=@rng.below(3) {
+    if @changes_sites and @rng.below(2) == 0 {
+      @change_a_site(edit crew)
+      continue
+    }
+
     var a = copy sites[@rng.below(sites.size)].0, b = copy sites[@rng.below(sites.size)].0
     if @rng.below(3) == 0 and @rng.choice(crew.own.wires.keys()) is some(wire) { (a, b) = wire }
     if a == b { continue }
@@ -85,8 +101,13 @@ fn differences(before: Model, after: Model) -> List<(Text, Text)> {
   )
 }
 
+// The sites that the crew has added or changed.
+fn Crew.own_sites(self) -> Map<Text, Kind> {
+  @own.kinds.filter((name, kind) => @snapshot.kinds.get(name) != kind)
+}
+
 fn Crew.laid_over(self, take model: Model) -> Model {
-  for name, kind in @own.kinds { model.kinds[name] = kind }
+  for name, kind in @own_sites() { model.kinds[name] = kind }
   for (a, b) in differences(@snapshot, @own) { model.set(a, b, @own.capacity(a, b)) }
   model
 }
@@ -119,7 +140,7 @@ fn World.troubles(self, crew: Crew, version: Int) -> List<Trouble> {
   model = @versions[version]
   merged = crew.laid_over(model)
   Trouble.all.filter(trouble => match trouble {
-    :clash => model.kinds.any((name, kind) => merged.kinds[name] != kind)
+    :clash => crew.own_sites().any((name, _) => @site_clashes(crew, name, version))
       or differences(crew.snapshot, crew.own).any(((a, b)) => @was_changed(crew, a, b, version))
     :loop => merged.has_loop()
     :stranding => merged.kinds.any((site, _) => merged.is_home(site) and crew.strands(model, site))
@@ -131,6 +152,14 @@ fn World.troubles(self, crew: Crew, version: Int) -> List<Trouble> {
 fn World.was_changed(self, crew: Crew, a: Str, b: Str, version: Int) -> Bool {
   newer = @versions[crew.transaction.snapshot..=version]
   newer.any(model => model.capacity(a, b) != crew.snapshot.capacity(a, b))
+}
+
+// Whether any version since the crew's snapshot, up to `version`, has a site otherwise than the
+// crew found it, or else added it.
+fn World.site_clashes(self, crew: Crew, name: Str, version: Int) -> Bool {
+  expected = crew.snapshot.kinds.get(name) else crew.own.kinds[name]
+  newer = @versions[crew.transaction.snapshot..=version]
+  newer.any(model => model.kinds.get(name) is some(kind) and kind != expected)
 }
 
 fn is_wired_along(model: Model, path: [Text]) -> Bool {
@@ -187,8 +216,10 @@ fn World.would_have(self, crew: Crew, problem: Problem, version: Int) -> Bool {
       crew.own.capacity(wire.a, wire.b) != crew.snapshot.capacity(wire.a, wire.b)
         and @was_changed(crew, wire.a, wire.b, version)
     }
-    :site_clash(name) => model.kinds.get(name) is some(kind) and kind != crew.own.kinds[name]
-    :change_clash(_) => panic("these crews change no sites")
+    :site_clash(name) => not crew.snapshot.kinds.has(name) and @site_clashes(crew, name, version)
+    :change_clash(name) => crew.snapshot.kinds.has(name)
+      and crew.own_sites().has(name)
+      and @site_clashes(crew, name, version)
     :loop(path) | :tie(path) => is_wired_along(crew.laid_over(model), path)
     :stranded(broken) => crew.strands(model, broken.sites[0])
     :dead_end(home, _) => crew.strands(model, home)
@@ -257,6 +288,9 @@ fn World.expect_every_version(edit self) {
     view.move_to(@engine.history, version)
     var wires = Map<(Text, Text), Int>()
     for id, site in view.network.sites {
+      record = @engine.history.sites[id]
+      kind: Kind? = if record.added_in <= version { site.kind } else { none }
+      expect kind == @versions[version].kinds.get(record.name)
       feed = site.feed else continue
       names = ends(@engine.history.sites[id].name, @engine.history.sites[feed.from].name)
       wires[names] = feed.capacity
@@ -271,6 +305,26 @@ test "racing crews get the model's answers" (seed: u32) {
   var world = World(seed)
   for _ in 0..60 { world.race_one_crew() }
   world.expect_every_version()
+}
+
+test "crews that also change sites get the model's answers" (seed: u32) {
+  var world = World(seed, changes_sites: true)
+  for _ in 0..100 { world.race_one_crew() }
+  world.expect_every_version()
+}
+
+test "races that change sites meet every kind of collision over them" {
+  set_time_limit(120s)
+  var found = List<Problem>()
+  for seed in 0..100 {
+    var world = World(u32(seed), changes_sites: true)
+    for _ in 0..200 { world.race_one_crew() }
+    found.extend(world.collisions)
+  }
+
+  expect found.any(problem => problem is :site_clash(_))
+  expect found.any(problem => problem is :change_clash(_))
+  expect found.any(problem => problem is :overload(_))
 }
 
 test "a long race meets every kind of collision" {

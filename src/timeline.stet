@@ -2,7 +2,8 @@
 //
 // A survey for each version would visit all of the change's paths again and again. So there's one
 // survey, without the wires that differ among the versions. It leaves the network in pieces that
-// never change, and a version only has to join those by the wires that it has.
+// never change, and a version only has to join those by the wires that it has. A load that differs
+// among the versions is a piece too, which is joined to its home for as long as it lasted.
 import ./history { History, Span, Version }
 import ./network { Network, SiteId, Tally }
 import ./survey { Change, Survey }
@@ -12,7 +13,7 @@ pub data Reach { has_transformer: Bool, totals: Tally }
 
 type PieceId = Size
 
-// A wire between two pieces, and some versions that have it.
+// What joins two pieces, and some versions that have it.
 data Bridge { a: PieceId, b: PieceId, span: Span }
 
 pub type Timeline {
@@ -37,6 +38,13 @@ pub fn Timeline.new(
   var without_varying = copy change
   for wire in varying { without_varying.wires[wire] = none }
 
+  changed_sites = history.sites_changed(first, history.latest()).keys()
+  varying_sites = changed_sites.filter(id => not change.changed_sites.has(id))
+  for id in varying_sites {
+    kind = history.sites[id].added_as
+    without_varying.changed_sites[id] = if kind is :home(_) { :home(0) } else { kind }
+  }
+
   var timeline = Timeline { span: Span { from: first, until: history.latest() + 1 } }
   for id, site in Survey(newest, without_varying, focus).sites {
     if site.feed is some(feed) {
@@ -53,6 +61,14 @@ pub fn Timeline.new(
   for wire in varying {
     (a, b) = (timeline.piece_of[wire.low], timeline.piece_of[wire.high])
     for span in history.lifetimes(wire) { timeline.bridges.push(Bridge { a, b, span }) }
+  }
+
+  for id in varying_sites {
+    for (kind, span) in history.kinds_since(id, first) {
+      :home(load) = kind else continue
+      timeline.bridges.push(Bridge { a: timeline.piece_of[id], b: timeline.pieces.size, span })
+      timeline.pieces.push(Reach { has_transformer: false, totals: Tally { load } })
+    }
   }
 
   timeline
