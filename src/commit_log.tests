@@ -5,7 +5,7 @@ fn first() -> Commit {
     version: 1,
     crew: "ann",
     snapshot: 0,
-    sites: [NewSite { name: "T", kind: :transformer }, NewSite { name: "H", kind: :home(4) }],
+    sites: [NewSite { name: "T", kind: :transformer(none) }, NewSite { name: "H", kind: :home(4) }],
     wires: [WireEdit { a: "H", b: "T", capacity: 5 }],
   }
 }

@@ -16,6 +16,7 @@ pub type Problem =
   | stranded(BrokenPath)
   | dead_end(home: Text, site: Text)  // An unwired home is wired to a site with no supply.
   | overload(Overload)
+  | over_rating(transformer: Text, load: i128, rating: Amount)
 
 // The path by which a home would have been supplied. Wire i, which joins sites i and i + 1, is a
 // gap if it's no longer there.
@@ -76,6 +77,11 @@ fn describe(
     :loop(path) => :loop(names(history, plan, path))
     :tie(path) => :tie(names(history, plan, path))
     :overload(site) => :overload(overload_at(history, plan, survey, site))
+    :over_rating(id) => {
+      site = survey.sites[id]
+      :transformer(some(rating)) = site.kind else panic("an overloaded transformer has a rating")
+      :over_rating(plan.name_of(history, id), site.served.load, rating)
+    }
     :stranded(home) => stranding(history, plan, base.network, home, planned)
   }
 }
@@ -111,6 +117,7 @@ fn find_culprit(
       wire = Wire.between(site, survey.path_from(site)[1])
       since(snapshot, overloads(history, plan.change, wire, snapshot, newest))
     }
+    :over_rating(id) => since(snapshot, over_ratings(history, plan.change, id, snapshot, newest))
   }
 }
 
@@ -178,6 +185,27 @@ fn overloads(
 fn load_between(one: Reach, other: Reach) -> i128 {
   if one.has_transformer == other.has_transformer { return 0 }
   if one.has_transformer { other.totals.load } else { one.totals.load }
+}
+
+// For each version from the snapshot on, whether a transformer's rating would be too low for the
+// homes that depend on it.
+fn over_ratings(
+  history: History,
+  change: Change,
+  id: SiteId,
+  snapshot: Version,
+  newest: Network,
+) -> List<Bool> {
+  loads = Timeline(history, newest, change, snapshot, [id]).supply_of(id)
+  List.filled_by(loads.size, at => {
+    kind = if id < history.sites.size {
+      change.changed_sites.get(id) else history.kind_at(id, snapshot + at)
+    } else {
+      change.new_sites[id - history.sites.size]
+    }
+
+    kind is :transformer(some(rating)) and loads[at] > rating
+  })
 }
 
 fn gaps_in(path: [SiteId], network: Network, change: Change) -> Set<Size> {

@@ -9,7 +9,7 @@ const later_commits = 20_000
 // T1 feeds a line of poles. P is a spare pole, and the two homes have no wires yet.
 fn long_line() -> Engine {
   var engine = Engine(), crew = Transaction("survey", 0)
-  for name in ["T1", "T2"] { crew.add_site(engine.history, name, :transformer) }
+  for name in ["T1", "T2"] { crew.add_site(engine.history, name, :transformer(none)) }
   for name in ["H1", "H2"] { crew.add_site(engine.history, name, :home(6)) }
   crew.add_site(engine.history, "P", :pole)
   for n in 1..=line_poles {

@@ -2,7 +2,7 @@ import ./diagnosis { BrokenPath, Overload, Problem }
 
 // A crew that has made these edits on a snapshot. "+A B 5" adds a wire, "-A B" removes one, and a
 // name alone adds a site: T1 is a transformer, P1 a pole, and "H1 3" a home with its load.
-// "=H1 5" sets a load.
+// "=H1 5" sets a load, and "/T1 9" or "/T1 none" a rating.
 fn crew_at(engine: Engine, snapshot: Version, edits: Str) -> Transaction {
   var transaction = Transaction("crew", snapshot)
   for step in edits.split(',') {
@@ -13,7 +13,8 @@ fn crew_at(engine: Engine, snapshot: Version, edits: Str) -> Transaction {
       '+' => transaction.add_wire(engine.history, Ends(name[1..], words[1]), amount)
       '-' => transaction.remove_wire(engine.history, Ends(name[1..], words[1]))
       '=' => transaction.set_load(engine.history, name[1..], amount)
-      'T' => transaction.add_site(engine.history, name, :transformer)
+      '/' => transaction.set_rating(engine.history, name[1..], words[1].to_int())
+      'T' => transaction.add_site(engine.history, name, :transformer(none))
       'H' => transaction.add_site(engine.history, name, :home(amount))
       else => transaction.add_site(engine.history, name, :pole)
     }
@@ -227,4 +228,34 @@ test "each earlier version is judged with its own loads" {
 test "the plan's own loads count on each earlier version" {
   expect after_each_of(["+P3 H3 5", "H5 2, +P3 H5 2", "=H5 1"], "=H1 5, -T1 P1, +T1 P1 8")
     == refused(overload(["T1", "P1"], 10, 8), 2)
+}
+
+test "a rating covers all of a transformer's wires, and is overloaded in either order" {
+  expect race(["/T1 12", "+P3 H3 5"]) is :committed(3, _)
+  expect race(["/T1 11", "+P3 H3 5"]) == refused(:over_rating("T1", 12, 11), 2)
+  expect race(["+P3 H3 5", "/T1 11"]) == refused(:over_rating("T1", 12, 11), 2)
+  expect race(["+P3 H3 5", "/T1 7"]) == refused(:over_rating("T1", 12, 7), none)
+  expect race(["=H3 5", "T3, /T3 4, +T3 H3 9"]) == refused(:over_rating("T3", 5, 4), 2)
+}
+
+test "each earlier version is judged with its own ratings" {
+  expect after_each_of(["/T1 11", "/T1 none", "/T1 10", "/T1 9"], "+P3 H3 5")
+    == refused(:over_rating("T1", 12, 9), 4)
+}
+
+test "two crews' new transformers differ if their ratings do" {
+  expect race(["T3, /T3 5", "T3, /T3 5"]) == :unchanged
+  expect race(["T3, /T3 5", "T3"]) == refused(:site_clash("T3"), 2)
+}
+
+test "a transformer isn't overloaded by homes that have another supply" {
+  expect after_each_of(["+T1 P4 1", "-T1 P2, -P2 H2"], "/T2 3, +T2 H2 9")
+    == refused(:over_rating("T2", 4, 3), 3)
+}
+
+test "a transformer that's tied to another still supplies its other branches" {
+  expect after_each_of(
+    ["+P2 H3 5", "+P3 H4 5", "-P2 H3, -T1 P2, +T2 P4 1, -P2 H2"],
+    "/T1 7, +T2 P2 9",
+  ) == refused(:over_rating("T1", 8, 7), 3)
 }

@@ -16,7 +16,11 @@ pub spec fn is_well_formed(site: Site, count: Int) -> Bool {
   site.served.sites >= 1
     and site.served.homes >= 0
     and site.served.load >= 0
-    and if site.feed is some(feed) { feed.from < count and site.kind != :transformer } else { true }
+    and if site.feed is some(feed) {
+      feed.from < count and site.kind is not :transformer(_)
+    } else {
+      true
+    }
 }
 
 pub spec fn Forest.of(sites: [Site]) -> Forest {
@@ -102,7 +106,7 @@ pub proof fn feeds_go_one_way(forest: Forest, from: Int, to: Int) {
 
 spec fn is_live_or_empty(site: Site) -> Bool {
   site.feed is not none
-    or site.kind == :transformer
+    or site.kind is :transformer(_)
     or site.served.homes == 0
     or site.served.sites == 1
 }
@@ -311,7 +315,7 @@ proof fn supplied_by_root(forest: Forest, id: Int) {
   require forest.sites[id].feed is not none or served_count(forest, id) > 1
   claim route(forest, id).last() is some(root)
     and is_site(forest, root)
-    and forest.sites[root].kind == :transformer
+    and forest.sites[root].kind is :transformer(_)
   decreases Int.max_value() - served_count(forest, id)
 
   if forest.sites[id].feed is some(feed) { supplied_by_root(forest, feed.from) }

@@ -15,7 +15,11 @@ pub spec data Walk { sites: List<Int> }
 
 pub spec fn Graph.is_valid(self) -> Bool {
   opaque
-  @has_no_loop() and @has_no_second_supply() and @strands_nobody() and @has_no_overload()
+  @has_no_loop()
+    and @has_no_second_supply()
+    and @strands_nobody()
+    and @has_no_overload()
+    and @keeps_its_ratings()
 }
 
 // No wire joins the ends of a longer path.
@@ -48,6 +52,24 @@ pub spec fn Graph.has_no_overload(self) -> Bool {
     every b in @ids() {
       if @capacity(a, b) is some(capacity) { @load_on(a, b) <= capacity }
     }
+  }
+}
+
+pub spec fn Graph.keeps_its_ratings(self) -> Bool {
+  every id in @ids() {
+    if @kinds[id] is :transformer(some(rating)) { @supply_of(id) <= rating }
+  }
+}
+
+// The loads of all the homes that have a path to a transformer.
+pub spec fn Graph.supply_of(self, transformer: Int) -> Int {
+  @ids().sum(id => if @draws_from(id, transformer) { @load_of(id) } else { 0 })
+}
+
+pub spec fn Graph.draws_from(self, id: Int, transformer: Int) -> Bool {
+  opaque
+  any walk: Walk {
+    @is_supply_path(walk.sites) and walk.sites[0] == id and walk.sites.last() == transformer
   }
 }
 
@@ -95,7 +117,7 @@ pub spec fn Graph.ids(self) -> [Int] { range_list(0, @kinds.size) }
 
 pub spec fn Graph.is_site(self, id: Int) -> Bool { 0 <= id < @kinds.size }
 
-pub spec fn Graph.is_transformer(self, id: Int) -> Bool { @kinds.get(id) is some(:transformer) }
+pub spec fn Graph.is_transformer(self, id: Int) -> Bool { @kinds.get(id) is some(:transformer(_)) }
 
 pub spec fn Graph.is_home(self, id: Int) -> Bool { @kinds.get(id) is some(:home(_)) }
 

@@ -3,7 +3,7 @@ import ./forest { Forest, feed_carries_its_total, graph_of, valid_just_if_each_s
 import ./network { Network }
 
 // Every home that has a wire has exactly one path to one transformer, there are no loops, and no
-// wire is overloaded.
+// wire or transformer is overloaded.
 pub proof fn every_network_is_valid(network: Network) {
   claim graph_of(network.sites).is_valid()
 

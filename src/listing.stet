@@ -11,7 +11,8 @@ pub fn map_text(history: History, view: View) -> Text {
     if record.added_in > view.version { break }
     site = view.network.sites[id]
     text.add(site_text(record.name, site.kind))
-    if site.kind is :transformer { text.add(", supplying {site.served.load}") }
+    if site.kind is :transformer(_) { text.add(", supplying {site.served.load}") }
+    if site.kind is :transformer(some(rating)) { text.add(" of {rating}") }
     if site.kind is :home(_) and site.feed is none { text.add(", not connected") }
     text.add("\n")
   }
@@ -32,7 +33,7 @@ pub fn path_text(history: History, view: View, name: Str) -> Text {
     id = feed.from
   }
 
-  if view.network.sites[id].kind is not :transformer { return "{name} has no supply\n" }
+  if view.network.sites[id].kind is not :transformer(_) { return "{name} has no supply\n" }
   wires = path.reversed().filter_map(site => feed_text(history, view.network, site))
   "{name} is supplied by {history.sites[id].name}\n{wires.join("")}"
 }
@@ -41,7 +42,12 @@ pub fn log_text(history: History) -> Text {
   var text = ""
   for commit in history.commits {
     text.add("version {commit.version} by {commit.crew}, planned on version {commit.snapshot}\n")
-    for site in commit.sites { text.add("  new {site_text(site.name, site.kind)}\n") }
+    for site in commit.sites {
+      text.add("  new {site_text(site.name, site.kind)}")
+      if site.kind is :transformer(some(rating)) { text.add(", rating {rating}") }
+      text.add("\n")
+    }
+
     for changed in commit.changed_sites.sorted_by(changed => changed.name[..]) {
       text.add("  {change_text(changed.name, changed.kind)}\n")
     }
@@ -57,7 +63,7 @@ pub fn log_text(history: History) -> Text {
 
 fn site_text(name: Str, kind: Kind) -> Text {
   match kind {
-    :transformer => "transformer {name}"
+    :transformer(_) => "transformer {name}"
     :pole => "pole {name}"
     :home(load) => "home {name}, load {load}"
   }
@@ -66,7 +72,9 @@ fn site_text(name: Str, kind: Kind) -> Text {
 fn change_text(name: Str, kind: Kind) -> Text {
   match kind {
     :home(load) => "home {name} has load {load}"
-    :transformer | :pole => site_text(name, kind)
+    :transformer(some(rating)) => "transformer {name} has rating {rating}"
+    :transformer(none) => "transformer {name} has no rating"
+    :pole => site_text(name, kind)
   }
 }
 

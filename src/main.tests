@@ -100,6 +100,7 @@ table Slip   | lines: Str             | message: Str {
   no_site    | "ann add P1 P9 5"      | "line 2: there's no site named P9"
   no_wire    | ";ann remove P1 P3"    | "line 3: there's no wire P1 - P3"
   no_home    | "ann load P1 5"        | "line 2: P1 isn't a home"
+  no_rating  | "ann rate H1 5"        | "line 2: H1 isn't a transformer"
   not_begun  | "bob commit"           | "line 2: bob hasn't begun a transaction"
   begun      | "ann begin"            | "line 2: ann already has a transaction open"
   no_version | "bob begin at 2"       | "line 2: there's no version 2: the newest is 1"

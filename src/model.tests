@@ -8,7 +8,7 @@ pub fn ends(a: Str, b: Str) -> (Text, Text) {
   if a < b { (a, b) } else { (b, a) }
 }
 
-pub fn Model.is_transformer(self, site: Str) -> Bool { @kinds.get(site) is some(:transformer) }
+pub fn Model.is_transformer(self, site: Str) -> Bool { @kinds.get(site) is some(:transformer(_)) }
 
 pub fn Model.is_home(self, site: Str) -> Bool { @kinds.get(site) is some(:home(_)) }
 
@@ -84,9 +84,28 @@ pub fn Model.has_loop(self) -> Bool {
 
 pub fn Model.has_overload(self) -> Bool { @wires.keys().any(((a, b)) => @is_overloaded(a, b)) }
 
+// The loads of the homes that have no supply without this transformer.
+pub fn Model.supply_of(self, transformer: Str) -> Int {
+  var total = 0
+  for home, kind in @kinds {
+    :home(load) = kind else continue
+    paths = @supply_paths(home)
+    if not paths.is_empty() and paths.all(path => path.has(transformer)) { total += load }
+  }
+
+  total
+}
+
+pub fn Model.is_over_rating(self, site: Str) -> Bool {
+  @kinds.get(site) is some(:transformer(some(rating))) and @supply_of(site) > rating
+}
+
+pub fn Model.has_over_rating(self) -> Bool { @kinds.any((site, _) => @is_over_rating(site)) }
+
 pub fn Model.is_valid(self) -> Bool {
   not @has_loop()
     and not @has_overload()
+    and not @has_over_rating()
     and @kinds.all(
       (site, _) => not (@is_home(site) and @has_wire(site)) or @supply_paths(site).size == 1
     )

@@ -4,8 +4,31 @@
 // those that it feeds, so a change only has to be checked at the sites that it touches.
 
 pub type SiteId = Size
-pub type Amount = Int where it >= 0  // A load or a capacity.
-pub type Kind = transformer | pole | home(Amount)
+pub type Amount = Int where it >= 0  // A load, a capacity or a rating.
+pub type Kind = transformer(rating: Amount?) | pole | home(Amount)
+
+// Logs from before there were ratings have a plain `transformer`, which is one with none.
+pub type SavedKind = transformer | rated_transformer(Amount) | pole | home(Amount)
+
+pub Kind is StandIn {
+  fn stand_in(self) -> SavedKind {
+    match self {
+      :transformer(none) => :transformer
+      :transformer(some(rating)) => :rated_transformer(rating)
+      :pole => :pole
+      :home(load) => :home(load)
+    }
+  }
+
+  fn from_stand_in(take saved: SavedKind) -> Kind? {
+    match saved {
+      :transformer => :transformer(none)
+      :rated_transformer(rating) => :transformer(rating)
+      :pole => :pole
+      :home(load) => :home(load)
+    }
+  }
+}
 
 // Totals over some sites. The load is wide enough for any number of the largest homes.
 pub data Tally { sites: Int = 0, homes: Int = 0, load: i128 = 0 }
@@ -58,9 +81,11 @@ pub spec fn excess_at(sites: [Site], id: Int, measure: Measure) -> Int {
 
 pub spec fn keeps_rules(site: Site, count: Int) -> Bool {
   served = site.served
+  if site.kind is :transformer(some(rating)) and served.load > rating { return false }
   served.sites >= 1 and served.homes >= 0 and served.load >= 0 and match site.feed {
-    some(feed) => feed.from < count and site.kind != :transformer and served.load <= feed.capacity
-    none => site.kind == :transformer or served.homes == 0 or served.sites == 1
+    some(feed) =>
+      feed.from < count and site.kind is not :transformer(_) and served.load <= feed.capacity
+    none => site.kind is :transformer(_) or served.homes == 0 or served.sites == 1
   }
 }
 
@@ -99,7 +124,7 @@ pub fn Tally.minus(self, other: Tally) -> Tally {
 pub fn Site.unwired(kind: Kind) -> Site {
   served = match kind {
     :home(load) => Tally { sites: 1, homes: 1, load }
-    :transformer | :pole => Tally { sites: 1 }
+    :transformer(_) | :pole => Tally { sites: 1 }
   }
 
   Site { kind, feed: none, served }
@@ -115,9 +140,13 @@ pub fn Site.is_wired(self) -> Bool { @feed is not none or @served.sites > 1 }
 
 pub fn Site.is_overloaded(self) -> Bool { @feed is some(feed) and @served.load > feed.capacity }
 
+pub fn Site.exceeds_rating(self) -> Bool {
+  @kind is :transformer(some(rating)) and @served.load > rating
+}
+
 // Whether this is the root of a tree that has a wired home in it, but no transformer.
 pub fn Site.strands_homes(self) -> Bool {
-  @feed is none and @kind is not :transformer and @served.homes > 0 and @served.sites > 1
+  @feed is none and @kind is not :transformer(_) and @served.homes > 0 and @served.sites > 1
 }
 
 // The rules that can be seen at one site, in a network of `count` sites.
@@ -125,8 +154,8 @@ fn Site.is_sound(self, count: Int) -> Bool {
   claim result == keeps_rules(self, count)
 
   if @served.sites < 1 or @served.homes < 0 or @served.load < 0 { return false }
-  if @feed is some(feed) and (feed.from >= count or @kind is :transformer) { return false }
-  not @is_overloaded() and not @strands_homes()
+  if @feed is some(feed) and (feed.from >= count or @kind is :transformer(_)) { return false }
+  not @is_overloaded() and not @exceeds_rating() and not @strands_homes()
 }
 
 pub fn Network.new() -> Network { Network {} }

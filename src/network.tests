@@ -7,7 +7,7 @@ const home = 2
 
 fn three_sites() -> Network {
   var network = Network {}
-  for kind in [Kind.transformer, :pole, :home(5)] { network.add_site(kind) }
+  for kind in [Kind.transformer(none), :pole, :home(5)] { network.add_site(kind) }
   network
 }
 
@@ -18,7 +18,7 @@ fn serving_home(kind: Kind, feed: Feed?, sites: Int) -> Site {
 // Supplies the home through the pole.
 fn supplying_patch() -> Map<SiteId, Site> {
   var patch = Map<SiteId, Site>()
-  patch[transformer] = serving_home(:transformer, none, 3)
+  patch[transformer] = serving_home(:transformer(none), none, 3)
   patch[pole] = serving_home(:pole, Feed { from: transformer, capacity: 9 }, 2)
   patch[home] = serving_home(:home(5), Feed { from: pole, capacity: 5 }, 1)
   patch
@@ -47,6 +47,12 @@ test "a valid patch is installed" {
 test "a patch that overloads a wire is rejected" {
   var patch = supplying_patch()
   patch[pole].feed = Feed { from: transformer, capacity: 4 }
+  expect is_rejected(patch)
+}
+
+test "a patch that overloads a transformer is rejected" {
+  var patch = supplying_patch()
+  patch[transformer].kind = :transformer(4)
   expect is_rejected(patch)
 }
 

@@ -167,12 +167,12 @@ pub spec fn Plan.fits(self, survey: Survey) -> Bool {
 }
 
 // Returns what's wrong with the network that a survey of this plan describes: a loop first, then a
-// stranded home, and last an overload.
+// stranded home, an overloaded wire, and last an overloaded transformer.
 pub fn Plan.fault(self, survey: Survey) -> Fault? {
   claim (result is none) == @fits(survey)
 
   fault = survey.fault()
-  if fault is none | some(:overload(_)) {
+  if fault is none | some(:overload(_) | :over_rating(_)) {
     for home in @kept_homes {
       if not survey.sites[home].is_wired() { return :stranded(home) }
     }

@@ -9,8 +9,8 @@ import ./view { View }
 
 // The last two aren't on the first map, so several crews may add them, and not all alike.
 const sites: List<(Text, Kind)> = [
-  ("T1", :transformer),
-  ("T2", :transformer),
+  ("T1", :transformer(none)),
+  ("T2", :transformer(none)),
   ("P1", :pole),
   ("P2", :pole),
   ("P3", :pole),
@@ -68,7 +68,15 @@ fn World.change_a_site(edit self, edit crew: Crew) {
     load = @rng.below(4)
     crew.transaction.set_load(@engine.history, name, load)
     crew.own.kinds[name] = :home(load)
+  } else if crew.own.is_transformer(name) {
+    rating: Int? = if @rng.below(4) == 0 { none } else { @rng.below(6) }
+    @rate(edit crew, name, rating)
   }
+}
+
+fn World.rate(self, edit crew: Crew, name: Str, rating: Int?) {
+  crew.transaction.set_rating(@engine.history, name, rating)
+  crew.own.kinds[name] = :transformer(rating)
 }
 
 fn World.random_crew(edit self) -> Crew {
@@ -124,7 +132,7 @@ fn Crew.fits(self, model: Model) -> Bool {
 }
 
 // The kinds of problem, in the order in which NOTES.md says that they're reported.
-type Trouble = clash | loop | stranding | overload
+type Trouble = clash | loop | stranding | overload | over_rating
 
 fn trouble_of(problem: Problem) -> Trouble {
   match problem {
@@ -132,6 +140,7 @@ fn trouble_of(problem: Problem) -> Trouble {
     :loop(_) | :tie(_) => :loop
     :stranded(_) | :dead_end(_, _) => :stranding
     :overload(_) => :overload
+    :over_rating(_, _, _) => :over_rating
   }
 }
 
@@ -145,6 +154,7 @@ fn World.troubles(self, crew: Crew, version: Int) -> List<Trouble> {
     :loop => merged.has_loop()
     :stranding => merged.kinds.any((site, _) => merged.is_home(site) and crew.strands(model, site))
     :overload => merged.has_overload()
+    :over_rating => merged.has_over_rating()
   })
 }
 
@@ -196,6 +206,10 @@ fn expect_real(problem: Problem, merged: Model) {
       expect overload.load == merged.load_on(a, b) and overload.capacity == merged.capacity(a, b)
       expect overload.load > overload.capacity
     }
+    :over_rating(name, load, rating) => {
+      expect merged.kinds[name] == :transformer(rating)
+      expect load == merged.supply_of(name) and load > rating
+    }
     :wire_clash(_) | :site_clash(_) | :change_clash(_) => panic("these crews don't clash")
   }
 }
@@ -227,6 +241,7 @@ fn World.would_have(self, crew: Crew, problem: Problem, version: Int) -> Bool {
       [.., a, b] = overload.path else panic("a path has a wire")
       crew.laid_over(model).is_overloaded(a, b)
     }
+    :over_rating(name, _, _) => crew.laid_over(model).is_over_rating(name)
   }
 }
 
@@ -324,6 +339,7 @@ test "races that change sites meet every kind of collision over them" {
 
   expect found.any(problem => problem is :site_clash(_))
   expect found.any(problem => problem is :change_clash(_))
+  expect found.any(problem => problem is :over_rating(_, _, _))
   expect found.any(problem => problem is :overload(_))
 }
 
@@ -359,13 +375,14 @@ const edits: List<(Text, Text, Int)> = [
   ("T1", "H1", 0),
 ]
 
-// A crew on version 2 that makes those of the edits whose bits are set.
+// A crew on version 2 that makes those of the edits whose bits are set. The next bit rates T1.
 fn World.crew_with(self, bits: Int) -> Crew {
   var crew = @begin(2)
   for at, (a, b, capacity) in edits {
     if ((bits >> at) & 1) == 1 { @toggle(edit crew, a, b, capacity) }
   }
 
+  if ((bits >> edits.size) & 1) == 1 { @rate(edit crew, "T1", 0) }
   crew
 }
 
@@ -377,12 +394,12 @@ test "a plan with several problems is told the first" {
   for first in 0..1 << edits.size {
     var after_first = copy start
     if not after_first.commit(start.crew_with(first)).is_empty() { continue }
-    for second in 0..1 << edits.size {
+    for second in 0..2 << edits.size {
       var world = copy after_first
       troubles = world.commit(start.crew_with(second))
       for i in 1..troubles.size { met.add((troubles[0], troubles[i])) }
     }
   }
 
-  expect met.size == 6  // That's every pair of the four kinds.
+  expect met.size == 10  // That's every pair of the five kinds.
 }

@@ -23,6 +23,7 @@ pub fn mistake_text(mistake: Mistake) -> Text {
     :site_exists(name) => "there's already a site named {name}"
     :no_such_site(name) => "there's no site named {name}"
     :not_a_home(name) => "{name} isn't a home"
+    :not_a_transformer(name) => "{name} isn't a transformer"
     :wire_to_itself(name) => "a wire can't join {name} to itself"
     :wire_exists(ends) => "there's already a wire {ends.a} - {ends.b}"
     :no_such_wire(ends) => "there's no wire {ends.a} - {ends.b}"
@@ -42,6 +43,8 @@ fn problem_text(problem: Problem) -> Text {
       wire = overload.path.last_items(2).join(" - ")
       "overload: {overload.path.join(" - ")}, where wire {wire} would carry {overload.load} of {overload.capacity}"
     }
+    :over_rating(name, load, rating) =>
+      "overload: transformer {name} would supply {load} of {rating}"
   }
 }
 

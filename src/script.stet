@@ -7,6 +7,7 @@ pub type Action =
   | begin(Version?)  // With no version, the snapshot is the newest.
   | add_site(name: Text, kind: Kind)
   | set_load(home: Text, load: Amount)
+  | set_rating(transformer: Text, rating: Amount?)
   | add_wire(Ends, capacity: Amount)
   | remove_wire(Ends)
   | check
@@ -23,6 +24,7 @@ table Verb    | operands: Str {
   pole        | " NAME"
   home        | " NAME LOAD"
   load        | " HOME LOAD"
+  rate        | " TRANSFORMER RATING"
   add         | " SITE SITE CAPACITY"
   remove      | " SITE SITE"
   check       | ""
@@ -54,10 +56,12 @@ fn parse_action(verb: Verb, operands: [Str]) -> Action {
   match (verb, operands) {
     (:begin, []) => :begin(none)
     (:begin, ["at", version]) => :begin(parse_version(version))
-    (:transformer, [name]) => :add_site(name, :transformer)
+    (:transformer, [name]) => :add_site(name, :transformer(none))
     (:pole, [name]) => :add_site(name, :pole)
     (:home, [name, load]) => :add_site(name, :home(parse_amount(load)))
     (:load, [name, load]) => :set_load(name, parse_amount(load))
+    (:rate, [name, "none"]) => :set_rating(name, none)
+    (:rate, [name, rating]) => :set_rating(name, parse_amount(rating))
     (:add, [a, b, capacity]) => :add_wire(Ends(a, b), parse_amount(capacity))
     (:remove, [a, b]) => :remove_wire(Ends(a, b))
     (:check, []) => :check

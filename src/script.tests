@@ -9,10 +9,12 @@ expect parse("  ann\tcommit  # done") == Step { crew: "ann", action: :commit }
 expect parse("") is none and parse(" # ann commit") is none
 expect action("ann begin") == :begin(none)
 expect action("ann begin at 3") == :begin(3)
-expect action("ann transformer T#1") == :add_site("T#1", :transformer)
+expect action("ann transformer T#1") == :add_site("T#1", :transformer(none))
 expect action("ann pole Größe") == :add_site("Größe", :pole)
 expect action("ann home H1 0") == :add_site("H1", :home(0))
 expect action("ann load H1 7") == :set_load("H1", 7)
+expect action("ann rate T1 0") == :set_rating("T1", 0)
+expect action("ann rate T1 none") == :set_rating("T1", none)
 expect action("ann add P2 P1 40") == :add_wire(Ends { a: "P1", b: "P2" }, 40)
 expect action("ann remove P1 P2") == :remove_wire(Ends { a: "P1", b: "P2" })
 expect action("ann check") == :check and action("ann abort") == :abort
@@ -26,9 +28,9 @@ expect complaint("commit")
 expect complaint([0xff]) == "the line isn't UTF-8"
 expect complaint("ann pole P\u{1b}1") == "the line has a control character"
 
-test "a load or a capacity is a whole number" {
+test "a load, a rating or a capacity is a whole number" {
   word = each("-1", "1.5", "ten", "9223372036854775808")
-  line = each("ann home H1", "ann load H1", "ann add P1 P2")
+  line = each("ann home H1", "ann load H1", "ann rate T1", "ann add P1 P2")
   expect complaint("{line} {word}") == "{word} isn't a whole number from 0 to 9223372036854775807"
 }
 

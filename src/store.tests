@@ -144,7 +144,7 @@ test "a store can share its folder with files of other names" {
 test "a commit is judged against those of other runs" {
   var first = with_two_poles(), second = read("map")
   var transaction = second.begin("bob")
-  transaction.add_site(second.engine.history, "P3", :transformer)
+  transaction.add_site(second.engine.history, "P3", :transformer(none))
   _ = add_pole(edit first, "P3")
   expect second.commit(transaction) is :refused(refusal) and refusal.culprit == 3
 }

@@ -22,10 +22,11 @@ pub data Change {
 }
 
 pub type Fault =
-  | loop(List<SiteId>)  // A path that ends where it began.
-  | tie(List<SiteId>)   // A path from one transformer to another.
-  | stranded(SiteId)    // A home with no supply, or a dead pole with homes beyond the survey.
-  | overload(SiteId)    // The site whose feed carries too much.
+  | loop(List<SiteId>)   // A path that ends where it began.
+  | tie(List<SiteId>)    // A path from one transformer to another.
+  | stranded(SiteId)     // A home with no supply, or a dead pole with homes beyond the survey.
+  | overload(SiteId)     // The site whose feed carries too much.
+  | over_rating(SiteId)  // The transformer that supplies too much.
 
 pub type Survey {
   pub readonly sites: Map<SiteId, Site>,  // As they'd be after the change, each after its feeder.
@@ -123,8 +124,11 @@ pub fn Survey.new(network: Network, change: Change, focus: [SiteId] = []) -> Sur
 }
 
 pub spec fn Survey.is_sound(self) -> Bool {
-  @closing_wire is none
-    and every _, site in @sites { not site.strands_homes() and not site.is_overloaded() }
+  @closing_wire is none and every _, site in @sites { not is_at_fault(site) }
+}
+
+spec fn is_at_fault(site: Site) -> Bool {
+  site.strands_homes() or site.is_overloaded() or site.exceeds_rating()
 }
 
 // Returns the sites on the paths above the changed wires, the changed sites and the focus.
@@ -268,7 +272,7 @@ fn Survey.of_trees(affected: Map<SiteId, Loose>, graph: ProofOnly<Graph>) -> Sur
       if graph.is_transformer(other) { survey.sites.has(other) == not _rest.has(other) }
     }
 
-    if loose.site.kind is :transformer { survey.spread_from(id, affected, graph) }
+    if loose.site.kind is :transformer(_) { survey.spread_from(id, affected, graph) }
   }
 
   for id, _ in affected {
@@ -352,7 +356,7 @@ fn Survey.follow_links(
 
     if link.to == feeder { continue }
     site = affected[link.to].site
-    if site.kind is :transformer or @sites.has(link.to) {
+    if site.kind is :transformer(_) or @sites.has(link.to) {
       proof if @closing_wire is none {
         if rank(@sites, link.to) >= start {
           closes_a_loop(@sites, graph, start, [Int(id), Int(link.to)])
@@ -407,7 +411,7 @@ pub fn Survey.path_from(self, start: SiteId) -> List<SiteId> {
 // Returns the sites from a surveyed one to its transformer, if it has one.
 pub fn Survey.supply_path(self, start: SiteId) -> List<SiteId>? {
   path = @path_from(start)
-  if @sites[path[path.size - 1]].kind is :transformer { path } else { none }
+  if @sites[path[path.size - 1]].kind is :transformer(_) { path } else { none }
 }
 
 // Returns a reason why the changed network isn't valid, or none if it is.
@@ -422,6 +426,10 @@ pub fn Survey.fault(self) -> Fault? {
   // Of several overloads on one path, this finds the farthest from the transformer.
   for at in reverse 0..@sites.size {
     if @sites.value_at(at).is_overloaded() { return :overload(@sites.key_at(at)) }
+  }
+
+  for id, site in @sites {
+    if site.exceeds_rating() { return :over_rating(id) }
   }
 
   none

@@ -2,8 +2,8 @@ import random
 import ./model { Model }
 
 const kinds: List<Kind> = [
-  :transformer,
-  :transformer,
+  :transformer(none),
+  :transformer(none),
   :pole,
   :pole,
   :pole,

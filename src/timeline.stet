@@ -5,7 +5,7 @@
 // never change, and a version only has to join those by the wires that it has. A load that differs
 // among the versions is a piece too, which is joined to its home for as long as it lasted.
 import ./history { History, Span, Version }
-import ./network { Network, SiteId, Tally }
+import ./network { Network, Site, SiteId, Tally }
 import ./survey { Change, Survey }
 
 // All the sites that some site has a path to, including itself.
@@ -46,17 +46,7 @@ pub fn Timeline.new(
   }
 
   var timeline = Timeline { span: Span { from: first, until: history.latest() + 1 } }
-  for id, site in Survey(newest, without_varying, focus).sites {
-    if site.feed is some(feed) {
-      timeline.piece_of[id] = timeline.piece_of[feed.from]
-    } else {
-      timeline.piece_of[id] = timeline.pieces.size
-      timeline.pieces.push(Reach {
-        has_transformer: site.kind is :transformer,
-        totals: site.served,
-      })
-    }
-  }
+  for id, site in Survey(newest, without_varying, focus).sites { timeline.add_site(id, site) }
 
   for wire in varying {
     (a, b) = (timeline.piece_of[wire.low], timeline.piece_of[wire.high])
@@ -74,10 +64,49 @@ pub fn Timeline.new(
   timeline
 }
 
+// A site is in its feeder's piece, unless that's a transformer's. Each of a transformer's branches
+// is a piece of its own, so that it can be taken away from them.
+fn Timeline.add_site(edit self, id: SiteId, site: Site) {
+  if site.feed is some(feed) {
+    above = @piece_of[feed.from]
+    if not @pieces[above].has_transformer {
+      @piece_of[id] = above
+      return
+    }
+
+    @pieces[above].totals = @pieces[above].totals.minus(site.served)
+    @bridges.push(Bridge { a: above, b: @pieces.size, span: @span })
+  }
+
+  @piece_of[id] = @pieces.size
+  @pieces.push(Reach { has_transformer: site.kind is :transformer(_), totals: site.served })
+}
+
 // Returns a site's reach in each version, oldest first.
 pub fn Timeline.reach_of(self, site: SiteId) -> List<Reach> {
-  var groups = Groups { all: @pieces.map(reach => Group { reach }) }, found = List<Reach>()
-  follow(@piece_of[site], @span, @bridges, edit groups, edit found)
+  reach_over(@span, @piece_of[site], @pieces, @bridges)
+}
+
+// Returns the load of the homes that have no supply without a transformer, in each version.
+pub fn Timeline.supply_of(self, transformer: SiteId) -> List<i128> {
+  // One more piece is joined to every transformer, so it reaches just what has a supply.
+  grid = @pieces.size
+  pieces = @pieces + [Reach { has_transformer: true, totals: Tally {} }]
+  var bridges = copy @bridges
+  for id, piece in @pieces {
+    if piece.has_transformer { bridges.push(Bridge { a: grid, b: id, span: @span }) }
+  }
+
+  own = @piece_of[transformer]
+  with_it = reach_over(@span, grid, pieces, bridges)
+  bridges.retain(bridge => bridge.a != own and bridge.b != own)
+  without_it = reach_over(@span, grid, pieces, bridges)
+  List.filled_by(with_it.size, at => with_it[at].totals.load - without_it[at].totals.load)
+}
+
+fn reach_over(span: Span, piece: PieceId, pieces: [Reach], bridges: [Bridge]) -> List<Reach> {
+  var groups = Groups { all: pieces.map(reach => Group { reach }) }, found = List<Reach>()
+  follow(piece, span, bridges, edit groups, edit found)
   found
 }
 

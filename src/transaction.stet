@@ -19,6 +19,7 @@ pub type Mistake =
   | site_exists(Text)
   | no_such_site(Text)
   | not_a_home(Text)
+  | not_a_transformer(Text)
   | wire_to_itself(Text)
   | wire_exists(Ends)
   | no_such_wire(Ends)
@@ -49,6 +50,11 @@ pub fn Transaction.add_site(edit self, history: History, name: Str, kind: Kind) 
 pub fn Transaction.set_load(edit self, history: History, name: Str, load: Amount) {
   if @kind_of(history, name) is not :home(_) { fail Mistake.not_a_home(name) }
   @set_kind(history, name, :home(load))
+}
+
+pub fn Transaction.set_rating(edit self, history: History, name: Str, rating: Amount?) {
+  if @kind_of(history, name) is not :transformer(_) { fail Mistake.not_a_transformer(name) }
+  @set_kind(history, name, :transformer(rating))
 }
 
 pub fn Transaction.add_wire(edit self, history: History, ends: Ends, capacity: Amount) {

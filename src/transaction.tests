@@ -1,7 +1,7 @@
 // Version 1 has a transformer T that feeds a pole P.
 fn first_version() -> History {
   var history = History(), survey_crew = Transaction("survey", 0)
-  survey_crew.add_site(history, "T", :transformer)
+  survey_crew.add_site(history, "T", :transformer(none))
   survey_crew.add_site(history, "P", :pole)
   survey_crew.add_wire(history, Ends("T", "P"), 10)
   history.add(survey_crew.as_commit(history))
@@ -39,6 +39,7 @@ test "edits that make no sense on the snapshot are mistakes" {
   expect ann.add_site(history, "H", :pole) fails :site_exists("H")
   expect ann.set_load(history, "G", 1) fails :no_such_site("G")
   expect ann.set_load(history, "P", 1) fails :not_a_home("P")
+  expect ann.set_rating(history, "H", none) fails :not_a_transformer("H")
   expect ann.add_wire(history, Ends("P", "P"), 1) fails :wire_to_itself("P")
   expect ann.add_wire(history, Ends("P", "T"), 1) fails :wire_exists(_)
   expect ann.remove_wire(history, Ends("H", "P")) fails :no_such_wire(_)

@@ -10,7 +10,7 @@ fn wiring(version: Version, a: Str, b: Str, capacity: Int?) -> Commit {
 // Version 1 has the sites, and the later ones add, remove and add the same wire.
 fn four_versions() -> History {
   var history = History()
-  sites = [NewSite { name: "T", kind: :transformer }, NewSite { name: "H", kind: :home(5) }]
+  sites = [NewSite { name: "T", kind: :transformer(none) }, NewSite { name: "H", kind: :home(5) }]
   history.add(Commit { version: 1, crew: "ann", snapshot: 0, sites: copy sites[..] })
   history.add(wiring(2, "T", "H", 5))
   history.add(wiring(3, "H", "T", none))

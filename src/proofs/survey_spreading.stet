@@ -14,7 +14,7 @@ spec fn are_trees(sites: Map<SiteId, Site>, graph: Graph) -> Bool {
     graph.kinds.get(id) == site.kind and match site.feed {
       some(feed) => 0 <= rank(sites, feed.from) < rank(sites, id)
         and graph.capacity(feed.from, id) == feed.capacity
-        and site.kind != :transformer
+        and site.kind is not :transformer(_)
       none => true
     }
   }
@@ -83,7 +83,7 @@ spec fn are_linked_up(affected: Map<SiteId, Loose>, graph: Graph) -> Bool {
 }
 
 spec fn has_every_transformer(sites: Map<SiteId, Site>, affected: Map<SiteId, Loose>) -> Bool {
-  every id, loose in affected { loose.site.kind != :transformer or sites.has(id) }
+  every id, loose in affected { loose.site.kind is not :transformer(_) or sites.has(id) }
 }
 
 // What's known once the links of the first `count` sites have been followed.

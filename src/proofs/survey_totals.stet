@@ -237,8 +237,7 @@ proof fn the_patch_decides(sites: Map<SiteId, Site>, network: Network, change: C
   require is_forest(whole), graph_of(whole) == change.graph(network)
   require every id, _ in sites { id < whole.size }
 
-  claim change.graph(network).is_valid()
-    == every _, site in sites { not site.strands_homes() and not site.is_overloaded() }
+  claim change.graph(network).is_valid() == every _, site in sites { not is_at_fault(site) }
   claim every id, site in sites { site.is_wired() == change.graph(network).has_wire(id) }
 
   valid_just_if_each_site_is_sound(Forest.of(whole))
