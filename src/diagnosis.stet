@@ -11,6 +11,7 @@ pub type Problem =
   | wire_clash(Ends)
   | site_clash(Text)    // Another crew has added a different site of this name.
   | change_clash(Text)  // Another crew has changed this site too.
+  | retired_end(Ends, site: Text)
   | loop(List<Text>)
   | tie(List<Text>)
   | stranded(BrokenPath)
@@ -74,6 +75,11 @@ fn describe(
   take planned: List<SiteId>?,
 ) -> Problem {
   match fault {
+    :retired_end(id) => {
+      name = plan.name_of(history, id)
+      other = wired_neighbor(history, plan.change, id, base.version)
+      :retired_end(Ends(name, plan.name_of(history, other)), name)
+    }
     :loop(path) => :loop(names(history, plan, path))
     :tie(path) => :tie(names(history, plan, path))
     :overload(site) => :overload(overload_at(history, plan, survey, site))
@@ -100,6 +106,20 @@ fn home_beyond(history: History, base: View, survey: Survey, start: SiteId) -> S
   id
 }
 
+// Returns a site to which a wired one has a wire, once a change is laid over a version.
+fn wired_neighbor(history: History, change: Change, id: SiteId, version: Version) -> SiteId {
+  for wire, capacity in change.wires {
+    if capacity is none { continue }
+    if wire.low == id { return wire.high }
+    if wire.high == id { return wire.low }
+  }
+
+  history.sites[id].neighbors.first_where(neighbor => {
+    wire = Wire.between(id, neighbor)
+    not change.wires.has(wire) and history.capacity_at(wire, version) is not none
+  }) else panic("a wired site has a wire")
+}
+
 // Returns the commit since which the plan has had this fault, or none if it has it on its snapshot.
 fn find_culprit(
   history: History,
@@ -111,6 +131,14 @@ fn find_culprit(
 ) -> Version? {
   if snapshot == history.latest() { return none }
   match fault {
+    :retired_end(id) if plan.change.changed_sites.has(id) => {
+      other = wired_neighbor(history, plan.change, id, history.latest())
+      closed_by(history, plan.change, [id, other], snapshot)
+    }
+    :retired_end(id) => {
+      (_, retirement) = history.kinds_since(id, snapshot).last() else panic("a site has a kind")
+      retirement.from
+    }
     :loop(path) | :tie(path) => closed_by(history, plan.change, path, snapshot)
     :stranded(home) => since(snapshot, strandings(history, plan, home, snapshot, newest))
     :overload(site) => {
@@ -133,7 +161,7 @@ fn closed_by(history: History, change: Change, path: [SiteId], snapshot: Version
   for i in 1..path.size {
     wire = Wire.between(path[i - 1], path[i])
     if change.wires.has(wire) { continue }
-    lifetime = history.lifetimes(wire).last() else panic("a loop's wires are there")
+    lifetime = history.lifetimes(wire).last() else panic("the path's wires are there")
     last_added = max(last_added, lifetime.from)
     if history.capacity_at(wire, snapshot) is none { is_own_fault = false }
   }

@@ -2,7 +2,7 @@ import ./diagnosis { BrokenPath, Overload, Problem }
 
 // A crew that has made these edits on a snapshot. "+A B 5" adds a wire, "-A B" removes one, and a
 // name alone adds a site: T1 is a transformer, P1 a pole, and "H1 3" a home with its load.
-// "=H1 5" sets a load, and "/T1 9" or "/T1 none" a rating.
+// "=H1 5" sets a load, and "/T1 9" or "/T1 none" a rating. "!P4" retires a site.
 fn crew_at(engine: Engine, snapshot: Version, edits: Str) -> Transaction {
   var transaction = Transaction("crew", snapshot)
   for step in edits.split(',') {
@@ -14,6 +14,7 @@ fn crew_at(engine: Engine, snapshot: Version, edits: Str) -> Transaction {
       '-' => transaction.remove_wire(engine.history, Ends(name[1..], words[1]))
       '=' => transaction.set_load(engine.history, name[1..], amount)
       '/' => transaction.set_rating(engine.history, name[1..], words[1].to_int())
+      '!' => transaction.retire(engine.history, name[1..])
       'T' => transaction.add_site(engine.history, name, :transformer(none))
       'H' => transaction.add_site(engine.history, name, :home(amount))
       else => transaction.add_site(engine.history, name, :pole)
@@ -258,4 +259,31 @@ test "a transformer that's tied to another still supplies its other branches" {
     ["+P2 H3 5", "+P3 H4 5", "-P2 H3, -T1 P2, +T2 P4 1, -P2 H2"],
     "/T1 7, +T2 P2 9",
   ) == refused(:over_rating("T1", 8, 7), 3)
+}
+
+test "a wire can't end at a site that another crew retires, in either order" {
+  problem: Problem = :retired_end(Ends("P2", "P4"), "P4")
+  expect race(["!P4", "=H1 5", "+P2 P4 1"]) == refused(problem, 2)
+  expect race(["+P2 P4 1", "=H1 5", "!P4"]) == refused(problem, 2)
+}
+
+test "a retired site is blamed on the commit since which its wire has been there" {
+  expect after_each_of(["+P2 P4 1", "-P2 P4"], "!P4") is :committed(4, _)
+  expect after_each_of(["+P2 P4 1", "-P2 P4", "+P2 P4 1", "-P2 P4, +P2 P4 2"], "!P4")
+    == refused(:retired_end(Ends("P2", "P4"), "P4"), 4)
+  expect after_each_of(["=H3 1", "!H3"], "+P2 H3 5")
+    == refused(:retired_end(Ends("H3", "P2"), "H3"), 3)
+}
+
+test "retiring a site is a change to it" {
+  expect race(["!H3", each("!H3", "=H3 1")]) == refused(:change_clash("H3"), 2)
+  expect race(["/T2 1", "!T2"]) == refused(:change_clash("T2"), 2)
+  expect after_each_of(["P5", "!P5"], "P5") == refused(:site_clash("P5"), 3)
+}
+
+test "a transformer that has been retired still supplies the earlier versions" {
+  expect after_each_of(["+T2 P4 9", "=H1 5", "-T2 P4", "!T2"], "+P4 H3 5")
+    == refused(:dead_end("H3", "P4"), none)
+  expect after_each_of(["-T1 P2, +T2 P2 9", "-T2 P2, -P2 H2, !T2, !H2"], "+P2 H3 5")
+    == refused(stranded(["H3", "P2", "T2"], [1]), 3)
 }

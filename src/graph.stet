@@ -20,6 +20,7 @@ pub spec fn Graph.is_valid(self) -> Bool {
     and @strands_nobody()
     and @has_no_overload()
     and @keeps_its_ratings()
+    and @wires_no_retired_site()
 }
 
 // No wire joins the ends of a longer path.
@@ -58,6 +59,12 @@ pub spec fn Graph.has_no_overload(self) -> Bool {
 pub spec fn Graph.keeps_its_ratings(self) -> Bool {
   every id in @ids() {
     if @kinds[id] is :transformer(some(rating)) { @supply_of(id) <= rating }
+  }
+}
+
+pub spec fn Graph.wires_no_retired_site(self) -> Bool {
+  every id in @ids() {
+    if @kinds[id] is :retired { not @has_wire(id) }
   }
 }
 

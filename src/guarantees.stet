@@ -2,8 +2,8 @@
 import ./forest { Forest, feed_carries_its_total, graph_of, valid_just_if_each_site_is_sound }
 import ./network { Network }
 
-// Every home that has a wire has exactly one path to one transformer, there are no loops, and no
-// wire or transformer is overloaded.
+// Every home that has a wire has exactly one path to one transformer, there are no loops, no wire
+// or transformer is overloaded, and no wire ends at a retired site.
 pub proof fn every_network_is_valid(network: Network) {
   claim graph_of(network.sites).is_valid()
 

@@ -4,12 +4,14 @@ import ./network { Kind, Network, SiteId }
 import ./transaction { Mistake }
 import ./view { View }
 
-// Every site, and then every wire. A live wire's first end is the one nearer its transformer.
+// Every site that isn't retired, and then every wire. A live wire's first end is the one nearer its
+// transformer.
 pub fn map_text(history: History, view: View) -> Text {
   var text = "version {view.version}\n"
   for id, record in history.sites {
     if record.added_in > view.version { break }
     site = view.network.sites[id]
+    if site.kind is :retired { continue }
     text.add(site_text(record.name, site.kind))
     if site.kind is :transformer(_) { text.add(", supplying {site.served.load}") }
     if site.kind is :transformer(some(rating)) { text.add(" of {rating}") }
@@ -27,6 +29,7 @@ pub fn map_text(history: History, view: View) -> Text {
 // The wires from a site's transformer down to it.
 pub fn path_text(history: History, view: View, name: Str) -> Text {
   var id = history.id_at(name, view.version) else fail Mistake.no_such_site(name)
+  if view.network.sites[id].kind is :retired { fail Mistake.no_such_site(name) }
   var path = List<SiteId>()
   while view.network.sites[id].feed is some(feed) {
     path.push(id)
@@ -66,6 +69,7 @@ fn site_text(name: Str, kind: Kind) -> Text {
     :transformer(_) => "transformer {name}"
     :pole => "pole {name}"
     :home(load) => "home {name}, load {load}"
+    :retired => "site {name} is retired"
   }
 }
 
@@ -74,7 +78,7 @@ fn change_text(name: Str, kind: Kind) -> Text {
     :home(load) => "home {name} has load {load}"
     :transformer(some(rating)) => "transformer {name} has rating {rating}"
     :transformer(none) => "transformer {name} has no rating"
-    :pole => site_text(name, kind)
+    :pole | :retired => site_text(name, kind)
   }
 }
 

@@ -95,16 +95,18 @@ test "a check that finds a fault doesn't change the exit code" with scenarios {
   })
 }
 
-table Slip   | lines: Str             | message: Str {
-  syntax     | "ann pole; ann commit" | "line 2: expected CREW pole NAME"
-  no_site    | "ann add P1 P9 5"      | "line 2: there's no site named P9"
-  no_wire    | ";ann remove P1 P3"    | "line 3: there's no wire P1 - P3"
-  no_home    | "ann load P1 5"        | "line 2: P1 isn't a home"
-  no_rating  | "ann rate H1 5"        | "line 2: H1 isn't a transformer"
-  not_begun  | "bob commit"           | "line 2: bob hasn't begun a transaction"
-  begun      | "ann begin"            | "line 2: ann already has a transaction open"
-  no_version | "bob begin at 2"       | "line 2: there's no version 2: the newest is 1"
-  unfinished | "ann pole P9"          | "the script ended before ann committed, so that plan wasn't stored"
+table Slip   | lines: Str                   | message: Str {
+  syntax     | "ann pole; ann commit"       | "line 2: expected CREW pole NAME"
+  no_site    | "ann add P1 P9 5"            | "line 2: there's no site named P9"
+  no_wire    | ";ann remove P1 P3"          | "line 3: there's no wire P1 - P3"
+  no_home    | "ann load P1 5"              | "line 2: P1 isn't a home"
+  no_rating  | "ann rate H1 5"              | "line 2: H1 isn't a transformer"
+  wired      | "ann retire P3"              | "line 2: P3 can't be retired while it has a wire"
+  retired    | "ann retire P5; ann pole P5" | "line 3: P5 has been retired, and its name can't be used again"
+  not_begun  | "bob commit"                 | "line 2: bob hasn't begun a transaction"
+  begun      | "ann begin"                  | "line 2: ann already has a transaction open"
+  no_version | "bob begin at 2"             | "line 2: there's no version 2: the newest is 1"
+  unfinished | "ann pole P9"                | "the script ended before ann committed, so that plan wasn't stored"
 }
 
 test "a mistake stops the script, and names its line" with scenarios {
@@ -180,6 +182,20 @@ test "path lists the wires that supply a site" with scenarios {
       == "H is supplied by T\nwire T - P carries 4 of 9\nwire P - H carries 4 of 5\n"
     expect run_command("path map H") == CommandResult { stdout: "H has no supply\n" }
     expect run_command("path map Q --at 1") == failure(2, "there's no site named Q")
+  })
+}
+
+test "a retired site is only on the versions before" with scenarios {
+  with_two_versions(() => {
+    before = run_command("show map")
+    expect run_lines("c begin; c retire H; c commit").exit_code == 0
+    expect run_command("show map").stdout
+      == before.stdout
+        .replace("version 2", "version 3")
+        .replace("home H, load 4, not connected\n", "")
+    expect run_command("show map --at 2") == before
+    expect run_command("path map H") == failure(2, "there's no site named H")
+    expect run_command("path map H --at 2") == CommandResult { stdout: "H has no supply\n" }
   })
 }
 

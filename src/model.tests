@@ -102,8 +102,15 @@ pub fn Model.is_over_rating(self, site: Str) -> Bool {
 
 pub fn Model.has_over_rating(self) -> Bool { @kinds.any((site, _) => @is_over_rating(site)) }
 
+pub fn Model.is_retired(self, site: Str) -> Bool { @kinds.get(site) is some(:retired) }
+
+pub fn Model.has_retired_end(self) -> Bool {
+  @wires.keys().any(((a, b)) => @is_retired(a) or @is_retired(b))
+}
+
 pub fn Model.is_valid(self) -> Bool {
-  not @has_loop()
+  not @has_retired_end()
+    and not @has_loop()
     and not @has_overload()
     and not @has_over_rating()
     and @kinds.all(

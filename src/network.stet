@@ -5,10 +5,10 @@
 
 pub type SiteId = Size
 pub type Amount = Int where it >= 0  // A load, a capacity or a rating.
-pub type Kind = transformer(rating: Amount?) | pole | home(Amount)
+pub type Kind = transformer(rating: Amount?) | pole | home(Amount) | retired
 
 // Logs from before there were ratings have a plain `transformer`, which is one with none.
-pub type SavedKind = transformer | rated_transformer(Amount) | pole | home(Amount)
+pub type SavedKind = transformer | rated_transformer(Amount) | pole | home(Amount) | retired
 
 pub Kind is StandIn {
   fn stand_in(self) -> SavedKind {
@@ -17,6 +17,7 @@ pub Kind is StandIn {
       :transformer(some(rating)) => :rated_transformer(rating)
       :pole => :pole
       :home(load) => :home(load)
+      :retired => :retired
     }
   }
 
@@ -26,6 +27,7 @@ pub Kind is StandIn {
       :rated_transformer(rating) => :transformer(rating)
       :pole => :pole
       :home(load) => :home(load)
+      :retired => :retired
     }
   }
 }
@@ -82,6 +84,7 @@ pub spec fn excess_at(sites: [Site], id: Int, measure: Measure) -> Int {
 pub spec fn keeps_rules(site: Site, count: Int) -> Bool {
   served = site.served
   if site.kind is :transformer(some(rating)) and served.load > rating { return false }
+  if site.kind is :retired and (site.feed is not none or served.sites > 1) { return false }
   served.sites >= 1 and served.homes >= 0 and served.load >= 0 and match site.feed {
     some(feed) =>
       feed.from < count and site.kind is not :transformer(_) and served.load <= feed.capacity
@@ -124,7 +127,7 @@ pub fn Tally.minus(self, other: Tally) -> Tally {
 pub fn Site.unwired(kind: Kind) -> Site {
   served = match kind {
     :home(load) => Tally { sites: 1, homes: 1, load }
-    :transformer(_) | :pole => Tally { sites: 1 }
+    :transformer(_) | :pole | :retired => Tally { sites: 1 }
   }
 
   Site { kind, feed: none, served }
@@ -137,6 +140,8 @@ pub fn Site.as_kind(self, kind: Kind) -> Site {
 }
 
 pub fn Site.is_wired(self) -> Bool { @feed is not none or @served.sites > 1 }
+
+pub fn Site.is_retired_but_wired(self) -> Bool { @kind is :retired and @is_wired() }
 
 pub fn Site.is_overloaded(self) -> Bool { @feed is some(feed) and @served.load > feed.capacity }
 
@@ -155,7 +160,10 @@ fn Site.is_sound(self, count: Int) -> Bool {
 
   if @served.sites < 1 or @served.homes < 0 or @served.load < 0 { return false }
   if @feed is some(feed) and (feed.from >= count or @kind is :transformer(_)) { return false }
-  not @is_overloaded() and not @exceeds_rating() and not @strands_homes()
+  not @is_overloaded()
+    and not @exceeds_rating()
+    and not @strands_homes()
+    and not @is_retired_but_wired()
 }
 
 pub fn Network.new() -> Network { Network {} }

@@ -56,6 +56,12 @@ test "a patch that overloads a transformer is rejected" {
   expect is_rejected(patch)
 }
 
+test "a patch that wires a retired site is rejected" {
+  var patch = supplying_patch()
+  patch[pole].kind = :retired
+  expect is_rejected(patch)
+}
+
 test "a patch that understates a load is rejected" {
   var patch = supplying_patch()
   patch[pole].served.load = 4

@@ -166,8 +166,8 @@ pub spec fn Plan.fits(self, survey: Survey) -> Bool {
     and every home in @kept_homes { survey.sites.get(home) is some(site) and site.is_wired() }
 }
 
-// Returns what's wrong with the network that a survey of this plan describes: a loop first, then a
-// stranded home, an overloaded wire, and last an overloaded transformer.
+// Returns what's wrong with the network that a survey of this plan describes: a wire at a retired
+// site first, then a loop, a stranded home, an overloaded wire, and last an overloaded transformer.
 pub fn Plan.fault(self, survey: Survey) -> Fault? {
   claim (result is none) == @fits(survey)
 

@@ -64,13 +64,31 @@ fn World.toggle(self, edit crew: Crew, a: Str, b: Str, capacity: Int) {
 // Changes one of the sites that the crew sees.
 fn World.change_a_site(edit self, edit crew: Crew) {
   name = copy crew.own.kinds.key_at(@rng.below(crew.own.kinds.size))
-  if crew.own.is_home(name) {
+  if crew.own.is_retired(name) { return }
+  if @rng.below(16) == 0 {
+    @retire(edit crew, name)
+  } else if crew.own.is_home(name) {
     load = @rng.below(4)
     crew.transaction.set_load(@engine.history, name, load)
     crew.own.kinds[name] = :home(load)
   } else if crew.own.is_transformer(name) {
     rating: Int? = if @rng.below(4) == 0 { none } else { @rng.below(6) }
     @rate(edit crew, name, rating)
+  }
+}
+
+// Removes the wires that the crew sees at a site, and then the site.
+fn World.retire(self, edit crew: Crew, name: Str) {
+  for neighbor in crew.own.neighbors(name) {
+    expect crew.transaction.retire(@engine.history, name) fails :still_wired(_)
+    @toggle(edit crew, name, neighbor, 0)
+  }
+
+  crew.transaction.retire(@engine.history, name)
+  if crew.snapshot.kinds.has(name) {
+    crew.own.kinds[name] = :retired
+  } else {
+    crew.own.kinds.swap_remove(name)
   }
 }
 
@@ -89,7 +107,7 @@ fn World.random_crew(edit self) -> Crew {
 
     var a = copy sites[@rng.below(sites.size)].0, b = copy sites[@rng.below(sites.size)].0
     if @rng.below(3) == 0 and @rng.choice(crew.own.wires.keys()) is some(wire) { (a, b) = wire }
-    if a == b { continue }
+    if a == b or crew.own.is_retired(a) or crew.own.is_retired(b) { continue }
     for (name, usual) in sites {
       if (name != a and name != b) or crew.own.kinds.has(name) { continue }
       kind: Kind = if @rng.below(4) == 0 { :home(1) } else { usual }
@@ -132,11 +150,12 @@ fn Crew.fits(self, model: Model) -> Bool {
 }
 
 // The kinds of problem, in the order in which NOTES.md says that they're reported.
-type Trouble = clash | loop | stranding | overload | over_rating
+type Trouble = clash | retired_end | loop | stranding | overload | over_rating
 
 fn trouble_of(problem: Problem) -> Trouble {
   match problem {
     :wire_clash(_) | :site_clash(_) | :change_clash(_) => :clash
+    :retired_end(_, _) => :retired_end
     :loop(_) | :tie(_) => :loop
     :stranded(_) | :dead_end(_, _) => :stranding
     :overload(_) => :overload
@@ -151,6 +170,7 @@ fn World.troubles(self, crew: Crew, version: Int) -> List<Trouble> {
   Trouble.all.filter(trouble => match trouble {
     :clash => crew.own_sites().any((name, _) => @site_clashes(crew, name, version))
       or differences(crew.snapshot, crew.own).any(((a, b)) => @was_changed(crew, a, b, version))
+    :retired_end => merged.has_retired_end()
     :loop => merged.has_loop()
     :stranding => merged.kinds.any((site, _) => merged.is_home(site) and crew.strands(model, site))
     :overload => merged.has_overload()
@@ -180,8 +200,20 @@ fn is_wired_along(model: Model, path: [Text]) -> Bool {
   true
 }
 
+fn has_retired_end(model: Model, wire: Ends, site: Str) -> Bool {
+  (site == wire.a or site == wire.b)
+    and model.is_retired(site)
+    and model.capacity(wire.a, wire.b) is not none
+}
+
+// A stranded home's old path may lead to a transformer that has been retired since.
+fn was_transformer(model: Model, site: Str) -> Bool {
+  model.is_transformer(site) or (model.is_retired(site) and sites.has((site, :transformer(none))))
+}
+
 fn expect_real(problem: Problem, merged: Model) {
   match problem {
+    :retired_end(wire, site) => expect has_retired_end(merged, wire, site)
     :loop(path) => {
       expect is_wired_along(merged, path) and path[0] == path[path.size - 1]
       expect path.size > 3 and Set.of(path).size == path.size - 1
@@ -192,7 +224,7 @@ fn expect_real(problem: Problem, merged: Model) {
     :stranded(broken) => {
       path = broken.sites
       expect merged.is_home(path[0]) and merged.supply_paths(path[0]).is_empty()
-      expect merged.is_transformer(path[path.size - 1]) and not broken.gaps.is_empty()
+      expect was_transformer(merged, path[path.size - 1]) and not broken.gaps.is_empty()
       for i in 1..path.size {
         expect broken.gaps.has(i - 1) == (merged.capacity(path[i - 1], path[i]) is none)
       }
@@ -234,6 +266,7 @@ fn World.would_have(self, crew: Crew, problem: Problem, version: Int) -> Bool {
     :change_clash(name) => crew.snapshot.kinds.has(name)
       and crew.own_sites().has(name)
       and @site_clashes(crew, name, version)
+    :retired_end(wire, site) => has_retired_end(crew.laid_over(model), wire, site)
     :loop(path) | :tie(path) => is_wired_along(crew.laid_over(model), path)
     :stranded(broken) => crew.strands(model, broken.sites[0])
     :dead_end(home, _) => crew.strands(model, home)
@@ -339,6 +372,7 @@ test "races that change sites meet every kind of collision over them" {
 
   expect found.any(problem => problem is :site_clash(_))
   expect found.any(problem => problem is :change_clash(_))
+  expect found.any(problem => problem is :retired_end(_, _))
   expect found.any(problem => problem is :over_rating(_, _, _))
   expect found.any(problem => problem is :overload(_))
 }
@@ -375,7 +409,8 @@ const edits: List<(Text, Text, Int)> = [
   ("T1", "H1", 0),
 ]
 
-// A crew on version 2 that makes those of the edits whose bits are set. The next bit rates T1.
+// A crew on version 2 that makes those of the edits whose bits are set. The next bit rates T1, and
+// the last retires T2.
 fn World.crew_with(self, bits: Int) -> Crew {
   var crew = @begin(2)
   for at, (a, b, capacity) in edits {
@@ -383,6 +418,7 @@ fn World.crew_with(self, bits: Int) -> Crew {
   }
 
   if ((bits >> edits.size) & 1) == 1 { @rate(edit crew, "T1", 0) }
+  if ((bits >> edits.size) & 2) == 2 { @retire(edit crew, "T2") }
   crew
 }
 
@@ -394,12 +430,12 @@ test "a plan with several problems is told the first" {
   for first in 0..1 << edits.size {
     var after_first = copy start
     if not after_first.commit(start.crew_with(first)).is_empty() { continue }
-    for second in 0..2 << edits.size {
+    for second in 0..4 << edits.size {
       var world = copy after_first
       troubles = world.commit(start.crew_with(second))
       for i in 1..troubles.size { met.add((troubles[0], troubles[i])) }
     }
   }
 
-  expect met.size == 10  // That's every pair of the five kinds.
+  expect met.size == 15  // That's every pair of the six kinds.
 }

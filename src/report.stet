@@ -21,9 +21,11 @@ pub fn check_text(problem: Problem?) -> Text {
 pub fn mistake_text(mistake: Mistake) -> Text {
   match mistake {
     :site_exists(name) => "there's already a site named {name}"
+    :name_retired(name) => "{name} has been retired, and its name can't be used again"
     :no_such_site(name) => "there's no site named {name}"
     :not_a_home(name) => "{name} isn't a home"
     :not_a_transformer(name) => "{name} isn't a transformer"
+    :still_wired(name) => "{name} can't be retired while it has a wire"
     :wire_to_itself(name) => "a wire can't join {name} to itself"
     :wire_exists(ends) => "there's already a wire {ends.a} - {ends.b}"
     :no_such_wire(ends) => "there's no wire {ends.a} - {ends.b}"
@@ -35,6 +37,7 @@ fn problem_text(problem: Problem) -> Text {
     :wire_clash(ends) => "wire {ends.a} - {ends.b} has been changed since the snapshot"
     :site_clash(name) => "a different site has been named {name} since the snapshot"
     :change_clash(name) => "site {name} has been changed since the snapshot"
+    :retired_end(ends, site) => "wire {ends.a} - {ends.b} would end at retired site {site}"
     :loop(path) => "loop: {path.join(" - ")}"
     :tie(path) => "loop between transformers: {path.join(" - ")}"
     :stranded(path) => "stranded home: {broken_path_text(path)}"

@@ -8,6 +8,7 @@ pub type Action =
   | add_site(name: Text, kind: Kind)
   | set_load(home: Text, load: Amount)
   | set_rating(transformer: Text, rating: Amount?)
+  | retire(site: Text)
   | add_wire(Ends, capacity: Amount)
   | remove_wire(Ends)
   | check
@@ -25,6 +26,7 @@ table Verb    | operands: Str {
   home        | " NAME LOAD"
   load        | " HOME LOAD"
   rate        | " TRANSFORMER RATING"
+  retire      | " SITE"
   add         | " SITE SITE CAPACITY"
   remove      | " SITE SITE"
   check       | ""
@@ -62,6 +64,7 @@ fn parse_action(verb: Verb, operands: [Str]) -> Action {
     (:load, [name, load]) => :set_load(name, parse_amount(load))
     (:rate, [name, "none"]) => :set_rating(name, none)
     (:rate, [name, rating]) => :set_rating(name, parse_amount(rating))
+    (:retire, [name]) => :retire(name)
     (:add, [a, b, capacity]) => :add_wire(Ends(a, b), parse_amount(capacity))
     (:remove, [a, b]) => :remove_wire(Ends(a, b))
     (:check, []) => :check

@@ -15,6 +15,7 @@ expect action("ann home H1 0") == :add_site("H1", :home(0))
 expect action("ann load H1 7") == :set_load("H1", 7)
 expect action("ann rate T1 0") == :set_rating("T1", 0)
 expect action("ann rate T1 none") == :set_rating("T1", none)
+expect action("ann retire P5") == :retire("P5")
 expect action("ann add P2 P1 40") == :add_wire(Ends { a: "P1", b: "P2" }, 40)
 expect action("ann remove P1 P2") == :remove_wire(Ends { a: "P1", b: "P2" })
 expect action("ann check") == :check and action("ann abort") == :abort

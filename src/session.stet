@@ -30,6 +30,7 @@ pub fn Session.run(edit self, step: Step) -> Text? {
     :add_site(name, kind) => transaction.add_site(@store.engine.history, name, kind)
     :set_load(name, load) => transaction.set_load(@store.engine.history, name, load)
     :set_rating(name, rating) => transaction.set_rating(@store.engine.history, name, rating)
+    :retire(name) => transaction.retire(@store.engine.history, name)
     :add_wire(ends, capacity) => transaction.add_wire(@store.engine.history, ends, capacity)
     :remove_wire(ends) => transaction.remove_wire(@store.engine.history, ends)
     :check => return report.check_text(@store.check(transaction))

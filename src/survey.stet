@@ -22,6 +22,7 @@ pub data Change {
 }
 
 pub type Fault =
+  | retired_end(SiteId)  // A retired site that has a wire.
   | loop(List<SiteId>)   // A path that ends where it began.
   | tie(List<SiteId>)    // A path from one transformer to another.
   | stranded(SiteId)     // A home with no supply, or a dead pole with homes beyond the survey.
@@ -128,7 +129,10 @@ pub spec fn Survey.is_sound(self) -> Bool {
 }
 
 spec fn is_at_fault(site: Site) -> Bool {
-  site.strands_homes() or site.is_overloaded() or site.exceeds_rating()
+  site.is_retired_but_wired()
+    or site.strands_homes()
+    or site.is_overloaded()
+    or site.exceeds_rating()
 }
 
 // Returns the sites on the paths above the changed wires, the changed sites and the focus.
@@ -417,6 +421,10 @@ pub fn Survey.supply_path(self, start: SiteId) -> List<SiteId>? {
 // Returns a reason why the changed network isn't valid, or none if it is.
 pub fn Survey.fault(self) -> Fault? {
   claim (result is none) == @is_sound()
+
+  for id, site in @sites {
+    if site.is_retired_but_wired() { return :retired_end(id) }
+  }
 
   if @closing_wire is some(wire) { return @closed_path(wire) }
   for id, site in @sites {

@@ -40,6 +40,8 @@ pub fn Timeline.new(
 
   changed_sites = history.sites_changed(first, history.latest()).keys()
   varying_sites = changed_sites.filter(id => not change.changed_sites.has(id))
+
+  // A site that has been retired since needs its old kind, for the versions in which it had wires.
   for id in varying_sites {
     kind = history.sites[id].added_as
     without_varying.changed_sites[id] = if kind is :home(_) { :home(0) } else { kind }

@@ -17,9 +17,11 @@ pub data Ends { a: Text, b: Text } where a <= b
 // An edit that makes no sense on the crew's own snapshot.
 pub type Mistake =
   | site_exists(Text)
+  | name_retired(Text)
   | no_such_site(Text)
   | not_a_home(Text)
   | not_a_transformer(Text)
+  | still_wired(Text)
   | wire_to_itself(Text)
   | wire_exists(Ends)
   | no_such_wire(Ends)
@@ -32,6 +34,9 @@ pub type Transaction {
   // nobody. A change to one of the crew's new sites is made in `sites`.
   pub readonly changed_sites: Map<Text, Kind> = Map(),
   pub readonly wires: Map<Ends, Amount?> = Map(),
+  // How many more wires the crew sees at a site than the snapshot has, so that retiring one
+  // doesn't have to search the whole plan.
+  wires_gained: Map<Text, Int> = Map(),
 }
 
 pub fn Ends.new(a: Str, b: Str) -> Ends {
@@ -43,8 +48,11 @@ pub fn Transaction.new(crew: Str, snapshot: Version) -> Transaction {
 }
 
 pub fn Transaction.add_site(edit self, history: History, name: Str, kind: Kind) {
-  if @has_site(history, name) { fail Mistake.site_exists(name) }
-  @sites[name] = kind
+  match @find_kind(history, name) {
+    none => @sites[name] = kind
+    some(:retired) => fail Mistake.name_retired(name)
+    some(_) => fail Mistake.site_exists(name)
+  }
 }
 
 pub fn Transaction.set_load(edit self, history: History, name: Str, load: Amount) {
@@ -57,12 +65,23 @@ pub fn Transaction.set_rating(edit self, history: History, name: Str, rating: Am
   @set_kind(history, name, :transformer(rating))
 }
 
+pub fn Transaction.retire(edit self, history: History, name: Str) {
+  _ = @kind_of(history, name)
+  if @wire_count(history, name) > 0 { fail Mistake.still_wired(name) }
+  if @sites.has(name) {
+    @sites.retain((other, _) => other != name)
+  } else {
+    @changed_sites[name] = :retired
+  }
+}
+
 pub fn Transaction.add_wire(edit self, history: History, ends: Ends, capacity: Amount) {
   claim if succeeds { @has_set(old self, history, ends, capacity) }
 
   @check_ends(history, ends)
   if @capacity(history, ends) is not none { fail Mistake.wire_exists(ends) }
   @set_wire(history, ends, capacity)
+  @gain_wires(ends, 1)
 }
 
 pub fn Transaction.remove_wire(edit self, history: History, ends: Ends) {
@@ -71,6 +90,7 @@ pub fn Transaction.remove_wire(edit self, history: History, ends: Ends) {
   @check_ends(history, ends)
   if @capacity(history, ends) is none { fail Mistake.no_such_wire(ends) }
   @set_wire(history, ends, none)
+  @gain_wires(ends, -1)
 }
 
 // Returns a wire's capacity as this crew sees it, or none if it sees no such wire.
@@ -99,16 +119,15 @@ pub fn Transaction.as_commit(self, history: History) -> Commit {
   commit
 }
 
-fn Transaction.has_site(self, history: History, name: Str) -> Bool {
-  @sites.has(name) or history.id_at(name, @snapshot) is not none
+// Returns a site's kind as this crew sees it, even if it's retired.
+fn Transaction.find_kind(self, history: History, name: Str) -> Kind? {
+  @sites.get(name) else @changed_sites.get(name) else @snapshot_kind(history, name)
 }
 
-// Returns a site's kind as this crew sees it.
+// Returns the kind of a site that's on this crew's map.
 fn Transaction.kind_of(self, history: History, name: Str) -> Kind {
-  @sites.get(name)
-    else @changed_sites.get(name)
-    else @snapshot_kind(history, name)
-    else fail Mistake.no_such_site(name)
+  if @find_kind(history, name) is some(kind) and kind is not :retired { return kind }
+  fail Mistake.no_such_site(name)
 }
 
 fn Transaction.snapshot_kind(self, history: History, name: Str) -> Kind? {
@@ -126,8 +145,8 @@ fn Transaction.set_kind(edit self, history: History, name: Str, kind: Kind) {
 }
 
 fn Transaction.check_ends(self, history: History, ends: Ends) {
-  if not @has_site(history, ends.a) { fail Mistake.no_such_site(ends.a) }
-  if not @has_site(history, ends.b) { fail Mistake.no_such_site(ends.b) }
+  _ = @kind_of(history, ends.a)
+  _ = @kind_of(history, ends.b)
   if ends.a == ends.b { fail Mistake.wire_to_itself(ends.a) }
 }
 
@@ -153,6 +172,20 @@ fn Transaction.set_wire(edit self, history: History, ends: Ends, capacity: Amoun
   }
 }
 
+fn Transaction.gain_wires(edit self, ends: Ends, count: Int) {
+  @wires_gained.get_or_insert(ends.a, 0) += count
+  @wires_gained.get_or_insert(ends.b, 0) += count
+}
+
+// How many wires this crew sees at a site.
+fn Transaction.wire_count(self, history: History, name: Str) -> Int {
+  gained = @wires_gained.get(name) else 0
+  id = history.id_at(name, @snapshot) else return gained
+  gained + history.sites[id].neighbors.count(neighbor => {
+    history.capacity_at(Wire.between(id, neighbor), @snapshot) is not none
+  })
+}
+
 // The rest is only for claims.
 
 // Whether one wire has been set, and nothing else. It's an edit just if it differs from the
@@ -164,7 +197,7 @@ pub spec fn Transaction.has_set(
   ends: Ends,
   capacity: Amount?,
 ) -> Bool {
-  identical(self, Transaction { ..before, wires: @wires })
+  identical(self, Transaction { ..before, wires: @wires, wires_gained: @wires_gained })
     and (every other: Ends {
       other == ends or @wires.get(other) == before.wires.get(other)
     })

@@ -45,3 +45,45 @@ test "edits that make no sense on the snapshot are mistakes" {
   expect ann.remove_wire(history, Ends("H", "P")) fails :no_such_wire(_)
   expect ann.remove_wire(history, Ends("A", "P")) fails :no_such_site("A")
 }
+
+test "a site can only be retired once the crew sees no wire at it" {
+  history = first_version()
+  var ann = Transaction("ann", 1)
+  ann.add_site(history, "Q", :pole)
+  ann.add_wire(history, Ends("P", "Q"), 1)
+  for name in ["T", "P", "Q"] { expect ann.retire(history, name) fails :still_wired(name) }
+
+  ann.remove_wire(history, Ends("T", "P"))
+  ann.retire(history, "T")
+  expect ann.retire(history, "P") fails :still_wired("P")
+  expect ann.as_commit(history).changed_sites == [SiteEdit { name: "T", kind: :retired }]
+}
+
+test "a retired site can't be named or added again" {
+  var history = first_version(), ann = Transaction("ann", 1)
+  ann.remove_wire(history, Ends("T", "P"))
+  ann.retire(history, "T")
+  if each(false, true) {
+    history.add(ann.as_commit(history))
+    ann = Transaction("ann", 2)
+  }
+
+  expect ann.add_site(history, "T", :transformer(none)) fails :name_retired("T")
+  expect ann.set_rating(history, "T", 1) fails :no_such_site("T")
+  expect ann.retire(history, "T") fails :no_such_site("T")
+  expect ann.add_wire(history, Ends("T", "P"), 1) fails :no_such_site("T")
+}
+
+test "a site that's added and then retired never existed" {
+  history = first_version()
+  var ann = Transaction("ann", 1)
+  for name in ["A", "B", "C", "D"] { ann.add_site(history, name, :pole) }
+  ann.retire(history, "A")
+  ann.retire(history, "C")
+  expect ann.retire(history, "A") fails :no_such_site("A")
+  ann.add_site(history, "A", :home(1))
+
+  commit = ann.as_commit(history)
+  expect commit.sites.map(site => copy site.name) == ["B", "D", "A"]
+  expect commit.changed_sites.is_empty()
+}
