@@ -291,3 +291,233 @@ test "whatever fails, a commit is stored whole or not at all" with scenarios {
 test "whatever fails, a store is made whole or not at all" with scenarios {
   scenarios.run(main, autostart: false, () => check_all_or_nothing("init map", reads: ["show map"]))
 }
+
+// The hillside, as it was stored before sites could change.
+const old_log: List<Text> = [
+  "rewire commit log, format 1\n",
+  `8e6cd162 {"version":1,"crew":"survey","snapshot":0,`,
+  `"sites":[{"name":"T1","kind":"transformer"},{"name":"T2","kind":"transformer"},`,
+  `{"name":"P1","kind":"pole"},{"name":"P2","kind":"pole"},{"name":"P3","kind":"pole"},`,
+  `{"name":"P4","kind":"pole"},{"name":"P5","kind":"pole"},{"name":"H1","kind":{"home":4}},`,
+  `{"name":"H2","kind":{"home":4}},{"name":"H3","kind":{"home":6}}],`,
+  `"wires":[{"a":"P1","b":"T1","capacity":15},{"a":"P1","b":"P2","capacity":15},`,
+  `{"a":"P2","b":"P3","capacity":10},{"a":"P4","b":"T2","capacity":20},`,
+  `{"a":"H1","b":"P1","capacity":8},{"a":"H2","b":"P2","capacity":8},`,
+  `{"a":"H3","b":"P4","capacity":8}]}`,
+  "\n",
+]
+
+fn change_loads() {
+  lines = "ann begin; bob begin; cat begin; dan begin; eve begin; fay begin; ann load H1 8;"
+    + "ann commit; bob load H2 8; bob check; bob commit; cat load H1 8; cat commit;"
+    + "dan remove P1 H1; dan add P4 H1 6; dan commit; eve remove P1 H1; eve add P4 H1 8;"
+    + "eve commit; fay load H1 5; fay load H1 4; fay commit"
+  stdout = """
+    ann: began on version 1
+    bob: began on version 1
+    cat: began on version 1
+    dan: began on version 1
+    eve: began on version 1
+    fay: began on version 1
+    ann: committed version 2 (3 sites rechecked)
+    bob: sound on its snapshot
+    bob: refused: overload: T1 - P1, where wire T1 - P1 would carry 16 of 15
+      collides with version 2, committed by ann
+    cat: refused: site H1 has been changed since the snapshot
+      collides with version 2, committed by ann
+    dan: refused: overload: T2 - P4 - H1, where wire P4 - H1 would carry 8 of 6
+      collides with version 2, committed by ann
+    eve: committed version 3 (5 sites rechecked)
+    fay: nothing to commit
+
+    """
+  expect run_lines(lines) == CommandResult { exit_code: 1, stdout }
+}
+
+fn rate_transformers() {
+  lines = "ann begin; bob begin; cat begin; dan begin; eve begin; fay begin; ann rate T2 16;"
+    + "ann commit; bob home H4 3; bob add T2 H4 8; bob check; bob commit; cat load H3 8;"
+    + "cat commit; dan rate T2 30; dan commit; eve home H5 1; eve add P4 H5 8; eve commit;"
+    + "fay rate T1 3; fay check; fay commit; gus begin; gus load H3 9; gus commit"
+  stdout = """
+    ann: began on version 3
+    bob: began on version 3
+    cat: began on version 3
+    dan: began on version 3
+    eve: began on version 3
+    fay: began on version 3
+    ann: committed version 4 (1 site rechecked)
+    bob: sound on its snapshot
+    bob: refused: overload: transformer T2 would supply 17 of 16
+      collides with version 4, committed by ann
+    cat: committed version 5 (3 sites rechecked)
+    dan: refused: site T2 has been changed since the snapshot
+      collides with version 4, committed by ann
+    eve: refused: overload: transformer T2 would supply 17 of 16
+      collides with version 5, committed by cat
+    fay: unsound on its snapshot: overload: transformer T1 would supply 4 of 3
+    fay: refused: overload: transformer T1 would supply 4 of 3
+      the plan has this fault on its own snapshot
+    gus: began on version 5
+    gus: refused: overload: T2 - P4 - H3, where wire P4 - H3 would carry 9 of 8
+      the plan has this fault on its own snapshot
+
+    """
+  expect run_lines(lines) == CommandResult { exit_code: 1, stdout }
+}
+
+fn retire_sites() {
+  lines = "ann begin; bob begin; cat begin; dan begin; eve begin; fay begin; ann home H4 9;"
+    + "ann load H4 2; ann add P3 H4 8; ann commit; bob remove P2 P3; bob retire P3;"
+    + "bob commit; cat retire P5; cat commit; dan add P4 P5 10; dan commit; eve retire P5;"
+    + "eve commit; gus begin; gus transformer T3; gus rate T3 20; gus pole P9;"
+    + "gus retire P9; gus rate T2 none; gus remove P3 H4; gus retire H4; gus commit;"
+    + "fay home H4 2; fay commit"
+  stdout = """
+    ann: began on version 5
+    bob: began on version 5
+    cat: began on version 5
+    dan: began on version 5
+    eve: began on version 5
+    fay: began on version 5
+    ann: committed version 6 (5 sites rechecked)
+    bob: refused: wire H4 - P3 would end at retired site P3
+      collides with version 6, committed by ann
+    cat: committed version 7 (1 site rechecked)
+    dan: refused: wire P4 - P5 would end at retired site P5
+      collides with version 7, committed by cat
+    eve: refused: site P5 has been changed since the snapshot
+      collides with version 7, committed by cat
+    gus: began on version 7
+    gus: committed version 8 (6 sites rechecked)
+    fay: refused: a different site has been named H4 since the snapshot
+      collides with version 8, committed by gus
+
+    """
+  expect run_lines(lines) == CommandResult { exit_code: 1, stdout }
+}
+
+// Runs a scene in which an old store has had its sites changed, up to version 8.
+fn with_changed_sites(scene: fn()) {
+  scenarios.run(main, autostart: false, () => {
+    expect run_command("init map") == CommandResult {}
+    scenarios.write_file("map/commits.log", old_log.join(""))
+    change_loads()
+    rate_transformers()
+    retire_sites()
+    scene()
+  })
+}
+
+test "show has the sites, loads and ratings of its version" with scenarios {
+  with_changed_sites(() => {
+    expect run_command("show map").stdout == """
+      version 8
+      transformer T1, supplying 4
+      transformer T2, supplying 16
+      pole P1
+      pole P2
+      pole P3
+      pole P4
+      home H1, load 8
+      home H2, load 4
+      home H3, load 8
+      transformer T3, supplying 0 of 20
+      wire T1 - P1 carries 4 of 15
+      wire P1 - P2 carries 4 of 15
+      wire P2 - P3 carries 0 of 10
+      wire T2 - P4 carries 16 of 20
+      wire P4 - H1 carries 8 of 8
+      wire P2 - H2 carries 4 of 8
+      wire P4 - H3 carries 8 of 8
+
+      """
+    expect run_command("show map --at 4").stdout == """
+      version 4
+      transformer T1, supplying 4
+      transformer T2, supplying 14 of 16
+      pole P1
+      pole P2
+      pole P3
+      pole P4
+      pole P5
+      home H1, load 8
+      home H2, load 4
+      home H3, load 6
+      wire T1 - P1 carries 4 of 15
+      wire P1 - P2 carries 4 of 15
+      wire P2 - P3 carries 0 of 10
+      wire T2 - P4 carries 14 of 20
+      wire P4 - H1 carries 8 of 8
+      wire P2 - H2 carries 4 of 8
+      wire P4 - H3 carries 6 of 8
+
+      """
+  })
+}
+
+test "log lists each kind of change to a site" with scenarios {
+  with_changed_sites(() => {
+    expect run_command("log map").stdout == """
+      version 1 by survey, planned on version 0
+        new transformer T1
+        new transformer T2
+        new pole P1
+        new pole P2
+        new pole P3
+        new pole P4
+        new pole P5
+        new home H1, load 4
+        new home H2, load 4
+        new home H3, load 6
+        wire P1 - T1 has capacity 15
+        wire P1 - P2 has capacity 15
+        wire P2 - P3 has capacity 10
+        wire P4 - T2 has capacity 20
+        wire H1 - P1 has capacity 8
+        wire H2 - P2 has capacity 8
+        wire H3 - P4 has capacity 8
+      version 2 by ann, planned on version 1
+        home H1 has load 8
+      version 3 by eve, planned on version 1
+        wire H1 - P1 is removed
+        wire H1 - P4 has capacity 8
+      version 4 by ann, planned on version 3
+        transformer T2 has rating 16
+      version 5 by cat, planned on version 3
+        home H3 has load 8
+      version 6 by ann, planned on version 5
+        new home H4, load 2
+        wire H4 - P3 has capacity 8
+      version 7 by cat, planned on version 5
+        site P5 is retired
+      version 8 by gus, planned on version 7
+        new transformer T3, rating 20
+        site H4 is retired
+        transformer T2 has no rating
+        wire H4 - P3 is removed
+
+      """
+  })
+}
+
+test "a crew can only use the sites that its snapshot has" with scenarios {
+  with_changed_sites(() => {
+    expect run_lines("ann begin; ann retire P3; ann commit") == CommandResult {
+      ..failure(2, "line 2: P3 can't be retired while it has a wire"),
+      stdout: "ann: began on version 8\n",
+    }
+
+    lines =
+      "ann begin at 6; ann add P4 P5 10; ann check; ann abort; bob begin; bob pole P5; bob commit"
+    stdout = """
+      ann: began on version 6
+      ann: sound on its snapshot
+      ann: aborted
+      bob: began on version 8
+
+      """
+    message = "line 6: P5 has been retired, and its name can't be used again"
+    expect run_lines(lines) == CommandResult { ..failure(2, message), stdout }
+  })
+}
