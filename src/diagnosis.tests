@@ -45,6 +45,31 @@ table Collision | a: Str | b: Str | site: Str {
   overload      | "L1"   | "H1"   | "H2"
 }
 
+test "a load or a rating that tipped a transformer over is found however often others change" {
+  var engine = long_line(), first = Transaction("crew", 1)
+  first.set_rating(engine.history, "T1", 8)
+  first.add_wire(engine.history, Ends("L1", "H1"), 10)
+  first.set_load(engine.history, "H1", 1)
+  expect engine.commit(first) is :committed(2, _)
+
+  // From the second of these on, there's no room for H2.
+  changes_rating = each(false, true)
+  for n in 0..later_commits {
+    var crew = Transaction("crew", n + 2)
+    if changes_rating {
+      crew.set_rating(engine.history, "T1", if n == 0 { 7 } else { 5 + n % 2 })
+    } else {
+      crew.set_load(engine.history, "H1", if n == 0 { 2 } else { 3 + n % 2 })
+    }
+
+    expect engine.commit(crew) is :committed(_, _)
+  }
+
+  expect toggle(edit engine, 2, "L{line_poles}", "H2") is :refused(refusal)
+    and refusal.problem is :over_rating(_, _, _)
+    and refusal.culprit == 4
+}
+
 test "a culprit far back is found without surveying the plan for each commit" {
   collision = each(Collision.all)
   var engine = long_line()

@@ -137,6 +137,7 @@ fn Plan.add_sites(edit self, history: History, transaction: Transaction) -> Map<
     }
 
     (name, kind) = (transaction.sites.key_at(at), transaction.sites.value_at(at))
+    if kind is :retired { continue }
 
     // If another crew has added the very same site, it's one site.
     if history.id_at(name, history.latest()) is some(id) and history.sites[id].added_as == kind {

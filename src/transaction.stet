@@ -29,14 +29,15 @@ pub type Mistake =
 pub type Transaction {
   pub readonly crew: Text,
   pub readonly snapshot: Version,
+  // The new sites, in the order that they were added. An entry that's retired is only a gap.
   pub readonly sites: Map<Text, Kind> = Map(),
   // Only sites and wires that differ from the snapshot, so an edit that was undone clashes with
   // nobody. A change to one of the crew's new sites is made in `sites`.
   pub readonly changed_sites: Map<Text, Kind> = Map(),
   pub readonly wires: Map<Ends, Amount?> = Map(),
   // How many more wires the crew sees at a site than the snapshot has, so that retiring one
-  // doesn't have to search the whole plan.
-  wires_gained: Map<Text, Int> = Map(),
+  // doesn't have to search the whole plan. It's only kept once the crew has come to retire a site.
+  wires_gained: Map<Text, Int>? = none,
 }
 
 pub fn Ends.new(a: Str, b: Str) -> Ends {
@@ -67,9 +68,11 @@ pub fn Transaction.set_rating(edit self, history: History, name: Str, rating: Am
 
 pub fn Transaction.retire(edit self, history: History, name: Str) {
   _ = @kind_of(history, name)
-  if @wire_count(history, name) > 0 { fail Mistake.still_wired(name) }
-  if @sites.has(name) {
-    @sites.retain((other, _) => other != name)
+  if @count_wires(history, name) > 0 { fail Mistake.still_wired(name) }
+  if @sites.position(name) is some(at) {
+    // A gap is swapped into its place, which keeps the others in order. No site's name has a space.
+    @sites["gap {at}"] = :retired
+    @sites.swap_remove(name)
   } else {
     @changed_sites[name] = :retired
   }
@@ -81,7 +84,7 @@ pub fn Transaction.add_wire(edit self, history: History, ends: Ends, capacity: A
   @check_ends(history, ends)
   if @capacity(history, ends) is not none { fail Mistake.wire_exists(ends) }
   @set_wire(history, ends, capacity)
-  @gain_wires(ends, 1)
+  if edit @wires_gained is some(gained) { gain(edit gained, ends, 1) }
 }
 
 pub fn Transaction.remove_wire(edit self, history: History, ends: Ends) {
@@ -90,7 +93,7 @@ pub fn Transaction.remove_wire(edit self, history: History, ends: Ends) {
   @check_ends(history, ends)
   if @capacity(history, ends) is none { fail Mistake.no_such_wire(ends) }
   @set_wire(history, ends, none)
-  @gain_wires(ends, -1)
+  if edit @wires_gained is some(gained) { gain(edit gained, ends, -1) }
 }
 
 // Returns a wire's capacity as this crew sees it, or none if it sees no such wire.
@@ -111,7 +114,9 @@ pub fn Transaction.as_commit(self, history: History) -> Commit {
 
   var commit = Commit { version: history.latest() + 1, crew: @crew, snapshot: @snapshot }
   for name, kind in @sites {
-    if history.id_at(name, history.latest()) is none { commit.sites.push(NewSite { name, kind }) }
+    if kind is not :retired and history.id_at(name, history.latest()) is none {
+      commit.sites.push(NewSite { name, kind })
+    }
   }
 
   commit.changed_sites = @changed_sites.map((name, kind) => SiteEdit { name, kind })
@@ -172,14 +177,28 @@ fn Transaction.set_wire(edit self, history: History, ends: Ends, capacity: Amoun
   }
 }
 
-fn Transaction.gain_wires(edit self, ends: Ends, count: Int) {
-  @wires_gained.get_or_insert(ends.a, 0) += count
-  @wires_gained.get_or_insert(ends.b, 0) += count
+fn gain(edit gained: Map<Text, Int>, ends: Ends, count: Int) {
+  gained.get_or_insert(ends.a, 0) += count
+  gained.get_or_insert(ends.b, 0) += count
+}
+
+fn Transaction.wires_gained_so_far(self, history: History) -> Map<Text, Int> {
+  var gained = Map<Text, Int>()
+  for ends, capacity in @wires {
+    if capacity is none {
+      gain(edit gained, ends, -1)
+    } else if @snapshot_capacity(history, ends) is none {
+      gain(edit gained, ends, 1)
+    }
+  }
+
+  gained
 }
 
 // How many wires this crew sees at a site.
-fn Transaction.wire_count(self, history: History, name: Str) -> Int {
-  gained = @wires_gained.get(name) else 0
+fn Transaction.count_wires(edit self, history: History, name: Str) -> Int {
+  if @wires_gained is none { @wires_gained = @wires_gained_so_far(history) }
+  gained = @wires_gained?.get(name) else 0
   id = history.id_at(name, @snapshot) else return gained
   gained + history.sites[id].neighbors.count(neighbor => {
     history.capacity_at(Wire.between(id, neighbor), @snapshot) is not none
@@ -257,7 +276,7 @@ pub spec fn Transaction.is_recorded_by(self, commit: Commit) -> Bool {
 
 pub spec fn Transaction.has_its_sites_in(self, history: History) -> Bool {
   every name, kind in @sites {
-    history.id_of(name) is some(id) and history.sites[id].added_as == kind
+    kind is :retired or (history.id_of(name) is some(id) and history.sites[id].added_as == kind)
   }
 }
 
@@ -274,7 +293,7 @@ pub spec fn Transaction.has_site_clash(self, history: History) -> Bool {
 // Those of some sites that no commit has added yet.
 pub spec fn still_new(entries: [MapEntry<Text, Kind>], history: History) -> [NewSite] {
   entries
-    .filter(entry => history.id_of(entry.key) is none)
+    .filter(entry => entry.value is not :retired and history.id_of(entry.key) is none)
     .map(entry => NewSite { name: entry.key, kind: entry.value })
 }
 

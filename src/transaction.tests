@@ -87,3 +87,16 @@ test "a site that's added and then retired never existed" {
   expect commit.sites.map(site => copy site.name) == ["B", "D", "A"]
   expect commit.changed_sites.is_empty()
 }
+
+test "a wire whose capacity was changed counts once" {
+  history = first_version()
+  var ann = Transaction("ann", 1)
+  ann.remove_wire(history, Ends("T", "P"))
+  ann.add_wire(history, Ends("T", "P"), 12)
+  expect ann.retire(history, "P") fails :still_wired("P")
+  ann.remove_wire(history, Ends("T", "P"))
+  ann.retire(history, "P")
+  ann.add_site(history, "Q", :pole)
+  ann.add_wire(history, Ends("T", "Q"), 1)
+  expect ann.retire(history, "T") fails :still_wired("T")
+}

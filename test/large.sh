@@ -66,3 +66,36 @@ printf 'd begin\nd transformer V\nd remove U L1\nd add V far 5\nd commit\n' >> p
 [ "$("$PROGRAM" show map | grep -c '^wire')" = 201001 ]
 [ "$("$PROGRAM" show map --at 1 | grep -c '^wire')" = 200001 ]
 [ "$("$PROGRAM" log map | grep -c '^version')" = 1003 ]
+
+# Every street's homes get a new load, and its transformer a rating that just covers them.
+awk 'BEGIN {
+  print "e begin"
+  for (street = 0; street < 1000; street++) {
+    print "e rate T" street, 56
+    for (n = 0; n < 50; n++) print "e load H" street "." n, 1
+  }
+
+  print "e commit"
+  print "f begin at 1003"; print "f home F 1"; print "f add T0 F 1"; print "f check"; print "f commit"
+}' > plans
+timeout 20 "$PROGRAM" run map plans > out || true
+grep -qx 'e: committed version 1004 (101,000 sites rechecked)' out
+grep -qx 'f: sound on its snapshot' out
+grep -qx 'f: refused: overload: transformer T0 would supply 57 of 56' out
+grep -qx '  collides with version 1004, committed by e' out
+
+# One plan fells the long line, and adds and retires as many poles again.
+awk 'BEGIN {
+  print "g begin"; print "g remove L100000 far"
+  for (n = 1; n <= 100000; n++) print "g pole N" n
+  for (n = 1; n <= 100000; n++) {
+    if (n < 100000) print "g remove L" n, "L" n + 1
+    print "g retire L" n; print "g retire N" n
+  }
+
+  print "g commit"
+}' > plans
+timeout 20 "$PROGRAM" run map plans > out
+[ "$("$PROGRAM" log map | grep -c 'is retired$')" = 100000 ]
+[ "$("$PROGRAM" show map | grep -c '^pole')" = 50000 ]
+[ "$("$PROGRAM" show map --at 1004 | grep -c '^pole')" = 150000 ]
