@@ -82,6 +82,8 @@ pub proof fn valid_just_if_each_site_is_sound(forest: Forest) {
 
   strands_nobody_just_if_no_root_does(forest)
   if has_no_dead_homes(forest) { has_no_overload_just_if_no_feed_does(forest) }
+  keeps_its_ratings_just_if_each_site_does(forest)
+  wires_no_retired_site_just_if_each_is_alone(forest)
 }
 
 spec fn is_site(forest: Forest, id: Int) -> Bool { 0 <= id < forest.sites.size }
@@ -147,6 +149,33 @@ proof fn has_no_overload_just_if_no_feed_does(forest: Forest) {
     }
   } by {
     if forest.sites[to].feed is some(feed) { feed_carries_its_total(forest, feed.from, to) }
+  }
+}
+
+proof fn keeps_its_ratings_just_if_each_site_does(forest: Forest) {
+  claim forest.graph().keeps_its_ratings() == every site in forest.sites {
+    if site.kind is :transformer(some(rating)) { site.served.load <= rating } else { true }
+  }
+
+  prove every id in forest.ids() {
+    if forest.graph().is_transformer(id) {
+      forest.graph().supply_of(id) == forest.sites[id].served.load
+    }
+  } by {
+    transformer_supplies_its_total(forest, id)
+  }
+}
+
+proof fn wires_no_retired_site_just_if_each_is_alone(forest: Forest) {
+  claim forest.graph().wires_no_retired_site() == every site in forest.sites {
+    site.kind is not :retired or (site.feed is none and site.served.sites == 1)
+  }
+
+  prove every id in forest.ids() {
+    forest.graph().has_wire(id)
+      == (forest.sites[id].feed is not none or forest.sites[id].served.sites > 1)
+  } by {
+    wired_just_if_not_alone(forest, id)
   }
 }
 
@@ -252,6 +281,49 @@ pub proof fn feed_carries_its_total(forest: Forest, from: Int, to: Int) {
   }
 
   stored_load_is_real(forest, to)
+}
+
+// What a transformer supplies is the total that's stored at it.
+pub proof fn transformer_supplies_its_total(forest: Forest, root: Int) {
+  require forest.graph().is_transformer(root)
+  claim forest.graph().supply_of(root) == forest.sites[root].served.load
+
+  prove every id in forest.ids() {
+    forest.graph().draws_from(id, root) == route(forest, id).has(root)
+  } by {
+    draws_from_its_root(forest, id, root)
+  }
+
+  stored_load_is_real(forest, root)
+}
+
+proof fn draws_from_its_root(forest: Forest, id: Int, root: Int) {
+  require is_site(forest, id), forest.graph().is_transformer(root)
+  claim forest.graph().draws_from(id, root) == route(forest, id).has(root)
+
+  graph = forest.graph()
+  if route(forest, id).has(root) {
+    route_is_path(forest, id)
+    stops_at_a_root(forest, id, root)
+    prove graph.is_supply_path(Walk { sites: route(forest, id) }.sites)
+  } else {
+    prove every walk: Walk {
+      if graph.is_supply_path(walk.sites) { walk.sites == route(forest, walk.sites[0]) }
+    } by {
+      supply_paths_are_unique(forest, walk.sites)
+    }
+  }
+}
+
+proof fn stops_at_a_root(forest: Forest, id: Int, root: Int) {
+  require is_site(forest, id), is_site(forest, root), forest.sites[root].feed is none
+  claim if route(forest, id).has(root) { route(forest, id).last() == root }
+  decreases Int.max_value() - served_count(forest, id)
+
+  if forest.sites[id].feed is some(feed) {
+    serves_more(forest, feed.from, id)
+    stops_at_a_root(forest, feed.from, root)
+  }
 }
 
 proof fn draws_along_its_route(forest: Forest, home: Int, a: Int, b: Int) {

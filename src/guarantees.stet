@@ -1,5 +1,8 @@
 // The spec's first two rules, proved of every `Network`. src/graph.stet defines their words.
-import ./forest { Forest, feed_carries_its_total, graph_of, valid_just_if_each_site_is_sound }
+import ./forest {
+  Forest, feed_carries_its_total, graph_of, transformer_supplies_its_total,
+  valid_just_if_each_site_is_sound,
+}
 import ./network { Network }
 
 // Every home that has a wire has exactly one path to one transformer, there are no loops, no wire
@@ -20,4 +23,12 @@ pub proof fn stored_loads_are_real(network: Network, id: Int) {
   if network.sites[id].feed is some(feed) {
     feed_carries_its_total(Forest.of(network.sites), feed.from, id)
   }
+}
+
+// So is what a transformer supplies.
+pub proof fn stored_supplies_are_real(network: Network, id: Int) {
+  require graph_of(network.sites).is_transformer(id)
+  claim graph_of(network.sites).supply_of(id) == network.sites[id].served.load
+
+  transformer_supplies_its_total(Forest.of(network.sites), id)
 }

@@ -4,7 +4,7 @@ part proofs/history_index
 import json { Json }
 import ./committed {
   capacity_after, changes, changes_site, edited, edited_kind, joins, kind_after, sites_in,
-  unchanged_wires_stay,
+  unchanged_sites_stay, unchanged_wires_stay,
 }
 import ./graph { Graph }
 import ./network { Amount, Kind, SiteId, Wire, wire_between }
@@ -241,6 +241,15 @@ fn History.site_revisions_of(self, name: Str) -> [SiteRevision] {
   if @site_revisions.get(name) is some(revisions) { revisions } else { [] }
 }
 
+// How many of a site's revisions a version includes.
+fn count_site_revisions(revisions: [SiteRevision], version: Version) -> Size {
+  claim result <= revisions.size
+  claim result == 0 or revisions[result - 1].version <= version
+  claim result == revisions.size or revisions[result].version > version
+
+  revisions.partition_point(revision => revision.version <= version)
+}
+
 pub fn History.first_site_change_after(self, name: Str, version: Version) -> Version? {
   claim if result is some(first) {
     version < first <= @commits.size and changes_site(@commits[first - 1], name)
@@ -250,8 +259,10 @@ pub fn History.first_site_change_after(self, name: Str, version: Version) -> Ver
     not changes_site(@commits[at], name)
   }
 
+  prove listed_for(@site_revisions, name) == site_revisions_in(@commits, name)
+  proof site_revisions_split_at(@commits, min(version, @commits.size), name)
   revisions = @site_revisions_of(name)
-  revisions.get(revisions.partition_point(revision => revision.version <= version))?.version
+  revisions.get(count_site_revisions(revisions, version))?.version
 }
 
 pub fn History.kind_at(self, id: SiteId, version: Version) -> Kind {
@@ -259,9 +270,14 @@ pub fn History.kind_at(self, id: SiteId, version: Version) -> Kind {
   claim if version <= @commits.size { result == @committed_kind(@sites[id], version) }
 
   site = @sites[id]
+  proof if version <= @commits.size {
+    prove listed_for(@site_revisions, site.name) == site_revisions_in(@commits, site.name)
+    site_revisions_split_at(@commits, version, site.name)
+    last_site_revision_decides(site.added_as, @commits[..version], site.name)
+  }
+
   revisions = @site_revisions_of(site.name)
-  included = revisions.partition_point(revision => revision.version <= version)
-  revisions.get(included - 1)?.kind else site.added_as
+  revisions.get(count_site_revisions(revisions, version) - 1)?.kind else site.added_as
 }
 
 // Returns each kind that a site has had from a version on, and when, oldest first.
@@ -283,14 +299,41 @@ pub fn History.sites_changed(self, from: Version, to: Version) -> Map<SiteId, Ki
   }
 
   var changed = Map<SiteId, Kind>()
-  for commit in @commits[min(from, to)..max(from, to)] {
-    for edit_made in commit.changed_sites {
+  between = @commits[min(from, to)..max(from, to)]
+  for at, commit in between {
+    invariant @has_kinds_at(changed, to)
+    invariant every done in between[..at] { @lists_sites(changed, done.changed_sites) }
+
+    spec before = changed
+    for count, edit_made in commit.changed_sites {
+      invariant @has_kinds_at(changed, to), every id, _ in before { changed.has(id) }
+      invariant @lists_sites(changed, commit.changed_sites[..count])
+
       id = @ids[edit_made.name]
       changed[id] = @kind_at(id, to)
     }
   }
 
+  prove every id, site in @sites {
+    changed.has(id) or @committed_kind(site, from) == @committed_kind(site, to)
+  } by {
+    if not changed.has(id) {
+      prove every commit in between { not changes_site(commit, site.name) }
+      unchanged_sites_stay(site.added_as, @commits, min(from, to), max(from, to), site.name)
+    }
+  }
+
   changed
+}
+
+spec fn History.has_kinds_at(self, kinds: Map<SiteId, Kind>, version: Version) -> Bool {
+  every id, kind in kinds {
+    id < @sites.size and kind == @committed_kind(@sites[id], version)
+  }
+}
+
+spec fn History.lists_sites(self, changed: Map<SiteId, Kind>, edits: [SiteEdit]) -> Bool {
+  every made in edits { @ids.get(made.name) is some(id) and changed.has(id) }
 }
 
 spec fn History.lists(self, changed: Map<Wire, Amount?>, edits: [WireEdit]) -> Bool {
@@ -373,10 +416,7 @@ pub fn History.add(edit self, take commit: Commit) {
     })
   }
 
-  for made in commit.changed_sites {
-    @site_revisions.get_or_insert(made.name, []).push(SiteRevision { version, kind: made.kind })
-  }
-
+  revise_sites(edit @site_revisions, commit.changed_sites, version)
   @commits.push(commit)
   prove @commits[..@commits.size - 1] == old @commits
 }
@@ -444,4 +484,28 @@ fn revise(
   }
 
   revisions.get_or_insert(wire, []).push(revision)
+}
+
+fn revise_sites(
+  edit revisions: Map<Text, List<SiteRevision>>,
+  edits: [SiteEdit],
+  version: Version,
+) {
+  claim every name: Text {
+    listed_for(revisions, name)
+      == listed_for(old revisions, name) + site_revisions_by(edits, version, name)
+  }
+
+  claim every name, _ in revisions {
+    (old revisions).has(name) or any made in edits { made.name == name }
+  }
+
+  for at, made in edits {
+    invariant every name: Text {
+      listed_for(revisions, name)
+        == listed_for(old revisions, name) + site_revisions_by(edits[..at], version, name)
+    }
+
+    revisions.get_or_insert(made.name, []).push(SiteRevision { version, kind: made.kind })
+  }
 }

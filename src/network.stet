@@ -202,7 +202,10 @@ pub fn Network.install(edit self, patch: Map<SiteId, Site>) {
       }
     }
 
-    if not site.is_sound(@sites.size) { panic("a patch keeps each site sound") }
+    if id >= @sites.size or not site.is_sound(@sites.size) {
+      panic("a patch keeps each site sound")
+    }
+
     replace_site(edit @sites, edit excess, id, site)
   }
 

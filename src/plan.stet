@@ -2,14 +2,14 @@
 part proofs/plan
 
 import ./committed {
-  capacity_after, edited, edits_have_no_direction, graph_after, joins, other_wires_stay, sites_in,
-  some_edit_decides, touches,
+  capacity_after, edited, edited_kind, kind_after, other_sites_stay, edits_have_no_direction,
+  graph_after, joins, other_wires_stay, sites_in, some_edit_decides, touches,
 }
 import ./forest { graph_of }
 import ./graph { Graph, same_wires_make_the_same_graph }
 import ./history {
-  Commit, History, NewSite, SiteRecord, WireEdit, fits, later_sites_have_no_wires,
-  wires_join_neighbors,
+  Commit, History, NewSite, SiteEdit, SiteRecord, only_known_sites_are_changed, WireEdit, fits,
+  later_sites_have_no_wires, wires_join_neighbors,
 }
 import ./network { Amount, Kind, Network, SiteId, Wire, wire_between }
 import ./survey { Change, Fault, Survey }
@@ -89,11 +89,17 @@ pub fn Plan.new(history: History, transaction: Transaction) -> Plan {
 }
 
 fn changed_by_id(history: History, transaction: Transaction) -> Map<SiteId, Kind> {
+  spec edits = transaction.site_edits()
+  claim makes_site_edits(result, edits, sites_in(history.commits))
+
   var changed = Map<SiteId, Kind>()
-  for name, kind in transaction.changed_sites {
+  for at in 0..transaction.changed_sites.size {
+    invariant makes_site_edits(changed, edits[..at], sites_in(history.commits))
+
+    name = transaction.changed_sites.key_at(at)
     id = history.id_at(name, history.latest())
       else panic("a transaction only changes sites that it can see")
-    changed[id] = kind
+    changed[id] = transaction.changed_sites.value_at(at)
   }
 
   changed

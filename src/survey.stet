@@ -139,6 +139,7 @@ spec fn is_at_fault(site: Site) -> Bool {
 fn gather(network: Network, change: Change, focus: [SiteId]) -> Map<SiteId, Loose> {
   spec forest = starting_point(network, change)
   claim are_gathered(result, forest), include_the_change(result, change)
+  claim have_their_kinds(result, change.graph(network))
 
   var affected = Map<SiteId, Loose>()
   for wire, _ in change.wires {
@@ -150,7 +151,13 @@ fn gather(network: Network, change: Change, focus: [SiteId]) -> Map<SiteId, Loos
     add_path(edit affected, network, change, wire.high)
   }
 
-  for id, _ in change.changed_sites { add_path(edit affected, network, change, id) }
+  for id, _ in change.changed_sites {
+    invariant every wire, _ in change.wires { affected.has(wire.low) and affected.has(wire.high) }
+    invariant every done, _ in change.changed_sites { _rest.has(done) or affected.has(done) }
+
+    add_path(edit affected, network, change, id)
+  }
+
   for id in focus { add_path(edit affected, network, change, id) }
 
   affected
@@ -159,13 +166,15 @@ fn gather(network: Network, change: Change, focus: [SiteId]) -> Map<SiteId, Loos
 // Adds the sites from `start` up to its root, each as the kind that the change leaves it.
 fn add_path(edit affected: Map<SiteId, Loose>, network: Network, change: Change, start: SiteId) {
   spec forest = starting_point(network, change)
-  proved require are_gathered(affected, forest)
-  claim are_gathered(affected, forest)
+  spec graph = change.graph(network)
+  proved require are_gathered(affected, forest), have_their_kinds(affected, graph)
+  claim are_gathered(affected, forest), have_their_kinds(affected, graph)
   claim affected.has(start), every id, _ in old affected { affected.has(id) }
 
   var id = start
   while not affected.has(id) {
     invariant are_loose(affected, forest), are_untouched(affected, forest)
+    invariant have_their_kinds(affected, graph)
     invariant id == start or affected.has(start),
       every other, _ in old affected { affected.has(other) }
     invariant every other, _ in affected {
@@ -183,13 +192,15 @@ fn add_path(edit affected: Map<SiteId, Loose>, network: Network, change: Change,
 // Takes each affected site's totals off its feeder's.
 fn cut_loose(edit affected: Map<SiteId, Loose>, network: Network, change: Change) {
   spec forest = starting_point(network, change)
-  proved require are_gathered(affected, forest)
+  spec graph = change.graph(network)
+  proved require are_gathered(affected, forest), have_their_kinds(affected, graph)
   claim affected.keys() == (old affected).keys(), are_loose(affected, forest)
+  claim have_their_kinds(affected, graph)
   claim have_lost(affected, forest, affected.keys()), have_no_links(affected)
 
   ids = affected.keys()
   for at, id in ids {
-    invariant affected.keys() == ids, are_loose(affected, forest)
+    invariant affected.keys() == ids, are_loose(affected, forest), have_their_kinds(affected, graph)
     invariant have_lost(affected, forest, ids[..at]), have_no_links(affected)
 
     site = network.sites.get(id) else continue

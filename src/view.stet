@@ -29,7 +29,7 @@ pub spec fn View.shows(self, history: History) -> Bool {
 }
 
 pub fn View.move_to(edit self, history: History, version: Version) {
-  require version <= history.latest()
+  require version <= history.latest(), @network.sites.size <= history.sites.size
   claim if (old self).shows(history) { @shows(history) }
   claim @version == if succeeds { version } else { old @version }
   claim if succeeds { @network.sites.size == history.sites.size }

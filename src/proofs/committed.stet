@@ -68,3 +68,30 @@ pub proof fn a_lost_wire_was_removed(commits: [Commit], commit: Commit, id: Int)
     some_edit_decides(capacity_after(commits, a, b), commit.wires, a, b)
   }
 }
+
+pub proof fn other_sites_stay(kind: Kind, edits: [SiteEdit], name: Str) {
+  require every made in edits { made.name != name }
+  claim edited_kind(kind, edits, name) == kind
+}
+
+pub proof fn unchanged_sites_stay(
+  added_as: Kind,
+  commits: [Commit],
+  from: Int,
+  to: Int,
+  name: Str,
+) {
+  require 0 <= from <= to <= commits.size,
+    every at in from..to { not changes_site(commits[at], name) }
+  claim kind_after(added_as, commits[..from], name) == kind_after(added_as, commits[..to], name)
+  decreases to
+
+  if from < to {
+    unchanged_sites_stay(added_as, commits, from, to - 1, name)
+    other_sites_stay(
+      kind_after(added_as, commits[..to - 1], name),
+      commits[to - 1].changed_sites,
+      name,
+    )
+  }
+}

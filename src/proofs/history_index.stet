@@ -157,3 +157,62 @@ pub proof fn wires_join_neighbors(history: History, version: Int, id: SiteId, ot
   revisions_split_at(history.commits, version, name, other)
   last_revision_decides(history.commits[..version], name, other)
 }
+
+// A site's revisions are in order too.
+proof fn site_revisions_split_at(commits: [Commit], version: Int, name: Str) {
+  spec all = site_revisions_in(commits, name)
+  spec included = site_revisions_in(commits[..version], name)
+
+  require are_numbered(commits), 0 <= version <= commits.size
+
+  claim included.size <= all.size and all[..included.size] == included
+  claim every i in 0..all.size { (all[i].version <= version) == (i < included.size) }
+  claim (all.size > included.size)
+    == any at in version..commits.size { changes_site(commits[at], name) }
+  claim if all.get(included.size) is some(next) {
+    next.version <= commits.size
+      and changes_site(commits[next.version - 1], name)
+      and every at in version..next.version - 1 { not changes_site(commits[at], name) }
+  }
+
+  decreases commits.size
+
+  if version < commits.size {
+    site_revisions_split_at(commits[..commits.size - 1], version, name)
+  } else if version > 0 {
+    site_revisions_split_at(commits[..version - 1], version - 1, name)
+  }
+}
+
+proof fn last_site_revision_decides(added_as: Kind, commits: [Commit], name: Str) {
+  claim kind_after(added_as, commits, name)
+    == (site_revisions_in(commits, name).last()?.kind else added_as)
+  decreases commits.size
+
+  if commits.last() is some(last) {
+    earlier = commits[..commits.size - 1]
+    last_site_revision_decides(added_as, earlier, name)
+    last_site_edit_decides(
+      kind_after(added_as, earlier, name),
+      last.changed_sites,
+      last.version,
+      name,
+    )
+  }
+}
+
+proof fn last_site_edit_decides(kind: Kind, edits: [SiteEdit], version: Version, name: Str) {
+  claim edited_kind(kind, edits, name)
+    == (site_revisions_by(edits, version, name).last()?.kind else kind)
+}
+
+pub proof fn only_known_sites_are_changed(history: History, added_as: Kind, name: Str) {
+  require history.id_of(name) is none
+  claim every commit in history.commits { not changes_site(commit, name) }
+  claim kind_after(added_as, history.commits, name) == added_as
+
+  prove listed_for(history.site_revisions, name) == site_revisions_in(history.commits, name)
+
+  site_revisions_split_at(history.commits, 0, name)
+  last_site_revision_decides(added_as, history.commits, name)
+}

@@ -27,9 +27,23 @@ spec fn makes_edits(wires: Map<Wire, Amount?>, edits: [WireEdit], sites: [NewSit
     }
 }
 
+// Each edit names one of the sites, and each site is set as the edits would leave it.
+spec fn makes_site_edits(kinds: Map<SiteId, Kind>, edits: [SiteEdit], sites: [NewSite]) -> Bool {
+  (every made in edits {
+    any site in sites { site.name == made.name }
+  })
+    and (every id, _ in kinds { id < sites.size })
+    and every id, site in sites {
+      every before: Kind {
+        edited_kind(before, edits, site.name) == (kinds.get(id) else before)
+      }
+    }
+}
+
 pub spec fn stands_for(change: Change, commit: Commit, history: History) -> Bool {
   fits(sites_in(history.commits), commit)
     and change.new_sites == commit.sites.map(site => site.kind)
+    and makes_site_edits(change.changed_sites, commit.changed_sites, sites_in(history.commits))
     and makes_edits(change.wires, commit.wires, sites_in(history.commits) + commit.sites)
 }
 
@@ -47,6 +61,18 @@ pub proof fn leaves_the_same_network(
   commits = history.commits + [commit]
   sites = sites_in(history.commits) + commit.sites
   prove commits[..history.commits.size] == history.commits, sites_in(commits) == sites
+  prove every id, site in sites {
+    change.graph(network).kinds[id] == kind_after(site.kind, commits, site.name)
+  } by {
+    if id >= history.sites.size {
+      prove history.id_of(site.name) is none
+      only_known_sites_are_changed(history, site.kind, site.name)
+      other_sites_stay(site.kind, commit.changed_sites, site.name)
+    } else {
+      prove graph_of(network.sites).kinds[id] == kind_after(site.kind, history.commits, site.name)
+    }
+  }
+
   prove every a in 0..sites.size {
     every b in 0..sites.size {
       change.graph(network).capacity(a, b) == graph_after(commits).capacity(a, b)

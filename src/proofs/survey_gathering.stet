@@ -29,14 +29,23 @@ spec fn starting_point(network: Network, change: Change) -> Forest {
 
 // Each affected site is one of the forest's, without its feed.
 spec fn are_loose(affected: Map<SiteId, Loose>, forest: Forest) -> Bool {
-  every id, loose in affected {
-    id < forest.sites.size and loose.site.kind == forest.sites[id].kind and loose.site.feed is none
-  }
+  every id, loose in affected { id < forest.sites.size and loose.site.feed is none }
+}
+
+spec fn have_their_kinds(affected: Map<SiteId, Loose>, graph: Graph) -> Bool {
+  every id, loose in affected { graph.kinds.get(id) == loose.site.kind }
+}
+
+// What a site serves apart from itself, which a change of its kind leaves alone.
+spec fn beyond(site: Site, measure: Measure) -> Int {
+  total(site.served, measure) - own_share(site.kind, measure)
 }
 
 spec fn are_untouched(affected: Map<SiteId, Loose>, forest: Forest) -> Bool {
   every id, loose in affected {
-    loose.links.is_empty() and forest.sites.get(id)?.served == loose.site.served
+    id < forest.sites.size and loose.links.is_empty() and every measure: Measure {
+      beyond(loose.site, measure) == beyond(forest.sites[id], measure)
+    }
   }
 }
 
@@ -47,7 +56,8 @@ spec fn include_their_feeders(affected: Map<SiteId, Loose>, forest: Forest) -> B
 }
 
 spec fn include_the_change(affected: Map<SiteId, Loose>, change: Change) -> Bool {
-  every wire, _ in change.wires { affected.has(wire.low) and affected.has(wire.high) }
+  (every wire, _ in change.wires { affected.has(wire.low) and affected.has(wire.high) })
+    and every id, _ in change.changed_sites { affected.has(id) }
 }
 
 spec fn are_gathered(affected: Map<SiteId, Loose>, forest: Forest) -> Bool {
@@ -65,8 +75,8 @@ spec fn have_lost(affected: Map<SiteId, Loose>, forest: Forest, cut: [SiteId]) -
   every id, loose in affected {
     every measure: Measure {
       id < forest.sites.size
-        and total(loose.site.served, measure)
-          == total(forest.sites[id].served, measure)
+        and beyond(loose.site, measure)
+          == beyond(forest.sites[id], measure)
             - cut.sum(from => share_at(forest, from, id, measure))
     }
   }

@@ -151,7 +151,7 @@ proof fn grown_sites_count_themselves(
   }
 }
 
-// The surveyed sites are the affected ones, with the same kinds and feeders among themselves.
+// The surveyed sites are the affected ones, with their kinds, and feeders among themselves.
 spec fn stand_in_for(
   sites: Map<SiteId, Site>,
   affected: Map<SiteId, Loose>,
@@ -160,7 +160,8 @@ spec fn stand_in_for(
   (every id: SiteId { sites.has(id) == affected.has(id) })
     and include_their_feeders(affected, forest)
     and every id, site in sites {
-      forest.sites.get(id)?.kind == site.kind
+      id < forest.sites.size
+        and affected.get(id)?.site.kind == site.kind
         and if site.feed is some(feed) { sites.has(feed.from) } else { true }
     }
 }
