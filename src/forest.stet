@@ -83,7 +83,6 @@ pub proof fn valid_just_if_each_site_is_sound(forest: Forest) {
   strands_nobody_just_if_no_root_does(forest)
   if has_no_dead_homes(forest) { has_no_overload_just_if_no_feed_does(forest) }
   keeps_its_ratings_just_if_each_site_does(forest)
-  wires_no_retired_site_just_if_each_is_alone(forest)
 }
 
 spec fn is_site(forest: Forest, id: Int) -> Bool { 0 <= id < forest.sites.size }
@@ -163,19 +162,6 @@ proof fn keeps_its_ratings_just_if_each_site_does(forest: Forest) {
     }
   } by {
     transformer_supplies_its_total(forest, id)
-  }
-}
-
-proof fn wires_no_retired_site_just_if_each_is_alone(forest: Forest) {
-  claim forest.graph().wires_no_retired_site() == every site in forest.sites {
-    site.kind is not :retired or (site.feed is none and site.served.sites == 1)
-  }
-
-  prove every id in forest.ids() {
-    forest.graph().has_wire(id)
-      == (forest.sites[id].feed is not none or forest.sites[id].served.sites > 1)
-  } by {
-    wired_just_if_not_alone(forest, id)
   }
 }
 
@@ -305,7 +291,6 @@ proof fn draws_from_its_root(forest: Forest, id: Int, root: Int) {
   if route(forest, id).has(root) {
     route_is_path(forest, id)
     stops_at_a_root(forest, id, root)
-    prove graph.is_supply_path(Walk { sites: route(forest, id) }.sites)
   } else {
     prove every walk: Walk {
       if graph.is_supply_path(walk.sites) { walk.sites == route(forest, walk.sites[0]) }
@@ -493,7 +478,6 @@ proof fn stored_load_is_real(forest: Forest, to: Int) {
     if feeds(forest, to, child) {
       serves_more(forest, to, child)
       stored_load_is_real(forest, child)
-      sum_same(ids, id => drawn(forest, id, child, to), id => load_via(forest, id, child))
     } else {
       sum_bounds(ids, id => drawn(forest, id, child, to), 0, 0)
     }

@@ -259,7 +259,6 @@ pub fn History.first_site_change_after(self, name: Str, version: Version) -> Ver
     not changes_site(@commits[at], name)
   }
 
-  prove listed_for(@site_revisions, name) == site_revisions_in(@commits, name)
   proof site_revisions_split_at(@commits, min(version, @commits.size), name)
   revisions = @site_revisions_of(name)
   revisions.get(count_site_revisions(revisions, version))?.version
@@ -271,7 +270,6 @@ pub fn History.kind_at(self, id: SiteId, version: Version) -> Kind {
 
   site = @sites[id]
   proof if version <= @commits.size {
-    prove listed_for(@site_revisions, site.name) == site_revisions_in(@commits, site.name)
     site_revisions_split_at(@commits, version, site.name)
     last_site_revision_decides(site.added_as, @commits[..version], site.name)
   }
@@ -301,7 +299,6 @@ pub fn History.sites_changed(self, from: Version, to: Version) -> Map<SiteId, Ki
   var changed = Map<SiteId, Kind>()
   between = @commits[min(from, to)..max(from, to)]
   for at, commit in between {
-    invariant @has_kinds_at(changed, to)
     invariant every done in between[..at] { @lists_sites(changed, done.changed_sites) }
 
     spec before = changed
@@ -318,7 +315,6 @@ pub fn History.sites_changed(self, from: Version, to: Version) -> Map<SiteId, Ki
     changed.has(id) or @committed_kind(site, from) == @committed_kind(site, to)
   } by {
     if not changed.has(id) {
-      prove every commit in between { not changes_site(commit, site.name) }
       unchanged_sites_stay(site.added_as, @commits, min(from, to), max(from, to), site.name)
     }
   }

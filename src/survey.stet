@@ -153,7 +153,6 @@ fn gather(network: Network, change: Change, focus: [SiteId]) -> Map<SiteId, Loos
 
   for id, _ in change.changed_sites {
     invariant every wire, _ in change.wires { affected.has(wire.low) and affected.has(wire.high) }
-    invariant every done, _ in change.changed_sites { _rest.has(done) or affected.has(done) }
 
     add_path(edit affected, network, change, id)
   }
@@ -398,7 +397,6 @@ fn Survey.add_up(edit self) {
 
   spec ids = @sites.keys()
   for at in reverse 0..@sites.size {
-    invariant have_same_shape(@sites, old @sites), count_themselves(@sites)
     invariant have_gained(@sites, old @sites, ids[at..])
 
     spec before = @sites

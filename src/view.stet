@@ -56,7 +56,6 @@ pub fn View.move_to(edit self, history: History, version: Version) {
         graph.capacity(a, b) == history.committed_capacity(a, b, version)
       }
     } by {
-      later_sites_have_no_wires(history, version, history.sites[a].name, history.sites[a].name)
       later_sites_have_no_wires(history, @version, history.sites[a].name, history.sites[a].name)
     }
 

@@ -86,12 +86,5 @@ pub proof fn unchanged_sites_stay(
   claim kind_after(added_as, commits[..from], name) == kind_after(added_as, commits[..to], name)
   decreases to
 
-  if from < to {
-    unchanged_sites_stay(added_as, commits, from, to - 1, name)
-    other_sites_stay(
-      kind_after(added_as, commits[..to - 1], name),
-      commits[to - 1].changed_sites,
-      name,
-    )
-  }
+  if from < to { unchanged_sites_stay(added_as, commits, from, to - 1, name) }
 }

@@ -211,8 +211,6 @@ pub proof fn only_known_sites_are_changed(history: History, added_as: Kind, name
   claim every commit in history.commits { not changes_site(commit, name) }
   claim kind_after(added_as, history.commits, name) == added_as
 
-  prove listed_for(history.site_revisions, name) == site_revisions_in(history.commits, name)
-
   site_revisions_split_at(history.commits, 0, name)
   last_site_revision_decides(added_as, history.commits, name)
 }

@@ -222,7 +222,6 @@ proof fn patch_has_the_changed_wires(
     if sites.has(a) and sites.has(b) {
       prove graph.are_wired(a, b) == is_branch(sites, a, b)
     } else {
-      prove not change.touches(a, b)
       prove feed_capacity(whole, a, b) == feed_capacity(network.sites, a, b)
       prove feed_capacity(whole, b, a) == feed_capacity(network.sites, b, a)
     }
