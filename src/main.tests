@@ -256,6 +256,27 @@ test "two runs at once act as if one ran after the other" with scenarios {
   )
 }
 
+// Pairs of plans that can't both commit, because of what one does to a site.
+table Rivals | first: Str    | second: Str {
+  same_load  | "a load H1 5" | "b load H1 6"
+  rating     | "a rate T1 9" | "b load H2 6"
+  retirement | "a retire P5" | "b add P4 P5 1"
+}
+
+test "two runs that change sites at once act as if one ran after the other" with scenarios {
+  set_time_limit(120s)
+  rivals = each(Rivals.all)
+  with_hillside(
+    () => check_concurrent(
+      "run map",
+      "run map",
+      reads: ["log map", "show map"],
+      first_input: "a begin at 1\n{rivals.first}\na commit\n",
+      second_input: "b begin at 1\n{rivals.second}\nb commit\n",
+    )
+  )
+}
+
 test "a crew that is still planning holds nobody up, and keeps its snapshot" with scenarios {
   with_hillside(() => {
     bob = start_command("run map")
