@@ -24,8 +24,8 @@ pub type Timeline {
 }
 
 // Covers the versions from `first` to the newest, whose network is `newest`. The change mustn't
-// close a loop there, though it may on earlier versions. It can be asked about the sites in
-// `focus`.
+// close a loop there, though it may on earlier versions, or change a site that those versions do.
+// It can be asked about the sites in `focus`.
 pub fn Timeline.new(
   history: History,
   newest: Network,
@@ -38,10 +38,9 @@ pub fn Timeline.new(
   var without_varying = copy change
   for wire in varying { without_varying.wires[wire] = none }
 
-  changed_sites = history.sites_changed(first, history.latest()).keys()
-  varying_sites = changed_sites.filter(id => not change.changed_sites.has(id))
-
-  // A site that has been retired since needs its old kind, for the versions in which it had wires.
+  // A home's loads become pieces below. A site that has been retired since needs its old kind, for
+  // the versions in which it had wires.
+  varying_sites = history.sites_changed(first, history.latest()).keys()
   for id in varying_sites {
     kind = history.sites[id].added_as
     without_varying.changed_sites[id] = if kind is :home(_) { :home(0) } else { kind }
