@@ -3,6 +3,7 @@
 ## Open questions about the spec
 - **Which problem is given, of several of one kind?** The ticket only orders the kinds. Among clashes,
   a name that was given to a different site comes first, then a changed site, and then a changed wire.
+  Of several changed sites, the one that was changed first is given.
 - **Does a home that's fed through a transformer count as that transformer's?** This only arises in
   blame, on an earlier version where the plan would have tied two transformers. Here "without it"
   means without its wires too, so the home counts, though a path leads on to the other transformer.

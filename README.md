@@ -23,7 +23,7 @@ In the second script, six crews make plans that are each sound alone. Three are 
 
 `-x-` marks a wire that's gone. To see what was stored:
 
-    tmp/rewire show tmp/map             # the sites and wires, with each wire's load
+    tmp/rewire show tmp/map             # the sites and wires, with their loads and limits
     tmp/rewire path tmp/map H1 --at 1   # the wires that supplied H1 in version 1
     tmp/rewire log tmp/map              # who changed what
 
@@ -36,13 +36,21 @@ crews' lines may be interleaved. Any number of runs can share a store.
 |-|-|
 | `CREW begin`, `CREW begin at VERSION` | Takes a snapshot of the newest version, or an older one |
 | `CREW transformer NAME`, `CREW pole NAME`, `CREW home NAME LOAD` | Adds a site |
+| `CREW load HOME LOAD` | Sets a home's load |
+| `CREW rate TRANSFORMER RATING` | Sets the most that it may supply, over all its wires. `none` lifts the limit, and a transformer starts with none |
+| `CREW retire SITE` | Takes a site that has no wires off the map. Its name can't be used again |
 | `CREW add SITE SITE CAPACITY` | Adds a wire |
 | `CREW remove SITE SITE` | Removes a wire. To change its capacity, remove it and add it again |
 | `CREW check` | Says whether the plan is sound on its own snapshot |
 | `CREW commit`, `CREW abort` | Ends the transaction |
 
-A name is one word, and a word that begins with `#` starts a comment. Loads and capacities are whole
-numbers from 0 to 2^63 - 1. If two crews change the same wire, the first to commit wins.
+A name is one word, and a word that begins with `#` starts a comment. Loads, ratings and capacities
+are whole numbers from 0 to 2^63 - 1.
+
+If two crews change the same wire or the same site, the first to commit wins. Wiring a site doesn't
+change it, so one crew may raise a home's load while another moves it. A plan is also refused if it
+would overload a transformer, or leave a wire at a retired site. A snapshot, and `--at`, have the
+sites, loads and ratings of their own version.
 
 | Exit code | Meaning |
 |-|-|
@@ -62,6 +70,9 @@ or exits with 3 may have stored a commit that it didn't report, so look at `log`
 damage to the end of the log passes for a torn commit. A power cut can also leave `synced` behind the
 log, until the next `begin` or `commit` renews it.
 
+A store from before sites could change opens as it is. Once a commit has changed a load, set a rating
+or retired a site, builds from that time report the store as damaged, and leave it alone.
+
 Each run reads the whole log into memory, which takes about 0.3 s and 200 MB for 200,000 sites.
 Finding the commit behind a refusal takes time in proportion to the plan's supply paths, plus what has
 changed since its snapshot.
@@ -74,13 +85,16 @@ src/committed.stet says what a list of commits means. The main ones are on `Engi
 
 **Proved:**
 - After each commit, every home that has a wire has exactly one path to one transformer, and there
-  are no loops. The loads of the homes whose paths use a wire add up to no more than its capacity.
-- A plan is accepted whenever the combined network is valid, and no newer commit has changed one of
-  its wires or given one of its names to a different site. The one exception is a home from which
-  the crew took a wire while leaving it another, if the combined network leaves it none. No other
-  plan is accepted. So rechecking just the affected paths gives the whole network's verdict.
+  are no loops. The loads of the homes whose paths use a wire add up to no more than its capacity,
+  and those that a transformer supplies to no more than its rating. No wire ends at a retired site.
+  All of that is by the loads, ratings and retirements committed up to that version.
+- A plan is accepted whenever the combined network is valid and it has no clash. It clashes if a newer
+  commit has changed a wire or a site that it changes, or if a site that it adds was added otherwise
+  by another commit, or changed since. The one exception is a home from which the crew took a wire
+  while leaving it another, if the combined network leaves it none. No other plan is accepted. So
+  rechecking just the affected paths gives the whole network's verdict.
 - The map that a commit is judged against, and any version that's read for `show` or `path`, has just
-  the wires and capacities that were committed.
+  the wires, capacities, loads, ratings and retirements that were committed.
 - A crew sees the wires of its snapshot and its own edits, and no others. Adding or removing a wire
   changes that one wire of its plan.
 - No commit takes a home's last wire, unless the crew's own plan left it none.
@@ -93,7 +107,8 @@ src/committed.stet says what a list of commits means. The main ones are on `Engi
   tested, and the store can still fail to save one if a file can't be read or written.
 - They begin with a crew's plan, on a version that exists, and end with the store's answer. Turning a
   script into that plan is only tested: which crew a line belongs to, which version `begin` gives,
-  the sites and loads that it adds, and which edits are mistakes. So are `check` and printing.
+  the sites that it adds, changes or retires, and which edits are mistakes. So are `check` and
+  printing. That a retired site never comes back rests on those mistakes, so it's only tested too.
 - They're about the commits that a run has taken in. That those are the ones in the log, whatever
   crashes and other runs have done, is only tested.
 
@@ -102,14 +117,15 @@ a second time, and the program stops if that fails. The proof that every map in 
 rests on this check.
 
 **Only tested:**
-- Against a slow model, with random crews racing: what `check` says; that a refusal names a real
-  fault; that of several problems it's the first in NOTES.md's order; and that the commit which it
-  names is exactly the one that NOTES.md says. A small map tries each pair of kinds of problem.
+- Against a slow model, with random crews racing to change wires and sites: what `check` says; that
+  a refusal names a real fault; that of several problems it's the first in NOTES.md's order; and
+  that the commit which it names is exactly the one that NOTES.md says. A small map tries each pair
+  of kinds of problem.
 - By simulation: kills, power cuts and disk failures during a commit, that no reported commit is
   lost to them, and two runs at once.
 - By examples: which sites a snapshot has, which old path is shown for a stranded home, reading the
-  log, damage to it, a killed run's unsynced commit, scripts, and what's printed.
-- At scale: eight processes at once, a map of 200,000 sites, and refusals of plans that are 20,000
-  commits behind.
+  log, an old store, damage, a killed run's unsynced commit, scripts, and what's printed.
+- At scale: eight processes at once, a map of 200,000 sites, a plan that retires 200,000, and
+  refusals of plans that are 20,000 commits behind.
 
 NOTES.md has the choices that were made where the spec is silent.
