@@ -1,12 +1,11 @@
 # Notes
 
 ## Open questions about the spec
-- **Which problem is given, of several of one kind?** The ticket only orders the kinds. Among clashes,
-  a name that was given to a different site comes first, then a changed site, and then a changed wire.
-  Of several changed sites, the one that was changed first is given.
-- **Does a home that's fed through a transformer count as that transformer's?** This only arises in
-  blame, on an earlier version where the plan would have tied two transformers. Here "without it"
-  means without its wires too, so the home counts, though a path leads on to the other transformer.
+- **What does a refresh do with a clash?** The ticket doesn't say. If it forgave one, the crew's edit
+  would hide the other crew's change and then overwrite it, against rule 4. So the refresh goes ahead,
+  `check` reports the clash, and a commit is refused as it would have been without the refresh.
+- **May a refresh turn a plan into one that takes a home's last wire?** Not by itself, by rule 7. If
+  the plan left a home a wire that others have removed since, the home counts as stranded.
 
 ## Rules that must always hold
 1. Every connected home has exactly one path to one transformer, and the wires never form a loop.
@@ -20,6 +19,9 @@
 6. A commit that was reported is never lost, and a crash never leaves part of one.
 7. A home loses its supply only when one crew's own plan takes away its last wire.
 8. No wire ever ends at a retired site, and a retired site never comes back.
+9. A refresh stores nothing, and changes no other crew's plan or snapshot.
+10. A refresh loses none of the crew's edits.
+11. A plan that's never refreshed is judged just as if there were no `refresh`.
 
 ## Other rules
 - A wire is known by its two ends, in either order, so two sites have at most one wire between them.
@@ -38,14 +40,29 @@
 - Two crews may add the same site, and then it's one site. The later is refused if any version since
   its snapshot has that name retired, or with another kind, load or rating. The first is named.
 - A refusal gives one problem: a clash first, then a wire at a retired site, a loop, a stranded home,
-  an overloaded wire, and last an overloaded transformer.
+  an overloaded wire, and last an overloaded transformer. Among clashes, a name that was given to a
+  different site comes first, then a changed site, and then a changed wire. Of several changed sites,
+  the one that was changed first is given.
 - The commit that's named is the one since which the plan has had that problem, judging each version
   with the loads and ratings that it had. If several added load to a wire or a transformer, it's the
   one that tipped it over. If several changed the same wire or site as the plan, it's the first since
-  the snapshot. None is named if the plan has that problem alone.
+  the snapshot that the edit was made on. Otherwise none is named if the plan has that problem on its
+  snapshot, which is that of its last refresh.
 - Where a plan would have left loops or unsupplied homes on an earlier version, a wire's or a
   transformer's load there is that of the homes that have no supply without it. So the commit that
   brought power to a thin wire, or took away its homes' other path, is the one that tipped it over.
+  "Without a transformer" means without its wires too, so where the plan would have tied two, a home
+  that's fed through one counts as that one's.
+- A refresh never fails because of the plan. A wire that it leaves at a retired site is found by
+  `check`, and can be removed.
+- After a refresh, a crew settles a clash by setting the wire or the site just as its snapshot has it,
+  and may then change it afresh. Any other edit leaves the clash. It gives up a new site whose name
+  was taken by removing its own wires there and retiring it. A retirement can't be taken back, so one
+  that clashes can't be settled.
+- At a refresh, a new site that another crew has added alike, and nobody has changed, becomes the
+  snapshot's. Changing or retiring it then changes or retires that one site.
+- A home that a refresh has left with no wire stays stranded until the crew wires it or retires it.
+  To disconnect it on purpose, the crew puts a wire back and removes it again.
 - "Sites rechecked" counts the ends of the changed wires, the changed and retired sites, and their
   supply paths. A new site only counts if it's wired.
 - `log` lists a commit's new sites with their final values, then its changed and retired sites in
@@ -54,4 +71,5 @@
 - An unsound `check` doesn't change the exit code. A transaction that's still open when the script
   ends is a mistake, and isn't stored.
 - A commit has one sync, of the log. If `synced` is lost or left behind, and the log's end is damaged
-  before the next `begin` or `commit`, the damaged commits are dropped as torn, with no warning.
+  before the next `begin`, `refresh` or `commit`, the damaged commits are dropped as torn, with no
+  warning.
