@@ -161,17 +161,17 @@ pub spec fn has_clash(history: History, transaction: Transaction) -> Bool {
     or has_wire_clash(history, transaction)
 }
 
-// Whether a newer commit changed one of the same sites.
+// Whether a commit has changed a site since the crew did.
 pub spec fn has_change_clash(history: History, transaction: Transaction) -> Bool {
-  any name, _ in transaction.changed_sites {
-    any at in transaction.snapshot..history.commits.size { changes_site(history.commits[at], name) }
+  any name, planned in transaction.changed_sites {
+    any at in planned.made_on..history.commits.size { changes_site(history.commits[at], name) }
   }
 }
 
-// Whether a newer commit changed one of the same wires.
+// Whether a commit has changed a wire since the crew did.
 pub spec fn has_wire_clash(history: History, transaction: Transaction) -> Bool {
-  any ends, _ in transaction.wires {
-    was_changed(history, ends, transaction.snapshot, history.commits.size)
+  any ends, planned in transaction.wires {
+    was_changed(history, ends, planned.made_on, history.commits.size)
   }
 }
 
@@ -202,8 +202,8 @@ fn clash(history: History, transaction: Transaction) -> Refusal? {
     return Refusal { problem: :change_clash(name), culprit: version }
   }
 
-  for ends, _ in transaction.wires {
-    if first_change(history, ends, transaction.snapshot) is some(version) {
+  for ends, planned in transaction.wires {
+    if first_change(history, ends, planned.made_on) is some(version) {
       return Refusal { problem: :wire_clash(ends), culprit: version }
     }
   }
@@ -211,13 +211,13 @@ fn clash(history: History, transaction: Transaction) -> Refusal? {
   none
 }
 
-// Finds the first commit since the snapshot that changed one of the same sites, and that site.
+// Finds the first commit that changed a site since the crew did, and that site.
 fn change_clash(history: History, transaction: Transaction) -> (Text, Version)? {
   claim (result is not none) == has_change_clash(history, transaction)
 
   var first: (Text, Version)? = none
-  for name, _ in transaction.changed_sites {
-    version = history.first_site_change_after(name, transaction.snapshot) else continue
+  for name, planned in transaction.changed_sites {
+    version = history.first_site_change_after(name, planned.made_on) else continue
     if first is some((_, earliest)) and earliest <= version { continue }
     first = (name, version)
   }

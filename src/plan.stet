@@ -58,7 +58,7 @@ pub fn Plan.new(history: History, transaction: Transaction) -> Plan {
       any wire, _ in plan.change.wires { wire.low == id or wire.high == id }
     }
 
-    (ends, capacity) = (transaction.wires.key_at(at), transaction.wires.value_at(at))
+    (ends, capacity) = (transaction.wires.key_at(at), transaction.wires.value_at(at).value)
     ids = [id_of(history, new_ids, ends.a), id_of(history, new_ids, ends.b)]
     plan.change.wires[Wire.between(ids[0], ids[1])] = capacity
     if capacity is none { with_lost_wire.extend(ids) } else { with_new_wire.extend(ids) }
@@ -99,7 +99,7 @@ fn changed_by_id(history: History, transaction: Transaction) -> Map<SiteId, Kind
     name = transaction.changed_sites.key_at(at)
     id = history.id_at(name, history.latest())
       else panic("a transaction only changes sites that it can see")
-    changed[id] = transaction.changed_sites.value_at(at)
+    changed[id] = transaction.changed_sites.value_at(at).value
   }
 
   changed

@@ -14,6 +14,10 @@ import ./network { Amount, Kind, Wire }
 // The names of a wire's ends, in order.
 pub data Ends { a: Text, b: Text } where a <= b
 
+// What a crew has set a site or a wire to. `made_on` is its snapshot when it first did so. From
+// then on the edit hides what others do there, so a later change is one that the crew hasn't seen.
+pub data Planned<T> { value: T, made_on: Version }
+
 // An edit that makes no sense on the crew's own snapshot.
 pub type Mistake =
   | site_exists(Text)
@@ -33,8 +37,8 @@ pub type Transaction {
   pub readonly sites: Map<Text, Kind> = Map(),
   // Only sites and wires that differ from the snapshot, so an edit that was undone clashes with
   // nobody. A change to one of the crew's new sites is made in `sites`.
-  pub readonly changed_sites: Map<Text, Kind> = Map(),
-  pub readonly wires: Map<Ends, Amount?> = Map(),
+  pub readonly changed_sites: Map<Text, Planned<Kind>> = Map(),
+  pub readonly wires: Map<Ends, Planned<Amount?>> = Map(),
   // How many more wires the crew sees at a site than the snapshot has, so that retiring one
   // doesn't have to search the whole plan. It's only kept once the crew has come to retire a site.
   wires_gained: Map<Text, Int>? = none,
@@ -74,7 +78,7 @@ pub fn Transaction.retire(edit self, history: History, name: Str) {
     @sites["gap {at}"] = :retired
     @sites.swap_remove(name)
   } else {
-    @changed_sites[name] = :retired
+    @set_kind(history, name, :retired)
   }
 }
 
@@ -105,7 +109,7 @@ pub fn Transaction.capacity(self, history: History, ends: Ends) -> Amount? {
     if @wires.position(ends) is some(at) { each_edit_decides(self, on_snapshot, at) }
   }
 
-  if @wires.get(ends) is some(capacity) { capacity } else { @snapshot_capacity(history, ends) }
+  if @wires.get(ends) is some(planned) { planned.value } else { @snapshot_capacity(history, ends) }
 }
 
 // The next commit, if the history allows it. Sites that others have added since are left out.
@@ -119,14 +123,16 @@ pub fn Transaction.as_commit(self, history: History) -> Commit {
     }
   }
 
-  commit.changed_sites = @changed_sites.map((name, kind) => SiteEdit { name, kind })
-  commit.wires = @wires.map((ends, capacity) => WireEdit { a: ends.a, b: ends.b, capacity })
+  commit.changed_sites =
+    @changed_sites.map((name, planned) => SiteEdit { name, kind: planned.value })
+  commit.wires =
+    @wires.map((ends, planned) => WireEdit { a: ends.a, b: ends.b, capacity: planned.value })
   commit
 }
 
 // Returns a site's kind as this crew sees it, even if it's retired.
 fn Transaction.find_kind(self, history: History, name: Str) -> Kind? {
-  @sites.get(name) else @changed_sites.get(name) else @snapshot_kind(history, name)
+  @sites.get(name) else @changed_sites.get(name)?.value else @snapshot_kind(history, name)
 }
 
 // Returns the kind of a site that's on this crew's map.
@@ -145,7 +151,7 @@ fn Transaction.set_kind(edit self, history: History, name: Str, kind: Kind) {
   } else if kind == @snapshot_kind(history, name) {
     @changed_sites.swap_remove(name)
   } else {
-    @changed_sites[name] = kind
+    @changed_sites.get_or_insert(name, Planned { value: kind, made_on: @snapshot }).value = kind
   }
 }
 
@@ -173,7 +179,7 @@ fn Transaction.set_wire(edit self, history: History, ends: Ends, capacity: Amoun
   if capacity == @snapshot_capacity(history, ends) {
     @wires.swap_remove(ends)
   } else {
-    @wires[ends] = capacity
+    @wires.get_or_insert(ends, Planned { value: capacity, made_on: @snapshot }).value = capacity
   }
 }
 
@@ -184,8 +190,8 @@ fn gain(edit gained: Map<Text, Int>, ends: Ends, count: Int) {
 
 fn Transaction.wires_gained_so_far(self, history: History) -> Map<Text, Int> {
   var gained = Map<Text, Int>()
-  for ends, capacity in @wires {
-    if capacity is none {
+  for ends, planned in @wires {
+    if planned.value is none {
       gain(edit gained, ends, -1)
     } else if @snapshot_capacity(history, ends) is none {
       gain(edit gained, ends, 1)
@@ -221,19 +227,20 @@ pub spec fn Transaction.has_set(
       other == ends or @wires.get(other) == before.wires.get(other)
     })
     and (@snapshot > history.commits.size or match @wires.get(ends) {
-      some(set) =>
-        set == capacity and capacity != capacity_after(history.commits[..@snapshot], ends.a, ends.b)
+      some(set) => set.value == capacity
+        and set.made_on == (before.wires.get(ends)?.made_on else @snapshot)
+        and capacity != capacity_after(history.commits[..@snapshot], ends.a, ends.b)
       none => capacity == capacity_after(history.commits[..@snapshot], ends.a, ends.b)
     })
 }
 
 pub spec fn Transaction.edits(self) -> [WireEdit] {
   @wires.entry_list()
-    .map(entry => WireEdit { a: entry.key.a, b: entry.key.b, capacity: entry.value })
+    .map(entry => WireEdit { a: entry.key.a, b: entry.key.b, capacity: entry.value.value })
 }
 
 pub spec fn Transaction.site_edits(self) -> [SiteEdit] {
-  @changed_sites.entry_list().map(entry => SiteEdit { name: entry.key, kind: entry.value })
+  @changed_sites.entry_list().map(entry => SiteEdit { name: entry.key, kind: entry.value.value })
 }
 
 // A crew sees its snapshot and its own edits, and no later commit.
