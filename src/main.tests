@@ -542,3 +542,165 @@ test "a crew can only use the sites that its snapshot has" with scenarios {
     expect run_lines(lines) == CommandResult { ..failure(2, message), stdout }
   })
 }
+
+fn mend_an_overload() {
+  lines = "ann begin; bob begin; bob home H4 5; bob add P3 H4 8; ann load H1 8; ann commit;"
+    + "bob check; bob refresh; bob check; bob remove T1 P1; bob add T1 P1 25; bob check;"
+    + "bob commit"
+  stdout = """
+    ann: began on version 1
+    bob: began on version 1
+    ann: committed version 2 (3 sites rechecked)
+    bob: sound on its snapshot
+    bob: refreshed to version 2
+    bob: unsound on its snapshot: overload: T1 - P1, where wire T1 - P1 would carry 17 of 15
+    bob: sound on its snapshot
+    bob: committed version 3 (5 sites rechecked)
+
+    """
+  expect run_lines(lines) == CommandResult { stdout }
+}
+
+fn refresh_old_snapshots() {
+  lines = "cat begin at 1; dan begin at 1; cat add P4 P5 10; cat refresh; cat refresh;"
+    + "cat remove P3 H4; cat add P5 H4 8; cat check; dan rate T1 8; dan check; dan abort;"
+    + "eve begin at 0; cat commit; eve refresh; eve commit"
+  stdout = """
+    cat: began on version 1
+    dan: began on version 1
+    cat: refreshed to version 3
+    cat: refreshed to version 3
+    cat: sound on its snapshot
+    dan: sound on its snapshot
+    dan: aborted
+    eve: began on version 0
+    cat: committed version 4 (8 sites rechecked)
+    eve: refreshed to version 4
+    eve: nothing to commit
+
+    """
+  expect run_lines(lines) == CommandResult { stdout }
+}
+
+fn commit_faults_from_before_and_after_a_refresh() {
+  lines = "ann begin; bob begin; cat begin; bob rate T2 12; cat rate T1 12; ann load H2 5;"
+    + "ann commit; bob refresh; cat refresh; dan begin; dan load H3 8; dan commit; bob check;"
+    + "bob commit; cat commit"
+  stdout = """
+    ann: began on version 4
+    bob: began on version 4
+    cat: began on version 4
+    ann: committed version 5 (4 sites rechecked)
+    bob: refreshed to version 5
+    cat: refreshed to version 5
+    dan: began on version 5
+    dan: committed version 6 (3 sites rechecked)
+    bob: sound on its snapshot
+    bob: refused: overload: transformer T2 would supply 13 of 12
+      collides with version 6, committed by dan
+    cat: refused: overload: transformer T1 would supply 13 of 12
+      the plan has this fault on its own snapshot
+
+    """
+  expect run_lines(lines) == CommandResult { exit_code: 1, stdout }
+}
+
+fn mend_a_stranded_home() {
+  lines = "ann begin; bob begin; bob remove P4 P5; bob add P3 P5 10; ann remove P2 P3;"
+    + "ann commit; bob check; bob refresh; bob check; bob add P1 P3 10; bob commit"
+  stdout = """
+    ann: began on version 6
+    bob: began on version 6
+    ann: committed version 7 (4 sites rechecked)
+    bob: sound on its snapshot
+    bob: refreshed to version 7
+    bob: unsound on its snapshot: stranded home: H4 - P5 -x- P4 - T2
+    bob: committed version 8 (6 sites rechecked)
+
+    """
+  expect run_lines(lines) == CommandResult { stdout }
+}
+
+test "crews refresh their plans, mend them and commit" with scenarios {
+  scenarios.run(main, autostart: false, () => {
+    expect run_command("init map") == CommandResult {}
+    scenarios.write_file("map/commits.log", old_log.join(""))
+    mend_an_overload()
+    refresh_old_snapshots()
+    commit_faults_from_before_and_after_a_refresh()
+    mend_a_stranded_home()
+    expect run_command("log map").stdout == """
+      version 1 by survey, planned on version 0
+        new transformer T1
+        new transformer T2
+        new pole P1
+        new pole P2
+        new pole P3
+        new pole P4
+        new pole P5
+        new home H1, load 4
+        new home H2, load 4
+        new home H3, load 6
+        wire P1 - T1 has capacity 15
+        wire P1 - P2 has capacity 15
+        wire P2 - P3 has capacity 10
+        wire P4 - T2 has capacity 20
+        wire H1 - P1 has capacity 8
+        wire H2 - P2 has capacity 8
+        wire H3 - P4 has capacity 8
+      version 2 by ann, planned on version 1
+        home H1 has load 8
+      version 3 by bob, planned on version 2
+        new home H4, load 5
+        wire H4 - P3 has capacity 8
+        wire P1 - T1 has capacity 25
+      version 4 by cat, planned on version 3
+        wire P4 - P5 has capacity 10
+        wire H4 - P3 is removed
+        wire H4 - P5 has capacity 8
+      version 5 by ann, planned on version 4
+        home H2 has load 5
+      version 6 by dan, planned on version 5
+        home H3 has load 8
+      version 7 by ann, planned on version 6
+        wire P2 - P3 is removed
+      version 8 by bob, planned on version 7
+        wire P4 - P5 is removed
+        wire P3 - P5 has capacity 10
+        wire P1 - P3 has capacity 10
+
+      """
+
+    expect run_lines("ann refresh") == failure(2, "line 1: ann hasn't begun a transaction")
+    expect run_lines("ann begin at 2; ann refresh 5") == CommandResult {
+      ..failure(2, "line 2: expected CREW refresh"),
+      stdout: "ann: began on version 2\n",
+    }
+  })
+}
+
+test "a refresh takes in another run's commit, and stores nothing" with scenarios {
+  with_hillside(() => {
+    bob = start_command("run map")
+    bob.type_text("bob begin\nbob remove P2 P3\ncat begin\ncat remove P2 P3\n")
+    expect becomes_true(1s, () => bob.stdout().ends_with("cat: began on version 1\n"))
+    expect run_lines("ann begin; ann home H4 5; ann add P3 H4 8; ann commit").exit_code == 0
+    files = ["map/commits.log", "map/synced"]
+    stored = files.map(file => scenarios.read_file(file))
+
+    bob.type_text("bob refresh\nbob check\ncat check\nbob abort\ncat abort\n")
+    bob.close_input()
+    expect bob.wait_for_exit(1s) == 0
+    expect bob.stdout() == """
+      bob: began on version 1
+      cat: began on version 1
+      bob: refreshed to version 2
+      bob: unsound on its snapshot: stranded home: H4 - P3 -x- P2 - P1 - T1
+      cat: sound on its snapshot
+      bob: aborted
+      cat: aborted
+
+      """
+    expect files.map(file => scenarios.read_file(file)) == stored
+  })
+}

@@ -11,6 +11,7 @@ pub type Action =
   | retire(site: Text)
   | add_wire(Ends, capacity: Amount)
   | remove_wire(Ends)
+  | refresh
   | check
   | commit
   | abort
@@ -29,6 +30,7 @@ table Verb    | operands: Str {
   retire      | " SITE"
   add         | " SITE SITE CAPACITY"
   remove      | " SITE SITE"
+  refresh     | ""
   check       | ""
   commit      | ""
   abort       | ""
@@ -67,6 +69,7 @@ fn parse_action(verb: Verb, operands: [Str]) -> Action {
     (:retire, [name]) => :retire(name)
     (:add, [a, b, capacity]) => :add_wire(Ends(a, b), parse_amount(capacity))
     (:remove, [a, b]) => :remove_wire(Ends(a, b))
+    (:refresh, []) => :refresh
     (:check, []) => :check
     (:commit, []) => :commit
     (:abort, []) => :abort

@@ -19,8 +19,10 @@ expect action("ann retire P5") == :retire("P5")
 expect action("ann add P2 P1 40") == :add_wire(Ends { a: "P1", b: "P2" }, 40)
 expect action("ann remove P1 P2") == :remove_wire(Ends { a: "P1", b: "P2" })
 expect action("ann check") == :check and action("ann abort") == :abort
+expect action("ann refresh") == :refresh and action("ann refresh # to today's") == :refresh
 
 expect complaint("ann add P1 P2") == "expected CREW add SITE SITE CAPACITY"
+expect complaint("ann refresh at 5") == "expected CREW refresh"
 expect complaint("ann commit now") == "expected CREW commit"
 
 expect complaint("commit")

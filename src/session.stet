@@ -33,6 +33,10 @@ pub fn Session.run(edit self, step: Step) -> Text? {
     :retire(name) => transaction.retire(@store.engine.history, name)
     :add_wire(ends, capacity) => transaction.add_wire(@store.engine.history, ends, capacity)
     :remove_wire(ends) => transaction.remove_wire(@store.engine.history, ends)
+    :refresh => {
+      @store.refresh(edit transaction)
+      return "refreshed to version {transaction.snapshot}"
+    }
     :check => return report.check_text(@store.check(transaction))
     :commit => {
       outcome = @store.commit(transaction)

@@ -65,6 +65,19 @@ pub fn Store.begin(edit self, crew: Str, snapshot: Version? = none) -> Transacti
   Transaction(crew, @engine.history.version_or_latest(snapshot))
 }
 
+// Moves a transaction to the newest version, whichever run committed it.
+pub fn Store.refresh(edit self, edit transaction: Transaction) {
+  claim if succeeds { transaction.snapshot == @engine.history.latest() }
+
+  // It commits nothing, and adds nothing to the log.
+  claim Engine.commit never called
+  claim io.Appender.add never called
+
+  log = @take_turn()
+  @bookmark = log.into_bookmark()
+  transaction.refresh(@engine.history)
+}
+
 pub fn Store.check(edit self, transaction: Transaction) -> Problem? { @engine.check(transaction) }
 
 pub fn Store.commit(edit self, transaction: Transaction) -> Outcome {

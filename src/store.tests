@@ -51,6 +51,15 @@ test "a killed run's commit survives a power cut once a crew has begun on it" {
   expect stored_sites() == ["P1", "P2", "P3"]
 }
 
+test "a killed run's commit survives a power cut once a crew has refreshed to it" {
+  var store = with_two_poles(), transaction = store.begin("cat")
+  add_unsynced_pole("P3")
+  store.refresh(edit transaction)
+  expect transaction.snapshot == 3
+  Disk.restart(each(0..10))
+  expect stored_sites() == ["P1", "P2", "P3"]
+}
+
 // What the crews have asked for and been told, which outlives a crash.
 port Crews {
   next_name() -> Text

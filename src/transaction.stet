@@ -35,8 +35,8 @@ pub type Transaction {
   pub readonly snapshot: Version,
   // The new sites, in the order that they were added. An entry that's retired is only a gap.
   pub readonly sites: Map<Text, Kind> = Map(),
-  // Only sites and wires that differ from the snapshot, so an edit that was undone clashes with
-  // nobody. A change to one of the crew's new sites is made in `sites`.
+  // Only sites and wires that the crew made differ from its snapshot, so an edit that was undone
+  // clashes with nobody. A change to one of the crew's new sites is made in `sites`.
   pub readonly changed_sites: Map<Text, Planned<Kind>> = Map(),
   pub readonly wires: Map<Ends, Planned<Amount?>> = Map(),
   // How many more wires the crew sees at a site than the snapshot has, so that retiring one
@@ -50,6 +50,17 @@ pub fn Ends.new(a: Str, b: Str) -> Ends {
 
 pub fn Transaction.new(crew: Str, snapshot: Version) -> Transaction {
   Transaction { crew, snapshot }
+}
+
+// Moves the snapshot to the newest version. Each edit stays as it is, with the version that it was
+// made on, so a clash is still a clash.
+pub fn Transaction.refresh(edit self, history: History) {
+  claim @snapshot == history.latest(), @crew == old @crew
+  claim identical(@wires, old @wires), identical(@changed_sites, old @changed_sites)
+
+  if @snapshot == history.latest() { return }
+  @snapshot = history.latest()
+  @wires_gained = none
 }
 
 pub fn Transaction.add_site(edit self, history: History, name: Str, kind: Kind) {
@@ -191,10 +202,9 @@ fn gain(edit gained: Map<Text, Int>, ends: Ends, count: Int) {
 fn Transaction.wires_gained_so_far(self, history: History) -> Map<Text, Int> {
   var gained = Map<Text, Int>()
   for ends, planned in @wires {
-    if planned.value is none {
-      gain(edit gained, ends, -1)
-    } else if @snapshot_capacity(history, ends) is none {
-      gain(edit gained, ends, 1)
+    is_there = planned.value is not none
+    if is_there != (@snapshot_capacity(history, ends) is not none) {
+      gain(edit gained, ends, if is_there { 1 } else { -1 })
     }
   }
 

@@ -19,6 +19,35 @@ test "a crew sees its own edits, and not those of later commits" {
   expect ann.add_wire(history, Ends("P", "Q"), 1) fails :no_such_site("Q")
 }
 
+test "a refresh shows a crew the newest version, under its own edits" {
+  var history = first_version(), ann = Transaction("ann", 1), bob = Transaction("bob", 1)
+  ann.add_site(history, "R", :pole)
+  ann.add_wire(history, Ends("T", "R"), 2)
+  ann.remove_wire(history, Ends("T", "P"))
+  bob.add_site(history, "Q", :pole)
+  bob.add_wire(history, Ends("P", "Q"), 1)
+  history.add(bob.as_commit(history))
+
+  before = ann.as_commit(history)
+  ann.refresh(history)
+  expect ann.as_commit(history) == Commit { ..before, snapshot: 2 }
+  expect ann.capacity(history, Ends("P", "Q")) == 1
+  expect ann.capacity(history, Ends("T", "P")) is none
+}
+
+test "a wire that both crews removed is only gone once, after a refresh" {
+  var history = first_version(), ann = Transaction("ann", 1), bob = Transaction("bob", 1)
+  ann.remove_wire(history, Ends("T", "P"))
+  ann.retire(history, "T")
+  bob.remove_wire(history, Ends("T", "P"))
+  bob.add_site(history, "Q", :pole)
+  bob.add_wire(history, Ends("P", "Q"), 1)
+  history.add(bob.as_commit(history))
+
+  ann.refresh(history)
+  expect ann.retire(history, "P") fails :still_wired("P")
+}
+
 test "an edit that was undone isn't a change" {
   history = first_version()
   var ann = Transaction("ann", 1)
