@@ -72,7 +72,9 @@ pub fn Engine.catch_up(edit self, take commits: List<Commit>) {
 }
 
 // Returns what's wrong with a transaction on its own snapshot, whatever others have done since.
+// There's only a clash there if a refresh has brought it in.
 pub fn Engine.check(edit self, transaction: Transaction) -> Problem? {
+  if clash(@history, transaction, transaction.snapshot) is some(found) { return found.problem }
   @past.move_to(@history, transaction.snapshot)
   plan = Plan(@history, transaction)
   own_problem(@history, plan, @past, Survey(@past.network, plan.change))
@@ -123,7 +125,7 @@ pub fn Engine.commit(edit self, transaction: Transaction) -> Outcome {
     graph_of(@head.network.sites) == combined and combined.is_valid()
   }
 
-  if clash(@history, transaction) is some(refusal) { return :refused(refusal) }
+  if clash(@history, transaction, @history.latest()) is some(refusal) { return :refused(refusal) }
 
   plan = Plan(@history, transaction)
   proof newest_view_is_the_committed_network(@head, @history)
@@ -182,28 +184,32 @@ spec fn was_changed(history: History, ends: Ends, after: Version, through: Int) 
   }
 }
 
-// Finds a newer commit that gave a name to a different site, or changed the same site or wire.
-fn clash(history: History, transaction: Transaction) -> Refusal? {
-  claim (result is not none) == has_clash(history, transaction)
+// Finds a commit, up to version `through`, that gave a name to a different site, or changed the
+// same site or wire.
+fn clash(history: History, transaction: Transaction, through: Version) -> Refusal? {
+  claim if through == history.commits.size {
+    (result is not none) == has_clash(history, transaction)
+  }
 
   for name, kind in transaction.sites {
-    site = history.sites[history.id_at(name, history.latest()) else continue]
+    site = history.sites[history.id_at(name, through) else continue]
     if site.added_as != kind {
       return Refusal { problem: :site_clash(name), culprit: site.added_in }
     }
 
     // It was added just as the plan has it, so its first change made it differ.
-    if history.first_site_change_after(name, 0) is some(version) {
+    if history.first_site_change_after(name, 0) is some(version) and version <= through {
       return Refusal { problem: :site_clash(name), culprit: version }
     }
   }
 
-  if change_clash(history, transaction) is some((name, version)) {
+  if change_clash(history, transaction) is some((name, version)) and version <= through {
     return Refusal { problem: :change_clash(name), culprit: version }
   }
 
   for ends, planned in transaction.wires {
-    if first_change(history, ends, planned.made_on) is some(version) {
+    if planned.made_on >= through { continue }
+    if first_change(history, ends, planned.made_on) is some(version) and version <= through {
       return Refusal { problem: :wire_clash(ends), culprit: version }
     }
   }

@@ -2,9 +2,14 @@ import ./diagnosis { BrokenPath, Overload, Problem }
 
 // A crew that has made these edits on a snapshot. "+A B 5" adds a wire, "-A B" removes one, and a
 // name alone adds a site: T1 is a transformer, P1 a pole, and "H1 3" a home with its load.
-// "=H1 5" sets a load, and "/T1 9" or "/T1 none" a rating. "!P4" retires a site.
+// "=H1 5" sets a load, and "/T1 9" or "/T1 none" a rating. "!P4" retires a site, and "~" refreshes.
 fn crew_at(engine: Engine, snapshot: Version, edits: Str) -> Transaction {
   var transaction = Transaction("crew", snapshot)
+  make_edits(engine, edit transaction, edits)
+  transaction
+}
+
+fn make_edits(engine: Engine, edit transaction: Transaction, edits: Str) {
   for step in edits.split(',') {
     words = step.words().list()
     name = words[0]
@@ -15,13 +20,12 @@ fn crew_at(engine: Engine, snapshot: Version, edits: Str) -> Transaction {
       '=' => transaction.set_load(engine.history, name[1..], amount)
       '/' => transaction.set_rating(engine.history, name[1..], words[1].to_int())
       '!' => transaction.retire(engine.history, name[1..])
+      '~' => transaction.refresh(engine.history)
       'T' => transaction.add_site(engine.history, name, :transformer(none))
       'H' => transaction.add_site(engine.history, name, :home(amount))
       else => transaction.add_site(engine.history, name, :pole)
     }
   }
-
-  transaction
 }
 
 // T1 feeds two poles. P1 feeds H1 and the spur P3, and P2 feeds H2.
@@ -286,4 +290,59 @@ test "a transformer that has been retired still supplies the earlier versions" {
     == refused(:dead_end("H3", "P4"), none)
   expect after_each_of(["-T1 P2, +T2 P2 9", "-T2 P2, -P2 H2, !T2, !H2"], "+P2 H3 5")
     == refused(stranded(["H3", "P2", "T2"], [1]), 3)
+}
+
+// Commits others' plans one after another, and then one that began on version 1. Returns what its
+// check says, and what happens to it.
+fn checked_after(others: [Str], plan: Str) -> (Problem?, Outcome) {
+  var engine = hillside()
+  for other in others {
+    expect engine.commit(crew_at(engine, engine.history.latest(), other)) is :committed(_, _)
+  }
+
+  crew = crew_at(engine, 1, plan)
+  (engine.check(crew), engine.commit(crew))
+}
+
+// A problem that's found by the check, and then by the commit.
+fn found(problem: Problem, culprit: Version?) -> (Problem?, Outcome) {
+  (problem, refused(problem, culprit))
+}
+
+fn is_accepted(answers: (Problem?, Outcome)) -> Bool { answers is (none, :committed(_, _)) }
+
+test "a refresh doesn't let a crew overwrite a change that its own edit hides" {
+  refreshes = each("~", "~, ~")
+  wire: Problem = :wire_clash(Ends("P1", "P3"))
+  expect checked_after(["=H1 5"], "=H1 3, {refreshes}") == found(:change_clash("H1"), 2)
+  expect checked_after(["/T1 9", "/T1 none"], "/T1 8, {refreshes}") == found(:change_clash("T1"), 2)
+  expect checked_after(["=H1 5", "!H3"], "=H3 1, {refreshes}") == found(:change_clash("H3"), 3)
+  expect checked_after(["-P1 P3"], "-P1 P3, +P1 P3 20, {refreshes}") == found(wire, 2)
+  expect checked_after(["-P1 P3"], "-P1 P3, {refreshes}") == found(wire, 2)
+  expect checked_after(["H5 1"], "H5 2, {refreshes}") == found(:site_clash("H5"), 2)
+  expect checked_after(["P5", "!P5"], "P5, {refreshes}") == found(:site_clash("P5"), 3)
+}
+
+test "an edit that's first made after a refresh clashes with nothing before it" {
+  expect is_accepted(checked_after(["=H1 5", "-P1 P3"], "~, =H1 3, +P1 P3 20"))
+}
+
+test "a clash is settled by taking the snapshot's value, and by no other edit" {
+  expect checked_after(["=H1 5"], "=H1 3, ~, =H1 2") == found(:change_clash("H1"), 2)
+  expect checked_after(["=H1 5"], "=H1 3, ~, =H1 4") == found(:change_clash("H1"), 2)
+  expect is_accepted(checked_after(["=H1 5"], "=H1 3, ~, =H1 5, =H1 2"))
+  expect checked_after(["!H3"], "=H3 1, ~, !H3") == (none, :unchanged)
+
+  expect checked_after(["+P3 P4 9"], "+P3 P4 1, ~, -P3 P4")
+    == found(:wire_clash(Ends("P3", "P4")), 2)
+  expect checked_after(["+P3 P4 9"], "+P3 P4 1, ~, -P3 P4, +P3 P4 9") == (none, :unchanged)
+}
+
+test "a check doesn't see a clash that's newer than the last refresh" {
+  var engine = hillside(), crew = crew_at(engine, 1, "-P1 P3, =H1 3, H5 2")
+  expect engine.commit(crew_at(engine, 1, "-P1 P3")) is :committed(2, _)
+  crew.refresh(engine.history)
+  expect engine.commit(crew_at(engine, 2, "=H1 5, H5 1")) is :committed(3, _)
+  expect engine.check(crew) == :wire_clash(Ends("P1", "P3"))
+  expect engine.commit(crew) == refused(:site_clash("H5"), 3)
 }

@@ -704,3 +704,25 @@ test "a refresh takes in another run's commit, and stores nothing" with scenario
     expect files.map(file => scenarios.read_file(file)) == stored
   })
 }
+
+test "a clash outlasts a refresh, until the crew settles it" with scenarios {
+  with_hillside(() => {
+    lines = "ann begin; bob begin; cat begin; bob load H1 5; cat load H1 6; ann load H1 8;"
+      + "ann commit; bob refresh; bob check; bob commit;"
+      + "cat refresh; cat load H1 8; cat load H1 6; cat commit"
+    stdout = """
+      ann: began on version 1
+      bob: began on version 1
+      cat: began on version 1
+      ann: committed version 2 (3 sites rechecked)
+      bob: refreshed to version 2
+      bob: unsound on its snapshot: site H1 has been changed since the snapshot
+      bob: refused: site H1 has been changed since the snapshot
+        collides with version 2, committed by ann
+      cat: refreshed to version 2
+      cat: committed version 3 (3 sites rechecked)
+
+      """
+    expect run_lines(lines) == CommandResult { exit_code: 1, stdout }
+  })
+}
