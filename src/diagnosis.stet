@@ -137,7 +137,7 @@ fn find_culprit(
     }
     :retired_end(id) => {
       (_, retirement) = history.kinds_since(id, snapshot).last() else panic("a site has a kind")
-      retirement.from
+      if retirement.from > snapshot { retirement.from } else { none }
     }
     :loop(path) | :tie(path) => closed_by(history, plan.change, path, snapshot)
     :stranded(home) => since(snapshot, strandings(history, plan, home, snapshot, newest))

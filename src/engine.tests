@@ -346,3 +346,16 @@ test "a check doesn't see a clash that's newer than the last refresh" {
   expect engine.check(crew) == :wire_clash(Ends("P1", "P3"))
   expect engine.commit(crew) == refused(:site_clash("H5"), 3)
 }
+
+test "a wire that a refresh leaves at a retired site is the plan's own fault, and can be removed" {
+  (other, plan) = each(("!P4", "+P2 P4 1"), ("+P2 P4 1", "!P4"))
+  problem: Problem = :retired_end(Ends("P2", "P4"), "P4")
+  expect checked_after([other], "{plan}, ~") == found(problem, none)
+  expect is_accepted(checked_after([other], "{plan}, ~, -P2 P4, =H1 5"))
+
+  var engine = hillside(), crew = crew_at(engine, 1, plan)
+  expect engine.commit(crew_at(engine, 1, other)) is :committed(2, _)
+  crew.refresh(engine.history)
+  expect engine.commit(crew_at(engine, 2, "=H1 5")) is :committed(3, _)
+  expect engine.commit(crew) == refused(problem, none)
+}

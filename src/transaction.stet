@@ -105,8 +105,12 @@ pub fn Transaction.add_wire(edit self, history: History, ends: Ends, capacity: A
 pub fn Transaction.remove_wire(edit self, history: History, ends: Ends) {
   claim if succeeds { @has_set(old self, history, ends, none) }
 
-  @check_ends(history, ends)
-  if @capacity(history, ends) is none { fail Mistake.no_such_wire(ends) }
+  // After a refresh, the crew may see a wire at a retired site, and has to be able to remove it.
+  if @capacity(history, ends) is none {
+    @check_ends(history, ends)
+    fail Mistake.no_such_wire(ends)
+  }
+
   @set_wire(history, ends, none)
   if edit @wires_gained is some(gained) { gain(edit gained, ends, -1) }
 }
