@@ -359,3 +359,20 @@ test "a wire that a refresh leaves at a retired site is the plan's own fault, an
   expect engine.commit(crew_at(engine, 2, "=H1 5")) is :committed(3, _)
   expect engine.commit(crew) == refused(problem, none)
 }
+
+test "a site that two crews added alike is the snapshot's after a refresh" {
+  expect checked_after(["H5 1"], "H5 1, ~") == (none, :unchanged)
+  expect is_accepted(checked_after(["H5 1"], "H5 1, +P3 H5 5, ~"))
+  expect is_accepted(checked_after(["H5 1"], "H5 1, ~, =H5 2"))
+  expect is_accepted(checked_after(["H5 1"], "H5 1, ~, !H5"))
+  expect checked_after(["H5 1", "=H5 2"], "H5 1, ~") == found(:site_clash("H5"), 3)
+}
+
+test "a crew whose site's name was taken can match that site, or give up its own" {
+  other = "H5 1, +P3 H5 5"
+  expect checked_after([other], "H5 2, ~, =H5 1") == (none, :unchanged)
+  expect is_accepted(checked_after([other], "H5 2, ~, =H5 1, =H5 3"))
+  expect checked_after([other], "H5 2, +P2 H5 5, ~, -P2 H5, !H5") == (none, :unchanged)
+  expect checked_after([other], "H5 2, +P2 H5 5, ~, !H5") fails :still_wired("H5")
+  expect checked_after([other], "H5 2, +P3 H5 6, ~, !H5") fails :still_wired("H5")
+}

@@ -61,6 +61,17 @@ pub fn Transaction.refresh(edit self, history: History) {
   if @snapshot == history.latest() { return }
   @snapshot = history.latest()
   @wires_gained = none
+
+  // A site that another crew has added alike is the snapshot's now. Gaps are named by their
+  // positions, so they go too.
+  @sites.retain((name, kind) => kind is not :retired and not has_just_as_added(history, name, kind))
+}
+
+// Whether a commit has added just this site, and none has changed it since.
+fn has_just_as_added(history: History, name: Str, kind: Kind) -> Bool {
+  history.id_at(name, history.latest()) is some(id)
+    and history.sites[id].added_as == kind
+    and history.first_site_change_after(name, 0) is none
 }
 
 pub fn Transaction.add_site(edit self, history: History, name: Str, kind: Kind) {
@@ -84,13 +95,7 @@ pub fn Transaction.set_rating(edit self, history: History, name: Str, rating: Am
 pub fn Transaction.retire(edit self, history: History, name: Str) {
   _ = @kind_of(history, name)
   if @count_wires(history, name) > 0 { fail Mistake.still_wired(name) }
-  if @sites.position(name) is some(at) {
-    // A gap is swapped into its place, which keeps the others in order. No site's name has a space.
-    @sites["gap {at}"] = :retired
-    @sites.swap_remove(name)
-  } else {
-    @set_kind(history, name, :retired)
-  }
+  @set_kind(history, name, :retired)
 }
 
 pub fn Transaction.add_wire(edit self, history: History, ends: Ends, capacity: Amount) {
@@ -161,8 +166,14 @@ fn Transaction.snapshot_kind(self, history: History, name: Str) -> Kind? {
 }
 
 fn Transaction.set_kind(edit self, history: History, name: Str, kind: Kind) {
-  if @sites.has(name) {
-    @sites[name] = kind
+  if @sites.position(name) is some(at) {
+    if kind is :retired or kind == @snapshot_kind(history, name) {
+      // A gap is swapped into its place, which keeps the others in order. No name has a space.
+      @sites["gap {at}"] = :retired
+      @sites.swap_remove(name)
+    } else {
+      @sites[name] = kind
+    }
   } else if kind == @snapshot_kind(history, name) {
     @changed_sites.swap_remove(name)
   } else {
@@ -215,13 +226,16 @@ fn Transaction.wires_gained_so_far(self, history: History) -> Map<Text, Int> {
   gained
 }
 
-// How many wires this crew sees at a site.
+// How many wires this crew sees at a site. If a different site has taken a new one's name, its
+// wires don't count.
 fn Transaction.count_wires(edit self, history: History, name: Str) -> Int {
   if @wires_gained is none { @wires_gained = @wires_gained_so_far(history) }
   gained = @wires_gained?.get(name) else 0
   id = history.id_at(name, @snapshot) else return gained
+  is_new = @sites.has(name)
   gained + history.sites[id].neighbors.count(neighbor => {
     history.capacity_at(Wire.between(id, neighbor), @snapshot) is not none
+      and (not is_new or @wires.has(Ends(name, history.sites[neighbor].name)))
   })
 }
 

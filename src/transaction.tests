@@ -117,6 +117,20 @@ test "a site that's added and then retired never existed" {
   expect commit.changed_sites.is_empty()
 }
 
+test "new sites keep their order through a refresh" {
+  var history = first_version(), ann = Transaction("ann", 1), bob = Transaction("bob", 1)
+  for name in ["A", "B", "C", "D", "E"] { ann.add_site(history, name, :pole) }
+  ann.retire(history, "B")
+  bob.add_site(history, "A", :pole)
+  history.add(bob.as_commit(history))
+
+  ann.refresh(history)
+  ann.retire(history, "D")
+  ann.add_site(history, "F", :pole)
+  ann.retire(history, "C")
+  expect ann.as_commit(history).sites.map(site => copy site.name) == ["E", "F"]
+}
+
 test "a wire whose capacity was changed counts once" {
   history = first_version()
   var ann = Transaction("ann", 1)
