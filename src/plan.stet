@@ -2,18 +2,18 @@
 part proofs/plan
 
 import ./committed {
-  capacity_after, edited, edited_kind, kind_after, other_sites_stay, edits_have_no_direction,
-  graph_after, joins, other_wires_stay, sites_in, some_edit_decides, touches,
+  capacity_after, edited, edited_kind, kind_after, other_sites_stay, graph_after, joins,
+  other_wires_stay, sites_in, touches,
 }
 import ./forest { graph_of }
 import ./graph { Graph, same_wires_make_the_same_graph }
 import ./history {
-  Commit, History, NewSite, SiteEdit, SiteRecord, only_known_sites_are_changed, WireEdit, fits,
-  later_sites_have_no_wires, wires_join_neighbors,
+  Commit, History, NewSite, SiteEdit, only_known_sites_are_changed, WireEdit, fits,
+  later_sites_have_no_wires,
 }
 import ./network { Amount, Kind, Network, SiteId, Wire, wire_between }
 import ./survey { Change, Fault, Survey }
-import ./transaction { Ends, Transaction, each_edit_decides, still_new }
+import ./transaction { Transaction, still_new }
 
 pub data Plan {
   change: Change = Change {},
@@ -37,6 +37,7 @@ pub fn Plan.new(history: History, transaction: Transaction) -> Plan {
 
   claim every home in result.kept_homes {
     any wire, _ in result.change.wires { wire.low == home or wire.high == home }
+      or transaction.has_site_clash(history)
   }
 
   var plan = Plan {}
@@ -46,45 +47,15 @@ pub fn Plan.new(history: History, transaction: Transaction) -> Plan {
   spec edits = transaction.edits()
   spec is_clear = not transaction.has_site_clash(history)
 
-  var with_new_wire = Set<SiteId>(), with_lost_wire = Set<SiteId>()
   for at in 0..transaction.wires.size {
     invariant if is_clear { makes_edits(plan.change.wires, edits[..at], sites) }
-    invariant if is_clear {
-      lists_ends(with_lost_wire, edits[..at], sites, false)
-        and lists_ends(with_new_wire, edits[..at], sites, true)
-    }
-
-    invariant every id in with_lost_wire {
-      any wire, _ in plan.change.wires { wire.low == id or wire.high == id }
-    }
 
     (ends, capacity) = (transaction.wires.key_at(at), transaction.wires.value_at(at).value)
     ids = [id_of(history, new_ids, ends.a), id_of(history, new_ids, ends.b)]
     plan.change.wires[Wire.between(ids[0], ids[1])] = capacity
-    if capacity is none { with_lost_wire.extend(ids) } else { with_new_wire.extend(ids) }
   }
 
-  for id in with_lost_wire {
-    invariant every other: SiteId {
-      if is_clear and transaction.snapshot <= history.commits.size {
-        plan.kept_homes.has(other)
-          == (transaction.keeps_home(history, other) and not _rest.has(other))
-      }
-    }
-
-    invariant every home in plan.kept_homes { with_lost_wire.has(home) }
-
-    site = history.sites[id]
-    if site.added_as is not :home(_) { continue }
-    proof if transaction.snapshot <= history.commits.size {
-      sees_only_new_wires_and_neighbors(transaction, history, id)
-    }
-
-    if with_new_wire.has(id) or sees_a_neighbor(transaction, history, site) {
-      plan.kept_homes.add(id)
-    }
-  }
-
+  plan.kept_homes = transaction.kept_homes(history)
   plan
 }
 
@@ -103,20 +74,6 @@ fn changed_by_id(history: History, transaction: Transaction) -> Map<SiteId, Kind
   }
 
   changed
-}
-
-fn sees_a_neighbor(transaction: Transaction, history: History, site: SiteRecord) -> Bool {
-  claim if transaction.snapshot <= history.commits.size {
-    result == has_seen_neighbor(transaction, history, site)
-  }
-
-  for neighbor in site.neighbors {
-    other = history.sites[neighbor].name
-    proof sees_both_ways(transaction, history, site.name, other)
-    if transaction.capacity(history, Ends(site.name, other)) is not none { return true }
-  }
-
-  false
 }
 
 // Numbers the transaction's sites on from the history's, and returns their ids.

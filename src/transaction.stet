@@ -3,13 +3,14 @@ part proofs/transaction
 
 import ./committed {
   a_lost_wire_was_removed, capacity_after, changes_site, edited, edited_kind, graph_after, joins,
-  kind_after, sites_in, touches,
+  kind_after, sites_in, touches, edits_have_no_direction, some_edit_decides,
 }
 import ./graph { Graph }
 import ./history {
-  Commit, History, NewSite, SiteEdit, Version, WireEdit, later_sites_have_no_wires,
+  Commit, History, NewSite, SiteEdit, SiteRecord, Version, WireEdit, later_sites_have_no_wires,
+  wires_join_neighbors,
 }
-import ./network { Amount, Kind, Wire }
+import ./network { Amount, Kind, SiteId, Wire }
 
 // The names of a wire's ends, in order.
 pub data Ends { a: Text, b: Text } where a <= b
@@ -130,6 +131,50 @@ pub fn Transaction.capacity(self, history: History, ends: Ends) -> Amount? {
   }
 
   if @wires.get(ends) is some(planned) { planned.value } else { @snapshot_capacity(history, ends) }
+}
+
+// Returns the homes from which the crew took a wire, while leaving them another.
+pub fn Transaction.kept_homes(self, history: History) -> Set<SiteId> {
+  claim if @snapshot <= history.commits.size {
+    every id: SiteId { result.has(id) == @keeps_home(history, id) }
+  }
+
+  var homes = @homes_with_edit(history, is_there: false)
+  if homes.is_empty() { return homes }
+  with_new_wire = @homes_with_edit(history, is_there: true)
+  homes.retain(id => with_new_wire.has(id) or sees_a_neighbor(self, history, history.sites[id]))
+  homes
+}
+
+// The homes at which an edit leaves a wire, or else those at which one removes a wire.
+fn Transaction.homes_with_edit(self, history: History, is_there: Bool) -> Set<SiteId> {
+  var homes = Set<SiteId>()
+  for ends, planned in @wires {
+    if (planned.value is not none) != is_there { continue }
+    if home_named(history, ends.a) is some(id) { homes.add(id) }
+    if home_named(history, ends.b) is some(id) { homes.add(id) }
+  }
+
+  homes
+}
+
+fn home_named(history: History, name: Str) -> SiteId? {
+  id = try history.id_at(name, history.latest())
+  if history.sites[id].added_as is :home(_) { id } else { none }
+}
+
+fn sees_a_neighbor(transaction: Transaction, history: History, site: SiteRecord) -> Bool {
+  claim if transaction.snapshot <= history.commits.size {
+    result == has_seen_neighbor(transaction, history, site)
+  }
+
+  for neighbor in site.neighbors {
+    other = history.sites[neighbor].name
+    proof sees_both_ways(transaction, history, site.name, other)
+    if transaction.capacity(history, Ends(site.name, other)) is not none { return true }
+  }
+
+  false
 }
 
 // The next commit, if the history allows it. Sites that others have added since are left out.
