@@ -100,7 +100,7 @@ pub fn Engine.commit(edit self, transaction: Transaction) -> Outcome {
       and transaction.snapshot <= old @history.commits.size {
     every id, site in old @history.sites {
       if site.added_as is :home(_) and graph_after(old @history.commits).has_wire(id) {
-        combined.has_wire(id) or not transaction.sees_a_wire_at(old @history, site.name)
+        combined.has_wire(id) or not transaction.leaves_a_wire_at(old @history, site.name)
       }
     }
   }

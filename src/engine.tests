@@ -376,3 +376,39 @@ test "a crew whose site's name was taken can match that site, or give up its own
   expect checked_after([other], "H5 2, +P2 H5 5, ~, !H5") fails :still_wired("H5")
   expect checked_after([other], "H5 2, +P3 H5 6, ~, !H5") fails :still_wired("H5")
 }
+
+// The first crew hangs a spare pole on H2. The second feeds H2 through it, and takes the old feed.
+// Returns a crew that took the spare wire in between, and has refreshed since.
+fn crew_on_a_changed_feed(edit engine: Engine) -> Transaction {
+  expect engine.commit(crew_at(engine, 1, "+H2 P4 5")) is :committed(2, _)
+  var crew = crew_at(engine, 2, "-H2 P4")
+  expect engine.commit(crew_at(engine, 2, "-P2 H2, +T2 P4 5")) is :committed(3, _)
+  crew.refresh(engine.history)
+  crew
+}
+
+test "a refresh doesn't let a plan take a last wire that wasn't the last when it was planned" {
+  var engine = hillside(), crew = crew_on_a_changed_feed(edit engine)
+  if each(false, true) {
+    expect engine.commit(crew_at(engine, 3, "=H1 5")) is :committed(4, _)
+    make_edits(engine, edit crew, each("~", "=H2 3", "-P1 P3, ~"))
+  }
+
+  expect (engine.check(crew), engine.commit(crew)) == found(stranded(["H2", "P4", "T2"], [0]), none)
+}
+
+test "a crew can wire, retire or disconnect a home that a refresh has stranded" {
+  var engine = hillside(), crew = crew_on_a_changed_feed(edit engine)
+  make_edits(engine, edit crew, each("+P2 H2 5", "!H2", "+H2 P4 5, -H2 P4"))
+  expect is_accepted((engine.check(crew), engine.commit(crew)))
+}
+
+test "a home that the crew disconnected or retired on purpose isn't stranded by a refresh" {
+  expect is_accepted(checked_after(["=H1 5"], "-P2 H2, ~"))
+
+  var engine = hillside(), crew = crew_at(engine, 1, "-P2 H2, !H2")
+  expect engine.commit(crew_at(engine, 1, "+H2 P4 5")) is :committed(2, _)
+  crew.refresh(engine.history)
+  expect engine.commit(crew_at(engine, 2, "-H2 P4")) is :committed(3, _)
+  expect engine.commit(crew) is :committed(4, _)
+}

@@ -40,6 +40,9 @@ pub type Transaction {
   // clashes with nobody. A change to one of the crew's new sites is made in `sites`.
   pub readonly changed_sites: Map<Text, Planned<Kind>> = Map(),
   pub readonly wires: Map<Ends, Planned<Amount?>> = Map(),
+  // The homes that the plan was keeping at its last refresh, and from which the crew has taken no
+  // wire since. If one has no wire now, others took the last, and the crew never chose that.
+  pub readonly kept_at_refresh: Set<Text> = Set(),
   // How many more wires the crew sees at a site than the snapshot has, so that retiring one
   // doesn't have to search the whole plan. It's only kept once the crew has come to retire a site.
   wires_gained: Map<Text, Int>? = none,
@@ -60,6 +63,7 @@ pub fn Transaction.refresh(edit self, history: History) {
   claim identical(@wires, old @wires), identical(@changed_sites, old @changed_sites)
 
   if @snapshot == history.latest() { return }
+  @kept_at_refresh = Set.of(@kept_homes(history).map(id => copy history.sites[id].name))
   @snapshot = history.latest()
   @wires_gained = none
 
@@ -118,6 +122,8 @@ pub fn Transaction.remove_wire(edit self, history: History, ends: Ends) {
   }
 
   @set_wire(history, ends, none)
+  @kept_at_refresh.swap_remove(ends.a)
+  @kept_at_refresh.swap_remove(ends.b)
   if edit @wires_gained is some(gained) { gain(edit gained, ends, -1) }
 }
 
@@ -142,8 +148,19 @@ pub fn Transaction.kept_homes(self, history: History) -> Set<SiteId> {
   var homes = @homes_with_edit(history, is_there: false)
   if homes.is_empty() { return homes }
   with_new_wire = @homes_with_edit(history, is_there: true)
-  homes.retain(id => with_new_wire.has(id) or sees_a_neighbor(self, history, history.sites[id]))
+  homes.retain(id => {
+    site = history.sites[id]
+    not @retires(site.name)
+      and (with_new_wire.has(id)
+        or @kept_at_refresh.has(site.name)
+        or sees_a_neighbor(self, history, site))
+  })
+
   homes
+}
+
+pub fn Transaction.retires(self, name: Str) -> Bool {
+  @changed_sites.get(name)?.value is some(:retired)
 }
 
 // The homes at which an edit leaves a wire, or else those at which one removes a wire.
@@ -295,7 +312,17 @@ pub spec fn Transaction.has_set(
   ends: Ends,
   capacity: Amount?,
 ) -> Bool {
-  identical(self, Transaction { ..before, wires: @wires, wires_gained: @wires_gained })
+  identical(self, Transaction {
+    ..before,
+    wires: @wires,
+    kept_at_refresh: @kept_at_refresh,
+    wires_gained: @wires_gained,
+  })
+    and (every name: Text {
+      @kept_at_refresh.has(name)
+        == (before.kept_at_refresh.has(name)
+          and not (capacity is none and (name == ends.a or name == ends.b)))
+    })
     and (every other: Ends {
       other == ends or @wires.get(other) == before.wires.get(other)
     })
@@ -326,6 +353,12 @@ pub spec fn Transaction.sees_a_wire_at(self, history: History, name: Str) -> Boo
   any other: Text { @sees(history, name, other) is not none }
 }
 
+// Whether the crew means a site to keep a wire: it sees one there, or did until a refresh. A
+// refresh may also show it a new wire at a site that it has retired.
+pub spec fn Transaction.leaves_a_wire_at(self, history: History, name: Str) -> Bool {
+  (@sees_a_wire_at(history, name) or @kept_at_refresh.has(name)) and not @retires(name)
+}
+
 // Whether a site is a home from which the crew took a wire, while leaving it another.
 pub spec fn Transaction.keeps_home(self, history: History, id: Int) -> Bool {
   opaque
@@ -335,7 +368,7 @@ pub spec fn Transaction.keeps_home(self, history: History, id: Int) -> Bool {
   history.sites.get(id) is some(site)
     and site.added_as is :home(_)
     and (any made in @edits() { made.capacity is none and touches(made, site.name) })
-    and @sees_a_wire_at(history, site.name)
+    and @leaves_a_wire_at(history, site.name)
 }
 
 // Whether such a home has no wire at all, once the plan is combined with newer commits.

@@ -17,14 +17,14 @@ pub proof fn only_kept_homes_are_at_risk(transaction: Transaction, history: Hist
   spec combined = graph_after(history.commits + [transaction.next_commit(history)])
   claim transaction.loses_a_kept_home(history, combined) or every id, site in history.sites {
     if site.added_as is :home(_) and graph_after(history.commits).has_wire(id) {
-      combined.has_wire(id) or not transaction.sees_a_wire_at(history, site.name)
+      combined.has_wire(id) or not transaction.leaves_a_wire_at(history, site.name)
     }
   }
 
   prove every id, site in history.sites {
     if site.added_as is :home(_)
         and graph_after(history.commits).has_wire(id)
-        and transaction.sees_a_wire_at(history, site.name) {
+        and transaction.leaves_a_wire_at(history, site.name) {
       combined.has_wire(id) or transaction.keeps_home(history, id)
     }
   } by {
