@@ -22,7 +22,16 @@ const sites: List<(Text, Kind)> = [
 ]
 
 // A transaction, and what the model makes of it.
-data Crew { transaction: Transaction, snapshot: Model, own: Model }
+data Crew {
+  transaction: Transaction,
+  snapshot: Model,
+  own: Model,
+  // The edits that have been through a refresh, and the versions that they were made on.
+  carried_sites: Map<Text, Int> = Map(),
+  carried_wires: Map<(Text, Text), Int> = Map(),
+  // The sites that had a wire before a refresh, and from which the crew has taken none since.
+  left_wired: Set<Text> = Set(),
+}
 
 type World {
   engine: Engine,
@@ -47,7 +56,34 @@ fn World.begin(self, version: Int) -> Crew {
 
 fn World.add_site(self, edit crew: Crew, name: Str, kind: Kind) {
   crew.transaction.add_site(@engine.history, name, kind)
-  crew.own.kinds[name] = kind
+  crew.set_kind(name, kind)
+}
+
+// A site that's set as the snapshot has it is no longer an edit.
+fn Crew.set_kind(edit self, name: Str, kind: Kind) {
+  @own.kinds[name] = kind
+  if @snapshot.kinds.get(name) == kind { @carried_sites.swap_remove(name) }
+}
+
+fn World.refresh(self, edit crew: Crew) {
+  (before, newest) = (crew.transaction.snapshot, @versions.size - 1)
+  for name, _ in crew.own_sites() { _ = crew.carried_sites.get_or_insert(name, before) }
+  for wire in crew.own_wires() { _ = crew.carried_wires.get_or_insert(wire, before) }
+  crew.left_wired.extend(crew.own.kinds.keys().filter(name => crew.own.has_wire(name)))
+
+  // A site that another crew has added alike is one site.
+  for name in crew.carried_sites.keys() {
+    if @adds(crew, name)
+        and @versions[newest].kinds.has(name)
+        and not @site_clashes(crew, name, newest) {
+      crew.carried_sites.swap_remove(name)
+    }
+  }
+
+  crew.own = crew.laid_over(@versions[newest])
+  crew.snapshot = @versions[newest]
+  crew.transaction.refresh(@engine.history)
+  expect crew.transaction.snapshot == newest
 }
 
 // Removes a wire if the crew sees one, and otherwise adds it.
@@ -58,6 +94,11 @@ fn World.toggle(self, edit crew: Crew, a: Str, b: Str, capacity: Int) {
   } else {
     crew.transaction.remove_wire(@engine.history, Ends(a, b))
     crew.own.set(a, b, none)
+    crew.left_wired.retain(name => name != a and name != b)
+  }
+
+  if crew.own.capacity(a, b) == crew.snapshot.capacity(a, b) {
+    crew.carried_wires.swap_remove(ends(a, b))
   }
 }
 
@@ -70,35 +111,44 @@ fn World.change_a_site(edit self, edit crew: Crew) {
   } else if crew.own.is_home(name) {
     load = @rng.below(4)
     crew.transaction.set_load(@engine.history, name, load)
-    crew.own.kinds[name] = :home(load)
+    crew.set_kind(name, :home(load))
   } else if crew.own.is_transformer(name) {
     rating: Int? = if @rng.below(4) == 0 { none } else { @rng.below(6) }
     @rate(edit crew, name, rating)
   }
 }
 
-// Removes the wires that the crew sees at a site, and then the site.
+// Removes the wires that the crew sees at a site, and then the site. If that's a new one whose name
+// has been taken, the other site and its wires stay.
 fn World.retire(self, edit crew: Crew, name: Str) {
+  is_new = @adds(crew, name)
   for neighbor in crew.own.neighbors(name) {
+    if is_new and not crew.own_wires().has(ends(name, neighbor)) { continue }
     expect crew.transaction.retire(@engine.history, name) fails :still_wired(_)
     @toggle(edit crew, name, neighbor, 0)
   }
 
   crew.transaction.retire(@engine.history, name)
-  if crew.snapshot.kinds.has(name) {
-    crew.own.kinds[name] = :retired
+  if crew.snapshot.kinds.get(name) is some(kind) {
+    crew.set_kind(name, if is_new { kind } else { :retired })
   } else {
     crew.own.kinds.swap_remove(name)
+    crew.carried_sites.swap_remove(name)
   }
 }
 
 fn World.rate(self, edit crew: Crew, name: Str, rating: Int?) {
   crew.transaction.set_rating(@engine.history, name, rating)
-  crew.own.kinds[name] = :transformer(rating)
+  crew.set_kind(name, :transformer(rating))
 }
 
 fn World.random_crew(edit self) -> Crew {
   var crew = @begin(max(1, @versions.size - 1 - @rng.below(5)))
+  @make_random_edits(edit crew)
+  crew
+}
+
+fn World.make_random_edits(edit self, edit crew: Crew) {
   for _ in 0..=@rng.below(3) {
     if @changes_sites and @rng.below(2) == 0 {
       @change_a_site(edit crew)
@@ -107,7 +157,8 @@ fn World.random_crew(edit self) -> Crew {
 
     var a = copy sites[@rng.below(sites.size)].0, b = copy sites[@rng.below(sites.size)].0
     if @rng.below(3) == 0 and @rng.choice(crew.own.wires.keys()) is some(wire) { (a, b) = wire }
-    if a == b or crew.own.is_retired(a) or crew.own.is_retired(b) { continue }
+    is_at_retired = crew.own.is_retired(a) or crew.own.is_retired(b)
+    if a == b or (is_at_retired and crew.own.capacity(a, b) is none) { continue }
     for (name, usual) in sites {
       if (name != a and name != b) or crew.own.kinds.has(name) { continue }
       kind: Kind = if @rng.below(4) == 0 { :home(1) } else { usual }
@@ -117,8 +168,6 @@ fn World.random_crew(edit self) -> Crew {
     capacity = @rng.below(6)
     @toggle(edit crew, a, b, capacity)
   }
-
-  crew
 }
 
 fn differences(before: Model, after: Model) -> List<(Text, Text)> {
@@ -129,12 +178,26 @@ fn differences(before: Model, after: Model) -> List<(Text, Text)> {
 
 // The sites that the crew has added or changed.
 fn Crew.own_sites(self) -> Map<Text, Kind> {
-  @own.kinds.filter((name, kind) => @snapshot.kinds.get(name) != kind)
+  @own.kinds.filter((name, kind) => @snapshot.kinds.get(name) != kind or @carried_sites.has(name))
+}
+
+fn Crew.own_wires(self) -> List<(Text, Text)> {
+  differences(@snapshot, @own) + @carried_wires.keys()
+}
+
+fn Crew.leaves_wired(self, site: Str) -> Bool { @own.has_wire(site) or @left_wired.has(site) }
+
+// The version on which the crew first edited a site.
+fn Crew.site_made_on(self, name: Str) -> Int { @carried_sites.get(name) else @transaction.snapshot }
+
+// Whether a site that the crew sees is one that it added.
+fn World.adds(self, crew: Crew, name: Str) -> Bool {
+  not @versions[crew.site_made_on(name)].kinds.has(name)
 }
 
 fn Crew.laid_over(self, take model: Model) -> Model {
   for name, kind in @own_sites() { model.kinds[name] = kind }
-  for (a, b) in differences(@snapshot, @own) { model.set(a, b, @own.capacity(a, b)) }
+  for (a, b) in @own_wires() { model.set(a, b, @own.capacity(a, b)) }
   model
 }
 
@@ -145,7 +208,7 @@ fn Crew.fits(self, model: Model) -> Bool {
     not merged.is_home(site)
       or merged.has_wire(site)
       or not model.has_wire(site)
-      or not @own.has_wire(site)
+      or not @leaves_wired(site)
   })
 }
 
@@ -169,7 +232,7 @@ fn World.troubles(self, crew: Crew, version: Int) -> List<Trouble> {
   merged = crew.laid_over(model)
   Trouble.all.filter(trouble => match trouble {
     :clash => crew.own_sites().any((name, _) => @site_clashes(crew, name, version))
-      or differences(crew.snapshot, crew.own).any(((a, b)) => @was_changed(crew, a, b, version))
+      or crew.own_wires().any(((a, b)) => @was_changed(crew, a, b, version))
     :retired_end => merged.has_retired_end()
     :loop => merged.has_loop()
     :stranding => merged.kinds.any((site, _) => merged.is_home(site) and crew.strands(model, site))
@@ -178,17 +241,17 @@ fn World.troubles(self, crew: Crew, version: Int) -> List<Trouble> {
   })
 }
 
-// Whether any commit since the crew's snapshot, up to `version`, changed a wire.
+// Whether any commit since the crew edited a wire, up to `version`, changed it.
 fn World.was_changed(self, crew: Crew, a: Str, b: Str, version: Int) -> Bool {
-  newer = @versions[crew.transaction.snapshot..=version]
-  newer.any(model => model.capacity(a, b) != crew.snapshot.capacity(a, b))
+  newer = @versions[(crew.carried_wires.get(ends(a, b)) else crew.transaction.snapshot)..=version]
+  newer.any(model => model.capacity(a, b) != newer[0].capacity(a, b))
 }
 
-// Whether any version since the crew's snapshot, up to `version`, has a site otherwise than the
+// Whether any version since the crew edited a site, up to `version`, has it otherwise than the
 // crew found it, or else added it.
 fn World.site_clashes(self, crew: Crew, name: Str, version: Int) -> Bool {
-  expected = crew.snapshot.kinds.get(name) else crew.own.kinds[name]
-  newer = @versions[crew.transaction.snapshot..=version]
+  newer = @versions[crew.site_made_on(name)..=version]
+  expected = newer[0].kinds.get(name) else crew.own.kinds[name]
   newer.any(model => model.kinds.get(name) is some(kind) and kind != expected)
 }
 
@@ -251,7 +314,7 @@ fn expect_real(problem: Problem, merged: Model) {
 fn Crew.strands(self, model: Model, home: Str) -> Bool {
   merged = @laid_over(model)
   merged.supply_paths(home).is_empty()
-    and (merged.has_wire(home) or (model.has_wire(home) and @own.has_wire(home)))
+    and (merged.has_wire(home) or (model.has_wire(home) and @leaves_wired(home)))
 }
 
 // Whether the crew would have had this very problem, if `version` had been the newest.
@@ -259,13 +322,11 @@ fn World.would_have(self, crew: Crew, problem: Problem, version: Int) -> Bool {
   model = @versions[version]
   match problem {
     :wire_clash(wire) => {
-      crew.own.capacity(wire.a, wire.b) != crew.snapshot.capacity(wire.a, wire.b)
-        and @was_changed(crew, wire.a, wire.b, version)
+      crew.own_wires().has((wire.a, wire.b)) and @was_changed(crew, wire.a, wire.b, version)
     }
-    :site_clash(name) => not crew.snapshot.kinds.has(name) and @site_clashes(crew, name, version)
-    :change_clash(name) => crew.snapshot.kinds.has(name)
-      and crew.own_sites().has(name)
-      and @site_clashes(crew, name, version)
+    :site_clash(name) => @adds(crew, name) and @site_clashes(crew, name, version)
+    :change_clash(name) =>
+      not @adds(crew, name) and crew.own_sites().has(name) and @site_clashes(crew, name, version)
     :retired_end(wire, site) => has_retired_end(crew.laid_over(model), wire, site)
     :loop(path) | :tie(path) => is_wired_along(crew.laid_over(model), path)
     :stranded(broken) => crew.strands(model, broken.sites[0])
@@ -279,10 +340,10 @@ fn World.would_have(self, crew: Crew, problem: Problem, version: Int) -> Bool {
 }
 
 // The commit that's named is the one since which the plan has had that problem. None is named if
-// the plan has that problem alone.
+// the plan has that problem on its snapshot, unless it's a clash.
 fn World.expect_culprit(self, crew: Crew, refusal: Refusal) {
   snapshot = crew.transaction.snapshot
-  if @would_have(crew, refusal.problem, snapshot) {
+  if trouble_of(refusal.problem) != :clash and @would_have(crew, refusal.problem, snapshot) {
     expect refusal.culprit is none
     return
   }
@@ -295,10 +356,16 @@ fn World.expect_culprit(self, crew: Crew, refusal: Refusal) {
 // Checks and commits a plan, and returns every kind of problem that the model finds with it.
 fn World.commit(edit self, crew: Crew) -> List<Trouble> {
   own_problem = @engine.check(crew.transaction)
-  expect (own_problem is none) == crew.own.is_valid()
+  if crew.carried_sites.is_empty() and crew.carried_wires.is_empty() {
+    expect (own_problem is none) == crew.own.is_valid()
+  } else {
+    expect (own_problem is none) == @troubles(crew, crew.transaction.snapshot).is_empty()
+  }
+
   if own_problem is some(problem) {
     expect trouble_of(problem) == @troubles(crew, crew.transaction.snapshot).first()
-    expect_real(problem, crew.own)
+    expect @would_have(crew, problem, crew.transaction.snapshot)
+    if trouble_of(problem) != :clash { expect_real(problem, crew.own) }
   }
 
   head = copy @versions[@versions.size - 1]
@@ -327,6 +394,18 @@ fn World.commit(edit self, crew: Crew) -> List<Trouble> {
 }
 
 fn World.race_one_crew(edit self) { _ = @commit(@random_crew()) }
+
+// A crew refreshes up to three times, and may edit after each, while other crews commit.
+fn World.race_a_refreshing_crew(edit self) -> List<Trouble> {
+  var crew = @random_crew()
+  for _ in 0..=@rng.below(3) {
+    @refresh(edit crew)
+    if @rng.below(2) == 0 { @make_random_edits(edit crew) }
+    for _ in 0..@rng.below(3) { @race_one_crew() }
+  }
+
+  @commit(crew)
+}
 
 fn World.expect_every_version(edit self) {
   expect @engine.history.latest() == @versions.size - 1
@@ -359,6 +438,23 @@ test "crews that also change sites get the model's answers" (seed: u32) {
   var world = World(seed, changes_sites: true)
   for _ in 0..100 { world.race_one_crew() }
   world.expect_every_version()
+}
+
+test "crews that refresh get the model's answers" (seed: u32, changes_sites: Bool) {
+  var world = World(seed, changes_sites)
+  for _ in 0..30 { _ = world.race_a_refreshing_crew() }
+  world.expect_every_version()
+}
+
+test "crews that refresh meet every kind of problem, and also commit" {
+  set_time_limit(120s)
+  var met = Set<Trouble?>()
+  for seed in 0..100 {
+    var world = World(u32(seed), changes_sites: true)
+    for _ in 0..60 { met.add(world.race_a_refreshing_crew().first()) }
+  }
+
+  expect met.size == Trouble.all.size + 1
 }
 
 test "races that change sites meet every kind of collision over them" {
@@ -438,4 +534,21 @@ test "a plan with several problems is told the first" {
   }
 
   expect met.size == 15  // That's every pair of the six kinds.
+}
+
+test "a refresh just before a commit doesn't change what becomes of any of those plans" {
+  set_time_limit(120s)
+  var start = World(0), builder = start.begin(1)
+  for (a, b, capacity) in first_wires { start.toggle(edit builder, a, b, capacity) }
+  expect start.commit(builder).is_empty()
+  for first in 0..4 << edits.size {
+    var after_first = copy start
+    if not after_first.commit(start.crew_with(first)).is_empty() { continue }
+    for second in 0..4 << edits.size {
+      var plain = copy after_first, refreshed = copy after_first, crew = start.crew_with(second)
+      troubles = plain.commit(crew)
+      refreshed.refresh(edit crew)
+      expect refreshed.commit(crew) == troubles and refreshed.versions == plain.versions
+    }
+  }
 }
