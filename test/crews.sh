@@ -17,3 +17,15 @@ wait
 "$PROGRAM" show map > shown
 grep -qx 'version 301' shown
 grep -qx 'wire T - P carries 300 of 300' shown
+
+# They race again, to set one home's load from the same version, and each refreshes before it commits.
+home=$(awk '$1 == "wire" && $2 == "P" { print $4; exit }' shown)
+for crew in a b c d e f g h; do
+  printf '%s\n' "$crew begin at 301" "$crew load $home 0" "$crew refresh" "$crew commit" |
+    "$PROGRAM" run map > "$crew.out" &
+done
+wait
+
+[ "$(cat ./*.out | grep -c ': refreshed to version 30[12]$')" = 8 ]
+[ "$(cat ./*.out | grep -c ': committed version 302')" = 1 ]
+[ "$(cat ./*.out | grep -c ": refused: site $home has been changed since the snapshot$")" = 7 ]

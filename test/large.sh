@@ -99,3 +99,24 @@ timeout 20 "$PROGRAM" run map plans > out
 [ "$("$PROGRAM" log map | grep -c 'is retired$')" = 100000 ]
 [ "$("$PROGRAM" show map | grep -c '^pole')" = 50000 ]
 [ "$("$PROGRAM" show map --at 1004 | grep -c '^pole')" = 150000 ]
+
+# A plan on version 1 moves every street's homes to their transformer, and is refreshed past all that
+# to the newest. It's refreshed again after each of 100 commits, and 10,000 times with nothing newer.
+awk 'BEGIN {
+  print "h begin at 1"
+  for (street = 0; street < 1000; street++) {
+    for (n = 0; n < 49; n++) {
+      print "h remove P" street "." n, "H" street "." n; print "h add T" street, "H" street "." n, 2
+    }
+  }
+
+  print "h refresh"
+  for (n = 0; n < 100; n++) { print "i begin"; print "i pole I" n; print "i commit"; print "h refresh" }
+  for (n = 0; n < 10000; n++) print "h refresh"
+  print "h check"; print "h commit"
+}' > plans
+timeout 40 "$PROGRAM" run map plans > out
+[ "$(grep -c '^h: refreshed to version 1105$' out)" = 10001 ]
+grep -qx 'h: sound on its snapshot' out
+[ "$("$PROGRAM" log map | grep -cx 'version 1106 by h, planned on version 1105')" = 1 ]
+[ "$("$PROGRAM" show map | grep -c '^wire T[0-9]* - H')" = 49000 ]
