@@ -49,6 +49,11 @@ pub fn Plan.new(history: History, transaction: Transaction) -> Plan {
 
   for at in 0..transaction.wires.size {
     invariant if is_clear { makes_edits(plan.change.wires, edits[..at], sites) }
+    invariant every id, site in history.sites {
+      if is_clear and any made in edits[..at] { touches(made, site.name) } {
+        any wire, _ in plan.change.wires { wire.low == id or wire.high == id }
+      }
+    }
 
     (ends, capacity) = (transaction.wires.key_at(at), transaction.wires.value_at(at).value)
     ids = [id_of(history, new_ids, ends.a), id_of(history, new_ids, ends.b)]

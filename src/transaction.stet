@@ -145,6 +145,17 @@ pub fn Transaction.kept_homes(self, history: History) -> Set<SiteId> {
     every id: SiteId { result.has(id) == @keeps_home(history, id) }
   }
 
+  claim every id in result { is_home_at_an_edit(history, @edits(), id, false) }
+
+  proof if @snapshot <= history.commits.size {
+    prove every id, site in history.sites {
+      @sees_a_wire_at(history, site.name)
+        == (has_seen_neighbor(self, history, site) or is_at_an_edit(@edits(), site.name, true))
+    } by {
+      sees_only_new_wires_and_neighbors(self, history, id)
+    }
+  }
+
   var homes = @homes_with_edit(history, is_there: false)
   if homes.is_empty() { return homes }
   with_new_wire = @homes_with_edit(history, is_there: true)
@@ -165,8 +176,18 @@ pub fn Transaction.retires(self, name: Str) -> Bool {
 
 // The homes at which an edit leaves a wire, or else those at which one removes a wire.
 fn Transaction.homes_with_edit(self, history: History, is_there: Bool) -> Set<SiteId> {
+  spec edits = @edits()
+  claim every id: SiteId {
+    result.has(id) == is_home_at_an_edit(history, edits, id, is_there)
+  }
+
   var homes = Set<SiteId>()
-  for ends, planned in @wires {
+  for at in 0..@wires.size {
+    invariant every id: SiteId {
+      homes.has(id) == is_home_at_an_edit(history, edits[..at], id, is_there)
+    }
+
+    (ends, planned) = (@wires.key_at(at), @wires.value_at(at))
     if (planned.value is not none) != is_there { continue }
     if home_named(history, ends.a) is some(id) { homes.add(id) }
     if home_named(history, ends.b) is some(id) { homes.add(id) }

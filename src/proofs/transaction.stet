@@ -38,6 +38,19 @@ pub proof fn sites_are_added(transaction: Transaction, before: History, after: H
   claim transaction.has_its_sites_in(after)
 }
 
+// Whether one of some edits leaves a wire at a site, or else whether one removes a wire there.
+spec fn is_at_an_edit(edits: [WireEdit], name: Str, is_there: Bool) -> Bool {
+  any made in edits {
+    (made.capacity is not none) == is_there and touches(made, name)
+  }
+}
+
+spec fn is_home_at_an_edit(history: History, edits: [WireEdit], id: Int, is_there: Bool) -> Bool {
+  history.sites.get(id) is some(site)
+    and site.added_as is :home(_)
+    and is_at_an_edit(edits, site.name, is_there)
+}
+
 spec fn has_seen_neighbor(transaction: Transaction, history: History, site: SiteRecord) -> Bool {
   any neighbor in site.neighbors {
     history.sites.get(neighbor) is some(other)
