@@ -177,6 +177,33 @@ pub spec fn has_wire_clash(history: History, transaction: Transaction) -> Bool {
   }
 }
 
+// A refresh never lets a crew overwrite a change: what clashed before it still does.
+pub proof fn a_refresh_forgives_no_clash(
+  before: Transaction,
+  after: Transaction,
+  history: History,
+) {
+  require after.is_refresh_of(before, history)
+  claim has_wire_clash(history, after) == has_wire_clash(history, before)
+  claim has_change_clash(history, after) == has_change_clash(history, before)
+
+  // Gaps aren't sites, and a refresh drops them. No script can name a site as a gap is named.
+  claim if every name, kind in before.sites {
+    kind is not :retired or history.id_of(name) is none
+  } {
+    after.has_site_clash(history) == before.has_site_clash(history)
+  }
+}
+
+// A plan that has stayed on its first snapshot clashes with just the commits since that, and keeps
+// no home that it can't see a wire at.
+pub proof fn an_unrefreshed_plan_is_judged_by_its_snapshot(transaction: Transaction) {
+  require not transaction.has_moved()
+  claim every _, planned in transaction.wires { planned.made_on == transaction.snapshot }
+  claim every _, planned in transaction.changed_sites { planned.made_on == transaction.snapshot }
+  claim transaction.kept_at_refresh.is_empty()
+}
+
 // Whether a commit after one version, and up to another, changed a wire.
 spec fn was_changed(history: History, ends: Ends, after: Version, through: Int) -> Bool {
   any at in after..min(through, history.commits.size) {

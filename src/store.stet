@@ -67,7 +67,7 @@ pub fn Store.begin(edit self, crew: Str, snapshot: Version? = none) -> Transacti
 
 // Moves a transaction to the newest version, whichever run committed it.
 pub fn Store.refresh(edit self, edit transaction: Transaction) {
-  claim if succeeds { transaction.snapshot == @engine.history.latest() }
+  claim if succeeds { transaction.is_refresh_of(old transaction, @engine.history) }
 
   // It commits nothing, and adds nothing to the log.
   claim Engine.commit never called

@@ -34,6 +34,7 @@ pub type Mistake =
 pub type Transaction {
   pub readonly crew: Text,
   pub readonly snapshot: Version,
+  began_on: ProofOnly<Version>,
   // The new sites, in the order that they were added. An entry that's retired is only a gap.
   pub readonly sites: Map<Text, Kind> = Map(),
   // Only sites and wires that the crew made differ from its snapshot, so an edit that was undone
@@ -47,20 +48,26 @@ pub type Transaction {
   // doesn't have to search the whole plan. It's only kept once the crew has come to retire a site.
   wires_gained: Map<Text, Int>? = none,
 }
+  claim @began_on <= @snapshot
+  claim every _, planned in @changed_sites { @began_on <= planned.made_on <= @snapshot }
+  claim every _, planned in @wires { @began_on <= planned.made_on <= @snapshot }
+  claim @began_on < @snapshot or @kept_at_refresh.is_empty()
 
 pub fn Ends.new(a: Str, b: Str) -> Ends {
   if a < b { Ends { a, b } } else { Ends { a: b, b: a } }
 }
 
 pub fn Transaction.new(crew: Str, snapshot: Version) -> Transaction {
-  Transaction { crew, snapshot }
+  claim not result.has_moved()
+
+  Transaction { crew, snapshot, began_on: proof_only(snapshot) }
 }
 
 // Moves the snapshot to the newest version. Each edit stays as it is, with the version that it was
 // made on, so a clash is still a clash.
 pub fn Transaction.refresh(edit self, history: History) {
-  claim @snapshot == history.latest(), @crew == old @crew
-  claim identical(@wires, old @wires), identical(@changed_sites, old @changed_sites)
+  require @snapshot <= history.latest()
+  claim @is_refresh_of(old self, history)
 
   if @snapshot == history.latest() { return }
   @kept_at_refresh = Set.of(@kept_homes(history).map(id => copy history.sites[id].name))
@@ -323,6 +330,30 @@ fn Transaction.count_wires(edit self, history: History, name: Str) -> Int {
 }
 
 // The rest is only for claims.
+
+// Whether a refresh has changed the snapshot.
+pub spec fn Transaction.has_moved(self) -> Bool { @began_on != @snapshot }
+
+// Whether this is the same plan on the newest version.
+pub spec fn Transaction.is_refresh_of(self, before: Transaction, history: History) -> Bool {
+  @snapshot == history.commits.size
+    and @crew == before.crew
+    and identical(@wires, before.wires)
+    and identical(@changed_sites, before.changed_sites)
+    and (every name, kind in @sites { before.sites.get(name) == kind })
+    // A new site is still in the plan, unless the snapshot has that very site, never changed.
+    and (every name, kind in before.sites {
+      kind is :retired
+        or @sites.get(name) == kind
+        or (history.id_of(name) is some(id)
+          and history.sites[id].added_as == kind
+          and every commit in history.commits { not changes_site(commit, name) })
+    })
+    // A home that the crew meant to keep supplied is still kept.
+    and every id in 0..history.sites.size {
+      if before.keeps_home(history, id) { @keeps_home(history, id) }
+    }
+}
 
 // Whether one wire has been set, and nothing else. It's an edit just if it differs from the
 // snapshot.
