@@ -41,6 +41,7 @@ crews' lines may be interleaved. Any number of runs can share a store.
 | `CREW retire SITE` | Takes a site that has no wires off the map. Its name can't be used again |
 | `CREW add SITE SITE CAPACITY` | Adds a wire |
 | `CREW remove SITE SITE` | Removes a wire. To change its capacity, remove it and add it again |
+| `CREW refresh` | Moves the snapshot to the newest version, and keeps the crew's edits over it |
 | `CREW check` | Says whether the plan is sound on its own snapshot |
 | `CREW commit`, `CREW abort` | Ends the transaction |
 
@@ -51,6 +52,14 @@ If two crews change the same wire or the same site, the first to commit wins. Wi
 change it, so one crew may raise a home's load while another moves it. A plan is also refused if it
 would overload a transformer, or leave a wire at a retired site. A snapshot, and `--at`, have the
 sites, loads and ratings of their own version.
+
+A plan that has been open a while can `refresh`, `check` and mend what it finds, before it commits. The
+refresh itself reports no fault, and `log` gives its version as the one that the commit was planned on.
+It doesn't undo what the other crews' commits mean for the plan:
+- If one has changed a wire or a site that the plan had already changed, `check` says so, and a commit
+  is still refused. To settle that, set it just as the new snapshot has it (see `show`), and then
+  change it afresh if you still want to.
+- If the plan took one of a home's wires and they've taken the rest, the home is stranded.
 
 | Exit code | Meaning |
 |-|-|
@@ -68,14 +77,15 @@ or exits with 3 may have stored a commit that it didn't report, so look at `log`
 
 `init` refuses a folder that already has either name. Copy the two files together: without `synced`,
 damage to the end of the log passes for a torn commit. A power cut can also leave `synced` behind the
-log, until the next `begin` or `commit` renews it.
+log, until the next `begin`, `refresh` or `commit` renews it.
 
 A store from before sites could change opens as it is. Once a commit has changed a load, set a rating
 or retired a site, builds from that time report the store as damaged, and leave it alone.
 
 Each run reads the whole log into memory, which takes about 0.3 s and 200 MB for 200,000 sites.
 Finding the commit behind a refusal takes time in proportion to the plan's supply paths, plus what has
-changed since its snapshot.
+changed since its snapshot. A refresh to a newer version goes through the plan once, which takes about
+0.05 s for 100,000 edits.
 
 ## How far it's been checked
 
@@ -88,16 +98,23 @@ src/committed.stet says what a list of commits means. The main ones are on `Engi
   are no loops. The loads of the homes whose paths use a wire add up to no more than its capacity,
   and those that a transformer supplies to no more than its rating. No wire ends at a retired site.
   All of that is by the loads, ratings and retirements committed up to that version.
-- A plan is accepted whenever the combined network is valid and it has no clash. It clashes if a newer
-  commit has changed a wire or a site that it changes, or if a site that it adds was added otherwise
-  by another commit, or changed since. The one exception is a home from which the crew took a wire
-  while leaving it another, if the combined network leaves it none. No other plan is accepted. So
-  rechecking just the affected paths gives the whole network's verdict.
+- A plan is accepted whenever the combined network is valid and it has no clash. It clashes if a wire
+  or a site that it changes has been changed since the snapshot that the edit was made on, or if a site
+  that it adds was added otherwise by another commit, or changed since. The one exception is a home
+  from which the crew took a wire while leaving it another, now or before a refresh, if the combined
+  network leaves it none and the crew doesn't retire it. No other plan is accepted. So rechecking
+  just the affected paths gives the whole network's verdict.
 - The map that a commit is judged against, and any version that's read for `show` or `path`, has just
   the wires, capacities, loads, ratings and retirements that were committed.
 - A crew sees the wires of its snapshot and its own edits, and no others. Adding or removing a wire
   changes that one wire of its plan.
-- No commit takes a home's last wire, unless the crew's own plan left it none.
+- No commit takes a home's last wire, unless the crew's own plan left it none or retires it.
+- A refresh commits nothing and adds no line to the log. It moves the snapshot to the newest version,
+  and keeps each of the plan's edits, with the version that it was made on. A new site only leaves the
+  plan if the new snapshot has that very site, never changed. A wire or a changed site that clashed
+  still does, and a home that the plan was leaving a wire still may not lose its last.
+- In a plan whose snapshot has never moved, every edit clashes from that snapshot on, and no home is
+  kept that the crew can't see a wire at. So the verdicts above are those from before `refresh`.
 - A refused commit leaves the map and its history in memory as they were, and adds no line to the log.
 - The store only answers that a commit is made after it has added one line and synced it. That
   line passes its checksum, and holds this crew's commit under the version that's reported.
@@ -107,8 +124,10 @@ src/committed.stet says what a list of commits means. The main ones are on `Engi
   tested, and the store can still fail to save one if a file can't be read or written.
 - They begin with a crew's plan, on a version that exists, and end with the store's answer. Turning a
   script into that plan is only tested: which crew a line belongs to, which version `begin` gives,
-  the sites that it adds, changes or retires, and which edits are mistakes. So are `check` and
-  printing. That a retired site never comes back rests on those mistakes, so it's only tested too.
+  the sites that it adds, changes or retires, which edits are mistakes, and that a refresh goes to
+  that crew's plan alone. So are `check`, printing, settling a site's clash, and that a taken name
+  still clashes after a refresh (the proof assumes that names have no spaces). That a retired site
+  never comes back rests on those mistakes, so it's only tested too.
 - They're about the commits that a run has taken in. That those are the ones in the log, whatever
   crashes and other runs have done, is only tested.
 
@@ -117,15 +136,16 @@ a second time, and the program stops if that fails. The proof that every map in 
 rests on this check.
 
 **Only tested:**
-- Against a slow model, with random crews racing to change wires and sites: what `check` says; that
-  a refusal names a real fault; that of several problems it's the first in NOTES.md's order; and
-  that the commit which it names is exactly the one that NOTES.md says. A small map tries each pair
-  of kinds of problem.
+- Against a slow model, with random crews racing to change wires and sites, and refreshing: what
+  `check` says; that a refusal names a real fault; that of several problems it's the first in
+  NOTES.md's order; and that the commit which it names is exactly the one that NOTES.md says. A small
+  map tries each pair of kinds of problem, and that a refresh just before a commit doesn't change its
+  verdict.
 - By simulation: kills, power cuts and disk failures during a commit, that no reported commit is
   lost to them, and two runs at once.
 - By examples: which sites a snapshot has, which old path is shown for a stranded home, reading the
   log, an old store, damage, a killed run's unsynced commit, scripts, and what's printed.
-- At scale: eight processes at once, a map of 200,000 sites, a plan that retires 200,000, and
-  refusals of plans that are 20,000 commits behind.
+- At scale: eight processes at once, a map of 200,000 sites, a plan that retires 200,000, one of
+  98,000 edits that's refreshed 10,000 times, and refusals of plans that are 20,000 commits behind.
 
 NOTES.md has the choices that were made where the spec is silent.
