@@ -123,7 +123,7 @@ pub fn Transaction.remove_wire(edit self, history: History, ends: Ends) {
   claim if succeeds { @has_set(old self, history, ends, none) }
 
   // After a refresh, the crew may see a wire at a retired site, and has to be able to remove it.
-  if @capacity(history, ends) is none {
+  if ends.a == ends.b or @capacity(history, ends) is none {
     @check_ends(history, ends)
     fail Mistake.no_such_wire(ends)
   }

@@ -70,6 +70,7 @@ test "edits that make no sense on the snapshot are mistakes" {
   expect ann.set_load(history, "P", 1) fails :not_a_home("P")
   expect ann.set_rating(history, "H", none) fails :not_a_transformer("H")
   expect ann.add_wire(history, Ends("P", "P"), 1) fails :wire_to_itself("P")
+  expect ann.remove_wire(history, Ends("P", "P")) fails :wire_to_itself("P")
   expect ann.add_wire(history, Ends("P", "T"), 1) fails :wire_exists(_)
   expect ann.remove_wire(history, Ends("H", "P")) fails :no_such_wire(_)
   expect ann.remove_wire(history, Ends("A", "P")) fails :no_such_site("A")
