@@ -13,7 +13,7 @@ import ./history {
 }
 import ./network { Amount, Kind, Network, SiteId, Wire, wire_between }
 import ./survey { Change, Fault, Survey }
-import ./transaction { Transaction, still_new }
+import ./transaction { Transaction, lists_ends, still_new }
 
 pub data Plan {
   change: Change = Change {},
@@ -37,7 +37,6 @@ pub fn Plan.new(history: History, transaction: Transaction) -> Plan {
 
   claim every home in result.kept_homes {
     any wire, _ in result.change.wires { wire.low == home or wire.high == home }
-      or transaction.has_site_clash(history)
   }
 
   var plan = Plan {}
@@ -47,20 +46,25 @@ pub fn Plan.new(history: History, transaction: Transaction) -> Plan {
   spec edits = transaction.edits()
   spec is_clear = not transaction.has_site_clash(history)
 
+  var with_new_wire = Set<SiteId>(), with_lost_wire = Set<SiteId>()
   for at in 0..transaction.wires.size {
     invariant if is_clear { makes_edits(plan.change.wires, edits[..at], sites) }
-    invariant every id, site in history.sites {
-      if is_clear and any made in edits[..at] { touches(made, site.name) } {
-        any wire, _ in plan.change.wires { wire.low == id or wire.high == id }
-      }
+    invariant if is_clear {
+      lists_ends(with_lost_wire, history, edits[..at], false)
+        and lists_ends(with_new_wire, history, edits[..at], true)
+    }
+
+    invariant every id in with_lost_wire {
+      any wire, _ in plan.change.wires { wire.low == id or wire.high == id }
     }
 
     (ends, capacity) = (transaction.wires.key_at(at), transaction.wires.value_at(at).value)
     ids = [id_of(history, new_ids, ends.a), id_of(history, new_ids, ends.b)]
     plan.change.wires[Wire.between(ids[0], ids[1])] = capacity
+    if capacity is none { with_lost_wire.extend(ids) } else { with_new_wire.extend(ids) }
   }
 
-  plan.kept_homes = transaction.kept_homes(history)
+  plan.kept_homes = transaction.kept_homes(history, with_lost_wire, with_new_wire)
   plan
 }
 

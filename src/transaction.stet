@@ -70,7 +70,9 @@ pub fn Transaction.refresh(edit self, history: History) {
   claim @is_refresh_of(old self, history)
 
   if @snapshot == history.latest() { return }
-  @kept_at_refresh = Set.of(@kept_homes(history).map(id => copy history.sites[id].name))
+  with_lost_wire = @edited_ends(history, is_there: false)
+  kept = @kept_homes(history, with_lost_wire, @edited_ends(history, is_there: true))
+  @kept_at_refresh = Set.of(kept.map(id => copy history.sites[id].name))
   @snapshot = history.latest()
   @wires_gained = none
 
@@ -146,13 +148,21 @@ pub fn Transaction.capacity(self, history: History, ends: Ends) -> Amount? {
   if @wires.get(ends) is some(planned) { planned.value } else { @snapshot_capacity(history, ends) }
 }
 
-// Returns the homes from which the crew took a wire, while leaving them another.
-pub fn Transaction.kept_homes(self, history: History) -> Set<SiteId> {
-  claim if @snapshot <= history.commits.size {
+// Returns the homes from which the crew took a wire, while leaving them another, given the sites at
+// which its edits remove a wire and those at which they leave one.
+pub fn Transaction.kept_homes(
+  self,
+  history: History,
+  with_lost_wire: Set<SiteId>,
+  with_new_wire: Set<SiteId>,
+) -> Set<SiteId> {
+  claim if @snapshot <= history.commits.size
+      and lists_ends(with_lost_wire, history, @edits(), false)
+      and lists_ends(with_new_wire, history, @edits(), true) {
     every id: SiteId { result.has(id) == @keeps_home(history, id) }
   }
 
-  claim every id in result { is_home_at_an_edit(history, @edits(), id, false) }
+  claim every id in result { with_lost_wire.has(id) }
 
   proof if @snapshot <= history.commits.size {
     prove every id, site in history.sites {
@@ -163,49 +173,39 @@ pub fn Transaction.kept_homes(self, history: History) -> Set<SiteId> {
     }
   }
 
-  var homes = @homes_with_edit(history, is_there: false)
-  if homes.is_empty() { return homes }
-  with_new_wire = @homes_with_edit(history, is_there: true)
-  homes.retain(id => {
+  var kept = copy with_lost_wire
+  kept.retain(id => {
     site = history.sites[id]
-    not @retires(site.name)
+    site.added_as is :home(_)
+      and not @retires(site.name)
       and (with_new_wire.has(id)
         or @kept_at_refresh.has(site.name)
         or sees_a_neighbor(self, history, site))
   })
 
-  homes
+  kept
 }
 
 pub fn Transaction.retires(self, name: Str) -> Bool {
   @changed_sites.get(name)?.value is some(:retired)
 }
 
-// The homes at which an edit leaves a wire, or else those at which one removes a wire.
-fn Transaction.homes_with_edit(self, history: History, is_there: Bool) -> Set<SiteId> {
+// The history's sites at which an edit leaves a wire, or else those at which one removes a wire.
+fn Transaction.edited_ends(self, history: History, is_there: Bool) -> Set<SiteId> {
   spec edits = @edits()
-  claim every id: SiteId {
-    result.has(id) == is_home_at_an_edit(history, edits, id, is_there)
-  }
+  claim lists_ends(result, history, edits, is_there)
 
-  var homes = Set<SiteId>()
+  var ids = Set<SiteId>()
   for at in 0..@wires.size {
-    invariant every id: SiteId {
-      homes.has(id) == is_home_at_an_edit(history, edits[..at], id, is_there)
-    }
+    invariant lists_ends(ids, history, edits[..at], is_there)
 
     (ends, planned) = (@wires.key_at(at), @wires.value_at(at))
     if (planned.value is not none) != is_there { continue }
-    if home_named(history, ends.a) is some(id) { homes.add(id) }
-    if home_named(history, ends.b) is some(id) { homes.add(id) }
+    if history.id_at(ends.a, history.latest()) is some(id) { ids.add(id) }
+    if history.id_at(ends.b, history.latest()) is some(id) { ids.add(id) }
   }
 
-  homes
-}
-
-fn home_named(history: History, name: Str) -> SiteId? {
-  id = try history.id_at(name, history.latest())
-  if history.sites[id].added_as is :home(_) { id } else { none }
+  ids
 }
 
 fn sees_a_neighbor(transaction: Transaction, history: History, site: SiteRecord) -> Bool {

@@ -45,10 +45,14 @@ spec fn is_at_an_edit(edits: [WireEdit], name: Str, is_there: Bool) -> Bool {
   }
 }
 
-spec fn is_home_at_an_edit(history: History, edits: [WireEdit], id: Int, is_there: Bool) -> Bool {
-  history.sites.get(id) is some(site)
-    and site.added_as is :home(_)
-    and is_at_an_edit(edits, site.name, is_there)
+// Of the history's sites, the set has just those.
+pub spec fn lists_ends(
+  ids: Set<SiteId>,
+  history: History,
+  edits: [WireEdit],
+  is_there: Bool,
+) -> Bool {
+  every id, site in history.sites { ids.has(id) == is_at_an_edit(edits, site.name, is_there) }
 }
 
 spec fn has_seen_neighbor(transaction: Transaction, history: History, site: SiteRecord) -> Bool {
