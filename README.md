@@ -55,11 +55,11 @@ sites, loads and ratings of their own version.
 
 A plan that has been open a while can `refresh`, `check` and mend what it finds, before it commits. The
 refresh itself reports no fault, and `log` gives its version as the one that the commit was planned on.
-It doesn't undo what the other crews' commits mean for the plan:
-- If one has changed a wire or a site that the plan had already changed, `check` says so, and a commit
-  is still refused. To settle that, set it just as the new snapshot has it (see `show`), and then
-  change it afresh if you still want to.
-- If the plan took one of a home's wires and they've taken the rest, the home is stranded.
+A refresh doesn't clear these two collisions:
+- If another crew has changed a wire or a site that the plan had already changed, `check` says so, and
+  a commit is still refused. To settle that, set it just as the new snapshot has it (see `show`), and
+  then change it afresh if you still want to. A retirement that clashes can't be settled.
+- If the plan took one of a home's wires and others have taken the rest, the home is stranded.
 
 | Exit code | Meaning |
 |-|-|
