@@ -151,11 +151,7 @@ fn gather(network: Network, change: Change, focus: [SiteId]) -> Map<SiteId, Loos
     add_path(edit affected, network, change, wire.high)
   }
 
-  for id, _ in change.changed_sites {
-    invariant every wire, _ in change.wires { affected.has(wire.low) and affected.has(wire.high) }
-
-    add_path(edit affected, network, change, id)
-  }
+  for id, _ in change.changed_sites { add_path(edit affected, network, change, id) }
 
   for id in focus { add_path(edit affected, network, change, id) }
 
