@@ -98,23 +98,26 @@ src/committed.stet says what a list of commits means. The main ones are on `Engi
   are no loops. The loads of the homes whose paths use a wire add up to no more than its capacity,
   and those that a transformer supplies to no more than its rating. No wire ends at a retired site.
   All of that is by the loads, ratings and retirements committed up to that version.
-- A plan is accepted whenever the combined network is valid and it has no clash. It clashes if a wire
-  or a site that it changes has been changed since the snapshot that the edit was made on, or if a site
-  that it adds was added otherwise by another commit, or changed since. The one exception is a home
-  from which the crew took a wire while leaving it another, now or before a refresh, if the combined
-  network leaves it none and the crew doesn't retire it. No other plan is accepted. So rechecking
-  just the affected paths gives the whole network's verdict.
+- A plan is accepted if the combined network is valid, the plan has no clash, and every home that it
+  keeps still has a wire. No other plan is accepted. So rechecking just the affected paths gives the
+  whole network's verdict.
+  - A plan *clashes* if another commit has changed one of the same wires or sites, since the snapshot
+    that the crew made that edit on. It also clashes if it adds a site that another commit has added
+    differently, or has changed.
+  - A plan *keeps* a home if it takes one of the home's wires, leaves it another, and doesn't retire
+    it. The home is still kept if a refresh then shows that others have taken the rest.
 - The map that a commit is judged against, and any version that's read for `show` or `path`, has just
   the wires, capacities, loads, ratings and retirements that were committed.
 - A crew sees the wires of its snapshot and its own edits, and no others. Adding or removing a wire
   changes that one wire of its plan.
 - No commit takes a home's last wire, unless the crew's own plan left it none or retires it.
-- A refresh commits nothing and adds no line to the log. It moves the snapshot to the newest version,
-  and keeps each of the plan's edits, with the version that it was made on. A new site only leaves the
-  plan if the new snapshot has that very site, never changed. A wire or a changed site that clashed
-  still does, and a home that the plan was leaving a wire still may not lose its last.
-- In a plan whose snapshot has never moved, every edit clashes from that snapshot on, and no home is
-  kept that the crew can't see a wire at. So the verdicts above are those from before `refresh`.
+- A refresh commits nothing and adds no line to the log. It moves the snapshot to the newest version.
+- A refresh loses no edit. A new site only leaves the plan if the new snapshot has that very site,
+  never changed.
+- After a refresh, a wire or a changed site that clashed still does, and a home that was kept still
+  is. That a home which the crew disconnects on purpose doesn't become a kept one is only tested.
+- A plan that's never refreshed clashes only with commits since its one snapshot, and keeps only
+  homes at which the crew can see a wire.
 - A refused commit leaves the map and its history in memory as they were, and adds no line to the log.
 - The store only answers that a commit is made after it has added one line and synced it. That
   line passes its checksum, and holds this crew's commit under the version that's reported.
@@ -124,10 +127,11 @@ src/committed.stet says what a list of commits means. The main ones are on `Engi
   tested, and the store can still fail to save one if a file can't be read or written.
 - They begin with a crew's plan, on a version that exists, and end with the store's answer. Turning a
   script into that plan is only tested: which crew a line belongs to, which version `begin` gives,
-  the sites that it adds, changes or retires, which edits are mistakes, and that a refresh goes to
-  that crew's plan alone. So are `check`, printing, settling a site's clash, and that a taken name
-  still clashes after a refresh (the proof assumes that names have no spaces). That a retired site
-  never comes back rests on those mistakes, so it's only tested too.
+  and which edits are mistakes. So is adding, changing or retiring a site in a plan, including which
+  snapshot that edit counts as made on, and that a retired site never comes back.
+- `check` and printing are only tested. So is that a refresh leaves other crews' plans alone, that a
+  new site whose name was taken still clashes after one, and settling a site's clash.
+- Nothing proves that a crew can always settle a clash, and REVIEWS.md has one that it can't.
 - They're about the commits that a run has taken in. That those are the ones in the log, whatever
   crashes and other runs have done, is only tested.
 
