@@ -726,3 +726,16 @@ test "a clash outlasts a refresh, until the crew settles it" with scenarios {
     expect run_lines(lines) == CommandResult { exit_code: 1, stdout }
   })
 }
+
+test "a carriage return can't hide a line" with scenarios {
+  with_hillside(() => {
+    message = "the line goes on after a carriage return"
+    expect run_lines("# new pole\ra begin\ra pole Z\ra commit\r") == failure(2, "line 1: {message}")
+    expect run_lines("a begin\r\n# new pole\ra pole Z\r\na commit\r\n")
+      == CommandResult { ..failure(2, "line 2: {message}"), stdout: "a: began on version 1\n" }
+
+    stdout = "a: began on version 1\na: committed version 2 (0 sites rechecked)\n"
+    expect run_lines("# new pole\r\na begin\r\r\na pole Z\r \na commit\r")
+      == CommandResult { stdout }
+  })
+}
