@@ -40,3 +40,22 @@ test "a load, a rating or a capacity is a whole number" {
 test "no line makes the parser panic" (verb: Verb, rest: List<u8>) {
   _ = complaint(concat(["ann {verb.name} ", rest]))
 }
+
+table Piece | text: Str {
+  step      | "ann commit"
+  comment   | " # done"
+  space     | " "
+  tab       | "\t"
+  cr        | "\r"
+}
+
+test "of what an editor shows as several lines, none is skipped" (pieces: List<Piece>) {
+  line = pieces.map(piece => copy piece.text).join("")
+  shown = line.split('\r').list()
+  if shown[1..].all(later => later.is_blank()) {
+    expect complaint(line) == complaint(shown[0])
+    if complaint(line) == "none" { expect parse(line) == parse(shown[0]) }
+  } else {
+    expect complaint(line).contains("carriage return")
+  }
+}
