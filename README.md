@@ -46,7 +46,8 @@ crews' lines may be interleaved. Any number of runs can share a store.
 | `CREW commit`, `CREW abort` | Ends the transaction |
 
 A name is one word, and a word that begins with `#` starts a comment. Loads, ratings and capacities
-are whole numbers from 0 to 2^63 - 1.
+are whole numbers from 0 to 2^63 - 1. Lines end in LF or CR LF. Anything but white space after a
+carriage return is a mistake, even in a comment.
 
 If two crews change the same wire or the same site, the first to commit wins. Wiring a site doesn't
 change it, so one crew may raise a home's load while another moves it. A plan is also refused if it

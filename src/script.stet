@@ -38,6 +38,11 @@ table Verb    | operands: Str {
 
 // Returns none for a line that's blank, or only a comment.
 pub fn parse(line: [u8]) -> Step? {
+  // An editor may show a new line there, which a comment would swallow.
+  if line.cut('\r') is (_, some(rest)) and not rest.trim().is_empty() {
+    fail SyntaxError { message: "the line goes on after a carriage return" }
+  }
+
   text = line.utf8() else fail SyntaxError { message: "the line isn't UTF-8" }
   var words = text.words().list()
   if words.find_where(word => word.starts_with("#")) is some(comment) { words.truncate(comment) }
