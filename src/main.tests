@@ -739,3 +739,28 @@ test "a carriage return can't hide a line" with scenarios {
       == CommandResult { stdout }
   })
 }
+
+test "an edit doesn't clear a clash that the crew hasn't been told of" with scenarios {
+  with_hillside(() => {
+    lines = "bob begin; cat begin; bob remove P2 P3; bob add P2 P3 15; cat load H2 6;"
+      + "cat remove P2 P3; cat add P2 P3 11; ann begin; ann remove P2 P3; ann load H2 5;"
+      + "ann commit; bob refresh; bob remove P2 P3; bob add P2 P3 20; bob commit; cat refresh;"
+      + "cat load H2 5; cat check; cat load H2 5; cat remove P2 P3; cat add P2 P3 11;"
+      + "cat commit"
+    stdout = """
+      bob: began on version 1
+      cat: began on version 1
+      ann: began on version 1
+      ann: committed version 2 (5 sites rechecked)
+      bob: refreshed to version 2
+      bob: refused: wire P2 - P3 has been changed since the snapshot
+        collides with version 2, committed by ann
+      cat: refreshed to version 2
+      cat: unsound on its snapshot: site H2 has been changed since the snapshot
+      cat: refused: wire P2 - P3 has been changed since the snapshot
+        collides with version 2, committed by ann
+
+      """
+    expect run_lines(lines) == CommandResult { exit_code: 1, stdout }
+  })
+}
