@@ -1,0 +1,133 @@
+// What must never happen to a crew that refreshes, whatever lines it writes. It shares a tiny map
+// with its rivals, so that they clash often. Unlike the races, these tests have no model of the
+// rules.
+import random
+import ./diagnosis { Problem }
+import ./engine { Engine, Outcome }
+import ./script { Action }
+import ./transaction { Ends, Transaction }
+
+// T feeds P and H, and H has a spur to Q.
+const first_map = "transformer T; pole P; pole Q; home H 1; add T P 5; add P H 5; add H Q 5"
+
+const wire_lines =
+  "remove P H; add P H 5; add P H 6; remove H Q; add H Q 5; add H Q 6;" + "remove T Q; add T Q 5"
+
+const site_lines = "load H 1; load H 2; load H 3; rate T none; rate T 9; retire H; retire Q"
+
+fn actions(lines: Str) -> List<Action> {
+  lines.split(';').map(line => script.parse("crew {line}")?.action else panic("no line is blank"))
+}
+
+type Corner {
+  engine: Engine,
+  crew: Transaction,
+  choices: List<Action>,
+  rng: random.Rng,
+  told: List<Problem> = [],  // What `check` has reported to the crew on its snapshot.
+}
+
+type Turn = edited(Action) | checked(Problem?) | refreshed | waited
+
+fn Corner.new(seed: u32, lines: Str) -> Corner {
+  var engine = Engine(), survey = Transaction("survey", 0)
+  for action in actions(first_map) { expect try_edit(engine, edit survey, action) }
+  expect engine.commit(survey) is :committed(1, _)
+  Corner { engine, crew: Transaction("crew", 1), choices: actions(lines), rng: random.new(seed) }
+}
+
+// Returns false if the edit is a mistake.
+fn try_edit(engine: Engine, edit crew: Transaction, action: Action) -> Bool {
+  {
+    match action {
+      :add_site(name, kind) => crew.add_site(engine.history, name, kind)
+      :set_load(name, load) => crew.set_load(engine.history, name, load)
+      :set_rating(name, rating) => crew.set_rating(engine.history, name, rating)
+      :retire(name) => crew.retire(engine.history, name)
+      :add_wire(ends, capacity) => crew.add_wire(engine.history, ends, capacity)
+      :remove_wire(ends) => crew.remove_wire(engine.history, ends)
+      else => panic("the choices are edits")
+    }
+  } catch _ {
+    return false
+  }
+
+  true
+}
+
+fn Corner.draw_edit(edit self) -> Action { @choices[@rng.below(@choices.size)] }
+
+fn Corner.let_a_rival_commit(edit self) {
+  var rival = Transaction("rival", @engine.history.latest())
+  for _ in 0..=@rng.below(8) {
+    action = @draw_edit()
+    _ = try_edit(@engine, edit rival, action)
+  }
+
+  _ = @engine.commit(rival)
+}
+
+fn Corner.check(edit self) -> Problem? {
+  problem = try @engine.check(@crew)
+  @told.push_unique(problem)
+  problem
+}
+
+fn Corner.take_turn(edit self) -> Turn {
+  match @rng.below(8) {
+    0 => {
+      @let_a_rival_commit()
+      :waited
+    }
+    1 => {
+      if @crew.snapshot < @engine.history.latest() { @told.clear() }
+      @crew.refresh(@engine.history)
+      :refreshed
+    }
+    2 => :checked(@check())
+    else => {
+      action = @draw_edit()
+      if try_edit(@engine, edit @crew, action) { :edited(action) } else { :waited }
+    }
+  }
+}
+
+// What would become of the plan, if the crew committed it now.
+fn Corner.outcome(self) -> Outcome {
+  var engine = copy @engine
+  engine.commit(@crew)
+}
+
+// The wires and changed sites at which the crew's edit hides a change that its snapshot has.
+fn Corner.clashes(self) -> List<Problem> {
+  commits = @engine.history.commits[..@crew.snapshot]
+  var found = List<Problem>()
+  for name, planned in @crew.changed_sites {
+    for commit in commits[planned.made_on..] {
+      if commit.changed_sites.any(made => made.name == name) {
+        found.push_unique(:change_clash(name))
+      }
+    }
+  }
+
+  for ends, planned in @crew.wires {
+    for commit in commits[planned.made_on..] {
+      if commit.wires.any(made => Ends(made.a, made.b) == ends) {
+        found.push_unique(:wire_clash(ends))
+      }
+    }
+  }
+
+  found
+}
+
+test "a clash stays, and the plan is refused, until check has reported it" (seed: u32) {
+  var corner = Corner(seed, "{wire_lines}; {site_lines}")
+  for _ in 0..200 {
+    unreported = corner.clashes().filter(clash => not corner.told.has(clash))
+    _ = corner.take_turn()
+    for clash in unreported {
+      expect corner.clashes().has(clash) and corner.outcome() is :refused(_)
+    }
+  }
+}
