@@ -22,6 +22,7 @@
 9. A refresh stores nothing, and changes no other crew's plan or snapshot.
 10. A refresh loses none of the crew's edits.
 11. A plan that's never refreshed is judged just as if there were no `refresh`.
+12. No edit clears a clash over a wire or a changed site until `check` has reported it.
 
 ## Other rules
 - A wire is known by its two ends, in either order, so two sites have at most one wire between them.
@@ -55,7 +56,9 @@
   that's fed through one counts as that one's.
 - A refresh never fails because of the plan. A wire that it leaves at a retired site is found by
   `check`, and can be removed.
-- After a refresh, a crew settles a clash by setting the wire or the site just as its snapshot has it,
+- `check` reports one clash at a time, and only that one can then be settled. A refresh to a newer
+  version forgets what was reported, and one that finds nothing newer doesn't.
+- A crew settles a reported clash by setting the wire or the site just as its snapshot has it,
   and may then change it afresh. Any other edit leaves the clash. It gives up a new site whose name
   was taken by removing its own wires there and retiring it. A retirement can't be taken back, so one
   that clashes can't be settled.

@@ -1,13 +1,14 @@
 // Decides commits. It keeps everything in memory, and leaves the files to the store.
-import ./committed { an_empty_commit_changes_nothing, changes, changes_site, graph_after }
+import ./committed { an_empty_commit_changes_nothing, changes_site, graph_after }
 import ./diagnosis { Problem, Refusal, diagnose, own_problem }
 import ./forest { graph_of }
 import ./graph { same_wires_make_the_same_graph }
-import ./history { Commit, History, Version, only_known_sites_are_wired }
-import ./network { Wire }
+import ./history { Commit, History, Version }
 import ./plan { Plan, fits_just_if_valid, leaves_the_same_network }
 import ./survey { Survey }
-import ./transaction { Ends, Transaction, only_kept_homes_are_at_risk, sites_are_added }
+import ./transaction {
+  Transaction, first_change, only_kept_homes_are_at_risk, sites_are_added, was_changed,
+}
 import ./view { View, newest_view_is_the_committed_network, stays_right }
 
 pub type Outcome = committed(version: Version, sites_rechecked: Size) | unchanged | refused(Refusal)
@@ -72,8 +73,15 @@ pub fn Engine.catch_up(edit self, take commits: List<Commit>) {
 }
 
 // Returns what's wrong with a transaction on its own snapshot, whatever others have done since.
-// There's only a clash there if a refresh has brought it in.
-pub fn Engine.check(edit self, transaction: Transaction) -> Problem? {
+// The crew then counts as having been told of it.
+pub fn Engine.check(edit self, edit transaction: Transaction) -> Problem? {
+  problem = try @problem_on_snapshot(transaction)
+  transaction.note_report(problem)
+  problem
+}
+
+// There's only a clash on the snapshot if a refresh has brought it in.
+fn Engine.problem_on_snapshot(edit self, transaction: Transaction) -> Problem? {
   if clash(@history, transaction, transaction.snapshot) is some(found) { return found.problem }
   @past.move_to(@history, transaction.snapshot)
   plan = Plan(@history, transaction)
@@ -204,13 +212,6 @@ pub proof fn an_unrefreshed_plan_is_judged_by_its_snapshot(transaction: Transact
   claim transaction.kept_at_refresh.is_empty()
 }
 
-// Whether a commit after one version, and up to another, changed a wire.
-spec fn was_changed(history: History, ends: Ends, after: Version, through: Int) -> Bool {
-  any at in after..min(through, history.commits.size) {
-    changes(history.commits[at], ends.a, ends.b)
-  }
-}
-
 // Finds a commit, up to version `through`, that gave a name to a different site, or changed the
 // same site or wire.
 fn clash(history: History, transaction: Transaction, through: Version) -> Refusal? {
@@ -256,17 +257,4 @@ fn change_clash(history: History, transaction: Transaction) -> (Text, Version)? 
   }
 
   first
-}
-
-fn first_change(history: History, ends: Ends, snapshot: Version) -> Version? {
-  claim (result is not none) == was_changed(history, ends, snapshot, history.commits.size)
-  claim if result is some(version) {
-    was_changed(history, ends, snapshot, version)
-      and not was_changed(history, ends, snapshot, version - 1)
-  }
-
-  proof only_known_sites_are_wired(history, ends.a, ends.b)
-  a = try history.id_at(ends.a, history.latest())
-  b = try history.id_at(ends.b, history.latest())
-  history.first_change_after(Wire.between(a, b), snapshot)
 }

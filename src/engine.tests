@@ -1,8 +1,10 @@
 import ./diagnosis { BrokenPath, Overload, Problem }
+import ./transaction { Ends }
 
 // A crew that has made these edits on a snapshot. "+A B 5" adds a wire, "-A B" removes one, and a
 // name alone adds a site: T1 is a transformer, P1 a pole, and "H1 3" a home with its load.
-// "=H1 5" sets a load, and "/T1 9" or "/T1 none" a rating. "!P4" retires a site, and "~" refreshes.
+// "=H1 5" sets a load, and "/T1 9" or "/T1 none" a rating. "!P4" retires a site, "~" refreshes, and
+// "?" checks.
 fn crew_at(engine: Engine, snapshot: Version, edits: Str) -> Transaction {
   var transaction = Transaction("crew", snapshot)
   make_edits(engine, edit transaction, edits)
@@ -21,6 +23,10 @@ fn make_edits(engine: Engine, edit transaction: Transaction, edits: Str) {
       '/' => transaction.set_rating(engine.history, name[1..], words[1].to_int())
       '!' => transaction.retire(engine.history, name[1..])
       '~' => transaction.refresh(engine.history)
+      '?' => {
+        var checker = copy engine
+        expect checker.check(edit transaction) is not none
+      }
       'T' => transaction.add_site(engine.history, name, :transformer(none))
       'H' => transaction.add_site(engine.history, name, :home(amount))
       else => transaction.add_site(engine.history, name, :pole)
@@ -184,9 +190,10 @@ test "the largest loads add up without overflow" {
 test "a check looks only at the crew's own snapshot" {
   var engine = hillside()
   _ = engine.commit(crew_at(engine, 1, "-P1 P3, +T2 P4 10, H5 1"))
-  expect engine.check(crew_at(engine, 1, "+P3 H3 5")) is none
-  expect engine.check(crew_at(engine, 1, "+P4 H3 5")) == :dead_end("H3", "P4")
-  expect engine.check(crew_at(engine, 1, "H5 6, +P2 H5 5")) == overload(["T1", "P2", "H5"], 6, 5)
+  expect engine.problem_on_snapshot(crew_at(engine, 1, "+P3 H3 5")) is none
+  expect engine.problem_on_snapshot(crew_at(engine, 1, "+P4 H3 5")) == :dead_end("H3", "P4")
+  expect engine.problem_on_snapshot(crew_at(engine, 1, "H5 6, +P2 H5 5"))
+    == overload(["T1", "P2", "H5"], 6, 5)
 }
 
 test "one crew may raise a home's load while another moves it, if the new wire can take it" {
@@ -217,9 +224,11 @@ test "a check has its snapshot's loads, and the plan's own" {
     expect engine.commit(crew_at(engine, engine.history.latest(), plan)) is :committed(_, _)
   }
 
-  expect engine.check(crew_at(engine, 1, "+P2 H3 3")) == overload(["T1", "P2", "H3"], 4, 3)
-  expect engine.check(crew_at(engine, 1, "+P2 H3 3, =H3 3")) is none
-  expect engine.check(crew_at(engine, 1, "H5 6, +P2 H5 5")) == overload(["T1", "P2", "H5"], 6, 5)
+  expect engine.problem_on_snapshot(crew_at(engine, 1, "+P2 H3 3"))
+    == overload(["T1", "P2", "H3"], 4, 3)
+  expect engine.problem_on_snapshot(crew_at(engine, 1, "+P2 H3 3, =H3 3")) is none
+  expect engine.problem_on_snapshot(crew_at(engine, 1, "H5 6, +P2 H5 5"))
+    == overload(["T1", "P2", "H5"], 6, 5)
 }
 
 test "each earlier version is judged with its own loads" {
@@ -300,8 +309,8 @@ fn checked_after(others: [Str], plan: Str) -> (Problem?, Outcome) {
     expect engine.commit(crew_at(engine, engine.history.latest(), other)) is :committed(_, _)
   }
 
-  crew = crew_at(engine, 1, plan)
-  (engine.check(crew), engine.commit(crew))
+  var crew = crew_at(engine, 1, plan)
+  (engine.check(edit crew), engine.commit(crew))
 }
 
 // A problem that's found by the check, and then by the commit.
@@ -327,15 +336,26 @@ test "an edit that's first made after a refresh clashes with nothing before it" 
   expect is_accepted(checked_after(["=H1 5", "-P1 P3"], "~, =H1 3, +P1 P3 20"))
 }
 
-test "a clash is settled by taking the snapshot's value, and by no other edit" {
-  expect checked_after(["=H1 5"], "=H1 3, ~, =H1 2") == found(:change_clash("H1"), 2)
-  expect checked_after(["=H1 5"], "=H1 3, ~, =H1 4") == found(:change_clash("H1"), 2)
-  expect is_accepted(checked_after(["=H1 5"], "=H1 3, ~, =H1 5, =H1 2"))
-  expect checked_after(["!H3"], "=H3 1, ~, !H3") == (none, :unchanged)
+test "a reported clash is settled by taking the snapshot's value, and by no other edit" {
+  expect checked_after(["=H1 5"], "=H1 3, ~, ?, =H1 2") == found(:change_clash("H1"), 2)
+  expect checked_after(["=H1 5"], "=H1 3, ~, ?, =H1 4") == found(:change_clash("H1"), 2)
+  expect is_accepted(checked_after(["=H1 5"], "=H1 3, ~, ?, =H1 5, =H1 2"))
+  expect checked_after(["!H3"], "=H3 1, ~, ?, !H3") == (none, :unchanged)
 
-  expect checked_after(["+P3 P4 9"], "+P3 P4 1, ~, -P3 P4")
+  expect checked_after(["+P3 P4 9"], "+P3 P4 1, ~, ?, -P3 P4")
     == found(:wire_clash(Ends("P3", "P4")), 2)
-  expect checked_after(["+P3 P4 9"], "+P3 P4 1, ~, -P3 P4, +P3 P4 9") == (none, :unchanged)
+  expect checked_after(["+P3 P4 9"], "+P3 P4 1, ~, ?, -P3 P4, +P3 P4 9") == (none, :unchanged)
+}
+
+test "a report lasts until a refresh moves the snapshot" {
+  expect checked_after(["=H1 5"], "=H1 3, ~, ?, ~, =H1 5") == (none, :unchanged)
+
+  var engine = hillside()
+  expect engine.commit(crew_at(engine, 1, "=H1 5")) is :committed(2, _)
+  var crew = crew_at(engine, 1, "=H1 3, ~, ?")
+  expect engine.commit(crew_at(engine, 2, "P5")) is :committed(3, _)
+  make_edits(engine, edit crew, "~, =H1 5")
+  expect engine.commit(crew) == refused(:change_clash("H1"), 2)
 }
 
 test "a check doesn't see a clash that's newer than the last refresh" {
@@ -343,7 +363,7 @@ test "a check doesn't see a clash that's newer than the last refresh" {
   expect engine.commit(crew_at(engine, 1, "-P1 P3")) is :committed(2, _)
   crew.refresh(engine.history)
   expect engine.commit(crew_at(engine, 2, "=H1 5, H5 1")) is :committed(3, _)
-  expect engine.check(crew) == :wire_clash(Ends("P1", "P3"))
+  expect engine.check(edit crew) == :wire_clash(Ends("P1", "P3"))
   expect engine.commit(crew) == refused(:site_clash("H5"), 3)
 }
 
@@ -394,13 +414,14 @@ test "a refresh doesn't let a plan take a last wire that wasn't the last when it
     make_edits(engine, edit crew, each("~", "=H2 3", "-P1 P3, ~"))
   }
 
-  expect (engine.check(crew), engine.commit(crew)) == found(stranded(["H2", "P4", "T2"], [0]), none)
+  expect (engine.check(edit crew), engine.commit(crew))
+    == found(stranded(["H2", "P4", "T2"], [0]), none)
 }
 
 test "a crew can wire, retire or disconnect a home that a refresh has stranded" {
   var engine = hillside(), crew = crew_on_a_changed_feed(edit engine)
   make_edits(engine, edit crew, each("+P2 H2 5", "!H2", "+H2 P4 5, -H2 P4"))
-  expect is_accepted((engine.check(crew), engine.commit(crew)))
+  expect is_accepted((engine.check(edit crew), engine.commit(crew)))
 }
 
 test "a home that the crew disconnected or retired on purpose isn't stranded by a refresh" {

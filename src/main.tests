@@ -709,7 +709,7 @@ test "a clash outlasts a refresh, until the crew settles it" with scenarios {
   with_hillside(() => {
     lines = "ann begin; bob begin; cat begin; bob load H1 5; cat load H1 6; ann load H1 8;"
       + "ann commit; bob refresh; bob check; bob commit;"
-      + "cat refresh; cat load H1 8; cat load H1 6; cat commit"
+      + "cat refresh; cat check; cat load H1 8; cat load H1 6; cat commit"
     stdout = """
       ann: began on version 1
       bob: began on version 1
@@ -720,6 +720,7 @@ test "a clash outlasts a refresh, until the crew settles it" with scenarios {
       bob: refused: site H1 has been changed since the snapshot
         collides with version 2, committed by ann
       cat: refreshed to version 2
+      cat: unsound on its snapshot: site H1 has been changed since the snapshot
       cat: committed version 3 (3 sites rechecked)
 
       """

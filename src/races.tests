@@ -31,6 +31,7 @@ data Crew {
   carried_wires: Map<(Text, Text), Int> = Map(),
   // The sites that had a wire before a refresh, and from which the crew has taken none since.
   left_wired: Set<Text> = Set(),
+  told: List<Problem> = [],  // What `check` has reported on this snapshot.
 }
 
 type World {
@@ -56,17 +57,24 @@ fn World.begin(self, version: Int) -> Crew {
 
 fn World.add_site(self, edit crew: Crew, name: Str, kind: Kind) {
   crew.transaction.add_site(@engine.history, name, kind)
-  crew.set_kind(name, kind)
+  @set_kind(edit crew, name, kind)
 }
 
-// A site that's set as the snapshot has it is no longer an edit.
-fn Crew.set_kind(edit self, name: Str, kind: Kind) {
-  @own.kinds[name] = kind
-  if @snapshot.kinds.get(name) == kind { @carried_sites.swap_remove(name) }
+// A site that's set as the snapshot has it is no longer an edit, unless that would hide a clash.
+fn World.set_kind(self, edit crew: Crew, name: Str, kind: Kind) {
+  crew.own.kinds[name] = kind
+  if crew.snapshot.kinds.get(name) == kind and not @is_unreported(crew, :change_clash(name)) {
+    crew.carried_sites.swap_remove(name)
+  }
+}
+
+fn World.is_unreported(self, crew: Crew, clash: Problem) -> Bool {
+  @would_have(crew, clash, crew.transaction.snapshot) and not crew.told.has(clash)
 }
 
 fn World.refresh(self, edit crew: Crew) {
   (before, newest) = (crew.transaction.snapshot, @versions.size - 1)
+  if before < newest { crew.told.clear() }
   for name, _ in crew.own_sites() { _ = crew.carried_sites.get_or_insert(name, before) }
   for wire in crew.own_wires() { _ = crew.carried_wires.get_or_insert(wire, before) }
   crew.left_wired.extend(crew.own.kinds.keys().filter(name => crew.own.has_wire(name)))
@@ -97,7 +105,8 @@ fn World.toggle(self, edit crew: Crew, a: Str, b: Str, capacity: Int) {
     crew.left_wired.retain(name => name != a and name != b)
   }
 
-  if crew.own.capacity(a, b) == crew.snapshot.capacity(a, b) {
+  if crew.own.capacity(a, b) == crew.snapshot.capacity(a, b)
+      and not @is_unreported(crew, :wire_clash(Ends(a, b))) {
     crew.carried_wires.swap_remove(ends(a, b))
   }
 }
@@ -111,7 +120,7 @@ fn World.change_a_site(edit self, edit crew: Crew) {
   } else if crew.own.is_home(name) {
     load = @rng.below(4)
     crew.transaction.set_load(@engine.history, name, load)
-    crew.set_kind(name, :home(load))
+    @set_kind(edit crew, name, :home(load))
   } else if crew.own.is_transformer(name) {
     rating: Int? = if @rng.below(4) == 0 { none } else { @rng.below(6) }
     @rate(edit crew, name, rating)
@@ -130,7 +139,7 @@ fn World.retire(self, edit crew: Crew, name: Str) {
 
   crew.transaction.retire(@engine.history, name)
   if crew.snapshot.kinds.get(name) is some(kind) {
-    crew.set_kind(name, if is_new { kind } else { :retired })
+    @set_kind(edit crew, name, if is_new { kind } else { :retired })
   } else {
     crew.own.kinds.swap_remove(name)
     crew.carried_sites.swap_remove(name)
@@ -139,7 +148,7 @@ fn World.retire(self, edit crew: Crew, name: Str) {
 
 fn World.rate(self, edit crew: Crew, name: Str, rating: Int?) {
   crew.transaction.set_rating(@engine.history, name, rating)
-  crew.set_kind(name, :transformer(rating))
+  @set_kind(edit crew, name, :transformer(rating))
 }
 
 fn World.random_crew(edit self) -> Crew {
@@ -353,9 +362,8 @@ fn World.expect_culprit(self, crew: Crew, refusal: Refusal) {
   expect since < @versions.size and refusal.culprit == since
 }
 
-// Checks and commits a plan, and returns every kind of problem that the model finds with it.
-fn World.commit(edit self, crew: Crew) -> List<Trouble> {
-  own_problem = @engine.check(crew.transaction)
+fn World.check(edit self, edit crew: Crew) -> Problem? {
+  own_problem = @engine.check(edit crew.transaction)
   if crew.carried_sites.is_empty() and crew.carried_wires.is_empty() {
     expect (own_problem is none) == crew.own.is_valid()
   } else {
@@ -366,8 +374,15 @@ fn World.commit(edit self, crew: Crew) -> List<Trouble> {
     expect trouble_of(problem) == @troubles(crew, crew.transaction.snapshot).first()
     expect @would_have(crew, problem, crew.transaction.snapshot)
     if trouble_of(problem) != :clash { expect_real(problem, crew.own) }
+    crew.told.push(problem)
   }
 
+  own_problem
+}
+
+// Checks and commits a plan, and returns every kind of problem that the model finds with it.
+fn World.commit(edit self, take crew: Crew) -> List<Trouble> {
+  own_problem = @check(edit crew)
   head = copy @versions[@versions.size - 1]
   merged = crew.laid_over(head)
   troubles = @troubles(crew, @versions.size - 1)
@@ -395,11 +410,12 @@ fn World.commit(edit self, crew: Crew) -> List<Trouble> {
 
 fn World.race_one_crew(edit self) { _ = @commit(@random_crew()) }
 
-// A crew refreshes up to three times, and may edit after each, while other crews commit.
+// A crew refreshes up to three times, and may check and edit after each, while other crews commit.
 fn World.race_a_refreshing_crew(edit self) -> List<Trouble> {
   var crew = @random_crew()
   for _ in 0..=@rng.below(3) {
     @refresh(edit crew)
+    if @rng.below(2) == 0 { _ = @check(edit crew) }
     if @rng.below(2) == 0 { @make_random_edits(edit crew) }
     for _ in 0..@rng.below(3) { @race_one_crew() }
   }

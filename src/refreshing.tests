@@ -68,7 +68,7 @@ fn Corner.let_a_rival_commit(edit self) {
 }
 
 fn Corner.check(edit self) -> Problem? {
-  problem = try @engine.check(@crew)
+  problem = try @engine.check(edit @crew)
   @told.push_unique(problem)
   problem
 }

@@ -37,7 +37,7 @@ pub fn Session.run(edit self, step: Step) -> Text? {
       @store.refresh(edit transaction)
       return "refreshed to version {transaction.snapshot}"
     }
-    :check => return report.check_text(@store.check(transaction))
+    :check => return report.check_text(@store.check(edit transaction))
     :commit => {
       outcome = @store.commit(transaction)
       @open.swap_remove(step.crew)

@@ -78,7 +78,9 @@ pub fn Store.refresh(edit self, edit transaction: Transaction) {
   transaction.refresh(@engine.history)
 }
 
-pub fn Store.check(edit self, transaction: Transaction) -> Problem? { @engine.check(transaction) }
+pub fn Store.check(edit self, edit transaction: Transaction) -> Problem? {
+  @engine.check(edit transaction)
+}
 
 pub fn Store.commit(edit self, transaction: Transaction) -> Outcome {
   // The answer is the engine's, for this transaction.

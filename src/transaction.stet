@@ -2,13 +2,14 @@
 part proofs/transaction
 
 import ./committed {
-  a_lost_wire_was_removed, capacity_after, changes_site, edited, edited_kind, graph_after, joins,
-  kind_after, sites_in, touches, edits_have_no_direction, some_edit_decides,
+  a_lost_wire_was_removed, capacity_after, changes, changes_site, edited, edited_kind, graph_after,
+  joins, kind_after, sites_in, touches, edits_have_no_direction, some_edit_decides,
 }
+import ./diagnosis { Problem }
 import ./graph { Graph }
 import ./history {
   Commit, History, NewSite, SiteEdit, SiteRecord, Version, WireEdit, later_sites_have_no_wires,
-  wires_join_neighbors,
+  only_known_sites_are_wired, wires_join_neighbors,
 }
 import ./network { Amount, Kind, SiteId, Wire }
 
@@ -18,6 +19,9 @@ pub data Ends { a: Text, b: Text } where a <= b
 // What a crew has set a site or a wire to. `made_on` is its snapshot when it first did so. From
 // then on the edit hides what others do there, so a later change is one that the crew hasn't seen.
 pub data Planned<T> { value: T, made_on: Version }
+
+// Whether an edit hides a change that a refresh has brought in, and whether `check` has said so.
+pub type Standing = clear | unreported_clash | reported_clash
 
 // An edit that makes no sense on the crew's own snapshot.
 pub type Mistake =
@@ -37,10 +41,13 @@ pub type Transaction {
   began_on: ProofOnly<Version>,
   // The new sites, in the order that they were added. An entry that's retired is only a gap.
   pub readonly sites: Map<Text, Kind> = Map(),
-  // Only sites and wires that the crew made differ from its snapshot, so an edit that was undone
-  // clashes with nobody. A change to one of the crew's new sites is made in `sites`.
+  // An edit that's undone is dropped, and so clashes with nobody, unless it already has a clash
+  // that the crew hasn't been told of. A change to one of the crew's new sites is made in `sites`.
   pub readonly changed_sites: Map<Text, Planned<Kind>> = Map(),
   pub readonly wires: Map<Ends, Planned<Amount?>> = Map(),
+  // Where `check` has reported a clash, on this snapshot.
+  reported_sites: Set<Text> = Set(),
+  reported_wires: Set<Ends> = Set(),
   // The homes that the plan was keeping at its last refresh, and from which the crew has taken no
   // wire since. If one has no wire now, others took the last, and the crew never chose that.
   pub readonly kept_at_refresh: Set<Text> = Set(),
@@ -75,6 +82,8 @@ pub fn Transaction.refresh(edit self, history: History) {
   @kept_at_refresh = Set.of(kept.map(id => copy history.sites[id].name))
   @snapshot = history.latest()
   @wires_gained = none
+  @reported_sites.clear()
+  @reported_wires.clear()
 
   // A site that another crew has added alike is the snapshot's now. Gaps are named by their
   // positions, so they go too.
@@ -86,6 +95,44 @@ fn has_just_as_added(history: History, name: Str, kind: Kind) -> Bool {
   history.id_at(name, history.latest()) is some(id)
     and history.sites[id].added_as == kind
     and history.first_site_change_after(name, 0) is none
+}
+
+// Notes what `check` has told the crew.
+pub fn Transaction.note_report(edit self, problem: Problem) {
+  match problem {
+    :change_clash(name) => @reported_sites.add(name)
+    :wire_clash(ends) => @reported_wires.add(ends)
+    else => {}
+  }
+}
+
+pub fn Transaction.site_standing(self, history: History, name: Str) -> Standing {
+  planned = @changed_sites.get(name) else return :clear
+  @standing(history.first_site_change_after(name, planned.made_on), @reported_sites.has(name))
+}
+
+pub fn Transaction.wire_standing(self, history: History, ends: Ends) -> Standing {
+  planned = @wires.get(ends) else return :clear
+  @standing(first_change(history, ends, planned.made_on), @reported_wires.has(ends))
+}
+
+fn Transaction.standing(self, changed_in: Version?, is_reported: Bool) -> Standing {
+  version = changed_in else return :clear
+  if version > @snapshot { return :clear }
+  if is_reported { :reported_clash } else { :unreported_clash }
+}
+
+pub fn first_change(history: History, ends: Ends, snapshot: Version) -> Version? {
+  claim (result is not none) == was_changed(history, ends, snapshot, history.commits.size)
+  claim if result is some(version) {
+    was_changed(history, ends, snapshot, version)
+      and not was_changed(history, ends, snapshot, version - 1)
+  }
+
+  proof only_known_sites_are_wired(history, ends.a, ends.b)
+  a = try history.id_at(ends.a, history.latest())
+  b = try history.id_at(ends.b, history.latest())
+  history.first_change_after(Wire.between(a, b), snapshot)
 }
 
 pub fn Transaction.add_site(edit self, history: History, name: Str, kind: Kind) {
@@ -264,7 +311,8 @@ fn Transaction.set_kind(edit self, history: History, name: Str, kind: Kind) {
     } else {
       @sites[name] = kind
     }
-  } else if kind == @snapshot_kind(history, name) {
+  } else if kind == @snapshot_kind(history, name)
+      and @site_standing(history, name) is not :unreported_clash {
     @changed_sites.swap_remove(name)
   } else {
     @changed_sites.get_or_insert(name, Planned { value: kind, made_on: @snapshot }).value = kind
@@ -292,7 +340,8 @@ fn Transaction.snapshot_capacity(self, history: History, ends: Ends) -> Amount? 
 }
 
 fn Transaction.set_wire(edit self, history: History, ends: Ends, capacity: Amount?) {
-  if capacity == @snapshot_capacity(history, ends) {
+  if capacity == @snapshot_capacity(history, ends)
+      and @wire_standing(history, ends) is not :unreported_clash {
     @wires.swap_remove(ends)
   } else {
     @wires.get_or_insert(ends, Planned { value: capacity, made_on: @snapshot }).value = capacity
@@ -330,6 +379,13 @@ fn Transaction.count_wires(edit self, history: History, name: Str) -> Int {
 }
 
 // The rest is only for claims.
+
+// Whether a commit after one version, and up to another, changed a wire.
+pub spec fn was_changed(history: History, ends: Ends, after: Version, through: Int) -> Bool {
+  any at in after..min(through, history.commits.size) {
+    changes(history.commits[at], ends.a, ends.b)
+  }
+}
 
 // Whether a refresh has changed the snapshot.
 pub spec fn Transaction.has_moved(self) -> Bool { @began_on != @snapshot }
