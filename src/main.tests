@@ -765,3 +765,63 @@ test "an edit doesn't clear a clash that the crew hasn't been told of" with scen
     expect run_lines(lines) == CommandResult { exit_code: 1, stdout }
   })
 }
+
+test "a wire's clash can be settled at a site that the plan retires" with scenarios {
+  with_hillside(() => {
+    lines = "bob begin; bob remove P2 P3; bob retire P3; bob load H1 5; ann begin;"
+      + "ann remove P2 P3; ann add P2 P3 12; ann commit; bob refresh; bob check;"
+      + "bob add P2 P3 12; bob check; bob remove P2 P3; bob check; bob commit"
+    stdout = """
+      bob: began on version 1
+      ann: began on version 1
+      ann: committed version 2 (4 sites rechecked)
+      bob: refreshed to version 2
+      bob: unsound on its snapshot: wire P2 - P3 has been changed since the snapshot
+      bob: unsound on its snapshot: wire P2 - P3 would end at retired site P3
+      bob: sound on its snapshot
+      bob: committed version 3 (5 sites rechecked)
+
+      """
+    expect run_lines(lines) == CommandResult { stdout }
+  })
+}
+
+test "a clash can be settled if both crews removed the wire, or retired the site" with scenarios {
+  with_hillside(() => {
+    lines = "bob begin; bob remove P2 P3; bob retire P5; bob load H1 5; ann begin;"
+      + "ann remove P2 P3; ann retire P3; ann retire P5; ann commit; bob refresh; bob check;"
+      + "bob retire P5; bob check; bob remove P2 P3; bob check; bob commit"
+    stdout = """
+      bob: began on version 1
+      ann: began on version 1
+      ann: committed version 2 (5 sites rechecked)
+      bob: refreshed to version 2
+      bob: unsound on its snapshot: site P5 has been changed since the snapshot
+      bob: unsound on its snapshot: wire P2 - P3 has been changed since the snapshot
+      bob: sound on its snapshot
+      bob: committed version 3 (3 sites rechecked)
+
+      """
+    expect run_lines(lines) == CommandResult { stdout }
+  })
+}
+
+test "settling takes back a retirement, or a wire that both crews added" with scenarios {
+  with_hillside(() => {
+    lines = "bob begin; bob remove P4 H3; bob retire H3; bob add P4 P5 10; ann begin;"
+      + "ann load H3 7; ann add P4 P5 10; ann commit; bob refresh; bob check; bob load H3 7;"
+      + "bob check; bob add P4 P5 10; bob check; bob commit"
+    stdout = """
+      bob: began on version 1
+      ann: began on version 1
+      ann: committed version 2 (4 sites rechecked)
+      bob: refreshed to version 2
+      bob: unsound on its snapshot: site H3 has been changed since the snapshot
+      bob: unsound on its snapshot: wire P4 - P5 has been changed since the snapshot
+      bob: sound on its snapshot
+      bob: committed version 3 (3 sites rechecked)
+
+      """
+    expect run_lines(lines) == CommandResult { stdout }
+  })
+}
