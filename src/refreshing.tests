@@ -131,3 +131,51 @@ test "a clash stays, and the plan is refused, until check has reported it" (seed
     }
   }
 }
+
+// The line that sets a clash's wire or site as the crew's snapshot has it.
+fn Corner.settling_line(self, clash: Problem) -> Action {
+  (history, snapshot) = (@engine.history, @crew.snapshot)
+  match clash {
+    :wire_clash(ends) => match Transaction("reader", snapshot).capacity(history, ends) {
+      some(capacity) => :add_wire(ends, capacity)
+      none => :remove_wire(ends)
+    }
+    :change_clash(name) => {
+      id = history.id_at(name, snapshot) else panic("a changed site is on the snapshot")
+      match history.kind_at(id, snapshot) {
+        :home(load) => :set_load(name, load)
+        :transformer(rating) => :set_rating(name, rating)
+        :retired => :retire(name)
+        :pole => panic("a pole is only changed by retiring it")
+      }
+    }
+    else => panic("that's no clash over a wire or a changed site")
+  }
+}
+
+test "one line settles a reported clash, and takes just that edit out of the plan" (seed: u32) {
+  var corner = Corner(seed, "{wire_lines}; {site_lines}")
+  for _ in 0..200 {
+    _ = corner.take_turn()
+    for clash in corner.clashes().filter(clash => corner.told.has(clash)) {
+      var settled = copy corner.crew
+      expect try_edit(corner.engine, edit settled, corner.settling_line(clash))
+      expect settled.wires == corner.crew.wires.filter((ends, _) => clash != :wire_clash(ends))
+      expect settled.changed_sites
+        == corner.crew.changed_sites.filter((name, _) => clash != :change_clash(name))
+    }
+  }
+}
+
+test "a report makes no other mistake a fair line" (seed: u32) {
+  var corner = Corner(seed, "{wire_lines}; {site_lines}")
+  for _ in 0..200 {
+    before = copy corner.crew
+    :checked(some(problem)) = corner.take_turn() else continue
+    for line in corner.choices {
+      if corner.clashes().has(problem) and line == corner.settling_line(problem) { continue }
+      var untold = copy before, told = copy corner.crew
+      expect try_edit(corner.engine, edit told, line) == try_edit(corner.engine, edit untold, line)
+    }
+  }
+}
