@@ -22,7 +22,8 @@
 9. A refresh stores nothing, and changes no other crew's plan or snapshot.
 10. A refresh loses none of the crew's edits.
 11. A plan that's never refreshed is judged just as if there were no `refresh`.
-12. No edit clears a clash over a wire or a changed site until `check` has reported it.
+12. No edit clears a clash over a wire or a changed site until `check` has reported it, and then one
+    line always can.
 
 ## Other rules
 - A wire is known by its two ends, in either order, so two sites have at most one wire between them.
@@ -58,10 +59,10 @@
   `check`, and can be removed.
 - `check` reports one clash at a time, and only that one can then be settled. A refresh to a newer
   version forgets what was reported, and one that finds nothing newer doesn't.
-- A crew settles a reported clash by setting the wire or the site just as its snapshot has it,
-  and may then change it afresh. Any other edit leaves the clash. It gives up a new site whose name
-  was taken by removing its own wires there and retiring it. A retirement can't be taken back, so one
-  that clashes can't be settled.
+- Any edit but the one line that settles a clash leaves it. Taking a retirement out of the plan that
+  way doesn't put back the site's wires.
+- A crew gives up a new site whose name was taken by removing its own wires there and retiring it.
+  That needs no `check`, though a clash over one of those wires does.
 - At a refresh, a new site that another crew has added alike, and nobody has changed, becomes the
   snapshot's. Changing or retiring it then changes or retires that one site.
 - A home that a refresh has left with no wire stays stranded until the crew wires it or retires it.

@@ -347,6 +347,23 @@ test "a reported clash is settled by taking the snapshot's value, and by no othe
   expect checked_after(["+P3 P4 9"], "+P3 P4 1, ~, ?, -P3 P4, +P3 P4 9") == (none, :unchanged)
 }
 
+test "a wire that's settled as the crew already saw it still counts once" {
+  expect is_accepted(checked_after(["+P3 P4 9"], "+P3 P4 1, ~, ?, !H3, +P3 P4 9, -P3 P4, !P4"))
+  expect checked_after(["-P1 P3, +P3 P4 9"], "-P1 P3, ~, ?, !H3, -P1 P3, !P3") fails :still_wired(
+    "P3"
+  )
+}
+
+test "once a clash is settled, the same line is a mistake again" {
+  expect checked_after(["-P1 P3"], "-P1 P3, ~, ?, -P1 P3, -P1 P3") fails :no_such_wire(_)
+  expect checked_after(["!P4"], "!P4, ~, ?, !P4, !P4") fails :no_such_site("P4")
+}
+
+test "a retired transformer's clash is settled by its rating" {
+  expect checked_after(["/T2 1"], "!T2, ~, ?, /T2 1") == (none, :unchanged)
+  expect checked_after(["/T2 1"], "!T2, ~, ?, /T2 none") fails :no_such_site("T2")
+}
+
 test "a report lasts until a refresh moves the snapshot" {
   expect checked_after(["=H1 5"], "=H1 3, ~, ?, ~, =H1 5") == (none, :unchanged)
 

@@ -96,15 +96,18 @@ fn World.refresh(self, edit crew: Crew) {
 
 // Removes a wire if the crew sees one, and otherwise adds it.
 fn World.toggle(self, edit crew: Crew, a: Str, b: Str, capacity: Int) {
-  if crew.own.capacity(a, b) is none {
-    crew.transaction.add_wire(@engine.history, Ends(a, b), capacity)
-    crew.own.set(a, b, capacity)
+  @set_wire(edit crew, a, b, if crew.own.capacity(a, b) is none { capacity } else { none })
+}
+
+fn World.set_wire(self, edit crew: Crew, a: Str, b: Str, capacity: Int?) {
+  if capacity is some(amount) {
+    crew.transaction.add_wire(@engine.history, Ends(a, b), amount)
   } else {
     crew.transaction.remove_wire(@engine.history, Ends(a, b))
-    crew.own.set(a, b, none)
     crew.left_wired.retain(name => name != a and name != b)
   }
 
+  crew.own.set(a, b, capacity)
   if crew.own.capacity(a, b) == crew.snapshot.capacity(a, b)
       and not @is_unreported(crew, :wire_clash(Ends(a, b))) {
     crew.carried_wires.swap_remove(ends(a, b))
@@ -149,6 +152,23 @@ fn World.retire(self, edit crew: Crew, name: Str) {
 fn World.rate(self, edit crew: Crew, name: Str, rating: Int?) {
   crew.transaction.set_rating(@engine.history, name, rating)
   @set_kind(edit crew, name, :transformer(rating))
+}
+
+// If a problem is a clash over a wire or a changed site, sets that as the snapshot has it.
+fn World.settle(self, edit crew: Crew, problem: Problem) {
+  if problem is :wire_clash(wire) {
+    @set_wire(edit crew, wire.a, wire.b, crew.snapshot.capacity(wire.a, wire.b))
+  } else if problem is :change_clash(name) {
+    kind = crew.snapshot.kinds[name]
+    match kind {
+      :home(load) => crew.transaction.set_load(@engine.history, name, load)
+      :transformer(rating) => crew.transaction.set_rating(@engine.history, name, rating)
+      :retired => crew.transaction.retire(@engine.history, name)
+      :pole => panic("a pole is only changed by retiring it")
+    }
+
+    @set_kind(edit crew, name, kind)
+  }
 }
 
 fn World.random_crew(edit self) -> Crew {
@@ -410,12 +430,16 @@ fn World.commit(edit self, take crew: Crew) -> List<Trouble> {
 
 fn World.race_one_crew(edit self) { _ = @commit(@random_crew()) }
 
-// A crew refreshes up to three times, and may check and edit after each, while other crews commit.
+// A crew refreshes up to three times, and may check, settle and edit after each, while other crews
+// commit.
 fn World.race_a_refreshing_crew(edit self) -> List<Trouble> {
   var crew = @random_crew()
   for _ in 0..=@rng.below(3) {
     @refresh(edit crew)
-    if @rng.below(2) == 0 { _ = @check(edit crew) }
+    for _ in 0..@rng.below(3) {
+      if @check(edit crew) is some(problem) and @rng.below(4) > 0 { @settle(edit crew, problem) }
+    }
+
     if @rng.below(2) == 0 { @make_random_edits(edit crew) }
     for _ in 0..@rng.below(3) { @race_one_crew() }
   }

@@ -122,6 +122,15 @@ fn Transaction.standing(self, changed_in: Version?, is_reported: Bool) -> Standi
   if is_reported { :reported_clash } else { :unreported_clash }
 }
 
+// A line that settles a clash is never a mistake, whatever the crew sees there.
+fn Transaction.settles_site(self, history: History, name: Str, kind: Kind) -> Bool {
+  @site_standing(history, name) is :reported_clash and kind == @snapshot_kind(history, name)
+}
+
+fn Transaction.settles_wire(self, history: History, ends: Ends, capacity: Amount?) -> Bool {
+  @wire_standing(history, ends) is :reported_clash and capacity == @snapshot_capacity(history, ends)
+}
+
 pub fn first_change(history: History, ends: Ends, snapshot: Version) -> Version? {
   claim (result is not none) == was_changed(history, ends, snapshot, history.commits.size)
   claim if result is some(version) {
@@ -144,35 +153,48 @@ pub fn Transaction.add_site(edit self, history: History, name: Str, kind: Kind) 
 }
 
 pub fn Transaction.set_load(edit self, history: History, name: Str, load: Amount) {
-  if @kind_of(history, name) is not :home(_) { fail Mistake.not_a_home(name) }
+  if not @settles_site(history, name, :home(load)) and @kind_of(history, name) is not :home(_) {
+    fail Mistake.not_a_home(name)
+  }
+
   @set_kind(history, name, :home(load))
 }
 
 pub fn Transaction.set_rating(edit self, history: History, name: Str, rating: Amount?) {
-  if @kind_of(history, name) is not :transformer(_) { fail Mistake.not_a_transformer(name) }
+  if not @settles_site(history, name, :transformer(rating))
+      and @kind_of(history, name) is not :transformer(_) {
+    fail Mistake.not_a_transformer(name)
+  }
+
   @set_kind(history, name, :transformer(rating))
 }
 
 pub fn Transaction.retire(edit self, history: History, name: Str) {
-  _ = @kind_of(history, name)
-  if @count_wires(history, name) > 0 { fail Mistake.still_wired(name) }
+  if not @settles_site(history, name, :retired) {
+    _ = @kind_of(history, name)
+    if @count_wires(history, name) > 0 { fail Mistake.still_wired(name) }
+  }
+
   @set_kind(history, name, :retired)
 }
 
 pub fn Transaction.add_wire(edit self, history: History, ends: Ends, capacity: Amount) {
   claim if succeeds { @has_set(old self, history, ends, capacity) }
 
-  @check_ends(history, ends)
-  if @capacity(history, ends) is not none { fail Mistake.wire_exists(ends) }
+  if not @settles_wire(history, ends, capacity) {
+    @check_ends(history, ends)
+    if @capacity(history, ends) is not none { fail Mistake.wire_exists(ends) }
+  }
+
   @set_wire(history, ends, capacity)
-  if edit @wires_gained is some(gained) { gain(edit gained, ends, 1) }
 }
 
 pub fn Transaction.remove_wire(edit self, history: History, ends: Ends) {
   claim if succeeds { @has_set(old self, history, ends, none) }
 
   // After a refresh, the crew may see a wire at a retired site, and has to be able to remove it.
-  if ends.a == ends.b or @capacity(history, ends) is none {
+  is_missing = ends.a == ends.b or @capacity(history, ends) is none
+  if is_missing and not @settles_wire(history, ends, none) {
     @check_ends(history, ends)
     fail Mistake.no_such_wire(ends)
   }
@@ -180,7 +202,6 @@ pub fn Transaction.remove_wire(edit self, history: History, ends: Ends) {
   @set_wire(history, ends, none)
   @kept_at_refresh.swap_remove(ends.a)
   @kept_at_refresh.swap_remove(ends.b)
-  if edit @wires_gained is some(gained) { gain(edit gained, ends, -1) }
 }
 
 // Returns a wire's capacity as this crew sees it, or none if it sees no such wire.
@@ -340,6 +361,12 @@ fn Transaction.snapshot_capacity(self, history: History, ends: Ends) -> Amount? 
 }
 
 fn Transaction.set_wire(edit self, history: History, ends: Ends, capacity: Amount?) {
+  is_gain_or_loss =
+    @wires_gained is not none and (capacity is none) != (@capacity(history, ends) is none)
+  if is_gain_or_loss and edit @wires_gained is some(gained) {
+    gain(edit gained, ends, if capacity is none { -1 } else { 1 })
+  }
+
   if capacity == @snapshot_capacity(history, ends)
       and @wire_standing(history, ends) is not :unreported_clash {
     @wires.swap_remove(ends)
