@@ -825,3 +825,49 @@ test "settling takes back a retirement, or a wire that both crews added" with sc
     expect run_lines(lines) == CommandResult { stdout }
   })
 }
+
+test "settling a clash and making the edit again doesn't cut off a kept home" with scenarios {
+  with_hillside(() => {
+    lines = "s begin; s add H3 P5 8; s commit; bob begin; bob remove H3 P5; ann begin;"
+      + "ann remove P4 H3; ann add P4 P5 10; ann remove H3 P5; ann add H3 P5 10; ann commit;"
+      + "bob refresh; bob check; bob add H3 P5 10; bob remove H3 P5; bob check; bob commit"
+    stdout = """
+      s: began on version 1
+      s: committed version 2 (4 sites rechecked)
+      bob: began on version 2
+      ann: began on version 2
+      ann: committed version 3 (4 sites rechecked)
+      bob: refreshed to version 3
+      bob: unsound on its snapshot: wire H3 - P5 has been changed since the snapshot
+      bob: unsound on its snapshot: stranded home: H3 -x- P5 - P4 - T2
+      bob: refused: stranded home: H3 -x- P5 - P4 - T2
+        the plan has this fault on its own snapshot
+
+      """
+    expect run_lines(lines) == CommandResult { exit_code: 1, stdout }
+  })
+}
+
+test "a home that settling has stranded can be disconnected, once check has said so"
+    with scenarios {
+  with_hillside(() => {
+    lines = "s begin; s add H3 P5 8; s commit; bob begin; bob remove H3 P5; bob remove P4 H3;"
+      + "bob add P4 H3 12; ann begin; ann remove P4 H3; ann add P4 P5 10; ann commit;"
+      + "bob refresh; bob check; bob remove P4 H3; bob check; bob add H3 P5 8;"
+      + "bob remove H3 P5; bob check; bob commit"
+    stdout = """
+      s: began on version 1
+      s: committed version 2 (4 sites rechecked)
+      bob: began on version 2
+      ann: began on version 2
+      ann: committed version 3 (4 sites rechecked)
+      bob: refreshed to version 3
+      bob: unsound on its snapshot: wire H3 - P4 has been changed since the snapshot
+      bob: unsound on its snapshot: stranded home: H3 -x- P5 - P4 - T2
+      bob: sound on its snapshot
+      bob: committed version 4 (4 sites rechecked)
+
+      """
+    expect run_lines(lines) == CommandResult { stdout }
+  })
+}
