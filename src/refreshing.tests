@@ -179,3 +179,56 @@ test "a report makes no other mistake a fair line" (seed: u32) {
     }
   }
 }
+
+const home_wires: List<Ends> = [Ends("P", "H"), Ends("H", "Q")]
+
+fn sees_home_wired(crew: Transaction, engine: Engine) -> Bool {
+  home_wires.any(ends => crew.capacity(engine.history, ends) is not none)
+}
+
+fn is_home_supplied(engine: Engine) -> Bool {
+  sees_home_wired(Transaction("reader", engine.history.latest()), engine)
+}
+
+fn Corner.takes_one_wire_and_leaves_another(self) -> Bool {
+  @crew.wires.any((ends, planned) => home_wires.has(ends) and planned.value is none)
+    and sees_home_wired(@crew, @engine)
+}
+
+fn Corner.count_home_clashes(self) -> Int {
+  @clashes().count(clash => clash is :wire_clash(ends) and home_wires.has(ends))
+}
+
+test "settling a clash never costs a kept home its supply without warning" (seed: u32) {
+  var corner = Corner(seed, wire_lines), is_kept = false, is_owed_a_warning = false
+  for _ in 0..400 {
+    clashes_before = corner.count_home_clashes()
+    turn = corner.take_turn()
+    if is_kept and corner.count_home_clashes() < clashes_before { is_owed_a_warning = true }
+    if turn is :checked(some(:stranded(_) | :dead_end(_, _))) { is_owed_a_warning = false }
+    is_kept = corner.takes_one_wire_and_leaves_another() or (is_kept and turn is not :edited(_))
+
+    if is_owed_a_warning and is_home_supplied(corner.engine) {
+      var after = copy corner.engine
+      _ = after.commit(corner.crew)
+      expect is_home_supplied(after)
+    }
+  }
+}
+
+test "a stranded home with no wire can be retired, or disconnected after the warning" (seed: u32) {
+  var corner = Corner(seed, wire_lines)
+  for _ in 0..400 {
+    unwarned = copy corner.crew
+    turn = corner.take_turn()
+    if turn is not :checked(some(:stranded(_))) or sees_home_wired(corner.crew, corner.engine) {
+      continue
+    }
+
+    for (crew, lines) in [(unwarned, "retire H"), (copy corner.crew, "add P H 5; remove P H")] {
+      var way_out = Corner { ..corner, crew }
+      for line in actions(lines) { expect try_edit(way_out.engine, edit way_out.crew, line) }
+      expect way_out.check() is none
+    }
+  }
+}
