@@ -24,6 +24,7 @@
 11. A plan that's never refreshed is judged just as if there were no `refresh`.
 12. No edit clears a clash over a wire or a changed site until `check` has reported it, and then one
     line always can.
+13. Settling a clash never costs a kept home its supply without warning.
 
 ## Other rules
 - A wire is known by its two ends, in either order, so two sites have at most one wire between them.
@@ -67,6 +68,9 @@
   snapshot's. Changing or retiring it then changes or retires that one site.
 - A home that a refresh has left with no wire stays stranded until the crew wires it or retires it.
   To disconnect it on purpose, the crew puts a wire back and removes it again.
+- A home is protected, as README.md says, if the plan keeps it just before the line that settles the
+  clash. That outlasts a refresh, and ends when `check` reports the home stranded for any reason. A
+  plan that no longer takes any of its wires doesn't strand it.
 - "Sites rechecked" counts the ends of the changed wires, the changed and retired sites, and their
   supply paths. A new site only counts if it's wired.
 - `log` lists a commit's new sites with their final values, then its changed and retired sites in

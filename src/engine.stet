@@ -209,7 +209,7 @@ pub proof fn an_unrefreshed_plan_is_judged_by_its_snapshot(transaction: Transact
   require not transaction.has_moved()
   claim every _, planned in transaction.wires { planned.made_on == transaction.snapshot }
   claim every _, planned in transaction.changed_sites { planned.made_on == transaction.snapshot }
-  claim transaction.kept_at_refresh.is_empty()
+  claim transaction.still_kept.is_empty()
 }
 
 // Finds a commit, up to version `through`, that gave a name to a different site, or changed the

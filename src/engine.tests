@@ -450,3 +450,38 @@ test "a home that the crew disconnected or retired on purpose isn't stranded by 
   expect engine.commit(crew_at(engine, 2, "-H2 P4")) is :committed(3, _)
   expect engine.commit(crew) is :committed(4, _)
 }
+
+// A crew makes a plan while H2 has a spur to P4, and refreshes once another plan has been
+// committed. Returns what its check says after some more edits, and what happens to it.
+fn checked_at_spur(plan: Str, other: Str, more: Str) -> (Problem?, Outcome) {
+  var engine = hillside()
+  expect engine.commit(crew_at(engine, 1, "+H2 P4 5")) is :committed(2, _)
+  expect engine.commit(crew_at(engine, 2, other)) is :committed(3, _)
+  var crew = crew_at(engine, 2, "{plan}, ~, {more}")
+  (engine.check(edit crew), engine.commit(crew))
+}
+
+const thicken_spur = "-H2 P4, +H2 P4 6"
+const feed_by_spur = "-P2 H2, +T2 P4 5, -H2 P4, +H2 P4 6"
+
+test "a try at settling that's too early, or has the wrong capacity, doesn't give up a home" {
+  first_try = each("+H2 P4 6, -H2 P4", "?, +H2 P4 5, -H2 P4")
+  expect checked_at_spur("-H2 P4", feed_by_spur, "{first_try}, ?, +H2 P4 6, -H2 P4")
+    == found(stranded(["H2", "P4", "T2"], [0]), none)
+}
+
+test "once a kept home's clash is settled, removing any wire as its last strands it" {
+  expect checked_at_spur("-H2 P4", thicken_spur, "?, +H2 P4 6, -H2 P4, -P2 H2")
+    == found(stranded(["H2", "P2", "T1"], [0]), none)
+}
+
+test "a home that the crew disconnected on purpose isn't stranded by settling" {
+  settle = "+H2 P4 6, -H2 P4"
+  expect is_accepted(checked_at_spur("-H2 P4, -P2 H2", thicken_spur, "?, {settle}"))
+  expect is_accepted(checked_at_spur("-H2 P4", thicken_spur, "?, -P2 H2, {settle}"))
+}
+
+test "a plan that settling leaves with no edit at a home doesn't strand it" {
+  other = each("-H2 P4, -P2 H2", "-H2 P4, -P2 H2, !H2")
+  expect checked_at_spur("-H2 P4", other, "?, -H2 P4") == (none, :unchanged)
+}

@@ -29,8 +29,11 @@ data Crew {
   // The edits that have been through a refresh, and the versions that they were made on.
   carried_sites: Map<Text, Int> = Map(),
   carried_wires: Map<(Text, Text), Int> = Map(),
-  // The sites that had a wire before a refresh, and from which the crew has taken none since.
+  // The sites that had a wire before a refresh, or were protected, and from which the crew has
+  // taken none since.
   left_wired: Set<Text> = Set(),
+  // The homes that were kept as a clash was settled, and haven't been reported stranded since.
+  protected: Set<Text> = Set(),
   told: List<Problem> = [],  // What `check` has reported on this snapshot.
 }
 
@@ -78,6 +81,9 @@ fn World.refresh(self, edit crew: Crew) {
   for name, _ in crew.own_sites() { _ = crew.carried_sites.get_or_insert(name, before) }
   for wire in crew.own_wires() { _ = crew.carried_wires.get_or_insert(wire, before) }
   crew.left_wired.extend(crew.own.kinds.keys().filter(name => crew.own.has_wire(name)))
+  if before < newest {
+    crew.left_wired.retain(name => not crew.own.is_retired(name))
+  }
 
   // A site that another crew has added alike is one site.
   for name in crew.carried_sites.keys() {
@@ -100,6 +106,14 @@ fn World.toggle(self, edit crew: Crew, a: Str, b: Str, capacity: Int) {
 }
 
 fn World.set_wire(self, edit crew: Crew, a: Str, b: Str, capacity: Int?) {
+  clash: Problem = :wire_clash(Ends(a, b))
+  if @would_have(crew, clash, crew.transaction.snapshot)
+      and (crew.told.has(clash) or capacity is not none) {
+    for site in [a, b] {
+      if crew.keeps(site) { crew.protected.add(site) }
+    }
+  }
+
   if capacity is some(amount) {
     crew.transaction.add_wire(@engine.history, Ends(a, b), amount)
   } else {
@@ -214,7 +228,15 @@ fn Crew.own_wires(self) -> List<(Text, Text)> {
   differences(@snapshot, @own) + @carried_wires.keys()
 }
 
-fn Crew.leaves_wired(self, site: Str) -> Bool { @own.has_wire(site) or @left_wired.has(site) }
+fn Crew.leaves_wired(self, site: Str) -> Bool {
+  @own.has_wire(site) or @left_wired.has(site) or @protected.has(site)
+}
+
+fn Crew.keeps(self, site: Str) -> Bool {
+  @own.is_home(site)
+    and @leaves_wired(site)
+    and @own_wires().any(((a, b)) => (a == site or b == site) and @own.capacity(a, b) is none)
+}
 
 // The version on which the crew first edited a site.
 fn Crew.site_made_on(self, name: Str) -> Int { @carried_sites.get(name) else @transaction.snapshot }
@@ -382,12 +404,21 @@ fn World.expect_culprit(self, crew: Crew, refusal: Refusal) {
   expect since < @versions.size and refusal.culprit == since
 }
 
+fn stranded_home(problem: Problem) -> Text? {
+  match problem {
+    :stranded(broken) => broken.sites[0]
+    :dead_end(home, _) => home
+    else => none
+  }
+}
+
 fn World.check(edit self, edit crew: Crew) -> Problem? {
   own_problem = @engine.check(edit crew.transaction)
-  if crew.carried_sites.is_empty() and crew.carried_wires.is_empty() {
+  expect (own_problem is none) == @troubles(crew, crew.transaction.snapshot).is_empty()
+  cuts_off_kept_home =
+    crew.own.kinds.any((site, _) => not crew.own.has_wire(site) and crew.keeps(site))
+  if crew.carried_sites.is_empty() and crew.carried_wires.is_empty() and not cuts_off_kept_home {
     expect (own_problem is none) == crew.own.is_valid()
-  } else {
-    expect (own_problem is none) == @troubles(crew, crew.transaction.snapshot).is_empty()
   }
 
   if own_problem is some(problem) {
@@ -395,6 +426,9 @@ fn World.check(edit self, edit crew: Crew) -> Problem? {
     expect @would_have(crew, problem, crew.transaction.snapshot)
     if trouble_of(problem) != :clash { expect_real(problem, crew.own) }
     crew.told.push(problem)
+    if stranded_home(problem) is some(home) and crew.protected.swap_remove(home) {
+      crew.left_wired.add(home)
+    }
   }
 
   own_problem

@@ -48,9 +48,12 @@ pub type Transaction {
   // Where `check` has reported a clash, on this snapshot.
   reported_sites: Set<Text> = Set(),
   reported_wires: Set<Ends> = Set(),
-  // The homes that the plan was keeping at its last refresh, and from which the crew has taken no
-  // wire since. If one has no wire now, others took the last, and the crew never chose that.
-  pub readonly kept_at_refresh: Set<Text> = Set(),
+  // The homes that the plan was keeping as the crew settled a clash at them. It may not know that
+  // their other wires have gone, so no removal gives one up until `check` has reported it stranded.
+  pub readonly protected_homes: Set<Text> = Set(),
+  // The homes that the plan was keeping at its last refresh, or at such a report, and from which
+  // the crew has taken no wire since. If one has no wire now, the crew never chose that.
+  pub readonly still_kept: Set<Text> = Set(),
   // How many more wires the crew sees at a site than the snapshot has, so that retiring one
   // doesn't have to search the whole plan. It's only kept once the crew has come to retire a site.
   wires_gained: Map<Text, Int>? = none,
@@ -58,7 +61,7 @@ pub type Transaction {
   claim @began_on <= @snapshot
   claim every _, planned in @changed_sites { @began_on <= planned.made_on <= @snapshot }
   claim every _, planned in @wires { @began_on <= planned.made_on <= @snapshot }
-  claim @began_on < @snapshot or @kept_at_refresh.is_empty()
+  claim @began_on < @snapshot or @still_kept.is_empty()
 
 pub fn Ends.new(a: Str, b: Str) -> Ends {
   if a < b { Ends { a, b } } else { Ends { a: b, b: a } }
@@ -79,7 +82,7 @@ pub fn Transaction.refresh(edit self, history: History) {
   if @snapshot == history.latest() { return }
   with_lost_wire = @edited_ends(history, is_there: false)
   kept = @kept_homes(history, with_lost_wire, @edited_ends(history, is_there: true))
-  @kept_at_refresh = Set.of(kept.map(id => copy history.sites[id].name))
+  @still_kept = Set.of(kept.map(id => copy history.sites[id].name))
   @snapshot = history.latest()
   @wires_gained = none
   @reported_sites.clear()
@@ -102,8 +105,14 @@ pub fn Transaction.note_report(edit self, problem: Problem) {
   match problem {
     :change_clash(name) => @reported_sites.add(name)
     :wire_clash(ends) => @reported_wires.add(ends)
+    :stranded(path) => @end_protection(path.sites[0])
+    :dead_end(home, _) => @end_protection(home)
     else => {}
   }
+}
+
+fn Transaction.end_protection(edit self, home: Str) {
+  if @protected_homes.swap_remove(home) { @still_kept.add(home) }
 }
 
 pub fn Transaction.site_standing(self, history: History, name: Str) -> Standing {
@@ -200,8 +209,8 @@ pub fn Transaction.remove_wire(edit self, history: History, ends: Ends) {
   }
 
   @set_wire(history, ends, none)
-  @kept_at_refresh.swap_remove(ends.a)
-  @kept_at_refresh.swap_remove(ends.b)
+  @still_kept.swap_remove(ends.a)
+  @still_kept.swap_remove(ends.b)
 }
 
 // Returns a wire's capacity as this crew sees it, or none if it sees no such wire.
@@ -247,7 +256,8 @@ pub fn Transaction.kept_homes(
     site.added_as is :home(_)
       and not @retires(site.name)
       and (with_new_wire.has(id)
-        or @kept_at_refresh.has(site.name)
+        or @protected_homes.has(site.name)
+        or @still_kept.has(site.name)
         or sees_a_neighbor(self, history, site))
   })
 
@@ -361,6 +371,11 @@ fn Transaction.snapshot_capacity(self, history: History, ends: Ends) -> Amount? 
 }
 
 fn Transaction.set_wire(edit self, history: History, ends: Ends, capacity: Amount?) {
+  if @is_settling(history, ends, capacity) {
+    @protect_if_kept(history, ends.a)
+    @protect_if_kept(history, ends.b)
+  }
+
   is_gain_or_loss =
     @wires_gained is not none and (capacity is none) != (@capacity(history, ends) is none)
   if is_gain_or_loss and edit @wires_gained is some(gained) {
@@ -372,6 +387,29 @@ fn Transaction.set_wire(edit self, history: History, ends: Ends, capacity: Amoun
     @wires.swap_remove(ends)
   } else {
     @wires.get_or_insert(ends, Planned { value: capacity, made_on: @snapshot }).value = capacity
+  }
+}
+
+// Whether an edit settles a wire's clash, or may be a try at it. If a try didn't count, the removal
+// that comes with it would give up a home before the clash was settled.
+fn Transaction.is_settling(self, history: History, ends: Ends, capacity: Amount?) -> Bool {
+  match @wire_standing(history, ends) {
+    :clear => false
+    :unreported_clash => capacity is not none
+    :reported_clash => true
+  }
+}
+
+// Unlike `kept_homes`, this doesn't go through the whole plan.
+fn Transaction.protect_if_kept(edit self, history: History, name: Str) {
+  site = history.sites[history.id_at(name, @snapshot) else panic("a clash is on the snapshot")]
+  if site.added_as is not :home(_) or @retires(name) { return }
+  takes_a_wire = site.neighbors.any(neighbor => {
+    @wires.get(Ends(name, history.sites[neighbor].name)) is some(planned) and planned.value is none
+  })
+
+  if takes_a_wire and (@still_kept.has(name) or @count_wires(history, name) > 0) {
+    @protected_homes.add(name)
   }
 }
 
@@ -450,12 +488,12 @@ pub spec fn Transaction.has_set(
   identical(self, Transaction {
     ..before,
     wires: @wires,
-    kept_at_refresh: @kept_at_refresh,
+    still_kept: @still_kept,
     wires_gained: @wires_gained,
   })
     and (every name: Text {
-      @kept_at_refresh.has(name)
-        == (before.kept_at_refresh.has(name)
+      @still_kept.has(name)
+        == (before.still_kept.has(name)
           and not (capacity is none and (name == ends.a or name == ends.b)))
     })
     and (every other: Ends {
@@ -488,10 +526,11 @@ pub spec fn Transaction.sees_a_wire_at(self, history: History, name: Str) -> Boo
   any other: Text { @sees(history, name, other) is not none }
 }
 
-// Whether the crew means a site to keep a wire: it sees one there, or did until a refresh. A
-// refresh may also show it a new wire at a site that it has retired.
+// Whether the crew means a site to keep a wire: it sees one there, or never chose to lose the
+// last. A refresh may also show it a new wire at a site that it has retired.
 pub spec fn Transaction.leaves_a_wire_at(self, history: History, name: Str) -> Bool {
-  (@sees_a_wire_at(history, name) or @kept_at_refresh.has(name)) and not @retires(name)
+  (@sees_a_wire_at(history, name) or @protected_homes.has(name) or @still_kept.has(name))
+    and not @retires(name)
 }
 
 // Whether a site is a home from which the crew took a wire, while leaving it another.
