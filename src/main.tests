@@ -871,3 +871,29 @@ test "a home that settling has stranded can be disconnected, once check has said
     expect run_lines(lines) == CommandResult { stdout }
   })
 }
+
+test "a refresh doesn't hide a later change to a new site that another crew added alike"
+    with scenarios {
+  with_hillside(() => {
+    lines = "bob begin; cat begin; bob home N 2; bob add P3 N 8; cat home M 2; ann begin;"
+      + "ann home N 2; ann home M 2; ann commit; bob refresh; cat refresh; bob check;"
+      + "ann begin; ann load N 7; ann retire M; ann commit; bob commit; cat commit"
+    stdout = """
+      bob: began on version 1
+      cat: began on version 1
+      ann: began on version 1
+      ann: committed version 2 (0 sites rechecked)
+      bob: refreshed to version 2
+      cat: refreshed to version 2
+      bob: sound on its snapshot
+      ann: began on version 2
+      ann: committed version 3 (2 sites rechecked)
+      bob: refused: a different site has been named N since the snapshot
+        collides with version 3, committed by ann
+      cat: refused: a different site has been named M since the snapshot
+        collides with version 3, committed by ann
+
+      """
+    expect run_lines(lines) == CommandResult { exit_code: 1, stdout }
+  })
+}
