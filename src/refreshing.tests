@@ -4,6 +4,7 @@
 import random
 import ./diagnosis { Problem }
 import ./engine { Engine, Outcome }
+import ./network { Kind }
 import ./script { Action }
 import ./transaction { Ends, Transaction }
 
@@ -230,5 +231,39 @@ test "a stranded home with no wire can be retired, or disconnected after the war
       for line in actions(lines) { expect try_edit(way_out.engine, edit way_out.crew, line) }
       expect way_out.check() is none
     }
+  }
+}
+
+const new_site_lines = "home N 1; home N 2; load N 1; load N 2; retire N; add P N 5; remove P N"
+
+fn new_site_at(engine: Engine, version: Int) -> Kind? {
+  engine.history.kind_at(try engine.history.id_at("N", version), version)
+}
+
+fn was_new_site_changed(engine: Engine, through: Int) -> Bool {
+  engine.history.commits[..through].any(
+    commit => commit.changed_sites.any(made => made.name == "N")
+  )
+}
+
+test "a new site is committed as the crew wrote it, and not if another has changed it" (seed: u32) {
+  var corner = Corner(seed, new_site_lines), written: Kind? = none
+  for _ in 0..100 {
+    match corner.take_turn() {
+      :edited(:add_site(_, kind)) => written = kind
+      :edited(:retire(_)) => written = none
+      :edited(:set_load(_, load)) if written is not none => {
+        snapshot = corner.crew.snapshot
+        accepts_a_change = was_new_site_changed(corner.engine, snapshot)
+          and new_site_at(corner.engine, snapshot) == :home(load)
+        written = if accepts_a_change { none } else { :home(load) }
+      }
+      else => {}
+    }
+
+    var after = copy corner.engine
+    if written is none or after.commit(corner.crew) is :refused(_) { continue }
+    expect new_site_at(after, after.history.latest()) == written
+    expect not was_new_site_changed(corner.engine, corner.engine.history.latest())
   }
 }
