@@ -25,6 +25,7 @@
 12. No edit clears a clash over a wire or a changed site until `check` has reported it, and then one
     line always can.
 13. Settling a clash never costs a kept home its supply without warning.
+14. A refresh never hides another crew's change to a plan's new site.
 
 ## Other rules
 - A wire is known by its two ends, in either order, so two sites have at most one wire between them.
@@ -64,8 +65,11 @@
   way doesn't put back the site's wires.
 - A crew gives up a new site whose name was taken by removing its own wires there and retiring it.
   That needs no `check`, though a clash over one of those wires does.
-- At a refresh, a new site that another crew has added alike, and nobody has changed, becomes the
-  snapshot's. Changing or retiring it then changes or retires that one site.
+- After a refresh, a new site that another crew has added alike, and nobody has changed, is both the
+  plan's and the snapshot's. Changing or retiring it then changes or retires that one site, and
+  clashes as any changed site does.
+- A crew can match its new site to another crew's by `load` or `rate`, with no `check`. If theirs has
+  been changed, that accepts the change, and the plan no longer adds the site.
 - A home that a refresh has left with no wire stays stranded until the crew wires it or retires it.
   To disconnect it on purpose, the crew puts a wire back and removes it again.
 - A home is protected, as README.md says, if the plan keeps it just before the line that settles the

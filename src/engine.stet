@@ -227,6 +227,8 @@ fn clash(history: History, transaction: Transaction, through: Version) -> Refusa
 
     // It was added just as the plan has it, so its first change made it differ.
     if history.first_site_change_after(name, 0) is some(version) and version <= through {
+      // If the crew has changed it too, that's the clash, and it's found below.
+      if transaction.changed_sites.get(name) is some(own) and own.made_on < version { continue }
       return Refusal { problem: :site_clash(name), culprit: version }
     }
   }

@@ -405,6 +405,28 @@ test "a site that two crews added alike is the snapshot's after a refresh" {
   expect checked_after(["H5 1", "=H5 2"], "H5 1, ~") == found(:site_clash("H5"), 3)
 }
 
+// Two crews add H5 alike. One refreshes and makes some edits, the other then changes its load, and
+// the first makes some more.
+fn after_sharing(edits: Str, more: Str) -> Outcome {
+  var engine = hillside()
+  expect engine.commit(crew_at(engine, 1, "H5 1")) is :committed(2, _)
+  var crew = crew_at(engine, 1, "H5 1, ~, {edits}")
+  expect engine.commit(crew_at(engine, 2, "=H5 7")) is :committed(3, _)
+  make_edits(engine, edit crew, more)
+  engine.commit(crew)
+}
+
+test "a crew that has changed a site which both added has a clash over a changed site" {
+  expect after_sharing(each("=H5 2", "!H5"), each("P5", "~")) == refused(:change_clash("H5"), 3)
+  expect after_sharing(each("=H5 2", "!H5"), "~, ?, =H5 7") == :unchanged
+}
+
+test "a site which both added is still the plan's if the crew leaves it as it was" {
+  edits = each("=H5 1", "=H5 2, =H5 1")
+  expect after_sharing(edits, each("P5", "~")) == refused(:site_clash("H5"), 3)
+  expect after_sharing(edits, each("~, =H5 7", "~, !H5")) == :unchanged
+}
+
 test "a crew whose site's name was taken can match that site, or give up its own" {
   other = "H5 1, +P3 H5 5"
   expect checked_after([other], "H5 2, ~, =H5 1") == (none, :unchanged)

@@ -29,6 +29,8 @@ data Crew {
   // The edits that have been through a refresh, and the versions that they were made on.
   carried_sites: Map<Text, Int> = Map(),
   carried_wires: Map<(Text, Text), Int> = Map(),
+  // The new sites that it has changed since others added them alike, and when it added them.
+  changed_new_sites: Map<Text, Int> = Map(),
   // The sites that had a wire before a refresh, or were protected, and from which the crew has
   // taken none since.
   left_wired: Set<Text> = Set(),
@@ -65,10 +67,25 @@ fn World.add_site(self, edit crew: Crew, name: Str, kind: Kind) {
 
 // A site that's set as the snapshot has it is no longer an edit, unless that would hide a clash.
 fn World.set_kind(self, edit crew: Crew, name: Str, kind: Kind) {
-  crew.own.kinds[name] = kind
-  if crew.snapshot.kinds.get(name) == kind and not @is_unreported(crew, :change_clash(name)) {
-    crew.carried_sites.swap_remove(name)
+  if @shares(crew, name) and crew.carried_sites.swap_remove(name) is some(added_on) {
+    crew.changed_new_sites[name] = added_on
   }
+
+  crew.own.kinds[name] = kind
+  if crew.snapshot.kinds.get(name) != kind or @shares(crew, name) { return }
+  if @is_unreported(crew, :change_clash(name)) { return }
+  is_settled = @would_have(crew, :change_clash(name), crew.transaction.snapshot)
+  crew.carried_sites.swap_remove(name)
+  if crew.changed_new_sites.swap_remove(name) is some(added_on) and not is_settled {
+    crew.carried_sites[name] = added_on
+  }
+}
+
+// Whether the snapshot has one of the crew's new sites, just as the crew does.
+fn World.shares(self, crew: Crew, name: Str) -> Bool {
+  crew.snapshot.kinds.has(name)
+    and @adds(crew, name)
+    and not @site_clashes(crew, name, crew.transaction.snapshot)
 }
 
 fn World.is_unreported(self, crew: Crew, clash: Problem) -> Bool {
@@ -83,15 +100,6 @@ fn World.refresh(self, edit crew: Crew) {
   crew.left_wired.extend(crew.own.kinds.keys().filter(name => crew.own.has_wire(name)))
   if before < newest {
     crew.left_wired.retain(name => not crew.own.is_retired(name))
-  }
-
-  // A site that another crew has added alike is one site.
-  for name in crew.carried_sites.keys() {
-    if @adds(crew, name)
-        and @versions[newest].kinds.has(name)
-        and not @site_clashes(crew, name, newest) {
-      crew.carried_sites.swap_remove(name)
-    }
   }
 
   crew.own = crew.laid_over(@versions[newest])
@@ -147,7 +155,7 @@ fn World.change_a_site(edit self, edit crew: Crew) {
 // Removes the wires that the crew sees at a site, and then the site. If that's a new one whose name
 // has been taken, the other site and its wires stay.
 fn World.retire(self, edit crew: Crew, name: Str) {
-  is_new = @adds(crew, name)
+  is_new = @adds(crew, name) and not @shares(crew, name)
   for neighbor in crew.own.neighbors(name) {
     if is_new and not crew.own_wires().has(ends(name, neighbor)) { continue }
     expect crew.transaction.retire(@engine.history, name) fails :still_wired(_)
@@ -155,11 +163,12 @@ fn World.retire(self, edit crew: Crew, name: Str) {
   }
 
   crew.transaction.retire(@engine.history, name)
+  if not is_new { return @set_kind(edit crew, name, :retired) }
+  crew.carried_sites.swap_remove(name)
   if crew.snapshot.kinds.get(name) is some(kind) {
-    @set_kind(edit crew, name, if is_new { kind } else { :retired })
+    crew.own.kinds[name] = kind
   } else {
     crew.own.kinds.swap_remove(name)
-    crew.carried_sites.swap_remove(name)
   }
 }
 

@@ -39,10 +39,11 @@ pub type Transaction {
   pub readonly crew: Text,
   pub readonly snapshot: Version,
   began_on: ProofOnly<Version>,
-  // The new sites, in the order that they were added. An entry that's retired is only a gap.
+  // The new sites, in the order that they were added. An entry that's retired is only a gap. One
+  // that another crew has added alike stays here, so that a later change to it is a clash.
   pub readonly sites: Map<Text, Kind> = Map(),
   // An edit that's undone is dropped, and so clashes with nobody, unless it already has a clash
-  // that the crew hasn't been told of. A change to one of the crew's new sites is made in `sites`.
+  // that the crew hasn't been told of. A change to one of the crew's own sites is made in `sites`.
   pub readonly changed_sites: Map<Text, Planned<Kind>> = Map(),
   pub readonly wires: Map<Ends, Planned<Amount?>> = Map(),
   // Where `check` has reported a clash, on this snapshot.
@@ -87,17 +88,7 @@ pub fn Transaction.refresh(edit self, history: History) {
   @wires_gained = none
   @reported_sites.clear()
   @reported_wires.clear()
-
-  // A site that another crew has added alike is the snapshot's now. Gaps are named by their
-  // positions, so they go too.
-  @sites.retain((name, kind) => kind is not :retired and not has_just_as_added(history, name, kind))
-}
-
-// Whether a commit has added just this site, and none has changed it since.
-fn has_just_as_added(history: History, name: Str, kind: Kind) -> Bool {
-  history.id_at(name, history.latest()) is some(id)
-    and history.sites[id].added_as == kind
-    and history.first_site_change_after(name, 0) is none
+  @sites.retain((_, kind) => kind is not :retired)
 }
 
 // Notes what `check` has told the crew.
@@ -320,7 +311,7 @@ pub fn Transaction.as_commit(self, history: History) -> Commit {
 
 // Returns a site's kind as this crew sees it, even if it's retired.
 fn Transaction.find_kind(self, history: History, name: Str) -> Kind? {
-  @sites.get(name) else @changed_sites.get(name)?.value else @snapshot_kind(history, name)
+  @changed_sites.get(name)?.value else @sites.get(name) else @snapshot_kind(history, name)
 }
 
 // Returns the kind of a site that's on this crew's map.
@@ -333,21 +324,39 @@ fn Transaction.snapshot_kind(self, history: History, name: Str) -> Kind? {
   history.kind_at(try history.id_at(name, @snapshot), @snapshot)
 }
 
+// Whether a site is a new one that the snapshot doesn't have alike. If it does, then they're one
+// site, which the crew changes or retires like any other of the snapshot's.
+fn Transaction.is_own_site(self, history: History, name: Str) -> Bool {
+  kind = @sites.get(name) else return false
+  not @changed_sites.has(name)
+    and (kind != @snapshot_kind(history, name) or @snapshot_has_changed(history, name))
+}
+
+// Whether a commit has changed a site, between its being added and the snapshot.
+fn Transaction.snapshot_has_changed(self, history: History, name: Str) -> Bool {
+  history.first_site_change_after(name, 0) is some(version) and version <= @snapshot
+}
+
 fn Transaction.set_kind(edit self, history: History, name: Str, kind: Kind) {
-  if @sites.position(name) is some(at) {
-    if kind is :retired or kind == @snapshot_kind(history, name) {
-      // A gap is swapped into its place, which keeps the others in order. No name has a space.
-      @sites["gap {at}"] = :retired
-      @sites.swap_remove(name)
-    } else {
-      @sites[name] = kind
-    }
-  } else if kind == @snapshot_kind(history, name)
-      and @site_standing(history, name) is not :unreported_clash {
+  is_undone =
+    kind == @snapshot_kind(history, name) and @site_standing(history, name) is not :unreported_clash
+  if @is_own_site(history, name) {
+    if kind is :retired { @drop_new_site(name) } else { @sites[name] = kind }
+  } else if is_undone {
     @changed_sites.swap_remove(name)
   } else {
     @changed_sites.get_or_insert(name, Planned { value: kind, made_on: @snapshot }).value = kind
   }
+
+  // A crew that accepts another's change to its new site no longer adds that site.
+  if is_undone and @snapshot_has_changed(history, name) { @drop_new_site(name) }
+}
+
+// A gap is swapped into the site's place, which keeps the others in order. No name has a space.
+fn Transaction.drop_new_site(edit self, name: Str) {
+  at = @sites.position(name) else return
+  @sites["gap {at}"] = :retired
+  @sites.swap_remove(name)
 }
 
 fn Transaction.check_ends(self, history: History, ends: Ends) {
@@ -436,10 +445,10 @@ fn Transaction.count_wires(edit self, history: History, name: Str) -> Int {
   if @wires_gained is none { @wires_gained = @wires_gained_so_far(history) }
   gained = @wires_gained?.get(name) else 0
   id = history.id_at(name, @snapshot) else return gained
-  is_new = @sites.has(name)
+  is_own = @is_own_site(history, name)
   gained + history.sites[id].neighbors.count(neighbor => {
     history.capacity_at(Wire.between(id, neighbor), @snapshot) is not none
-      and (not is_new or @wires.has(Ends(name, history.sites[neighbor].name)))
+      and (not is_own or @wires.has(Ends(name, history.sites[neighbor].name)))
   })
 }
 
@@ -462,14 +471,7 @@ pub spec fn Transaction.is_refresh_of(self, before: Transaction, history: Histor
     and identical(@wires, before.wires)
     and identical(@changed_sites, before.changed_sites)
     and (every name, kind in @sites { before.sites.get(name) == kind })
-    // A new site is still in the plan, unless the snapshot has that very site, never changed.
-    and (every name, kind in before.sites {
-      kind is :retired
-        or @sites.get(name) == kind
-        or (history.id_of(name) is some(id)
-          and history.sites[id].added_as == kind
-          and every commit in history.commits { not changes_site(commit, name) })
-    })
+    and (every name, kind in before.sites { kind is :retired or @sites.get(name) == kind })
     // A home that the crew meant to keep supplied is still kept.
     and every id in 0..history.sites.size {
       if before.keeps_home(history, id) { @keeps_home(history, id) }
