@@ -7,7 +7,7 @@ import ./history { Commit, History, Version }
 import ./plan { Plan, fits_just_if_valid, leaves_the_same_network }
 import ./survey { Survey }
 import ./transaction {
-  Transaction, first_change, only_kept_homes_are_at_risk, sites_are_added, was_changed,
+  Transaction, first_change, is_taken, only_kept_homes_are_at_risk, sites_are_added, was_changed,
 }
 import ./view { View, newest_view_is_the_committed_network, stays_right }
 
@@ -75,6 +75,12 @@ pub fn Engine.catch_up(edit self, take commits: List<Commit>) {
 // Returns what's wrong with a transaction on its own snapshot, whatever others have done since.
 // The crew then counts as having been told of it.
 pub fn Engine.check(edit self, edit transaction: Transaction) -> Problem? {
+  claim if succeeds and result is some(problem) {
+    transaction.has_been_told(old transaction, problem)
+  } else {
+    identical(transaction, old transaction)
+  }
+
   problem = try @problem_on_snapshot(transaction)
   transaction.note_report(problem)
   problem
@@ -209,7 +215,7 @@ pub proof fn an_unrefreshed_plan_is_judged_by_its_snapshot(transaction: Transact
   require not transaction.has_moved()
   claim every _, planned in transaction.wires { planned.made_on == transaction.snapshot }
   claim every _, planned in transaction.changed_sites { planned.made_on == transaction.snapshot }
-  claim transaction.still_kept.is_empty()
+  claim transaction.still_kept.is_empty(), transaction.protected_homes.is_empty()
 }
 
 // Finds a commit, up to version `through`, that gave a name to a different site, or changed the
@@ -220,6 +226,12 @@ fn clash(history: History, transaction: Transaction, through: Version) -> Refusa
   }
 
   for name, kind in transaction.sites {
+    invariant if through == history.commits.size and not has_change_clash(history, transaction) {
+      every done, planned in transaction.sites {
+        _rest.has(done) or not is_taken(history, done, planned)
+      }
+    }
+
     site = history.sites[history.id_at(name, through) else continue]
     if site.added_as != kind {
       return Refusal { problem: :site_clash(name), culprit: site.added_in }

@@ -21,7 +21,7 @@ pub data Ends { a: Text, b: Text } where a <= b
 pub data Planned<T> { value: T, made_on: Version }
 
 // Whether an edit hides a change that a refresh has brought in, and whether `check` has said so.
-pub type Standing = clear | unreported_clash | reported_clash
+type Standing = clear | unreported_clash | reported_clash
 
 // An edit that makes no sense on the crew's own snapshot.
 pub type Mistake =
@@ -62,7 +62,7 @@ pub type Transaction {
   claim @began_on <= @snapshot
   claim every _, planned in @changed_sites { @began_on <= planned.made_on <= @snapshot }
   claim every _, planned in @wires { @began_on <= planned.made_on <= @snapshot }
-  claim @began_on < @snapshot or @still_kept.is_empty()
+  claim @began_on < @snapshot or (@still_kept.is_empty() and @protected_homes.is_empty())
 
 pub fn Ends.new(a: Str, b: Str) -> Ends {
   if a < b { Ends { a, b } } else { Ends { a: b, b: a } }
@@ -93,6 +93,8 @@ pub fn Transaction.refresh(edit self, history: History) {
 
 // Notes what `check` has told the crew.
 pub fn Transaction.note_report(edit self, problem: Problem) {
+  claim @has_been_told(old self, problem)
+
   match problem {
     :change_clash(name) => @reported_sites.add(name)
     :wire_clash(ends) => @reported_wires.add(ends)
@@ -106,12 +108,18 @@ fn Transaction.end_protection(edit self, home: Str) {
   if @protected_homes.swap_remove(home) { @still_kept.add(home) }
 }
 
-pub fn Transaction.site_standing(self, history: History, name: Str) -> Standing {
+fn Transaction.site_standing(self, history: History, name: Str) -> Standing {
+  claim (result is not :clear) == @hides_site_change(history, name)
+  claim result is :clear or (result is :reported_clash) == @reported_sites.has(name)
+
   planned = @changed_sites.get(name) else return :clear
   @standing(history.first_site_change_after(name, planned.made_on), @reported_sites.has(name))
 }
 
-pub fn Transaction.wire_standing(self, history: History, ends: Ends) -> Standing {
+fn Transaction.wire_standing(self, history: History, ends: Ends) -> Standing {
+  claim (result is not :clear) == @hides_wire_change(history, ends)
+  claim result is :clear or (result is :reported_clash) == @reported_wires.has(ends)
+
   planned = @wires.get(ends) else return :clear
   @standing(first_change(history, ends, planned.made_on), @reported_wires.has(ends))
 }
@@ -145,6 +153,8 @@ pub fn first_change(history: History, ends: Ends, snapshot: Version) -> Version?
 }
 
 pub fn Transaction.add_site(edit self, history: History, name: Str, kind: Kind) {
+  claim @keeps_safeguards_of(old self, history)
+
   match @find_kind(history, name) {
     none => @sites[name] = kind
     some(:retired) => fail Mistake.name_retired(name)
@@ -153,6 +163,11 @@ pub fn Transaction.add_site(edit self, history: History, name: Str, kind: Kind) 
 }
 
 pub fn Transaction.set_load(edit self, history: History, name: Str, load: Amount) {
+  claim @keeps_safeguards_of(old self, history)
+  claim if (old self).can_settle_site(history, name, :home(load)) {
+    succeeds and @has_dropped_site_edit(old self, name)
+  }
+
   if not @settles_site(history, name, :home(load)) and @kind_of(history, name) is not :home(_) {
     fail Mistake.not_a_home(name)
   }
@@ -161,6 +176,11 @@ pub fn Transaction.set_load(edit self, history: History, name: Str, load: Amount
 }
 
 pub fn Transaction.set_rating(edit self, history: History, name: Str, rating: Amount?) {
+  claim @keeps_safeguards_of(old self, history)
+  claim if (old self).can_settle_site(history, name, :transformer(rating)) {
+    succeeds and @has_dropped_site_edit(old self, name)
+  }
+
   if not @settles_site(history, name, :transformer(rating))
       and @kind_of(history, name) is not :transformer(_) {
     fail Mistake.not_a_transformer(name)
@@ -170,6 +190,11 @@ pub fn Transaction.set_rating(edit self, history: History, name: Str, rating: Am
 }
 
 pub fn Transaction.retire(edit self, history: History, name: Str) {
+  claim @keeps_safeguards_of(old self, history)
+  claim if (old self).can_settle_site(history, name, :retired) {
+    succeeds and @has_dropped_site_edit(old self, name)
+  }
+
   if not @settles_site(history, name, :retired) {
     _ = @kind_of(history, name)
     if @count_wires(history, name) > 0 { fail Mistake.still_wired(name) }
@@ -180,6 +205,8 @@ pub fn Transaction.retire(edit self, history: History, name: Str) {
 
 pub fn Transaction.add_wire(edit self, history: History, ends: Ends, capacity: Amount) {
   claim if succeeds { @has_set(old self, history, ends, capacity) }
+  claim @keeps_safeguards_of(old self, history)
+  claim if (old self).can_settle_wire(history, ends, capacity) { succeeds and not @wires.has(ends) }
 
   if not @settles_wire(history, ends, capacity) {
     @check_ends(history, ends)
@@ -191,6 +218,8 @@ pub fn Transaction.add_wire(edit self, history: History, ends: Ends, capacity: A
 
 pub fn Transaction.remove_wire(edit self, history: History, ends: Ends) {
   claim if succeeds { @has_set(old self, history, ends, none) }
+  claim @keeps_safeguards_of(old self, history)
+  claim if (old self).can_settle_wire(history, ends, none) { succeeds and not @wires.has(ends) }
 
   // After a refresh, the crew may see a wire at a retired site, and has to be able to remove it.
   is_missing = ends.a == ends.b or @capacity(history, ends) is none
@@ -411,6 +440,8 @@ fn Transaction.is_settling(self, history: History, ends: Ends, capacity: Amount?
 
 // Unlike `kept_homes`, this doesn't go through the whole plan.
 fn Transaction.protect_if_kept(edit self, history: History, name: Str) {
+  proved require @has_moved()
+
   site = history.sites[history.id_at(name, @snapshot) else panic("a clash is on the snapshot")]
   if site.added_as is not :home(_) or @retires(name) { return }
   takes_a_wire = site.neighbors.any(neighbor => {
@@ -470,6 +501,9 @@ pub spec fn Transaction.is_refresh_of(self, before: Transaction, history: Histor
     and @crew == before.crew
     and identical(@wires, before.wires)
     and identical(@changed_sites, before.changed_sites)
+    and identical(@protected_homes, before.protected_homes)
+    // A report only holds on the snapshot that it was made on.
+    and (identical(self, before) or (@reported_sites.is_empty() and @reported_wires.is_empty()))
     and (every name, kind in @sites { before.sites.get(name) == kind })
     and (every name, kind in before.sites { kind is :retired or @sites.get(name) == kind })
     // A home that the crew meant to keep supplied is still kept.
@@ -478,8 +512,100 @@ pub spec fn Transaction.is_refresh_of(self, before: Transaction, history: Histor
     }
 }
 
+// Whether the snapshot has a change that was made since the crew edited the same wire.
+pub spec fn Transaction.hides_wire_change(self, history: History, ends: Ends) -> Bool {
+  @wires.get(ends) is some(planned) and was_changed(history, ends, planned.made_on, @snapshot)
+}
+
+pub spec fn Transaction.hides_site_change(self, history: History, name: Str) -> Bool {
+  @changed_sites.get(name) is some(planned)
+    and any at in planned.made_on..min(@snapshot, history.commits.size) {
+      changes_site(history.commits[at], name)
+    }
+}
+
+// Whether every clash that hadn't been reported is still there, and still unreported, and every
+// home that was protected still is.
+pub spec fn Transaction.keeps_safeguards_of(self, before: Transaction, history: History) -> Bool {
+  identical(@reported_wires, before.reported_wires)
+    and identical(@reported_sites, before.reported_sites)
+    and (every ends: Ends {
+      if before.hides_wire_change(history, ends) and not before.reported_wires.has(ends) {
+        @hides_wire_change(history, ends)
+      }
+    })
+    and (every name: Text {
+      if before.hides_site_change(history, name) and not before.reported_sites.has(name) {
+        @hides_site_change(history, name)
+      }
+    })
+    and every home in before.protected_homes { @protected_homes.has(home) }
+}
+
+// Whether just this problem has been reported, and the plan is otherwise as it was.
+pub spec fn Transaction.has_been_told(self, before: Transaction, problem: Problem) -> Bool {
+  identical(self, Transaction {
+    ..before,
+    reported_sites: @reported_sites,
+    reported_wires: @reported_wires,
+    protected_homes: @protected_homes,
+    still_kept: @still_kept,
+  })
+    and (every ends: Ends {
+      @reported_wires.has(ends) == (before.reported_wires.has(ends) or problem == :wire_clash(ends))
+    })
+    and (every name: Text {
+      @reported_sites.has(name)
+        == (before.reported_sites.has(name) or problem == :change_clash(name))
+    })
+    and (every home in before.still_kept { @still_kept.has(home) })
+    and every home in before.protected_homes {
+      @protected_homes.has(home) or (is_stranding_of(problem, home) and @still_kept.has(home))
+    }
+}
+
+spec fn is_stranding_of(problem: Problem, home: Str) -> Bool {
+  match problem {
+    :stranded(path) => path.sites.first() == home
+    :dead_end(name, _) => name == home
+    else => false
+  }
+}
+
+// Whether a wire's clash has been reported, and the snapshot has this capacity there.
+pub spec fn Transaction.can_settle_wire(
+  self,
+  history: History,
+  ends: Ends,
+  capacity: Amount?,
+) -> Bool {
+  @hides_wire_change(history, ends)
+    and @reported_wires.has(ends)
+    and @snapshot <= history.commits.size
+    and capacity == capacity_after(history.commits[..@snapshot], ends.a, ends.b)
+}
+
+pub spec fn Transaction.can_settle_site(self, history: History, name: Str, kind: Kind) -> Bool {
+  @hides_site_change(history, name)
+    and @reported_sites.has(name)
+    and @snapshot <= history.commits.size
+    and history.has_site_at(name, @snapshot)
+    and history.id_of(name) is some(id)
+    and kind == history.committed_kind(history.sites[id], @snapshot)
+}
+
+// Whether the plan has lost its change to one site, and has every other edit.
+pub spec fn Transaction.has_dropped_site_edit(self, before: Transaction, name: Str) -> Bool {
+  not @changed_sites.has(name)
+    and not @sites.has(name)
+    and identical(@wires, before.wires)
+    and every other: Text {
+      other == name or @changed_sites.get(other) == before.changed_sites.get(other)
+    }
+}
+
 // Whether one wire has been set, and nothing else. It's an edit just if it differs from the
-// snapshot.
+// snapshot, or has a clash that hasn't been reported.
 pub spec fn Transaction.has_set(
   self,
   before: Transaction,
@@ -490,6 +616,7 @@ pub spec fn Transaction.has_set(
   identical(self, Transaction {
     ..before,
     wires: @wires,
+    protected_homes: @protected_homes,
     still_kept: @still_kept,
     wires_gained: @wires_gained,
   })
@@ -504,7 +631,8 @@ pub spec fn Transaction.has_set(
     and (@snapshot > history.commits.size or match @wires.get(ends) {
       some(set) => set.value == capacity
         and set.made_on == (before.wires.get(ends)?.made_on else @snapshot)
-        and capacity != capacity_after(history.commits[..@snapshot], ends.a, ends.b)
+        and (capacity != capacity_after(history.commits[..@snapshot], ends.a, ends.b)
+          or (before.hides_wire_change(history, ends) and not before.reported_wires.has(ends)))
       none => capacity == capacity_after(history.commits[..@snapshot], ends.a, ends.b)
     })
 }
@@ -569,14 +697,16 @@ pub spec fn Transaction.has_its_sites_in(self, history: History) -> Bool {
   }
 }
 
-// Whether a commit has given one of this crew's names to a different site, or has changed the site
-// that it gave it to.
 pub spec fn Transaction.has_site_clash(self, history: History) -> Bool {
-  any name, kind in @sites {
-    history.id_of(name) is some(id)
-      and (history.sites[id].added_as != kind
-        or any commit in history.commits { changes_site(commit, name) })
-  }
+  any name, kind in @sites { is_taken(history, name, kind) }
+}
+
+// Whether a commit has given a new site's name to a different site, or has changed the site that it
+// gave it to.
+pub spec fn is_taken(history: History, name: Str, kind: Kind) -> Bool {
+  history.id_of(name) is some(id)
+    and (history.sites[id].added_as != kind
+      or any commit in history.commits { changes_site(commit, name) })
 }
 
 // Those of some sites that no commit has added yet.
