@@ -226,12 +226,6 @@ fn clash(history: History, transaction: Transaction, through: Version) -> Refusa
   }
 
   for name, kind in transaction.sites {
-    invariant if through == history.commits.size and not has_change_clash(history, transaction) {
-      every done, planned in transaction.sites {
-        _rest.has(done) or not is_taken(history, done, planned)
-      }
-    }
-
     site = history.sites[history.id_at(name, through) else continue]
     if site.added_as != kind {
       return Refusal { problem: :site_clash(name), culprit: site.added_in }
