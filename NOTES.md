@@ -1,11 +1,13 @@
 # Notes
 
 ## Open questions about the spec
-- **What does a refresh do with a clash?** The ticket doesn't say. If it forgave one, the crew's edit
-  would hide the other crew's change and then overwrite it, against rule 4. So the refresh goes ahead,
-  `check` reports the clash, and a commit is refused as it would have been without the refresh.
-- **May a refresh turn a plan into one that takes a home's last wire?** Not by itself, by rule 7. If
-  the plan left a home a wire that others have removed since, the home counts as stranded.
+- **Does a failed try at settling protect a kept home?** The ticket only names the line that settles,
+  and later ones. But a try that's too early, or has the wrong capacity, could cut off the home in the
+  same way, against rule 13. So any `add` of a clashing wire protects it, and so does a `remove` once
+  the clash is reported. A `remove` before that is an ordinary one, and may disconnect the home.
+- **Is a new site still the plan's if the crew changes it and changes it back, or matches it to
+  another crew's?** The ticket has a crew's own change work as before, which would drop the site. By
+  rule 14 it stays in the plan, so a later change by another crew is a clash.
 
 ## Rules that must always hold
 1. Every connected home has exactly one path to one transformer, and the wires never form a loop.
@@ -39,10 +41,10 @@
 - A plan's edits may come in any order, except that a site's wires go before it's retired.
 - A wire or a site counts as changed even if a later commit changed it back, or the other crew made
   the very same change. Wiring a site doesn't change the site.
-- Only a plan's net effect counts. A value that's left as on the snapshot is no change, and a site
-  that's added and then retired never existed, so its name is still free.
+- Only a plan's net effect counts, apart from rule 12. A value that's left as on the snapshot is no
+  change, and a site that's added and then retired never existed, so its name is still free.
 - Two crews may add the same site, and then it's one site. The later is refused if any version since
-  its snapshot has that name retired, or with another kind, load or rating. The first is named.
+  it added the site has that name retired, or with another kind, load or rating. The first is named.
 - A refusal gives one problem: a clash first, then a wire at a retired site, a loop, a stranded home,
   an overloaded wire, and last an overloaded transformer. Among clashes, a name that was given to a
   different site comes first, then a changed site, and then a changed wire. Of several changed sites,
@@ -70,18 +72,17 @@
   clashes as any changed site does.
 - A crew can match its new site to another crew's by `load` or `rate`, with no `check`. If theirs has
   been changed, that accepts the change, and the plan no longer adds the site.
-- A home that a refresh has left with no wire stays stranded until the crew wires it or retires it.
-  To disconnect it on purpose, the crew puts a wire back and removes it again.
+- A kept home that a refresh has left with no wire stays stranded until the crew wires it or retires
+  it. Unless it's protected, putting a wire back and removing it disconnects it, with no `check`.
 - A home is protected, as README.md says, if the plan keeps it just before the line that settles the
   clash. That outlasts a refresh, and ends when `check` reports the home stranded for any reason. A
   plan that no longer takes any of its wires doesn't strand it.
 - "Sites rechecked" counts the ends of the changed wires, the changed and retired sites, and their
-  supply paths. A new site only counts if it's wired.
+  supply paths. A new site only counts if it's wired. Where one of those sites has no supply, other
+  dead poles that are joined to it may be counted too, so two plans that mirror each other can differ.
 - `log` lists a commit's new sites with their final values, then its changed and retired sites in
   name order, and then its wires.
 - A refusal ends the transaction. A commit that changes nothing makes no version.
 - An unsound `check` doesn't change the exit code. A transaction that's still open when the script
   ends is a mistake, and isn't stored.
-- A commit has one sync, of the log. If `synced` is lost or left behind, and the log's end is damaged
-  before the next `begin`, `refresh` or `commit`, the damaged commits are dropped as torn, with no
-  warning.
+- A commit has one sync, of the log, so `synced` can be left behind. README.md says what that risks.

@@ -56,11 +56,28 @@ sites, loads and ratings of their own version.
 
 A plan that has been open a while can `refresh`, `check` and mend what it finds, before it commits. The
 refresh itself reports no fault, and `log` gives its version as the one that the commit was planned on.
-A refresh doesn't clear these two collisions:
-- If another crew has changed a wire or a site that the plan had already changed, `check` says so, and
-  a commit is still refused. To settle that, set it just as the new snapshot has it (see `show`), and
-  then change it afresh if you still want to. A retirement that clashes can't be settled.
-- If the plan took one of a home's wires and others have taken the rest, the home is stranded.
+A refresh doesn't clear these collisions:
+- **A clash.** If another crew has changed a wire or a site that the plan had already changed, a commit
+  is refused. No edit clears that until `check` has reported that very clash, on the current snapshot.
+  Then settle it with the one line that sets it as the snapshot has it (see `show --at`): `add`,
+  `remove`, `load`, `rate` or `retire`. That line is never a mistake, and takes just that edit out of
+  the plan, even a retirement. Make the change afresh if you still want it.
+- **A stranded home.** If the plan took one of a home's wires and left it another, it keeps that home.
+  If others have taken the rest, the home is stranded. Settling a clash over one of a kept home's wires
+  *protects* it: taking its last wire, by that line or a later one, strands it too. Wire it, or retire
+  it. To disconnect it on purpose, have `check` report it stranded, and then put a wire back and
+  remove it.
+- **A new site.** One that another crew has added alike stays in the plan, which is refused if another
+  crew then changes or retires the site.
+
+Three limits are known:
+- If you disconnect a home on purpose, and refresh while another crew has a wire on it, the plan keeps
+  that home. Once their wire is gone, it's stranded. Refresh, and disconnect it again as above.
+- If another crew has added your new site alike, retiring it after a refresh retires theirs for good.
+  Nothing tells you that it's no longer just yours.
+- Another crew can be blamed though the plan was already unsound on its snapshot. That happens if their
+  commit changes the fault, as by lengthening a loop or moving a home whose load was too great, or adds
+  a fault that's reported sooner.
 
 | Exit code | Meaning |
 |-|-|
@@ -76,9 +93,13 @@ last one known to be on disk. A commit that a crash tore is dropped. Damage to o
 be on disk is reported, and the store won't open until both files are restored. A run that's killed
 or exits with 3 may have stored a commit that it didn't report, so look at `log` before you repeat it.
 
-`init` refuses a folder that already has either name. Copy the two files together: without `synced`,
-damage to the end of the log passes for a torn commit. A power cut can also leave `synced` behind the
-log, until the next `begin`, `refresh` or `commit` renews it.
+`init` refuses a folder that already has either name. Without `synced`, any number of damaged commits
+at the end of the log pass for a torn one, and the next `begin`, `refresh` or `commit` erases them with
+no warning. A power cut can leave `synced` behind the log until one of those renews it, with the same
+risk to the commits after it.
+
+So back up both files, while the store is idle. If `synced` is copied a commit later than the log, the
+copy is reported as damaged, though its log is whole. Deleting that copy's `synced` opens it.
 
 A store from before sites could change opens as it is. Once a commit has changed a load, set a rating
 or retired a site, builds from that time report the store as damaged, and leave it alone.
@@ -106,17 +127,23 @@ src/committed.stet says what a list of commits means. The main ones are on `Engi
     that the crew made that edit on. It also clashes if it adds a site that another commit has added
     differently, or has changed.
   - A plan *keeps* a home if it takes one of the home's wires, leaves it another, and doesn't retire
-    it. The home is still kept if a refresh then shows that others have taken the rest.
+    it. The home is still kept if a refresh then shows that others have taken the rest, or if the crew
+    takes them while it's protected.
 - The map that a commit is judged against, and any version that's read for `show` or `path`, has just
   the wires, capacities, loads, ratings and retirements that were committed.
 - A crew sees the wires of its snapshot and its own edits, and no others. Adding or removing a wire
   changes that one wire of its plan.
 - No commit takes a home's last wire, unless the crew's own plan left it none or retires it.
 - A refresh commits nothing and adds no line to the log. It moves the snapshot to the newest version.
-- A refresh loses no edit. A new site only leaves the plan if the new snapshot has that very site,
-  never changed.
-- After a refresh, a wire or a changed site that clashed still does, and a home that was kept still
-  is. That a home which the crew disconnects on purpose doesn't become a kept one is only tested.
+- A refresh loses no edit and no new site, so another crew's change to one is still a clash.
+- After a refresh, a wire or a changed site that clashed still does, and a home that was kept still is.
+- No edit clears a clash that a refresh has brought in, over a wire or a changed site, unless `check`
+  has given that very clash as its answer on the current snapshot. After that, the line that sets it
+  as the snapshot has it is no mistake. It takes that edit out of the plan, and leaves the plan's other
+  wires and changed sites.
+- A protected home stays so, through every edit and refresh, until `check` answers that it's stranded.
+  Meanwhile the plan's commit can't take its last wire, unless it retires the home. That settling a
+  clash protects just the homes that the plan keeps is only tested.
 - A plan that's never refreshed clashes only with commits since its one snapshot, and keeps only
   homes at which the crew can see a wire.
 - A refused commit leaves the map and its history in memory as they were, and adds no line to the log.
@@ -128,11 +155,11 @@ src/committed.stet says what a list of commits means. The main ones are on `Engi
   tested, and the store can still fail to save one if a file can't be read or written.
 - They begin with a crew's plan, on a version that exists, and end with the store's answer. Turning a
   script into that plan is only tested: which crew a line belongs to, which version `begin` gives,
-  and which edits are mistakes. So is adding, changing or retiring a site in a plan, including which
-  snapshot that edit counts as made on, and that a retired site never comes back.
-- `check` and printing are only tested. So is that a refresh leaves other crews' plans alone, that a
-  new site whose name was taken still clashes after one, and settling a site's clash.
-- Nothing proves that a crew can always settle a clash, and REVIEWS.md has one that it can't.
+  and which edits are mistakes, apart from those that settle a clash. So is the rest of adding,
+  changing or retiring a site in a plan, including which snapshot that edit counts as made on, and
+  that a retired site never comes back.
+- Which problem `check` finds is only tested, as is printing. So is that a refresh leaves other crews'
+  plans alone.
 - They're about the commits that a run has taken in. That those are the ones in the log, whatever
   crashes and other runs have done, is only tested.
 
@@ -146,11 +173,15 @@ rests on this check.
   NOTES.md's order; and that the commit which it names is exactly the one that NOTES.md says. A small
   map tries each pair of kinds of problem, and that a refresh just before a commit doesn't change its
   verdict.
+- With random lines on a tiny map, where crews clash often: that settling never cuts off a kept home
+  without warning, that such a home can still be retired or disconnected, that a report excuses no
+  other mistake, and that a new site is committed as its crew wrote it.
 - By simulation: kills, power cuts and disk failures during a commit, that no reported commit is
   lost to them, and two runs at once.
 - By examples: which sites a snapshot has, which old path is shown for a stranded home, reading the
   log, an old store, damage, a killed run's unsynced commit, scripts, and what's printed.
 - At scale: eight processes at once, a map of 200,000 sites, a plan that retires 200,000, one of
-  98,000 edits that's refreshed 10,000 times, and refusals of plans that are 20,000 commits behind.
+  98,000 edits that's refreshed 10,000 times, one that settles 49,000 clashes, and refusals of plans
+  that are 20,000 commits behind.
 
 NOTES.md has the choices that were made where the spec is silent.

@@ -1,5 +1,10 @@
 # Reviews
 
+Each review describes the program as it was then. Bugs 1 and 3 have been fixed since, and so have five
+other findings: undoing another crew's removal, two crews that retire one site, a home that settling
+cuts off, a new site that a refresh drops, and lines that end in CR alone. The owner has chosen to
+leave the rest, which README.md and NOTES.md give as limits.
+
 ## 2027-01-07, at 7fad0d8
 
 In the inputs below, `;` stands for a line break, and each starts from a new store that has run

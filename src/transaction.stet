@@ -55,8 +55,8 @@ pub type Transaction {
   // The homes that the plan was keeping at its last refresh, or at such a report, and from which
   // the crew has taken no wire since. If one has no wire now, the crew never chose that.
   pub readonly still_kept: Set<Text> = Set(),
-  // How many more wires the crew sees at a site than the snapshot has, so that retiring one
-  // doesn't have to search the whole plan. It's only kept once the crew has come to retire a site.
+  // How many more wires the crew sees at a site than the snapshot has, so that counting them
+  // doesn't have to search the whole plan. It's only kept once a count has been needed.
   wires_gained: Map<Text, Int>? = none,
 }
   claim @began_on <= @snapshot
@@ -139,6 +139,7 @@ fn Transaction.settles_wire(self, history: History, ends: Ends, capacity: Amount
   @wire_standing(history, ends) is :reported_clash and capacity == @snapshot_capacity(history, ends)
 }
 
+// Finds the first commit after a snapshot that changed a wire.
 pub fn first_change(history: History, ends: Ends, snapshot: Version) -> Version? {
   claim (result is not none) == was_changed(history, ends, snapshot, history.commits.size)
   claim if result is some(version) {
