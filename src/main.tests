@@ -897,3 +897,202 @@ test "a refresh doesn't hide a later change to a new site that another crew adde
     expect run_lines(lines) == CommandResult { exit_code: 1, stdout }
   })
 }
+
+test "new sites keep their order, and the last wire takes the place of one that's undone"
+    with scenarios {
+  with_hillside(() => {
+    lines = "bob begin; bob pole A; bob pole B; bob pole E; bob home C 1; bob pole D; bob retire B;"
+      + "bob add P3 A 5; bob add A D 5; bob add D C 5; bob add P4 P5 5; bob remove A P3;"
+      + "bob add P2 A 5; ann begin; ann pole D; ann commit; bob refresh; bob home B 2;"
+      + "bob retire E; bob add D B 5; bob commit"
+    stdout = """
+      bob: began on version 1
+      ann: began on version 1
+      ann: committed version 2 (0 sites rechecked)
+      bob: refreshed to version 2
+      bob: committed version 3 (10 sites rechecked)
+
+      """
+    expect run_lines(lines) == CommandResult { stdout }
+    expect run_command("log map").stdout.ends_with("""
+      version 2 by ann, planned on version 1
+        new pole D
+      version 3 by bob, planned on version 2
+        new pole A
+        new home C, load 1
+        new home B, load 2
+        wire P4 - P5 has capacity 5
+        wire A - D has capacity 5
+        wire C - D has capacity 5
+        wire A - P2 has capacity 5
+        wire B - D has capacity 5
+
+      """)
+    expect run_command("path map B").stdout == """
+      B is supplied by T1
+      wire T1 - P1 carries 11 of 15
+      wire P1 - P2 carries 7 of 15
+      wire P2 - A carries 3 of 5
+      wire A - D carries 3 of 5
+      wire D - B carries 2 of 5
+
+      """
+  })
+}
+
+test "a new site stays in the plan if it's changed back, or matched to another crew's"
+    with scenarios {
+  with_hillside(() => {
+    lines = "bob begin; cat begin; dan begin; bob home N 2; cat home N 2; dan home N 3; ann begin;"
+      + "ann home N 2; ann commit; bob refresh; cat refresh; dan refresh; bob load N 5;"
+      + "bob load N 2; cat load N 5; dan check; dan load N 2; dan check; ann begin; ann load N 7;"
+      + "ann commit; bob commit; cat refresh; cat check; cat load N 7; cat load N 5; dan commit;"
+      + "cat commit"
+    stdout = """
+      bob: began on version 1
+      cat: began on version 1
+      dan: began on version 1
+      ann: began on version 1
+      ann: committed version 2 (0 sites rechecked)
+      bob: refreshed to version 2
+      cat: refreshed to version 2
+      dan: refreshed to version 2
+      dan: unsound on its snapshot: a different site has been named N since the snapshot
+      dan: sound on its snapshot
+      ann: began on version 2
+      ann: committed version 3 (1 site rechecked)
+      bob: refused: a different site has been named N since the snapshot
+        collides with version 3, committed by ann
+      cat: refreshed to version 3
+      cat: unsound on its snapshot: site N has been changed since the snapshot
+      dan: refused: a different site has been named N since the snapshot
+        collides with version 3, committed by ann
+      cat: committed version 4 (1 site rechecked)
+
+      """
+    expect run_lines(lines) == CommandResult { exit_code: 1, stdout }
+  })
+}
+
+test "a try at settling protects a kept home, and that outlasts a refresh" with scenarios {
+  with_hillside(() => {
+    lines = "s begin; s add H3 P5 8; s commit; bob begin; cat begin; bob remove H3 P5;"
+      + "cat remove H3 P5; ann begin; ann remove P4 H3; ann add P4 P5 10; ann remove H3 P5;"
+      + "ann add H3 P5 10; ann commit; bob refresh; bob add H3 P5 10; bob remove H3 P5; bob check;"
+      + "bob add H3 P5 10; bob remove H3 P5; bob commit; cat refresh; cat check; cat add H3 P5 10;"
+      + "cat remove H3 P5; s begin; s pole Z; s commit; cat refresh; cat add H3 P5 10;"
+      + "cat remove H3 P5; cat check; cat retire H3; cat commit"
+    stdout = """
+      s: began on version 1
+      s: committed version 2 (4 sites rechecked)
+      bob: began on version 2
+      cat: began on version 2
+      ann: began on version 2
+      ann: committed version 3 (4 sites rechecked)
+      bob: refreshed to version 3
+      bob: unsound on its snapshot: wire H3 - P5 has been changed since the snapshot
+      bob: refused: stranded home: H3 -x- P5 - P4 - T2
+        the plan has this fault on its own snapshot
+      cat: refreshed to version 3
+      cat: unsound on its snapshot: wire H3 - P5 has been changed since the snapshot
+      s: began on version 3
+      s: committed version 4 (0 sites rechecked)
+      cat: refreshed to version 4
+      cat: unsound on its snapshot: stranded home: H3 -x- P5 - P4 - T2
+      cat: committed version 5 (4 sites rechecked)
+
+      """
+    expect run_lines(lines) == CommandResult { exit_code: 1, stdout }
+  })
+}
+
+test "a report only lets a clash be settled on the snapshot that it was made on" with scenarios {
+  with_hillside(() => {
+    lines = "bob begin; cat begin; dan begin; bob load H1 5; cat load H1 6; dan load H1 7;"
+      + "ann begin; ann load H1 8; ann commit; bob refresh; cat refresh; dan refresh; bob check;"
+      + "cat check; dan load H1 8; dan commit; bob refresh; bob load H1 8; bob pole Z; bob commit;"
+      + "cat refresh; cat load H1 8; cat commit"
+    stdout = """
+      bob: began on version 1
+      cat: began on version 1
+      dan: began on version 1
+      ann: began on version 1
+      ann: committed version 2 (3 sites rechecked)
+      bob: refreshed to version 2
+      cat: refreshed to version 2
+      dan: refreshed to version 2
+      bob: unsound on its snapshot: site H1 has been changed since the snapshot
+      cat: unsound on its snapshot: site H1 has been changed since the snapshot
+      dan: refused: site H1 has been changed since the snapshot
+        collides with version 2, committed by ann
+      bob: refreshed to version 2
+      bob: committed version 3 (0 sites rechecked)
+      cat: refreshed to version 3
+      cat: refused: site H1 has been changed since the snapshot
+        collides with version 2, committed by ann
+
+      """
+    expect run_lines(lines) == CommandResult { exit_code: 1, stdout }
+  })
+}
+
+test "a crew can give up a new site whose name was taken, and the other site stays" with scenarios {
+  with_hillside(() => {
+    lines = "bob begin; bob home N 2; bob add P3 N 8; bob add P4 P5 1; ann begin; ann home N 1;"
+      + "ann add P1 N 8; ann add P4 P5 9; ann commit; bob refresh; bob check; bob remove P3 N;"
+      + "bob retire N; bob check; bob add P4 P5 9; bob remove P4 P5; bob retire P5; bob check;"
+      + "bob retire N; bob commit"
+    stdout = """
+      bob: began on version 1
+      ann: began on version 1
+      ann: committed version 2 (6 sites rechecked)
+      bob: refreshed to version 2
+      bob: unsound on its snapshot: a different site has been named N since the snapshot
+      bob: unsound on its snapshot: wire P4 - P5 has been changed since the snapshot
+      bob: sound on its snapshot
+
+      """
+    message = "line 19: N can't be retired while it has a wire"
+    expect run_lines(lines) == CommandResult { ..failure(2, message), stdout }
+  })
+}
+
+test "a home that a refresh has made a kept one can be disconnected again" with scenarios {
+  with_hillside(() => {
+    lines = "bob begin; bob remove P4 H3; ann begin; ann add H3 P5 5; ann commit; bob refresh;"
+      + "ann begin; ann remove H3 P5; ann commit; bob refresh; bob check; bob add P4 H3 8;"
+      + "bob remove P4 H3; bob commit"
+    stdout = """
+      bob: began on version 1
+      ann: began on version 1
+      ann: committed version 2 (4 sites rechecked)
+      bob: refreshed to version 2
+      ann: began on version 2
+      ann: committed version 3 (4 sites rechecked)
+      bob: refreshed to version 3
+      bob: unsound on its snapshot: stranded home: H3 -x- P4 - T2
+      bob: committed version 4 (3 sites rechecked)
+
+      """
+    expect run_lines(lines) == CommandResult { stdout }
+  })
+}
+
+test "a new home isn't protected for the wires of a site that has taken its name" with scenarios {
+  with_hillside(() => {
+    lines = "bob begin; bob home N 2; bob add P3 N 8; ann begin; ann home N 1; ann add P3 N 5;"
+      + "ann add N P5 5; ann commit; bob refresh; bob remove P3 N; bob add P3 N 5; bob load N 1;"
+      + "bob check; bob add P3 N 5; bob remove P3 N; bob remove N P5; bob check; bob commit"
+    stdout = """
+      bob: began on version 1
+      ann: began on version 1
+      ann: committed version 2 (6 sites rechecked)
+      bob: refreshed to version 2
+      bob: unsound on its snapshot: wire N - P3 has been changed since the snapshot
+      bob: sound on its snapshot
+      bob: committed version 3 (6 sites rechecked)
+
+      """
+    expect run_lines(lines) == CommandResult { stdout }
+  })
+}
