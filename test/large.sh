@@ -123,25 +123,24 @@ grep -qx 'h: sound on its snapshot' out
 
 # A plan disconnects those homes, while another crew thickens their wires. Each of the 49,000 clashes
 # is reported and settled, and its edit made again.
-awk 'function for_each_home(lines,  street, n, text) {
-  for (street = 0; street < 1000; street++) {
-    for (n = 0; n < 49; n++) { text = lines; gsub("WIRE", "T" street " H" street "." n, text); print text }
-  }
+awk 'function wire(at,  street) {
+  street = int(at / 49)
+  return "T" street " H" street "." at % 49
 }
 
 BEGIN {
-  print "j begin"; for_each_home("j remove WIRE")
-  print "k begin"; for_each_home("k remove WIRE\nk add WIRE 3"); print "k commit"
-  print "j refresh"
+  print "j begin"
+  for (at = 0; at < 49000; at++) print "j remove", wire(at)
+  print "k begin"
+  for (at = 0; at < 49000; at++) { print "k remove", wire(at); print "k add", wire(at), 3 }
+  print "k commit"; print "j refresh"
 
   # The last edit takes the place of one that is settled, so it is reported next.
-  print "j check"; print "j add T0 H0.0 3"
-  for (at = 48999; at > 0; at--) {
-    street = int(at / 49)
-    print "j check"; print "j add T" street, "H" street "." at % 49, 3
-  }
+  print "j check"; print "j add", wire(0), 3
+  for (at = 48999; at > 0; at--) { print "j check"; print "j add", wire(at), 3 }
 
-  for_each_home("j remove WIRE"); print "j commit"
+  for (at = 0; at < 49000; at++) print "j remove", wire(at)
+  print "j commit"
 }' > plans
 timeout 20 "$PROGRAM" run map plans > out
 [ "$(grep -c '^j: unsound on its snapshot: wire .* has been changed' out)" = 49000 ]
