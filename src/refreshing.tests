@@ -4,9 +4,9 @@
 import random
 import ./diagnosis { Problem }
 import ./engine { Engine, Outcome }
+import ./lines { edits }
 import ./network { Kind }
-import ./script { Action }
-import ./transaction { Ends, Transaction }
+import ./transaction { Edit, Ends, Transaction }
 
 // T feeds P and H, and H has a spur to Q.
 const first_map = "transformer T; pole P; pole Q; home H 1; add T P 5; add P H 5; add H Q 5"
@@ -16,53 +16,36 @@ const wire_lines =
 
 const site_lines = "load H 1; load H 2; load H 3; rate T none; rate T 9; retire H; retire Q"
 
-fn actions(lines: Str) -> List<Action> {
-  lines.split(';').map(line => script.parse("crew {line}")?.action else panic("no line is blank"))
-}
-
 type Corner {
   engine: Engine,
   crew: Transaction,
-  choices: List<Action>,
+  choices: List<Edit>,
   rng: random.Rng,
   told: List<Problem> = [],  // What `check` has reported to the crew on its snapshot.
 }
 
-type Turn = edited(Action) | checked(Problem?) | refreshed | waited
+type Turn = edited(Edit) | checked(Problem?) | refreshed | waited
 
 fn Corner.new(seed: u32, lines: Str) -> Corner {
   var engine = Engine(), survey = Transaction("survey", 0)
-  for action in actions(first_map) { expect try_edit(engine, edit survey, action) }
+  for line in edits(first_map) { expect try_edit(engine, edit survey, line) }
   expect engine.commit(survey) is :committed(1, _)
-  Corner { engine, crew: Transaction("crew", 1), choices: actions(lines), rng: random.new(seed) }
+  Corner { engine, crew: Transaction("crew", 1), choices: edits(lines), rng: random.new(seed) }
 }
 
 // Returns false if the edit is a mistake.
-fn try_edit(engine: Engine, edit crew: Transaction, action: Action) -> Bool {
-  {
-    match action {
-      :add_site(name, kind) => crew.add_site(engine.history, name, kind)
-      :set_load(name, load) => crew.set_load(engine.history, name, load)
-      :set_rating(name, rating) => crew.set_rating(engine.history, name, rating)
-      :retire(name) => crew.retire(engine.history, name)
-      :add_wire(ends, capacity) => crew.add_wire(engine.history, ends, capacity)
-      :remove_wire(ends) => crew.remove_wire(engine.history, ends)
-      else => panic("the choices are edits")
-    }
-  } catch _ {
-    return false
-  }
-
+fn try_edit(engine: Engine, edit crew: Transaction, line: Edit) -> Bool {
+  crew.apply(engine.history, line) catch _ { return false }
   true
 }
 
-fn Corner.draw_edit(edit self) -> Action { @choices[@rng.below(@choices.size)] }
+fn Corner.draw_edit(edit self) -> Edit { @choices[@rng.below(@choices.size)] }
 
 fn Corner.let_a_rival_commit(edit self) {
   var rival = Transaction("rival", @engine.history.latest())
   for _ in 0..=@rng.below(8) {
-    action = @draw_edit()
-    _ = try_edit(@engine, edit rival, action)
+    line = @draw_edit()
+    _ = try_edit(@engine, edit rival, line)
   }
 
   _ = @engine.commit(rival)
@@ -87,8 +70,8 @@ fn Corner.take_turn(edit self) -> Turn {
     }
     2 => :checked(@check())
     else => {
-      action = @draw_edit()
-      if try_edit(@engine, edit @crew, action) { :edited(action) } else { :waited }
+      line = @draw_edit()
+      if try_edit(@engine, edit @crew, line) { :edited(line) } else { :waited }
     }
   }
 }
@@ -134,7 +117,7 @@ test "a clash stays, and the plan is refused, until check has reported it" (seed
 }
 
 // The line that sets a clash's wire or site as the crew's snapshot has it.
-fn Corner.settling_line(self, clash: Problem) -> Action {
+fn Corner.settling_line(self, clash: Problem) -> Edit {
   (history, snapshot) = (@engine.history, @crew.snapshot)
   match clash {
     :wire_clash(ends) => match Transaction("reader", snapshot).capacity(history, ends) {
@@ -228,7 +211,7 @@ test "a stranded home with no wire can be retired, or disconnected after the war
 
     for (crew, lines) in [(unwarned, "retire H"), (copy corner.crew, "add P H 5; remove P H")] {
       var way_out = Corner { ..corner, crew }
-      for line in actions(lines) { expect try_edit(way_out.engine, edit way_out.crew, line) }
+      for line in edits(lines) { expect try_edit(way_out.engine, edit way_out.crew, line) }
       expect way_out.check() is none
     }
   }

@@ -1,16 +1,11 @@
 // Reads the lines of a script, such as `ann add P1 P2 40`. Each names a crew and what it does.
 import ./history { Version }
 import ./network { Amount, Kind }
-import ./transaction { Ends }
+import ./transaction { Edit, Ends }
 
 pub type Action =
   | begin(Version?)  // With no version, the snapshot is the newest.
-  | add_site(name: Text, kind: Kind)
-  | set_load(home: Text, load: Amount)
-  | set_rating(transformer: Text, rating: Amount?)
-  | retire(site: Text)
-  | add_wire(Ends, capacity: Amount)
-  | remove_wire(Ends)
+  | apply(Edit)
   | refresh
   | check
   | commit
@@ -65,15 +60,15 @@ fn parse_action(verb: Verb, operands: [Str]) -> Action {
   match (verb, operands) {
     (:begin, []) => :begin(none)
     (:begin, ["at", version]) => :begin(parse_version(version))
-    (:transformer, [name]) => :add_site(name, :transformer(none))
-    (:pole, [name]) => :add_site(name, :pole)
-    (:home, [name, load]) => :add_site(name, :home(parse_amount(load)))
-    (:load, [name, load]) => :set_load(name, parse_amount(load))
-    (:rate, [name, "none"]) => :set_rating(name, none)
-    (:rate, [name, rating]) => :set_rating(name, parse_amount(rating))
-    (:retire, [name]) => :retire(name)
-    (:add, [a, b, capacity]) => :add_wire(Ends(a, b), parse_amount(capacity))
-    (:remove, [a, b]) => :remove_wire(Ends(a, b))
+    (:transformer, [name]) => :apply(:add_site(name, :transformer(none)))
+    (:pole, [name]) => :apply(:add_site(name, :pole))
+    (:home, [name, load]) => :apply(:add_site(name, :home(parse_amount(load))))
+    (:load, [name, load]) => :apply(:set_load(name, parse_amount(load)))
+    (:rate, [name, "none"]) => :apply(:set_rating(name, none))
+    (:rate, [name, rating]) => :apply(:set_rating(name, parse_amount(rating)))
+    (:retire, [name]) => :apply(:retire(name))
+    (:add, [a, b, capacity]) => :apply(:add_wire(Ends(a, b), parse_amount(capacity)))
+    (:remove, [a, b]) => :apply(:remove_wire(Ends(a, b)))
     (:refresh, []) => :refresh
     (:check, []) => :check
     (:commit, []) => :commit

@@ -9,15 +9,15 @@ expect parse("  ann\tcommit  # done") == Step { crew: "ann", action: :commit }
 expect parse("") is none and parse(" # ann commit") is none
 expect action("ann begin") == :begin(none)
 expect action("ann begin at 3") == :begin(3)
-expect action("ann transformer T#1") == :add_site("T#1", :transformer(none))
-expect action("ann pole Größe") == :add_site("Größe", :pole)
-expect action("ann home H1 0") == :add_site("H1", :home(0))
-expect action("ann load H1 7") == :set_load("H1", 7)
-expect action("ann rate T1 0") == :set_rating("T1", 0)
-expect action("ann rate T1 none") == :set_rating("T1", none)
-expect action("ann retire P5") == :retire("P5")
-expect action("ann add P2 P1 40") == :add_wire(Ends { a: "P1", b: "P2" }, 40)
-expect action("ann remove P1 P2") == :remove_wire(Ends { a: "P1", b: "P2" })
+expect action("ann transformer T#1") == :apply(:add_site("T#1", :transformer(none)))
+expect action("ann pole Größe") == :apply(:add_site("Größe", :pole))
+expect action("ann home H1 0") == :apply(:add_site("H1", :home(0)))
+expect action("ann load H1 7") == :apply(:set_load("H1", 7))
+expect action("ann rate T1 0") == :apply(:set_rating("T1", 0))
+expect action("ann rate T1 none") == :apply(:set_rating("T1", none))
+expect action("ann retire P5") == :apply(:retire("P5"))
+expect action("ann add P2 P1 40") == :apply(:add_wire(Ends { a: "P1", b: "P2" }, 40))
+expect action("ann remove P1 P2") == :apply(:remove_wire(Ends { a: "P1", b: "P2" }))
 expect action("ann check") == :check and action("ann abort") == :abort
 expect action("ann refresh") == :refresh and action("ann refresh # to today's") == :refresh
 

@@ -27,12 +27,7 @@ pub fn Session.run(edit self, step: Step) -> Text? {
   edit transaction = @open.get(step.crew) else fail Misstep.not_begun(step.crew)
   match step.action {
     :begin(_) => panic("a begin has been handled above")
-    :add_site(name, kind) => transaction.add_site(@store.engine.history, name, kind)
-    :set_load(name, load) => transaction.set_load(@store.engine.history, name, load)
-    :set_rating(name, rating) => transaction.set_rating(@store.engine.history, name, rating)
-    :retire(name) => transaction.retire(@store.engine.history, name)
-    :add_wire(ends, capacity) => transaction.add_wire(@store.engine.history, ends, capacity)
-    :remove_wire(ends) => transaction.remove_wire(@store.engine.history, ends)
+    :apply(wanted) => transaction.apply(@store.engine.history, wanted)
     :refresh => {
       @store.refresh(edit transaction)
       return "refreshed to version {transaction.snapshot}"

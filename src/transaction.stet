@@ -23,6 +23,14 @@ pub data Planned<T> { value: T, made_on: Version }
 // Whether an edit hides a change that a refresh has brought in, and whether `check` has said so.
 type Standing = clear | unreported_clash | reported_clash
 
+pub type Edit =
+  | add_site(name: Text, kind: Kind)
+  | set_load(home: Text, load: Amount)
+  | set_rating(transformer: Text, rating: Amount?)
+  | retire(site: Text)
+  | add_wire(Ends, capacity: Amount)
+  | remove_wire(Ends)
+
 // An edit that makes no sense on the crew's own snapshot.
 pub type Mistake =
   | site_exists(Text)
@@ -151,6 +159,17 @@ pub fn first_change(history: History, ends: Ends, snapshot: Version) -> Version?
   a = try history.id_at(ends.a, history.latest())
   b = try history.id_at(ends.b, history.latest())
   history.first_change_after(Wire.between(a, b), snapshot)
+}
+
+pub fn Transaction.apply(edit self, history: History, wanted: Edit) {
+  match wanted {
+    :add_site(name, kind) => @add_site(history, name, kind)
+    :set_load(name, load) => @set_load(history, name, load)
+    :set_rating(name, rating) => @set_rating(history, name, rating)
+    :retire(name) => @retire(history, name)
+    :add_wire(ends, capacity) => @add_wire(history, ends, capacity)
+    :remove_wire(ends) => @remove_wire(history, ends)
+  }
 }
 
 pub fn Transaction.add_site(edit self, history: History, name: Str, kind: Kind) {
