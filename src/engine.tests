@@ -1,79 +1,87 @@
 import ./diagnosis { BrokenPath, Overload, Problem }
+import ./lines { actions }
 import ./transaction { Ends }
 
-// A crew that has made these edits on a snapshot. "+A B 5" adds a wire, "-A B" removes one, and a
-// name alone adds a site: T1 is a transformer, P1 a pole, and "H1 3" a home with its load.
-// "=H1 5" sets a load, and "/T1 9" or "/T1 none" a rating. "!P4" retires a site, "~" refreshes, and
-// "?" checks.
-fn crew_at(engine: Engine, snapshot: Version, edits: Str) -> Transaction {
-  var transaction = Transaction("crew", snapshot)
-  make_edits(engine, edit transaction, edits)
-  transaction
+// Version 1 of every race. T2, P4, H3 and H4 have no wires, and each home's load is 4.
+//
+//   H1 - P1 - T1 - P2 - H2
+//        |
+//        P3
+const first_map = "transformer T1; transformer T2; pole P1; pole P2; pole P3; pole P4;"
+  + "home H1 4; home H2 4; home H3 4; home H4 4;"
+  + "add T1 P1 10; add T1 P2 10; add P1 P3 10; add P1 H1 5; add P2 H2 5"
+
+// One crew's open plan, and the engine that other crews commit to meanwhile.
+type Race { engine: Engine, plan: Transaction }
+
+// A crew begins on version 1. Others commit their plans, and then it writes its own.
+fn race(others: [Str], lines: Str) -> Race {
+  var start = Race { engine: Engine(), plan: Transaction("crew", 1) }
+  start.let_others_commit([first_map])
+  start.then(others, lines)
 }
 
-fn make_edits(engine: Engine, edit transaction: Transaction, edits: Str) {
-  for step in edits.split(',') {
-    words = step.words().list()
-    name = words[0]
-    amount = words[words.size - 1].to_int() else 0
-    match name[0] {
-      '+' => transaction.add_wire(engine.history, Ends(name[1..], words[1]), amount)
-      '-' => transaction.remove_wire(engine.history, Ends(name[1..], words[1]))
-      '=' => transaction.set_load(engine.history, name[1..], amount)
-      '/' => transaction.set_rating(engine.history, name[1..], words[1].to_int())
-      '!' => transaction.retire(engine.history, name[1..])
-      '~' => transaction.refresh(engine.history)
-      '?' => {
-        var checker = copy engine
-        expect checker.check(edit transaction) is not none
-      }
-      'T' => transaction.add_site(engine.history, name, :transformer(none))
-      'H' => transaction.add_site(engine.history, name, :home(amount))
-      else => transaction.add_site(engine.history, name, :pole)
+// The same race, once more plans have been committed and the crew has written more lines.
+fn Race.then(take self, others: [Str], lines: Str) -> Race {
+  @let_others_commit(others)
+  @write(lines)
+  self
+}
+
+// Each plan is made on the newest version, unless it says `begin at`.
+fn Race.let_others_commit(edit self, others: [Str]) {
+  for lines in others {
+    latest = @engine.history.latest()
+    var other = Transaction("other", latest)
+    write_lines(edit @engine, edit other, lines)
+    expect @engine.commit(other) is :committed(version, _) and version == latest + 1
+  }
+}
+
+fn Race.write(edit self, lines: Str) { write_lines(edit @engine, edit @plan, lines) }
+
+// A `check` among the lines is there to report something, so it has to.
+fn write_lines(edit engine: Engine, edit plan: Transaction, lines: Str) {
+  for action in actions(lines) {
+    match action {
+      :begin(version) => plan = Transaction(plan.crew, engine.history.version_or_latest(version))
+      :apply(wanted) => plan.apply(engine.history, wanted)
+      :refresh => plan.refresh(engine.history)
+      :check => expect engine.check(edit plan) is not none
+      :commit | :abort => panic("the race ends a plan, and not its lines")
     }
   }
 }
 
-// T1 feeds two poles. P1 feeds H1 and the spur P3, and P2 feeds H2.
-fn hillside() -> Engine {
-  var engine = Engine()
-  sites = "T1, T2, P1, P2, P3, P4, H1 4, H2 4, H3 4, H4 4"
-  wires = "+T1 P1 10, +T1 P2 10, +P1 P3 10, +P1 H1 5, +P2 H2 5"
-  expect engine.commit(crew_at(engine, 0, "{sites}, {wires}")) is :committed(1, _)
-  engine
-}
+fn Race.check(edit self) -> Problem? { @engine.check(edit @plan) }
 
-// Commits plans that were all made on version 1, and returns what happens to the last.
-fn race(plans: [Str]) -> Outcome {
-  var engine = hillside()
-  for plan in plans[..plans.size - 1] {
-    expect engine.commit(crew_at(engine, 1, plan)) is :committed(_, _)
-  }
+fn Race.commit(take self) -> Outcome { @engine.commit(@plan) }
 
-  engine.commit(crew_at(engine, 1, plans[plans.size - 1]))
-}
+fn Race.check_and_commit(take self) -> (Problem?, Outcome) { (@check(), @commit()) }
 
 fn refused(take problem: Problem, culprit: Version?) -> Outcome {
   :refused(Refusal { problem, culprit })
 }
 
 test "crews that change different wires both commit" {
-  expect race(["+P3 H3 5", "+P2 H4 5"]) == :committed(3, 3)
+  expect race(["add P3 H3 5"], "add P2 H4 5").commit() == :committed(3, 3)
 }
 
 test "a plan that's only valid with a newer commit is accepted" {
-  expect race(["+T2 P4 10", "+P4 H3 5"]) is :committed(3, _)
+  expect race(["add T2 P4 10"], "add P4 H3 5").commit() is :committed(3, _)
 }
 
 test "the first crew to change a wire wins" {
-  expect race(["-P1 P3", "-P3 P1, +P3 P1 20"]) == refused(:wire_clash(Ends("P1", "P3")), 2)
-  expect race(["P5, +P5 P1 1", "P5, +P1 P5 1"]) == refused(:wire_clash(Ends("P1", "P5")), 2)
+  expect race(["remove P1 P3"], "remove P3 P1; add P3 P1 20").commit()
+    == refused(:wire_clash(Ends("P1", "P3")), 2)
+  expect race(["pole P5; add P5 P1 1"], "pole P5; add P1 P5 1").commit()
+    == refused(:wire_clash(Ends("P1", "P5")), 2)
 }
 
 test "two crews may add the same site, but not different sites of one name" {
-  expect race(["P5, +P5 P1 1", "P5, +P5 P4 1"]) is :committed(3, _)
-  expect race(["P5", "P5"]) == :unchanged
-  expect race(["H5 1", "H5 2"]) == refused(:site_clash("H5"), 2)
+  expect race(["pole P5; add P5 P1 1"], "pole P5; add P5 P4 1").commit() is :committed(3, _)
+  expect race(["pole P5"], "pole P5").commit() == :unchanged
+  expect race(["home H5 1"], "home H5 2").commit() == refused(:site_clash("H5"), 2)
 }
 
 fn stranded(take sites: List<Text>, gaps: [Size]) -> Problem {
@@ -85,232 +93,211 @@ fn overload(take path: List<Text>, load: i128, capacity: Int) -> Problem {
 }
 
 test "two wires that are harmless alone close a loop" {
-  expect race(["+P3 P4 1", "+P2 H3 5", "+P1 P4 1"]) == refused(:loop(["P1", "P3", "P4", "P1"]), 2)
+  expect race(["add P3 P4 1", "begin at 1; add P2 H3 5"], "add P1 P4 1").commit()
+    == refused(:loop(["P1", "P3", "P4", "P1"]), 2)
 }
 
 test "two wires that are harmless alone tie two transformers" {
-  expect race(["+T2 P4 1", "+P2 P4 1"]) == refused(:tie(["T2", "P4", "P2", "T1"]), 2)
+  expect race(["add T2 P4 1"], "add P2 P4 1").commit() == refused(:tie(["T2", "P4", "P2", "T1"]), 2)
 }
 
 test "a home is hung on a spur that another crew cuts, in either order" {
   problem = stranded(["H3", "P3", "P1", "T1"], [1])
-  expect race(["+P3 H3 5", "-P1 P3"]) == refused(problem, 2)
-  expect race(["-P1 P3", "+P3 H3 5"]) == refused(problem, 2)
+  expect race(["add P3 H3 5"], "remove P1 P3").commit() == refused(problem, 2)
+  expect race(["remove P1 P3"], "add P3 H3 5").commit() == refused(problem, 2)
 }
 
 test "a home that is moved to a spur is reported with its new path" {
-  expect race(["-P1 P3", "-P2 H2, +P3 H2 5"]) == refused(stranded(["H2", "P3", "P1", "T1"], [1]), 2)
+  expect race(["remove P1 P3"], "remove P2 H2; add P3 H2 5").commit()
+    == refused(stranded(["H2", "P3", "P1", "T1"], [1]), 2)
 }
 
 test "two crews that each leave a home a wire can't take them all" {
-  var engine = hillside()
-  _ = engine.commit(crew_at(engine, 1, "+H2 P4 5"))
-  expect engine.commit(crew_at(engine, 2, "-H2 P4")) is :committed(3, _)
-  expect engine.commit(crew_at(engine, 2, "-H2 P2, +T2 P4 5"))
+  expect race(["add H2 P4 5", "remove H2 P4"], "begin at 2; remove H2 P2; add T2 P4 5").commit()
     == refused(stranded(["H2", "P4", "T2"], [0]), 3)
 }
 
 test "a home that loses its last wire is reported before an overload" {
-  var engine = hillside()
-  _ = engine.commit(crew_at(engine, 1, "+H2 P4 5"))
-  expect engine.commit(crew_at(engine, 2, "-H2 P4")) is :committed(3, _)
-  expect engine.commit(crew_at(engine, 2, "-H2 P2, +T2 P4 5, +P3 H3 1"))
+  plan = "begin at 2; remove H2 P2; add T2 P4 5; add P3 H3 1"
+  expect race(["add H2 P4 5", "remove H2 P4"], plan).commit()
     == refused(stranded(["H2", "P4", "T2"], [0]), 3)
 }
 
 test "a crew can disconnect a home by taking its last wire" {
-  expect race(["-P2 H2"]) is :committed(2, _)
+  expect race([], "remove P2 H2").commit() is :committed(2, _)
 }
 
 test "two homes that each fit overload a wire, in either order" {
-  expect race(["+P3 H3 5", "+P1 H4 5"]) == refused(overload(["T1", "P1"], 12, 10), 2)
-  expect race(["+P1 H4 5", "+P3 H3 5"]) == refused(overload(["T1", "P1"], 12, 10), 2)
+  expect race(["add P3 H3 5"], "add P1 H4 5").commit() == refused(overload(["T1", "P1"], 12, 10), 2)
+  expect race(["add P1 H4 5"], "add P3 H3 5").commit() == refused(overload(["T1", "P1"], 12, 10), 2)
 }
 
 test "a wire that another crew made thinner is overloaded" {
-  expect race(["-T1 P1, +T1 P1 7", "+P3 H3 5"]) == refused(overload(["T1", "P1"], 8, 7), 2)
+  expect race(["remove T1 P1; add T1 P1 7"], "add P3 H3 5").commit()
+    == refused(overload(["T1", "P1"], 8, 7), 2)
 }
 
 test "the culprit is neither a harmless commit nor one that was undone" {
-  var engine = hillside()
-  for plan in ["+P3 H3 5", "-P3 H3", "+P3 H3 6", "H5 1, +P1 H5 1", "+T2 P4 1"] {
-    expect engine.commit(crew_at(engine, engine.history.latest(), plan)) is :committed(_, _)
-  }
-
-  expect engine.commit(crew_at(engine, 1, "+P1 H4 5")) == refused(overload(["T1", "P1"], 13, 10), 4)
-}
-
-// Commits plans one after another, and then one that was made on version 1.
-fn after_each_of(plans: [Str], late_plan: Str) -> Outcome {
-  var engine = hillside()
-  for plan in plans {
-    expect engine.commit(crew_at(engine, engine.history.latest(), plan)) is :committed(_, _)
-  }
-
-  engine.commit(crew_at(engine, 1, late_plan))
+  others = ["add P3 H3 5", "remove P3 H3", "add P3 H3 6", "home H5 1; add P1 H5 1", "add T2 P4 1"]
+  expect race(others, "add P1 H4 5").commit() == refused(overload(["T1", "P1"], 13, 10), 4)
 }
 
 test "of several commits that changed a wire, the first since the snapshot is named" {
-  expect after_each_of(["+T2 P4 1", "-P1 P3", "+P1 P3 10"], "-P1 P3")
+  expect race(["add T2 P4 1", "remove P1 P3", "add P1 P3 10"], "remove P1 P3").commit()
     == refused(:wire_clash(Ends("P1", "P3")), 3)
 }
 
 test "a wire isn't overloaded until it has a supply" {
-  expect after_each_of(["+T2 P4 10"], each("+P4 H3 3", "P5, +P5 P3 1, +P4 H3 3"))
+  expect race(["add T2 P4 10"], each("add P4 H3 3", "pole P5; add P5 P3 1; add P4 H3 3")).commit()
     == refused(overload(["T2", "P4", "H3"], 4, 3), 2)
 }
 
 test "a wire isn't overloaded by homes that have another path" {
-  expect after_each_of(["-P2 H2"], "+T2 H2 3") == refused(overload(["T2", "H2"], 4, 3), 2)
-  expect after_each_of(["-P1 H1"], "+T1 H1 3") == refused(overload(["T1", "H1"], 4, 3), 2)
+  expect race(["remove P2 H2"], "add T2 H2 3").commit() == refused(overload(["T2", "H2"], 4, 3), 2)
+  expect race(["remove P1 H1"], "add T1 H1 3").commit() == refused(overload(["T1", "H1"], 4, 3), 2)
 }
 
 test "a loop on an earlier version doesn't count its homes twice" {
-  expect after_each_of(["+P1 P4 1", "-P1 P4, +P1 H4 5"], "+P3 H3 5, +P3 P4 1")
+  expect race(["add P1 P4 1", "remove P1 P4; add P1 H4 5"], "add P3 H3 5; add P3 P4 1").commit()
     == refused(overload(["T1", "P1"], 12, 10), 3)
 }
 
 test "a stranded home is shown with the path that it had just before the culprit" {
-  expect after_each_of(["-P1 P3, +P2 P3 10", "-P2 P3"], "+P3 H3 5")
+  expect race(["remove P1 P3; add P2 P3 10", "remove P2 P3"], "add P3 H3 5").commit()
     == refused(stranded(["H3", "P3", "P2", "T1"], [1]), 3)
 }
 
 test "nobody else is blamed for a plan's own fault" {
-  expect race(["+P3 H3 5", "+P2 H4 3"]) == refused(overload(["T1", "P2", "H4"], 4, 3), none)
-  expect race(["+P3 H3 5", "-T1 P2"]) == refused(stranded(["H2", "P2", "T1"], [1]), none)
-  expect race(["+P3 H3 5", "+P4 H4 5"]) == refused(:dead_end("H4", "P4"), none)
+  expect race(["add P3 H3 5"], "add P2 H4 3").commit()
+    == refused(overload(["T1", "P2", "H4"], 4, 3), none)
+  expect race(["add P3 H3 5"], "remove T1 P2").commit()
+    == refused(stranded(["H2", "P2", "T1"], [1]), none)
+  expect race(["add P3 H3 5"], "add P4 H4 5").commit() == refused(:dead_end("H4", "P4"), none)
 }
 
 test "the largest loads add up without overflow" {
   most = Int.max_value()
-  expect race(["H5 {most}, H6 {most}, +T2 H5 {most}, +H5 H6 {most}"])
+  expect race([], "home H5 {most}; home H6 {most}; add T2 H5 {most}; add H5 H6 {most}").commit()
     == refused(overload(["T2", "H5"], i128(most) * 2, most), none)
 }
 
 test "a check looks only at the crew's own snapshot" {
-  var engine = hillside()
-  _ = engine.commit(crew_at(engine, 1, "-P1 P3, +T2 P4 10, H5 1"))
-  expect engine.problem_on_snapshot(crew_at(engine, 1, "+P3 H3 5")) is none
-  expect engine.problem_on_snapshot(crew_at(engine, 1, "+P4 H3 5")) == :dead_end("H3", "P4")
-  expect engine.problem_on_snapshot(crew_at(engine, 1, "H5 6, +P2 H5 5"))
-    == overload(["T1", "P2", "H5"], 6, 5)
+  var crew = race(["remove P1 P3; add T2 P4 10; home H5 1"], "add P3 H3 5")
+  expect crew.check() is none
+  crew.write("begin at 1; add P4 H3 5")
+  expect crew.check() == :dead_end("H3", "P4")
+  crew.write("begin at 1; home H5 6; add P2 H5 5")
+  expect crew.check() == overload(["T1", "P2", "H5"], 6, 5)
 }
 
 test "one crew may raise a home's load while another moves it, if the new wire can take it" {
-  expect race(["=H1 5", "-P1 H1, +P2 H1 5"]) is :committed(3, _)
-  expect race(["-P1 H1, +P2 H1 5", "=H1 5"]) == :committed(3, 3)
-  expect race(["-P1 H1, +P2 H1 4", "=H1 5"]) == refused(overload(["T1", "P2", "H1"], 5, 4), 2)
+  expect race(["load H1 5"], "remove P1 H1; add P2 H1 5").commit() is :committed(3, _)
+  expect race(["remove P1 H1; add P2 H1 5"], "load H1 5").commit() == :committed(3, 3)
+  expect race(["remove P1 H1; add P2 H1 4"], "load H1 5").commit()
+    == refused(overload(["T1", "P2", "H1"], 5, 4), 2)
 }
 
 test "the first crew to change a site wins, even in the same way or if it's changed back" {
-  expect race(["=H1 5", each("=H1 5", "=H1 3")]) == refused(:change_clash("H1"), 2)
-  expect after_each_of(["=H2 5", "=H1 5", "=H1 4"], "=H1 3") == refused(:change_clash("H1"), 3)
-  expect after_each_of(["=H2 5", "=H1 5"], "=H1 3, =H2 3") == refused(:change_clash("H2"), 2)
+  expect race(["load H1 5"], each("load H1 5", "load H1 3")).commit()
+    == refused(:change_clash("H1"), 2)
+  expect race(["load H2 5", "load H1 5", "load H1 4"], "load H1 3").commit()
+    == refused(:change_clash("H1"), 3)
+  expect race(["load H2 5", "load H1 5"], "load H1 3; load H2 3").commit()
+    == refused(:change_clash("H2"), 2)
 }
 
 test "a load that's left as on the snapshot is no change" {
-  expect race(["=H1 5", each("=H1 4", "=H1 3, =H1 4")]) == :unchanged
+  expect race(["load H1 5"], each("load H1 4", "load H1 3; load H1 4")).commit() == :unchanged
 }
 
 test "two crews' new sites are compared by their final values, in every version" {
-  expect race(["H5 1", "H5 2, =H5 1"]) == :unchanged
-  expect after_each_of(["H5 1", "=H5 2", "=H5 1"], "H5 1") == refused(:site_clash("H5"), 3)
-  expect after_each_of(["H5 1", "=H5 2"], "H5 2") == refused(:site_clash("H5"), 2)
+  expect race(["home H5 1"], "home H5 2; load H5 1").commit() == :unchanged
+  expect race(["home H5 1", "load H5 2", "load H5 1"], "home H5 1").commit()
+    == refused(:site_clash("H5"), 3)
+  expect race(["home H5 1", "load H5 2"], "home H5 2").commit() == refused(:site_clash("H5"), 2)
 }
 
 test "a check has its snapshot's loads, and the plan's own" {
-  var engine = hillside()
-  for plan in ["=H3 1, H5 6", "=H5 1"] {
-    expect engine.commit(crew_at(engine, engine.history.latest(), plan)) is :committed(_, _)
-  }
-
-  expect engine.problem_on_snapshot(crew_at(engine, 1, "+P2 H3 3"))
-    == overload(["T1", "P2", "H3"], 4, 3)
-  expect engine.problem_on_snapshot(crew_at(engine, 1, "+P2 H3 3, =H3 3")) is none
-  expect engine.problem_on_snapshot(crew_at(engine, 1, "H5 6, +P2 H5 5"))
-    == overload(["T1", "P2", "H5"], 6, 5)
+  var crew = race(["load H3 1; home H5 6", "load H5 1"], "add P2 H3 3")
+  expect crew.check() == overload(["T1", "P2", "H3"], 4, 3)
+  crew.write("load H3 3")
+  expect crew.check() is none
+  crew.write("begin at 1; home H5 6; add P2 H5 5")
+  expect crew.check() == overload(["T1", "P2", "H5"], 6, 5)
 }
 
 test "each earlier version is judged with its own loads" {
   problem = overload(["T1", "P1"], 11, 10)
-  expect after_each_of(["=H1 5", "=H1 4", "=H1 5", "=H2 5"], "H5 6, +P3 H5 6")
+  others = ["load H1 5", "load H1 4", "load H1 5", "load H2 5"]
+  expect race(others, "home H5 6; add P3 H5 6").commit() == refused(problem, 4)
+  expect race(["load H3 7", "load H1 3", "load H1 4"], "add P3 H3 9").commit()
     == refused(problem, 4)
-  expect after_each_of(["=H3 7", "=H1 3", "=H1 4"], "+P3 H3 9") == refused(problem, 4)
-  expect after_each_of(["=H1 3"], "H5 8, +P3 H5 8") == refused(problem, none)
+  expect race(["load H1 3"], "home H5 8; add P3 H5 8").commit() == refused(problem, none)
 }
 
 test "the plan's own loads count on each earlier version" {
-  expect after_each_of(["+P3 H3 5", "H5 2, +P3 H5 2", "=H5 1"], "=H1 5, -T1 P1, +T1 P1 8")
+  others = ["add P3 H3 5", "home H5 2; add P3 H5 2", "load H5 1"]
+  expect race(others, "load H1 5; remove T1 P1; add T1 P1 8").commit()
     == refused(overload(["T1", "P1"], 10, 8), 2)
 }
 
 test "a rating covers all of a transformer's wires, and is overloaded in either order" {
-  expect race(["/T1 12", "+P3 H3 5"]) is :committed(3, _)
-  expect race(["/T1 11", "+P3 H3 5"]) == refused(:over_rating("T1", 12, 11), 2)
-  expect race(["+P3 H3 5", "/T1 11"]) == refused(:over_rating("T1", 12, 11), 2)
-  expect race(["+P3 H3 5", "/T1 7"]) == refused(:over_rating("T1", 12, 7), none)
-  expect race(["=H3 5", "T3, /T3 4, +T3 H3 9"]) == refused(:over_rating("T3", 5, 4), 2)
+  expect race(["rate T1 12"], "add P3 H3 5").commit() is :committed(3, _)
+  expect race(["rate T1 11"], "add P3 H3 5").commit() == refused(:over_rating("T1", 12, 11), 2)
+  expect race(["add P3 H3 5"], "rate T1 11").commit() == refused(:over_rating("T1", 12, 11), 2)
+  expect race(["add P3 H3 5"], "rate T1 7").commit() == refused(:over_rating("T1", 12, 7), none)
+  expect race(["load H3 5"], "transformer T3; rate T3 4; add T3 H3 9").commit()
+    == refused(:over_rating("T3", 5, 4), 2)
 }
 
 test "each earlier version is judged with its own ratings" {
-  expect after_each_of(["/T1 11", "/T1 none", "/T1 10", "/T1 9"], "+P3 H3 5")
+  expect race(["rate T1 11", "rate T1 none", "rate T1 10", "rate T1 9"], "add P3 H3 5").commit()
     == refused(:over_rating("T1", 12, 9), 4)
 }
 
 test "two crews' new transformers differ if their ratings do" {
-  expect race(["T3, /T3 5", "T3, /T3 5"]) == :unchanged
-  expect race(["T3, /T3 5", "T3"]) == refused(:site_clash("T3"), 2)
+  expect race(["transformer T3; rate T3 5"], "transformer T3; rate T3 5").commit() == :unchanged
+  expect race(["transformer T3; rate T3 5"], "transformer T3").commit()
+    == refused(:site_clash("T3"), 2)
 }
 
 test "a transformer isn't overloaded by homes that have another supply" {
-  expect after_each_of(["+T1 P4 1", "-T1 P2, -P2 H2"], "/T2 3, +T2 H2 9")
+  expect race(["add T1 P4 1", "remove T1 P2; remove P2 H2"], "rate T2 3; add T2 H2 9").commit()
     == refused(:over_rating("T2", 4, 3), 3)
 }
 
 test "a transformer that's tied to another still supplies its other branches" {
-  expect after_each_of(
-    ["+P2 H3 5", "+P3 H4 5", "-P2 H3, -T1 P2, +T2 P4 1, -P2 H2"],
-    "/T1 7, +T2 P2 9",
-  ) == refused(:over_rating("T1", 8, 7), 3)
+  last = "remove P2 H3; remove T1 P2; add T2 P4 1; remove P2 H2"
+  expect race(["add P2 H3 5", "add P3 H4 5", last], "rate T1 7; add T2 P2 9").commit()
+    == refused(:over_rating("T1", 8, 7), 3)
 }
 
 test "a wire can't end at a site that another crew retires, in either order" {
   problem: Problem = :retired_end(Ends("P2", "P4"), "P4")
-  expect race(["!P4", "=H1 5", "+P2 P4 1"]) == refused(problem, 2)
-  expect race(["+P2 P4 1", "=H1 5", "!P4"]) == refused(problem, 2)
+  expect race(["retire P4", "begin at 1; load H1 5"], "add P2 P4 1").commit() == refused(problem, 2)
+  expect race(["add P2 P4 1", "begin at 1; load H1 5"], "retire P4").commit() == refused(problem, 2)
 }
 
 test "a retired site is blamed on the commit since which its wire has been there" {
-  expect after_each_of(["+P2 P4 1", "-P2 P4"], "!P4") is :committed(4, _)
-  expect after_each_of(["+P2 P4 1", "-P2 P4", "+P2 P4 1", "-P2 P4, +P2 P4 2"], "!P4")
-    == refused(:retired_end(Ends("P2", "P4"), "P4"), 4)
-  expect after_each_of(["=H3 1", "!H3"], "+P2 H3 5")
+  expect race(["add P2 P4 1", "remove P2 P4"], "retire P4").commit() is :committed(4, _)
+  others = ["add P2 P4 1", "remove P2 P4", "add P2 P4 1", "remove P2 P4; add P2 P4 2"]
+  expect race(others, "retire P4").commit() == refused(:retired_end(Ends("P2", "P4"), "P4"), 4)
+  expect race(["load H3 1", "retire H3"], "add P2 H3 5").commit()
     == refused(:retired_end(Ends("H3", "P2"), "H3"), 3)
 }
 
 test "retiring a site is a change to it" {
-  expect race(["!H3", each("!H3", "=H3 1")]) == refused(:change_clash("H3"), 2)
-  expect race(["/T2 1", "!T2"]) == refused(:change_clash("T2"), 2)
-  expect after_each_of(["P5", "!P5"], "P5") == refused(:site_clash("P5"), 3)
+  expect race(["retire H3"], each("retire H3", "load H3 1")).commit()
+    == refused(:change_clash("H3"), 2)
+  expect race(["rate T2 1"], "retire T2").commit() == refused(:change_clash("T2"), 2)
+  expect race(["pole P5", "retire P5"], "pole P5").commit() == refused(:site_clash("P5"), 3)
 }
 
 test "a transformer that has been retired still supplies the earlier versions" {
-  expect after_each_of(["+T2 P4 9", "=H1 5", "-T2 P4", "!T2"], "+P4 H3 5")
+  expect race(["add T2 P4 9", "load H1 5", "remove T2 P4", "retire T2"], "add P4 H3 5").commit()
     == refused(:dead_end("H3", "P4"), none)
-  expect after_each_of(["-T1 P2, +T2 P2 9", "-T2 P2, -P2 H2, !T2, !H2"], "+P2 H3 5")
-    == refused(stranded(["H3", "P2", "T2"], [1]), 3)
-}
-
-// Commits others' plans one after another, and then one that began on version 1. Returns what its
-// check says, and what happens to it.
-fn checked_after(others: [Str], plan: Str) -> (Problem?, Outcome) {
-  var engine = hillside()
-  for other in others {
-    expect engine.commit(crew_at(engine, engine.history.latest(), other)) is :committed(_, _)
-  }
-
-  var crew = crew_at(engine, 1, plan)
-  (engine.check(edit crew), engine.commit(crew))
+  others = ["remove T1 P2; add T2 P2 9", "remove T2 P2; remove P2 H2; retire T2; retire H2"]
+  expect race(others, "add P2 H3 5").commit() == refused(stranded(["H3", "P2", "T2"], [1]), 3)
 }
 
 // A problem that's found by the check, and then by the commit.
@@ -321,189 +308,174 @@ fn found(problem: Problem, culprit: Version?) -> (Problem?, Outcome) {
 fn is_accepted(answers: (Problem?, Outcome)) -> Bool { answers is (none, :committed(_, _)) }
 
 test "a refresh doesn't let a crew overwrite a change that its own edit hides" {
-  refreshes = each("~", "~, ~")
+  refreshes = each("refresh", "refresh; refresh")
   wire: Problem = :wire_clash(Ends("P1", "P3"))
-  expect checked_after(["=H1 5"], "=H1 3, {refreshes}") == found(:change_clash("H1"), 2)
-  expect checked_after(["/T1 9", "/T1 none"], "/T1 8, {refreshes}") == found(:change_clash("T1"), 2)
-  expect checked_after(["=H1 5", "!H3"], "=H3 1, {refreshes}") == found(:change_clash("H3"), 3)
-  expect checked_after(["-P1 P3"], "-P1 P3, +P1 P3 20, {refreshes}") == found(wire, 2)
-  expect checked_after(["-P1 P3"], "-P1 P3, {refreshes}") == found(wire, 2)
-  expect checked_after(["H5 1"], "H5 2, {refreshes}") == found(:site_clash("H5"), 2)
-  expect checked_after(["P5", "!P5"], "P5, {refreshes}") == found(:site_clash("P5"), 3)
+  expect race(["load H1 5"], "load H1 3; {refreshes}").check_and_commit()
+    == found(:change_clash("H1"), 2)
+  expect race(["rate T1 9", "rate T1 none"], "rate T1 8; {refreshes}").check_and_commit()
+    == found(:change_clash("T1"), 2)
+  expect race(["load H1 5", "retire H3"], "load H3 1; {refreshes}").check_and_commit()
+    == found(:change_clash("H3"), 3)
+  expect race(["remove P1 P3"], "remove P1 P3; add P1 P3 20; {refreshes}").check_and_commit()
+    == found(wire, 2)
+  expect race(["remove P1 P3"], "remove P1 P3; {refreshes}").check_and_commit() == found(wire, 2)
+  expect race(["home H5 1"], "home H5 2; {refreshes}").check_and_commit()
+    == found(:site_clash("H5"), 2)
+  expect race(["pole P5", "retire P5"], "pole P5; {refreshes}").check_and_commit()
+    == found(:site_clash("P5"), 3)
 }
 
 test "an edit that's first made after a refresh clashes with nothing before it" {
-  expect is_accepted(checked_after(["=H1 5", "-P1 P3"], "~, =H1 3, +P1 P3 20"))
+  crew = race(["load H1 5", "remove P1 P3"], "refresh; load H1 3; add P1 P3 20")
+  expect is_accepted(crew.check_and_commit())
 }
 
 test "a reported clash is settled by taking the snapshot's value, and by no other edit" {
-  expect checked_after(["=H1 5"], "=H1 3, ~, ?, =H1 2") == found(:change_clash("H1"), 2)
-  expect checked_after(["=H1 5"], "=H1 3, ~, ?, =H1 4") == found(:change_clash("H1"), 2)
-  expect is_accepted(checked_after(["=H1 5"], "=H1 3, ~, ?, =H1 5, =H1 2"))
-  expect checked_after(["!H3"], "=H3 1, ~, ?, !H3") == (none, :unchanged)
+  load = race(["load H1 5"], "load H1 3; refresh; check")
+  expect load.then([], "load H1 2").check_and_commit() == found(:change_clash("H1"), 2)
+  expect load.then([], "load H1 4").check_and_commit() == found(:change_clash("H1"), 2)
+  expect is_accepted(load.then([], "load H1 5; load H1 2").check_and_commit())
+  expect race(["retire H3"], "load H3 1; refresh; check; retire H3").check_and_commit()
+    == (none, :unchanged)
 
-  expect checked_after(["+P3 P4 9"], "+P3 P4 1, ~, ?, -P3 P4")
-    == found(:wire_clash(Ends("P3", "P4")), 2)
-  expect checked_after(["+P3 P4 9"], "+P3 P4 1, ~, ?, -P3 P4, +P3 P4 9") == (none, :unchanged)
+  wire = race(["add P3 P4 9"], "add P3 P4 1; refresh; check; remove P3 P4")
+  expect wire.check_and_commit() == found(:wire_clash(Ends("P3", "P4")), 2)
+  expect wire.then([], "add P3 P4 9").check_and_commit() == (none, :unchanged)
 }
 
 test "a wire that's settled as the crew already saw it still counts once" {
-  expect is_accepted(checked_after(["+P3 P4 9"], "+P3 P4 1, ~, ?, !H3, +P3 P4 9, -P3 P4, !P4"))
-  expect checked_after(["-P1 P3, +P3 P4 9"], "-P1 P3, ~, ?, !H3, -P1 P3, !P3") fails :still_wired(
-    "P3"
-  )
+  var crew = race(["add P3 P4 9"], "add P3 P4 1; refresh; check; retire H3")
+  crew.write("add P3 P4 9; remove P3 P4; retire P4")
+  expect is_accepted(crew.check_and_commit())
+
+  crew = race(["remove P1 P3; add P3 P4 9"], "remove P1 P3; refresh; check; retire H3")
+  expect crew.write("remove P1 P3; retire P3") fails :still_wired("P3")
 }
 
 test "once a clash is settled, the same line is a mistake again" {
-  expect checked_after(["-P1 P3"], "-P1 P3, ~, ?, -P1 P3, -P1 P3") fails :no_such_wire(_)
-  expect checked_after(["!P4"], "!P4, ~, ?, !P4, !P4") fails :no_such_site("P4")
+  var crew = race(["remove P1 P3"], "remove P1 P3; refresh; check; remove P1 P3")
+  expect crew.write("remove P1 P3") fails :no_such_wire(_)
+
+  crew = race(["retire P4"], "retire P4; refresh; check; retire P4")
+  expect crew.write("retire P4") fails :no_such_site("P4")
 }
 
 test "a retired transformer's clash is settled by its rating" {
-  expect checked_after(["/T2 1"], "!T2, ~, ?, /T2 1") == (none, :unchanged)
-  expect checked_after(["/T2 1"], "!T2, ~, ?, /T2 none") fails :no_such_site("T2")
+  expect race(["rate T2 1"], "retire T2; refresh; check; rate T2 1").check_and_commit()
+    == (none, :unchanged)
+  expect race(["rate T2 1"], "retire T2; refresh; check; rate T2 none") fails :no_such_site("T2")
 }
 
 test "a report lasts until a refresh moves the snapshot" {
-  expect checked_after(["=H1 5"], "=H1 3, ~, ?, ~, =H1 5") == (none, :unchanged)
-
-  var engine = hillside()
-  expect engine.commit(crew_at(engine, 1, "=H1 5")) is :committed(2, _)
-  var crew = crew_at(engine, 1, "=H1 3, ~, ?")
-  expect engine.commit(crew_at(engine, 2, "P5")) is :committed(3, _)
-  make_edits(engine, edit crew, "~, =H1 5")
-  expect engine.commit(crew) == refused(:change_clash("H1"), 2)
+  reported = race(["load H1 5"], "load H1 3; refresh; check")
+  expect reported.then([], "refresh; load H1 5").check_and_commit() == (none, :unchanged)
+  expect reported.then(["pole P5"], "refresh; load H1 5").commit()
+    == refused(:change_clash("H1"), 2)
 }
 
 test "a check doesn't see a clash that's newer than the last refresh" {
-  var engine = hillside(), crew = crew_at(engine, 1, "-P1 P3, =H1 3, H5 2")
-  expect engine.commit(crew_at(engine, 1, "-P1 P3")) is :committed(2, _)
-  crew.refresh(engine.history)
-  expect engine.commit(crew_at(engine, 2, "=H1 5, H5 1")) is :committed(3, _)
-  expect engine.check(edit crew) == :wire_clash(Ends("P1", "P3"))
-  expect engine.commit(crew) == refused(:site_clash("H5"), 3)
+  var crew = race(["remove P1 P3"], "remove P1 P3; load H1 3; home H5 2; refresh")
+  crew.let_others_commit(["load H1 5; home H5 1"])
+  expect crew.check() == :wire_clash(Ends("P1", "P3"))
+  expect crew.commit() == refused(:site_clash("H5"), 3)
 }
 
 test "a wire that a refresh leaves at a retired site is the plan's own fault, and can be removed" {
-  (other, plan) = each(("!P4", "+P2 P4 1"), ("+P2 P4 1", "!P4"))
+  (other, plan) = each(("retire P4", "add P2 P4 1"), ("add P2 P4 1", "retire P4"))
   problem: Problem = :retired_end(Ends("P2", "P4"), "P4")
-  expect checked_after([other], "{plan}, ~") == found(problem, none)
-  expect is_accepted(checked_after([other], "{plan}, ~, -P2 P4, =H1 5"))
+  var crew = race([other], "{plan}; refresh")
+  expect crew.check_and_commit() == found(problem, none)
+  expect is_accepted(crew.then([], "remove P2 P4; load H1 5").check_and_commit())
 
-  var engine = hillside(), crew = crew_at(engine, 1, plan)
-  expect engine.commit(crew_at(engine, 1, other)) is :committed(2, _)
-  crew.refresh(engine.history)
-  expect engine.commit(crew_at(engine, 2, "=H1 5")) is :committed(3, _)
-  expect engine.commit(crew) == refused(problem, none)
+  crew.let_others_commit(["load H1 5"])
+  expect crew.commit() == refused(problem, none)
 }
 
 test "a site that two crews added alike is the snapshot's after a refresh" {
-  expect checked_after(["H5 1"], "H5 1, ~") == (none, :unchanged)
-  expect is_accepted(checked_after(["H5 1"], "H5 1, +P3 H5 5, ~"))
-  expect is_accepted(checked_after(["H5 1"], "H5 1, ~, =H5 2"))
-  expect is_accepted(checked_after(["H5 1"], "H5 1, ~, !H5"))
-  expect checked_after(["H5 1", "=H5 2"], "H5 1, ~") == found(:site_clash("H5"), 3)
-}
-
-// Two crews add H5 alike. One refreshes and makes some edits, the other then changes its load, and
-// the first makes some more.
-fn after_sharing(edits: Str, more: Str) -> Outcome {
-  var engine = hillside()
-  expect engine.commit(crew_at(engine, 1, "H5 1")) is :committed(2, _)
-  var crew = crew_at(engine, 1, "H5 1, ~, {edits}")
-  expect engine.commit(crew_at(engine, 2, "=H5 7")) is :committed(3, _)
-  make_edits(engine, edit crew, more)
-  engine.commit(crew)
+  expect race(["home H5 1"], "home H5 1; refresh").check_and_commit() == (none, :unchanged)
+  expect is_accepted(race(["home H5 1"], "home H5 1; add P3 H5 5; refresh").check_and_commit())
+  expect is_accepted(race(["home H5 1"], "home H5 1; refresh; load H5 2").check_and_commit())
+  expect is_accepted(race(["home H5 1"], "home H5 1; refresh; retire H5").check_and_commit())
+  expect race(["home H5 1", "load H5 2"], "home H5 1; refresh").check_and_commit()
+    == found(:site_clash("H5"), 3)
 }
 
 test "a crew that has changed a site which both added has a clash over a changed site" {
-  expect after_sharing(each("=H5 2", "!H5"), each("P5", "~")) == refused(:change_clash("H5"), 3)
-  expect after_sharing(each("=H5 2", "!H5"), "~, ?, =H5 7") == :unchanged
+  crew = race(["home H5 1"], "home H5 1; refresh; {each("load H5 2", "retire H5")}")
+  expect crew.then(["load H5 7"], each("pole P5", "refresh")).commit()
+    == refused(:change_clash("H5"), 3)
+  expect crew.then(["load H5 7"], "refresh; check; load H5 7").commit() == :unchanged
 }
 
 test "a site which both added is still the plan's if the crew leaves it as it was" {
-  edits = each("=H5 1", "=H5 2, =H5 1")
-  expect after_sharing(edits, each("P5", "~")) == refused(:site_clash("H5"), 3)
-  expect after_sharing(edits, each("~, =H5 7", "~, !H5")) == :unchanged
+  crew = race(["home H5 1"], "home H5 1; refresh; {each("load H5 1", "load H5 2; load H5 1")}")
+  expect crew.then(["load H5 7"], each("pole P5", "refresh")).commit()
+    == refused(:site_clash("H5"), 3)
+  expect crew.then(["load H5 7"], each("refresh; load H5 7", "refresh; retire H5")).commit()
+    == :unchanged
 }
 
 test "a crew whose site's name was taken can match that site, or give up its own" {
-  other = "H5 1, +P3 H5 5"
-  expect checked_after([other], "H5 2, ~, =H5 1") == (none, :unchanged)
-  expect is_accepted(checked_after([other], "H5 2, ~, =H5 1, =H5 3"))
-  expect checked_after([other], "H5 2, +P2 H5 5, ~, -P2 H5, !H5") == (none, :unchanged)
-  expect checked_after([other], "H5 2, +P2 H5 5, ~, !H5") fails :still_wired("H5")
-  expect checked_after([other], "H5 2, +P3 H5 6, ~, !H5") fails :still_wired("H5")
+  other = "home H5 1; add P3 H5 5"
+  expect race([other], "home H5 2; refresh; load H5 1").check_and_commit() == (none, :unchanged)
+  expect is_accepted(race([other], "home H5 2; refresh; load H5 1; load H5 3").check_and_commit())
+  expect race([other], "home H5 2; add P2 H5 5; refresh; remove P2 H5; retire H5")
+      .check_and_commit()
+    == (none, :unchanged)
+  expect race([other], "home H5 2; add P2 H5 5; refresh; retire H5") fails :still_wired("H5")
+  expect race([other], "home H5 2; add P3 H5 6; refresh; retire H5") fails :still_wired("H5")
 }
 
-// The first crew hangs a spare pole on H2. The second feeds H2 through it, and takes the old feed.
-// Returns a crew that took the spare wire in between, and has refreshed since.
-fn crew_on_a_changed_feed(edit engine: Engine) -> Transaction {
-  expect engine.commit(crew_at(engine, 1, "+H2 P4 5")) is :committed(2, _)
-  var crew = crew_at(engine, 2, "-H2 P4")
-  expect engine.commit(crew_at(engine, 2, "-P2 H2, +T2 P4 5")) is :committed(3, _)
-  crew.refresh(engine.history)
-  crew
-}
+// Plans at a spur from H2 to P4. To feed H2 by it is to take away the home's other wire.
+const hang_spur = "add H2 P4 5"
+const feed_by_spur = "remove P2 H2; add T2 P4 5"
+const thicken_spur = "remove H2 P4; add H2 P4 6"
+const take_spur = "begin at 2; remove H2 P4"
 
 test "a refresh doesn't let a plan take a last wire that wasn't the last when it was planned" {
-  var engine = hillside(), crew = crew_on_a_changed_feed(edit engine)
+  var crew = race([hang_spur, feed_by_spur], "{take_spur}; refresh")
   if each(false, true) {
-    expect engine.commit(crew_at(engine, 3, "=H1 5")) is :committed(4, _)
-    make_edits(engine, edit crew, each("~", "=H2 3", "-P1 P3, ~"))
+    crew = crew.then(["load H1 5"], each("refresh", "load H2 3", "remove P1 P3; refresh"))
   }
 
-  expect (engine.check(edit crew), engine.commit(crew))
-    == found(stranded(["H2", "P4", "T2"], [0]), none)
+  expect crew.check_and_commit() == found(stranded(["H2", "P4", "T2"], [0]), none)
 }
 
 test "a crew can wire, retire or disconnect a home that a refresh has stranded" {
-  var engine = hillside(), crew = crew_on_a_changed_feed(edit engine)
-  make_edits(engine, edit crew, each("+P2 H2 5", "!H2", "+H2 P4 5, -H2 P4"))
-  expect is_accepted((engine.check(edit crew), engine.commit(crew)))
+  way_out = each("add P2 H2 5", "retire H2", "add H2 P4 5; remove H2 P4")
+  crew = race([hang_spur, feed_by_spur], "{take_spur}; refresh; {way_out}")
+  expect is_accepted(crew.check_and_commit())
 }
 
 test "a home that the crew disconnected or retired on purpose isn't stranded by a refresh" {
-  expect is_accepted(checked_after(["=H1 5"], "-P2 H2, ~"))
+  expect is_accepted(race(["load H1 5"], "remove P2 H2; refresh").check_and_commit())
 
-  var engine = hillside(), crew = crew_at(engine, 1, "-P2 H2, !H2")
-  expect engine.commit(crew_at(engine, 1, "+H2 P4 5")) is :committed(2, _)
-  crew.refresh(engine.history)
-  expect engine.commit(crew_at(engine, 2, "-H2 P4")) is :committed(3, _)
-  expect engine.commit(crew) is :committed(4, _)
+  var crew = race([hang_spur], "remove P2 H2; retire H2; refresh")
+  crew.let_others_commit(["remove H2 P4"])
+  expect crew.commit() is :committed(4, _)
 }
-
-// A crew makes a plan while H2 has a spur to P4, and refreshes once another plan has been
-// committed. Returns what its check says after some more edits, and what happens to it.
-fn checked_at_spur(plan: Str, other: Str, more: Str) -> (Problem?, Outcome) {
-  var engine = hillside()
-  expect engine.commit(crew_at(engine, 1, "+H2 P4 5")) is :committed(2, _)
-  expect engine.commit(crew_at(engine, 2, other)) is :committed(3, _)
-  var crew = crew_at(engine, 2, "{plan}, ~, {more}")
-  (engine.check(edit crew), engine.commit(crew))
-}
-
-const thicken_spur = "-H2 P4, +H2 P4 6"
-const feed_by_spur = "-P2 H2, +T2 P4 5, -H2 P4, +H2 P4 6"
 
 test "a try at settling that's too early, or has the wrong capacity, doesn't give up a home" {
-  first_try = each("+H2 P4 6, -H2 P4", "?, +H2 P4 5, -H2 P4")
-  expect checked_at_spur("-H2 P4", feed_by_spur, "{first_try}, ?, +H2 P4 6, -H2 P4")
-    == found(stranded(["H2", "P4", "T2"], [0]), none)
+  first_try = each("add H2 P4 6; remove H2 P4", "check; add H2 P4 5; remove H2 P4")
+  var crew = race([hang_spur, "{feed_by_spur}; {thicken_spur}"], "{take_spur}; refresh")
+  crew.write("{first_try}; check; add H2 P4 6; remove H2 P4")
+  expect crew.check_and_commit() == found(stranded(["H2", "P4", "T2"], [0]), none)
 }
 
 test "once a kept home's clash is settled, removing any wire as its last strands it" {
-  expect checked_at_spur("-H2 P4", thicken_spur, "?, +H2 P4 6, -H2 P4, -P2 H2")
-    == found(stranded(["H2", "P2", "T1"], [0]), none)
+  var crew = race([hang_spur, thicken_spur], "{take_spur}; refresh; check")
+  crew.write("add H2 P4 6; remove H2 P4; remove P2 H2")
+  expect crew.check_and_commit() == found(stranded(["H2", "P2", "T1"], [0]), none)
 }
 
 test "a home that the crew disconnected on purpose isn't stranded by settling" {
-  settle = "+H2 P4 6, -H2 P4"
-  expect is_accepted(checked_at_spur("-H2 P4, -P2 H2", thicken_spur, "?, {settle}"))
-  expect is_accepted(checked_at_spur("-H2 P4", thicken_spur, "?, -P2 H2, {settle}"))
+  disconnect = each("remove P2 H2; refresh; check", "refresh; check; remove P2 H2")
+  crew = race([hang_spur, thicken_spur], "{take_spur}; {disconnect}; add H2 P4 6; remove H2 P4")
+  expect is_accepted(crew.check_and_commit())
 }
 
 test "a plan that settling leaves with no edit at a home doesn't strand it" {
-  other = each("-H2 P4, -P2 H2", "-H2 P4, -P2 H2, !H2")
-  expect checked_at_spur("-H2 P4", other, "?, -H2 P4") == (none, :unchanged)
+  other = each("remove H2 P4; remove P2 H2", "remove H2 P4; remove P2 H2; retire H2")
+  crew = race([hang_spur, other], "{take_spur}; refresh; check; remove H2 P4")
+  expect crew.check_and_commit() == (none, :unchanged)
 }
