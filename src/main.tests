@@ -328,110 +328,117 @@ const old_log: List<Text> = [
   "\n",
 ]
 
-fn change_loads() {
-  lines = "ann begin; bob begin; cat begin; dan begin; eve begin; fay begin; ann load H1 8;"
-    + "ann commit; bob load H2 8; bob check; bob commit; cat load H1 8; cat commit;"
-    + "dan remove P1 H1; dan add P4 H1 6; dan commit; eve remove P1 H1; eve add P4 H1 8;"
-    + "eve commit; fay load H1 5; fay load H1 4; fay commit"
-  stdout = """
-    ann: began on version 1
-    bob: began on version 1
-    cat: began on version 1
-    dan: began on version 1
-    eve: began on version 1
-    fay: began on version 1
-    ann: committed version 2 (3 sites rechecked)
-    bob: sound on its snapshot
-    bob: refused: overload: T1 - P1, where wire T1 - P1 would carry 16 of 15
-      collides with version 2, committed by ann
-    cat: refused: site H1 has been changed since the snapshot
-      collides with version 2, committed by ann
-    dan: refused: overload: T2 - P4 - H1, where wire P4 - H1 would carry 8 of 6
-      collides with version 2, committed by ann
-    eve: committed version 3 (5 sites rechecked)
-    fay: nothing to commit
-
-    """
-  expect run_lines(lines) == CommandResult { exit_code: 1, stdout }
-}
-
-fn rate_transformers() {
-  lines = "ann begin; bob begin; cat begin; dan begin; eve begin; fay begin; ann rate T2 16;"
-    + "ann commit; bob home H4 3; bob add T2 H4 8; bob check; bob commit; cat load H3 8;"
-    + "cat commit; dan rate T2 30; dan commit; eve home H5 1; eve add P4 H5 8; eve commit;"
-    + "fay rate T1 3; fay check; fay commit; gus begin; gus load H3 9; gus commit"
-  stdout = """
-    ann: began on version 3
-    bob: began on version 3
-    cat: began on version 3
-    dan: began on version 3
-    eve: began on version 3
-    fay: began on version 3
-    ann: committed version 4 (1 site rechecked)
-    bob: sound on its snapshot
-    bob: refused: overload: transformer T2 would supply 17 of 16
-      collides with version 4, committed by ann
-    cat: committed version 5 (3 sites rechecked)
-    dan: refused: site T2 has been changed since the snapshot
-      collides with version 4, committed by ann
-    eve: refused: overload: transformer T2 would supply 17 of 16
-      collides with version 5, committed by cat
-    fay: unsound on its snapshot: overload: transformer T1 would supply 4 of 3
-    fay: refused: overload: transformer T1 would supply 4 of 3
-      the plan has this fault on its own snapshot
-    gus: began on version 5
-    gus: refused: overload: T2 - P4 - H3, where wire P4 - H3 would carry 9 of 8
-      the plan has this fault on its own snapshot
-
-    """
-  expect run_lines(lines) == CommandResult { exit_code: 1, stdout }
-}
-
-fn retire_sites() {
-  lines = "ann begin; bob begin; cat begin; dan begin; eve begin; fay begin; ann home H4 9;"
-    + "ann load H4 2; ann add P3 H4 8; ann commit; bob remove P2 P3; bob retire P3;"
-    + "bob commit; cat retire P5; cat commit; dan add P4 P5 10; dan commit; eve retire P5;"
-    + "eve commit; gus begin; gus transformer T3; gus rate T3 20; gus pole P9;"
-    + "gus retire P9; gus rate T2 none; gus remove P3 H4; gus retire H4; gus commit;"
-    + "fay home H4 2; fay commit"
-  stdout = """
-    ann: began on version 5
-    bob: began on version 5
-    cat: began on version 5
-    dan: began on version 5
-    eve: began on version 5
-    fay: began on version 5
-    ann: committed version 6 (5 sites rechecked)
-    bob: refused: wire H4 - P3 would end at retired site P3
-      collides with version 6, committed by ann
-    cat: committed version 7 (1 site rechecked)
-    dan: refused: wire P4 - P5 would end at retired site P5
-      collides with version 7, committed by cat
-    eve: refused: site P5 has been changed since the snapshot
-      collides with version 7, committed by cat
-    gus: began on version 7
-    gus: committed version 8 (6 sites rechecked)
-    fay: refused: a different site has been named H4 since the snapshot
-      collides with version 8, committed by gus
-
-    """
-  expect run_lines(lines) == CommandResult { exit_code: 1, stdout }
-}
-
-// Runs a scene in which an old store has had its sites changed, up to version 8.
-fn with_changed_sites(scene: fn()) {
+// Runs a scene in which the store `map` began as that old one, and has had some scripts run on it.
+// What each of them prints has a test of its own.
+fn with_old_store(scripts: [Str], scene: fn()) {
   scenarios.run(main, autostart: false, () => {
     expect run_command("init map") == CommandResult {}
     scenarios.write_file("map/commits.log", old_log.join(""))
-    change_loads()
-    rate_transformers()
-    retire_sites()
+    for lines in scripts { expect run_lines(lines).stderr == "" }
     scene()
   })
 }
 
+const change_loads = "ann begin; bob begin; cat begin; dan begin; eve begin; fay begin;"
+  + "ann load H1 8; ann commit; bob load H2 8; bob check; bob commit; cat load H1 8; cat commit;"
+  + "dan remove P1 H1; dan add P4 H1 6; dan commit; eve remove P1 H1; eve add P4 H1 8; eve commit;"
+  + "fay load H1 5; fay load H1 4; fay commit"
+
+test "crews change loads, and collide over them" with scenarios {
+  with_old_store([], () => {
+    stdout = """
+      ann: began on version 1
+      bob: began on version 1
+      cat: began on version 1
+      dan: began on version 1
+      eve: began on version 1
+      fay: began on version 1
+      ann: committed version 2 (3 sites rechecked)
+      bob: sound on its snapshot
+      bob: refused: overload: T1 - P1, where wire T1 - P1 would carry 16 of 15
+        collides with version 2, committed by ann
+      cat: refused: site H1 has been changed since the snapshot
+        collides with version 2, committed by ann
+      dan: refused: overload: T2 - P4 - H1, where wire P4 - H1 would carry 8 of 6
+        collides with version 2, committed by ann
+      eve: committed version 3 (5 sites rechecked)
+      fay: nothing to commit
+
+      """
+    expect run_lines(change_loads) == CommandResult { exit_code: 1, stdout }
+  })
+}
+
+const rate_transformers = "ann begin; bob begin; cat begin; dan begin; eve begin; fay begin;"
+  + "ann rate T2 16; ann commit; bob home H4 3; bob add T2 H4 8; bob check; bob commit;"
+  + "cat load H3 8; cat commit; dan rate T2 30; dan commit; eve home H5 1; eve add P4 H5 8;"
+  + "eve commit; fay rate T1 3; fay check; fay commit; gus begin; gus load H3 9; gus commit"
+
+test "crews rate transformers, and collide over the ratings" with scenarios {
+  with_old_store([change_loads], () => {
+    stdout = """
+      ann: began on version 3
+      bob: began on version 3
+      cat: began on version 3
+      dan: began on version 3
+      eve: began on version 3
+      fay: began on version 3
+      ann: committed version 4 (1 site rechecked)
+      bob: sound on its snapshot
+      bob: refused: overload: transformer T2 would supply 17 of 16
+        collides with version 4, committed by ann
+      cat: committed version 5 (3 sites rechecked)
+      dan: refused: site T2 has been changed since the snapshot
+        collides with version 4, committed by ann
+      eve: refused: overload: transformer T2 would supply 17 of 16
+        collides with version 5, committed by cat
+      fay: unsound on its snapshot: overload: transformer T1 would supply 4 of 3
+      fay: refused: overload: transformer T1 would supply 4 of 3
+        the plan has this fault on its own snapshot
+      gus: began on version 5
+      gus: refused: overload: T2 - P4 - H3, where wire P4 - H3 would carry 9 of 8
+        the plan has this fault on its own snapshot
+
+      """
+    expect run_lines(rate_transformers) == CommandResult { exit_code: 1, stdout }
+  })
+}
+
+const retire_sites = "ann begin; bob begin; cat begin; dan begin; eve begin; fay begin;"
+  + "ann home H4 9; ann load H4 2; ann add P3 H4 8; ann commit; bob remove P2 P3; bob retire P3;"
+  + "bob commit; cat retire P5; cat commit; dan add P4 P5 10; dan commit; eve retire P5;"
+  + "eve commit; gus begin; gus transformer T3; gus rate T3 20; gus pole P9; gus retire P9;"
+  + "gus rate T2 none; gus remove P3 H4; gus retire H4; gus commit; fay home H4 2; fay commit"
+
+test "crews retire sites, and collide over them" with scenarios {
+  with_old_store([change_loads, rate_transformers], () => {
+    stdout = """
+      ann: began on version 5
+      bob: began on version 5
+      cat: began on version 5
+      dan: began on version 5
+      eve: began on version 5
+      fay: began on version 5
+      ann: committed version 6 (5 sites rechecked)
+      bob: refused: wire H4 - P3 would end at retired site P3
+        collides with version 6, committed by ann
+      cat: committed version 7 (1 site rechecked)
+      dan: refused: wire P4 - P5 would end at retired site P5
+        collides with version 7, committed by cat
+      eve: refused: site P5 has been changed since the snapshot
+        collides with version 7, committed by cat
+      gus: began on version 7
+      gus: committed version 8 (6 sites rechecked)
+      fay: refused: a different site has been named H4 since the snapshot
+        collides with version 8, committed by gus
+
+      """
+    expect run_lines(retire_sites) == CommandResult { exit_code: 1, stdout }
+  })
+}
+
 test "show has the sites, loads and ratings of its version" with scenarios {
-  with_changed_sites(() => {
+  with_old_store([change_loads, rate_transformers, retire_sites], () => {
     expect run_command("show map").stdout == """
       version 8
       transformer T1, supplying 4
@@ -478,7 +485,7 @@ test "show has the sites, loads and ratings of its version" with scenarios {
 }
 
 test "log lists each kind of change to a site" with scenarios {
-  with_changed_sites(() => {
+  with_old_store([change_loads, rate_transformers, retire_sites], () => {
     expect run_command("log map").stdout == """
       version 1 by survey, planned on version 0
         new transformer T1
@@ -523,7 +530,7 @@ test "log lists each kind of change to a site" with scenarios {
 }
 
 test "a crew can only use the sites that its snapshot has" with scenarios {
-  with_changed_sites(() => {
+  with_old_store([change_loads, rate_transformers, retire_sites], () => {
     expect run_lines("ann begin; ann retire P3; ann commit") == CommandResult {
       ..failure(2, "line 2: P3 can't be retired while it has a wire"),
       stdout: "ann: began on version 8\n",
@@ -543,92 +550,105 @@ test "a crew can only use the sites that its snapshot has" with scenarios {
   })
 }
 
-fn mend_an_overload() {
-  lines = "ann begin; bob begin; bob home H4 5; bob add P3 H4 8; ann load H1 8; ann commit;"
-    + "bob check; bob refresh; bob check; bob remove T1 P1; bob add T1 P1 25; bob check;"
-    + "bob commit"
-  stdout = """
-    ann: began on version 1
-    bob: began on version 1
-    ann: committed version 2 (3 sites rechecked)
-    bob: sound on its snapshot
-    bob: refreshed to version 2
-    bob: unsound on its snapshot: overload: T1 - P1, where wire T1 - P1 would carry 17 of 15
-    bob: sound on its snapshot
-    bob: committed version 3 (5 sites rechecked)
+const mend_an_overload = "ann begin; bob begin; bob home H4 5; bob add P3 H4 8; ann load H1 8;"
+  + "ann commit; bob check; bob refresh; bob check; bob remove T1 P1; bob add T1 P1 25; bob check;"
+  + "bob commit"
 
-    """
-  expect run_lines(lines) == CommandResult { stdout }
+test "a crew refreshes, mends an overload and commits" with scenarios {
+  with_old_store([], () => {
+    stdout = """
+      ann: began on version 1
+      bob: began on version 1
+      ann: committed version 2 (3 sites rechecked)
+      bob: sound on its snapshot
+      bob: refreshed to version 2
+      bob: unsound on its snapshot: overload: T1 - P1, where wire T1 - P1 would carry 17 of 15
+      bob: sound on its snapshot
+      bob: committed version 3 (5 sites rechecked)
+
+      """
+    expect run_lines(mend_an_overload) == CommandResult { stdout }
+  })
 }
 
-fn refresh_old_snapshots() {
-  lines = "cat begin at 1; dan begin at 1; cat add P4 P5 10; cat refresh; cat refresh;"
-    + "cat remove P3 H4; cat add P5 H4 8; cat check; dan rate T1 8; dan check; dan abort;"
-    + "eve begin at 0; cat commit; eve refresh; eve commit"
-  stdout = """
-    cat: began on version 1
-    dan: began on version 1
-    cat: refreshed to version 3
-    cat: refreshed to version 3
-    cat: sound on its snapshot
-    dan: sound on its snapshot
-    dan: aborted
-    eve: began on version 0
-    cat: committed version 4 (8 sites rechecked)
-    eve: refreshed to version 4
-    eve: nothing to commit
+const refresh_old_snapshots = "cat begin at 1; dan begin at 1; cat add P4 P5 10; cat refresh;"
+  + "cat refresh; cat remove P3 H4; cat add P5 H4 8; cat check; dan rate T1 8; dan check;"
+  + "dan abort; eve begin at 0; cat commit; eve refresh; eve commit"
 
-    """
-  expect run_lines(lines) == CommandResult { stdout }
+test "a crew can refresh from any older version" with scenarios {
+  with_old_store([mend_an_overload], () => {
+    stdout = """
+      cat: began on version 1
+      dan: began on version 1
+      cat: refreshed to version 3
+      cat: refreshed to version 3
+      cat: sound on its snapshot
+      dan: sound on its snapshot
+      dan: aborted
+      eve: began on version 0
+      cat: committed version 4 (8 sites rechecked)
+      eve: refreshed to version 4
+      eve: nothing to commit
+
+      """
+    expect run_lines(refresh_old_snapshots) == CommandResult { stdout }
+  })
 }
 
-fn commit_faults_from_before_and_after_a_refresh() {
-  lines = "ann begin; bob begin; cat begin; bob rate T2 12; cat rate T1 12; ann load H2 5;"
-    + "ann commit; bob refresh; cat refresh; dan begin; dan load H3 8; dan commit; bob check;"
-    + "bob commit; cat commit"
-  stdout = """
-    ann: began on version 4
-    bob: began on version 4
-    cat: began on version 4
-    ann: committed version 5 (4 sites rechecked)
-    bob: refreshed to version 5
-    cat: refreshed to version 5
-    dan: began on version 5
-    dan: committed version 6 (3 sites rechecked)
-    bob: sound on its snapshot
-    bob: refused: overload: transformer T2 would supply 13 of 12
-      collides with version 6, committed by dan
-    cat: refused: overload: transformer T1 would supply 13 of 12
-      the plan has this fault on its own snapshot
+const commit_faults = "ann begin; bob begin; cat begin; bob rate T2 12; cat rate T1 12;"
+  + "ann load H2 5; ann commit; bob refresh; cat refresh; dan begin; dan load H3 8; dan commit;"
+  + "bob check; bob commit; cat commit"
 
-    """
-  expect run_lines(lines) == CommandResult { exit_code: 1, stdout }
+test "only a fault from after the last refresh is blamed on another crew" with scenarios {
+  with_old_store([mend_an_overload, refresh_old_snapshots], () => {
+    stdout = """
+      ann: began on version 4
+      bob: began on version 4
+      cat: began on version 4
+      ann: committed version 5 (4 sites rechecked)
+      bob: refreshed to version 5
+      cat: refreshed to version 5
+      dan: began on version 5
+      dan: committed version 6 (3 sites rechecked)
+      bob: sound on its snapshot
+      bob: refused: overload: transformer T2 would supply 13 of 12
+        collides with version 6, committed by dan
+      cat: refused: overload: transformer T1 would supply 13 of 12
+        the plan has this fault on its own snapshot
+
+      """
+    expect run_lines(commit_faults) == CommandResult { exit_code: 1, stdout }
+  })
 }
 
-fn mend_a_stranded_home() {
-  lines = "ann begin; bob begin; bob remove P4 P5; bob add P3 P5 10; ann remove P2 P3;"
-    + "ann commit; bob check; bob refresh; bob check; bob add P1 P3 10; bob commit"
-  stdout = """
-    ann: began on version 6
-    bob: began on version 6
-    ann: committed version 7 (4 sites rechecked)
-    bob: sound on its snapshot
-    bob: refreshed to version 7
-    bob: unsound on its snapshot: stranded home: H4 - P5 -x- P4 - T2
-    bob: committed version 8 (6 sites rechecked)
+const mend_a_stranded_home = "ann begin; bob begin; bob remove P4 P5; bob add P3 P5 10;"
+  + "ann remove P2 P3; ann commit; bob check; bob refresh; bob check; bob add P1 P3 10; bob commit"
 
-    """
-  expect run_lines(lines) == CommandResult { stdout }
+test "a crew refreshes, mends a stranded home and commits" with scenarios {
+  with_old_store([mend_an_overload, refresh_old_snapshots, commit_faults], () => {
+    stdout = """
+      ann: began on version 6
+      bob: began on version 6
+      ann: committed version 7 (4 sites rechecked)
+      bob: sound on its snapshot
+      bob: refreshed to version 7
+      bob: unsound on its snapshot: stranded home: H4 - P5 -x- P4 - T2
+      bob: committed version 8 (6 sites rechecked)
+
+      """
+    expect run_lines(mend_a_stranded_home) == CommandResult { stdout }
+  })
 }
 
-test "crews refresh their plans, mend them and commit" with scenarios {
-  scenarios.run(main, autostart: false, () => {
-    expect run_command("init map") == CommandResult {}
-    scenarios.write_file("map/commits.log", old_log.join(""))
-    mend_an_overload()
-    refresh_old_snapshots()
-    commit_faults_from_before_and_after_a_refresh()
-    mend_a_stranded_home()
+const refreshes: List<Text> = [
+  mend_an_overload,
+  refresh_old_snapshots,
+  commit_faults,
+  mend_a_stranded_home,
+]
+
+test "log gives a plan's last refresh as the version that it was planned on" with scenarios {
+  with_old_store(refreshes, () => {
     expect run_command("log map").stdout == """
       version 1 by survey, planned on version 0
         new transformer T1
@@ -670,7 +690,11 @@ test "crews refresh their plans, mend them and commit" with scenarios {
         wire P1 - P3 has capacity 10
 
       """
+  })
+}
 
+test "a refresh needs an open transaction, and takes no version" with scenarios {
+  with_old_store(refreshes, () => {
     expect run_lines("ann refresh") == failure(2, "line 1: ann hasn't begun a transaction")
     expect run_lines("ann begin at 2; ann refresh 5") == CommandResult {
       ..failure(2, "line 2: expected CREW refresh"),
