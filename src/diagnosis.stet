@@ -8,9 +8,9 @@ import ./transaction { Ends }
 import ./view { View }
 
 pub type Problem =
+  | name_clash(Text)  // Another crew has added a different site of this name.
+  | site_clash(Text)  // Another crew has changed this site too.
   | wire_clash(Ends)
-  | site_clash(Text)    // Another crew has added a different site of this name.
-  | change_clash(Text)  // Another crew has changed this site too.
   | retired_end(Ends, site: Text)
   | loop(List<Text>)
   | tie(List<Text>)

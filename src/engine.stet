@@ -172,13 +172,13 @@ pub fn Engine.commit(edit self, transaction: Transaction) -> Outcome {
 }
 
 pub spec fn has_clash(history: History, transaction: Transaction) -> Bool {
-  transaction.has_site_clash(history)
-    or has_change_clash(history, transaction)
+  transaction.has_name_clash(history)
+    or has_site_clash(history, transaction)
     or has_wire_clash(history, transaction)
 }
 
 // Whether a commit has changed a site since the crew did.
-pub spec fn has_change_clash(history: History, transaction: Transaction) -> Bool {
+pub spec fn has_site_clash(history: History, transaction: Transaction) -> Bool {
   any name, planned in transaction.changed_sites {
     any at in planned.made_on..history.commits.size { changes_site(history.commits[at], name) }
   }
@@ -199,13 +199,13 @@ pub proof fn a_refresh_forgives_no_clash(
 ) {
   require after.is_refresh_of(before, history)
   claim has_wire_clash(history, after) == has_wire_clash(history, before)
-  claim has_change_clash(history, after) == has_change_clash(history, before)
+  claim has_site_clash(history, after) == has_site_clash(history, before)
 
   // Gaps aren't sites, and a refresh drops them. No script can name a site as a gap is named.
   claim if every name, kind in before.sites {
     kind is not :retired or history.id_of(name) is none
   } {
-    after.has_site_clash(history) == before.has_site_clash(history)
+    after.has_name_clash(history) == before.has_name_clash(history)
   }
 }
 
@@ -228,19 +228,19 @@ fn clash(history: History, transaction: Transaction, through: Version) -> Refusa
   for name, kind in transaction.sites {
     site = history.sites[history.id_at(name, through) else continue]
     if site.added_as != kind {
-      return Refusal { problem: :site_clash(name), culprit: site.added_in }
+      return Refusal { problem: :name_clash(name), culprit: site.added_in }
     }
 
     // It was added just as the plan has it, so its first change made it differ.
     if history.first_site_change_after(name, 0) is some(version) and version <= through {
       // If the crew has changed it too, that's the clash, and it's found below.
       if transaction.changed_sites.get(name) is some(own) and own.made_on < version { continue }
-      return Refusal { problem: :site_clash(name), culprit: version }
+      return Refusal { problem: :name_clash(name), culprit: version }
     }
   }
 
-  if change_clash(history, transaction) is some((name, version)) and version <= through {
-    return Refusal { problem: :change_clash(name), culprit: version }
+  if site_clash(history, transaction) is some((name, version)) and version <= through {
+    return Refusal { problem: :site_clash(name), culprit: version }
   }
 
   for ends, planned in transaction.wires {
@@ -254,8 +254,8 @@ fn clash(history: History, transaction: Transaction, through: Version) -> Refusa
 }
 
 // Finds the first commit that changed a site since the crew did, and that site.
-fn change_clash(history: History, transaction: Transaction) -> (Text, Version)? {
-  claim (result is not none) == has_change_clash(history, transaction)
+fn site_clash(history: History, transaction: Transaction) -> (Text, Version)? {
+  claim (result is not none) == has_site_clash(history, transaction)
 
   var first: (Text, Version)? = none
   for name, planned in transaction.changed_sites {

@@ -81,7 +81,7 @@ test "the first crew to change a wire wins" {
 test "two crews may add the same site, but not different sites of one name" {
   expect race(["pole P5; add P5 P1 1"], "pole P5; add P5 P4 1").commit() is :committed(3, _)
   expect race(["pole P5"], "pole P5").commit() == :unchanged
-  expect race(["home H5 1"], "home H5 2").commit() == refused(:site_clash("H5"), 2)
+  expect race(["home H5 1"], "home H5 2").commit() == refused(:name_clash("H5"), 2)
 }
 
 fn stranded(take sites: List<Text>, gaps: [Size]) -> Problem {
@@ -199,11 +199,11 @@ test "one crew may raise a home's load while another moves it, if the new wire c
 
 test "the first crew to change a site wins, even in the same way or if it's changed back" {
   expect race(["load H1 5"], each("load H1 5", "load H1 3")).commit()
-    == refused(:change_clash("H1"), 2)
+    == refused(:site_clash("H1"), 2)
   expect race(["load H2 5", "load H1 5", "load H1 4"], "load H1 3").commit()
-    == refused(:change_clash("H1"), 3)
+    == refused(:site_clash("H1"), 3)
   expect race(["load H2 5", "load H1 5"], "load H1 3; load H2 3").commit()
-    == refused(:change_clash("H2"), 2)
+    == refused(:site_clash("H2"), 2)
 }
 
 test "a load that's left as on the snapshot is no change" {
@@ -213,8 +213,8 @@ test "a load that's left as on the snapshot is no change" {
 test "two crews' new sites are compared by their final values, in every version" {
   expect race(["home H5 1"], "home H5 2; load H5 1").commit() == :unchanged
   expect race(["home H5 1", "load H5 2", "load H5 1"], "home H5 1").commit()
-    == refused(:site_clash("H5"), 3)
-  expect race(["home H5 1", "load H5 2"], "home H5 2").commit() == refused(:site_clash("H5"), 2)
+    == refused(:name_clash("H5"), 3)
+  expect race(["home H5 1", "load H5 2"], "home H5 2").commit() == refused(:name_clash("H5"), 2)
 }
 
 test "a check has its snapshot's loads, and the plan's own" {
@@ -258,7 +258,7 @@ test "each earlier version is judged with its own ratings" {
 test "two crews' new transformers differ if their ratings do" {
   expect race(["transformer T3; rate T3 5"], "transformer T3; rate T3 5").commit() == :unchanged
   expect race(["transformer T3; rate T3 5"], "transformer T3").commit()
-    == refused(:site_clash("T3"), 2)
+    == refused(:name_clash("T3"), 2)
 }
 
 test "a transformer isn't overloaded by homes that have another supply" {
@@ -288,9 +288,9 @@ test "a retired site is blamed on the commit since which its wire has been there
 
 test "retiring a site is a change to it" {
   expect race(["retire H3"], each("retire H3", "load H3 1")).commit()
-    == refused(:change_clash("H3"), 2)
-  expect race(["rate T2 1"], "retire T2").commit() == refused(:change_clash("T2"), 2)
-  expect race(["pole P5", "retire P5"], "pole P5").commit() == refused(:site_clash("P5"), 3)
+    == refused(:site_clash("H3"), 2)
+  expect race(["rate T2 1"], "retire T2").commit() == refused(:site_clash("T2"), 2)
+  expect race(["pole P5", "retire P5"], "pole P5").commit() == refused(:name_clash("P5"), 3)
 }
 
 test "a transformer that has been retired still supplies the earlier versions" {
@@ -311,18 +311,18 @@ test "a refresh doesn't let a crew overwrite a change that its own edit hides" {
   refreshes = each("refresh", "refresh; refresh")
   wire: Problem = :wire_clash(Ends("P1", "P3"))
   expect race(["load H1 5"], "load H1 3; {refreshes}").check_and_commit()
-    == found(:change_clash("H1"), 2)
+    == found(:site_clash("H1"), 2)
   expect race(["rate T1 9", "rate T1 none"], "rate T1 8; {refreshes}").check_and_commit()
-    == found(:change_clash("T1"), 2)
+    == found(:site_clash("T1"), 2)
   expect race(["load H1 5", "retire H3"], "load H3 1; {refreshes}").check_and_commit()
-    == found(:change_clash("H3"), 3)
+    == found(:site_clash("H3"), 3)
   expect race(["remove P1 P3"], "remove P1 P3; add P1 P3 20; {refreshes}").check_and_commit()
     == found(wire, 2)
   expect race(["remove P1 P3"], "remove P1 P3; {refreshes}").check_and_commit() == found(wire, 2)
   expect race(["home H5 1"], "home H5 2; {refreshes}").check_and_commit()
-    == found(:site_clash("H5"), 2)
+    == found(:name_clash("H5"), 2)
   expect race(["pole P5", "retire P5"], "pole P5; {refreshes}").check_and_commit()
-    == found(:site_clash("P5"), 3)
+    == found(:name_clash("P5"), 3)
 }
 
 test "an edit that's first made after a refresh clashes with nothing before it" {
@@ -332,8 +332,8 @@ test "an edit that's first made after a refresh clashes with nothing before it" 
 
 test "a reported clash is settled by taking the snapshot's value, and by no other edit" {
   load = race(["load H1 5"], "load H1 3; refresh; check")
-  expect load.then([], "load H1 2").check_and_commit() == found(:change_clash("H1"), 2)
-  expect load.then([], "load H1 4").check_and_commit() == found(:change_clash("H1"), 2)
+  expect load.then([], "load H1 2").check_and_commit() == found(:site_clash("H1"), 2)
+  expect load.then([], "load H1 4").check_and_commit() == found(:site_clash("H1"), 2)
   expect is_accepted(load.then([], "load H1 5; load H1 2").check_and_commit())
   expect race(["retire H3"], "load H3 1; refresh; check; retire H3").check_and_commit()
     == (none, :unchanged)
@@ -369,15 +369,14 @@ test "a retired transformer's clash is settled by its rating" {
 test "a report lasts until a refresh moves the snapshot" {
   reported = race(["load H1 5"], "load H1 3; refresh; check")
   expect reported.then([], "refresh; load H1 5").check_and_commit() == (none, :unchanged)
-  expect reported.then(["pole P5"], "refresh; load H1 5").commit()
-    == refused(:change_clash("H1"), 2)
+  expect reported.then(["pole P5"], "refresh; load H1 5").commit() == refused(:site_clash("H1"), 2)
 }
 
 test "a check doesn't see a clash that's newer than the last refresh" {
   var crew = race(["remove P1 P3"], "remove P1 P3; load H1 3; home H5 2; refresh")
   crew.let_others_commit(["load H1 5; home H5 1"])
   expect crew.check() == :wire_clash(Ends("P1", "P3"))
-  expect crew.commit() == refused(:site_clash("H5"), 3)
+  expect crew.commit() == refused(:name_clash("H5"), 3)
 }
 
 test "a wire that a refresh leaves at a retired site is the plan's own fault, and can be removed" {
@@ -397,20 +396,20 @@ test "a site that two crews added alike is the snapshot's after a refresh" {
   expect is_accepted(race(["home H5 1"], "home H5 1; refresh; load H5 2").check_and_commit())
   expect is_accepted(race(["home H5 1"], "home H5 1; refresh; retire H5").check_and_commit())
   expect race(["home H5 1", "load H5 2"], "home H5 1; refresh").check_and_commit()
-    == found(:site_clash("H5"), 3)
+    == found(:name_clash("H5"), 3)
 }
 
 test "a crew that has changed a site which both added has a clash over a changed site" {
   crew = race(["home H5 1"], "home H5 1; refresh; {each("load H5 2", "retire H5")}")
   expect crew.then(["load H5 7"], each("pole P5", "refresh")).commit()
-    == refused(:change_clash("H5"), 3)
+    == refused(:site_clash("H5"), 3)
   expect crew.then(["load H5 7"], "refresh; check; load H5 7").commit() == :unchanged
 }
 
 test "a site which both added is still the plan's if the crew leaves it as it was" {
   crew = race(["home H5 1"], "home H5 1; refresh; {each("load H5 1", "load H5 2; load H5 1")}")
   expect crew.then(["load H5 7"], each("pole P5", "refresh")).commit()
-    == refused(:site_clash("H5"), 3)
+    == refused(:name_clash("H5"), 3)
   expect crew.then(["load H5 7"], each("refresh; load H5 7", "refresh; retire H5")).commit()
     == :unchanged
 }

@@ -24,11 +24,11 @@ pub data Plan {
 
 pub fn Plan.new(history: History, transaction: Transaction) -> Plan {
   // It has the same sites and wires as the commit that the transaction would make.
-  claim if not transaction.has_site_clash(history) {
+  claim if not transaction.has_name_clash(history) {
     stands_for(result.change, transaction.next_commit(history), history)
   }
 
-  claim if not transaction.has_site_clash(history)
+  claim if not transaction.has_name_clash(history)
       and transaction.snapshot <= history.commits.size {
     every id: SiteId {
       result.kept_homes.has(id) == transaction.keeps_home(history, id)
@@ -44,7 +44,7 @@ pub fn Plan.new(history: History, transaction: Transaction) -> Plan {
   plan.change.changed_sites = changed_by_id(history, transaction)
   spec sites = sites_in(history.commits) + still_new(transaction.sites.entry_list(), history)
   spec edits = transaction.edits()
-  spec is_clear = not transaction.has_site_clash(history)
+  spec is_clear = not transaction.has_name_clash(history)
 
   var with_new_wire = Set<SiteId>(), with_lost_wire = Set<SiteId>()
   for at in 0..transaction.wires.size {
@@ -90,7 +90,7 @@ fn Plan.add_sites(edit self, history: History, transaction: Transaction) -> Map<
   spec entries = transaction.sites.entry_list()
   proved require @new_names.is_empty(), @change.new_sites.is_empty()
   claim identical(@change.wires, old @change.wires), identical(@kept_homes, old @kept_homes)
-  claim if not transaction.has_site_clash(history) {
+  claim if not transaction.has_name_clash(history) {
     numbers(result, history, still_new(entries, history))
       and @change.new_sites == still_new(entries, history).map(site => site.kind)
   }
@@ -104,7 +104,7 @@ fn Plan.add_sites(edit self, history: History, transaction: Transaction) -> Map<
       any entry in entries[..at] { entry.key == name }
     }
 
-    invariant if not transaction.has_site_clash(history) {
+    invariant if not transaction.has_name_clash(history) {
       numbers(new_ids, history, added) and @change.new_sites == added.map(site => site.kind)
     }
 

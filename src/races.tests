@@ -73,8 +73,8 @@ fn World.set_kind(self, edit crew: Crew, name: Str, kind: Kind) {
 
   crew.own.kinds[name] = kind
   if crew.snapshot.kinds.get(name) != kind or @shares(crew, name) { return }
-  if @is_unreported(crew, :change_clash(name)) { return }
-  is_settled = @would_have(crew, :change_clash(name), crew.transaction.snapshot)
+  if @is_unreported(crew, :site_clash(name)) { return }
+  is_settled = @would_have(crew, :site_clash(name), crew.transaction.snapshot)
   crew.carried_sites.swap_remove(name)
   if crew.changed_new_sites.swap_remove(name) is some(added_on) and not is_settled {
     crew.carried_sites[name] = added_on
@@ -181,7 +181,7 @@ fn World.rate(self, edit crew: Crew, name: Str, rating: Int?) {
 fn World.settle(self, edit crew: Crew, problem: Problem) {
   if problem is :wire_clash(wire) {
     @set_wire(edit crew, wire.a, wire.b, crew.snapshot.capacity(wire.a, wire.b))
-  } else if problem is :change_clash(name) {
+  } else if problem is :site_clash(name) {
     kind = crew.snapshot.kinds[name]
     match kind {
       :home(load) => crew.transaction.set_load(@engine.history, name, load)
@@ -277,7 +277,7 @@ type Trouble = clash | retired_end | loop | stranding | overload | over_rating
 
 fn trouble_of(problem: Problem) -> Trouble {
   match problem {
-    :wire_clash(_) | :site_clash(_) | :change_clash(_) => :clash
+    :wire_clash(_) | :name_clash(_) | :site_clash(_) => :clash
     :retired_end(_, _) => :retired_end
     :loop(_) | :tie(_) => :loop
     :stranded(_) | :dead_end(_, _) => :stranding
@@ -365,7 +365,7 @@ fn expect_real(problem: Problem, merged: Model) {
       expect merged.kinds[name] == :transformer(rating)
       expect load == merged.supply_of(name) and load > rating
     }
-    :wire_clash(_) | :site_clash(_) | :change_clash(_) => panic("these crews don't clash")
+    :wire_clash(_) | :name_clash(_) | :site_clash(_) => panic("these crews don't clash")
   }
 }
 
@@ -384,8 +384,8 @@ fn World.would_have(self, crew: Crew, problem: Problem, version: Int) -> Bool {
     :wire_clash(wire) => {
       crew.own_wires().has((wire.a, wire.b)) and @was_changed(crew, wire.a, wire.b, version)
     }
-    :site_clash(name) => @adds(crew, name) and @site_clashes(crew, name, version)
-    :change_clash(name) =>
+    :name_clash(name) => @adds(crew, name) and @site_clashes(crew, name, version)
+    :site_clash(name) =>
       not @adds(crew, name) and crew.own_sites().has(name) and @site_clashes(crew, name, version)
     :retired_end(wire, site) => has_retired_end(crew.laid_over(model), wire, site)
     :loop(path) | :tie(path) => is_wired_along(crew.laid_over(model), path)
@@ -549,8 +549,8 @@ test "races that change sites meet every kind of collision over them" {
     found.extend(world.collisions)
   }
 
+  expect found.any(problem => problem is :name_clash(_))
   expect found.any(problem => problem is :site_clash(_))
-  expect found.any(problem => problem is :change_clash(_))
   expect found.any(problem => problem is :retired_end(_, _))
   expect found.any(problem => problem is :over_rating(_, _, _))
   expect found.any(problem => problem is :overload(_))

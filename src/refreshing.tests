@@ -89,7 +89,7 @@ fn Corner.clashes(self) -> List<Problem> {
   for name, planned in @crew.changed_sites {
     for commit in commits[planned.made_on..] {
       if commit.changed_sites.any(made => made.name == name) {
-        found.push_unique(:change_clash(name))
+        found.push_unique(:site_clash(name))
       }
     }
   }
@@ -124,7 +124,7 @@ fn Corner.settling_line(self, clash: Problem) -> Edit {
       some(capacity) => :add_wire(ends, capacity)
       none => :remove_wire(ends)
     }
-    :change_clash(name) => {
+    :site_clash(name) => {
       id = history.id_at(name, snapshot) else panic("a changed site is on the snapshot")
       match history.kind_at(id, snapshot) {
         :home(load) => :set_load(name, load)
@@ -146,7 +146,7 @@ test "one line settles a reported clash, and takes just that edit out of the pla
       expect try_edit(corner.engine, edit settled, corner.settling_line(clash))
       expect settled.wires == corner.crew.wires.filter((ends, _) => clash != :wire_clash(ends))
       expect settled.changed_sites
-        == corner.crew.changed_sites.filter((name, _) => clash != :change_clash(name))
+        == corner.crew.changed_sites.filter((name, _) => clash != :site_clash(name))
     }
   }
 }

@@ -35,8 +35,8 @@ pub fn mistake_text(mistake: Mistake) -> Text {
 fn problem_text(problem: Problem) -> Text {
   match problem {
     :wire_clash(ends) => "wire {ends.a} - {ends.b} has been changed since the snapshot"
-    :site_clash(name) => "a different site has been named {name} since the snapshot"
-    :change_clash(name) => "site {name} has been changed since the snapshot"
+    :name_clash(name) => "a different site has been named {name} since the snapshot"
+    :site_clash(name) => "site {name} has been changed since the snapshot"
     :retired_end(ends, site) => "wire {ends.a} - {ends.b} would end at retired site {site}"
     :loop(path) => "loop: {path.join(" - ")}"
     :tie(path) => "loop between transformers: {path.join(" - ")}"

@@ -104,7 +104,7 @@ pub fn Transaction.note_report(edit self, problem: Problem) {
   claim @has_been_told(old self, problem)
 
   match problem {
-    :change_clash(name) => @reported_sites.add(name)
+    :site_clash(name) => @reported_sites.add(name)
     :wire_clash(ends) => @reported_wires.add(ends)
     :stranded(path) => @end_protection(path.sites[0])
     :dead_end(home, _) => @end_protection(home)
@@ -575,8 +575,7 @@ pub spec fn Transaction.has_been_told(self, before: Transaction, problem: Proble
       @reported_wires.has(ends) == (before.reported_wires.has(ends) or problem == :wire_clash(ends))
     })
     and (every name: Text {
-      @reported_sites.has(name)
-        == (before.reported_sites.has(name) or problem == :change_clash(name))
+      @reported_sites.has(name) == (before.reported_sites.has(name) or problem == :site_clash(name))
     })
     and (every home in before.still_kept { @still_kept.has(home) })
     and every home in before.protected_homes {
@@ -717,7 +716,7 @@ pub spec fn Transaction.has_its_sites_in(self, history: History) -> Bool {
   }
 }
 
-pub spec fn Transaction.has_site_clash(self, history: History) -> Bool {
+pub spec fn Transaction.has_name_clash(self, history: History) -> Bool {
   any name, kind in @sites { is_taken(history, name, kind) }
 }
 

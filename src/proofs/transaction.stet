@@ -33,7 +33,7 @@ pub proof fn only_kept_homes_are_at_risk(transaction: Transaction, history: Hist
 }
 
 pub proof fn sites_are_added(transaction: Transaction, before: History, after: History) {
-  require not transaction.has_site_clash(before)
+  require not transaction.has_name_clash(before)
   require after.commits == before.commits + [transaction.next_commit(before)]
   claim transaction.has_its_sites_in(after)
 }
