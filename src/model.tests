@@ -34,6 +34,14 @@ pub fn Model.neighbors(self, site: Str) -> List<Text> {
 
 pub fn Model.has_wire(self, site: Str) -> Bool { not @neighbors(site).is_empty() }
 
+pub fn Model.is_wired_along(self, path: [Text]) -> Bool {
+  for i in 1..path.size {
+    if @capacity(path[i - 1], path[i]) is none { return false }
+  }
+
+  true
+}
+
 // Every path from a site that visits no site twice.
 fn Model.paths_from(self, site: Str) -> List<List<Text>> {
   var paths: List<List<Text>> = [[site]], next = 0
@@ -103,6 +111,10 @@ pub fn Model.is_over_rating(self, site: Str) -> Bool {
 pub fn Model.has_over_rating(self) -> Bool { @kinds.any((site, _) => @is_over_rating(site)) }
 
 pub fn Model.is_retired(self, site: Str) -> Bool { @kinds.get(site) is some(:retired) }
+
+pub fn Model.ends_at_retired(self, a: Str, b: Str, site: Str) -> Bool {
+  (site == a or site == b) and @is_retired(site) and @capacity(a, b) is not none
+}
 
 pub fn Model.has_retired_end(self) -> Bool {
   @wires.keys().any(((a, b)) => @is_retired(a) or @is_retired(b))
