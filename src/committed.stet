@@ -56,7 +56,7 @@ pub spec fn edited(capacity: Amount?, edits: [WireEdit], a: Str, b: Str) -> Amou
   if joins(last, a, b) { last.capacity } else { edited(capacity, edits[..edits.size - 1], a, b) }
 }
 
-pub spec fn changes(commit: Commit, a: Str, b: Str) -> Bool {
+pub spec fn changes_wire(commit: Commit, a: Str, b: Str) -> Bool {
   any wire in commit.wires { joins(wire, a, b) }
 }
 

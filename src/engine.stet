@@ -7,7 +7,7 @@ import ./history { Commit, History, Version }
 import ./plan { Plan, fits_just_if_valid, leaves_the_same_network }
 import ./survey { Survey }
 import ./transaction {
-  Transaction, first_change, is_taken, only_kept_homes_are_at_risk, sites_are_added, was_changed,
+  Transaction, is_taken, only_kept_homes_are_at_risk, sites_are_added, wire_was_changed,
 }
 import ./view { View, newest_view_is_the_committed_network, stays_right }
 
@@ -187,7 +187,7 @@ pub spec fn has_site_clash(history: History, transaction: Transaction) -> Bool {
 // Whether a commit has changed a wire since the crew did.
 pub spec fn has_wire_clash(history: History, transaction: Transaction) -> Bool {
   any ends, planned in transaction.wires {
-    was_changed(history, ends, planned.made_on, history.commits.size)
+    wire_was_changed(history, ends, planned.made_on, history.commits.size)
   }
 }
 
@@ -245,7 +245,8 @@ fn clash(history: History, transaction: Transaction, through: Version) -> Refusa
 
   for ends, planned in transaction.wires {
     if planned.made_on >= through { continue }
-    if first_change(history, ends, planned.made_on) is some(version) and version <= through {
+    if history.first_wire_change_after(ends.a, ends.b, planned.made_on) is some(version)
+        and version <= through {
       return Refusal { problem: :wire_clash(ends), culprit: version }
     }
   }

@@ -3,11 +3,14 @@ part proofs/history_index
 
 import json { Json }
 import ./committed {
-  capacity_after, changes, changes_site, edited, edited_kind, joins, kind_after, sites_in,
+  capacity_after, changes_wire, changes_site, edited, edited_kind, joins, kind_after, sites_in,
   unchanged_sites_stay, unchanged_wires_stay,
 }
 import ./graph { Graph }
 import ./network { Amount, Kind, SiteId, Wire, wire_between }
+import ./revisions {
+  Revision, are_numbered, first_after, last_through, listed, revisions_in, revisions_split_at,
+}
 
 // The number of commits that a map includes. Version 0 is the empty map.
 pub type Version = Size
@@ -42,9 +45,6 @@ pub data SiteRecord {
   neighbors: List<SiteId> = [],  // Every site that it has ever had a wire to.
 }
 
-data Revision { version: Version, capacity: Amount? }
-data SiteRevision { version: Version, kind: Kind }
-
 // The versions from `from` up to, but not including, `until`.
 pub data Span { from: Int, until: Int }
 
@@ -57,8 +57,8 @@ pub type History {
   pub readonly commits: List<Commit> = [],
   pub readonly sites: List<SiteRecord> = [],
   ids: Map<Text, SiteId> = Map(),
-  revisions: Map<Wire, List<Revision>> = Map(),           // Oldest first.
-  site_revisions: Map<Text, List<SiteRevision>> = Map(),  // Likewise.
+  wire_revisions: Map<Wire, List<Revision<Amount?>>> = Map(),
+  site_revisions: Map<Text, List<Revision<Kind>>> = Map(),
 }
   // The indexes say just what the commits do.
   claim are_numbered(@commits)
@@ -66,12 +66,12 @@ pub type History {
   claim every site in @sites { site.added_in <= @commits.size }
   claim every a: Text {
     every b: Text {
-      listed(@revisions, wire_named(@ids, a, b)) == revisions_in(@commits, a, b)
+      listed(@wire_revisions, wire_named(@ids, a, b)) == wire_revisions_in(@commits, a, b)
     }
   }
-  claim know_their_wires(@sites, @revisions)
+  claim know_their_wires(@sites, @wire_revisions)
   claim every name: Text {
-    listed_for(@site_revisions, name) == site_revisions_in(@commits, name)
+    listed(@site_revisions, name) == site_revisions_in(@commits, name)
   }
   claim every name, _ in @site_revisions { @ids.has(name) }
 
@@ -121,60 +121,40 @@ pub fn History.id_at(self, name: Str, version: Version) -> SiteId? {
   if @sites[id].added_in <= version { id } else { none }
 }
 
-fn History.revisions_of(self, wire: Wire) -> [Revision] {
-  if @revisions.get(wire) is some(revisions) { revisions } else { [] }
-}
-
-// How many of a wire's revisions a version includes.
-fn count_through(revisions: [Revision], version: Version) -> Size {
-  claim result <= revisions.size
-  claim result == 0 or revisions[result - 1].version <= version
-  claim result == revisions.size or revisions[result].version > version
-
-  revisions.partition_point(revision => revision.version <= version)
-}
-
 pub fn History.capacity_at(self, wire: Wire, version: Version) -> Amount? {
   claim if version <= @commits.size { result == @committed_capacity(wire.low, wire.high, version) }
 
   proof if version <= @commits.size and wire.high < @sites.size {
     (a, b) = (@sites[wire.low].name, @sites[wire.high].name)
-    prove listed(@revisions, wire) == revisions_in(@commits, a, b)
-    revisions_split_at(@commits, version, a, b)
-    last_revision_decides(@commits[..version], a, b)
+    prove listed(@wire_revisions, wire) == wire_revisions_in(@commits, a, b)
+    revisions_split_at(@commits, version, commit => of_wire(commit, a, b))
+    last_wire_revision_decides(@commits[..version], a, b)
   }
 
-  revisions = @revisions_of(wire)
-  (try revisions.get(count_through(revisions, version) - 1)).capacity
+  (try last_through(@wire_revisions.get(wire), version)).value
 }
 
-pub fn History.first_change_after(self, wire: Wire, version: Version) -> Version? {
-  proved require wire.high < @sites.size
-  spec a = @sites[wire.low].name
-  spec b = @sites[wire.high].name
+pub fn History.first_wire_change_after(self, a: Str, b: Str, version: Version) -> Version? {
   claim if result is some(first) {
-    version < first <= @commits.size and changes(@commits[first - 1], a, b)
+    version < first <= @commits.size and changes_wire(@commits[first - 1], a, b)
   }
 
-  claim every at in version..(result else @commits.size + 1) - 1 { not changes(@commits[at], a, b) }
+  claim every at in version..(result else @commits.size + 1) - 1 {
+    not changes_wire(@commits[at], a, b)
+  }
 
-  prove listed(@revisions, wire)
-    == revisions_in(@commits, @sites[wire.low].name, @sites[wire.high].name)
-  proof revisions_split_at(
-    @commits,
-    min(version, @commits.size),
-    @sites[wire.low].name,
-    @sites[wire.high].name,
-  )
-  revisions = @revisions_of(wire)
-  revisions.get(count_through(revisions, version))?.version
+  prove listed(@wire_revisions, wire_named(@ids, a, b)) == wire_revisions_in(@commits, a, b)
+  proof revisions_split_at(@commits, min(version, @commits.size), commit => of_wire(commit, a, b))
+  wire = Wire.between(try @ids.get(a), try @ids.get(b))
+  first_after(@wire_revisions.get(wire), version)
 }
 
 // Returns each unbroken span of versions that have a wire, oldest first.
 pub fn History.lifetimes(self, wire: Wire) -> List<Span> {
+  revisions = @wire_revisions.get(wire) else return []
   var spans = List<Span>(), added: Version? = none
-  for revision in @revisions_of(wire) {
-    if revision.capacity is not none {
+  for revision in revisions {
+    if revision.value is not none {
       added = added else revision.version
     } else if added.take() is some(from) {
       spans.push(Span { from, until: revision.version })
@@ -206,7 +186,7 @@ pub fn History.wires_changed(self, from: Version, to: Version) -> Map<Wire, Amou
       wire.high < @sites.size and capacity == @committed_capacity(wire.low, wire.high, to)
     }
 
-    invariant every done in between[..at] { @lists(changed, done.wires) }
+    invariant every done in between[..at] { @lists_wires(changed, done.wires) }
 
     spec before = changed
     for count, edit_made in commit.wires {
@@ -214,7 +194,7 @@ pub fn History.wires_changed(self, from: Version, to: Version) -> Map<Wire, Amou
         wire.high < @sites.size and capacity == @committed_capacity(wire.low, wire.high, to)
       }
 
-      invariant @lists(changed, commit.wires[..count]),
+      invariant @lists_wires(changed, commit.wires[..count]),
         every wire, _ in before { changed.has(wire) }
 
       wire = Wire.between(@ids[edit_made.a], @ids[edit_made.b])
@@ -229,25 +209,12 @@ pub fn History.wires_changed(self, from: Version, to: Version) -> Map<Wire, Amou
   } by {
     if wire.high < @sites.size {
       (a, b) = (@sites[wire.low].name, @sites[wire.high].name)
-      prove every commit in between { not changes(commit, a, b) }
+      prove every commit in between { not changes_wire(commit, a, b) }
       unchanged_wires_stay(@commits, min(from, to), max(from, to), a, b)
     }
   }
 
   changed
-}
-
-fn History.site_revisions_of(self, name: Str) -> [SiteRevision] {
-  if @site_revisions.get(name) is some(revisions) { revisions } else { [] }
-}
-
-// How many of a site's revisions a version includes.
-fn count_site_revisions(revisions: [SiteRevision], version: Version) -> Size {
-  claim result <= revisions.size
-  claim result == 0 or revisions[result - 1].version <= version
-  claim result == revisions.size or revisions[result].version > version
-
-  revisions.partition_point(revision => revision.version <= version)
 }
 
 pub fn History.first_site_change_after(self, name: Str, version: Version) -> Version? {
@@ -259,9 +226,8 @@ pub fn History.first_site_change_after(self, name: Str, version: Version) -> Ver
     not changes_site(@commits[at], name)
   }
 
-  proof site_revisions_split_at(@commits, min(version, @commits.size), name)
-  revisions = @site_revisions_of(name)
-  revisions.get(count_site_revisions(revisions, version))?.version
+  proof revisions_split_at(@commits, min(version, @commits.size), commit => of_site(commit, name))
+  first_after(@site_revisions.get(name), version)
 }
 
 pub fn History.kind_at(self, id: SiteId, version: Version) -> Kind {
@@ -270,12 +236,11 @@ pub fn History.kind_at(self, id: SiteId, version: Version) -> Kind {
 
   site = @sites[id]
   proof if version <= @commits.size {
-    site_revisions_split_at(@commits, version, site.name)
+    revisions_split_at(@commits, version, commit => of_site(commit, site.name))
     last_site_revision_decides(site.added_as, @commits[..version], site.name)
   }
 
-  revisions = @site_revisions_of(site.name)
-  revisions.get(count_site_revisions(revisions, version) - 1)?.kind else site.added_as
+  last_through(@site_revisions.get(site.name), version)?.value else site.added_as
 }
 
 // Returns each kind that a site has had from a version on, and when, oldest first.
@@ -332,7 +297,7 @@ spec fn History.lists_sites(self, changed: Map<SiteId, Kind>, edits: [SiteEdit])
   every made in edits { @ids.get(made.name) is some(id) and changed.has(id) }
 }
 
-spec fn History.lists(self, changed: Map<Wire, Amount?>, edits: [WireEdit]) -> Bool {
+spec fn History.lists_wires(self, changed: Map<Wire, Amount?>, edits: [WireEdit]) -> Bool {
   every made in edits {
     wire_named(@ids, made.a, made.b) is some(wire) and changed.has(wire)
   }
@@ -378,7 +343,8 @@ pub fn History.add(edit self, take commit: Commit) {
   }
 
   for at, site in commit.sites {
-    invariant describe(@sites, earlier + commit.sites[..at]), know_their_wires(@sites, @revisions)
+    invariant describe(@sites, earlier + commit.sites[..at]),
+      know_their_wires(@sites, @wire_revisions)
     invariant every record in @sites { record.added_in <= version }
 
     @sites.push(SiteRecord { name: site.name, added_as: site.kind, added_in: version })
@@ -386,17 +352,19 @@ pub fn History.add(edit self, take commit: Commit) {
 
   prove every a: Text {
     every b: Text {
-      listed(@revisions, wire_named(@ids, a, b)) == listed(@revisions, wire_named(old @ids, a, b))
+      listed(@wire_revisions, wire_named(@ids, a, b))
+        == listed(@wire_revisions, wire_named(old @ids, a, b))
     }
   }
 
   for at, wire in wires {
-    invariant describe(@sites, earlier + commit.sites), know_their_wires(@sites, @revisions)
+    invariant describe(@sites, earlier + commit.sites), know_their_wires(@sites, @wire_revisions)
     invariant every record in @sites { record.added_in <= version }
     invariant every a: Text {
       every b: Text {
-        listed(@revisions, wire_named(@ids, a, b))
-          == revisions_in(@commits, a, b) + revisions_by(commit.wires[..at], version, a, b)
+        listed(@wire_revisions, wire_named(@ids, a, b))
+          == wire_revisions_in(@commits, a, b)
+            + wire_revisions_by(commit.wires[..at], version, a, b)
       }
     }
 
@@ -406,9 +374,9 @@ pub fn History.add(edit self, take commit: Commit) {
       }
     }
 
-    revise(edit @revisions, edit @sites, wire, Revision {
+    revise_wire(edit @wire_revisions, edit @sites, wire, Revision {
       version,
-      capacity: commit.wires[at].capacity,
+      value: commit.wires[at].capacity,
     })
   }
 
@@ -456,11 +424,11 @@ fn give_ids(
   wires
 }
 
-fn revise(
-  edit revisions: Map<Wire, List<Revision>>,
+fn revise_wire(
+  edit revisions: Map<Wire, List<Revision<Amount?>>>,
   edit sites: List<SiteRecord>,
   wire: Wire,
-  revision: Revision,
+  revision: Revision<Amount?>,
 ) {
   proved require know_their_wires(sites, revisions), wire.high < sites.size
   proved require every site in sites { site.added_in <= revision.version }
@@ -483,13 +451,12 @@ fn revise(
 }
 
 fn revise_sites(
-  edit revisions: Map<Text, List<SiteRevision>>,
+  edit revisions: Map<Text, List<Revision<Kind>>>,
   edits: [SiteEdit],
   version: Version,
 ) {
   claim every name: Text {
-    listed_for(revisions, name)
-      == listed_for(old revisions, name) + site_revisions_by(edits, version, name)
+    listed(revisions, name) == listed(old revisions, name) + site_revisions_by(edits, version, name)
   }
 
   claim every name, _ in revisions {
@@ -498,10 +465,10 @@ fn revise_sites(
 
   for at, made in edits {
     invariant every name: Text {
-      listed_for(revisions, name)
-        == listed_for(old revisions, name) + site_revisions_by(edits[..at], version, name)
+      listed(revisions, name)
+        == listed(old revisions, name) + site_revisions_by(edits[..at], version, name)
     }
 
-    revisions.get_or_insert(made.name, []).push(SiteRevision { version, kind: made.kind })
+    revisions.get_or_insert(made.name, []).push(Revision { version, value: made.kind })
   }
 }

@@ -2,14 +2,14 @@
 part proofs/transaction
 
 import ./committed {
-  a_lost_wire_was_removed, capacity_after, changes, changes_site, edited, edited_kind, graph_after,
-  joins, kind_after, sites_in, touches, edits_have_no_direction, some_edit_decides,
+  a_lost_wire_was_removed, capacity_after, changes_wire, changes_site, edited, edited_kind,
+  graph_after, joins, kind_after, sites_in, touches, edits_have_no_direction, some_edit_decides,
 }
 import ./diagnosis { Problem }
 import ./graph { Graph }
 import ./history {
   Commit, History, NewSite, SiteEdit, SiteRecord, Version, WireEdit, later_sites_have_no_wires,
-  only_known_sites_are_wired, wires_join_neighbors,
+  wires_join_neighbors,
 }
 import ./network { Amount, Kind, SiteId, Wire }
 
@@ -129,7 +129,10 @@ fn Transaction.wire_standing(self, history: History, ends: Ends) -> Standing {
   claim result is :clear or (result is :reported_clash) == @reported_wires.has(ends)
 
   planned = @wires.get(ends) else return :clear
-  @standing(first_change(history, ends, planned.made_on), @reported_wires.has(ends))
+  @standing(
+    history.first_wire_change_after(ends.a, ends.b, planned.made_on),
+    @reported_wires.has(ends),
+  )
 }
 
 fn Transaction.standing(self, changed_in: Version?, is_reported: Bool) -> Standing {
@@ -145,20 +148,6 @@ fn Transaction.settles_site(self, history: History, name: Str, kind: Kind) -> Bo
 
 fn Transaction.settles_wire(self, history: History, ends: Ends, capacity: Amount?) -> Bool {
   @wire_standing(history, ends) is :reported_clash and capacity == @snapshot_capacity(history, ends)
-}
-
-// Finds the first commit after a snapshot that changed a wire.
-pub fn first_change(history: History, ends: Ends, snapshot: Version) -> Version? {
-  claim (result is not none) == was_changed(history, ends, snapshot, history.commits.size)
-  claim if result is some(version) {
-    was_changed(history, ends, snapshot, version)
-      and not was_changed(history, ends, snapshot, version - 1)
-  }
-
-  proof only_known_sites_are_wired(history, ends.a, ends.b)
-  a = try history.id_at(ends.a, history.latest())
-  b = try history.id_at(ends.b, history.latest())
-  history.first_change_after(Wire.between(a, b), snapshot)
 }
 
 pub fn Transaction.apply(edit self, history: History, wanted: Edit) {
@@ -506,9 +495,9 @@ fn Transaction.count_wires(edit self, history: History, name: Str) -> Int {
 // The rest is only for claims.
 
 // Whether a commit after one version, and up to another, changed a wire.
-pub spec fn was_changed(history: History, ends: Ends, after: Version, through: Int) -> Bool {
+pub spec fn wire_was_changed(history: History, ends: Ends, after: Version, through: Int) -> Bool {
   any at in after..min(through, history.commits.size) {
-    changes(history.commits[at], ends.a, ends.b)
+    changes_wire(history.commits[at], ends.a, ends.b)
   }
 }
 
@@ -534,7 +523,7 @@ pub spec fn Transaction.is_refresh_of(self, before: Transaction, history: Histor
 
 // Whether the snapshot has a change that was made since the crew edited the same wire.
 pub spec fn Transaction.hides_wire_change(self, history: History, ends: Ends) -> Bool {
-  @wires.get(ends) is some(planned) and was_changed(history, ends, planned.made_on, @snapshot)
+  @wires.get(ends) is some(planned) and wire_was_changed(history, ends, planned.made_on, @snapshot)
 }
 
 pub spec fn Transaction.hides_site_change(self, history: History, name: Str) -> Bool {

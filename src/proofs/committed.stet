@@ -30,7 +30,8 @@ pub proof fn other_wires_stay(capacity: Amount?, edits: [WireEdit], a: Str, b: S
 }
 
 pub proof fn unchanged_wires_stay(commits: [Commit], from: Int, to: Int, a: Str, b: Str) {
-  require 0 <= from <= to <= commits.size, every at in from..to { not changes(commits[at], a, b) }
+  require 0 <= from <= to <= commits.size,
+    every at in from..to { not changes_wire(commits[at], a, b) }
   claim capacity_after(commits[..from], a, b) == capacity_after(commits[..to], a, b)
   decreases to
 

@@ -1,10 +1,6 @@
 // What a history's indexes have to hold, in terms of its commits alone.
 part of history
 
-spec fn are_numbered(commits: [Commit]) -> Bool {
-  every at, commit in commits { commit.version == at + 1 }
-}
-
 spec fn describe(records: [SiteRecord], sites: [NewSite]) -> Bool {
   records.size == sites.size and every id, record in records {
     record.name == sites[id].name and record.added_as == sites[id].kind
@@ -21,51 +17,52 @@ spec fn wire_named(ids: Map<Text, SiteId>, a: Str, b: Str) -> Wire? {
   wire_between(try ids.get(a), try ids.get(b))
 }
 
-spec fn listed(revisions: Map<Wire, List<Revision>>, wire: Wire?) -> [Revision] {
-  if wire is some(known) and revisions.get(known) is some(list) { list } else { [] }
-}
-
 // Every edit of one wire, oldest first.
-spec fn revisions_in(commits: [Commit], a: Str, b: Str) -> [Revision] {
-  last = commits.last() else return []
-  revisions_in(commits[..commits.size - 1], a, b) + revisions_by(last.wires, last.version, a, b)
+spec fn wire_revisions_in(commits: [Commit], a: Str, b: Str) -> [Revision<Amount?>] {
+  revisions_in(commits, commit => of_wire(commit, a, b))
 }
 
-spec fn revisions_by(edits: [WireEdit], version: Version, a: Str, b: Str) -> [Revision] {
+spec fn of_wire(commit: Commit, a: Str, b: Str) -> [Revision<Amount?>] {
+  wire_revisions_by(commit.wires, commit.version, a, b)
+}
+
+spec fn wire_revisions_by(
+  edits: [WireEdit],
+  version: Version,
+  a: Str,
+  b: Str,
+) -> [Revision<Amount?>] {
   claim every revision in result { revision.version == version }
   claim result.is_empty() == every wire in edits { not joins(wire, a, b) }
 
   last = edits.last() else return []
-  earlier = revisions_by(edits[..edits.size - 1], version, a, b)
-  if joins(last, a, b) {
-    earlier + [Revision { version, capacity: last.capacity }]
-  } else {
-    earlier
-  }
-}
-
-spec fn listed_for(revisions: Map<Text, List<SiteRevision>>, name: Str) -> [SiteRevision] {
-  if revisions.get(name) is some(list) { list } else { [] }
+  earlier = wire_revisions_by(edits[..edits.size - 1], version, a, b)
+  if joins(last, a, b) { earlier + [Revision { version, value: last.capacity }] } else { earlier }
 }
 
 // Every edit of one site, oldest first.
-spec fn site_revisions_in(commits: [Commit], name: Str) -> [SiteRevision] {
-  last = commits.last() else return []
-  earlier = site_revisions_in(commits[..commits.size - 1], name)
-  earlier + site_revisions_by(last.changed_sites, last.version, name)
+spec fn site_revisions_in(commits: [Commit], name: Str) -> [Revision<Kind>] {
+  revisions_in(commits, commit => of_site(commit, name))
 }
 
-spec fn site_revisions_by(edits: [SiteEdit], version: Version, name: Str) -> [SiteRevision] {
+spec fn of_site(commit: Commit, name: Str) -> [Revision<Kind>] {
+  site_revisions_by(commit.changed_sites, commit.version, name)
+}
+
+spec fn site_revisions_by(edits: [SiteEdit], version: Version, name: Str) -> [Revision<Kind>] {
   claim every revision in result { revision.version == version }
   claim result.is_empty() == every made in edits { made.name != name }
 
   last = edits.last() else return []
   earlier = site_revisions_by(edits[..edits.size - 1], version, name)
-  if last.name == name { earlier + [SiteRevision { version, kind: last.kind }] } else { earlier }
+  if last.name == name { earlier + [Revision { version, value: last.kind }] } else { earlier }
 }
 
 // Each wire that has been edited joins sites that were there by then, and list each other.
-spec fn know_their_wires(records: [SiteRecord], revisions: Map<Wire, List<Revision>>) -> Bool {
+spec fn know_their_wires(
+  records: [SiteRecord],
+  revisions: Map<Wire, List<Revision<Amount?>>>,
+) -> Bool {
   every wire, list in revisions {
     wire.high < records.size
       and records[wire.low].neighbors.has(wire.high)
@@ -76,47 +73,28 @@ spec fn know_their_wires(records: [SiteRecord], revisions: Map<Wire, List<Revisi
   }
 }
 
-// A wire's revisions are in order, so those that a version includes come first.
-proof fn revisions_split_at(commits: [Commit], version: Int, a: Str, b: Str) {
-  spec all = revisions_in(commits, a, b)
-  spec included = revisions_in(commits[..version], a, b)
-
-  require are_numbered(commits), 0 <= version <= commits.size
-
-  claim included.size <= all.size and all[..included.size] == included
-  claim every i in 0..all.size { (all[i].version <= version) == (i < included.size) }
-  claim (all.size > included.size) == any at in version..commits.size { changes(commits[at], a, b) }
-  claim if all.get(included.size) is some(next) {
-    next.version <= commits.size
-      and changes(commits[next.version - 1], a, b)
-      and every at in version..next.version - 1 { not changes(commits[at], a, b) }
-  }
-
-  decreases commits.size
-
-  if version < commits.size {
-    revisions_split_at(commits[..commits.size - 1], version, a, b)
-  } else if version > 0 {
-    revisions_split_at(commits[..version - 1], version - 1, a, b)
-  }
-}
-
-proof fn last_revision_decides(commits: [Commit], a: Str, b: Str) {
+proof fn last_wire_revision_decides(commits: [Commit], a: Str, b: Str) {
   claim capacity_after(commits, a, b)
-    == if revisions_in(commits, a, b).last() is some(last) { last.capacity } else { none }
+    == if wire_revisions_in(commits, a, b).last() is some(last) { last.value } else { none }
   decreases commits.size
 
   if commits.last() is some(last) {
     earlier = commits[..commits.size - 1]
-    last_revision_decides(earlier, a, b)
-    last_edit_decides(capacity_after(earlier, a, b), last.wires, last.version, a, b)
+    last_wire_revision_decides(earlier, a, b)
+    last_wire_edit_decides(capacity_after(earlier, a, b), last.wires, last.version, a, b)
   }
 }
 
-proof fn last_edit_decides(capacity: Amount?, edits: [WireEdit], version: Version, a: Str, b: Str) {
+proof fn last_wire_edit_decides(
+  capacity: Amount?,
+  edits: [WireEdit],
+  version: Version,
+  a: Str,
+  b: Str,
+) {
   claim edited(capacity, edits, a, b)
-    == if revisions_by(edits, version, a, b).last() is some(last) {
-      last.capacity
+    == if wire_revisions_by(edits, version, a, b).last() is some(last) {
+      last.value
     } else {
       capacity
     }
@@ -128,22 +106,11 @@ pub proof fn later_sites_have_no_wires(history: History, version: Int, a: Str, b
   require not history.has_site_at(a, version) or not history.has_site_at(b, version) or a == b
   claim capacity_after(history.commits[..version], a, b) is none
 
-  prove listed(history.revisions, wire_named(history.ids, a, b))
-    == revisions_in(history.commits, a, b)
+  prove listed(history.wire_revisions, wire_named(history.ids, a, b))
+    == wire_revisions_in(history.commits, a, b)
 
-  revisions_split_at(history.commits, version, a, b)
-  last_revision_decides(history.commits[..version], a, b)
-}
-
-pub proof fn only_known_sites_are_wired(history: History, a: Str, b: Str) {
-  claim every commit in history.commits {
-    if changes(commit, a, b) {
-      history.id_of(a) is not none and history.id_of(b) is not none
-    }
-  }
-
-  prove listed(history.revisions, wire_named(history.ids, a, b))
-    == revisions_in(history.commits, a, b)
+  revisions_split_at(history.commits, version, commit => of_wire(commit, a, b))
+  last_wire_revision_decides(history.commits[..version], a, b)
 }
 
 pub proof fn wires_join_neighbors(history: History, version: Int, id: SiteId, other: Str) {
@@ -152,41 +119,15 @@ pub proof fn wires_join_neighbors(history: History, version: Int, id: SiteId, ot
   claim history.id_of(other) is some(neighbor) and history.sites[id].neighbors.has(neighbor)
 
   name = history.sites[id].name
-  prove listed(history.revisions, wire_named(history.ids, name, other))
-    == revisions_in(history.commits, name, other)
-  revisions_split_at(history.commits, version, name, other)
-  last_revision_decides(history.commits[..version], name, other)
-}
-
-// A site's revisions are in order too.
-proof fn site_revisions_split_at(commits: [Commit], version: Int, name: Str) {
-  spec all = site_revisions_in(commits, name)
-  spec included = site_revisions_in(commits[..version], name)
-
-  require are_numbered(commits), 0 <= version <= commits.size
-
-  claim included.size <= all.size and all[..included.size] == included
-  claim every i in 0..all.size { (all[i].version <= version) == (i < included.size) }
-  claim (all.size > included.size)
-    == any at in version..commits.size { changes_site(commits[at], name) }
-  claim if all.get(included.size) is some(next) {
-    next.version <= commits.size
-      and changes_site(commits[next.version - 1], name)
-      and every at in version..next.version - 1 { not changes_site(commits[at], name) }
-  }
-
-  decreases commits.size
-
-  if version < commits.size {
-    site_revisions_split_at(commits[..commits.size - 1], version, name)
-  } else if version > 0 {
-    site_revisions_split_at(commits[..version - 1], version - 1, name)
-  }
+  prove listed(history.wire_revisions, wire_named(history.ids, name, other))
+    == wire_revisions_in(history.commits, name, other)
+  revisions_split_at(history.commits, version, commit => of_wire(commit, name, other))
+  last_wire_revision_decides(history.commits[..version], name, other)
 }
 
 proof fn last_site_revision_decides(added_as: Kind, commits: [Commit], name: Str) {
   claim kind_after(added_as, commits, name)
-    == (site_revisions_in(commits, name).last()?.kind else added_as)
+    == (site_revisions_in(commits, name).last()?.value else added_as)
   decreases commits.size
 
   if commits.last() is some(last) {
@@ -203,7 +144,7 @@ proof fn last_site_revision_decides(added_as: Kind, commits: [Commit], name: Str
 
 proof fn last_site_edit_decides(kind: Kind, edits: [SiteEdit], version: Version, name: Str) {
   claim edited_kind(kind, edits, name)
-    == (site_revisions_by(edits, version, name).last()?.kind else kind)
+    == (site_revisions_by(edits, version, name).last()?.value else kind)
 }
 
 pub proof fn only_known_sites_are_changed(history: History, added_as: Kind, name: Str) {
@@ -211,6 +152,6 @@ pub proof fn only_known_sites_are_changed(history: History, added_as: Kind, name
   claim every commit in history.commits { not changes_site(commit, name) }
   claim kind_after(added_as, history.commits, name) == added_as
 
-  site_revisions_split_at(history.commits, 0, name)
+  revisions_split_at(history.commits, 0, commit => of_site(commit, name))
   last_site_revision_decides(added_as, history.commits, name)
 }
