@@ -1,14 +1,12 @@
 // Decides commits. It keeps everything in memory, and leaves the files to the store.
-import ./committed { an_empty_commit_changes_nothing, changes_site, graph_after }
+import ./committed { an_empty_commit_changes_nothing, graph_after }
 import ./diagnosis { Problem, Refusal, diagnose, own_problem }
 import ./forest { graph_of }
 import ./graph { same_wires_make_the_same_graph }
 import ./history { Commit, History, Version }
 import ./plan { Plan, fits_just_if_valid, leaves_the_same_network }
 import ./survey { Survey }
-import ./transaction {
-  Transaction, is_taken, only_kept_homes_are_at_risk, sites_are_added, wire_was_changed,
-}
+import ./transaction { Transaction, only_kept_homes_are_at_risk, sites_are_added }
 import ./view { View, newest_view_is_the_committed_network, stays_right }
 
 pub type Outcome = committed(version: Version, sites_rechecked: Size) | unchanged | refused(Refusal)
@@ -88,7 +86,7 @@ pub fn Engine.check(edit self, edit transaction: Transaction) -> Problem? {
 
 // There's only a clash on the snapshot if a refresh has brought it in.
 fn Engine.problem_on_snapshot(edit self, transaction: Transaction) -> Problem? {
-  if clash(@history, transaction, transaction.snapshot) is some(found) { return found.problem }
+  if transaction.first_clash(@history, transaction.snapshot) is some(found) { return found.problem }
   @past.move_to(@history, transaction.snapshot)
   plan = Plan(@history, transaction)
   own_problem(@history, plan, @past, Survey(@past.network, plan.change))
@@ -103,7 +101,7 @@ pub fn Engine.commit(edit self, transaction: Transaction) -> Outcome {
   // valid. The one exception is a home that each left a wire, if between them they take them all.
   claim if transaction.snapshot <= old @history.commits.size {
     (succeeds and result is not :refused(_))
-      == (not has_clash(old @history, transaction)
+      == (not transaction.has_clash(old @history)
         and combined.is_valid()
         and not transaction.loses_a_kept_home(old @history, combined))
   }
@@ -125,7 +123,7 @@ pub fn Engine.commit(edit self, transaction: Transaction) -> Outcome {
   }
 
   // A crew never overwrites a change that it didn't see.
-  claim if succeeds and result is not :refused(_) { not has_clash(old @history, transaction) }
+  claim if succeeds and result is not :refused(_) { not transaction.has_clash(old @history) }
 
   // A commit that's accepted adds this transaction to the history, as the version that's reported.
   claim if succeeds and result is :committed(version, _) {
@@ -139,7 +137,9 @@ pub fn Engine.commit(edit self, transaction: Transaction) -> Outcome {
     graph_of(@head.network.sites) == combined and combined.is_valid()
   }
 
-  if clash(@history, transaction, @history.latest()) is some(refusal) { return :refused(refusal) }
+  if transaction.first_clash(@history, @history.latest()) is some(refusal) {
+    return :refused(refusal)
+  }
 
   plan = Plan(@history, transaction)
   proof newest_view_is_the_committed_network(@head, @history)
@@ -169,101 +169,4 @@ pub fn Engine.commit(edit self, transaction: Transaction) -> Outcome {
   @catch_up([commit])
   proof sites_are_added(transaction, before, @history)
   :committed(@history.latest(), survey.sites.size)
-}
-
-pub spec fn has_clash(history: History, transaction: Transaction) -> Bool {
-  transaction.has_name_clash(history)
-    or has_site_clash(history, transaction)
-    or has_wire_clash(history, transaction)
-}
-
-// Whether a commit has changed a site since the crew did.
-pub spec fn has_site_clash(history: History, transaction: Transaction) -> Bool {
-  any name, planned in transaction.changed_sites {
-    any at in planned.made_on..history.commits.size { changes_site(history.commits[at], name) }
-  }
-}
-
-// Whether a commit has changed a wire since the crew did.
-pub spec fn has_wire_clash(history: History, transaction: Transaction) -> Bool {
-  any ends, planned in transaction.wires {
-    wire_was_changed(history, ends, planned.made_on, history.commits.size)
-  }
-}
-
-// A refresh never lets a crew overwrite a change: what clashed before it still does.
-pub proof fn a_refresh_forgives_no_clash(
-  before: Transaction,
-  after: Transaction,
-  history: History,
-) {
-  require after.is_refresh_of(before, history)
-  claim has_wire_clash(history, after) == has_wire_clash(history, before)
-  claim has_site_clash(history, after) == has_site_clash(history, before)
-
-  // Gaps aren't sites, and a refresh drops them. No script can name a site as a gap is named.
-  claim if every name, kind in before.sites {
-    kind is not :retired or history.id_of(name) is none
-  } {
-    after.has_name_clash(history) == before.has_name_clash(history)
-  }
-}
-
-// A plan that has stayed on its first snapshot clashes with just the commits since that, and keeps
-// no home that it can't see a wire at.
-pub proof fn an_unrefreshed_plan_is_judged_by_its_snapshot(transaction: Transaction) {
-  require not transaction.has_moved()
-  claim every _, planned in transaction.wires { planned.made_on == transaction.snapshot }
-  claim every _, planned in transaction.changed_sites { planned.made_on == transaction.snapshot }
-  claim transaction.still_kept.is_empty(), transaction.protected_homes.is_empty()
-}
-
-// Finds a commit, up to version `through`, that gave a name to a different site, or changed the
-// same site or wire.
-fn clash(history: History, transaction: Transaction, through: Version) -> Refusal? {
-  claim if through == history.commits.size {
-    (result is not none) == has_clash(history, transaction)
-  }
-
-  for name, kind in transaction.sites {
-    site = history.sites[history.id_at(name, through) else continue]
-    if site.added_as != kind {
-      return Refusal { problem: :name_clash(name), culprit: site.added_in }
-    }
-
-    // It was added just as the plan has it, so its first change made it differ.
-    if history.first_site_change_after(name, 0) is some(version) and version <= through {
-      // If the crew has changed it too, that's the clash, and it's found below.
-      if transaction.changed_sites.get(name) is some(own) and own.made_on < version { continue }
-      return Refusal { problem: :name_clash(name), culprit: version }
-    }
-  }
-
-  if site_clash(history, transaction) is some((name, version)) and version <= through {
-    return Refusal { problem: :site_clash(name), culprit: version }
-  }
-
-  for ends, planned in transaction.wires {
-    if planned.made_on >= through { continue }
-    if history.first_wire_change_after(ends.a, ends.b, planned.made_on) is some(version)
-        and version <= through {
-      return Refusal { problem: :wire_clash(ends), culprit: version }
-    }
-  }
-
-  none
-}
-
-// Finds the first commit that changed a site since the crew did, and that site.
-fn site_clash(history: History, transaction: Transaction) -> (Text, Version)? {
-  claim (result is not none) == has_site_clash(history, transaction)
-
-  var first: (Text, Version)? = none
-  for name, planned in transaction.changed_sites {
-    version = history.first_site_change_after(name, planned.made_on) else continue
-    if first is some((_, earliest)) and earliest <= version { continue }
-    first = (name, version)
-  }
-
-  first
 }

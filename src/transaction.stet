@@ -1,11 +1,11 @@
 // One crew's edits, made on a snapshot and seen by nobody else.
-part proofs/transaction
+part transaction/clashes, proofs/transaction
 
 import ./committed {
-  a_lost_wire_was_removed, capacity_after, changes_wire, changes_site, edited, edited_kind,
-  graph_after, joins, kind_after, sites_in, touches, edits_have_no_direction, some_edit_decides,
+  a_lost_wire_was_removed, capacity_after, changes_wire, changes_site, edited, graph_after, joins,
+  touches, edits_have_no_direction, some_edit_decides,
 }
-import ./diagnosis { Problem }
+import ./diagnosis { Problem, Refusal }
 import ./graph { Graph }
 import ./history {
   Commit, History, NewSite, SiteEdit, SiteRecord, Version, WireEdit, later_sites_have_no_wires,
@@ -19,9 +19,6 @@ pub data Ends { a: Text, b: Text } where a <= b
 // What a crew has set a site or a wire to. `made_on` is its snapshot when it first did so. From
 // then on the edit hides what others do there, so a later change is one that the crew hasn't seen.
 pub data Planned<T> { value: T, made_on: Version }
-
-// Whether an edit hides a change that a refresh has brought in, and whether `check` has said so.
-type Standing = clear | unreported_clash | reported_clash
 
 pub type Edit =
   | add_site(name: Text, kind: Kind)
@@ -94,8 +91,7 @@ pub fn Transaction.refresh(edit self, history: History) {
   @still_kept = Set.of(kept.map(id => copy history.sites[id].name))
   @snapshot = history.latest()
   @wires_gained = none
-  @reported_sites.clear()
-  @reported_wires.clear()
+  @forget_reported_clashes()
   @sites.retain((_, kind) => kind is not :retired)
 }
 
@@ -103,9 +99,8 @@ pub fn Transaction.refresh(edit self, history: History) {
 pub fn Transaction.note_report(edit self, problem: Problem) {
   claim @has_been_told(old self, problem)
 
+  @note_reported_clash(problem)
   match problem {
-    :site_clash(name) => @reported_sites.add(name)
-    :wire_clash(ends) => @reported_wires.add(ends)
     :stranded(path) => @end_protection(path.sites[0])
     :dead_end(home, _) => @end_protection(home)
     else => {}
@@ -114,40 +109,6 @@ pub fn Transaction.note_report(edit self, problem: Problem) {
 
 fn Transaction.end_protection(edit self, home: Str) {
   if @protected_homes.swap_remove(home) { @still_kept.add(home) }
-}
-
-fn Transaction.site_standing(self, history: History, name: Str) -> Standing {
-  claim (result is not :clear) == @hides_site_change(history, name)
-  claim result is :clear or (result is :reported_clash) == @reported_sites.has(name)
-
-  planned = @changed_sites.get(name) else return :clear
-  @standing(history.first_site_change_after(name, planned.made_on), @reported_sites.has(name))
-}
-
-fn Transaction.wire_standing(self, history: History, ends: Ends) -> Standing {
-  claim (result is not :clear) == @hides_wire_change(history, ends)
-  claim result is :clear or (result is :reported_clash) == @reported_wires.has(ends)
-
-  planned = @wires.get(ends) else return :clear
-  @standing(
-    history.first_wire_change_after(ends.a, ends.b, planned.made_on),
-    @reported_wires.has(ends),
-  )
-}
-
-fn Transaction.standing(self, changed_in: Version?, is_reported: Bool) -> Standing {
-  version = changed_in else return :clear
-  if version > @snapshot { return :clear }
-  if is_reported { :reported_clash } else { :unreported_clash }
-}
-
-// A line that settles a clash is never a mistake, whatever the crew sees there.
-fn Transaction.settles_site(self, history: History, name: Str, kind: Kind) -> Bool {
-  @site_standing(history, name) is :reported_clash and kind == @snapshot_kind(history, name)
-}
-
-fn Transaction.settles_wire(self, history: History, ends: Ends, capacity: Amount?) -> Bool {
-  @wire_standing(history, ends) is :reported_clash and capacity == @snapshot_capacity(history, ends)
 }
 
 pub fn Transaction.apply(edit self, history: History, wanted: Edit) {
@@ -418,7 +379,7 @@ fn Transaction.snapshot_capacity(self, history: History, ends: Ends) -> Amount? 
 }
 
 fn Transaction.set_wire(edit self, history: History, ends: Ends, capacity: Amount?) {
-  if @is_settling(history, ends, capacity) {
+  if @protects_ends(history, ends, capacity) {
     @protect_if_kept(history, ends.a)
     @protect_if_kept(history, ends.b)
   }
@@ -439,7 +400,7 @@ fn Transaction.set_wire(edit self, history: History, ends: Ends, capacity: Amoun
 
 // Whether an edit settles a wire's clash, or may be a try at it. If a try didn't count, the removal
 // that comes with it would give up a home before the clash was settled.
-fn Transaction.is_settling(self, history: History, ends: Ends, capacity: Amount?) -> Bool {
+fn Transaction.protects_ends(self, history: History, ends: Ends, capacity: Amount?) -> Bool {
   match @wire_standing(history, ends) {
     :clear => false
     :unreported_clash => capacity is not none
@@ -494,15 +455,17 @@ fn Transaction.count_wires(edit self, history: History, name: Str) -> Int {
 
 // The rest is only for claims.
 
-// Whether a commit after one version, and up to another, changed a wire.
-pub spec fn wire_was_changed(history: History, ends: Ends, after: Version, through: Int) -> Bool {
-  any at in after..min(through, history.commits.size) {
-    changes_wire(history.commits[at], ends.a, ends.b)
-  }
-}
-
 // Whether a refresh has changed the snapshot.
 pub spec fn Transaction.has_moved(self) -> Bool { @began_on != @snapshot }
+
+// A plan that has stayed on its first snapshot clashes with just the commits since that, and keeps
+// no home that it can't see a wire at.
+pub proof fn an_unrefreshed_plan_is_judged_by_its_snapshot(transaction: Transaction) {
+  require not transaction.has_moved()
+  claim every _, planned in transaction.wires { planned.made_on == transaction.snapshot }
+  claim every _, planned in transaction.changed_sites { planned.made_on == transaction.snapshot }
+  claim transaction.still_kept.is_empty(), transaction.protected_homes.is_empty()
+}
 
 // Whether this is the same plan on the newest version.
 pub spec fn Transaction.is_refresh_of(self, before: Transaction, history: History) -> Bool {
@@ -518,18 +481,6 @@ pub spec fn Transaction.is_refresh_of(self, before: Transaction, history: Histor
     // A home that the crew meant to keep supplied is still kept.
     and every id in 0..history.sites.size {
       if before.keeps_home(history, id) { @keeps_home(history, id) }
-    }
-}
-
-// Whether the snapshot has a change that was made since the crew edited the same wire.
-pub spec fn Transaction.hides_wire_change(self, history: History, ends: Ends) -> Bool {
-  @wires.get(ends) is some(planned) and wire_was_changed(history, ends, planned.made_on, @snapshot)
-}
-
-pub spec fn Transaction.hides_site_change(self, history: History, name: Str) -> Bool {
-  @changed_sites.get(name) is some(planned)
-    and any at in planned.made_on..min(@snapshot, history.commits.size) {
-      changes_site(history.commits[at], name)
     }
 }
 
@@ -578,38 +529,6 @@ spec fn is_stranding_of(problem: Problem, home: Str) -> Bool {
     :dead_end(name, _) => name == home
     else => false
   }
-}
-
-// Whether a wire's clash has been reported, and the snapshot has this capacity there.
-pub spec fn Transaction.can_settle_wire(
-  self,
-  history: History,
-  ends: Ends,
-  capacity: Amount?,
-) -> Bool {
-  @hides_wire_change(history, ends)
-    and @reported_wires.has(ends)
-    and @snapshot <= history.commits.size
-    and capacity == capacity_after(history.commits[..@snapshot], ends.a, ends.b)
-}
-
-pub spec fn Transaction.can_settle_site(self, history: History, name: Str, kind: Kind) -> Bool {
-  @hides_site_change(history, name)
-    and @reported_sites.has(name)
-    and @snapshot <= history.commits.size
-    and history.has_site_at(name, @snapshot)
-    and history.id_of(name) is some(id)
-    and kind == history.committed_kind(history.sites[id], @snapshot)
-}
-
-// Whether the plan has lost its change to one site, and has every other edit.
-pub spec fn Transaction.has_dropped_site_edit(self, before: Transaction, name: Str) -> Bool {
-  not @changed_sites.has(name)
-    and not @sites.has(name)
-    and identical(@wires, before.wires)
-    and every other: Text {
-      other == name or @changed_sites.get(other) == before.changed_sites.get(other)
-    }
 }
 
 // Whether one wire has been set, and nothing else. It's an edit just if it differs from the
@@ -703,18 +622,6 @@ pub spec fn Transaction.has_its_sites_in(self, history: History) -> Bool {
   every name, kind in @sites {
     kind is :retired or (history.id_of(name) is some(id) and history.sites[id].added_as == kind)
   }
-}
-
-pub spec fn Transaction.has_name_clash(self, history: History) -> Bool {
-  any name, kind in @sites { is_taken(history, name, kind) }
-}
-
-// Whether a commit has given a new site's name to a different site, or has changed the site that it
-// gave it to.
-pub spec fn is_taken(history: History, name: Str, kind: Kind) -> Bool {
-  history.id_of(name) is some(id)
-    and (history.sites[id].added_as != kind
-      or any commit in history.commits { changes_site(commit, name) })
 }
 
 // Those of some sites that no commit has added yet.
