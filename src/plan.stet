@@ -13,7 +13,7 @@ import ./history {
 }
 import ./network { Amount, Kind, Network, SiteId, Wire, wire_between }
 import ./survey { Change, Fault, Survey }
-import ./transaction { Transaction, lists_ends, still_new }
+import ./transaction { Transaction, lists_ends }
 
 pub data Plan {
   change: Change = Change {},
@@ -42,7 +42,7 @@ pub fn Plan.new(history: History, transaction: Transaction) -> Plan {
   var plan = Plan {}
   new_ids = plan.add_sites(history, transaction)
   plan.change.changed_sites = changed_by_id(history, transaction)
-  spec sites = sites_in(history.commits) + still_new(transaction.sites.entry_list(), history)
+  spec sites = sites_in(history.commits) + transaction.still_new(history)
   spec edits = transaction.edits()
   spec is_clear = not transaction.has_name_clash(history)
 
@@ -87,38 +87,24 @@ fn changed_by_id(history: History, transaction: Transaction) -> Map<SiteId, Kind
 
 // Numbers the transaction's sites on from the history's, and returns their ids.
 fn Plan.add_sites(edit self, history: History, transaction: Transaction) -> Map<Text, SiteId> {
-  spec entries = transaction.sites.entry_list()
   proved require @new_names.is_empty(), @change.new_sites.is_empty()
   claim identical(@change.wires, old @change.wires), identical(@kept_homes, old @kept_homes)
   claim if not transaction.has_name_clash(history) {
-    numbers(result, history, still_new(entries, history))
-      and @change.new_sites == still_new(entries, history).map(site => site.kind)
+    numbers(result, history, transaction.still_new(history))
+      and @change.new_sites == transaction.still_new(history).map(site => site.kind)
   }
 
+  // If another crew has added the very same site, it's one site.
+  added = transaction.new_sites.filter(site => {
+    id = history.id_at(site.name, history.latest()) else return true
+    history.sites[id].added_as != site.kind
+  })
+
   var new_ids = Map<Text, SiteId>()
-  for at in 0..transaction.sites.size {
-    spec added = still_new(entries[..at], history)
-
-    invariant @new_names.size == @change.new_sites.size
-    invariant every name, _ in new_ids {
-      any entry in entries[..at] { entry.key == name }
-    }
-
-    invariant if not transaction.has_name_clash(history) {
-      numbers(new_ids, history, added) and @change.new_sites == added.map(site => site.kind)
-    }
-
-    (name, kind) = (transaction.sites.key_at(at), transaction.sites.value_at(at))
-    if kind is :retired { continue }
-
-    // If another crew has added the very same site, it's one site.
-    if history.id_at(name, history.latest()) is some(id) and history.sites[id].added_as == kind {
-      continue
-    }
-
-    new_ids[name] = history.sites.size + @new_names.size
-    @new_names.push(name)
-    @change.new_sites.push(kind)
+  for at, site in take added {
+    new_ids[site.name] = history.sites.size + at
+    @change.new_sites.push(site.kind)
+    @new_names.push(take site.name)
   }
 
   new_ids

@@ -1,5 +1,5 @@
 // One crew's edits, made on a snapshot and seen by nobody else.
-part transaction/clashes, proofs/transaction
+part transaction/clashes, transaction/new_sites, proofs/transaction
 
 import ./committed {
   a_lost_wire_was_removed, capacity_after, changes_wire, changes_site, edited, graph_after, joins,
@@ -12,6 +12,7 @@ import ./history {
   wires_join_neighbors,
 }
 import ./network { Amount, Kind, SiteId, Wire }
+import ./site_list { SiteList }
 
 // The names of a wire's ends, in order.
 pub data Ends { a: Text, b: Text } where a <= b
@@ -44,11 +45,9 @@ pub type Transaction {
   pub readonly crew: Text,
   pub readonly snapshot: Version,
   began_on: ProofOnly<Version>,
-  // The new sites, in the order that they were added. An entry that's retired is only a gap. One
-  // that another crew has added alike stays here, so that a later change to it is a clash.
-  pub readonly sites: Map<Text, Kind> = Map(),
+  pub readonly new_sites: SiteList = SiteList(),
   // An edit that's undone is dropped, and so clashes with nobody, unless it already has a clash
-  // that the crew hasn't been told of. A change to one of the crew's own sites is made in `sites`.
+  // that the crew hasn't been told of.
   pub readonly changed_sites: Map<Text, Planned<Kind>> = Map(),
   pub readonly wires: Map<Ends, Planned<Amount?>> = Map(),
   // Where `check` has reported a clash, on this snapshot.
@@ -92,7 +91,6 @@ pub fn Transaction.refresh(edit self, history: History) {
   @snapshot = history.latest()
   @wires_gained = none
   @forget_reported_clashes()
-  @sites.retain((_, kind) => kind is not :retired)
 }
 
 // Notes what `check` has told the crew.
@@ -126,7 +124,7 @@ pub fn Transaction.add_site(edit self, history: History, name: Str, kind: Kind) 
   claim @keeps_safeguards_of(old self, history)
 
   match @find_kind(history, name) {
-    none => @sites[name] = kind
+    none => @new_sites.set(name, kind)
     some(:retired) => fail Mistake.name_retired(name)
     some(_) => fail Mistake.site_exists(name)
   }
@@ -294,23 +292,23 @@ fn sees_a_neighbor(transaction: Transaction, history: History, site: SiteRecord)
 pub fn Transaction.as_commit(self, history: History) -> Commit {
   claim result == @next_commit(history)
 
-  var commit = Commit { version: history.latest() + 1, crew: @crew, snapshot: @snapshot }
-  for name, kind in @sites {
-    if kind is not :retired and history.id_at(name, history.latest()) is none {
-      commit.sites.push(NewSite { name, kind })
-    }
+  Commit {
+    version: history.latest() + 1,
+    crew: @crew,
+    snapshot: @snapshot,
+    sites: @new_sites.filter(site => history.id_at(site.name, history.latest()) is none),
+    changed_sites: @changed_sites.map((name, planned) => SiteEdit { name, kind: planned.value }),
+    wires: @wires.map((ends, planned) => WireEdit {
+      a: ends.a,
+      b: ends.b,
+      capacity: planned.value,
+    }),
   }
-
-  commit.changed_sites =
-    @changed_sites.map((name, planned) => SiteEdit { name, kind: planned.value })
-  commit.wires =
-    @wires.map((ends, planned) => WireEdit { a: ends.a, b: ends.b, capacity: planned.value })
-  commit
 }
 
 // Returns a site's kind as this crew sees it, even if it's retired.
 fn Transaction.find_kind(self, history: History, name: Str) -> Kind? {
-  @changed_sites.get(name)?.value else @sites.get(name) else @snapshot_kind(history, name)
+  @changed_sites.get(name)?.value else @new_sites.get(name) else @snapshot_kind(history, name)
 }
 
 // Returns the kind of a site that's on this crew's map.
@@ -323,39 +321,18 @@ fn Transaction.snapshot_kind(self, history: History, name: Str) -> Kind? {
   history.kind_at(try history.id_at(name, @snapshot), @snapshot)
 }
 
-// Whether a site is a new one that the snapshot doesn't have alike. If it does, then they're one
-// site, which the crew changes or retires like any other of the snapshot's.
-fn Transaction.is_own_site(self, history: History, name: Str) -> Bool {
-  kind = @sites.get(name) else return false
-  not @changed_sites.has(name)
-    and (kind != @snapshot_kind(history, name) or @snapshot_has_changed(history, name))
-}
-
-// Whether a commit has changed a site, between its being added and the snapshot.
-fn Transaction.snapshot_has_changed(self, history: History, name: Str) -> Bool {
-  history.first_site_change_after(name, 0) is some(version) and version <= @snapshot
-}
-
 fn Transaction.set_kind(edit self, history: History, name: Str, kind: Kind) {
-  is_undone =
-    kind == @snapshot_kind(history, name) and @site_standing(history, name) is not :unreported_clash
-  if @is_own_site(history, name) {
-    if kind is :retired { @drop_new_site(name) } else { @sites[name] = kind }
-  } else if is_undone {
+  if @settles_site(history, name, kind) {
+    // The crew accepts the other's change, so if it had added that site, it no longer does.
+    @changed_sites.swap_remove(name)
+    @new_sites.remove(name)
+  } else if @is_own_site(history, name) {
+    @set_own_site(history, name, kind)
+  } else if kind == @snapshot_kind(history, name) and @site_standing(history, name) is :clear {
     @changed_sites.swap_remove(name)
   } else {
     @changed_sites.get_or_insert(name, Planned { value: kind, made_on: @snapshot }).value = kind
   }
-
-  // A crew that accepts another's change to its new site no longer adds that site.
-  if is_undone and @snapshot_has_changed(history, name) { @drop_new_site(name) }
-}
-
-// A gap is swapped into the site's place, which keeps the others in order. No name has a space.
-fn Transaction.drop_new_site(edit self, name: Str) {
-  at = @sites.position(name) else return
-  @sites["gap {at}"] = :retired
-  @sites.swap_remove(name)
 }
 
 fn Transaction.check_ends(self, history: History, ends: Ends) {
@@ -471,13 +448,12 @@ pub proof fn an_unrefreshed_plan_is_judged_by_its_snapshot(transaction: Transact
 pub spec fn Transaction.is_refresh_of(self, before: Transaction, history: History) -> Bool {
   @snapshot == history.commits.size
     and @crew == before.crew
+    and identical(@new_sites, before.new_sites)
     and identical(@wires, before.wires)
     and identical(@changed_sites, before.changed_sites)
     and identical(@protected_homes, before.protected_homes)
     // A report only holds on the snapshot that it was made on.
     and (identical(self, before) or (@reported_sites.is_empty() and @reported_wires.is_empty()))
-    and (every name, kind in @sites { before.sites.get(name) == kind })
-    and (every name, kind in before.sites { kind is :retired or @sites.get(name) == kind })
     // A home that the crew meant to keep supplied is still kept.
     and every id in 0..history.sites.size {
       if before.keeps_home(history, id) { @keeps_home(history, id) }
@@ -615,20 +591,18 @@ pub spec fn Transaction.is_recorded_by(self, commit: Commit) -> Bool {
     and commit.snapshot == @snapshot
     and commit.changed_sites == @site_edits()
     and commit.wires == @edits()
-    and every site in commit.sites { @sites.get(site.name) == site.kind }
+    and every site in commit.sites { @new_sites.get(site.name) == site.kind }
 }
 
 pub spec fn Transaction.has_its_sites_in(self, history: History) -> Bool {
-  every name, kind in @sites {
-    kind is :retired or (history.id_of(name) is some(id) and history.sites[id].added_as == kind)
+  every site in @new_sites.all() {
+    history.id_of(site.name) is some(id) and history.sites[id].added_as == site.kind
   }
 }
 
-// Those of some sites that no commit has added yet.
-pub spec fn still_new(entries: [MapEntry<Text, Kind>], history: History) -> [NewSite] {
-  entries
-    .filter(entry => entry.value is not :retired and history.id_of(entry.key) is none)
-    .map(entry => NewSite { name: entry.key, kind: entry.value })
+// The new sites that no commit has added yet.
+pub spec fn Transaction.still_new(self, history: History) -> [NewSite] {
+  @new_sites.all().filter(site => history.id_of(site.name) is none)
 }
 
 pub spec fn Transaction.next_commit(self, history: History) -> Commit {
@@ -636,7 +610,7 @@ pub spec fn Transaction.next_commit(self, history: History) -> Commit {
     version: history.commits.size + 1,
     crew: @crew,
     snapshot: @snapshot,
-    sites: still_new(@sites.entry_list(), history),
+    sites: @still_new(history),
     changed_sites: @site_edits(),
     wires: @edits(),
   }

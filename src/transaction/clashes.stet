@@ -22,21 +22,14 @@ pub fn Transaction.first_clash(self, history: History, through: Version) -> Refu
 
 // The first in the order of the plan's new sites.
 fn Transaction.first_name_clash(self, history: History, through: Version) -> Refusal? {
-  for name, kind in @sites {
-    site = history.sites[history.id_at(name, through) else continue]
-    if site.added_as != kind {
-      return Refusal { problem: :name_clash(name), culprit: site.added_in }
-    }
-
-    // It was added just as the plan has it, so its first change made it differ.
-    if history.first_site_change_after(name, 0) is some(version) and version <= through {
-      // If the crew has changed it too, that's a site clash.
-      if @changed_sites.get(name) is some(own) and own.made_on < version { continue }
-      return Refusal { problem: :name_clash(name), culprit: version }
-    }
+  claim if through == history.commits.size and not @has_site_clash(history) {
+    (result is not none) == @has_name_clash(history)
   }
 
-  none
+  @new_sites.find_map(site => {
+    :taken(culprit) = @new_site_state(history, site.name, site.kind, through) else return none
+    Refusal { problem: :name_clash(site.name), culprit }
+  })
 }
 
 // The one that another crew changed first.
@@ -121,12 +114,12 @@ pub spec fn Transaction.has_clash(self, history: History) -> Bool {
 }
 
 pub spec fn Transaction.has_name_clash(self, history: History) -> Bool {
-  any name, kind in @sites { is_taken(history, name, kind) }
+  any site in @new_sites.all() { is_taken(history, site.name, site.kind) }
 }
 
 // Whether a commit has given a new site's name to a different site, or has changed the site that it
 // gave it to.
-pub spec fn is_taken(history: History, name: Str, kind: Kind) -> Bool {
+spec fn is_taken(history: History, name: Str, kind: Kind) -> Bool {
   history.id_of(name) is some(id)
     and (history.sites[id].added_as != kind
       or any commit in history.commits { changes_site(commit, name) })
@@ -190,7 +183,7 @@ pub spec fn Transaction.can_settle_site(self, history: History, name: Str, kind:
 // Whether the plan has lost its change to one site, and has every other edit.
 pub spec fn Transaction.has_dropped_site_edit(self, before: Transaction, name: Str) -> Bool {
   not @changed_sites.has(name)
-    and not @sites.has(name)
+    and @new_sites.get(name) is none
     and identical(@wires, before.wires)
     and every other: Text {
       other == name or @changed_sites.get(other) == before.changed_sites.get(other)
@@ -206,11 +199,5 @@ pub proof fn a_refresh_forgives_no_clash(
   require after.is_refresh_of(before, history)
   claim after.has_wire_clash(history) == before.has_wire_clash(history)
   claim after.has_site_clash(history) == before.has_site_clash(history)
-
-  // Gaps aren't sites, and a refresh drops them. No script can name a site as a gap is named.
-  claim if every name, kind in before.sites {
-    kind is not :retired or history.id_of(name) is none
-  } {
-    after.has_name_clash(history) == before.has_name_clash(history)
-  }
+  claim after.has_name_clash(history) == before.has_name_clash(history)
 }
