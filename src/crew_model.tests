@@ -3,7 +3,8 @@
 import ./diagnosis { Problem }
 import ./model { Model, ends }
 import ./network { Kind }
-import ./transaction { Edit, Ends }
+import ./transaction { Edit }
+import ./wire_edits { Ends }
 
 pub data CrewModel {
   version: Int,

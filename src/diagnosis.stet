@@ -4,8 +4,8 @@ import ./network { Amount, Network, SiteId, Wire }
 import ./plan { Plan }
 import ./survey { Change, Fault, Survey }
 import ./timeline { Reach, Timeline }
-import ./transaction { Ends }
 import ./view { View }
+import ./wire_edits { Ends }
 
 pub type Problem =
   | name_clash(Text)  // Another crew has added a different site of this name.

@@ -1,6 +1,6 @@
 import ./diagnosis { BrokenPath, Overload, Problem }
 import ./lines { actions }
-import ./transaction { Ends }
+import ./wire_edits { Ends }
 
 // Version 1 of every race. T2, P4, H3 and H4 have no wires, and each home's load is 4.
 //

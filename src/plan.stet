@@ -43,11 +43,11 @@ pub fn Plan.new(history: History, transaction: Transaction) -> Plan {
   new_ids = plan.add_sites(history, transaction)
   plan.change.changed_sites = changed_by_id(history, transaction)
   spec sites = sites_in(history.commits) + transaction.still_new(history)
-  spec edits = transaction.edits()
+  spec edits = transaction.wires.all()
   spec is_clear = not transaction.has_name_clash(history)
 
   var with_new_wire = Set<SiteId>(), with_lost_wire = Set<SiteId>()
-  for at in 0..transaction.wires.size {
+  for at in 0..transaction.wires.by_ends.size {
     invariant if is_clear { makes_edits(plan.change.wires, edits[..at], sites) }
     invariant if is_clear {
       lists_ends(with_lost_wire, history, edits[..at], false)
@@ -58,7 +58,8 @@ pub fn Plan.new(history: History, transaction: Transaction) -> Plan {
       any wire, _ in plan.change.wires { wire.low == id or wire.high == id }
     }
 
-    (ends, capacity) = (transaction.wires.key_at(at), transaction.wires.value_at(at).value)
+    (ends, capacity) =
+      (transaction.wires.by_ends.key_at(at), transaction.wires.by_ends.value_at(at).value)
     ids = [id_of(history, new_ids, ends.a), id_of(history, new_ids, ends.b)]
     plan.change.wires[Wire.between(ids[0], ids[1])] = capacity
     if capacity is none { with_lost_wire.extend(ids) } else { with_new_wire.extend(ids) }

@@ -6,7 +6,8 @@ import ./diagnosis { Problem }
 import ./engine { Engine, Outcome }
 import ./lines { edits }
 import ./network { Kind }
-import ./transaction { Edit, Ends, Transaction }
+import ./transaction { Edit, Transaction }
+import ./wire_edits { Ends }
 
 // T feeds P and H, and H has a spur to Q.
 const first_map = "transformer T; pole P; pole Q; home H 1; add T P 5; add P H 5; add H Q 5"
@@ -94,7 +95,7 @@ fn Corner.clashes(self) -> List<Problem> {
     }
   }
 
-  for ends, planned in @crew.wires {
+  for ends, planned in @crew.wires.by_ends {
     for commit in commits[planned.made_on..] {
       if commit.wires.any(made => Ends(made.a, made.b) == ends) {
         found.push_unique(:wire_clash(ends))
@@ -144,7 +145,8 @@ test "one line settles a reported clash, and takes just that edit out of the pla
     for clash in corner.clashes().filter(clash => corner.told.has(clash)) {
       var settled = copy corner.crew
       expect try_edit(corner.engine, edit settled, corner.settling_line(clash))
-      expect settled.wires == corner.crew.wires.filter((ends, _) => clash != :wire_clash(ends))
+      expect settled.wires.by_ends
+        == corner.crew.wires.by_ends.filter((ends, _) => clash != :wire_clash(ends))
       expect settled.changed_sites
         == corner.crew.changed_sites.filter((name, _) => clash != :site_clash(name))
     }
@@ -175,7 +177,7 @@ fn is_home_supplied(engine: Engine) -> Bool {
 }
 
 fn Corner.takes_one_wire_and_leaves_another(self) -> Bool {
-  @crew.wires.any((ends, planned) => home_wires.has(ends) and planned.value is none)
+  @crew.wires.by_ends.any((ends, planned) => home_wires.has(ends) and planned.value is none)
     and sees_home_wired(@crew, @engine)
 }
 

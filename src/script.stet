@@ -1,7 +1,8 @@
 // Reads the lines of a script, such as `ann add P1 P2 40`. Each names a crew and what it does.
 import ./history { Version }
 import ./network { Amount, Kind }
-import ./transaction { Edit, Ends }
+import ./transaction { Edit }
+import ./wire_edits { Ends }
 
 pub type Action =
   | begin(Version?)  // With no version, the snapshot is the newest.

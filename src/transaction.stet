@@ -13,13 +13,7 @@ import ./history {
 }
 import ./network { Amount, Kind, SiteId, Wire }
 import ./site_list { SiteList }
-
-// The names of a wire's ends, in order.
-pub data Ends { a: Text, b: Text } where a <= b
-
-// What a crew has set a site or a wire to. `made_on` is its snapshot when it first did so. From
-// then on the edit hides what others do there, so a later change is one that the crew hasn't seen.
-pub data Planned<T> { value: T, made_on: Version }
+import ./wire_edits { Ends, Planned, WireEdits, is_at_an_edit }
 
 pub type Edit =
   | add_site(name: Text, kind: Kind)
@@ -49,7 +43,7 @@ pub type Transaction {
   // An edit that's undone is dropped, and so clashes with nobody, unless it already has a clash
   // that the crew hasn't been told of.
   pub readonly changed_sites: Map<Text, Planned<Kind>> = Map(),
-  pub readonly wires: Map<Ends, Planned<Amount?>> = Map(),
+  pub readonly wires: WireEdits = WireEdits(),
   // Where `check` has reported a clash, on this snapshot.
   reported_sites: Set<Text> = Set(),
   reported_wires: Set<Ends> = Set(),
@@ -59,18 +53,11 @@ pub type Transaction {
   // The homes that the plan was keeping at its last refresh, or at such a report, and from which
   // the crew has taken no wire since. If one has no wire now, the crew never chose that.
   pub readonly still_kept: Set<Text> = Set(),
-  // How many more wires the crew sees at a site than the snapshot has, so that counting them
-  // doesn't have to search the whole plan. It's only kept once a count has been needed.
-  wires_gained: Map<Text, Int>? = none,
 }
   claim @began_on <= @snapshot
   claim every _, planned in @changed_sites { @began_on <= planned.made_on <= @snapshot }
-  claim every _, planned in @wires { @began_on <= planned.made_on <= @snapshot }
+  claim every _, planned in @wires.by_ends { @began_on <= planned.made_on <= @snapshot }
   claim @began_on < @snapshot or (@still_kept.is_empty() and @protected_homes.is_empty())
-
-pub fn Ends.new(a: Str, b: Str) -> Ends {
-  if a < b { Ends { a, b } } else { Ends { a: b, b: a } }
-}
 
 pub fn Transaction.new(crew: Str, snapshot: Version) -> Transaction {
   claim not result.has_moved()
@@ -89,7 +76,6 @@ pub fn Transaction.refresh(edit self, history: History) {
   kept = @kept_homes(history, with_lost_wire, @edited_ends(history, is_there: true))
   @still_kept = Set.of(kept.map(id => copy history.sites[id].name))
   @snapshot = history.latest()
-  @wires_gained = none
   @forget_reported_clashes()
 }
 
@@ -165,7 +151,7 @@ pub fn Transaction.retire(edit self, history: History, name: Str) {
 
   if not @settles_site(history, name, :retired) {
     _ = @kind_of(history, name)
-    if @count_wires(history, name) > 0 { fail Mistake.still_wired(name) }
+    if @is_wired(history, name) { fail Mistake.still_wired(name) }
   }
 
   @set_kind(history, name, :retired)
@@ -174,7 +160,9 @@ pub fn Transaction.retire(edit self, history: History, name: Str) {
 pub fn Transaction.add_wire(edit self, history: History, ends: Ends, capacity: Amount) {
   claim if succeeds { @has_set(old self, history, ends, capacity) }
   claim @keeps_safeguards_of(old self, history)
-  claim if (old self).can_settle_wire(history, ends, capacity) { succeeds and not @wires.has(ends) }
+  claim if (old self).can_settle_wire(history, ends, capacity) {
+    succeeds and not @wires.by_ends.has(ends)
+  }
 
   if not @settles_wire(history, ends, capacity) {
     @check_ends(history, ends)
@@ -187,7 +175,9 @@ pub fn Transaction.add_wire(edit self, history: History, ends: Ends, capacity: A
 pub fn Transaction.remove_wire(edit self, history: History, ends: Ends) {
   claim if succeeds { @has_set(old self, history, ends, none) }
   claim @keeps_safeguards_of(old self, history)
-  claim if (old self).can_settle_wire(history, ends, none) { succeeds and not @wires.has(ends) }
+  claim if (old self).can_settle_wire(history, ends, none) {
+    succeeds and not @wires.by_ends.has(ends)
+  }
 
   // After a refresh, the crew may see a wire at a retired site, and has to be able to remove it.
   is_missing = ends.a == ends.b or @capacity(history, ends) is none
@@ -207,10 +197,14 @@ pub fn Transaction.capacity(self, history: History, ends: Ends) -> Amount? {
 
   proof if @snapshot <= history.commits.size {
     on_snapshot = capacity_after(history.commits[..@snapshot], ends.a, ends.b)
-    if @wires.position(ends) is some(at) { each_edit_decides(self, on_snapshot, at) }
+    if @wires.by_ends.position(ends) is some(at) { each_edit_decides(self, on_snapshot, at) }
   }
 
-  if @wires.get(ends) is some(planned) { planned.value } else { @snapshot_capacity(history, ends) }
+  if @wires.by_ends.get(ends) is some(planned) {
+    planned.value
+  } else {
+    @snapshot_capacity(history, ends)
+  }
 }
 
 // Returns the homes from which the crew took a wire, while leaving them another, given the sites at
@@ -222,8 +216,8 @@ pub fn Transaction.kept_homes(
   with_new_wire: Set<SiteId>,
 ) -> Set<SiteId> {
   claim if @snapshot <= history.commits.size
-      and lists_ends(with_lost_wire, history, @edits(), false)
-      and lists_ends(with_new_wire, history, @edits(), true) {
+      and lists_ends(with_lost_wire, history, @wires.all(), false)
+      and lists_ends(with_new_wire, history, @wires.all(), true) {
     every id: SiteId { result.has(id) == @keeps_home(history, id) }
   }
 
@@ -232,7 +226,7 @@ pub fn Transaction.kept_homes(
   proof if @snapshot <= history.commits.size {
     prove every id, site in history.sites {
       @sees_a_wire_at(history, site.name)
-        == (has_seen_neighbor(self, history, site) or is_at_an_edit(@edits(), site.name, true))
+        == (has_seen_neighbor(self, history, site) or is_at_an_edit(@wires.all(), site.name, true))
     } by {
       sees_only_new_wires_and_neighbors(self, history, id)
     }
@@ -258,14 +252,14 @@ pub fn Transaction.retires(self, name: Str) -> Bool {
 
 // The history's sites at which an edit leaves a wire, or else those at which one removes a wire.
 fn Transaction.edited_ends(self, history: History, is_there: Bool) -> Set<SiteId> {
-  spec edits = @edits()
+  spec edits = @wires.all()
   claim lists_ends(result, history, edits, is_there)
 
   var ids = Set<SiteId>()
-  for at in 0..@wires.size {
+  for at in 0..@wires.by_ends.size {
     invariant lists_ends(ids, history, edits[..at], is_there)
 
-    (ends, planned) = (@wires.key_at(at), @wires.value_at(at))
+    (ends, planned) = (@wires.by_ends.key_at(at), @wires.by_ends.value_at(at))
     if (planned.value is not none) != is_there { continue }
     if history.id_at(ends.a, history.latest()) is some(id) { ids.add(id) }
     if history.id_at(ends.b, history.latest()) is some(id) { ids.add(id) }
@@ -298,7 +292,7 @@ pub fn Transaction.as_commit(self, history: History) -> Commit {
     snapshot: @snapshot,
     sites: @new_sites.filter(site => history.id_at(site.name, history.latest()) is none),
     changed_sites: @changed_sites.map((name, planned) => SiteEdit { name, kind: planned.value }),
-    wires: @wires.map((ends, planned) => WireEdit {
+    wires: @wires.by_ends.map((ends, planned) => WireEdit {
       a: ends.a,
       b: ends.b,
       capacity: planned.value,
@@ -361,17 +355,11 @@ fn Transaction.set_wire(edit self, history: History, ends: Ends, capacity: Amoun
     @protect_if_kept(history, ends.b)
   }
 
-  is_gain_or_loss =
-    @wires_gained is not none and (capacity is none) != (@capacity(history, ends) is none)
-  if is_gain_or_loss and edit @wires_gained is some(gained) {
-    gain(edit gained, ends, if capacity is none { -1 } else { 1 })
-  }
-
   if capacity == @snapshot_capacity(history, ends)
       and @wire_standing(history, ends) is not :unreported_clash {
-    @wires.swap_remove(ends)
+    @wires.drop(ends)
   } else {
-    @wires.get_or_insert(ends, Planned { value: capacity, made_on: @snapshot }).value = capacity
+    @wires.set(ends, capacity, @snapshot)
   }
 }
 
@@ -391,43 +379,17 @@ fn Transaction.protect_if_kept(edit self, history: History, name: Str) {
 
   site = history.sites[history.id_at(name, @snapshot) else panic("a clash is on the snapshot")]
   if site.added_as is not :home(_) or @retires(name) { return }
-  takes_a_wire = site.neighbors.any(neighbor => {
-    @wires.get(Ends(name, history.sites[neighbor].name)) is some(planned) and planned.value is none
-  })
-
-  if takes_a_wire and (@still_kept.has(name) or @count_wires(history, name) > 0) {
+  if @wires.removes_a_wire_at(name) and (@still_kept.has(name) or @is_wired(history, name)) {
     @protected_homes.add(name)
   }
 }
 
-fn gain(edit gained: Map<Text, Int>, ends: Ends, count: Int) {
-  gained.get_or_insert(ends.a, 0) += count
-  gained.get_or_insert(ends.b, 0) += count
-}
-
-fn Transaction.wires_gained_so_far(self, history: History) -> Map<Text, Int> {
-  var gained = Map<Text, Int>()
-  for ends, planned in @wires {
-    is_there = planned.value is not none
-    if is_there != (@snapshot_capacity(history, ends) is not none) {
-      gain(edit gained, ends, if is_there { 1 } else { -1 })
-    }
-  }
-
-  gained
-}
-
-// How many wires this crew sees at a site. If a different site has taken a new one's name, its
+// Whether this crew sees a wire at a site. If a different site has taken a new one's name, its
 // wires don't count.
-fn Transaction.count_wires(edit self, history: History, name: Str) -> Int {
-  if @wires_gained is none { @wires_gained = @wires_gained_so_far(history) }
-  gained = @wires_gained?.get(name) else 0
-  id = history.id_at(name, @snapshot) else return gained
-  is_own = @is_own_site(history, name)
-  gained + history.sites[id].neighbors.count(neighbor => {
-    history.capacity_at(Wire.between(id, neighbor), @snapshot) is not none
-      and (not is_own or @wires.has(Ends(name, history.sites[neighbor].name)))
-  })
+fn Transaction.is_wired(self, history: History, name: Str) -> Bool {
+  if @wires.leaves_a_wire_at(name) { return true }
+  id = history.id_at(name, @snapshot) else return false
+  not @is_own_site(history, name) and sees_a_neighbor(self, history, history.sites[id])
 }
 
 // The rest is only for claims.
@@ -439,7 +401,7 @@ pub spec fn Transaction.has_moved(self) -> Bool { @began_on != @snapshot }
 // no home that it can't see a wire at.
 pub proof fn an_unrefreshed_plan_is_judged_by_its_snapshot(transaction: Transaction) {
   require not transaction.has_moved()
-  claim every _, planned in transaction.wires { planned.made_on == transaction.snapshot }
+  claim every _, planned in transaction.wires.by_ends { planned.made_on == transaction.snapshot }
   claim every _, planned in transaction.changed_sites { planned.made_on == transaction.snapshot }
   claim transaction.still_kept.is_empty(), transaction.protected_homes.is_empty()
 }
@@ -521,7 +483,6 @@ pub spec fn Transaction.has_set(
     wires: @wires,
     protected_homes: @protected_homes,
     still_kept: @still_kept,
-    wires_gained: @wires_gained,
   })
     and (every name: Text {
       @still_kept.has(name)
@@ -529,20 +490,15 @@ pub spec fn Transaction.has_set(
           and not (capacity is none and (name == ends.a or name == ends.b)))
     })
     and (every other: Ends {
-      other == ends or @wires.get(other) == before.wires.get(other)
+      other == ends or @wires.by_ends.get(other) == before.wires.by_ends.get(other)
     })
-    and (@snapshot > history.commits.size or match @wires.get(ends) {
+    and (@snapshot > history.commits.size or match @wires.by_ends.get(ends) {
       some(set) => set.value == capacity
-        and set.made_on == (before.wires.get(ends)?.made_on else @snapshot)
+        and set.made_on == (before.wires.by_ends.get(ends)?.made_on else @snapshot)
         and (capacity != capacity_after(history.commits[..@snapshot], ends.a, ends.b)
           or (before.hides_wire_change(history, ends) and not before.reported_wires.has(ends)))
       none => capacity == capacity_after(history.commits[..@snapshot], ends.a, ends.b)
     })
-}
-
-pub spec fn Transaction.edits(self) -> [WireEdit] {
-  @wires.entry_list()
-    .map(entry => WireEdit { a: entry.key.a, b: entry.key.b, capacity: entry.value.value })
 }
 
 pub spec fn Transaction.site_edits(self) -> [SiteEdit] {
@@ -552,7 +508,7 @@ pub spec fn Transaction.site_edits(self) -> [SiteEdit] {
 // A crew sees its snapshot and its own edits, and no later commit.
 pub spec fn Transaction.sees(self, history: History, a: Str, b: Str) -> Amount? {
   if @snapshot > history.commits.size { return none }
-  edited(capacity_after(history.commits[..@snapshot], a, b), @edits(), a, b)
+  edited(capacity_after(history.commits[..@snapshot], a, b), @wires.all(), a, b)
 }
 
 pub spec fn Transaction.sees_a_wire_at(self, history: History, name: Str) -> Bool {
@@ -574,7 +530,7 @@ pub spec fn Transaction.keeps_home(self, history: History, id: Int) -> Bool {
 
   history.sites.get(id) is some(site)
     and site.added_as is :home(_)
-    and (any made in @edits() { made.capacity is none and touches(made, site.name) })
+    and (any made in @wires.all() { made.capacity is none and touches(made, site.name) })
     and @leaves_a_wire_at(history, site.name)
 }
 
@@ -590,7 +546,7 @@ pub spec fn Transaction.is_recorded_by(self, commit: Commit) -> Bool {
   commit.crew == @crew
     and commit.snapshot == @snapshot
     and commit.changed_sites == @site_edits()
-    and commit.wires == @edits()
+    and commit.wires == @wires.all()
     and every site in commit.sites { @new_sites.get(site.name) == site.kind }
 }
 
@@ -612,6 +568,6 @@ pub spec fn Transaction.next_commit(self, history: History) -> Commit {
     snapshot: @snapshot,
     sites: @still_new(history),
     changed_sites: @site_edits(),
-    wires: @edits(),
+    wires: @wires.all(),
   }
 }

@@ -57,7 +57,7 @@ test "an edit that was undone isn't a change" {
 
   ann.remove_wire(history, Ends("T", "P"))
   ann.add_wire(history, Ends("T", "P"), 10)
-  expect ann.wires.is_empty()
+  expect ann.wires.by_ends.is_empty()
 }
 
 test "edits that make no sense on the snapshot are mistakes" {

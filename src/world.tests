@@ -6,8 +6,9 @@ import ./diagnosis { Problem }
 import ./engine { Engine }
 import ./model { Model, ends }
 import ./network { Kind }
-import ./transaction { Edit, Ends, Transaction }
+import ./transaction { Edit, Transaction }
 import ./view { View }
+import ./wire_edits { Ends }
 
 // The last two aren't on the first map, so several crews may add them, and not all alike.
 pub const sites: List<(Text, Kind)> = [

@@ -3,7 +3,7 @@ part of transaction
 
 // A transaction has one edit of a wire at most.
 pub proof fn each_edit_decides(transaction: Transaction, before: Amount?, at: Int) {
-  spec edits = transaction.edits()
+  spec edits = transaction.wires.all()
 
   require 0 <= at < edits.size
 
@@ -38,13 +38,6 @@ pub proof fn sites_are_added(transaction: Transaction, before: History, after: H
   claim transaction.has_its_sites_in(after)
 }
 
-// Whether one of some edits leaves a wire at a site, or else whether one removes a wire there.
-spec fn is_at_an_edit(edits: [WireEdit], name: Str, is_there: Bool) -> Bool {
-  any made in edits {
-    (made.capacity is not none) == is_there and touches(made, name)
-  }
-}
-
 // Of the history's sites, the set has just those.
 pub spec fn lists_ends(
   ids: Set<SiteId>,
@@ -68,7 +61,7 @@ proof fn sees_both_ways(transaction: Transaction, history: History, a: Str, b: S
   if transaction.snapshot <= history.commits.size {
     edits_have_no_direction(
       capacity_after(history.commits[..transaction.snapshot], a, b),
-      transaction.edits(),
+      transaction.wires.all(),
       a,
       b,
     )
@@ -80,12 +73,12 @@ proof fn sees_only_new_wires_and_neighbors(transaction: Transaction, history: Hi
   require transaction.snapshot <= history.commits.size, id < history.sites.size
   claim transaction.sees_a_wire_at(history, history.sites[id].name)
     == (has_seen_neighbor(transaction, history, history.sites[id])
-      or any made in transaction.edits() {
+      or any made in transaction.wires.all() {
         made.capacity is not none and touches(made, history.sites[id].name)
       })
 
   name = history.sites[id].name
-  edits = transaction.edits()
+  edits = transaction.wires.all()
   snapshot = history.commits[..transaction.snapshot]
   if edits.find_where(made => made.capacity is not none and touches(made, name)) is some(at) {
     each_edit_decides(transaction, capacity_after(snapshot, edits[at].a, edits[at].b), at)

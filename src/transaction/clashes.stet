@@ -51,7 +51,7 @@ fn Transaction.first_site_clash(self, history: History, through: Version) -> Ref
 fn Transaction.first_wire_clash(self, history: History, through: Version) -> Refusal? {
   claim if through == history.commits.size { (result is not none) == @has_wire_clash(history) }
 
-  for ends, planned in @wires {
+  for ends, planned in @wires.by_ends {
     if planned.made_on >= through { continue }
     version = history.first_wire_change_after(ends.a, ends.b, planned.made_on) else continue
     if version <= through {
@@ -85,7 +85,7 @@ fn Transaction.wire_standing(self, history: History, ends: Ends) -> Standing {
   claim (result is not :clear) == @hides_wire_change(history, ends)
   claim result is :clear or (result is :reported_clash) == @reported_wires.has(ends)
 
-  planned = @wires.get(ends) else return :clear
+  planned = @wires.by_ends.get(ends) else return :clear
   @standing(
     history.first_wire_change_after(ends.a, ends.b, planned.made_on),
     @reported_wires.has(ends),
@@ -134,7 +134,7 @@ pub spec fn Transaction.has_site_clash(self, history: History) -> Bool {
 
 // Whether a commit has changed a wire since the crew did.
 pub spec fn Transaction.has_wire_clash(self, history: History) -> Bool {
-  any ends, planned in @wires {
+  any ends, planned in @wires.by_ends {
     wire_was_changed(history, ends, planned.made_on, history.commits.size)
   }
 }
@@ -148,7 +148,8 @@ pub spec fn wire_was_changed(history: History, ends: Ends, after: Version, throu
 
 // Whether the snapshot has a change that was made since the crew edited the same wire.
 pub spec fn Transaction.hides_wire_change(self, history: History, ends: Ends) -> Bool {
-  @wires.get(ends) is some(planned) and wire_was_changed(history, ends, planned.made_on, @snapshot)
+  @wires.by_ends.get(ends) is some(planned)
+    and wire_was_changed(history, ends, planned.made_on, @snapshot)
 }
 
 pub spec fn Transaction.hides_site_change(self, history: History, name: Str) -> Bool {
