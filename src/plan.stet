@@ -13,7 +13,8 @@ import ./history {
 }
 import ./network { Amount, Kind, Network, SiteId, Wire, wire_between }
 import ./survey { Change, Fault, Survey }
-import ./transaction { Transaction, lists_ends }
+import ./transaction { Transaction }
+import ./wire_edits { is_at_an_edit }
 
 pub data Plan {
   change: Change = Change {},
@@ -46,14 +47,10 @@ pub fn Plan.new(history: History, transaction: Transaction) -> Plan {
   spec edits = transaction.wires.all()
   spec is_clear = not transaction.has_name_clash(history)
 
-  var with_new_wire = Set<SiteId>(), with_lost_wire = Set<SiteId>()
+  var with_lost_wire = Set<SiteId>()
   for at in 0..transaction.wires.by_ends.size {
     invariant if is_clear { makes_edits(plan.change.wires, edits[..at], sites) }
-    invariant if is_clear {
-      lists_ends(with_lost_wire, history, edits[..at], false)
-        and lists_ends(with_new_wire, history, edits[..at], true)
-    }
-
+    invariant if is_clear { lists_removals(with_lost_wire, history, edits[..at]) }
     invariant every id in with_lost_wire {
       any wire, _ in plan.change.wires { wire.low == id or wire.high == id }
     }
@@ -62,10 +59,11 @@ pub fn Plan.new(history: History, transaction: Transaction) -> Plan {
       (transaction.wires.by_ends.key_at(at), transaction.wires.by_ends.value_at(at).value)
     ids = [id_of(history, new_ids, ends.a), id_of(history, new_ids, ends.b)]
     plan.change.wires[Wire.between(ids[0], ids[1])] = capacity
-    if capacity is none { with_lost_wire.extend(ids) } else { with_new_wire.extend(ids) }
+    if capacity is none { with_lost_wire.extend(ids) }
   }
 
-  plan.kept_homes = transaction.kept_homes(history, with_lost_wire, with_new_wire)
+  plan.kept_homes = with_lost_wire
+  plan.kept_homes.retain(id => transaction.keeps(history, id))
   plan
 }
 

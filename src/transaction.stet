@@ -1,5 +1,5 @@
 // One crew's edits, made on a snapshot and seen by nobody else.
-part transaction/clashes, transaction/new_sites, proofs/transaction
+part transaction/clashes, transaction/kept_homes, transaction/new_sites, proofs/transaction
 
 import ./committed {
   a_lost_wire_was_removed, capacity_after, changes_wire, changes_site, edited, graph_after, joins,
@@ -47,17 +47,12 @@ pub type Transaction {
   // Where `check` has reported a clash, on this snapshot.
   reported_sites: Set<Text> = Set(),
   reported_wires: Set<Ends> = Set(),
-  // The homes that the plan was keeping as the crew settled a clash at them. It may not know that
-  // their other wires have gone, so no removal gives one up until `check` has reported it stranded.
-  pub readonly protected_homes: Set<Text> = Set(),
-  // The homes that the plan was keeping at its last refresh, or at such a report, and from which
-  // the crew has taken no wire since. If one has no wire now, the crew never chose that.
-  pub readonly still_kept: Set<Text> = Set(),
+  pub readonly held_homes: Map<Text, Hold> = Map(),
 }
   claim @began_on <= @snapshot
   claim every _, planned in @changed_sites { @began_on <= planned.made_on <= @snapshot }
   claim every _, planned in @wires.by_ends { @began_on <= planned.made_on <= @snapshot }
-  claim @began_on < @snapshot or (@still_kept.is_empty() and @protected_homes.is_empty())
+  claim @began_on < @snapshot or @held_homes.is_empty()
 
 pub fn Transaction.new(crew: Str, snapshot: Version) -> Transaction {
   claim not result.has_moved()
@@ -72,10 +67,9 @@ pub fn Transaction.refresh(edit self, history: History) {
   claim @is_refresh_of(old self, history)
 
   if @snapshot == history.latest() { return }
-  with_lost_wire = @edited_ends(history, is_there: false)
-  kept = @kept_homes(history, with_lost_wire, @edited_ends(history, is_there: true))
-  @still_kept = Set.of(kept.map(id => copy history.sites[id].name))
+  kept = @kept_homes(history)
   @snapshot = history.latest()
+  @carry_over(kept)
   @forget_reported_clashes()
 }
 
@@ -84,15 +78,7 @@ pub fn Transaction.note_report(edit self, problem: Problem) {
   claim @has_been_told(old self, problem)
 
   @note_reported_clash(problem)
-  match problem {
-    :stranded(path) => @end_protection(path.sites[0])
-    :dead_end(home, _) => @end_protection(home)
-    else => {}
-  }
-}
-
-fn Transaction.end_protection(edit self, home: Str) {
-  if @protected_homes.swap_remove(home) { @still_kept.add(home) }
+  @note_reported_stranding(problem)
 }
 
 pub fn Transaction.apply(edit self, history: History, wanted: Edit) {
@@ -187,8 +173,8 @@ pub fn Transaction.remove_wire(edit self, history: History, ends: Ends) {
   }
 
   @set_wire(history, ends, none)
-  @still_kept.swap_remove(ends.a)
-  @still_kept.swap_remove(ends.b)
+  @stop_carrying(ends.a)
+  @stop_carrying(ends.b)
 }
 
 // Returns a wire's capacity as this crew sees it, or none if it sees no such wire.
@@ -207,65 +193,22 @@ pub fn Transaction.capacity(self, history: History, ends: Ends) -> Amount? {
   }
 }
 
-// Returns the homes from which the crew took a wire, while leaving them another, given the sites at
-// which its edits remove a wire and those at which they leave one.
-pub fn Transaction.kept_homes(
-  self,
-  history: History,
-  with_lost_wire: Set<SiteId>,
-  with_new_wire: Set<SiteId>,
-) -> Set<SiteId> {
-  claim if @snapshot <= history.commits.size
-      and lists_ends(with_lost_wire, history, @wires.all(), false)
-      and lists_ends(with_new_wire, history, @wires.all(), true) {
-    every id: SiteId { result.has(id) == @keeps_home(history, id) }
-  }
-
-  claim every id in result { with_lost_wire.has(id) }
-
-  proof if @snapshot <= history.commits.size {
-    prove every id, site in history.sites {
-      @sees_a_wire_at(history, site.name)
-        == (has_seen_neighbor(self, history, site) or is_at_an_edit(@wires.all(), site.name, true))
-    } by {
-      sees_only_new_wires_and_neighbors(self, history, id)
-    }
-  }
-
-  var kept = copy with_lost_wire
-  kept.retain(id => {
-    site = history.sites[id]
-    site.added_as is :home(_)
-      and not @retires(site.name)
-      and (with_new_wire.has(id)
-        or @protected_homes.has(site.name)
-        or @still_kept.has(site.name)
-        or sees_a_neighbor(self, history, site))
-  })
-
-  kept
-}
-
 pub fn Transaction.retires(self, name: Str) -> Bool {
   @changed_sites.get(name)?.value is some(:retired)
 }
 
-// The history's sites at which an edit leaves a wire, or else those at which one removes a wire.
-fn Transaction.edited_ends(self, history: History, is_there: Bool) -> Set<SiteId> {
-  spec edits = @wires.all()
-  claim lists_ends(result, history, edits, is_there)
-
-  var ids = Set<SiteId>()
-  for at in 0..@wires.by_ends.size {
-    invariant lists_ends(ids, history, edits[..at], is_there)
-
-    (ends, planned) = (@wires.by_ends.key_at(at), @wires.by_ends.value_at(at))
-    if (planned.value is not none) != is_there { continue }
-    if history.id_at(ends.a, history.latest()) is some(id) { ids.add(id) }
-    if history.id_at(ends.b, history.latest()) is some(id) { ids.add(id) }
+// Whether this crew sees any wire at one of the history's sites.
+fn Transaction.sees_a_wire(self, history: History, id: SiteId) -> Bool {
+  claim if @snapshot <= history.commits.size {
+    result == @sees_a_wire_at(history, history.sites[id].name)
   }
 
-  ids
+  site = history.sites[id]
+  proof if @snapshot <= history.commits.size {
+    sees_only_new_wires_and_neighbors(self, history, id)
+  }
+
+  @wires.leaves_a_wire_at(site.name) or sees_a_neighbor(self, history, site)
 }
 
 fn sees_a_neighbor(transaction: Transaction, history: History, site: SiteRecord) -> Bool {
@@ -350,11 +293,7 @@ fn Transaction.snapshot_capacity(self, history: History, ends: Ends) -> Amount? 
 }
 
 fn Transaction.set_wire(edit self, history: History, ends: Ends, capacity: Amount?) {
-  if @protects_ends(history, ends, capacity) {
-    @protect_if_kept(history, ends.a)
-    @protect_if_kept(history, ends.b)
-  }
-
+  @protect_kept_ends(history, ends, capacity)
   if capacity == @snapshot_capacity(history, ends)
       and @wire_standing(history, ends) is not :unreported_clash {
     @wires.drop(ends)
@@ -363,33 +302,14 @@ fn Transaction.set_wire(edit self, history: History, ends: Ends, capacity: Amoun
   }
 }
 
-// Whether an edit settles a wire's clash, or may be a try at it. If a try didn't count, the removal
-// that comes with it would give up a home before the clash was settled.
-fn Transaction.protects_ends(self, history: History, ends: Ends, capacity: Amount?) -> Bool {
-  match @wire_standing(history, ends) {
-    :clear => false
-    :unreported_clash => capacity is not none
-    :reported_clash => true
-  }
-}
-
-// Unlike `kept_homes`, this doesn't go through the whole plan.
-fn Transaction.protect_if_kept(edit self, history: History, name: Str) {
-  proved require @has_moved()
-
-  site = history.sites[history.id_at(name, @snapshot) else panic("a clash is on the snapshot")]
-  if site.added_as is not :home(_) or @retires(name) { return }
-  if @wires.removes_a_wire_at(name) and (@still_kept.has(name) or @is_wired(history, name)) {
-    @protected_homes.add(name)
-  }
-}
-
 // Whether this crew sees a wire at a site. If a different site has taken a new one's name, its
 // wires don't count.
 fn Transaction.is_wired(self, history: History, name: Str) -> Bool {
-  if @wires.leaves_a_wire_at(name) { return true }
-  id = history.id_at(name, @snapshot) else return false
-  not @is_own_site(history, name) and sees_a_neighbor(self, history, history.sites[id])
+  if @is_own_site(history, name) { return @wires.leaves_a_wire_at(name) }
+  @sees_a_wire(
+    history,
+    history.id_at(name, @snapshot) else panic("a site is new or the snapshot's"),
+  )
 }
 
 // The rest is only for claims.
@@ -403,7 +323,7 @@ pub proof fn an_unrefreshed_plan_is_judged_by_its_snapshot(transaction: Transact
   require not transaction.has_moved()
   claim every _, planned in transaction.wires.by_ends { planned.made_on == transaction.snapshot }
   claim every _, planned in transaction.changed_sites { planned.made_on == transaction.snapshot }
-  claim transaction.still_kept.is_empty(), transaction.protected_homes.is_empty()
+  claim transaction.held_homes.is_empty()
 }
 
 // Whether this is the same plan on the newest version.
@@ -413,7 +333,7 @@ pub spec fn Transaction.is_refresh_of(self, before: Transaction, history: Histor
     and identical(@new_sites, before.new_sites)
     and identical(@wires, before.wires)
     and identical(@changed_sites, before.changed_sites)
-    and identical(@protected_homes, before.protected_homes)
+    and (every home: Text { @protects(home) == before.protects(home) })
     // A report only holds on the snapshot that it was made on.
     and (identical(self, before) or (@reported_sites.is_empty() and @reported_wires.is_empty()))
     // A home that the crew meant to keep supplied is still kept.
@@ -437,7 +357,9 @@ pub spec fn Transaction.keeps_safeguards_of(self, before: Transaction, history: 
         @hides_site_change(history, name)
       }
     })
-    and every home in before.protected_homes { @protected_homes.has(home) }
+    and every home: Text {
+      if before.protects(home) { @protects(home) }
+    }
 }
 
 // Whether just this problem has been reported, and the plan is otherwise as it was.
@@ -446,8 +368,7 @@ pub spec fn Transaction.has_been_told(self, before: Transaction, problem: Proble
     ..before,
     reported_sites: @reported_sites,
     reported_wires: @reported_wires,
-    protected_homes: @protected_homes,
-    still_kept: @still_kept,
+    held_homes: @held_homes,
   })
     and (every ends: Ends {
       @reported_wires.has(ends) == (before.reported_wires.has(ends) or problem == :wire_clash(ends))
@@ -455,18 +376,10 @@ pub spec fn Transaction.has_been_told(self, before: Transaction, problem: Proble
     and (every name: Text {
       @reported_sites.has(name) == (before.reported_sites.has(name) or problem == :site_clash(name))
     })
-    and (every home in before.still_kept { @still_kept.has(home) })
-    and every home in before.protected_homes {
-      @protected_homes.has(home) or (is_stranding_of(problem, home) and @still_kept.has(home))
+    and every home, hold in before.held_homes {
+      @held_homes.get(home) == hold
+        or (is_stranding_of(problem, home) and @held_homes.get(home) == :carried)
     }
-}
-
-spec fn is_stranding_of(problem: Problem, home: Str) -> Bool {
-  match problem {
-    :stranded(path) => path.sites.first() == home
-    :dead_end(name, _) => name == home
-    else => false
-  }
 }
 
 // Whether one wire has been set, and nothing else. It's an edit just if it differs from the
@@ -478,16 +391,14 @@ pub spec fn Transaction.has_set(
   ends: Ends,
   capacity: Amount?,
 ) -> Bool {
-  identical(self, Transaction {
-    ..before,
-    wires: @wires,
-    protected_homes: @protected_homes,
-    still_kept: @still_kept,
-  })
+  identical(self, Transaction { ..before, wires: @wires, held_homes: @held_homes })
     and (every name: Text {
-      @still_kept.has(name)
-        == (before.still_kept.has(name)
-          and not (capacity is none and (name == ends.a or name == ends.b)))
+      if name == ends.a or name == ends.b {
+        @protects(name)
+          or @held_homes.has(name) == (before.held_homes.has(name) and capacity is not none)
+      } else {
+        @held_homes.get(name) == before.held_homes.get(name)
+      }
     })
     and (every other: Ends {
       other == ends or @wires.by_ends.get(other) == before.wires.by_ends.get(other)
@@ -513,32 +424,6 @@ pub spec fn Transaction.sees(self, history: History, a: Str, b: Str) -> Amount? 
 
 pub spec fn Transaction.sees_a_wire_at(self, history: History, name: Str) -> Bool {
   any other: Text { @sees(history, name, other) is not none }
-}
-
-// Whether the crew means a site to keep a wire: it sees one there, or never chose to lose the
-// last. A refresh may also show it a new wire at a site that it has retired.
-pub spec fn Transaction.leaves_a_wire_at(self, history: History, name: Str) -> Bool {
-  (@sees_a_wire_at(history, name) or @protected_homes.has(name) or @still_kept.has(name))
-    and not @retires(name)
-}
-
-// Whether a site is a home from which the crew took a wire, while leaving it another.
-pub spec fn Transaction.keeps_home(self, history: History, id: Int) -> Bool {
-  opaque
-
-  claim if result { 0 <= id < history.sites.size }
-
-  history.sites.get(id) is some(site)
-    and site.added_as is :home(_)
-    and (any made in @wires.all() { made.capacity is none and touches(made, site.name) })
-    and @leaves_a_wire_at(history, site.name)
-}
-
-// Whether such a home has no wire at all, once the plan is combined with newer commits.
-pub spec fn Transaction.loses_a_kept_home(self, history: History, combined: Graph) -> Bool {
-  opaque
-
-  any id in 0..history.sites.size { @keeps_home(history, id) and not combined.has_wire(id) }
 }
 
 // Whether a commit is this crew's, with all of its changes, and nothing of anyone else's.

@@ -58,6 +58,15 @@ pub fn WireEdits.removes_a_wire_at(self, name: Str) -> Bool {
   (@counts.get(name)?.removing else 0) > 0
 }
 
+pub fn WireEdits.sites_losing_a_wire(self) -> List<Str> {
+  var names = List<Str>()
+  for name, counts in @counts {
+    if counts.removing > 0 { names.push(name) }
+  }
+
+  names
+}
+
 fn recount(edit counts: Map<Text, Counts>, ends: Ends, capacity: Amount?, step: Int) {
   counts.get_or_insert(ends.a, Counts {}).add(capacity, step)
   counts.get_or_insert(ends.b, Counts {}).add(capacity, step)

@@ -40,6 +40,11 @@ spec fn makes_site_edits(kinds: Map<SiteId, Kind>, edits: [SiteEdit], sites: [Ne
     }
 }
 
+// Of the history's sites, the set has just those at which an edit removes a wire.
+spec fn lists_removals(ids: Set<SiteId>, history: History, edits: [WireEdit]) -> Bool {
+  every id, site in history.sites { ids.has(id) == is_at_an_edit(edits, site.name, false) }
+}
+
 pub spec fn stands_for(change: Change, commit: Commit, history: History) -> Bool {
   fits(sites_in(history.commits), commit)
     and change.new_sites == commit.sites.map(site => site.kind)

@@ -38,16 +38,6 @@ pub proof fn sites_are_added(transaction: Transaction, before: History, after: H
   claim transaction.has_its_sites_in(after)
 }
 
-// Of the history's sites, the set has just those.
-pub spec fn lists_ends(
-  ids: Set<SiteId>,
-  history: History,
-  edits: [WireEdit],
-  is_there: Bool,
-) -> Bool {
-  every id, site in history.sites { ids.has(id) == is_at_an_edit(edits, site.name, is_there) }
-}
-
 spec fn has_seen_neighbor(transaction: Transaction, history: History, site: SiteRecord) -> Bool {
   any neighbor in site.neighbors {
     history.sites.get(neighbor) is some(other)
