@@ -2,8 +2,8 @@
 part proofs/plan
 
 import ./committed {
-  capacity_after, edited, edited_kind, kind_after, other_sites_stay, graph_after, joins,
-  other_wires_stay, sites_in, touches,
+  capacity_after, edited, edited_kind, kind_after, other_sites_stay, graph_after, other_wires_stay,
+  sites_in,
 }
 import ./forest { graph_of }
 import ./graph { Graph, same_wires_make_the_same_graph }
@@ -11,7 +11,7 @@ import ./history {
   Commit, History, NewSite, SiteEdit, only_known_sites_are_changed, WireEdit, fits,
   later_sites_have_no_wires,
 }
-import ./network { Amount, Kind, Network, SiteId, Wire, wire_between }
+import ./network { Amount, Kind, Network, SiteId, Wire }
 import ./survey { Change, Fault, Survey }
 import ./transaction { Transaction }
 import ./wire_edits { is_at_an_edit }

@@ -8,7 +8,7 @@ pub type Hold =
   // wires. This ends when the crew removes a wire there, since it then sees what's left.
   | carried
   // The plan was keeping it as the crew settled a clash there. Making the edit again is a removal
-  // too, so no removal ends this. It's only carried once `check` has reported the home stranded.
+  // too, so no removal ends this. Once `check` has reported the home stranded, it's just carried.
   | protected
 
 // Whether the plan takes one of a home's wires, leaves it another, and doesn't retire it.
