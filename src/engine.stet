@@ -159,6 +159,11 @@ pub fn Engine.commit(edit self, transaction: Transaction) -> Outcome {
     return :refused(refusal)
   }
 
+  // For a large plan, these hold much memory, which the history can now use.
+  sites_rechecked = survey.sites.size
+  _ = take survey
+  _ = take plan
+
   commit = transaction.as_commit(@history)
   if commit.sites.is_empty() and commit.changed_sites.is_empty() and commit.wires.is_empty() {
     proof an_empty_commit_changes_nothing(@history.commits, commit)
@@ -168,5 +173,5 @@ pub fn Engine.commit(edit self, transaction: Transaction) -> Outcome {
   spec before = @history
   @catch_up([commit])
   proof sites_are_added(transaction, before, @history)
-  :committed(@history.latest(), survey.sites.size)
+  :committed(@history.latest(), sites_rechecked)
 }

@@ -100,6 +100,7 @@ fn Plan.add_sites(edit self, history: History, transaction: Transaction) -> Map<
   })
 
   var new_ids = Map<Text, SiteId>()
+  new_ids.reserve(added.size)
   for at, site in take added {
     new_ids[site.name] = history.sites.size + at
     @change.new_sites.push(site.kind)

@@ -45,7 +45,7 @@ pub fn parse(line: [u8]) -> Step? {
   crew = try words.first()
 
   // Names are printed, and mustn't be able to forge a line or control the terminal.
-  if words.any(word => word.char_list().any(c => c.is_unsafe_to_print())) {
+  if words.any(word => word.chars.any(c => c.is_unsafe_to_print())) {
     fail SyntaxError { message: "the line has a control character" }
   }
 
