@@ -62,6 +62,12 @@ pub fn Plan.new(history: History, transaction: Transaction) -> Plan {
     if capacity is none { with_lost_wire.extend(ids) }
   }
 
+  prove if is_clear {
+    every id: SiteId {
+      if transaction.keeps_home(history, id) { with_lost_wire.has(id) }
+    }
+  }
+
   plan.kept_homes = with_lost_wire
   plan.kept_homes.retain(id => transaction.keeps(history, id))
   plan
@@ -101,7 +107,13 @@ fn Plan.add_sites(edit self, history: History, transaction: Transaction) -> Map<
 
   var new_ids = Map<Text, SiteId>()
   new_ids.reserve(added.size)
+  spec wanted = added
+  prove wanted.all_distinct(site => site.name)
+  prove if not transaction.has_name_clash(history) { wanted == transaction.still_new(history) }
   for at, site in take added {
+    invariant @change.new_sites == wanted[..at].map(done => done.kind)
+    invariant if not transaction.has_name_clash(history) { numbers(new_ids, history, wanted[..at]) }
+
     new_ids[site.name] = history.sites.size + at
     @change.new_sites.push(site.kind)
     @new_names.push(take site.name)

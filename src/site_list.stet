@@ -30,7 +30,9 @@ pub fn SiteList.set(edit self, name: Str, kind: Kind) {
 }
 
 pub fn SiteList.remove(edit self, name: Str) {
-  claim @get(name) is none
+  claim every other: Text {
+    @get(other) == if other == name { none } else { (old self).get(other) }
+  }
 
   at = @positions.swap_remove(name) else return
   @slots[at] = none
@@ -38,8 +40,14 @@ pub fn SiteList.remove(edit self, name: Str) {
 }
 
 fn SiteList.without_empty_slots(self) -> SiteList {
+  claim every name: Text { result.get(name) == @get(name) }
+
   var packed = SiteList()
-  for slot in @slots {
+  for at, slot in @slots {
+    invariant every name: Text {
+      packed.get(name) == if (@positions.get(name) else at) < at { @get(name) } else { none }
+    }
+
     if slot is some(site) { packed.set(site.name, site.kind) }
   }
 
@@ -48,8 +56,12 @@ fn SiteList.without_empty_slots(self) -> SiteList {
 
 // Copies the sites that pass a test, in order.
 pub inline fn SiteList.filter(self, is_wanted: fn(NewSite) -> Bool) -> List<NewSite> {
+  claim result == @all().filter(site => is_wanted(site))
+
   var wanted = List<NewSite>()
-  for slot in @slots {
+  for at, slot in @slots {
+    invariant wanted == filled(@slots[..at]).filter(site => is_wanted(site))
+
     if slot is some(site) and is_wanted(site) { wanted.push(site) }
   }
 
@@ -65,4 +77,32 @@ pub inline fn SiteList.find_map<T>(self, answer_for: fn(NewSite) -> T?) -> T? {
   none
 }
 
-pub spec fn SiteList.all(self) -> [NewSite] { @slots.filter_map(slot => slot) }
+// The rest is only for claims.
+
+pub spec fn SiteList.all(self) -> [NewSite] {
+  claim result.all_distinct(site => site.name)
+
+  proof names_differ(self, @slots.size)
+
+  filled(@slots)
+}
+
+spec fn filled(slots: [NewSite?]) -> [NewSite] { slots.filter_map(slot => slot) }
+
+proof fn names_differ(sites: SiteList, count: Int) {
+  require 0 <= count <= sites.slots.size
+  claim filled(sites.slots[..count]).all_distinct(site => site.name)
+  claim every site in filled(sites.slots[..count]) {
+    sites.positions.get(site.name) is some(at) and at < count
+  }
+
+  if count > 0 {
+    names_differ(sites, count - 1)
+    if sites.slots[count - 1] is some(last) {
+      prove filled(sites.slots[..count]) == filled(sites.slots[..count - 1]) + [last]
+      distinct_push(filled(sites.slots[..count - 1]), last, site => site.name)
+    } else {
+      prove filled(sites.slots[..count]) == filled(sites.slots[..count - 1])
+    }
+  }
+}

@@ -59,6 +59,10 @@ pub fn WireEdits.removes_a_wire_at(self, name: Str) -> Bool {
 }
 
 pub fn WireEdits.sites_losing_a_wire(self) -> List<Str> {
+  claim every name: Text {
+    if is_at_an_edit(@all(), name, false) { result.has(name) }
+  }
+
   var names = List<Str>()
   for name, counts in @counts {
     if counts.removing > 0 { names.push(name) }

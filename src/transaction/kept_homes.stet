@@ -23,8 +23,21 @@ pub fn Transaction.keeps(self, history: History, id: SiteId) -> Bool {
 }
 
 fn Transaction.kept_homes(self, history: History) -> List<Text> {
+  claim if @snapshot <= history.commits.size {
+    every id, site in history.sites {
+      if @keeps_home(history, id) { result.has(site.name) }
+    }
+  }
+
   var kept = List<Text>()
-  for name in @wires.sites_losing_a_wire() {
+  names = @wires.sites_losing_a_wire()
+  for at, name in names {
+    invariant if @snapshot <= history.commits.size {
+      every id, site in history.sites {
+        if @keeps_home(history, id) and names[..at].has(site.name) { kept.has(site.name) }
+      }
+    }
+
     if history.id_at(name, history.latest()) is some(id) and @keeps(history, id) { kept.push(name) }
   }
 
@@ -34,9 +47,17 @@ fn Transaction.kept_homes(self, history: History) -> List<Text> {
 // At a refresh, the homes that were kept take the place of those carried from the one before.
 fn Transaction.carry_over(edit self, kept: [Text]) {
   proved require @has_moved()
+  claim identical(self, Transaction { ..old self, held_homes: @held_homes })
+  claim every home: Text { @protects(home) == (old self).protects(home) }
+  claim every home in kept { @held_homes.has(home) }
 
   @held_homes.retain((_, hold) => hold is :protected)
-  for home in kept { _ = @held_homes.get_or_insert(home, :carried) }
+  for at, home in kept {
+    invariant every other: Text { @protects(other) == (old self).protects(other) }
+    invariant every done in kept[..at] { @held_homes.has(done) }
+
+    _ = @held_homes.get_or_insert(home, :carried)
+  }
 }
 
 // The crew has removed a wire at a site.
