@@ -1,6 +1,6 @@
 // Proves that the rules which can be seen at single sites are just the spec's rules for a network.
 import ./graph { Graph, Walk, crosses }
-import ./network { Amount, Measure, Site, excess_at, keeps_rules, own_share, share_for, total }
+import ./network { Amount, Measure, Site, excess_at, keeps_rules, own_share, share_for }
 
 // Sites whose totals add up. Unlike a `Network`, it may have stranded homes and overloads.
 pub spec type Forest { pub readonly sites: List<Site> }

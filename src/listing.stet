@@ -1,5 +1,5 @@
 // Lists what a store holds: the map, one supply path, or the commits.
-import ./history { History, Version }
+import ./history { History }
 import ./network { Kind, Network, SiteId }
 import ./transaction { Mistake }
 import ./view { View }

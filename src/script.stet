@@ -1,6 +1,6 @@
 // Reads the lines of a script, such as `ann add P1 P2 40`. Each names a crew and what it does.
 import ./history { Version }
-import ./network { Amount, Kind }
+import ./network { Amount }
 import ./transaction { Edit }
 import ./wire_edits { Ends }
 

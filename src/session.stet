@@ -1,6 +1,6 @@
 // Runs a script's steps on a store, and keeps each crew's open transaction between them.
 import ./report
-import ./script { Action, Step }
+import ./script { Step }
 import ./store { Store }
 import ./transaction { Transaction }
 

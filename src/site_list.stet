@@ -96,13 +96,5 @@ proof fn names_differ(sites: SiteList, count: Int) {
     sites.positions.get(site.name) is some(at) and at < count
   }
 
-  if count > 0 {
-    names_differ(sites, count - 1)
-    if sites.slots[count - 1] is some(last) {
-      prove filled(sites.slots[..count]) == filled(sites.slots[..count - 1]) + [last]
-      distinct_push(filled(sites.slots[..count - 1]), last, site => site.name)
-    } else {
-      prove filled(sites.slots[..count]) == filled(sites.slots[..count - 1])
-    }
-  }
+  if count > 0 { names_differ(sites, count - 1) }
 }

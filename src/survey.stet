@@ -10,8 +10,8 @@ import ./forest {
 }
 import ./graph { Graph, Walk, same_wires_make_the_same_graph }
 import ./network {
-  Amount, Feed, Kind, Measure, Network, Site, SiteId, Wire, excess_at, keeps_rules, own_share,
-  patched, share_for, total, wire_between,
+  Amount, Feed, Kind, Measure, Network, Site, SiteId, Wire, excess_at, own_share, patched,
+  share_for, total, wire_between,
 }
 
 // New sites are numbered on from the network's last. A wire with no capacity is removed.

@@ -7,8 +7,8 @@ part transaction/new_sites
 part proofs/transaction
 
 import ./committed {
-  a_lost_wire_was_removed, capacity_after, changes_wire, changes_site, edited, graph_after, joins,
-  touches, edits_have_no_direction, some_edit_decides,
+  a_lost_wire_was_removed, capacity_after, changes_wire, changes_site, edited, graph_after, touches,
+  edits_have_no_direction, some_edit_decides,
 }
 import ./diagnosis { Problem, Refusal }
 import ./graph { Graph }

@@ -8,8 +8,6 @@ pub proof fn each_edit_decides(transaction: Transaction, before: Amount?, at: In
   require 0 <= at < edits.size
 
   claim edited(before, edits, edits[at].a, edits[at].b) == edits[at].capacity
-
-  prove every i in 0..edits.size { i == at or not joins(edits[i], edits[at].a, edits[at].b) }
 }
 
 // A home can only lose its last wire to a commit that removes one of them.

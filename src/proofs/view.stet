@@ -7,7 +7,6 @@ pub proof fn stays_right(view: View, before: History, after: History) {
   claim view.shows(after)
 
   sites_stay(after.commits, before.commits.size)
-  prove after.commits[..view.version] == before.commits[..view.version]
   prove every a in 0..after.sites.size {
     every b in 0..after.sites.size {
       capacity_in(view.network.sites, a, b) == after.committed_capacity(a, b, view.version)

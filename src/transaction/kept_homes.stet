@@ -52,12 +52,7 @@ fn Transaction.carry_over(edit self, kept: [Text]) {
   claim every home in kept { @held_homes.has(home) }
 
   @held_homes.retain((_, hold) => hold is :protected)
-  for at, home in kept {
-    invariant every other: Text { @protects(other) == (old self).protects(other) }
-    invariant every done in kept[..at] { @held_homes.has(done) }
-
-    _ = @held_homes.get_or_insert(home, :carried)
-  }
+  for home in kept { _ = @held_homes.get_or_insert(home, :carried) }
 }
 
 // The crew has removed a wire at a site.
