@@ -24,9 +24,7 @@ pub fn Transaction.keeps(self, history: History, id: SiteId) -> Bool {
 
 fn Transaction.kept_homes(self, history: History) -> List<Text> {
   claim if @snapshot <= history.commits.size {
-    every id, site in history.sites {
-      if @keeps_home(history, id) { result.has(site.name) }
-    }
+    every id, site in history.sites { result.has(site.name) == @keeps_home(history, id) }
   }
 
   var kept = List<Text>()
@@ -34,7 +32,7 @@ fn Transaction.kept_homes(self, history: History) -> List<Text> {
   for at, name in names {
     invariant if @snapshot <= history.commits.size {
       every id, site in history.sites {
-        if @keeps_home(history, id) and names[..at].has(site.name) { kept.has(site.name) }
+        kept.has(site.name) == (@keeps_home(history, id) and names[..at].has(site.name))
       }
     }
 
