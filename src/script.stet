@@ -45,7 +45,7 @@ pub fn parse(line: [u8]) -> Step? {
   crew = try words.first()
 
   // Names are printed, and mustn't be able to forge a line or control the terminal.
-  if words.any(word => word.chars.any(c => c.is_unsafe_to_print())) {
+  if words.any(word => has_a_control_character(word)) {
     fail SyntaxError { message: "the line has a control character" }
   }
 
@@ -55,6 +55,12 @@ pub fn parse(line: [u8]) -> Step? {
   }
 
   Step { crew, action: parse_action(verb, words[2..]) }
+}
+
+// Most words are plain ASCII, which is quicker to test without decoding.
+fn has_a_control_character(word: Str) -> Bool {
+  is_plain_ascii = word.bytes.all(byte => byte is '!'..='~')
+  not is_plain_ascii and word.chars.any(c => c.is_unsafe_to_print())
 }
 
 fn parse_action(verb: Verb, operands: [Str]) -> Action {

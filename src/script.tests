@@ -30,6 +30,9 @@ expect complaint("commit")
 
 expect complaint([0xff]) == "the line isn't UTF-8"
 expect complaint("ann pole P\u{1b}1") == "the line has a control character"
+expect complaint("ann pole P\u{7f}1") == "the line has a control character"
+expect complaint("ann pole P\u{202e}1") == "the line has a control character"
+expect parse("ann pole Pâ~!")?.action == :apply(:add_site("Pâ~!", :pole))
 
 test "a load, a rating or a capacity is a whole number" {
   word = each("-1", "1.5", "ten", "9223372036854775808")
